@@ -1,0 +1,169 @@
+// Follows the wood of one contracted lot, as it loses grade and is cut.
+import time { Date }
+import ./risk { Party }
+import ./units { CubicMetres, Price, Rank, Volume }
+
+// Wood that has had the same history so far.
+pub data Parcel {
+  volume: Volume,
+  rank: Rank,
+  worth: Price,  // The agreed price, less every loss.
+  price: Price,  // The agreed price, less the seller's losses. This is what the buyer pays.
+  due: Date,
+}
+
+pub data Felled { parcel: Parcel, date: Date }
+
+// What becomes of wood that is found at a worse grade.
+pub data Downgrade { rank: Rank, salvage_price: Price, due: Date, borne_by: Party }
+
+// Wood that a downgrade took from the grade `from`, and what each cubic metre lost by it.
+pub data Drop { from: Rank, volume: Volume, value_lost: Price }
+
+// `standing` runs from the worst wood to the best, and within a grade from the oldest damage to the
+// newest. Downgrades and harvests take the first wood that fits, which keeps that order.
+pub type Ledger {
+  pub readonly contracted: Parcel,
+  pub readonly standing: List<Parcel>,
+  pub readonly felled: List<Felled> = [],
+}
+  // No wood is lost or invented.
+  claim total(@standing) + total_felled(@felled) == @contracted.volume.units
+  claim every parcel in @standing { is_fair(parcel, @contracted) }
+  claim every cut in @felled { is_fair(cut.parcel, @contracted) }
+
+// Claims count volumes in litres, which are the units of a Volume.
+spec fn total(parcels: [Parcel]) -> Int { parcels.sum(parcel => parcel.volume.units) }
+spec fn total_felled(felled: [Felled]) -> Int { felled.sum(cut => cut.parcel.volume.units) }
+spec fn total_dropped(drops: [Drop]) -> Int { drops.sum(drop => drop.volume.units) }
+
+spec fn total_at(parcels: [Parcel], rank: Rank) -> Int {
+  parcels.sum(parcel => if parcel.rank == rank { parcel.volume.units } else { 0 })
+}
+
+spec fn total_from(parcels: [Parcel], rank: Rank) -> Int {
+  parcels.sum(parcel => if parcel.rank >= rank { parcel.volume.units } else { 0 })
+}
+
+// The buyer pays no more than was agreed, and no less than the wood is worth. Wood that has kept
+// its grade has also kept its price and its deadline, and no deadline is ever extended.
+pub spec fn is_fair(parcel: Parcel, contracted: Parcel) -> Bool {
+  parcel.worth <= parcel.price <= contracted.price
+    and parcel.rank >= contracted.rank
+    and parcel.due.day_number() <= contracted.due.day_number()
+    and if parcel.rank == contracted.rank {
+      parcel.price == contracted.price and parcel.due == contracted.due
+    }
+}
+
+pub fn Ledger.new(volume: Volume, rank: Rank, price: Price, due: Date) -> Ledger {
+  contracted = Parcel { volume, rank, worth: price, price, due }
+  Ledger { contracted, standing: if volume > 0 { [contracted] } else { [] } }
+}
+
+// Returns the volume that is standing at this grade or a worse one.
+pub fn Ledger.standing_from(self, rank: Rank) -> CubicMetres {
+  claim result.units == total_from(@standing, rank)
+
+  @standing.sum(parcel => if parcel.rank >= rank { parcel.volume } else { 0 })
+}
+
+fn Parcel.downgraded(self, downgrade: Downgrade) -> Parcel {
+  require @worth <= @price
+
+  // Each party pays for its own loss, and for no earlier one.
+  claim result.worth == min(@worth, downgrade.salvage_price)
+  claim if downgrade.borne_by == :buyer { result.price == @price }
+  claim if downgrade.borne_by == :seller { result.price - result.worth == @price - @worth }
+
+  worth = min(@worth, downgrade.salvage_price)
+  price = match downgrade.borne_by {
+    :seller => @price - (@worth - worth)
+    :buyer => @price
+  }
+
+  // Further decay doesn't restart the clock.
+  due = if downgrade.due < @due { downgrade.due } else { @due }
+  Parcel { volume: @volume, rank: downgrade.rank, worth, price, due }
+}
+
+// Records that `extent` is standing at the downgrade's grade or a worse one, and downgrades only
+// the part of it that wasn't known already.
+pub fn Ledger.observe(edit self, extent: CubicMetres, downgrade: Downgrade) -> List<Drop> {
+  require extent <= @standing_from(0)
+
+  // Only the increase is a loss, so the same finding never counts twice.
+  spec known = total_from(old @standing, downgrade.rank)
+  claim total_from(@standing, downgrade.rank) == max(extent.units, known)
+  claim total_dropped(result) == max(extent.units - known, 0)
+  claim if extent.units <= known { self == old self and result.is_empty() }
+
+  // Wood that has been cut is out of reach.
+  claim @felled == old @felled and @contracted == old @contracted
+
+  var left = extent - @standing_from(downgrade.rank)
+  if left <= 0 { return [] }
+
+  var standing = List<Parcel>(), drops = List<Drop>()
+  for at, parcel in @standing {
+    invariant 0
+      <= left.units
+      <= total(@standing[at..]) - total_from(@standing[at..], downgrade.rank)
+    invariant total(standing) == total(@standing[..at])
+    invariant total_dropped(drops) == extent.units - known - left.units
+    invariant total_from(standing, downgrade.rank)
+      == total_from(@standing[..at], downgrade.rank) + total_dropped(drops)
+    invariant every kept in standing { is_fair(kept, @contracted) }
+
+    if left == 0 or parcel.rank >= downgrade.rank {
+      standing.push(parcel)
+      continue
+    }
+
+    volume = min(left, parcel.volume)
+    damaged = Parcel { ..parcel, volume }.downgraded(downgrade)
+    standing.push(damaged)
+    if volume < parcel.volume {
+      standing.push(Parcel { ..parcel, volume: parcel.volume - volume })
+    }
+
+    drops.push(Drop { from: parcel.rank, volume, value_lost: parcel.worth - damaged.worth })
+    left -= volume
+  }
+
+  @standing = standing
+  drops
+}
+
+// Cuts wood of one grade, beginning with what is due first, at the price that it has now.
+pub fn Ledger.fell(edit self, volume: Volume, rank: Rank, date: Date) {
+  require volume <= @standing_from(rank) - @standing_from(rank + 1)
+
+  claim total_felled(@felled) == total_felled(old @felled) + volume.units
+  claim @felled.starts_with(old @felled) and @contracted == old @contracted
+
+  var standing = List<Parcel>(), felled = List<Felled>(), left = volume
+  for at, parcel in @standing {
+    invariant left.units <= total_at(@standing[at..], rank)
+    invariant total(standing) + total_felled(felled) == total(@standing[..at])
+    invariant total_felled(felled) == volume.units - left.units
+    invariant every kept in standing { is_fair(kept, @contracted) }
+    invariant every cut in felled { is_fair(cut.parcel, @contracted) }
+
+    if left == 0 or parcel.rank != rank {
+      standing.push(parcel)
+      continue
+    }
+
+    taken = min(left, parcel.volume)
+    felled.push(Felled { parcel: Parcel { ..parcel, volume: taken }, date })
+    if taken < parcel.volume {
+      standing.push(Parcel { ..parcel, volume: parcel.volume - taken })
+    }
+
+    left -= taken
+  }
+
+  @standing = standing
+  @felled.append(felled)
+}
