@@ -1,0 +1,23 @@
+// Why a sale can't be revised.
+
+pub table Reason    | explanation: Str {
+  blank_name        | "a name can't be blank"
+  two_spellings     | "is spelled in another way elsewhere"
+  listed_twice      | "is listed twice"
+  unknown_grade     | "isn't on the list of grades"
+  unknown_stand     | "the stand is in neither the contract nor the register"
+  not_contracted    | "the contract has no such wood"
+  protected_stand   | "is protected, so it can't be on a cutting list"
+  before_signing    | "is dated before the contract was signed"
+  in_the_future     | "is dated after the day of the revision"
+  infested_later    | "says that the infestation began after the survey"
+  not_a_downgrade   | "the new grade has to be worse than the old one"
+  replaced_too_much | "more is replaced than was contracted"
+}
+
+// `subject` says which part of the sale is at fault, in the forester's own names.
+pub data Problem { subject: Text, reason: Reason }
+
+pub Problem is Shown {
+  fn text(self) -> Text { "{@subject}: {@reason.explanation}" }
+}

@@ -1,0 +1,69 @@
+// What the forester supplies. Stands, species and grades are named freely, and lists of records may
+// be in any order.
+import json { Json }
+import time { Date }
+import ./risk { Clause }
+import ./units { Price, Rank, Volume }
+
+pub data Sale {
+  as_of: Date,         // The day of the revision.
+  grades: List<Text>,  // From the best to the worst.
+  contract: Contract,
+  salvage_prices: List<SalvagePrice> = [],
+  register: List<Stand> = [],  // The owner's stands, in the order they should be offered.
+  surveys: List<Survey> = [],
+  harvests: List<Harvest> = [],
+}
+
+pub type Days = Int where it >= 0
+
+pub data Contract {
+  signed: Date,
+  risk_passes: Clause,
+  salvage_days: Days,  // How long the buyer has to cut wood once it's found damaged.
+  stands: List<SoldStand>,
+}
+
+pub data SoldStand { name: Text, cut_by: Date, lots: List<Lot> }
+
+pub data Lot {
+  species: Text,
+  grade: Text,
+  volume: Volume,
+  price: Price,
+  replaced: Volume = 0,  // Lost wood that an earlier amendment has found a substitute for.
+}
+
+pub data SalvagePrice { species: Text, grade: Text, price: Price }
+
+// `status` has no default, so that leaving it out can't put a protected stand on offer.
+pub data Stand { name: Text, status: Status, stock: List<Stock> = [] }
+pub type Status = available | protected | sold
+
+// Wood that is standing on the day of the revision.
+pub data Stock { species: Text, grade: Text, volume: Volume }
+
+// `damage` is all the damaged wood that is standing that morning, and not just what's new.
+pub data Survey { stand: Text, date: Date, infested_since: Date? = none, damage: List<Damage> = [] }
+
+// Wood that was of the grade `grade`, and is of the grade `now`.
+pub data Damage { species: Text, grade: Text, now: Text, volume: Volume }
+
+// Wood that was contracted as `grade`. Without `cut_as`, it was still sound when it was cut.
+pub data Harvest {
+  stand: Text,
+  date: Date,
+  species: Text,
+  grade: Text,
+  cut_as: Text? = none,
+  volume: Volume,
+}
+
+pub Sale is Json
+
+// Reads a sale from JSON. An unknown field is refused, since a misspelled one could hide a survey.
+pub fn Sale.from_json(source: [u8]) -> Sale { json.decode_strict<Sale>(source) }
+
+pub fn Sale.rank_of(self, grade: Str) -> Rank {
+  @grades.find_where(name => name == grade) else panic("a valid sale has every grade on its scale")
+}

@@ -1,0 +1,126 @@
+// Refuses a sale whose names or dates don't fit together. Volumes are checked later, as each
+// stand's history is replayed.
+import unicode
+import ./problem { Problem, Reason }
+import ./sale { Harvest, Sale, SoldStand, Stand, Survey }
+
+// A stand, a species and a grade.
+type Wood = (Text, Text, Text)
+
+// The names of one kind. Names are compared exactly everywhere else, so a second spelling could
+// pass a sold stand off as another one.
+type Names { kind: Text, spellings: Map<Text, Text> = Map() }
+
+// What the parts that have been checked so far declare.
+type Declared {
+  grades: Names = Names { kind: "grade" },
+  species: Names = Names { kind: "species" },
+  stands: Names = Names { kind: "stand" },
+  sold: Set<Text> = Set(),
+  registered: Set<Text> = Set(),
+  lots: Set<Wood> = Set(),
+  stock: Set<Wood> = Set(),
+}
+
+pub fn validate(sale: Sale) {
+  var declared = Declared {}
+  for grade in sale.grades {
+    refuse_if(declared.grades.has(grade), "grade {grade}", :listed_twice)
+    declared.grades.add(grade)
+  }
+
+  declared.add_prices(sale)
+  for stand in sale.contract.stands { declared.add_sold_stand(sale, stand) }
+  for stand in sale.register { declared.add_registered_stand(stand) }
+  for survey in sale.surveys { declared.check_survey(sale, survey) }
+  for harvest in sale.harvests { declared.check_harvest(sale, harvest) }
+}
+
+fn refuse_if(is_wrong: Bool, subject: Str, reason: Reason) {
+  if is_wrong { fail Problem { subject, reason } }
+}
+
+fn Names.has(self, name: Str) -> Bool {
+  @spellings.get(unicode.name_key(name)) is some(spelling) and spelling == name
+}
+
+fn Names.add(edit self, name: Str) {
+  key = unicode.name_key(name)
+  subject = "{@kind} \"{name}\""
+  refuse_if(key.is_empty(), subject, :blank_name)
+  refuse_if(@spellings.get_or_insert(key, name) != name, subject, :two_spellings)
+}
+
+fn Declared.check_grade(self, grade: Str, place: Str) {
+  refuse_if(not @grades.has(grade), "{place}, grade {grade}", :unknown_grade)
+}
+
+fn Declared.add_prices(edit self, sale: Sale) {
+  var priced = Set<(Text, Text)>()
+  for price in sale.salvage_prices {
+    place = "salvage price of {price.species}"
+    @species.add(price.species)
+    @check_grade(price.grade, place)
+    is_new = priced.add((price.species, price.grade))
+    refuse_if(not is_new, "{place} {price.grade}", :listed_twice)
+  }
+}
+
+fn Declared.add_sold_stand(edit self, sale: Sale, stand: SoldStand) {
+  place = "contracted stand {stand.name}"
+  @stands.add(stand.name)
+  refuse_if(not @sold.add(stand.name), place, :listed_twice)
+  refuse_if(stand.cut_by < sale.contract.signed, "deadline of {place}", :before_signing)
+
+  for lot in stand.lots {
+    subject = "{place}, {lot.species} {lot.grade}"
+    @species.add(lot.species)
+    @check_grade(lot.grade, place)
+    refuse_if(not @lots.add((stand.name, lot.species, lot.grade)), subject, :listed_twice)
+    refuse_if(lot.replaced > lot.volume, subject, :replaced_too_much)
+  }
+}
+
+fn Declared.add_registered_stand(edit self, stand: Stand) {
+  place = "registered stand {stand.name}"
+  @stands.add(stand.name)
+  refuse_if(not @registered.add(stand.name), place, :listed_twice)
+  refuse_if(stand.status == :protected and @sold.has(stand.name), place, :protected_stand)
+
+  for stock in stand.stock {
+    @species.add(stock.species)
+    @check_grade(stock.grade, place)
+    is_new = @stock.add((stand.name, stock.species, stock.grade))
+    refuse_if(not is_new, "{place}, {stock.species} {stock.grade}", :listed_twice)
+  }
+}
+
+fn Declared.check_survey(self, sale: Sale, survey: Survey) {
+  place = "survey of {survey.stand} on {survey.date}"
+  refuse_if(not @stands.has(survey.stand), place, :unknown_stand)
+  refuse_if(survey.date > sale.as_of, place, :in_the_future)
+  refuse_if(survey.infested_since is some(began) and began > survey.date, place, :infested_later)
+
+  var seen = Set<(Text, Text, Text)>()
+  for damage in survey.damage {
+    subject = "{place}, {damage.species} {damage.grade} to {damage.now}"
+    @check_grade(damage.grade, place)
+    @check_grade(damage.now, place)
+    refuse_if(sale.rank_of(damage.now) <= sale.rank_of(damage.grade), subject, :not_a_downgrade)
+    refuse_if(not seen.add((damage.species, damage.grade, damage.now)), subject, :listed_twice)
+
+    // In a contracted stand, a misspelled species would drop a loss without a word.
+    wood: Wood = (survey.stand, damage.species, damage.grade)
+    is_known = @lots.has(wood) or @stock.has(wood)
+    refuse_if(@sold.has(survey.stand) and not is_known, subject, :not_contracted)
+  }
+}
+
+fn Declared.check_harvest(self, sale: Sale, harvest: Harvest) {
+  place = "harvest in {harvest.stand} on {harvest.date}"
+  is_contracted = @lots.has((harvest.stand, harvest.species, harvest.grade))
+  refuse_if(not is_contracted, "{place}, {harvest.species} {harvest.grade}", :not_contracted)
+  refuse_if(harvest.date < sale.contract.signed, place, :before_signing)
+  refuse_if(harvest.date > sale.as_of, place, :in_the_future)
+  if harvest.cut_as is some(grade) { @check_grade(grade, place) }
+}
