@@ -1,0 +1,32 @@
+// What a stand's surveys say about when the beetles came.
+import time { Date }
+import ./sale { Survey }
+
+pub data Infestation {
+  began: Date,
+  first_graded: Date?,  // The first survey that downgraded wood, if there has been one.
+}
+
+fn finds_damage(survey: Survey) -> Bool { survey.damage.any(damage => damage.volume > 0) }
+
+// A fresh attack has a date, but hasn't cost any wood its grade yet.
+pub fn finds_beetles(survey: Survey) -> Bool {
+  claim result
+    == (survey.infested_since is not none or any found in survey.damage { found.volume != 0 })
+
+  survey.infested_since is not none or finds_damage(survey)
+}
+
+// Takes the surveys of one stand, and returns none if it's healthy.
+pub fn Infestation.of(surveys: [Survey]) -> Infestation? {
+  starts = surveys.filter(finds_beetles).map(survey => survey.infested_since else survey.date)
+  first_graded = surveys.filter(finds_damage).map(survey => survey.date).min()
+  Infestation { began: try starts.min(), first_graded }
+}
+
+// Returns the day on which a loss counts as having happened. The first damage to be graded is the
+// attack itself. Later damage is dated when it's found, or a survey that repeated the start of the
+// infestation would move all decay back to before the risk passed.
+pub fn Infestation.date_of_loss(self, found: Date) -> Date {
+  if @first_graded is some(first) and found > first { found } else { @began }
+}
