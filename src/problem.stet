@@ -13,6 +13,9 @@ pub table Reason    | explanation: Str {
   infested_later    | "says that the infestation began after the survey"
   not_a_downgrade   | "the new grade has to be worse than the old one"
   replaced_too_much | "more is replaced than was contracted"
+  more_than_stands  | "finds more damaged wood than is standing"
+  overcut           | "cuts more than is standing at that grade or a better one"
+  no_salvage_price  | "has no salvage price"
 }
 
 // `subject` says which part of the sale is at fault, in the forester's own names.

@@ -67,3 +67,12 @@ pub fn Sale.from_json(source: [u8]) -> Sale { json.decode_strict<Sale>(source) }
 pub fn Sale.rank_of(self, grade: Str) -> Rank {
   @grades.find_where(name => name == grade) else panic("a valid sale has every grade on its scale")
 }
+
+pub fn Sale.salvage_price(self, species: Str, grade: Str) -> Price? {
+  @salvage_prices.first_where(listed => listed.species == species and listed.grade == grade)?.price
+}
+
+// A salvage period that outlasts the calendar ends on its last day.
+pub fn Contract.salvage_deadline(self, start: Date) -> Date {
+  start.plus_days(@salvage_days) else Date { year: 9999, month: 12, day: 31 }
+}

@@ -1,0 +1,190 @@
+// Replays the surveys and harvests of one contracted stand, a day at a time.
+import json { Json }
+import time { Date }
+import ./infestation { Infestation }
+import ./ledger { Downgrade, Ledger }
+import ./problem { Problem }
+import ./risk { Ground, Party, Timing }
+import ./sale { Harvest, Lot, Sale, SoldStand, Survey }
+import ./units { CubicMetres, Price, Rank }
+
+// Wood that was contracted as `grade`, and fell from the grade `from` to the grade `to`.
+pub data Loss {
+  stand: Text,
+  species: Text,
+  grade: Text,
+  from: Text,
+  to: Text,
+  volume: CubicMetres,
+  value_lost: Price,  // For each cubic metre.
+  happened: Date,
+  found: Date,
+  borne_by: Party,
+  ground: Ground,
+}
+
+pub Loss is Json
+
+pub data LotHistory { stand: Text, lot: Lot, ledger: Ledger, losses: List<Loss> = [] }
+
+// The terms for wood that is found damaged on one day.
+data Terms { timing: Timing, ground: Ground, salvage_by: Date }
+
+// A survey's finding that `volume` is standing at this grade or a worse one.
+data Extent { rank: Rank, volume: CubicMetres }
+
+// Takes a valid sale, and the records of this stand alone. Returns a history for each of its lots.
+pub fn replay(
+  sale: Sale,
+  stand: SoldStand,
+  surveys: [Survey],
+  harvests: [Harvest],
+) -> List<LotHistory> {
+  var lots = stand.lots.map(lot => LotHistory {
+    stand: stand.name,
+    lot,
+    ledger: Ledger.new(lot.volume, sale.rank_of(lot.grade), lot.price, stand.cut_by),
+  })
+
+  infestation = Infestation.of(surveys)
+  surveys_on = surveys.group_by(survey => survey.date)
+  harvests_on = harvests.group_by(harvest => harvest.date)
+  for day in Set.of(surveys_on.keys() + harvests_on.keys()).keys().sorted() {
+    terms = if infestation is some(attack) and attack.began <= day {
+      terms_on(day, sale, attack, earliest_deadline(stand, lots))
+    } else {
+      none
+    }
+
+    // Surveys come first. Otherwise wood that was surveyed and then cut on the same day would be
+    // downgraded by both records.
+    for edit lot in lots {
+      if terms is some(today) { lot.apply_surveys(sale, surveys_on.get(day) else [], today) }
+      lot.apply_harvests(sale, harvests_on.get(day) else [], terms)
+    }
+  }
+
+  lots
+}
+
+fn earliest_deadline(stand: SoldStand, lots: [LotHistory]) -> Date {
+  var earliest = stand.cut_by
+  for lot in lots {
+    for parcel in lot.ledger.standing {
+      if parcel.due < earliest { earliest = parcel.due }
+    }
+  }
+
+  earliest
+}
+
+fn terms_on(day: Date, sale: Sale, infestation: Infestation, deadline: Date) -> Terms {
+  contract = sale.contract
+  timing = Timing { happened: infestation.date_of_loss(day), found: day, deadline }
+
+  // The buyer can't begin to cut before the contract is signed.
+  start = if day < contract.signed { contract.signed } else { day }
+  Terms {
+    timing,
+    ground: risk.assign(contract.risk_passes, contract.signed, timing),
+    salvage_by: contract.salvage_deadline(start),
+  }
+}
+
+fn LotHistory.problem(self, record: Str, reason: problem.Reason) -> Problem {
+  Problem { subject: "{record}, {@lot.species} {@lot.grade}", reason }
+}
+
+fn LotHistory.apply_surveys(edit self, sale: Sale, surveys: [Survey], terms: Terms) {
+  // With the worst grade first, wood that has fallen two grades is one loss and not two.
+  extents = surveys.flat_map(survey => @extents(sale, survey)).sorted_by(extent => -extent.rank)
+  for extent in extents {
+    if extent.volume > @ledger.standing_from(0) {
+      fail @problem("survey of {@stand} on {terms.timing.found}", :more_than_stands)
+    }
+
+    @downgrade(sale, extent, terms)
+  }
+}
+
+fn LotHistory.extents(self, sale: Sale, survey: Survey) -> List<Extent> {
+  found = survey.damage
+    .filter(damage => damage.species == @lot.species and damage.grade == @lot.grade)
+    .sorted_by(damage => -sale.rank_of(damage.now))
+
+  var extents = List<Extent>(), volume: CubicMetres = 0
+  for damage in found {
+    volume += damage.volume
+    extents.push(Extent { rank: sale.rank_of(damage.now), volume })
+  }
+
+  extents
+}
+
+// `terms` is none while the stand is still healthy.
+fn LotHistory.apply_harvests(edit self, sale: Sale, harvests: [Harvest], terms: Terms?) {
+  // With the best grade first, a worse load can't use up the wood that a better one names.
+  loads = harvests
+    .filter(harvest => harvest.species == @lot.species and harvest.grade == @lot.grade)
+    .map(harvest => (@rank_when_cut(sale, harvest, terms is not none), harvest))
+    .sorted_by(((rank, _)) => rank)
+
+  for (rank, harvest) in loads {
+    extent = Extent { rank, volume: @ledger.standing_from(rank + 1) + harvest.volume }
+    if extent.volume > @ledger.standing_from(0) {
+      fail @problem("harvest in {@stand} on {harvest.date}", :overcut)
+    }
+
+    // A harvest can show damage that no survey has seen yet.
+    if terms is some(today) { @downgrade(sale, extent, today) }
+    @ledger.fell(harvest.volume, rank, harvest.date)
+  }
+}
+
+fn LotHistory.rank_when_cut(self, sale: Sale, harvest: Harvest, is_infested: Bool) -> Rank {
+  // Wood that was cut before the infestation counts as contracted, however it was graded.
+  claim if not is_infested { result == @ledger.contracted.rank }
+
+  contracted = @ledger.contracted.rank
+  if is_infested and harvest.cut_as is some(grade) {
+    max(sale.rank_of(grade), contracted)
+  } else {
+    contracted
+  }
+}
+
+fn LotHistory.downgrade(edit self, sale: Sale, extent: Extent, terms: Terms) {
+  // Only a new loss needs a salvage price.
+  if extent.volume <= @ledger.standing_from(extent.rank) { return }
+
+  to = sale.grades[extent.rank]
+  salvage_price = sale.salvage_price(@lot.species, to)
+    else fail Problem { subject: "{@lot.species} {to}", reason: :no_salvage_price }
+
+  borne_by = terms.ground.party
+  downgrade = Downgrade { rank: extent.rank, salvage_price, due: terms.salvage_by, borne_by }
+  for drop in @ledger.observe(extent.volume, downgrade) {
+    @record(Loss {
+      stand: @stand,
+      species: @lot.species,
+      grade: @lot.grade,
+      from: sale.grades[drop.from],
+      to,
+      volume: drop.volume,
+      value_lost: drop.value_lost,
+      happened: terms.timing.happened,
+      found: terms.timing.found,
+      borne_by,
+      ground: terms.ground,
+    })
+  }
+}
+
+// Adds the loss to the last one, if they differ only in volume.
+fn LotHistory.record(edit self, take loss: Loss) {
+  if edit @losses.last() is some(last) and last == Loss { ..loss, volume: last.volume } {
+    last.volume += loss.volume
+  } else {
+    @losses.push(loss)
+  }
+}

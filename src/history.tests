@@ -1,0 +1,95 @@
+import ./helpers { day, harvest, spruce_sale, survey }
+import ./sale { Damage }
+
+fn lots_of(sale: Sale) -> List<LotHistory> {
+  replay(sale, sale.contract.stands[0], sale.surveys, sale.harvests)
+}
+
+fn losses(sale: Sale) -> List<Text> {
+  lots_of(sale)
+    .flat_map(lot => lot.losses)
+    .map(loss => "{loss.volume.to_int(:down)} {loss.from}>{loss.to} {loss.ground.name}")
+}
+
+fn prices_when_cut(sale: Sale) -> List<Price> {
+  lots_of(sale)[0].ledger.felled.map(cut => cut.parcel.price)
+}
+
+test "a repeated survey adds only what is new" {
+  sale = spruce_sale([
+    survey(50, [("B", 100)]),
+    survey(50, [("B", 100)]),
+    survey(55, [("B", 80)]),
+    survey(60, [("B", 70), ("C", 40)]),
+  ])
+  expect losses(sale)
+    == ["100 A>B before_risk_passed", "40 B>C before_risk_passed", "10 A>B before_risk_passed"]
+}
+
+test "wood cut before the infestation keeps its price, however it was graded" {
+  found = Survey { ..survey(50, [("C", 100)]), infested_since: day(40) }
+  sale = spruce_sale([found], [harvest(39, 100, "C"), harvest(40, 100, "B")])
+  expect prices_when_cut(sale) == [100, 70]
+  expect prices_when_cut(spruce_sale([], [harvest(39, 100, "C")])) == [100]
+}
+
+test "salvaged wood isn't downgraded again, and new damage after it counts" {
+  same_day = spruce_sale([survey(50, [("B", 100)])], [harvest(50, 100, "B")])
+  expect losses(same_day) == ["100 A>B before_risk_passed"]
+
+  spread = Sale { ..same_day, surveys: same_day.surveys + [survey(120, [("B", 30)])] }
+  expect losses(spread) == ["100 A>B before_risk_passed", "30 A>B before_risk_passed"]
+}
+
+test "decay and spread are the buyer's from the day after the salvage deadline" {
+  first = survey(50, [("B", 100)])
+  expect losses(spruce_sale([first, survey(80, [("C", 120)])]))[1..]
+    == ["100 B>C before_risk_passed", "20 A>C before_risk_passed"]
+  expect losses(spruce_sale([first, survey(81, [("C", 120)])]))[1..]
+    == ["100 B>C missed_deadline", "20 A>C missed_deadline"]
+  expect prices_when_cut(spruce_sale([first], [harvest(81, 100, "C")])) == [70]
+}
+
+test "damage after the contract's own deadline is the buyer's" {
+  expect losses(spruce_sale([survey(201, [("B", 100)])])) == ["100 A>B missed_deadline"]
+}
+
+test "overdue wood makes the buyer answer for the stand's other lots" {
+  other = Damage { species: "spruce", grade: "B", now: "C", volume: 5 }
+  var sale = spruce_sale([survey(50, [("B", 100)]), Survey { ..survey(81, []), damage: [other] }])
+  sale.contract.stands[0].lots.push(Lot { species: "spruce", grade: "B", volume: 50, price: 80 })
+  expect losses(sale) == ["100 A>B before_risk_passed", "5 B>C missed_deadline"]
+}
+
+test "an attack from before the risk passed is the seller's, and its later decay isn't" {
+  var sale = spruce_sale([survey(50, [("B", 100)]), survey(60, [("C", 100)])])
+  for edit found in sale.surveys { found.infested_since = day(5) }
+  sale.contract.risk_passes = :at_signing
+  expect losses(sale) == ["100 A>B before_risk_passed", "100 B>C after_risk_passed"]
+}
+
+test "salvage runs from the signing at the earliest, and to the contract's deadline at the latest" {
+  var sale = spruce_sale([survey(0, [("B", 10)]), survey(190, [("B", 20)])])
+  expect lots_of(sale)[0].ledger.standing.map(parcel => parcel.due) == [day(40), day(200), day(200)]
+
+  sale.contract.salvage_days = Int.max_value()
+  expect lots_of(sale)[0].ledger.standing.all(parcel => parcel.due == day(200))
+}
+
+test "records that need more wood than is standing are refused" {
+  expect lots_of(
+    spruce_sale([survey(50, [("B", 101), ("C", 100)])], [harvest(20, 100)])
+  ) fails Problem { reason: :more_than_stands, .. }
+  expect lots_of(spruce_sale([], [harvest(20, 300.001)])) fails Problem { reason: :overcut, .. }
+  expect lots_of(spruce_sale([survey(50, [("B", 100)])], [harvest(60, 201)])) fails Problem {
+    reason: :overcut,
+    ..,
+  }
+}
+
+test "a loss needs a salvage price" {
+  expect lots_of(Sale {
+    ..spruce_sale([survey(50, [("C", 0), ("B", 1)])]),
+    salvage_prices: [],
+  }) fails Problem { subject: "spruce B", reason: :no_salvage_price }
+}
