@@ -33,7 +33,7 @@ pub type Ledger {
   claim every cut in @felled { is_fair(cut.parcel, @contracted) }
 
 // Claims count volumes in litres, which are the units of a Volume.
-spec fn total(parcels: [Parcel]) -> Int { parcels.sum(parcel => parcel.volume.units) }
+pub spec fn total(parcels: [Parcel]) -> Int { parcels.sum(parcel => parcel.volume.units) }
 spec fn total_felled(felled: [Felled]) -> Int { felled.sum(cut => cut.parcel.volume.units) }
 spec fn total_dropped(drops: [Drop]) -> Int { drops.sum(drop => drop.volume.units) }
 

@@ -16,6 +16,7 @@ pub table Reason    | explanation: Str {
   more_than_stands  | "finds more damaged wood than is standing"
   overcut           | "cuts more than is standing at that grade or a better one"
   no_salvage_price  | "has no salvage price"
+  too_large         | "is too large to hold exactly"
 }
 
 // `subject` says which part of the sale is at fault, in the forester's own names.

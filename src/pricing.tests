@@ -1,0 +1,24 @@
+import ./helpers { day }
+import ./ledger { Downgrade }
+
+test "half a cent is rounded up" {
+  expect cost(0.5, 0.01) == 0.01
+  expect cost(0.499, 0.01) == 0
+  expect cost(1_000_000, 10_000_000) == 10_000_000_000_000
+}
+
+test "a lot is rounded once, however it has been split" {
+  var lot = Ledger.new(1, 0, 0.05, day(200))
+  downgrade = Downgrade { rank: 1, salvage_price: 0.01, due: day(40), borne_by: :seller }
+  for tenths in 1..=10 { _ = lot.observe(Volume.units(tenths * 100), downgrade) }
+  lot.fell(0.4, 1, day(30))
+  expect revised_cost(lot) == 0.01
+}
+
+test "a total that doesn't fit is refused" {
+  expect add_up([1.25, 2]) == 3.25
+  expect add_up(List.filled(10_000, cost(1_000_000, 10_000_000))) fails Problem {
+    reason: :too_large,
+    ..,
+  }
+}
