@@ -1,0 +1,58 @@
+// The library's entry point, which revises a timber sale after beetle surveys.
+import json { Json }
+import time { Date }
+import ./cutting { Cut, Deadline, Harvested }
+import ./history { Loss, LotHistory }
+import ./pricing
+import ./sale { Sale }
+import ./units { Money }
+import ./validation
+
+pub data Revision {
+  as_of: Date,
+  losses: List<Loss>,  // In the order they were found.
+  harvested: List<Harvested>,
+  cutting_list: List<Cut>,  // The most urgent first.
+  salvage_deadlines: List<Deadline>,
+  price: PriceChange,
+}
+
+pub data PriceChange {
+  agreed: Money,
+  reduction: Money,  // For the losses that the seller bears.
+  revised: Money,
+  change: Money,
+}
+
+pub Revision is Json
+
+// Fails with a Problem if the sale's records contradict each other.
+pub fn revise(sale: Sale) -> Revision {
+  validation.validate(sale)
+
+  lots = replay_all(sale)
+  cutting_list = lots.flat_map(lot => cutting.left_to_cut(sale, lot)).sorted_by(cut => cut.cut_by)
+
+  Revision {
+    as_of: sale.as_of,
+    losses: lots.flat_map(lot => lot.losses).sorted_by(loss => loss.found),
+    harvested: lots.flat_map(lot => cutting.harvested(sale, lot)).sorted_by(cut => cut.date),
+    salvage_deadlines: cutting.salvage_deadlines(cutting_list, sale.as_of),
+    cutting_list,
+    price: price_change(lots),
+  }
+}
+
+fn replay_all(sale: Sale) -> List<LotHistory> {
+  surveys = sale.surveys.group_by(survey => survey.stand)
+  harvests = sale.harvests.group_by(harvest => harvest.stand)
+  sale.contract.stands.flat_map(stand => {
+    history.replay(sale, stand, surveys.get(stand.name) else [], harvests.get(stand.name) else [])
+  })
+}
+
+fn price_change(lots: [LotHistory]) -> PriceChange {
+  agreed = pricing.add_up(lots.map(history => pricing.cost(history.lot.volume, history.lot.price)))
+  revised = pricing.add_up(lots.map(history => pricing.revised_cost(history.ledger)))
+  PriceChange { agreed, reduction: agreed - revised, revised, change: revised - agreed }
+}
