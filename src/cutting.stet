@@ -3,9 +3,10 @@ import json { Json }
 import time { Date }
 import ./history { LotHistory }
 import ./sale { Sale }
+import ./substitutes { Offer }
 import ./units { CubicMetres, Price }
 
-pub type Kind = salvage | sound
+pub type Kind = salvage | sound | substitute
 
 // A line of the cutting list. The wood was contracted as `grade`, and is to be cut as `cut_as`.
 pub data Cut {
@@ -48,6 +49,19 @@ pub fn left_to_cut(sale: Sale, history: LotHistory) -> List<Cut> {
     volume: parcels.sum(parcel => parcel.volume),
     price,
   })
+}
+
+pub fn substitute_cut(offer: Offer) -> Cut {
+  Cut {
+    cut_by: offer.cut_by,
+    stand: offer.stand,
+    kind: :substitute,
+    species: offer.species,
+    grade: offer.grade,
+    cut_as: offer.cut_as,
+    volume: offer.volume,
+    price: offer.price,
+  }
 }
 
 pub fn harvested(sale: Sale, history: LotHistory) -> List<Harvested> {

@@ -5,6 +5,7 @@ import ./cutting { Cut, Deadline, Harvested }
 import ./history { Loss, LotHistory }
 import ./pricing
 import ./sale { Sale }
+import ./substitutes { Offer, Shortfall, may_be_offered }
 import ./units { Money }
 import ./validation
 
@@ -12,6 +13,8 @@ pub data Revision {
   as_of: Date,
   losses: List<Loss>,  // In the order they were found.
   harvested: List<Harvested>,
+  substitutes: List<Offer>,
+  shortfalls: List<Shortfall>,
   cutting_list: List<Cut>,  // The most urgent first.
   salvage_deadlines: List<Deadline>,
   price: PriceChange,
@@ -19,7 +22,8 @@ pub data Revision {
 
 pub data PriceChange {
   agreed: Money,
-  reduction: Money,  // For the losses that the seller bears.
+  reduction: Money,    // For the losses that the seller bears.
+  substitutes: Money,  // If the buyer accepts every offer.
   revised: Money,
   change: Money,
 }
@@ -28,18 +32,27 @@ pub Revision is Json
 
 // Fails with a Problem if the sale's records contradict each other.
 pub fn revise(sale: Sale) -> Revision {
+  claim if succeeds {
+    every offer in result.substitutes { may_be_offered(sale, offer.stand) }
+  }
+
   validation.validate(sale)
 
   lots = replay_all(sale)
-  cutting_list = lots.flat_map(lot => cutting.left_to_cut(sale, lot)).sorted_by(cut => cut.cut_by)
+  proposal = substitutes.propose(sale, lots)
+  cuts = lots.flat_map(lot => cutting.left_to_cut(sale, lot))
+    + proposal.offers.map(cutting.substitute_cut)
+  cutting_list = cuts.sorted_by(cut => cut.cut_by)
 
   Revision {
     as_of: sale.as_of,
     losses: lots.flat_map(lot => lot.losses).sorted_by(loss => loss.found),
     harvested: lots.flat_map(lot => cutting.harvested(sale, lot)).sorted_by(cut => cut.date),
+    substitutes: proposal.offers,
+    shortfalls: proposal.shortfalls,
     salvage_deadlines: cutting.salvage_deadlines(cutting_list, sale.as_of),
     cutting_list,
-    price: price_change(lots),
+    price: price_change(lots, proposal.offers),
   }
 }
 
@@ -51,8 +64,16 @@ fn replay_all(sale: Sale) -> List<LotHistory> {
   })
 }
 
-fn price_change(lots: [LotHistory]) -> PriceChange {
+fn price_change(lots: [LotHistory], offers: [Offer]) -> PriceChange {
   agreed = pricing.add_up(lots.map(history => pricing.cost(history.lot.volume, history.lot.price)))
-  revised = pricing.add_up(lots.map(history => pricing.revised_cost(history.ledger)))
-  PriceChange { agreed, reduction: agreed - revised, revised, change: revised - agreed }
+  repriced = pricing.add_up(lots.map(history => pricing.revised_cost(history.ledger)))
+  added = pricing.add_up(offers.map(offer => pricing.cost(offer.volume, offer.price)))
+  revised = pricing.add_up([repriced, added])
+  PriceChange {
+    agreed,
+    reduction: agreed - repriced,
+    substitutes: added,
+    revised,
+    change: revised - agreed,
+  }
 }

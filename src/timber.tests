@@ -1,5 +1,6 @@
-import ./helpers { day, harvest, spruce_sale, survey }
+import ./helpers { day, harvest, spruce_sale, spruce_stand, survey }
 import ./problem { Problem }
+import ./sale { Damage, Lot, SoldStand, Stand, Survey }
 
 fn cuts(revision: Revision) -> List<Text> {
   revision.cutting_list.map(cut => {
@@ -36,4 +37,78 @@ test "salvage is overdue from the day after its deadline" {
 
 test "a sale is validated before it's revised" {
   expect revise(spruce_sale([survey(50, [("Z", 1)])])) fails Problem { reason: :unknown_grade, .. }
+}
+
+// North has lost 100 cubic metres of A at the seller's risk.
+fn damaged_sale(register: [Stand]) -> Sale {
+  Sale { ..spruce_sale([survey(50, [("B", 100)])]), as_of: day(60), register: copy register }
+}
+
+fn offers(sale: Sale) -> List<Text> {
+  revise(sale).substitutes.map(offer => {
+    "{offer.volume.to_int(:down)} {offer.cut_as} from {offer.stand} for {offer.grade}"
+  })
+}
+
+test "substitutes go on the cutting list at the agreed price, and the rest is a shortfall" {
+  revision = revise(damaged_sale([spruce_stand("East", "A", 60), spruce_stand("West", "B", 99)]))
+  expect cuts(revision).last() == "2026-07-20 East substitute 60.000 A at 100.00"
+  expect revision.shortfalls
+    == [Shortfall { stand: "North", species: "spruce", grade: "A", volume: 40 }]
+  expect revision.price == PriceChange {
+    agreed: 30_000,
+    reduction: 3_000,
+    substitutes: 6_000,
+    revised: 33_000,
+    change: 3_000,
+  }
+}
+
+test "protected, sold, contracted and infested stands are passed over" {
+  var sale = damaged_sale([
+    spruce_stand("Reserve", "A", 500, :protected),
+    spruce_stand("Gone", "A", 500, :sold),
+    spruce_stand("Ours", "A", 500),
+    spruce_stand("Attacked", "A", 500),
+    spruce_stand("Damaged", "A", 500),
+    spruce_stand("Clean", "A", 500),
+  ])
+  sale.contract.stands.push(SoldStand { name: "Ours", cut_by: day(200), lots: [] })
+  sale.surveys.append([
+    Survey { stand: "Attacked", date: day(20), infested_since: day(15) },
+    Survey { stand: "Attacked", date: day(55) },
+    Survey { ..survey(20, [("B", 1)]), stand: "Damaged" },
+    Survey { stand: "Clean", date: day(20) },
+  ])
+  expect offers(sale) == ["100 A from Clean for A"]
+}
+
+test "wood is replaced once, and only if the seller bore its loss" {
+  var sale = damaged_sale([spruce_stand("East", "A", 500)])
+  sale.surveys.push(survey(55, [("C", 100)]))
+  expect offers(sale) == ["100 A from East for A"]
+
+  sale.contract.stands[0].lots[0].replaced = 70
+  expect offers(sale) == ["30 A from East for A"]
+
+  sale.contract.risk_passes = :at_signing
+  expect offers(sale).is_empty() and revise(sale).shortfalls.is_empty()
+}
+
+test "the best lot chooses first, and each takes the nearest grade" {
+  var sale = damaged_sale([spruce_stand("East", "A", 110), spruce_stand("West", "B", 30)])
+  sale.contract.stands[0].lots.insert(0, Lot {
+    species: "spruce",
+    grade: "B",
+    volume: 50,
+    price: 80,
+  })
+
+  sale.surveys[0].damage.push(Damage { species: "spruce", grade: "B", now: "C", volume: 50 })
+  expect offers(sale) == ["100 A from East for A", "30 B from West for B", "10 A from East for B"]
+}
+
+test "a substitute is never due sooner than salvage would be" {
+  sale = Sale { ..damaged_sale([spruce_stand("East", "A", 500)]), as_of: day(190) }
+  expect revise(sale).substitutes.map(offer => offer.cut_by) == [day(220)]
 }
