@@ -1,0 +1,92 @@
+// Lays a revision out as plain text, for people to read.
+import unicode { Align }
+import ./timber { PriceChange, Revision }
+import ./units { CubicMetres, Money }
+
+// These columns hold numbers, and are aligned right.
+const numeric: List<Text> = ["m3", "price/m3", "lost/m3"]
+
+pub fn render(revision: Revision) -> Text {
+  losses = revision.losses.map(loss => row([
+    "{loss.found}",
+    loss.stand,
+    "{loss.species} {loss.grade}",
+    "{loss.from} to {loss.to}",
+    volume(loss.volume),
+    money(loss.value_lost),
+    "{loss.borne_by}, {loss.ground.explanation}",
+  ]))
+
+  harvested = revision.harvested.map(cut => row([
+    "{cut.date}",
+    cut.stand,
+    "{cut.species} {cut.grade}",
+    cut.cut_as,
+    volume(cut.volume),
+    money(cut.price),
+  ]))
+
+  offers = revision.substitutes.map(offer => row([
+    offer.replaces,
+    "{offer.species} {offer.grade}",
+    offer.stand,
+    offer.cut_as,
+    volume(offer.volume),
+  ]))
+
+  shortfalls = revision.shortfalls.map(lot => row([
+    lot.stand,
+    "{lot.species} {lot.grade}",
+    volume(lot.volume),
+  ]))
+
+  cuts = revision.cutting_list.map(cut => row([
+    "{cut.cut_by}",
+    cut.stand,
+    cut.kind.name,
+    "{cut.species} {cut.grade}",
+    cut.cut_as,
+    volume(cut.volume),
+    money(cut.price),
+  ]))
+
+  deadlines = revision.salvage_deadlines.map(due => row([
+    "{due.cut_by}",
+    due.stand,
+    volume(due.volume),
+    if due.is_overdue { "overdue" } else { "open" },
+  ]))
+
+  "Revision as of {revision.as_of}\n"
+    + section("Losses", ["found", "stand", "lot", "grade", "m3", "lost/m3", "borne by"], losses)
+    + section("Already cut", ["date", "stand", "lot", "cut as", "m3", "price/m3"], harvested)
+    + section("Substitutes", ["for", "lot", "from", "grade", "m3"], offers)
+    + section("Without a substitute", ["stand", "lot", "m3"], shortfalls)
+    + section("Cutting list", ["cut by", "stand", "kind", "lot", "cut as", "m3", "price/m3"], cuts)
+    + section("Salvage deadlines", ["cut by", "stand", "m3", "status"], deadlines)
+    + price_section(revision.price)
+}
+
+fn row(take cells: List<Text>) -> List<Text> { cells }
+fn volume(amount: CubicMetres) -> Text { amount.text().with_commas() }
+fn money(amount: Money) -> Text { amount.text().with_commas() }
+
+fn section(title: Str, headings: List<Text>, rows: List<List<Text>>) -> Text {
+  if rows.is_empty() { return "\n{title}: none\n" }
+
+  alignments = headings.map(heading => if numeric.has(heading) { Align.right } else { Align.left })
+  "\n{title}\n" + unicode.format_table([headings] + rows, alignments)
+}
+
+fn price_section(price: PriceChange) -> Text {
+  sign = if price.change > 0 { "+" } else { "" }
+  rows: List<List<Text>> = [
+    ["agreed", money(price.agreed)],
+    ["seller's losses", money(-price.reduction)],
+    ["substitutes", money(price.substitutes)],
+    ["revised", money(price.revised)],
+    ["change", sign + money(price.change)],
+  ]
+
+  "\nPrice\n" + unicode.format_table(rows, [:left, :right])
+}
