@@ -14,8 +14,8 @@ SPEC.md is a short brief. These are the choices that move money, and the owner s
 4. **What is comparable and healthy?** The same species, at the same grade or a better one, in a
    stand where no survey has found beetles. A stand that was never surveyed counts as healthy.
 5. **Can a later record undo a loss?** No. A survey that finds less than an earlier one changes
-   nothing, and a harvest of more sound wood than the surveys left is refused. To withdraw a
-   finding, the forester corrects that survey.
+   nothing. A load that is graded better than the surveyed wood is taken to be other trees, and is
+   refused if no such trees are left. To withdraw a finding, the forester corrects that survey.
 
 ## Rules that must always hold
 1. Wood that was cut before the infestation keeps its agreed price.
@@ -26,3 +26,23 @@ SPEC.md is a short brief. These are the choices that move money, and the owner s
    and no substitute wood is promised twice.
 6. Only a loss that the seller bears lowers the price. No loss raises it, or takes it below what the
    wood is still worth.
+
+## Other rules
+- The risk is the buyer's on the day that it passes. A deadline is missed on the day after it.
+- Damaged wood is due `salvage_days` after it's first found, or after the signing if that is later,
+  and never later than the stand's `cut_by`. Further decay doesn't restart the clock.
+- When a record doesn't say which trees, it's the damaged wood that decays further before sound wood
+  does, and the oldest damage that decays or is cut first.
+- On one day, surveys come before harvests. Of two surveys, the larger finding counts.
+- In an infested stand, a harvest that is graded worse than the surveys explain is a loss, found on
+  that day. Wood that is graded better than it was contracted keeps its agreed price.
+- A salvage price above what the wood was worth leaves its price as it was. A loss to a grade with
+  no salvage price is refused, whoever bears it.
+- Substitutes are offered only for wood that left its contracted grade at the seller's risk. The
+  best lots choose first, in the contract's order, and take the nearest grade.
+- A substitute is due on the `cut_by` of the stand it replaces, or `salvage_days` after the revision
+  if that is later.
+- Each lot and each substitute is rounded to the cent once, with half a cent going up.
+- A sale is refused if a record needs more wood than is standing or is dated after the revision, if
+  a harvest is outside the contract or before the signing, if a contracted stand is protected, if
+  anything is declared twice, or if two names differ only in case or surrounding spaces.
