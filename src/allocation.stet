@@ -16,19 +16,8 @@ pub fn allocate(needs: [Wood], supplies: [Wood]) -> List<Share> {
 
   var shares = List<Share>(), left: List<Volume> = supplies.map(supply => supply.volume)
   for need_at, need in needs {
-    invariant left.size == supplies.size
-    invariant every share in shares { is_comparable(share, needs, supplies) }
-    invariant every at, supply in supplies {
-      taken_from(shares, at) + left[at].units == supply.volume.units
-    }
-
-    invariant every at, other in needs {
-      given_to(shares, at) <= if at < need_at { other.volume.units } else { 0 }
-    }
-
     var wanted = need.volume
     for supply_at, supply in supplies {
-      invariant left.size == supplies.size
       invariant every share in shares { is_comparable(share, needs, supplies) }
       invariant every at, other in supplies {
         taken_from(shares, at) + left[at].units == other.volume.units

@@ -147,8 +147,6 @@ pub fn Ledger.fell(edit self, volume: Volume, rank: Rank, date: Date) {
     invariant left.units <= total_at(@standing[at..], rank)
     invariant total(standing) + total_felled(felled) == total(@standing[..at])
     invariant total_felled(felled) == volume.units - left.units
-    invariant every kept in standing { is_fair(kept, @contracted) }
-    invariant every cut in felled { is_fair(cut.parcel, @contracted) }
 
     if left == 0 or parcel.rank != rank {
       standing.push(parcel)

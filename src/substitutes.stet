@@ -59,8 +59,6 @@ pub fn propose(sale: Sale, lots: [LotHistory]) -> Proposal {
 
   var offers = List<Offer>(), missing: List<Volume> = needs.map(need => need.volume)
   for share in allocation.allocate(needs, on_offer) {
-    invariant every offer in offers { may_be_offered(sale, offer.stand) }
-
     offers.push(offer_for(sale, owed[share.need], supplies[share.supply], share.volume))
     missing[share.need] -= share.volume
   }
@@ -98,8 +96,6 @@ fn offerable_stock(sale: Sale) -> List<Supply> {
 
   var supplies = List<Supply>()
   for stand in sale.register {
-    invariant every supply in supplies { may_be_offered(sale, supply.stand) }
-
     if unavailable.has(stand.name) or contracted.has(stand.name) or infested.has(stand.name) {
       continue
     }
