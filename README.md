@@ -52,7 +52,7 @@ Proved, for every input:
 - A revision never offers a stand that is protected, sold, in this contract or found infested.
 - A loss that is found after the deadline is the buyer's, and any other goes by the risk clause. A
   buyer's loss leaves the price alone, and a seller's lowers it by just the value lost. Working out
-  the deadline and the date of the loss is only tested.
+  the deadline and the date of the loss, and applying the verdict to the right wood, is only tested.
 - Recording a finding in a lot downgrades exactly the volume beyond what was already known at that
   grade or worse, and never touches wood that is cut. Turning surveys into findings is only tested.
 - A lot's standing and cut wood always add up to its contracted volume. Wood that has its contracted
