@@ -15,6 +15,13 @@ fn prices_when_cut(sale: Sale) -> List<Price> {
   lots_of(sale)[0].ledger.felled.map(cut => cut.parcel.price)
 }
 
+// North also has 50 cubic metres of spruce B at 80.
+fn sale_of_two_grades(surveys: [Survey], harvests: [Harvest]) -> Sale {
+  var sale = spruce_sale(surveys, harvests)
+  sale.contract.stands[0].lots.push(Lot { species: "spruce", grade: "B", volume: 50, price: 80 })
+  sale
+}
+
 test "a repeated survey adds only what is new" {
   sale = spruce_sale([
     survey(50, [("B", 100)]),
@@ -56,8 +63,8 @@ test "damage after the contract's own deadline is the buyer's" {
 
 test "overdue wood makes the buyer answer for the stand's other lots" {
   other = Damage { species: "spruce", grade: "B", now: "C", volume: 5 }
-  var sale = spruce_sale([survey(50, [("B", 100)]), Survey { ..survey(81, []), damage: [other] }])
-  sale.contract.stands[0].lots.push(Lot { species: "spruce", grade: "B", volume: 50, price: 80 })
+  surveys = [survey(50, [("B", 100)]), Survey { ..survey(81, []), damage: [other] }]
+  sale = sale_of_two_grades(surveys, [])
   expect losses(sale) == ["100 A>B before_risk_passed", "5 B>C missed_deadline"]
 }
 
@@ -92,4 +99,24 @@ test "a loss needs a salvage price" {
     ..spruce_sale([survey(50, [("C", 0), ("B", 1)])]),
     salvage_prices: [],
   }) fails Problem { subject: "spruce B", reason: :no_salvage_price }
+}
+
+test "a harvest is taken from the lot of its own grade alone" {
+  sale = sale_of_two_grades([], [harvest(20, 30), Harvest { ..harvest(20, 5), grade: "B" }])
+  expect lots_of(sale).map(lot => lot.ledger.standing_from(0)) == [270, 45]
+}
+
+test "a load that is graded better than it was contracted counts as contracted" {
+  better = Harvest { ..harvest(60, 20, "A"), grade: "B" }
+  lot = lots_of(sale_of_two_grades([survey(50, [("B", 100)])], [better]))[1]
+  expect lot.ledger.felled.map(cut => (cut.parcel.volume, cut.parcel.rank, cut.parcel.price))
+    == [(20, 1, 80)]
+  expect lot.losses.is_empty()
+}
+
+test "the first loss happened when the attack began, and a later one when it was found" {
+  first = Survey { ..survey(50, [("B", 100)]), infested_since: day(40) }
+  lot = lots_of(spruce_sale([first, survey(60, [("B", 120)])]))[0]
+  expect lot.losses.map(loss => (loss.happened, loss.found))
+    == [(day(40), day(50)), (day(60), day(60))]
 }

@@ -1,6 +1,6 @@
 import ./helpers { day, harvest, spruce_sale, spruce_stand, survey }
 import ./problem { Problem }
-import ./sale { Damage, Lot, SoldStand, Stand, Survey }
+import ./sale { Damage, Harvest, Lot, SoldStand, Stand, Survey }
 
 fn cuts(revision: Revision) -> List<Text> {
   revision.cutting_list.map(cut => {
@@ -33,6 +33,29 @@ test "salvage is overdue from the day after its deadline" {
   sale = Sale { ..spruce_sale([survey(50, [("B", 60), ("C", 40)])]), as_of: day(today) }
   expect revise(sale).salvage_deadlines
     == [Deadline { cut_by: day(80), stand: "North", volume: 100, is_overdue: today == 81 }]
+}
+
+// South is sold after North, on the same terms.
+fn sale_of_two_stands(surveys: [Survey], harvests: [Harvest]) -> Sale {
+  var sale = spruce_sale(surveys, harvests)
+  sale.contract.stands.push(SoldStand { ..sale.contract.stands[0], name: "South" })
+  sale
+}
+
+test "each stand has its own harvests, and they are listed by date" {
+  harvests = [harvest(40, 1), Harvest { ..harvest(30, 2), stand: "South" }, harvest(20, 4)]
+  revision = revise(sale_of_two_stands([], harvests))
+  expect revision.harvested.map(cut => "{cut.date} {cut.stand} {cut.volume}")
+    == ["2026-01-21 North 4.000", "2026-01-31 South 2.000", "2026-02-10 North 1.000"]
+  expect revision.cutting_list.map(cut => cut.volume) == [295, 298]
+}
+
+test "two stands that are due on one day have a salvage deadline each" {
+  surveys = [survey(50, [("B", 60)]), Survey { ..survey(50, [("B", 7)]), stand: "South" }]
+  expect revise(sale_of_two_stands(surveys, [])).salvage_deadlines == [
+    Deadline { cut_by: day(80), stand: "North", volume: 60, is_overdue: true },
+    Deadline { cut_by: day(80), stand: "South", volume: 7, is_overdue: true },
+  ]
 }
 
 test "a sale is validated before it's revised" {
