@@ -1,186 +1,157 @@
-// Compares the library with a slow model that follows every cubic metre by itself, and tries the
-// rules in NOTES.md on the same generated sales.
-import ./helpers { day, spruce_sale }
+// Compares the library with a slow model that follows every log by itself. The model reads a sale's
+// fields, and calls none of the library's code.
+import time { Date }
+import ./cutting { Cut, Deadline, Harvested }
+import ./helpers { day }
+import ./history { Loss }
 import ./problem { Problem }
-import ./risk { Clause }
-import ./sale { Damage, Harvest, Lot, Sale, SalvagePrice, Survey }
-import ./timber { Revision, revise }
-import ./units { CubicMetres, Price, Volume }
+import ./risk { Ground }
+import ./sale { Lot, Sale, Survey }
+import ./timber { PriceChange, revise }
+import ./units { CubicMetres, Money, Price, Volume }
+import ./worlds { World, last_day }
 
-// The world is small, so that records often share a day or fall on a deadline.
-type Day = Int where 0 <= it <= 12
-type Count = Int where 0 <= it <= 3
-type Grade = Int where 0 <= it <= 3
-type Species = spruce | pine
-type Passing = at_signing | on(Day) | at_felling
-
-data Visit { on: Day, backdated: Count?, species: Species, b: Count, c: Count, d: Count }
-data Load { on: Day, species: Species, grade: Grade, volume: Count }
-
-data World { passing: Passing, salvage_days: Count, visits: List<Visit>, loads: List<Load> }
-  where visits.size <= 6 and loads.size <= 6
-
-const grades: List<Text> = ["A", "B", "C", "D"]
-const signed = 2
-const cut_by = 10
-const lot_size = 14
-
-// The first price is the agreed one.
-fn price_of(species: Species, grade: Int) -> Int {
-  prices = if species == :spruce { [100, 70, 45, 10] } else { [80, 61, 33, 0] }
-  prices[grade]
-}
-
-fn Load.day(self) -> Int { max(@on, signed) }
-
-fn World.sale(self) -> Sale {
-  var sale = Sale { ..spruce_sale(), grades, salvage_prices: [] }
-  sale.contract.signed = day(signed)
-  sale.contract.salvage_days = @salvage_days
-  sale.contract.risk_passes = match @passing {
-    :at_signing => Clause.at_signing
-    :on(number) => Clause.on(day(number))
-    :at_felling => Clause.at_felling
-  }
-
-  edit stand = sale.contract.stands[0]
-  stand.cut_by = day(cut_by)
-  stand.lots = Species.all.map(species => Lot {
-    species: species.name,
-    grade: "A",
-    volume: Volume(lot_size),
-    price: Price(price_of(species, 0)),
-  })
-
-  sale.salvage_prices = Species.all.flat_map(species => [1, 2, 3].map(grade => SalvagePrice {
-    species: species.name,
-    grade: grades[grade],
-    price: Price(price_of(species, grade)),
-  }))
-
-  sale.surveys = @visits.map(visit => visit.survey())
-  sale.harvests = @loads.map(load => load.harvest())
-  sale
-}
-
-fn Visit.survey(self) -> Survey {
-  found = [("B", @b), ("C", @c), ("D", @d)]
-  Survey {
-    stand: "North",
-    date: day(@on),
-    infested_since: @backdated.map(days => day(@on - days)),
-    damage: found.map(((now, count)) => Damage {
-      species: @species.name,
-      grade: "A",
-      now,
-      volume: Volume(count),
-    }),
-  }
-}
-
-fn Load.harvest(self) -> Harvest {
-  Harvest {
-    stand: "North",
-    date: day(@day()),
-    species: @species.name,
-    grade: "A",
-    cut_as: grades[@grade],
-    volume: Volume(@volume),
-  }
-}
-
-// One cubic metre.
 data Log {
-  species: Species,
-  price: Int,
-  grade: Int = 0,
-  due: Int = cut_by,
-  hit: Int = 99,
-  cut: Int? = none,
+  stand: Text,
+  lot: Lot,
+  rank: Int,
+  worth: Price,
+  price: Price,
+  due: Date,
+  hit: Int = 99,  // The day that it was first found damaged.
+  cut: Date? = none,
 }
 
-data Model { logs: List<Log>, losses: List<Text> = [] }
-data Today { number: Int, is_sellers: Bool, salvage_by: Int }
+// Each of `losses` is about one log.
+data Model { sale: Sale, log_size: Volume, logs: List<Log> = [], losses: List<Loss> = [] }
+
+data Today { number: Int, is_infested: Bool, happened: Date, ground: Ground }
 data Impossible {}
 
-fn World.began(self) -> Int? {
-  @visits
-    .filter(visit => visit.backdated is not none or visit.b + visit.c + visit.d > 0)
-    .map(visit => visit.on - (visit.backdated else 0))
-    .min()
+fn Model.rank(self, grade: Text) -> Int { @sale.grades.find(grade) else panic("a known grade") }
+fn Model.count(self, volume: CubicMetres) -> Int { volume.units / @log_size.units }
+
+fn Model.after_salvage(self, start: Date) -> Date {
+  start.plus_days(@sale.contract.salvage_days) else panic("a world's days are few")
 }
 
-fn World.today(self, number: Int, logs: [Log]) -> Today {
-  is_late = logs.any(log => log.cut is none and log.due < number)
-  was_graded = @visits.any(visit => visit.on < number and visit.b + visit.c + visit.d > 0)
-  happened = if was_graded { number } else { @began() else number }
-  passes = match @passing {
-    :at_signing => signed
+fn Log.stands_in(self, stand: Str, lot: Lot) -> Bool {
+  @cut is none and @stand == stand and @lot == lot
+}
+
+fn has_damage(survey: Survey) -> Bool { survey.damage.sum(damage => damage.volume.units) > 0 }
+
+fn Model.today(self, stand: Str, number: Int) -> Today {
+  date = day(number)
+  surveys = @sale.surveys.filter(survey => survey.stand == stand)
+  signs = surveys.filter_map(survey => survey.infested_since)
+    + surveys.filter(has_damage).map(survey => survey.date)
+  was_graded = surveys.any(survey => survey.date < date and has_damage(survey))
+  happened = if was_graded { date } else { signs.min() else date }
+  passes = match @sale.contract.risk_passes {
+    :at_signing => @sale.contract.signed
     :on(then) => then
-    :at_felling => 999
+    :at_felling => day(999)
   }
 
-  Today {
-    number,
-    is_sellers: not is_late and happened < passes,
-    salvage_by: max(number, signed) + @salvage_days,
+  ground = if @logs.any(log => log.stand == stand and log.cut is none and log.due < date) {
+    Ground.missed_deadline
+  } else if happened < passes {
+    Ground.before_risk_passed
+  } else {
+    Ground.after_risk_passed
   }
+
+  Today { number, is_infested: signs.any(sign => sign <= date), happened, ground }
 }
 
-// Returns the worst standing log that is no worse than `grade`, and of those the first to be hit.
-fn Model.pick(self, species: Species, grade: Int) -> Int {
+// Returns the worst standing log that is no worse than `rank`, and of those the first to be hit.
+fn Model.pick(self, stand: Str, lot: Lot, rank: Int) -> Int {
   fits = List
     .filled_by(@logs.size, at => at)
-    .filter(
-      at => @logs[at].species == species and @logs[at].cut is none and @logs[at].grade <= grade
-    )
-  fits.min_by(at => (-@logs[at].grade, @logs[at].hit)) else fail Impossible {}
+    .filter(at => @logs[at].rank <= rank and @logs[at].stands_in(stand, lot))
+  fits.min_by(at => (-@logs[at].rank, @logs[at].hit)) else fail Impossible {}
 }
 
-fn Model.decay(edit self, at: Int, grade: Int, today: Today) {
-  edit log = @logs[at]
-  party = if today.is_sellers { "seller" } else { "buyer" }
-  @losses.push("{day(today.number)} {log.species} {grades[log.grade]}>{grades[grade]} {party}")
-  if today.is_sellers {
-    log.price -= price_of(log.species, log.grade) - price_of(log.species, grade)
-  }
+fn Model.decay(edit self, at: Int, rank: Int, today: Today) {
+  var log = @logs[at]
+  to = @sale.grades[rank]
+  listed = @sale.salvage_prices.filter(one => one.species == log.lot.species and one.grade == to)
+  value_lost: Price = max(log.worth - listed[0].price, 0)
+  is_sellers = today.ground == :before_risk_passed
+  @losses.push(Loss {
+    stand: log.stand,
+    species: log.lot.species,
+    grade: log.lot.grade,
+    from: @sale.grades[log.rank],
+    to,
+    volume: @log_size,
+    value_lost,
+    happened: today.happened,
+    found: day(today.number),
+    borne_by: if is_sellers { :seller } else { :buyer },
+    ground: today.ground,
+  })
 
-  if log.grade == 0 {
-    log.due = min(cut_by, today.salvage_by)
+  if log.rank == @rank(log.lot.grade) {
+    log.due = min(log.due, @after_salvage(max(day(today.number), @sale.contract.signed)))
     log.hit = today.number
   }
 
-  log.grade = grade
+  if is_sellers { log.price -= value_lost }
+  log.worth -= value_lost
+  log.rank = rank
+  @logs[at] = log
 }
 
-fn World.model(self) -> Model {
-  var model = Model {
-    logs: Species.all.flat_map(species => List.filled(lot_size, Log {
-      species,
-      price: price_of(species, 0),
-    })),
-  }
-
-  for number in 0..=12 {
-    today = @today(number, model.logs)
-    for grade in reverse 1..4 {
-      for visit in @visits.filter(visit => visit.on == number) {
-        seen = [visit.b, visit.c, visit.d][grade - 1..].sum()
-        while model.logs.count(
-          log => log.species == visit.species and log.cut is none and log.grade >= grade
-        ) < seen {
-          model.decay(model.pick(visit.species, grade - 1), grade, today)
-        }
+fn Model.survey(edit self, stand: Str, lot: Lot, today: Today) {
+  surveys = @sale.surveys.filter(one => one.stand == stand and one.date == day(today.number))
+  for rank in reverse @rank(lot.grade) + 1..@sale.grades.size {
+    for survey in surveys {
+      seen = survey.damage
+        .filter(one => one.species == lot.species and one.grade == lot.grade)
+        .sum(one => if @rank(one.now) >= rank { @count(one.volume) } else { 0 })
+      while @logs.count(log => log.rank >= rank and log.stands_in(stand, lot)) < seen {
+        @decay(@pick(stand, lot, rank - 1), rank, today)
       }
     }
+  }
+}
 
-    is_infested = @began() is some(began) and began <= number
-    for load in @loads.filter(load => load.day() == number).sorted_by(load => load.grade) {
-      grade = if is_infested { load.grade } else { 0 }
-      for _ in 0..load.volume {
-        at = model.pick(load.species, grade)
-        if model.logs[at].grade < grade { model.decay(at, grade, today) }
-        model.logs[at].cut = number
+fn Model.harvest(edit self, stand: Str, lot: Lot, today: Today) {
+  loads = @sale.harvests
+    .filter(load => load.stand == stand and load.date == day(today.number))
+    .filter(load => load.species == lot.species and load.grade == lot.grade)
+  for load in loads.sorted_by(load => @rank(load.cut_as else lot.grade)) {
+    graded = @rank(if today.is_infested { load.cut_as else lot.grade } else { lot.grade })
+    rank = max(graded, @rank(lot.grade))
+    for _ in 0..@count(load.volume) {
+      at = @pick(stand, lot, rank)
+      if @logs[at].rank < rank { @decay(at, rank, today) }
+      @logs[at].cut = load.date
+    }
+  }
+}
+
+fn Model.of(sale: Sale, log_size: Volume) -> Model {
+  var model = Model { sale, log_size }
+  for stand in sale.contract.stands {
+    for lot in stand.lots {
+      model.logs.grow_by(model.count(lot.volume), Log {
+        stand: stand.name,
+        lot,
+        rank: model.rank(lot.grade),
+        worth: lot.price,
+        price: lot.price,
+        due: stand.cut_by,
+      })
+    }
+
+    for number in 0..=last_day {
+      today = model.today(stand.name, number)
+      for lot in stand.lots {
+        model.survey(stand.name, lot, today)
+        model.harvest(stand.name, lot, today)
       }
     }
   }
@@ -188,83 +159,90 @@ fn World.model(self) -> Model {
   model
 }
 
-fn per_cubic_metre(volume: CubicMetres, line: Text) -> List<Text> {
-  List.filled(volume.to_int(:up), line)
+fn Model.standing(self) -> List<Cut> {
+  @logs.filter(log => log.cut is none).map(log => Cut {
+    cut_by: log.due,
+    stand: log.stand,
+    kind: if log.hit <= last_day { :salvage } else { :sound },
+    species: log.lot.species,
+    grade: log.lot.grade,
+    cut_as: @sale.grades[log.rank],
+    volume: @log_size,
+    price: log.price,
+  })
 }
 
-fn revised(sale: Sale) -> Revision? {
-  revise(sale) catch _ { return none }
+fn Model.harvested(self) -> List<Harvested> {
+  @logs.filter_map(log => Harvested {
+    date: try log.cut,
+    stand: log.stand,
+    species: log.lot.species,
+    grade: log.lot.grade,
+    cut_as: @sale.grades[log.rank],
+    volume: @log_size,
+    price: log.price,
+  })
 }
+
+fn Model.deadlines(self) -> List<Deadline> {
+  salvage = @standing().filter(cut => cut.kind == :salvage)
+  var deadlines = List<Deadline>()
+  for cut_by in day(0).through(day(last_day)) {
+    for stand in @sale.contract.stands.map(stand => stand.name) {
+      due = salvage.filter(cut => cut.cut_by == cut_by and cut.stand == stand)
+      if due.is_empty() { continue }
+      volume = due.sum(cut => cut.volume)
+      deadlines.push(Deadline { cut_by, stand, volume, is_overdue: @sale.as_of > cut_by })
+    }
+  }
+
+  deadlines
+}
+
+// What some logs cost together, to the nearest cent.
+fn Model.bill(self, prices: [Price]) -> Money {
+  exact = prices.sum(price => price.units * @log_size.units)
+  Money.units(exact / 1000 + if exact % 1000 >= 500 { 1 } else { 0 })
+}
+
+fn Model.price(self) -> PriceChange {
+  lots = @logs.group_by(log => (log.stand, log.lot.species, log.lot.grade)).values()
+  agreed = lots.sum(logs => @bill(logs.map(log => log.lot.price)))
+  revised = lots.sum(logs => @bill(logs.map(log => log.price)))
+  reduction = agreed - revised
+  PriceChange { agreed, reduction, substitutes: 0, revised, change: -reduction }
+}
+
+// Repeats a line of a revision once for each of its logs.
+fn Model.per_log<Line: Copy>(self, volume: CubicMetres, line: Line) -> List<Line> {
+  expect volume > 0 and volume.units % @log_size.units == 0
+  List.filled(@count(volume), line)
+}
+
+fn in_any_order<Line: Shown>(lines: [Line]) -> List<Text> { lines.map(line => "{line}").sorted() }
 
 test "a revision agrees with the model" (world: World) {
-  model = world.model() catch _ {
-    expect revise(world.sale()) fails Problem { reason: :overcut | :more_than_stands, .. }
+  sale = world.sale()
+  volume = world.logs(1)
+  model = Model.of(sale, volume) catch _ {
+    expect revise(sale) fails Problem { reason: :overcut | :more_than_stands, .. }
     return
   }
 
-  revision = revise(world.sale())
-  losses = revision.losses.flat_map(
-    loss => per_cubic_metre(
-      loss.volume,
-      "{loss.found} {loss.species} {loss.from}>{loss.to} {loss.borne_by}",
-    )
-  )
-  expect losses.sorted() == model.losses.sorted()
+  revision = revise(sale)
+  losses = revision.losses.flat_map(loss => model.per_log(loss.volume, Loss { ..loss, volume }))
+  expect in_any_order(losses) == in_any_order(model.losses)
+  expect revision.losses.map(loss => loss.found).is_sorted()
 
-  standing = revision.cutting_list.flat_map(
-    cut => per_cubic_metre(cut.volume, "due {cut.cut_by} {cut.species} {cut.cut_as} {cut.price}")
-  )
-  felled = revision.harvested.flat_map(
-    cut => per_cubic_metre(cut.volume, "cut {cut.date} {cut.species} {cut.cut_as} {cut.price}")
-  )
-  logs = model.logs.map(log => {
-    state = if log.cut is some(number) { "cut {day(number)}" } else { "due {day(log.due)}" }
-    "{state} {log.species} {grades[log.grade]} {Price(log.price)}"
-  })
+  cuts = revision.cutting_list.flat_map(cut => model.per_log(cut.volume, Cut { ..cut, volume }))
+  expect in_any_order(cuts) == in_any_order(model.standing())
+  expect revision.cutting_list.map(cut => cut.cut_by).is_sorted()
 
-  expect (standing + felled).sorted() == logs.sorted()
-  expect revision.price.revised.units == 100 * model.logs.sum(log => log.price)
-}
+  felled =
+    revision.harvested.flat_map(cut => model.per_log(cut.volume, Harvested { ..cut, volume }))
+  expect in_any_order(felled) == in_any_order(model.harvested())
+  expect revision.harvested.map(cut => cut.date).is_sorted()
 
-test "the order of the records doesn't matter, and nor does a second copy of each survey" (
-  world: World,
-) {
-  sale = world.sale()
-  shuffled = Sale {
-    ..sale,
-    surveys: sale.surveys.reversed() + sale.surveys,
-    harvests: sale.harvests.reversed(),
-  }
-
-  expect revised(shuffled) == revised(sale)
-}
-
-test "a later survey that finds the same damage changes nothing" (world: World, later: Count) {
-  var sale = Sale { ..world.sale(), harvests: [] }
-  first = revise(sale)
-  sale.surveys += sale.surveys.map(survey => Survey { ..survey, date: day(12 + later) })
-  expect revise(sale) == first
-}
-
-test "wood cut before the infestation keeps its agreed price" (world: World) {
-  revision = revised(world.sale()) else return
-  for cut in revision.harvested.filter(cut => cut.date < day(world.began() else 99)) {
-    expect cut.price == if cut.species == "spruce" { 100 } else { 80 }
-  }
-}
-
-test "once the buyer has left wood standing too long, no decay lowers the price" (world: World) {
-  var sale = world.sale()
-  before = revised(sale) else return
-  damage = Species.all.map(species => Damage {
-    species: species.name,
-    grade: "A",
-    now: "D",
-    volume: before.cutting_list.filter(cut => cut.species == species.name).sum(cut => cut.volume),
-  })
-
-  sale.surveys.push(Survey { stand: "North", date: day(13), damage })
-  after = revise(sale)
-  expect after.cutting_list.all(cut => cut.cut_as == "D")
-  expect after.price == before.price and after.shortfalls == before.shortfalls
+  expect revision.salvage_deadlines == model.deadlines()
+  expect revision.price == model.price()
 }

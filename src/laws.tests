@@ -1,0 +1,67 @@
+// Tries rules that need no model on generated sales. Most of them compare two revisions.
+import ./helpers { day }
+import ./sale { Damage, Sale, Survey }
+import ./timber { Revision, revise }
+import ./worlds { Count, World, last_day }
+
+fn revised(sale: Sale) -> Revision? {
+  revise(sale) catch _ { return none }
+}
+
+test "the order of the records doesn't matter, and nor does a second copy of each survey" (
+  world: World,
+) {
+  sale = world.sale()
+  shuffled = Sale {
+    ..sale,
+    surveys: sale.surveys.reversed() + sale.surveys,
+    harvests: sale.harvests.reversed(),
+  }
+
+  expect revised(shuffled) == revised(sale)
+}
+
+test "a later survey that finds the same damage changes nothing" (world: World, later: Count) {
+  var sale = Sale { ..world.sale(), as_of: day(300), harvests: [] }
+  first = revise(sale)
+  sale.surveys += sale.surveys.map(survey => Survey { ..survey, date: day(last_day + later) })
+  expect revise(sale) == first
+}
+
+test "wood cut before the infestation keeps its agreed price" (world: World) {
+  sale = world.sale()
+  revision = revised(sale) else return
+  for stand in sale.contract.stands {
+    began = sale.surveys
+        .filter(survey => survey.stand == stand.name)
+        .filter(one => one.infested_since is not none or one.damage.any(found => found.volume > 0))
+        .map(survey => survey.infested_since else survey.date)
+        .min()
+      else day(99)
+    for cut in revision.harvested.filter(cut => cut.stand == stand.name and cut.date < began) {
+      lot = stand.lots.first_where(lot => lot.species == cut.species and lot.grade == cut.grade)
+      expect lot?.price == cut.price
+    }
+  }
+}
+
+test "once the buyer has left wood standing too long, no decay lowers the price" (world: World) {
+  var sale = Sale { ..world.sale(), as_of: day(300) }
+  before = revised(sale) else return
+  for stand in sale.contract.stands {
+    damage = stand.lots.map(lot => Damage {
+      species: lot.species,
+      grade: lot.grade,
+      now: "D",
+      volume: before.cutting_list
+        .filter(cut => (cut.stand, cut.species, cut.grade) == (stand.name, lot.species, lot.grade))
+        .sum(cut => cut.volume),
+    })
+
+    sale.surveys.push(Survey { stand: stand.name, date: day(last_day + 1), damage })
+  }
+
+  after = revise(sale)
+  expect after.cutting_list.all(cut => cut.cut_as == "D")
+  expect after.price == before.price and after.shortfalls == before.shortfalls
+}

@@ -1,0 +1,112 @@
+// Generated sales. A world is small, so that records often share a day or fall on a deadline, and
+// it counts wood in logs of one size, so that a model can follow each of them.
+import ./helpers { day }
+import ./risk { Clause }
+import ./sale { Contract, Damage, Harvest, Lot, Sale, SalvagePrice, SoldStand, Survey }
+import ./units { Price, Volume }
+
+pub const last_day = 12
+const signed = 2
+const grades: List<Text> = ["A", "B", "C", "D"]
+const species: List<Text> = ["spruce", "pine"]
+const plot_names: List<Text> = ["North", "South", "Brook"]
+
+// The species and the rank of each lot in a stand. Two share a species, and two a grade.
+const kinds: List<(Text, Int)> = [("spruce", 1), ("spruce", 0), ("pine", 0)]
+
+type Day = Int where 0 <= it <= last_day
+pub type Count = Int where 0 <= it <= 3
+type Spare = Int where 0 <= it <= 14
+type Grade = Int where 0 <= it <= 3
+type Litres = Int where 1 <= it <= 25_000
+type Passing = at_felling | on(Day) | at_signing
+
+pub data World {
+  log_litres: Litres,
+  passing: Passing,
+  salvage_days: Count,
+  salvage_prices: [[Price; 3]; 2],  // In any order, and not always below the agreed price.
+  plots: List<Plot>,
+} where 1 <= plots.size <= 3
+
+// A contracted stand.
+data Plot { days_early: Day, deals: [Deal; 3], visits: List<Visit>, loads: List<Load> }
+  where visits.size <= 6 and loads.size <= 6
+
+data Deal { spare: Spare, price: Price }
+
+// For each lot that it looked at, `found` has the logs that are now B, C and D.
+data Visit { on: Day, backdated: Count?, found: [[Count; 3]?; 3] }
+data Load { on: Day, lot: Int, cut_as: Grade?, logs: Count } where 0 <= lot < 3
+
+pub fn World.logs(self, count: Int) -> Volume { Volume.units(count * @log_litres) }
+
+// The sale is valid, though its surveys and harvests together may need more wood than there is.
+pub fn World.sale(self) -> Sale {
+  risk_passes = match @passing {
+    :at_signing => Clause.at_signing
+    :on(number) => Clause.on(day(number))
+    :at_felling => Clause.at_felling
+  }
+
+  contract = Contract { signed: day(signed), risk_passes, salvage_days: @salvage_days, stands: [] }
+  var sale = Sale { as_of: day(last_day), grades, contract }
+  for at, prices in @salvage_prices {
+    for worse, price in prices {
+      grade = grades[worse + 1]
+      sale.salvage_prices.push(SalvagePrice { species: species[at], grade, price })
+    }
+  }
+
+  for at, plot in @plots {
+    name = plot_names[at]
+    sale.contract.stands.push(SoldStand {
+      name,
+      cut_by: day(max(last_day - plot.days_early, signed)),
+      lots: List.filled_by(kinds.size, lot => @lot(plot, lot)),
+    })
+
+    sale.surveys.append(plot.visits.map(visit => @survey(name, visit)))
+    sale.harvests.append(plot.loads.map(load => @harvest(name, load)))
+  }
+
+  sale
+}
+
+// A lot is large enough for its surveys alone, and for its harvests alone.
+fn World.lot(self, plot: Plot, lot: Int) -> Lot {
+  surveyed = plot.visits.filter_map(visit => visit.found[lot]).map(found => found.sum()).max()
+  cut = plot.loads.filter(load => load.lot == lot).sum(load => load.logs)
+  deal = plot.deals[lot]
+  Lot {
+    species: kinds[lot].0,
+    grade: grades[kinds[lot].1],
+    volume: @logs(max(surveyed else 0, cut) + deal.spare),
+    price: deal.price,
+  }
+}
+
+fn World.survey(self, stand: Str, visit: Visit) -> Survey {
+  var damage = List<Damage>()
+  for lot, (name, rank) in kinds {
+    found = visit.found[lot] else continue
+    for now in rank + 1..grades.size {
+      volume = @logs(found[now - 1])
+      damage.push(Damage { species: name, grade: grades[rank], now: grades[now], volume })
+    }
+  }
+
+  infested_since = visit.backdated.map(days => day(visit.on - days))
+  Survey { stand, date: day(visit.on), infested_since, damage }
+}
+
+fn World.harvest(self, stand: Str, load: Load) -> Harvest {
+  Harvest {
+    stand,
+    date: day(max(load.on, signed)),
+    species: kinds[load.lot].0,
+    grade: grades[kinds[load.lot].1],
+    cut_as: load.cut_as.map(rank => grades[rank]),
+    volume: @logs(load.logs),
+  }
+}
