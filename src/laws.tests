@@ -2,7 +2,7 @@
 import ./helpers { day }
 import ./sale { Damage, Sale, Survey }
 import ./timber { Revision, revise }
-import ./worlds { Count, World, last_day }
+import ./worlds { Count, World, last_day, last_deadline }
 
 fn revised(sale: Sale) -> Revision? {
   revise(sale) catch _ { return none }
@@ -58,10 +58,11 @@ test "once the buyer has left wood standing too long, no decay lowers the price"
         .sum(cut => cut.volume),
     })
 
-    sale.surveys.push(Survey { stand: stand.name, date: day(last_day + 1), damage })
+    sale.surveys.push(Survey { stand: stand.name, date: day(last_deadline + 1), damage })
   }
 
   after = revise(sale)
-  expect after.cutting_list.all(cut => cut.cut_as == "D")
+  expect after.cutting_list.all(cut => cut.kind == :substitute or cut.cut_as == "D")
+  expect after.substitutes == before.substitutes
   expect after.price == before.price and after.shortfalls == before.shortfalls
 }

@@ -6,10 +6,11 @@ import ./helpers { day }
 import ./history { Loss }
 import ./problem { Problem }
 import ./risk { Ground }
-import ./sale { Lot, Sale, Survey }
+import ./sale { Lot, Sale, SoldStand, Survey }
+import ./substitutes { Offer, Shortfall }
 import ./timber { PriceChange, revise }
 import ./units { CubicMetres, Money, Price, Volume }
-import ./worlds { World, last_day }
+import ./worlds { World, last_day, last_deadline }
 
 data Log {
   stand: Text,
@@ -20,10 +21,21 @@ data Log {
   due: Date,
   hit: Int = 99,  // The day that it was first found damaged.
   cut: Date? = none,
+  is_owed: Bool = false,
 }
 
-// Each of `losses` is about one log.
-data Model { sale: Sale, log_size: Volume, logs: List<Log> = [], losses: List<Loss> = [] }
+// A log in the register that could be a substitute.
+data Spare { stand: Text, species: Text, rank: Int }
+
+// Each loss and each offer is about one log.
+data Model {
+  sale: Sale,
+  log_size: Volume,
+  logs: List<Log> = [],
+  losses: List<Loss> = [],
+  offers: List<Offer> = [],
+  shortfalls: List<Shortfall> = [],
+}
 
 data Today { number: Int, is_infested: Bool, happened: Date, ground: Ground }
 data Impossible {}
@@ -96,6 +108,7 @@ fn Model.decay(edit self, at: Int, rank: Int, today: Today) {
   if log.rank == @rank(log.lot.grade) {
     log.due = min(log.due, @after_salvage(max(day(today.number), @sale.contract.signed)))
     log.hit = today.number
+    log.is_owed = is_sellers
   }
 
   if is_sellers { log.price -= value_lost }
@@ -133,6 +146,50 @@ fn Model.harvest(edit self, stand: Str, lot: Lot, today: Today) {
   }
 }
 
+fn Model.spares(self) -> List<Spare> {
+  var spares = List<Spare>()
+  for stand in @sale.register {
+    surveys = @sale.surveys.filter(survey => survey.stand == stand.name)
+    if stand.status is :protected | :sold { continue }
+    if @sale.contract.stands.any(sold => sold.name == stand.name) { continue }
+    if surveys.any(survey => has_damage(survey) or survey.infested_since is not none) { continue }
+
+    for stock in stand.stock {
+      spare = Spare { stand: stand.name, species: stock.species, rank: @rank(stock.grade) }
+      spares.grow_by(@count(stock.volume), spare)
+    }
+  }
+
+  spares
+}
+
+// Finds the nearest comparable log for each one that the lot is still owed.
+fn Model.replace(edit self, stand: SoldStand, lot: Lot, edit spares: List<Spare>) {
+  var owed = @logs.count(log => log.is_owed and log.stand == stand.name and log.lot == lot)
+    - @count(lot.replaced)
+  for rank in reverse 0..@rank(lot.grade) + 1 {
+    while owed > 0 {
+      at = spares.find_where(one => one.species == lot.species and one.rank == rank) else break
+      @offers.push(Offer {
+        stand: spares.remove(at).stand,
+        replaces: stand.name,
+        species: lot.species,
+        grade: lot.grade,
+        cut_as: @sale.grades[rank],
+        volume: @log_size,
+        price: lot.price,
+        cut_by: max(stand.cut_by, @after_salvage(@sale.as_of)),
+      })
+
+      owed -= 1
+    }
+  }
+
+  if owed <= 0 { return }
+  volume = CubicMetres.units(owed * @log_size.units)
+  @shortfalls.push(Shortfall { stand: stand.name, species: lot.species, grade: lot.grade, volume })
+}
+
 fn Model.of(sale: Sale, log_size: Volume) -> Model {
   var model = Model { sale, log_size }
   for stand in sale.contract.stands {
@@ -156,6 +213,15 @@ fn Model.of(sale: Sale, log_size: Volume) -> Model {
     }
   }
 
+  var spares = model.spares()
+  for grade in sale.grades {
+    for stand in sale.contract.stands {
+      for lot in stand.lots {
+        if lot.grade == grade { model.replace(stand, lot, edit spares) }
+      }
+    }
+  }
+
   model
 }
 
@@ -169,6 +235,13 @@ fn Model.standing(self) -> List<Cut> {
     cut_as: @sale.grades[log.rank],
     volume: @log_size,
     price: log.price,
+  })
+}
+
+fn Model.offered(self) -> List<Cut> {
+  @offers.map(offer => {
+    Offer { cut_by, stand, species, grade, cut_as, volume, price, .. } = offer
+    Cut { cut_by, stand, kind: :substitute, species, grade, cut_as, volume, price }
   })
 }
 
@@ -187,7 +260,7 @@ fn Model.harvested(self) -> List<Harvested> {
 fn Model.deadlines(self) -> List<Deadline> {
   salvage = @standing().filter(cut => cut.kind == :salvage)
   var deadlines = List<Deadline>()
-  for cut_by in day(0).through(day(last_day)) {
+  for cut_by in day(0).through(day(last_deadline)) {
     for stand in @sale.contract.stands.map(stand => stand.name) {
       due = salvage.filter(cut => cut.cut_by == cut_by and cut.stand == stand)
       if due.is_empty() { continue }
@@ -208,9 +281,11 @@ fn Model.bill(self, prices: [Price]) -> Money {
 fn Model.price(self) -> PriceChange {
   lots = @logs.group_by(log => (log.stand, log.lot.species, log.lot.grade)).values()
   agreed = lots.sum(logs => @bill(logs.map(log => log.lot.price)))
-  revised = lots.sum(logs => @bill(logs.map(log => log.price)))
-  reduction = agreed - revised
-  PriceChange { agreed, reduction, substitutes: 0, revised, change: -reduction }
+  reduction = agreed - lots.sum(logs => @bill(logs.map(log => log.price)))
+  offers = @offers.group_by(offer => "{offer}").values()
+  substitutes = offers.sum(logs => @bill(logs.map(log => log.price)))
+  change = substitutes - reduction
+  PriceChange { agreed, reduction, substitutes, revised: agreed + change, change }
 }
 
 // Repeats a line of a revision once for each of its logs.
@@ -235,7 +310,7 @@ test "a revision agrees with the model" (world: World) {
   expect revision.losses.map(loss => loss.found).is_sorted()
 
   cuts = revision.cutting_list.flat_map(cut => model.per_log(cut.volume, Cut { ..cut, volume }))
-  expect in_any_order(cuts) == in_any_order(model.standing())
+  expect in_any_order(cuts) == in_any_order(model.standing() + model.offered())
   expect revision.cutting_list.map(cut => cut.cut_by).is_sorted()
 
   felled =
@@ -243,6 +318,9 @@ test "a revision agrees with the model" (world: World) {
   expect in_any_order(felled) == in_any_order(model.harvested())
   expect revision.harvested.map(cut => cut.date).is_sorted()
 
+  offers = revision.substitutes.flat_map(one => model.per_log(one.volume, Offer { ..one, volume }))
+  expect offers == model.offers
+  expect revision.shortfalls == model.shortfalls
   expect revision.salvage_deadlines == model.deadlines()
   expect revision.price == model.price()
 }

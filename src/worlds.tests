@@ -2,14 +2,19 @@
 // it counts wood in logs of one size, so that a model can follow each of them.
 import ./helpers { day }
 import ./risk { Clause }
-import ./sale { Contract, Damage, Harvest, Lot, Sale, SalvagePrice, SoldStand, Survey }
+import ./sale { Contract, Damage, Harvest, Lot, Sale, SalvagePrice, SoldStand, Stand, Status }
+import ./sale { Stock, Survey }
 import ./units { Price, Volume }
 
 pub const last_day = 12
 const signed = 2
+pub const last_deadline = signed + last_day
 const grades: List<Text> = ["A", "B", "C", "D"]
 const species: List<Text> = ["spruce", "pine"]
 const plot_names: List<Text> = ["North", "South", "Brook"]
+
+// Brook is in the contract too, if that has three stands.
+const reserve_names: List<Text> = ["Ridge", "Brook", "Mill Side", "Owl Wood"]
 
 // The species and the rank of each lot in a stand. Two share a species, and two a grade.
 const kinds: List<(Text, Int)> = [("spruce", 1), ("spruce", 0), ("pine", 0)]
@@ -27,13 +32,18 @@ pub data World {
   salvage_days: Count,
   salvage_prices: [[Price; 3]; 2],  // In any order, and not always below the agreed price.
   plots: List<Plot>,
-} where 1 <= plots.size <= 3
+  reserves: List<Reserve>,
+} where 1 <= plots.size <= 3 and reserves.size <= 4
 
 // A contracted stand.
 data Plot { days_early: Day, deals: [Deal; 3], visits: List<Visit>, loads: List<Load> }
   where visits.size <= 6 and loads.size <= 6
 
-data Deal { spare: Spare, price: Price }
+data Deal { spare: Spare, price: Price, replaced: Count }
+
+// A stand in the register. `stock` has its logs of each species that are A, B and C.
+data Reserve { status: Status, health: Health, stock: [[Count; 3]; 2] }
+type Health = never_surveyed | clean | attacked | damaged
 
 // For each lot that it looked at, `found` has the logs that are now B, C and D.
 data Visit { on: Day, backdated: Count?, found: [[Count; 3]?; 3] }
@@ -62,7 +72,7 @@ pub fn World.sale(self) -> Sale {
     name = plot_names[at]
     sale.contract.stands.push(SoldStand {
       name,
-      cut_by: day(max(last_day - plot.days_early, signed)),
+      cut_by: day(last_deadline - plot.days_early),
       lots: List.filled_by(kinds.size, lot => @lot(plot, lot)),
     })
 
@@ -70,7 +80,32 @@ pub fn World.sale(self) -> Sale {
     sale.harvests.append(plot.loads.map(load => @harvest(name, load)))
   }
 
+  for at, reserve in @reserves { @register(edit sale, reserve_names[at], reserve) }
   sale
+}
+
+fn World.register(self, edit sale: Sale, name: Str, reserve: Reserve) {
+  var stand = Stand { name, status: reserve.status }
+  for at, counts in reserve.stock {
+    for rank, count in counts {
+      stand.stock.push(Stock { species: species[at], grade: grades[rank], volume: @logs(count) })
+    }
+  }
+
+  // A contracted stand has surveys of its own, and a sale in which it's protected isn't valid.
+  is_contracted = sale.contract.stands.any(sold => sold.name == name)
+  if is_contracted and stand.status == :protected { stand.status = :available }
+  sale.register.push(stand)
+  if is_contracted { return }
+
+  visit = match reserve.health {
+    :never_surveyed => return
+    :clean => Visit { on: signed, backdated: none, found: [[0, 0, 0], none, none] }
+    :attacked => Visit { on: signed, backdated: 1, found: [none, none, none] }
+    :damaged => Visit { on: signed, backdated: none, found: [none, none, [1, 0, 0]] }
+  }
+
+  sale.surveys.push(@survey(name, visit))
 }
 
 // A lot is large enough for its surveys alone, and for its harvests alone.
@@ -78,11 +113,13 @@ fn World.lot(self, plot: Plot, lot: Int) -> Lot {
   surveyed = plot.visits.filter_map(visit => visit.found[lot]).map(found => found.sum()).max()
   cut = plot.loads.filter(load => load.lot == lot).sum(load => load.logs)
   deal = plot.deals[lot]
+  size = max(surveyed else 0, cut) + deal.spare
   Lot {
     species: kinds[lot].0,
     grade: grades[kinds[lot].1],
-    volume: @logs(max(surveyed else 0, cut) + deal.spare),
+    volume: @logs(size),
     price: deal.price,
+    replaced: @logs(min(deal.replaced, size)),
   }
 }
 
