@@ -1,17 +1,17 @@
 // Tries rules that need no model on generated sales. Most of them compare two revisions.
 import ./helpers { day }
-import ./sale { Damage, Sale, Survey }
+import ./sale { Contract, Damage, Sale, Survey }
 import ./timber { Revision, revise }
-import ./worlds { Count, World, last_day, last_deadline }
+import ./worlds { Count, Drawn, last_day, last_deadline }
 
 fn revised(sale: Sale) -> Revision? {
   revise(sale) catch _ { return none }
 }
 
 test "the order of the records doesn't matter, and nor does a second copy of each survey" (
-  world: World,
+  drawn: Drawn,
 ) {
-  sale = world.sale()
+  sale = drawn.world().sale()
   shuffled = Sale {
     ..sale,
     surveys: sale.surveys.reversed() + sale.surveys,
@@ -21,15 +21,15 @@ test "the order of the records doesn't matter, and nor does a second copy of eac
   expect revised(shuffled) == revised(sale)
 }
 
-test "a later survey that finds the same damage changes nothing" (world: World, later: Count) {
-  var sale = Sale { ..world.sale(), as_of: day(300), harvests: [] }
+test "a later survey that finds the same damage changes nothing" (drawn: Drawn, later: Count) {
+  var sale = Sale { ..drawn.world().sale(), as_of: day(300), harvests: [] }
   first = revise(sale)
   sale.surveys += sale.surveys.map(survey => Survey { ..survey, date: day(last_day + later) })
   expect revise(sale) == first
 }
 
-test "wood cut before the infestation keeps its agreed price" (world: World) {
-  sale = world.sale()
+test "wood cut before the infestation keeps its agreed price" (drawn: Drawn) {
+  sale = drawn.world().sale()
   revision = revised(sale) else return
   for stand in sale.contract.stands {
     began = sale.surveys
@@ -45,8 +45,8 @@ test "wood cut before the infestation keeps its agreed price" (world: World) {
   }
 }
 
-test "once the buyer has left wood standing too long, no decay lowers the price" (world: World) {
-  var sale = Sale { ..world.sale(), as_of: day(300) }
+test "once the buyer has left wood standing too long, no decay lowers the price" (drawn: Drawn) {
+  var sale = Sale { ..drawn.world().sale(), as_of: day(300) }
   before = revised(sale) else return
   for stand in sale.contract.stands {
     damage = stand.lots.map(lot => Damage {
@@ -65,4 +65,24 @@ test "once the buyer has left wood standing too long, no decay lowers the price"
   expect after.cutting_list.all(cut => cut.kind == :substitute or cut.cut_as == "D")
   expect after.substitutes == before.substitutes
   expect after.price == before.price and after.shortfalls == before.shortfalls
+}
+
+test "a stand is revised as it would be if it had been sold alone" (drawn: Drawn) {
+  sale = drawn.world().sale()
+  together = revised(sale) else return
+  for stand in sale.contract.stands {
+    alone = revise(Sale {
+      ..sale,
+      contract: Contract { ..sale.contract, stands: [stand] },
+      register: [],
+      surveys: sale.surveys.filter(survey => survey.stand == stand.name),
+      harvests: sale.harvests.filter(harvest => harvest.stand == stand.name),
+    })
+
+    expect alone.losses == together.losses.filter(loss => loss.stand == stand.name)
+    expect alone.harvested == together.harvested.filter(cut => cut.stand == stand.name)
+    expect alone.cutting_list == together.cutting_list.filter(cut => cut.stand == stand.name)
+    expect alone.salvage_deadlines
+      == together.salvage_deadlines.filter(due => due.stand == stand.name)
+  }
 }

@@ -10,7 +10,7 @@ import ./sale { Lot, Sale, SoldStand, Survey }
 import ./substitutes { Offer, Shortfall }
 import ./timber { PriceChange, revise }
 import ./units { CubicMetres, Money, Price, Volume }
-import ./worlds { World, last_day, last_deadline }
+import ./worlds { Drawn, last_day, last_deadline }
 
 data Log {
   stand: Text,
@@ -296,7 +296,8 @@ fn Model.per_log<Line: Copy>(self, volume: CubicMetres, line: Line) -> List<Line
 
 fn in_any_order<Line: Shown>(lines: [Line]) -> List<Text> { lines.map(line => "{line}").sorted() }
 
-test "a revision agrees with the model" (world: World) {
+test "a revision agrees with the model" (drawn: Drawn) {
+  world = drawn.world()
   sale = world.sale()
   volume = world.logs(1)
   model = Model.of(sale, volume) catch _ {

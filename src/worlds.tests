@@ -1,9 +1,12 @@
 // Generated sales. A world is small, so that records often share a day or fall on a deadline, and
 // it counts wood in logs of one size, so that a model can follow each of them.
+import arrays
+import random { Rng }
 import ./helpers { day }
-import ./risk { Clause }
+import ./risk { Clause, Ground }
 import ./sale { Contract, Damage, Harvest, Lot, Sale, SalvagePrice, SoldStand, Stand, Status }
 import ./sale { Stock, Survey }
+import ./timber { revise }
 import ./units { Price, Volume }
 
 pub const last_day = 12
@@ -34,6 +37,16 @@ pub data World {
   plots: List<Plot>,
   reserves: List<Reserve>,
 } where 1 <= plots.size <= 3 and reserves.size <= 4
+
+// What a test takes as its input.
+pub type Drawn = quiet(World) | busy(u64)
+
+pub fn Drawn.world(self) -> World {
+  match self {
+    :quiet(world) => world
+    :busy(seed) => World.busy(seed)
+  }
+}
 
 // A contracted stand.
 data Plot { days_early: Day, deals: [Deal; 3], visits: List<Visit>, loads: List<Load> }
@@ -146,4 +159,72 @@ fn World.harvest(self, stand: Str, load: Load) -> Harvest {
     cut_as: load.cut_as.map(rank => grades[rank]),
     volume: @logs(load.logs),
   }
+}
+
+// A test's own worlds shrink well, but are mostly quiet, and their lots seldom compete for a stand.
+// These have many records and several healthy stands.
+fn World.busy(seed: u64) -> World {
+  var rng = random.new(seed)
+  World {
+    log_litres: rng.between(1, 25_000),
+    passing: [Passing.at_felling, :at_felling, :on(any_day(edit rng)), :at_signing][rng.below(4)],
+    salvage_days: rng.below(4),
+    salvage_prices: arrays.filled_by(_ => arrays.filled_by(_ => Price.units(rng.below(9_000)))),
+    plots: List.filled_by(rng.between(2, 3), _ => any_plot(edit rng)),
+    reserves: List.filled_by(4, _ => any_reserve(edit rng)),
+  }
+}
+
+fn any_day(edit rng: Rng) -> Day { rng.between(0, last_day) }
+fn any_counts(edit rng: Rng) -> [Count; 3] { [rng.below(4), rng.below(4), rng.below(4)] }
+fn count_or_none(edit rng: Rng) -> Count? { Count.of(rng.below(6)) }
+
+fn any_plot(edit rng: Rng) -> Plot {
+  Plot {
+    days_early: rng.below(7),
+    deals: arrays.filled_by(_ => Deal {
+      spare: rng.between(2, 9),
+      price: Price.units(rng.between(5_000, 12_000)),
+      replaced: rng.below(3),
+    }),
+    visits: List.filled_by(rng.below(7), _ => Visit {
+      on: any_day(edit rng),
+      backdated: count_or_none(edit rng),
+      found: arrays.filled_by(_ => if rng.chance(0.6) { any_counts(edit rng) } else { none }),
+    }),
+    loads: List.filled_by(rng.below(7), _ => Load {
+      on: any_day(edit rng),
+      lot: rng.below(3),
+      cut_as: count_or_none(edit rng),
+      logs: rng.below(4),
+    }),
+  }
+}
+
+fn any_reserve(edit rng: Rng) -> Reserve {
+  Reserve {
+    status: if rng.chance(0.6) { :available } else { Status.all[rng.below(3)] },
+    health: if rng.chance(0.5) { :clean } else { Health.all[rng.below(4)] },
+    stock: [any_counts(edit rng), any_counts(edit rng)],
+  }
+}
+
+// The other tests would still pass if the worlds stopped reaching these cases.
+test "busy worlds have every kind of loss, and lots that compete for substitutes" {
+  var revisions = List<timber.Revision>()
+  for seed in 0..100 {
+    revision = revise(World.busy(u64(seed)).sale()) catch _ { continue }
+    revisions.push(revision)
+  }
+
+  expect 60 <= revisions.size < 100
+  for ground in Ground.all {
+    expect revisions.count(one => one.losses.any(loss => loss.ground == ground)) >= 20
+  }
+
+  expect revisions.count(one => {
+    Set.of(one.substitutes.map(offer => offer.stand)).size >= 2
+      and Set.of(one.substitutes.map(offer => offer.replaces)).size >= 2
+      and not one.shortfalls.is_empty()
+  }) >= 20
 }
