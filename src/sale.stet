@@ -64,6 +64,23 @@ pub Sale is Json
 // Reads a sale from JSON. An unknown field is refused, since a misspelled one could hide a survey.
 pub fn Sale.from_json(source: [u8]) -> Sale { json.decode_strict<Sale>(source) }
 
+// Each name stands for one grade, one stand, one lot or one stock.
+pub spec fn Sale.is_unambiguous(self) -> Bool {
+  @grades.all_distinct(grade => grade)
+    and @contract.stands.all_distinct(stand => stand.name)
+    and @contract.stands.all(stand => stand.has_distinct_lots())
+    and @register.all_distinct(stand => stand.name)
+    and @register.all(stand => stand.has_distinct_stock())
+}
+
+pub spec fn SoldStand.has_distinct_lots(self) -> Bool {
+  @lots.all_distinct(lot => (lot.species, lot.grade))
+}
+
+pub spec fn Stand.has_distinct_stock(self) -> Bool {
+  @stock.all_distinct(stock => (stock.species, stock.grade))
+}
+
 pub fn Sale.rank_of(self, grade: Str) -> Rank {
   @grades.find_where(name => name == grade) else panic("a valid sale has every grade on its scale")
 }

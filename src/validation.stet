@@ -23,6 +23,8 @@ type Declared {
 }
 
 pub fn validate(sale: Sale) {
+  claim if succeeds { sale.is_unambiguous() }
+
   var declared = Declared {}
   for grade in sale.grades {
     refuse_if(declared.grades.has(grade), "grade {grade}", :listed_twice)
@@ -45,6 +47,11 @@ fn Names.has(self, name: Str) -> Bool {
 }
 
 fn Names.add(edit self, name: Str) {
+  claim if succeeds { @has(name) }
+  claim every other: Text {
+    if (old self).has(other) { @has(other) }
+  }
+
   key = unicode.name_key(name)
   subject = "{@kind} \"{name}\""
   refuse_if(key.is_empty(), subject, :blank_name)
@@ -67,6 +74,12 @@ fn Declared.add_prices(edit self, sale: Sale) {
 }
 
 fn Declared.add_sold_stand(edit self, sale: Sale, stand: SoldStand) {
+  claim if succeeds {
+    stand.has_distinct_lots() and not (old @sold).has(stand.name)
+  }
+
+  claim if succeeds { @sold.has(stand.name) and @sold.has_all(old @sold) }
+
   place = "contracted stand {stand.name}"
   @stands.add(stand.name)
   refuse_if(not @sold.add(stand.name), place, :listed_twice)
@@ -82,6 +95,14 @@ fn Declared.add_sold_stand(edit self, sale: Sale, stand: SoldStand) {
 }
 
 fn Declared.add_registered_stand(edit self, stand: Stand) {
+  claim if succeeds {
+    stand.has_distinct_stock() and not (old @registered).has(stand.name)
+  }
+
+  claim if succeeds {
+    @registered.has(stand.name) and @registered.has_all(old @registered)
+  }
+
   place = "registered stand {stand.name}"
   @stands.add(stand.name)
   refuse_if(not @registered.add(stand.name), place, :listed_twice)
