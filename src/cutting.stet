@@ -1,10 +1,12 @@
 // Lists what is left to cut, what has been cut, and when the damaged wood is due.
 import json { Json }
 import time { Date }
-import ./history { LotHistory }
-import ./sale { Sale }
+import ./history { LotHistory, are_distinct }
+import ./ledger { Felled, Parcel, total, total_felled }
+import ./proofs/lists { lines_of_one, sum_by_lines }
+import ./sale { Lot, Sale }
 import ./substitutes { Offer }
-import ./units { CubicMetres, Price }
+import ./units { CubicMetres, Price, Rank }
 
 pub type Kind = salvage | sound | substitute
 
@@ -37,9 +39,98 @@ pub Cut is Json
 pub Harvested is Json
 pub Deadline is Json
 
-pub fn left_to_cut(sale: Sale, history: LotHistory) -> List<Cut> {
-  alike = history.ledger.standing.group_by(parcel => (parcel.due, parcel.rank, parcel.price))
-  alike.map(((cut_by, rank, price), parcels) => Cut {
+pub spec fn Cut.is_of(self, stand: Str, lot: Lot) -> Bool {
+  @kind != :substitute and @stand == stand and @species == lot.species and @grade == lot.grade
+}
+
+pub spec fn Harvested.is_of(self, stand: Str, lot: Lot) -> Bool {
+  @stand == stand and @species == lot.species and @grade == lot.grade
+}
+
+// The lines are about this lot, and hold just the wood that is standing in its ledger.
+pub spec fn lists_standing(cuts: [Cut], history: LotHistory) -> Bool {
+  cuts.sum(cut => cut.volume.units) == total(history.ledger.standing)
+}
+
+// The same, for the wood that has been cut.
+pub spec fn lists_felled(cuts: [Harvested], history: LotHistory) -> Bool {
+  cuts.sum(cut => cut.volume.units) == total_felled(history.ledger.felled)
+}
+
+// Lists the standing wood of every lot and the substitutes, with the most urgent first.
+pub fn cutting_list(sale: Sale, lots: [LotHistory], offers: [Offer]) -> List<Cut> {
+  proved require are_distinct(lots)
+  claim every history in lots {
+    lists_standing(result.filter(cut => cut.is_of(history.stand, history.lot)), history)
+  }
+
+  claim every cut in result {
+    cut.kind == :substitute or any history in lots { cut.is_of(history.stand, history.lot) }
+  }
+
+  standing = lots.flat_map(history => left_to_cut(sale, history))
+  cuts = standing + offers.map(substitute_cut)
+  spec unsorted = cuts
+  sorted = cuts.sorted_by(cut => cut.cut_by)
+  prove every at, history in lots {
+    lists_standing(sorted.filter(cut => cut.is_of(history.stand, history.lot)), history)
+  } by {
+    lines_of_one(
+      lots,
+      at,
+      other => left_to_cut(sale, other),
+      cut => cut.is_of(history.stand, history.lot),
+    )
+    permutation_filter(sorted, unsorted, cut => cut.is_of(history.stand, history.lot))
+    prove is_permutation(
+      sorted.filter(cut => cut.is_of(history.stand, history.lot)),
+      left_to_cut(sale, history),
+    )
+  }
+
+  sorted
+}
+
+// Lists the wood that has been cut in every lot, by date.
+pub fn already_cut(sale: Sale, lots: [LotHistory]) -> List<Harvested> {
+  proved require are_distinct(lots)
+  claim every history in lots {
+    lists_felled(result.filter(cut => cut.is_of(history.stand, history.lot)), history)
+  }
+
+  claim every cut in result {
+    any history in lots { cut.is_of(history.stand, history.lot) }
+  }
+
+  cuts = lots.flat_map(history => harvested(sale, history))
+  spec unsorted = cuts
+  sorted = cuts.sorted_by(cut => cut.date)
+  prove every at, history in lots {
+    lists_felled(sorted.filter(cut => cut.is_of(history.stand, history.lot)), history)
+  } by {
+    lines_of_one(
+      lots,
+      at,
+      other => harvested(sale, other),
+      cut => cut.is_of(history.stand, history.lot),
+    )
+    permutation_filter(sorted, unsorted, cut => cut.is_of(history.stand, history.lot))
+    prove is_permutation(
+      sorted.filter(cut => cut.is_of(history.stand, history.lot)),
+      harvested(sale, history),
+    )
+  }
+
+  sorted
+}
+
+fn left_to_cut(sale: Sale, history: LotHistory) -> List<Cut> {
+  claim every cut in result { cut.is_of(history.stand, history.lot) }
+  claim lists_standing(result, history)
+
+  standing = history.ledger.standing
+  alike = standing.group_by(standing_key)
+  cuts = alike.map(((cut_by, rank, price), parcels) => Cut {
     cut_by,
     stand: history.stand,
     kind: if rank == history.ledger.contracted.rank { :sound } else { :salvage },
@@ -49,9 +140,22 @@ pub fn left_to_cut(sale: Sale, history: LotHistory) -> List<Cut> {
     volume: parcels.sum(parcel => parcel.volume),
     price,
   })
+
+  proof sum_by_lines(
+    standing,
+    standing_key,
+    alike,
+    cuts,
+    parcel => parcel.volume.units,
+    cut => cut.volume.units,
+  )
+  cuts
 }
 
-pub fn substitute_cut(offer: Offer) -> Cut {
+fn standing_key(parcel: Parcel) -> (Date, Rank, Price) { (parcel.due, parcel.rank, parcel.price) }
+fn felled_key(cut: Felled) -> (Date, Rank, Price) { (cut.date, cut.parcel.rank, cut.parcel.price) }
+
+fn substitute_cut(offer: Offer) -> Cut {
   Cut {
     cut_by: offer.cut_by,
     stand: offer.stand,
@@ -64,9 +168,13 @@ pub fn substitute_cut(offer: Offer) -> Cut {
   }
 }
 
-pub fn harvested(sale: Sale, history: LotHistory) -> List<Harvested> {
-  alike = history.ledger.felled.group_by(cut => (cut.date, cut.parcel.rank, cut.parcel.price))
-  alike.map(((date, rank, price), cuts) => Harvested {
+fn harvested(sale: Sale, history: LotHistory) -> List<Harvested> {
+  claim every cut in result { cut.is_of(history.stand, history.lot) }
+  claim lists_felled(result, history)
+
+  felled = history.ledger.felled
+  alike = felled.group_by(felled_key)
+  lines = alike.map(((date, rank, price), cuts) => Harvested {
     date,
     stand: history.stand,
     species: history.lot.species,
@@ -75,6 +183,16 @@ pub fn harvested(sale: Sale, history: LotHistory) -> List<Harvested> {
     volume: cuts.sum(cut => cut.parcel.volume),
     price,
   })
+
+  proof sum_by_lines(
+    felled,
+    felled_key,
+    alike,
+    lines,
+    cut => cut.parcel.volume.units,
+    cut => cut.volume.units,
+  )
+  lines
 }
 
 // Adds up the salvage wood that each stand has due on each day, in the cutting list's order.

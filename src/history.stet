@@ -25,7 +25,25 @@ pub data Loss {
 
 pub Loss is Json
 
-pub data LotHistory { stand: Text, lot: Lot, ledger: Ledger, losses: List<Loss> = [] }
+pub spec fn Loss.is_of(self, stand: Str, lot: Lot) -> Bool {
+  @stand == stand and @species == lot.species and @grade == lot.grade
+}
+
+pub type LotHistory {
+  pub readonly stand: Text,
+  pub readonly lot: Lot,
+  pub readonly ledger: Ledger,
+  pub readonly losses: List<Loss> = [],
+}
+  claim @ledger.contracted.volume == @lot.volume and @ledger.contracted.price == @lot.price
+  claim every loss in @losses { loss.is_of(@stand, @lot) }
+  claim every method {
+    @stand == old @stand and @lot == old @lot and @ledger.contracted == old @ledger.contracted
+  }
+
+pub spec fn are_distinct(lots: [LotHistory]) -> Bool {
+  lots.all_distinct(history => (history.stand, history.lot.species, history.lot.grade))
+}
 
 // The terms for wood that is found damaged on one day.
 data Terms { timing: Timing, ground: Ground, salvage_by: Date }
@@ -40,6 +58,12 @@ pub fn replay(
   surveys: [Survey],
   harvests: [Harvest],
 ) -> List<LotHistory> {
+  claim if succeeds {
+    result.size == stand.lots.size and every at, history in result {
+      history.stand == stand.name and history.lot == stand.lots[at]
+    }
+  }
+
   var lots = stand.lots.map(lot => LotHistory {
     stand: stand.name,
     lot,
@@ -182,6 +206,8 @@ fn LotHistory.downgrade(edit self, sale: Sale, extent: Extent, terms: Terms) {
 
 // Adds the loss to the last one, if they differ only in volume.
 fn LotHistory.record(edit self, take loss: Loss) {
+  proved require loss.is_of(@stand, @lot)
+
   if edit @losses.last() is some(last) and last == Loss { ..loss, volume: last.volume } {
     last.volume += loss.volume
   } else {

@@ -34,7 +34,7 @@ pub type Ledger {
 
 // Claims count volumes in litres, which are the units of a Volume.
 pub spec fn total(parcels: [Parcel]) -> Int { parcels.sum(parcel => parcel.volume.units) }
-spec fn total_felled(felled: [Felled]) -> Int { felled.sum(cut => cut.parcel.volume.units) }
+pub spec fn total_felled(felled: [Felled]) -> Int { felled.sum(cut => cut.parcel.volume.units) }
 spec fn total_dropped(drops: [Drop]) -> Int { drops.sum(drop => drop.volume.units) }
 
 spec fn total_at(parcels: [Parcel], rank: Rank) -> Int {

@@ -2,8 +2,9 @@
 import json { Json }
 import time { Date }
 import ./cutting { Cut, Deadline, Harvested }
-import ./history { Loss, LotHistory }
+import ./history { Loss, LotHistory, are_distinct }
 import ./pricing
+import ./rules { account }
 import ./sale { Sale }
 import ./substitutes { Offer, Shortfall, may_be_offered }
 import ./units { Money }
@@ -36,18 +37,24 @@ pub fn revise(sale: Sale) -> Revision {
     every offer in result.substitutes { may_be_offered(sale, offer.stand) }
   }
 
+  claim if succeeds {
+    every stand in sale.contract.stands {
+      every lot in stand.lots { account(result, stand.name, lot).has_all_wood(lot) }
+    }
+  }
+
+  claim if succeeds { rules.names_only_contracted_lots(sale, result) }
+
   validation.validate(sale)
 
   lots = replay_all(sale)
   proposal = substitutes.propose(sale, lots)
-  cuts = lots.flat_map(lot => cutting.left_to_cut(sale, lot))
-    + proposal.offers.map(cutting.substitute_cut)
-  cutting_list = cuts.sorted_by(cut => cut.cut_by)
+  cutting_list = cutting.cutting_list(sale, lots, proposal.offers)
 
   Revision {
     as_of: sale.as_of,
     losses: lots.flat_map(lot => lot.losses).sorted_by(loss => loss.found),
-    harvested: lots.flat_map(lot => cutting.harvested(sale, lot)).sorted_by(cut => cut.date),
+    harvested: cutting.already_cut(sale, lots),
     substitutes: proposal.offers,
     shortfalls: proposal.shortfalls,
     salvage_deadlines: cutting.salvage_deadlines(cutting_list, sale.as_of),
@@ -57,6 +64,25 @@ pub fn revise(sale: Sale) -> Revision {
 }
 
 fn replay_all(sale: Sale) -> List<LotHistory> {
+  proved require sale.is_unambiguous()
+  claim if succeeds { are_distinct(result) }
+
+  claim if succeeds {
+    every stand in sale.contract.stands {
+      every lot in stand.lots {
+        any history in result { history.stand == stand.name and history.lot == lot }
+      }
+    }
+  }
+
+  claim if succeeds {
+    every history in result {
+      any stand in sale.contract.stands {
+        history.stand == stand.name and stand.lots.has(history.lot)
+      }
+    }
+  }
+
   surveys = sale.surveys.group_by(survey => survey.stand)
   harvests = sale.harvests.group_by(harvest => harvest.stand)
   sale.contract.stands.flat_map(stand => {
