@@ -51,11 +51,11 @@ pub spec fn is_comparable(share: Share, needs: [Wood], supplies: [Wood]) -> Bool
     and supplies[share.supply].rank <= needs[share.need].rank
 }
 
-spec fn taken_from(shares: [Share], supply: Int) -> Int {
+pub spec fn taken_from(shares: [Share], supply: Int) -> Int {
   shares.sum(share => if share.supply == supply { share.volume.units } else { 0 })
 }
 
-spec fn given_to(shares: [Share], need: Int) -> Int {
+pub spec fn given_to(shares: [Share], need: Int) -> Int {
   shares.sum(share => if share.need == need { share.volume.units } else { 0 })
 }
 

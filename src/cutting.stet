@@ -4,6 +4,7 @@ import time { Date }
 import ./history { LotHistory, are_distinct }
 import ./ledger { Felled, Parcel, total, total_felled }
 import ./proofs/lists { lines_of_one, sum_by_lines }
+import ./rules
 import ./sale { Lot, Sale }
 import ./substitutes { Offer }
 import ./units { CubicMetres, Price, Rank }
@@ -68,10 +69,17 @@ pub fn cutting_list(sale: Sale, lots: [LotHistory], offers: [Offer]) -> List<Cut
     cut.kind == :substitute or any history in lots { cut.is_of(history.stand, history.lot) }
   }
 
+  claim rules.lists_each_offer_once(result, offers)
+
   standing = lots.flat_map(history => left_to_cut(sale, history))
   cuts = standing + offers.map(substitute_cut)
   spec unsorted = cuts
   sorted = cuts.sorted_by(cut => cut.cut_by)
+  prove rules.lists_each_offer_once(sorted, offers) by {
+    prove unsorted.filter(cut => cut.kind == :substitute) == offers.map(substitute_cut)
+    permutation_filter(sorted, unsorted, cut => cut.kind == :substitute)
+  }
+
   prove every at, history in lots {
     lists_standing(sorted.filter(cut => cut.is_of(history.stand, history.lot)), history)
   } by {

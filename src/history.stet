@@ -4,6 +4,7 @@ import time { Date }
 import ./infestation { Infestation }
 import ./ledger { Downgrade, Ledger }
 import ./problem { Problem }
+import ./proofs/lists { lines_of_one }
 import ./risk { Ground, Party, Timing }
 import ./sale { Harvest, Lot, Sale, SoldStand, Survey }
 import ./units { CubicMetres, Price, Rank }
@@ -45,6 +46,20 @@ pub spec fn are_distinct(lots: [LotHistory]) -> Bool {
   lots.all_distinct(history => (history.stand, history.lot.species, history.lot.grade))
 }
 
+// This is the history of a lot in this stand.
+pub spec fn LotHistory.follows(self, sale: Sale, stand: SoldStand) -> Bool {
+  @stand == stand.name and @ledger.contracted.rank == sale.rank(@lot.grade)
+}
+
+// Each lot of the contract has a history.
+pub spec fn cover_contract(lots: [LotHistory], sale: Sale) -> Bool {
+  every stand in sale.contract.stands {
+    every lot in stand.lots {
+      any history in lots { history.lot == lot and history.follows(sale, stand) }
+    }
+  }
+}
+
 // The terms for wood that is found damaged on one day.
 data Terms { timing: Timing, ground: Ground, salvage_by: Date }
 
@@ -60,7 +75,9 @@ pub fn replay(
 ) -> List<LotHistory> {
   claim if succeeds {
     result.size == stand.lots.size and every at, history in result {
-      history.stand == stand.name and history.lot == stand.lots[at]
+      history.stand == stand.name
+        and history.lot == stand.lots[at]
+        and history.ledger.contracted.rank == sale.rank(history.lot.grade)
     }
   }
 
@@ -89,6 +106,30 @@ pub fn replay(
   }
 
   lots
+}
+
+// Lists the losses of every lot, in the order they were found.
+pub fn all_losses(lots: [LotHistory]) -> List<Loss> {
+  proved require are_distinct(lots)
+  claim every history in lots {
+    is_permutation(result.filter(loss => loss.is_of(history.stand, history.lot)), history.losses)
+  }
+
+  claim every loss in result {
+    any history in lots { loss.is_of(history.stand, history.lot) }
+  }
+
+  losses = lots.flat_map(history => history.losses)
+  spec unsorted = losses
+  sorted = losses.sorted_by(loss => loss.found)
+  prove every at, history in lots {
+    is_permutation(sorted.filter(loss => loss.is_of(history.stand, history.lot)), history.losses)
+  } by {
+    lines_of_one(lots, at, other => other.losses, loss => loss.is_of(history.stand, history.lot))
+    permutation_filter(sorted, unsorted, loss => loss.is_of(history.stand, history.lot))
+  }
+
+  sorted
 }
 
 fn earliest_deadline(stand: SoldStand, lots: [LotHistory]) -> Date {

@@ -3,23 +3,41 @@
 import ./cutting { Cut, Harvested }
 import ./history { Loss }
 import ./sale { Lot, Sale, SoldStand }
+import ./substitutes { Offer, offered_or_short, owed_for }
 import ./timber { Revision }
 
-// The lines of a revision that name one contracted lot.
-pub spec data Account { losses: List<Loss>, harvested: List<Harvested>, standing: List<Cut> }
+// A contracted lot, and the lines of a revision that name it. Claims count volumes in litres.
+pub spec data Account {
+  stand: SoldStand,
+  lot: Lot,
+  losses: List<Loss>,
+  harvested: List<Harvested>,
+  standing: List<Cut>,
+  offered_or_short: Int,
+}
 
-pub spec fn account(revision: Revision, stand: Str, lot: Lot) -> Account {
+pub spec fn account(revision: Revision, stand: SoldStand, lot: Lot) -> Account {
   Account {
-    losses: revision.losses.filter(loss => loss.is_of(stand, lot)),
-    harvested: revision.harvested.filter(cut => cut.is_of(stand, lot)),
-    standing: revision.cutting_list.filter(cut => cut.is_of(stand, lot)),
+    stand,
+    lot,
+    losses: revision.losses.filter(loss => loss.is_of(stand.name, lot)),
+    harvested: revision.harvested.filter(cut => cut.is_of(stand.name, lot)),
+    standing: revision.cutting_list.filter(cut => cut.is_of(stand.name, lot)),
+    offered_or_short: offered_or_short(revision.substitutes, revision.shortfalls, stand.name, lot),
   }
 }
 
+pub spec fn Account.keeps_rules(self) -> Bool { @has_all_wood() and @replaces_what_is_owed() }
+
 // Rule 5. Every contracted cubic metre is either cut or on the cutting list.
-pub spec fn Account.has_all_wood(self, lot: Lot) -> Bool {
+pub spec fn Account.has_all_wood(self) -> Bool {
   @harvested.sum(cut => cut.volume.units) + @standing.sum(cut => cut.volume.units)
-    == lot.volume.units
+    == @lot.volume.units
+}
+
+// All the wood that the lot is owed is either offered or reported as a shortfall, and no more.
+pub spec fn Account.replaces_what_is_owed(self) -> Bool {
+  @offered_or_short == owed_for(@losses, @lot)
 }
 
 // Rule 5. Apart from the substitutes, every line is in the account of some contracted lot.
@@ -35,4 +53,21 @@ pub spec fn names_only_contracted_lots(sale: Sale, revision: Revision) -> Bool {
       cut.kind == :substitute
         or stands.any(stand => stand.lots.any(lot => cut.is_of(stand.name, lot)))
     })
+}
+
+// Rule 5. The substitutes on the cutting list are the offers, each of them once.
+pub spec fn lists_each_offer_once(cutting_list: [Cut], offers: [Offer]) -> Bool {
+  is_permutation(cutting_list.filter(cut => cut.kind == :substitute), offers.map(as_listed))
+}
+
+spec fn as_listed(offer: Offer) -> Cut {
+  Offer { cut_by, stand, species, grade, cut_as, volume, price, .. } = offer
+  Cut { cut_by, stand, kind: :substitute, species, grade, cut_as, volume, price }
+}
+
+// An offer is for a contracted lot, at its agreed price, of its species and of no worse a grade.
+pub spec fn is_comparable(sale: Sale, offer: Offer) -> Bool {
+  sale.rank(offer.cut_as) <= sale.rank(offer.grade) and any stand in sale.contract.stands {
+    any lot in stand.lots { offer.is_for(stand.name, lot) and offer.price == lot.price }
+  }
 }

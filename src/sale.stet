@@ -81,7 +81,14 @@ pub spec fn Stand.has_distinct_stock(self) -> Bool {
   @stock.all_distinct(stock => (stock.species, stock.grade))
 }
 
+// A grade that isn't on the scale ranks below all that are.
+pub spec fn Sale.rank(self, grade: Str) -> Int {
+  @grades.find_where(name => name == grade) else @grades.size
+}
+
 pub fn Sale.rank_of(self, grade: Str) -> Rank {
+  claim result == @rank(grade) and result < @grades.size and @grades[result] == grade
+
   @grades.find_where(name => name == grade) else panic("a valid sale has every grade on its scale")
 }
 

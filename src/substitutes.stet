@@ -1,10 +1,10 @@
 // Offers healthy stands in place of the wood that the seller can no longer deliver at its grade.
 import json { Json }
 import time { Date }
-import ./allocation { Wood }
-import ./history { LotHistory }
+import ./allocation { Wood, given_to, taken_from }
+import ./history { Loss, LotHistory, are_distinct }
 import ./infestation { finds_beetles }
-import ./sale { Sale, Stock }
+import ./sale { Lot, Sale, Stock }
 import ./units { CubicMetres, Price, Volume }
 
 // Wood of the grade `cut_as` in `stand`, for the lot that `replaces` was to deliver as `grade`.
@@ -37,9 +37,75 @@ pub spec fn may_be_offered(sale: Sale, name: Str) -> Bool {
     and sale.surveys.all(survey => survey.stand != name or not finds_beetles(survey))
 }
 
+pub spec fn Offer.is_for(self, stand: Str, lot: Lot) -> Bool {
+  @replaces == stand and @species == lot.species and @grade == lot.grade
+}
+
+pub spec fn Offer.is_from(self, stand: Str, stock: Stock) -> Bool {
+  @stand == stand and @species == stock.species and @cut_as == stock.grade
+}
+
+pub spec fn Shortfall.is_of(self, stand: Str, lot: Lot) -> Bool {
+  @stand == stand and @species == lot.species and @grade == lot.grade
+}
+
+// Each offer is of some stock in the register, and no stock is promised beyond its volume.
+pub spec fn are_in_stock(sale: Sale, offers: [Offer]) -> Bool {
+  offers.all(
+    offer => sale.register.any(stand => stand.stock.any(stock => offer.is_from(stand.name, stock)))
+  )
+    and every stand in sale.register {
+      every stock in stand.stock {
+        offered_from(offers, stand.name, stock) <= stock.volume.units
+      }
+    }
+}
+
+spec fn offered_from(offers: [Offer], stand: Str, stock: Stock) -> Int {
+  offers.sum(offer => if offer.is_from(stand, stock) { offer.volume.units } else { 0 })
+}
+
+// What is offered for a lot, together with what it's still short of.
+pub spec fn offered_or_short(
+  offers: [Offer],
+  shortfalls: [Shortfall],
+  stand: Str,
+  lot: Lot,
+) -> Int {
+  offers.sum(offer => if offer.is_for(stand, lot) { offer.volume.units } else { 0 })
+    + shortfalls.sum(short => if short.is_of(stand, lot) { short.volume.units } else { 0 })
+}
+
+// The wood that left its contracted grade at the seller's risk, and hasn't been replaced yet.
+pub spec fn owed_for(losses: [Loss], lot: Lot) -> Int {
+  lost = losses.sum(loss => if loss.borne_by == :seller and loss.from == loss.grade {
+    loss.volume.units
+  } else {
+    0
+  })
+
+  max(lost - lot.replaced.units, 0)
+}
+
 // Takes a valid sale, and the histories of its lots.
 pub fn propose(sale: Sale, lots: [LotHistory]) -> Proposal {
+  proved require sale.is_unambiguous() and are_distinct(lots)
+  proved require every history in lots {
+    history.ledger.contracted.rank == sale.rank(history.lot.grade)
+  }
+
   claim every offer in result.offers { may_be_offered(sale, offer.stand) }
+  claim are_in_stock(sale, result.offers)
+  claim every offer in result.offers {
+    sale.rank(offer.cut_as) <= sale.rank(offer.grade) and any history in lots {
+      offer.is_for(history.stand, history.lot) and offer.price == history.lot.price
+    }
+  }
+
+  claim every history in lots {
+    offered_or_short(result.offers, result.shortfalls, history.stand, history.lot)
+      == owed_for(history.losses, history.lot)
+  }
 
   // The best lots choose first, and take the nearest grade. That replaces as much as any choice
   // could, and doesn't give away good wood where plainer wood would do.
@@ -58,13 +124,30 @@ pub fn propose(sale: Sale, lots: [LotHistory]) -> Proposal {
   })
 
   var offers = List<Offer>(), missing: List<Volume> = needs.map(need => need.volume)
-  for share in allocation.allocate(needs, on_offer) {
+  shares = allocation.allocate(needs, on_offer)
+  prove are_distinct(owed)
+  prove supplies.all_distinct(supply => (supply.stand, supply.stock.species, supply.stock.grade))
+  for done, share in shares {
+    invariant every at, supply in supplies {
+      offered_from(offers, supply.stand, supply.stock) == taken_from(shares[..done], at)
+    }
+
+    invariant every at, history in owed {
+      offered_or_short(offers, [], history.stand, history.lot) + missing[at].units
+        == needs[at].volume.units
+    }
+
     offers.push(offer_for(sale, owed[share.need], supplies[share.supply], share.volume))
     missing[share.need] -= share.volume
   }
 
   var shortfalls = List<Shortfall>()
   for at, history in owed {
+    invariant every other, lot in owed {
+      offered_or_short([], shortfalls, lot.stand, lot.lot)
+        == if other < at { missing[other].units } else { 0 }
+    }
+
     if missing[at] == 0 { continue }
     lot = history.lot
     shortfalls.push(Shortfall {
@@ -80,6 +163,8 @@ pub fn propose(sale: Sale, lots: [LotHistory]) -> Proposal {
 
 // Wood is owed when it leaves its contracted grade, and not again if it decays further.
 fn volume_owed(history: LotHistory) -> Volume {
+  claim result.units == owed_for(history.losses, history.lot)
+
   lost = history.losses
     .filter(loss => loss.borne_by == :seller and loss.from == loss.grade)
     .sum(loss => loss.volume)
@@ -87,7 +172,13 @@ fn volume_owed(history: LotHistory) -> Volume {
 }
 
 fn offerable_stock(sale: Sale) -> List<Supply> {
+  proved require sale.is_unambiguous()
   claim every supply in result { may_be_offered(sale, supply.stand) }
+  claim every supply in result {
+    any stand in sale.register { stand.name == supply.stand and stand.stock.has(supply.stock) }
+  }
+
+  claim result.all_distinct(supply => (supply.stand, supply.stock.species, supply.stock.grade))
 
   unavailable =
     Set.of(sale.register.filter(stand => stand.status != :available).map(stand => stand.name))

@@ -2,9 +2,10 @@
 import json { Json }
 import time { Date }
 import ./cutting { Cut, Deadline, Harvested }
-import ./history { Loss, LotHistory, are_distinct }
+import ./history { Loss, LotHistory, are_distinct, cover_contract }
 import ./pricing
-import ./rules { account }
+import ./proofs/accounts { accounts_keep_rules }
+import ./rules
 import ./sale { Sale }
 import ./substitutes { Offer, Shortfall, may_be_offered }
 import ./units { Money }
@@ -32,28 +33,36 @@ pub data PriceChange {
 pub Revision is Json
 
 // Fails with a Problem if the sale's records contradict each other.
+// src/rules.stet says what each of its claims means.
 pub fn revise(sale: Sale) -> Revision {
+  claim if succeeds {
+    every stand in sale.contract.stands {
+      every lot in stand.lots { rules.account(result, stand, lot).keeps_rules() }
+    }
+  }
+
+  claim if succeeds { rules.names_only_contracted_lots(sale, result) }
   claim if succeeds {
     every offer in result.substitutes { may_be_offered(sale, offer.stand) }
   }
 
   claim if succeeds {
-    every stand in sale.contract.stands {
-      every lot in stand.lots { account(result, stand.name, lot).has_all_wood(lot) }
-    }
+    result.substitutes.all(offer => rules.is_comparable(sale, offer))
   }
 
-  claim if succeeds { rules.names_only_contracted_lots(sale, result) }
+  claim if succeeds { substitutes.are_in_stock(sale, result.substitutes) }
+  claim if succeeds {
+    rules.lists_each_offer_once(result.cutting_list, result.substitutes)
+  }
 
   validation.validate(sale)
 
   lots = replay_all(sale)
   proposal = substitutes.propose(sale, lots)
   cutting_list = cutting.cutting_list(sale, lots, proposal.offers)
-
-  Revision {
+  revision = Revision {
     as_of: sale.as_of,
-    losses: lots.flat_map(lot => lot.losses).sorted_by(loss => loss.found),
+    losses: history.all_losses(lots),
     harvested: cutting.already_cut(sale, lots),
     substitutes: proposal.offers,
     shortfalls: proposal.shortfalls,
@@ -61,24 +70,18 @@ pub fn revise(sale: Sale) -> Revision {
     cutting_list,
     price: price_change(lots, proposal.offers),
   }
+
+  proof accounts_keep_rules(sale, lots, revision)
+  revision
 }
 
 fn replay_all(sale: Sale) -> List<LotHistory> {
   proved require sale.is_unambiguous()
-  claim if succeeds { are_distinct(result) }
-
-  claim if succeeds {
-    every stand in sale.contract.stands {
-      every lot in stand.lots {
-        any history in result { history.stand == stand.name and history.lot == lot }
-      }
-    }
-  }
-
+  claim if succeeds { are_distinct(result) and cover_contract(result, sale) }
   claim if succeeds {
     every history in result {
       any stand in sale.contract.stands {
-        history.stand == stand.name and stand.lots.has(history.lot)
+        stand.lots.has(history.lot) and history.follows(sale, stand)
       }
     }
   }
