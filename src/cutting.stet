@@ -2,7 +2,7 @@
 import json { Json }
 import time { Date }
 import ./history { LotHistory, are_distinct }
-import ./ledger { Felled, Parcel, total, total_felled }
+import ./ledger { Felled, Parcel, total, total_felled, value, value_felled }
 import ./proofs/lists { lines_of_one, sum_by_lines }
 import ./rules
 import ./sale { Lot, Sale }
@@ -51,11 +51,13 @@ pub spec fn Harvested.is_of(self, stand: Str, lot: Lot) -> Bool {
 // The lines are about this lot, and hold just the wood that is standing in its ledger.
 pub spec fn lists_standing(cuts: [Cut], history: LotHistory) -> Bool {
   cuts.sum(cut => cut.volume.units) == total(history.ledger.standing)
+    and cuts.sum(cut => cut.volume.units * cut.price.units) == value(history.ledger.standing)
 }
 
 // The same, for the wood that has been cut.
 pub spec fn lists_felled(cuts: [Harvested], history: LotHistory) -> Bool {
   cuts.sum(cut => cut.volume.units) == total_felled(history.ledger.felled)
+    and cuts.sum(cut => cut.volume.units * cut.price.units) == value_felled(history.ledger.felled)
 }
 
 // Lists the standing wood of every lot and the substitutes, with the most urgent first.
@@ -153,9 +155,19 @@ fn left_to_cut(sale: Sale, history: LotHistory) -> List<Cut> {
     standing,
     standing_key,
     alike,
-    cuts,
     parcel => parcel.volume.units,
+    cuts,
+    _ => 1,
     cut => cut.volume.units,
+  )
+  proof sum_by_lines(
+    standing,
+    standing_key,
+    alike,
+    parcel => parcel.volume.units,
+    cuts,
+    key => key.2.units,
+    cut => cut.volume.units * cut.price.units,
   )
   cuts
 }
@@ -196,9 +208,19 @@ fn harvested(sale: Sale, history: LotHistory) -> List<Harvested> {
     felled,
     felled_key,
     alike,
-    lines,
     cut => cut.parcel.volume.units,
+    lines,
+    _ => 1,
     cut => cut.volume.units,
+  )
+  proof sum_by_lines(
+    felled,
+    felled_key,
+    alike,
+    cut => cut.parcel.volume.units,
+    lines,
+    key => key.2.units,
+    cut => cut.volume.units * cut.price.units,
   )
   lines
 }

@@ -2,7 +2,7 @@
 import json { Json }
 import time { Date }
 import ./infestation { Infestation }
-import ./ledger { Downgrade, Ledger }
+import ./ledger { Downgrade, Ledger, value, value_dropped, value_felled }
 import ./problem { Problem }
 import ./proofs/lists { lines_of_one }
 import ./risk { Ground, Party, Timing }
@@ -30,6 +30,15 @@ pub spec fn Loss.is_of(self, stand: Str, lot: Lot) -> Bool {
   @stand == stand and @species == lot.species and @grade == lot.grade
 }
 
+// What the seller's losses are worth, in thousandths of a cent.
+pub spec fn sellers_value(losses: [Loss]) -> Int {
+  losses.sum(loss => if loss.borne_by == :seller {
+    loss.volume.units * loss.value_lost.units
+  } else {
+    0
+  })
+}
+
 pub type LotHistory {
   pub readonly stand: Text,
   pub readonly lot: Lot,
@@ -37,7 +46,10 @@ pub type LotHistory {
   pub readonly losses: List<Loss> = [],
 }
   claim @ledger.contracted.volume == @lot.volume and @ledger.contracted.price == @lot.price
-  claim every loss in @losses { loss.is_of(@stand, @lot) }
+  claim every loss in @losses { loss.is_of(@stand, @lot) and loss.volume >= 0 }
+  // The price has fallen by just the losses that are reported as the seller's.
+  claim value(@ledger.standing) + value_felled(@ledger.felled)
+    == @lot.volume.units * @lot.price.units - sellers_value(@losses)
   claim every method {
     @stand == old @stand and @lot == old @lot and @ledger.contracted == old @ledger.contracted
   }
@@ -228,8 +240,13 @@ fn LotHistory.downgrade(edit self, sale: Sale, extent: Extent, terms: Terms) {
 
   borne_by = terms.ground.party
   downgrade = Downgrade { rank: extent.rank, salvage_price, due: terms.salvage_by, borne_by }
-  for drop in @ledger.observe(extent.volume, downgrade) {
-    @record(Loss {
+  drops = @ledger.observe(extent.volume, downgrade)
+  for at, drop in drops {
+    invariant sellers_value(@losses)
+      == sellers_value(old @losses)
+        + if borne_by == :seller { value_dropped(drops[..at]) } else { 0 }
+
+    record(edit @losses, Loss {
       stand: @stand,
       species: @lot.species,
       grade: @lot.grade,
@@ -246,12 +263,19 @@ fn LotHistory.downgrade(edit self, sale: Sale, extent: Extent, terms: Terms) {
 }
 
 // Adds the loss to the last one, if they differ only in volume.
-fn LotHistory.record(edit self, take loss: Loss) {
-  proved require loss.is_of(@stand, @lot)
+fn record(edit losses: List<Loss>, take loss: Loss) {
+  claim sellers_value(losses) == sellers_value(old losses + [old loss])
+  claim every kept in losses {
+    (old losses).has(kept) or kept == Loss { ..old loss, volume: kept.volume }
+  }
 
-  if edit @losses.last() is some(last) and last == Loss { ..loss, volume: last.volume } {
+  claim if (old losses + [old loss]).all(one => one.volume >= 0) {
+    losses.all(one => one.volume >= 0)
+  }
+
+  if edit losses.last() is some(last) and last == Loss { ..loss, volume: last.volume } {
     last.volume += loss.volume
   } else {
-    @losses.push(loss)
+    losses.push(loss)
   }
 }

@@ -45,6 +45,30 @@ spec fn total_from(parcels: [Parcel], rank: Rank) -> Int {
   parcels.sum(parcel => if parcel.rank >= rank { parcel.volume.units } else { 0 })
 }
 
+// What the buyer pays for some wood, in thousandths of a cent.
+pub spec fn value(parcels: [Parcel]) -> Int {
+  parcels.sum(parcel => parcel.volume.units * parcel.price.units)
+}
+
+pub spec fn value_felled(felled: [Felled]) -> Int {
+  felled.sum(cut => cut.parcel.volume.units * cut.parcel.price.units)
+}
+
+pub spec fn value_dropped(drops: [Drop]) -> Int {
+  drops.sum(drop => drop.volume.units * drop.value_lost.units)
+}
+
+spec fn Parcel.is_part_of(self, whole: Parcel) -> Bool {
+  self == Parcel { ..whole, volume: @volume }
+}
+
+spec fn Parcel.has_fallen_from(self, was: Parcel, downgrade: Downgrade) -> Bool {
+  was.rank < @rank
+    and @rank == downgrade.rank
+    and @worth == min(was.worth, downgrade.salvage_price)
+    and @due == if downgrade.due < was.due { downgrade.due } else { was.due }
+}
+
 // The buyer pays no more than was agreed, and no less than the wood is worth. Wood that has kept
 // its grade has also kept its price and its deadline, and no deadline is ever extended.
 pub spec fn is_fair(parcel: Parcel, contracted: Parcel) -> Bool {
@@ -98,6 +122,16 @@ pub fn Ledger.observe(edit self, extent: CubicMetres, downgrade: Downgrade) -> L
   claim total_dropped(result) == max(extent.units - known, 0)
   claim if extent.units <= known { self == old self and result.is_empty() }
 
+  // The price falls by what is reported as lost, and only at the seller's risk.
+  spec is_sellers = downgrade.borne_by == :seller
+  claim value(@standing)
+    == value(old @standing) - if is_sellers { value_dropped(result) } else { 0 }
+  claim every parcel in @standing {
+    any was in old @standing {
+      parcel.is_part_of(was) or parcel.has_fallen_from(was, downgrade)
+    }
+  }
+
   // Wood that has been cut is out of reach.
   claim @felled == old @felled and @contracted == old @contracted
 
@@ -114,6 +148,11 @@ pub fn Ledger.observe(edit self, extent: CubicMetres, downgrade: Downgrade) -> L
     invariant total_from(standing, downgrade.rank)
       == total_from(@standing[..at], downgrade.rank) + total_dropped(drops)
     invariant every kept in standing { is_fair(kept, @contracted) }
+    invariant value(standing)
+      == value(@standing[..at]) - if is_sellers { value_dropped(drops) } else { 0 }
+    invariant every kept in standing {
+      any was in @standing { kept.is_part_of(was) or kept.has_fallen_from(was, downgrade) }
+    }
 
     if left == 0 or parcel.rank >= downgrade.rank {
       standing.push(parcel)
@@ -142,11 +181,27 @@ pub fn Ledger.fell(edit self, volume: Volume, rank: Rank, date: Date) {
   claim total_felled(@felled) == total_felled(old @felled) + volume.units
   claim @felled.starts_with(old @felled) and @contracted == old @contracted
 
+  // Cutting wood changes neither its grade nor its price.
+  claim value(@standing) + value_felled(@felled) == value(old @standing) + value_felled(old @felled)
+  claim every parcel in @standing { (old @standing).any(was => parcel.is_part_of(was)) }
+  claim every cut in @felled[old @felled.size..] {
+    cut.date == date
+      and cut.parcel.rank == rank
+      and (old @standing).any(was => cut.parcel.is_part_of(was))
+  }
+
   var standing = List<Parcel>(), felled = List<Felled>(), left = volume
   for at, parcel in @standing {
     invariant left.units <= total_at(@standing[at..], rank)
     invariant total(standing) + total_felled(felled) == total(@standing[..at])
     invariant total_felled(felled) == volume.units - left.units
+    invariant value(standing) + value_felled(felled) == value(@standing[..at])
+    invariant every kept in standing { @standing.any(was => kept.is_part_of(was)) }
+    invariant every cut in felled {
+      cut.date == date
+        and cut.parcel.rank == rank
+        and @standing.any(was => cut.parcel.is_part_of(was))
+    }
 
     if left == 0 or parcel.rank != rank {
       standing.push(parcel)

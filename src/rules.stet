@@ -1,7 +1,8 @@
 // The rules in NOTES.md, in terms of the sale that the forester gives and the revision that they
 // get. `timber.revise` is proved to keep them, and none of this code runs.
 import ./cutting { Cut, Harvested }
-import ./history { Loss }
+import ./history { Loss, sellers_value }
+import ./pricing { to_cents }
 import ./sale { Lot, Sale, SoldStand }
 import ./substitutes { Offer, offered_or_short, owed_for }
 import ./timber { Revision }
@@ -27,12 +28,21 @@ pub spec fn account(revision: Revision, stand: SoldStand, lot: Lot) -> Account {
   }
 }
 
-pub spec fn Account.keeps_rules(self) -> Bool { @has_all_wood() and @replaces_what_is_owed() }
+pub spec fn Account.keeps_rules(self) -> Bool {
+  @has_all_wood() and @is_reduced_by_sellers_losses() and @replaces_what_is_owed()
+}
 
 // Rule 5. Every contracted cubic metre is either cut or on the cutting list.
 pub spec fn Account.has_all_wood(self) -> Bool {
   @harvested.sum(cut => cut.volume.units) + @standing.sum(cut => cut.volume.units)
     == @lot.volume.units
+}
+
+// Rule 6. The lot's lines cost what was agreed, less exactly the losses that the seller bears.
+pub spec fn Account.is_reduced_by_sellers_losses(self) -> Bool {
+  @harvested.sum(cut => cut.volume.units * cut.price.units)
+      + @standing.sum(cut => cut.volume.units * cut.price.units)
+    == @lot.volume.units * @lot.price.units - sellers_value(@losses)
 }
 
 // All the wood that the lot is owed is either offered or reported as a shortfall, and no more.
@@ -70,4 +80,25 @@ pub spec fn is_comparable(sale: Sale, offer: Offer) -> Bool {
   sale.rank(offer.cut_as) <= sale.rank(offer.grade) and any stand in sale.contract.stands {
     any lot in stand.lots { offer.is_for(stand.name, lot) and offer.price == lot.price }
   }
+}
+
+// Rule 6. The totals follow from the contract, the seller's losses and the offers, with each lot
+// and each offer rounded once.
+pub spec fn has_right_totals(sale: Sale, revision: Revision) -> Bool {
+  lots = sale.contract.lots()
+  agreed = lots.sum(((_, lot)) => to_cents(lot.volume.units * lot.price.units))
+  repriced = lots.sum(((stand, lot)) => reduced_price(revision.losses, stand, lot))
+  added = revision.substitutes.sum(offer => to_cents(offer.volume.units * offer.price.units))
+
+  price = revision.price
+  price.agreed.units == agreed
+    and price.reduction.units == agreed - repriced
+    and price.substitutes.units == added
+    and price.revised.units == repriced + added
+    and price.change.units == repriced + added - agreed
+}
+
+pub spec fn reduced_price(losses: [Loss], stand: Str, lot: Lot) -> Int {
+  lost = sellers_value(losses.filter(loss => loss.is_of(stand, lot)))
+  to_cents(lot.volume.units * lot.price.units - lost)
 }

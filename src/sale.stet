@@ -96,6 +96,11 @@ pub fn Sale.salvage_price(self, species: Str, grade: Str) -> Price? {
   @salvage_prices.first_where(listed => listed.species == species and listed.grade == grade)?.price
 }
 
+// Every lot with the name of its stand, in the contract's order.
+pub spec fn Contract.lots(self) -> List<(Text, Lot)> {
+  @stands.flat_map(stand => stand.lots.map(lot => (stand.name, lot)))
+}
+
 // A salvage period that outlasts the calendar ends on its last day.
 pub fn Contract.salvage_deadline(self, start: Date) -> Date {
   start.plus_days(@salvage_days) else Date { year: 9999, month: 12, day: 31 }

@@ -2,9 +2,9 @@
 import json { Json }
 import time { Date }
 import ./cutting { Cut, Deadline, Harvested }
-import ./history { Loss, LotHistory, are_distinct, cover_contract }
-import ./pricing
-import ./proofs/accounts { accounts_keep_rules }
+import ./history { Loss, LotHistory, are_distinct, cover_contract, sellers_value }
+import ./pricing { to_cents }
+import ./proofs/accounts { accounts_keep_rules, totals_are_right }
 import ./rules
 import ./sale { Sale }
 import ./substitutes { Offer, Shortfall, may_be_offered }
@@ -55,6 +55,9 @@ pub fn revise(sale: Sale) -> Revision {
     rules.lists_each_offer_once(result.cutting_list, result.substitutes)
   }
 
+  claim if succeeds { rules.has_right_totals(sale, result) }
+  claim if succeeds { 0 <= result.price.reduction <= result.price.agreed }
+
   validation.validate(sale)
 
   lots = replay_all(sale)
@@ -72,12 +75,17 @@ pub fn revise(sale: Sale) -> Revision {
   }
 
   proof accounts_keep_rules(sale, lots, revision)
+  proof totals_are_right(sale, lots, revision)
   revision
 }
 
 fn replay_all(sale: Sale) -> List<LotHistory> {
   proved require sale.is_unambiguous()
   claim if succeeds { are_distinct(result) and cover_contract(result, sale) }
+  claim if succeeds {
+    result.map(history => (history.stand, history.lot)) == sale.contract.lots()
+  }
+
   claim if succeeds {
     every history in result {
       any stand in sale.contract.stands {
@@ -93,11 +101,40 @@ fn replay_all(sale: Sale) -> List<LotHistory> {
   })
 }
 
+spec fn agreed_cents(history: LotHistory) -> Int {
+  to_cents(history.lot.volume.units * history.lot.price.units)
+}
+
+pub spec fn repriced_cents(history: LotHistory) -> Int {
+  to_cents(history.lot.volume.units * history.lot.price.units - sellers_value(history.losses))
+}
+
+pub spec fn PriceChange.adds_up(self, lots: [LotHistory], offers: [Offer]) -> Bool {
+  @agreed.units == lots.sum(agreed_cents)
+    and @agreed.units - @reduction.units == lots.sum(repriced_cents)
+    and @substitutes.units == offers.sum(offer => to_cents(offer.volume.units * offer.price.units))
+    and @change.units == @substitutes.units - @reduction.units
+    and @revised.units == @agreed.units + @change.units
+}
+
 fn price_change(lots: [LotHistory], offers: [Offer]) -> PriceChange {
+  claim if succeeds {
+    result.adds_up(lots, offers) and 0 <= result.reduction <= result.agreed
+  }
+
   agreed = pricing.add_up(lots.map(history => pricing.cost(history.lot.volume, history.lot.price)))
   repriced = pricing.add_up(lots.map(history => pricing.revised_cost(history.ledger)))
   added = pricing.add_up(offers.map(offer => pricing.cost(offer.volume, offer.price)))
   revised = pricing.add_up([repriced, added])
+  prove agreed.units == lots.sum(agreed_cents)
+  prove every one in lots {
+    pricing.revised_cost(one.ledger).units == repriced_cents(one)
+  }
+
+  prove repriced.units == lots.sum(repriced_cents)
+  prove added.units == offers.sum(offer => to_cents(offer.volume.units * offer.price.units))
+  prove every one in lots { 0 <= repriced_cents(one) <= agreed_cents(one) }
+  prove 0 <= repriced <= agreed
   PriceChange {
     agreed,
     reduction: agreed - repriced,

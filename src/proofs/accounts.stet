@@ -1,10 +1,10 @@
 // Carries what is known of each lot's history over to its account in the revision.
 import ../cutting { lists_felled, lists_standing }
 import ../history { LotHistory, cover_contract }
-import ../rules { Account, account }
+import ../rules { Account, account, has_right_totals, reduced_price }
 import ../sale { Sale }
 import ../substitutes { offered_or_short, owed_for }
-import ../timber { Revision }
+import ../timber { Revision, repriced_cents }
 
 spec fn shows(lines: Account, history: LotHistory) -> Bool {
   lines.lot == history.lot
@@ -40,4 +40,21 @@ pub proof fn accounts_keep_rules(sale: Sale, lots: [LotHistory], revision: Revis
 proof fn account_keeps_rules(sale: Sale, history: LotHistory, lines: Account) {
   require history.follows(sale, lines.stand) and shows(lines, history)
   claim lines.keeps_rules()
+}
+
+pub proof fn totals_are_right(sale: Sale, lots: [LotHistory], revision: Revision) {
+  require lots.map(history => (history.stand, history.lot)) == sale.contract.lots()
+  require every history in lots {
+    is_permutation(
+      revision.losses.filter(loss => loss.is_of(history.stand, history.lot)),
+      history.losses,
+    )
+  }
+
+  require revision.price.adds_up(lots, revision.substitutes)
+  claim has_right_totals(sale, revision)
+
+  prove every one in lots {
+    reduced_price(revision.losses, one.stand, one.lot) == repriced_cents(one)
+  }
 }

@@ -1,23 +1,36 @@
 // Lemmas about lists that have been grouped or joined.
 
-// If each group becomes a line that weighs what its items do, the lines weigh what all items do.
+// Each group becomes a line, which is worth the group's amount at a rate that goes by its key. The
+// lines are then worth what the items are.
 pub proof fn sum_by_lines<Item, K: Key, Line>(
   items: [Item],
   key: fn(Item) -> K,
   groups: Map<K, List<Item>>,
+  amount: fn(Item) -> Int,
   lines: [Line],
-  of_item: fn(Item) -> Int,
-  of_line: fn(Line) -> Int,
+  rate: fn(K) -> Int,
+  worth: fn(Line) -> Int,
 ) {
   require every item in items { groups.has(key(item)) }
   require every name, group in groups { identical(group, items.filter(item => key(item) == name)) }
   require lines.size == groups.size
-  require every at, entry in groups.entry_list() { of_line(lines[at]) == entry.value.sum(of_item) }
-  claim lines.sum(of_line) == items.sum(of_item)
+  require every at, entry in groups.entry_list() {
+    worth(lines[at]) == entry.value.sum(amount) * rate(entry.key)
+  }
 
-  sum_by_groups(items, key, groups, of_item)
+  claim lines.sum(worth) == items.sum(item => amount(item) * rate(key(item)))
+
+  entries = groups.entry_list()
+  sum_by_groups(items, key, groups, item => amount(item) * rate(key(item)))
+  prove every at, entry in entries {
+    worth(lines[at]) == entry.value.sum(item => amount(item) * rate(key(item)))
+  } by {
+    sum_scaled(entry.value, rate(entry.key), amount, item => amount(item) * rate(key(item)))
+  }
+
   prove every size in 0..=lines.size {
-    lines[..size].sum(of_line) == groups.entry_list()[..size].sum(entry => entry.value.sum(of_item))
+    lines[..size].sum(worth)
+      == entries[..size].sum(entry => entry.value.sum(item => amount(item) * rate(key(item))))
   }
 }
 
