@@ -2,12 +2,14 @@
 import json { Json }
 import time { Date }
 import ./history { LotHistory, are_distinct }
-import ./ledger { Felled, Parcel, total, total_felled, value, value_felled }
+import ./ledger { Felled, Parcel, felled_on, total, total_felled, value, value_felled }
 import ./proofs/lists { lines_of_one, sum_by_lines }
 import ./rules
 import ./sale { Lot, Sale }
 import ./substitutes { Offer }
 import ./units { CubicMetres, Price, Rank }
+
+part proofs/cutting
 
 pub type Kind = salvage | sound | substitute
 
@@ -48,16 +50,30 @@ pub spec fn Harvested.is_of(self, stand: Str, lot: Lot) -> Bool {
   @stand == stand and @species == lot.species and @grade == lot.grade
 }
 
-// The lines are about this lot, and hold just the wood that is standing in its ledger.
+pub spec fn harvested_on(cuts: [Harvested], day: Date) -> Int {
+  cuts.sum(cut => if cut.date == day { cut.volume.units } else { 0 })
+}
+
+// The lines hold just the wood that is standing in its ledger.
 pub spec fn lists_standing(cuts: [Cut], history: LotHistory) -> Bool {
   cuts.sum(cut => cut.volume.units) == total(history.ledger.standing)
     and cuts.sum(cut => cut.volume.units * cut.price.units) == value(history.ledger.standing)
 }
 
 // The same, for the wood that has been cut.
-pub spec fn lists_felled(cuts: [Harvested], history: LotHistory) -> Bool {
+pub spec fn lists_felled(sale: Sale, cuts: [Harvested], history: LotHistory) -> Bool {
   cuts.sum(cut => cut.volume.units) == total_felled(history.ledger.felled)
     and cuts.sum(cut => cut.volume.units * cut.price.units) == value_felled(history.ledger.felled)
+    and (every day: Date {
+      harvested_on(cuts, day) == felled_on(history.ledger.felled, day)
+    })
+    and every cut in cuts {
+      any felled in history.ledger.felled {
+        cut.date == felled.date
+          and cut.price == felled.parcel.price
+          and sale.grades.get(felled.parcel.rank) == cut.cut_as
+      }
+    }
 }
 
 // Lists the standing wood of every lot and the substitutes, with the most urgent first.
@@ -105,7 +121,7 @@ pub fn cutting_list(sale: Sale, lots: [LotHistory], offers: [Offer]) -> List<Cut
 pub fn already_cut(sale: Sale, lots: [LotHistory]) -> List<Harvested> {
   proved require are_distinct(lots)
   claim every history in lots {
-    lists_felled(result.filter(cut => cut.is_of(history.stand, history.lot)), history)
+    lists_felled(sale, result.filter(cut => cut.is_of(history.stand, history.lot)), history)
   }
 
   claim every cut in result {
@@ -116,7 +132,7 @@ pub fn already_cut(sale: Sale, lots: [LotHistory]) -> List<Harvested> {
   spec unsorted = cuts
   sorted = cuts.sorted_by(cut => cut.date)
   prove every at, history in lots {
-    lists_felled(sorted.filter(cut => cut.is_of(history.stand, history.lot)), history)
+    lists_felled(sale, sorted.filter(cut => cut.is_of(history.stand, history.lot)), history)
   } by {
     lines_of_one(
       lots,
@@ -125,9 +141,11 @@ pub fn already_cut(sale: Sale, lots: [LotHistory]) -> List<Harvested> {
       cut => cut.is_of(history.stand, history.lot),
     )
     permutation_filter(sorted, unsorted, cut => cut.is_of(history.stand, history.lot))
-    prove is_permutation(
-      sorted.filter(cut => cut.is_of(history.stand, history.lot)),
+    felled_in_any_order(
+      sale,
+      history,
       harvested(sale, history),
+      sorted.filter(cut => cut.is_of(history.stand, history.lot)),
     )
   }
 
@@ -190,7 +208,7 @@ fn substitute_cut(offer: Offer) -> Cut {
 
 fn harvested(sale: Sale, history: LotHistory) -> List<Harvested> {
   claim every cut in result { cut.is_of(history.stand, history.lot) }
-  claim lists_felled(result, history)
+  claim lists_felled(sale, result, history)
 
   felled = history.ledger.felled
   alike = felled.group_by(felled_key)
@@ -222,6 +240,18 @@ fn harvested(sale: Sale, history: LotHistory) -> List<Harvested> {
     key => key.2.units,
     cut => cut.volume.units * cut.price.units,
   )
+  prove every day: Date { harvested_on(lines, day) == felled_on(felled, day) } by {
+    sum_by_lines(
+      felled,
+      felled_key,
+      alike,
+      cut => cut.parcel.volume.units,
+      lines,
+      key => if key.0 == day { 1 } else { 0 },
+      cut => if cut.date == day { cut.volume.units } else { 0 },
+    )
+  }
+
   lines
 }
 

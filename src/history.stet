@@ -1,12 +1,12 @@
 // Replays the surveys and harvests of one contracted stand, a day at a time.
 import json { Json }
 import time { Date }
-import ./infestation { Infestation }
-import ./ledger { Downgrade, Ledger, value, value_dropped, value_felled }
+import ./infestation { Infestation, was_infested }
+import ./ledger { Downgrade, Ledger, felled_on, value, value_dropped, value_felled }
 import ./problem { Problem }
 import ./proofs/lists { lines_of_one }
 import ./risk { Ground, Party, Timing }
-import ./sale { Harvest, Lot, Sale, SoldStand, Survey }
+import ./sale { Harvest, Lot, Sale, SoldStand, Survey, recorded_on }
 import ./units { CubicMetres, Price, Rank }
 
 // Wood that was contracted as `grade`, and fell from the grade `from` to the grade `to`.
@@ -60,14 +60,36 @@ pub spec fn are_distinct(lots: [LotHistory]) -> Bool {
 
 // This is the history of a lot in this stand.
 pub spec fn LotHistory.follows(self, sale: Sale, stand: SoldStand) -> Bool {
-  @stand == stand.name and @ledger.contracted.rank == sale.rank(@lot.grade)
+  @stand == stand.name
+    and @ledger.contracted.rank == sale.rank(@lot.grade)
+    and @was_cut_sound_until_infested(sale)
+}
+
+spec fn LotHistory.was_cut_sound_until_infested(self, sale: Sale) -> Bool {
+  every cut in @ledger.felled {
+    cut.parcel.rank == @ledger.contracted.rank or was_infested(sale.surveys, @stand, cut.date)
+  }
+}
+
+spec fn LotHistory.has_harvests(self, harvests: [Harvest], days: [Date]) -> Bool {
+  every day: Date {
+    felled_on(@ledger.felled, day)
+      == if days.has(day) { recorded_on(harvests, @lot, day) } else { 0 }
+  }
+}
+
+// As `follows`, once all the stand's records have been replayed.
+pub spec fn LotHistory.is_complete(self, sale: Sale, stand: SoldStand) -> Bool {
+  @follows(sale, stand) and every day: Date {
+    felled_on(@ledger.felled, day) == recorded_on(sale.harvests_in(@stand), @lot, day)
+  }
 }
 
 // Each lot of the contract has a history.
 pub spec fn cover_contract(lots: [LotHistory], sale: Sale) -> Bool {
   every stand in sale.contract.stands {
     every lot in stand.lots {
-      any history in lots { history.lot == lot and history.follows(sale, stand) }
+      any history in lots { history.lot == lot and history.is_complete(sale, stand) }
     }
   }
 }
@@ -85,11 +107,10 @@ pub fn replay(
   surveys: [Survey],
   harvests: [Harvest],
 ) -> List<LotHistory> {
+  proved require surveys == sale.surveys_of(stand.name) and harvests == sale.harvests_in(stand.name)
   claim if succeeds {
     result.size == stand.lots.size and every at, history in result {
-      history.stand == stand.name
-        and history.lot == stand.lots[at]
-        and history.ledger.contracted.rank == sale.rank(history.lot.grade)
+      history.lot == stand.lots[at] and history.is_complete(sale, stand)
     }
   }
 
@@ -102,7 +123,17 @@ pub fn replay(
   infestation = Infestation.of(surveys)
   surveys_on = surveys.group_by(survey => survey.date)
   harvests_on = harvests.group_by(harvest => harvest.date)
-  for day in Set.of(surveys_on.keys() + harvests_on.keys()).keys().sorted() {
+  days = Set.of(surveys_on.keys() + harvests_on.keys()).keys().sorted()
+  prove days.all_distinct(day => day)
+  prove every harvest in harvests { days.has(harvest.date) }
+  for done, day in days {
+    invariant lots.size == stand.lots.size
+    invariant every at, history in lots {
+      history.lot == stand.lots[at]
+        and history.follows(sale, stand)
+        and history.has_harvests(harvests, days[..done])
+    }
+
     terms = if infestation is some(attack) and attack.began <= day {
       terms_on(day, sale, attack, earliest_deadline(stand, lots))
     } else {
@@ -111,7 +142,24 @@ pub fn replay(
 
     // Surveys come first. Otherwise wood that was surveyed and then cut on the same day would be
     // downgraded by both records.
-    for edit lot in lots {
+    prove every lot in stand.lots {
+      every other: Date {
+        recorded_on(harvests_on.get(day) else [], lot, other)
+          == if other == day { recorded_on(harvests, lot, day) } else { 0 }
+      }
+    }
+
+    for next, edit lot in lots {
+      invariant lots.size == stand.lots.size
+      invariant every at, history in lots {
+        history.lot == stand.lots[at]
+          and history.follows(sale, stand)
+          and history.has_harvests(
+            harvests,
+            if at < next { days[..done + 1] } else { days[..done] },
+          )
+      }
+
       if terms is some(today) { lot.apply_surveys(sale, surveys_on.get(day) else [], today) }
       lot.apply_harvests(sale, harvests_on.get(day) else [], terms)
     }
@@ -173,6 +221,8 @@ fn LotHistory.problem(self, record: Str, reason: problem.Reason) -> Problem {
 }
 
 fn LotHistory.apply_surveys(edit self, sale: Sale, surveys: [Survey], terms: Terms) {
+  claim @ledger.felled == old @ledger.felled
+
   // With the worst grade first, wood that has fallen two grades is one loss and not two.
   extents = surveys.flat_map(survey => @extents(sale, survey)).sorted_by(extent => -extent.rank)
   for extent in extents {
@@ -200,13 +250,34 @@ fn LotHistory.extents(self, sale: Sale, survey: Survey) -> List<Extent> {
 
 // `terms` is none while the stand is still healthy.
 fn LotHistory.apply_harvests(edit self, sale: Sale, harvests: [Harvest], terms: Terms?) {
+  proved require terms is none
+    or harvests.all(harvest => was_infested(sale.surveys, @stand, harvest.date))
+  proved require @was_cut_sound_until_infested(sale)
+  claim @was_cut_sound_until_infested(sale)
+  claim if succeeds {
+    every day: Date {
+      felled_on(@ledger.felled, day)
+        == felled_on(old @ledger.felled, day) + recorded_on(harvests, @lot, day)
+    }
+  }
+
   // With the best grade first, a worse load can't use up the wood that a better one names.
   loads = harvests
     .filter(harvest => harvest.species == @lot.species and harvest.grade == @lot.grade)
     .map(harvest => (@rank_when_cut(sale, harvest, terms is not none), harvest))
     .sorted_by(((rank, _)) => rank)
 
-  for (rank, harvest) in loads {
+  prove every day: Date {
+    loads.sum(load => load.1.litres_on(@lot, day)) == recorded_on(harvests, @lot, day)
+  }
+
+  for at, (rank, harvest) in loads {
+    invariant @was_cut_sound_until_infested(sale)
+    invariant every day: Date {
+      felled_on(@ledger.felled, day)
+        == felled_on(old @ledger.felled, day) + loads[..at].sum(load => load.1.litres_on(@lot, day))
+    }
+
     extent = Extent { rank, volume: @ledger.standing_from(rank + 1) + harvest.volume }
     if extent.volume > @ledger.standing_from(0) {
       fail @problem("harvest in {@stand} on {harvest.date}", :overcut)
@@ -231,6 +302,8 @@ fn LotHistory.rank_when_cut(self, sale: Sale, harvest: Harvest, is_infested: Boo
 }
 
 fn LotHistory.downgrade(edit self, sale: Sale, extent: Extent, terms: Terms) {
+  claim @ledger.felled == old @ledger.felled
+
   // Only a new loss needs a salvage price.
   if extent.volume <= @ledger.standing_from(extent.rank) { return }
 

@@ -17,8 +17,22 @@ pub fn finds_beetles(survey: Survey) -> Bool {
   survey.infested_since is not none or finds_damage(survey)
 }
 
+// Some survey dates an attack on this stand, or finds damage in it, on or before the day.
+pub spec fn was_infested(surveys: [Survey], stand: Str, day: Date) -> Bool {
+  any survey in surveys { survey.stand == stand and shows_beetles_by(survey, day) }
+}
+
+spec fn shows_beetles_by(survey: Survey, day: Date) -> Bool {
+  (survey.infested_since is some(since) and since <= day)
+    or (survey.date <= day and any found in survey.damage { found.volume != 0 })
+}
+
 // Takes the surveys of one stand, and returns none if it's healthy.
 pub fn Infestation.of(surveys: [Survey]) -> Infestation? {
+  claim if result is some(attack) {
+    surveys.any(survey => shows_beetles_by(survey, attack.began))
+  }
+
   starts = surveys.filter(finds_beetles).map(survey => survey.infested_since else survey.date)
   first_graded = surveys.filter(finds_damage).map(survey => survey.date).min()
   Infestation { began: try starts.min(), first_graded }

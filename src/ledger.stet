@@ -37,6 +37,10 @@ pub spec fn total(parcels: [Parcel]) -> Int { parcels.sum(parcel => parcel.volum
 pub spec fn total_felled(felled: [Felled]) -> Int { felled.sum(cut => cut.parcel.volume.units) }
 spec fn total_dropped(drops: [Drop]) -> Int { drops.sum(drop => drop.volume.units) }
 
+pub spec fn felled_on(felled: [Felled], day: Date) -> Int {
+  felled.sum(cut => if cut.date == day { cut.parcel.volume.units } else { 0 })
+}
+
 spec fn total_at(parcels: [Parcel], rank: Rank) -> Int {
   parcels.sum(parcel => if parcel.rank == rank { parcel.volume.units } else { 0 })
 }
@@ -179,6 +183,11 @@ pub fn Ledger.fell(edit self, volume: Volume, rank: Rank, date: Date) {
   require volume <= @standing_from(rank) - @standing_from(rank + 1)
 
   claim total_felled(@felled) == total_felled(old @felled) + volume.units
+  claim every day: Date {
+    felled_on(@felled, day)
+      == felled_on(old @felled, day) + if day == date { volume.units } else { 0 }
+  }
+
   claim @felled.starts_with(old @felled) and @contracted == old @contracted
 
   // Cutting wood changes neither its grade nor its price.
@@ -195,6 +204,10 @@ pub fn Ledger.fell(edit self, volume: Volume, rank: Rank, date: Date) {
     invariant left.units <= total_at(@standing[at..], rank)
     invariant total(standing) + total_felled(felled) == total(@standing[..at])
     invariant total_felled(felled) == volume.units - left.units
+    invariant every day: Date {
+      felled_on(felled, day) == if day == date { total_felled(felled) } else { 0 }
+    }
+
     invariant value(standing) + value_felled(felled) == value(@standing[..at])
     invariant every kept in standing { @standing.any(was => kept.is_part_of(was)) }
     invariant every cut in felled {

@@ -1,9 +1,11 @@
 // The rules in NOTES.md, in terms of the sale that the forester gives and the revision that they
 // get. `timber.revise` is proved to keep them, and none of this code runs.
-import ./cutting { Cut, Harvested }
+import time { Date }
+import ./cutting { Cut, Harvested, harvested_on }
 import ./history { Loss, sellers_value }
+import ./infestation { was_infested }
 import ./pricing { to_cents }
-import ./sale { Lot, Sale, SoldStand }
+import ./sale { Lot, Sale, SoldStand, recorded_on }
 import ./substitutes { Offer, offered_or_short, owed_for }
 import ./timber { Revision }
 
@@ -28,8 +30,28 @@ pub spec fn account(revision: Revision, stand: SoldStand, lot: Lot) -> Account {
   }
 }
 
-pub spec fn Account.keeps_rules(self) -> Bool {
-  @has_all_wood() and @is_reduced_by_sellers_losses() and @replaces_what_is_owed()
+pub spec fn Account.keeps_rules(self, sale: Sale) -> Bool {
+  @keeps_price_before_infestation(sale)
+    and @has_recorded_harvests(sale)
+    and @has_all_wood()
+    and @is_reduced_by_sellers_losses()
+    and @replaces_what_is_owed()
+}
+
+// Rule 1. Wood that was cut before the stand was infested has its agreed grade and price.
+pub spec fn Account.keeps_price_before_infestation(self, sale: Sale) -> Bool {
+  every cut in @harvested {
+    if not was_infested(sale.surveys, @stand.name, cut.date) {
+      cut.cut_as == @lot.grade and cut.price == @lot.price
+    }
+  }
+}
+
+// Rules 1 and 5. The wood that is listed as cut on a day is what the lot's harvest records say.
+pub spec fn Account.has_recorded_harvests(self, sale: Sale) -> Bool {
+  every day: Date {
+    harvested_on(@harvested, day) == recorded_on(sale.harvests_in(@stand.name), @lot, day)
+  }
 }
 
 // Rule 5. Every contracted cubic metre is either cut or on the cutting list.

@@ -59,6 +59,15 @@ pub data Harvest {
   volume: Volume,
 }
 
+// The litres that one stand's harvest records take from a lot on one day.
+pub spec fn recorded_on(harvests: [Harvest], lot: Lot, day: Date) -> Int {
+  harvests.sum(harvest => harvest.litres_on(lot, day))
+}
+
+pub spec fn Harvest.litres_on(self, lot: Lot, day: Date) -> Int {
+  if @species == lot.species and @grade == lot.grade and @date == day { @volume.units } else { 0 }
+}
+
 pub Sale is Json
 
 // Reads a sale from JSON. An unknown field is refused, since a misspelled one could hide a survey.
@@ -79,6 +88,14 @@ pub spec fn SoldStand.has_distinct_lots(self) -> Bool {
 
 pub spec fn Stand.has_distinct_stock(self) -> Bool {
   @stock.all_distinct(stock => (stock.species, stock.grade))
+}
+
+pub spec fn Sale.surveys_of(self, stand: Str) -> List<Survey> {
+  @surveys.filter(survey => survey.stand == stand)
+}
+
+pub spec fn Sale.harvests_in(self, stand: Str) -> List<Harvest> {
+  @harvests.filter(harvest => harvest.stand == stand)
 }
 
 // A grade that isn't on the scale ranks below all that are.

@@ -37,7 +37,7 @@ pub Revision is Json
 pub fn revise(sale: Sale) -> Revision {
   claim if succeeds {
     every stand in sale.contract.stands {
-      every lot in stand.lots { rules.account(result, stand, lot).keeps_rules() }
+      every lot in stand.lots { rules.account(result, stand, lot).keeps_rules(sale) }
     }
   }
 
@@ -89,7 +89,7 @@ fn replay_all(sale: Sale) -> List<LotHistory> {
   claim if succeeds {
     every history in result {
       any stand in sale.contract.stands {
-        stand.lots.has(history.lot) and history.follows(sale, stand)
+        stand.lots.has(history.lot) and history.is_complete(sale, stand)
       }
     }
   }

@@ -6,10 +6,10 @@ import ../sale { Sale }
 import ../substitutes { offered_or_short, owed_for }
 import ../timber { Revision, repriced_cents }
 
-spec fn shows(lines: Account, history: LotHistory) -> Bool {
+spec fn shows(sale: Sale, lines: Account, history: LotHistory) -> Bool {
   lines.lot == history.lot
     and is_permutation(lines.losses, history.losses)
-    and lists_felled(lines.harvested, history)
+    and lists_felled(sale, lines.harvested, history)
     and lists_standing(lines.standing, history)
     and lines.offered_or_short == owed_for(history.losses, history.lot)
 }
@@ -18,19 +18,21 @@ pub proof fn accounts_keep_rules(sale: Sale, lots: [LotHistory], revision: Revis
   require cover_contract(lots, sale)
   require every history in lots {
     every stand in sale.contract.stands {
-      if stand.name == history.stand { shows(account(revision, stand, history.lot), history) }
+      if stand.name == history.stand { shows(sale, account(revision, stand, history.lot), history) }
     }
   }
 
   claim every stand in sale.contract.stands {
-    every lot in stand.lots { account(revision, stand, lot).keeps_rules() }
+    every lot in stand.lots { account(revision, stand, lot).keeps_rules(sale) }
   }
 
   prove every stand in sale.contract.stands {
-    every lot in stand.lots { account(revision, stand, lot).keeps_rules() }
+    every lot in stand.lots { account(revision, stand, lot).keeps_rules(sale) }
   } by {
     prove every history in lots {
-      if history.follows(sale, stand) { account(revision, stand, history.lot).keeps_rules() }
+      if history.is_complete(sale, stand) {
+        account(revision, stand, history.lot).keeps_rules(sale)
+      }
     } by {
       account_keeps_rules(sale, history, account(revision, stand, history.lot))
     }
@@ -38,8 +40,8 @@ pub proof fn accounts_keep_rules(sale: Sale, lots: [LotHistory], revision: Revis
 }
 
 proof fn account_keeps_rules(sale: Sale, history: LotHistory, lines: Account) {
-  require history.follows(sale, lines.stand) and shows(lines, history)
-  claim lines.keeps_rules()
+  require history.is_complete(sale, lines.stand) and shows(sale, lines, history)
+  claim lines.keeps_rules(sale)
 }
 
 pub proof fn totals_are_right(sale: Sale, lots: [LotHistory], revision: Revision) {
