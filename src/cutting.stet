@@ -55,9 +55,17 @@ pub spec fn harvested_on(cuts: [Harvested], day: Date) -> Int {
 }
 
 // The lines hold just the wood that is standing in its ledger.
-pub spec fn lists_standing(cuts: [Cut], history: LotHistory) -> Bool {
+pub spec fn lists_standing(sale: Sale, cuts: [Cut], history: LotHistory) -> Bool {
   cuts.sum(cut => cut.volume.units) == total(history.ledger.standing)
     and cuts.sum(cut => cut.volume.units * cut.price.units) == value(history.ledger.standing)
+    and every cut in cuts {
+      any parcel in history.ledger.standing {
+        cut.cut_by == parcel.due
+          and cut.price == parcel.price
+          and sale.grades.get(parcel.rank) == cut.cut_as
+          and (cut.kind == :sound) == (parcel.rank == history.ledger.contracted.rank)
+      }
+    }
 }
 
 // The same, for the wood that has been cut.
@@ -80,7 +88,7 @@ pub spec fn lists_felled(sale: Sale, cuts: [Harvested], history: LotHistory) -> 
 pub fn cutting_list(sale: Sale, lots: [LotHistory], offers: [Offer]) -> List<Cut> {
   proved require are_distinct(lots)
   claim every history in lots {
-    lists_standing(result.filter(cut => cut.is_of(history.stand, history.lot)), history)
+    lists_standing(sale, result.filter(cut => cut.is_of(history.stand, history.lot)), history)
   }
 
   claim every cut in result {
@@ -99,7 +107,7 @@ pub fn cutting_list(sale: Sale, lots: [LotHistory], offers: [Offer]) -> List<Cut
   }
 
   prove every at, history in lots {
-    lists_standing(sorted.filter(cut => cut.is_of(history.stand, history.lot)), history)
+    lists_standing(sale, sorted.filter(cut => cut.is_of(history.stand, history.lot)), history)
   } by {
     lines_of_one(
       lots,
@@ -108,9 +116,11 @@ pub fn cutting_list(sale: Sale, lots: [LotHistory], offers: [Offer]) -> List<Cut
       cut => cut.is_of(history.stand, history.lot),
     )
     permutation_filter(sorted, unsorted, cut => cut.is_of(history.stand, history.lot))
-    prove is_permutation(
-      sorted.filter(cut => cut.is_of(history.stand, history.lot)),
+    standing_in_any_order(
+      sale,
+      history,
       left_to_cut(sale, history),
+      sorted.filter(cut => cut.is_of(history.stand, history.lot)),
     )
   }
 
@@ -154,7 +164,7 @@ pub fn already_cut(sale: Sale, lots: [LotHistory]) -> List<Harvested> {
 
 fn left_to_cut(sale: Sale, history: LotHistory) -> List<Cut> {
   claim every cut in result { cut.is_of(history.stand, history.lot) }
-  claim lists_standing(result, history)
+  claim lists_standing(sale, result, history)
 
   standing = history.ledger.standing
   alike = standing.group_by(standing_key)

@@ -9,6 +9,8 @@ import ./risk { Ground, Party, Timing }
 import ./sale { Harvest, Lot, Sale, SoldStand, Survey, recorded_on }
 import ./units { CubicMetres, Price, Rank }
 
+part proofs/history
+
 // Wood that was contracted as `grade`, and fell from the grade `from` to the grade `to`.
 pub data Loss {
   stand: Text,
@@ -46,7 +48,9 @@ pub type LotHistory {
   pub readonly losses: List<Loss> = [],
 }
   claim @ledger.contracted.volume == @lot.volume and @ledger.contracted.price == @lot.price
-  claim every loss in @losses { loss.is_of(@stand, @lot) and loss.volume >= 0 }
+  claim every loss in @losses {
+    loss.is_of(@stand, @lot) and loss.volume >= 0 and loss.borne_by == loss.ground.party
+  }
   // The price has fallen by just the losses that are reported as the seller's.
   claim value(@ledger.standing) + value_felled(@ledger.felled)
     == @lot.volume.units * @lot.price.units - sellers_value(@losses)
@@ -58,44 +62,23 @@ pub spec fn are_distinct(lots: [LotHistory]) -> Bool {
   lots.all_distinct(history => (history.stand, history.lot.species, history.lot.grade))
 }
 
-// This is the history of a lot in this stand.
-pub spec fn LotHistory.follows(self, sale: Sale, stand: SoldStand) -> Bool {
-  @stand == stand.name
-    and @ledger.contracted.rank == sale.rank(@lot.grade)
-    and @was_cut_sound_until_infested(sale)
+pub spec fn was_late(lots: [LotHistory], stand: Str, day: Date) -> Bool {
+  any history in lots { history.stand == stand and history.ledger.was_overdue(day) }
 }
 
-spec fn LotHistory.was_cut_sound_until_infested(self, sale: Sale) -> Bool {
-  every cut in @ledger.felled {
-    cut.parcel.rank == @ledger.contracted.rank or was_infested(sale.surveys, @stand, cut.date)
-  }
+// A loss is put down to a missed deadline just if some lot of its stand was overdue that morning.
+pub spec fn blame_delays(lots: [LotHistory]) -> Bool {
+  every history in lots { history.blames_delays_in(lots) }
 }
 
-spec fn LotHistory.has_harvests(self, harvests: [Harvest], days: [Date]) -> Bool {
-  every day: Date {
-    felled_on(@ledger.felled, day)
-      == if days.has(day) { recorded_on(harvests, @lot, day) } else { 0 }
-  }
-}
-
-// As `follows`, once all the stand's records have been replayed.
-pub spec fn LotHistory.is_complete(self, sale: Sale, stand: SoldStand) -> Bool {
-  @follows(sale, stand) and every day: Date {
-    felled_on(@ledger.felled, day) == recorded_on(sale.harvests_in(@stand), @lot, day)
-  }
-}
-
-// Each lot of the contract has a history.
-pub spec fn cover_contract(lots: [LotHistory], sale: Sale) -> Bool {
-  every stand in sale.contract.stands {
-    every lot in stand.lots {
-      any history in lots { history.lot == lot and history.is_complete(sale, stand) }
-    }
+spec fn LotHistory.blames_delays_in(self, lots: [LotHistory]) -> Bool {
+  every loss in @losses {
+    (loss.ground == :missed_deadline) == was_late(lots, @stand, loss.found)
   }
 }
 
 // The terms for wood that is found damaged on one day.
-data Terms { timing: Timing, ground: Ground, salvage_by: Date }
+data Terms { timing: Timing, ground: Ground, salvage_by: Date } where timing.found <= salvage_by
 
 // A survey's finding that `volume` is standing at this grade or a worse one.
 data Extent { rank: Rank, volume: CubicMetres }
@@ -114,6 +97,8 @@ pub fn replay(
     }
   }
 
+  claim if succeeds { blame_delays(result) }
+
   var lots = stand.lots.map(lot => LotHistory {
     stand: stand.name,
     lot,
@@ -123,49 +108,86 @@ pub fn replay(
   infestation = Infestation.of(surveys)
   surveys_on = surveys.group_by(survey => survey.date)
   harvests_on = harvests.group_by(harvest => harvest.date)
-  days = Set.of(surveys_on.keys() + harvests_on.keys()).keys().sorted()
-  prove days.all_distinct(day => day)
+  days = each_once_in_order(surveys_on.keys() + harvests_on.keys())
   prove every harvest in harvests { days.has(harvest.date) }
   for done, day in days {
-    invariant lots.size == stand.lots.size
-    invariant every at, history in lots {
-      history.lot == stand.lots[at]
-        and history.follows(sale, stand)
-        and history.has_harvests(harvests, days[..done])
-    }
+    invariant follow_stand(lots, sale, stand) and blame_delays(lots)
+    invariant every history in lots { history.covers(days[..done], harvests) }
 
+    prove every earlier in days[..done] { earlier < day }
     terms = if infestation is some(attack) and attack.began <= day {
-      terms_on(day, sale, attack, earliest_deadline(stand, lots))
+      deadline = earliest_deadline(stand, lots)
+      proof late_this_morning(sale, stand, lots, day, deadline)
+      terms_on(day, sale, attack, deadline)
     } else {
       none
     }
 
-    // Surveys come first. Otherwise wood that was surveyed and then cut on the same day would be
-    // downgraded by both records.
-    prove every lot in stand.lots {
-      every other: Date {
-        recorded_on(harvests_on.get(day) else [], lot, other)
-          == if other == day { recorded_on(harvests, lot, day) } else { 0 }
-      }
-    }
-
-    for next, edit lot in lots {
-      invariant lots.size == stand.lots.size
-      invariant every at, history in lots {
-        history.lot == stand.lots[at]
-          and history.follows(sale, stand)
-          and history.has_harvests(
-            harvests,
-            if at < next { days[..done + 1] } else { days[..done] },
-          )
-      }
-
-      if terms is some(today) { lot.apply_surveys(sale, surveys_on.get(day) else [], today) }
-      lot.apply_harvests(sale, harvests_on.get(day) else [], terms)
+    spec morning = lots
+    spec loads = harvests.filter(harvest => harvest.date == day)
+    prove loads == (harvests_on.get(day) else [])
+    replay_day(
+      edit lots,
+      sale,
+      day,
+      surveys_on.get(day) else [],
+      harvests_on.get(day) else [],
+      terms,
+    )
+    proof day_keeps_blame(stand.name, morning, lots, day, loads, terms)
+    prove every at, history in lots { history.covers(days[..done] + [day], harvests) } by {
+      day_is_covered(morning[at], history, days[..done], day, harvests, terms)
     }
   }
 
   lots
+}
+
+fn each_once_in_order(days: [Date]) -> List<Date> {
+  claim every day in days { result.has(day) }
+  claim every at, day in result { result[..at].all(earlier => earlier < day) }
+
+  Set.of(days).keys().sorted()
+}
+
+// `terms` is none while the stand is still healthy.
+fn replay_day(
+  edit lots: List<LotHistory>,
+  sale: Sale,
+  day: Date,
+  surveys: [Survey],
+  harvests: [Harvest],
+  terms: Terms?,
+) {
+  proved require lots.all(history => history.fits(sale))
+    and harvests.all(harvest => harvest.date == day)
+  proved require if terms is some(today) {
+    today.timing.found == day
+      and lots.all(history => was_infested(sale.surveys, history.stand, day))
+  }
+
+  spec morning = old lots
+  claim lots.size == morning.size
+  claim if succeeds {
+    every at, history in lots {
+      history.fits(sale) and history.is_evening_of(morning[at], day, harvests, terms)
+    }
+  }
+
+  // Surveys come first. Otherwise wood that was surveyed and then cut on the same day would be
+  // downgraded by both records.
+  for next, edit lot in lots {
+    invariant every at, history in lots {
+      if at < next {
+        history.fits(sale) and history.is_evening_of(morning[at], day, harvests, terms)
+      } else {
+        history == morning[at]
+      }
+    }
+
+    if terms is some(today) { lot.apply_surveys(sale, surveys, today) }
+    lot.apply_harvests(sale, harvests, day, terms)
+  }
 }
 
 // Lists the losses of every lot, in the order they were found.
@@ -176,7 +198,7 @@ pub fn all_losses(lots: [LotHistory]) -> List<Loss> {
   }
 
   claim every loss in result {
-    any history in lots { loss.is_of(history.stand, history.lot) }
+    any history in lots { history.losses.has(loss) }
   }
 
   losses = lots.flat_map(history => history.losses)
@@ -192,7 +214,16 @@ pub fn all_losses(lots: [LotHistory]) -> List<Loss> {
   sorted
 }
 
+spec fn is_earliest_deadline(day: Date, stand: SoldStand, lots: [LotHistory]) -> Bool {
+  day <= stand.cut_by
+    and lots.all(lot => lot.ledger.standing.all(parcel => day <= parcel.due))
+    and (day == stand.cut_by
+      or lots.any(lot => lot.ledger.standing.any(parcel => day == parcel.due)))
+}
+
 fn earliest_deadline(stand: SoldStand, lots: [LotHistory]) -> Date {
+  claim is_earliest_deadline(result, stand, lots)
+
   var earliest = stand.cut_by
   for lot in lots {
     for parcel in lot.ledger.standing {
@@ -222,10 +253,15 @@ fn LotHistory.problem(self, record: Str, reason: problem.Reason) -> Problem {
 
 fn LotHistory.apply_surveys(edit self, sale: Sale, surveys: [Survey], terms: Terms) {
   claim @ledger.felled == old @ledger.felled
+  claim @ledger.has_same_delays(old @ledger, terms.timing.found)
+    and are_judged_on(terms, @losses, old @losses)
 
   // With the worst grade first, wood that has fallen two grades is one loss and not two.
   extents = surveys.flat_map(survey => @extents(sale, survey)).sorted_by(extent => -extent.rank)
   for extent in extents {
+    invariant @ledger.has_same_delays(old @ledger, terms.timing.found)
+      and are_judged_on(terms, @losses, old @losses)
+
     if extent.volume > @ledger.standing_from(0) {
       fail @problem("survey of {@stand} on {terms.timing.found}", :more_than_stands)
     }
@@ -248,17 +284,14 @@ fn LotHistory.extents(self, sale: Sale, survey: Survey) -> List<Extent> {
   extents
 }
 
-// `terms` is none while the stand is still healthy.
-fn LotHistory.apply_harvests(edit self, sale: Sale, harvests: [Harvest], terms: Terms?) {
-  proved require terms is none
-    or harvests.all(harvest => was_infested(sale.surveys, @stand, harvest.date))
-  proved require @was_cut_sound_until_infested(sale)
-  claim @was_cut_sound_until_infested(sale)
+fn LotHistory.apply_harvests(edit self, sale: Sale, harvests: [Harvest], day: Date, terms: Terms?) {
+  proved require @fits(sale) and harvests.all(harvest => harvest.date == day)
+  proved require if terms is some(today) {
+    today.timing.found == day and was_infested(sale.surveys, @stand, day)
+  }
+
   claim if succeeds {
-    every day: Date {
-      felled_on(@ledger.felled, day)
-        == felled_on(old @ledger.felled, day) + recorded_on(harvests, @lot, day)
-    }
+    @fits(sale) and @is_evening_of(old self, day, harvests, terms)
   }
 
   // With the best grade first, a worse load can't use up the wood that a better one names.
@@ -267,25 +300,29 @@ fn LotHistory.apply_harvests(edit self, sale: Sale, harvests: [Harvest], terms: 
     .map(harvest => (@rank_when_cut(sale, harvest, terms is not none), harvest))
     .sorted_by(((rank, _)) => rank)
 
-  prove every day: Date {
-    loads.sum(load => load.1.litres_on(@lot, day)) == recorded_on(harvests, @lot, day)
+  prove every date: Date {
+    loads.sum(load => load.1.litres_on(@lot, date)) == recorded_on(harvests, @lot, date)
   }
 
   for at, (rank, harvest) in loads {
-    invariant @was_cut_sound_until_infested(sale)
-    invariant every day: Date {
-      felled_on(@ledger.felled, day)
-        == felled_on(old @ledger.felled, day) + loads[..at].sum(load => load.1.litres_on(@lot, day))
+    invariant @ledger.felled.all(cut => cut.date == day or (old @ledger).felled.has(cut))
+    invariant @ledger.has_same_delays(old @ledger, day)
+      and are_judged_on(terms, @losses, old @losses)
+    invariant @fits(sale)
+    invariant every date: Date {
+      felled_on(@ledger.felled, date)
+        == felled_on(old @ledger.felled, date)
+          + loads[..at].sum(load => load.1.litres_on(@lot, date))
     }
 
     extent = Extent { rank, volume: @ledger.standing_from(rank + 1) + harvest.volume }
     if extent.volume > @ledger.standing_from(0) {
-      fail @problem("harvest in {@stand} on {harvest.date}", :overcut)
+      fail @problem("harvest in {@stand} on {day}", :overcut)
     }
 
     // A harvest can show damage that no survey has seen yet.
     if terms is some(today) { @downgrade(sale, extent, today) }
-    @ledger.fell(harvest.volume, rank, harvest.date)
+    @ledger.fell(harvest.volume, rank, day)
   }
 }
 
@@ -303,6 +340,8 @@ fn LotHistory.rank_when_cut(self, sale: Sale, harvest: Harvest, is_infested: Boo
 
 fn LotHistory.downgrade(edit self, sale: Sale, extent: Extent, terms: Terms) {
   claim @ledger.felled == old @ledger.felled
+  claim @ledger.has_same_delays(old @ledger, terms.timing.found)
+    and are_judged_on(terms, @losses, old @losses)
 
   // Only a new loss needs a salvage price.
   if extent.volume <= @ledger.standing_from(extent.rank) { return }
@@ -315,6 +354,7 @@ fn LotHistory.downgrade(edit self, sale: Sale, extent: Extent, terms: Terms) {
   downgrade = Downgrade { rank: extent.rank, salvage_price, due: terms.salvage_by, borne_by }
   drops = @ledger.observe(extent.volume, downgrade)
   for at, drop in drops {
+    invariant are_judged_on(terms, @losses, old @losses)
     invariant sellers_value(@losses)
       == sellers_value(old @losses)
         + if borne_by == :seller { value_dropped(drops[..at]) } else { 0 }

@@ -29,7 +29,7 @@ pub type Ledger {
 }
   // No wood is lost or invented.
   claim total(@standing) + total_felled(@felled) == @contracted.volume.units
-  claim every parcel in @standing { is_fair(parcel, @contracted) }
+  claim every parcel in @standing { parcel.volume > 0 and is_fair(parcel, @contracted) }
   claim every cut in @felled { is_fair(cut.parcel, @contracted) }
 
 // Claims count volumes in litres, which are the units of a Volume.
@@ -84,6 +84,20 @@ pub spec fn is_fair(parcel: Parcel, contracted: Parcel) -> Bool {
     }
 }
 
+// That morning, the contract's deadline had passed, or wood was standing past its own deadline.
+pub spec fn Ledger.was_overdue(self, day: Date) -> Bool {
+  @contracted.due < day
+    or @standing.any(parcel => parcel.due < day)
+    or @felled.any(cut => cut.parcel.due < day and day <= cut.date)
+}
+
+// What is recorded on one day doesn't change whether the buyer had been late up to then.
+pub spec fn Ledger.has_same_delays(self, before: Ledger, today: Date) -> Bool {
+  every day: Date {
+    if day <= today { @was_overdue(day) == before.was_overdue(day) }
+  }
+}
+
 pub fn Ledger.new(volume: Volume, rank: Rank, price: Price, due: Date) -> Ledger {
   contracted = Parcel { volume, rank, worth: price, price, due }
   Ledger { contracted, standing: if volume > 0 { [contracted] } else { [] } }
@@ -136,6 +150,8 @@ pub fn Ledger.observe(edit self, extent: CubicMetres, downgrade: Downgrade) -> L
     }
   }
 
+  claim @has_same_delays(old self, downgrade.due)
+
   // Wood that has been cut is out of reach.
   claim @felled == old @felled and @contracted == old @contracted
 
@@ -151,12 +167,14 @@ pub fn Ledger.observe(edit self, extent: CubicMetres, downgrade: Downgrade) -> L
     invariant total_dropped(drops) == extent.units - known - left.units
     invariant total_from(standing, downgrade.rank)
       == total_from(@standing[..at], downgrade.rank) + total_dropped(drops)
-    invariant every kept in standing { is_fair(kept, @contracted) }
+    invariant every kept in standing { kept.volume > 0 and is_fair(kept, @contracted) }
     invariant value(standing)
       == value(@standing[..at]) - if is_sellers { value_dropped(drops) } else { 0 }
     invariant every kept in standing {
       any was in @standing { kept.is_part_of(was) or kept.has_fallen_from(was, downgrade) }
     }
+
+    invariant every was in @standing[..at] { standing.any(kept => kept.due <= was.due) }
 
     if left == 0 or parcel.rank >= downgrade.rank {
       standing.push(parcel)
@@ -190,6 +208,8 @@ pub fn Ledger.fell(edit self, volume: Volume, rank: Rank, date: Date) {
 
   claim @felled.starts_with(old @felled) and @contracted == old @contracted
 
+  claim @has_same_delays(old self, date)
+
   // Cutting wood changes neither its grade nor its price.
   claim value(@standing) + value_felled(@felled) == value(old @standing) + value_felled(old @felled)
   claim every parcel in @standing { (old @standing).any(was => parcel.is_part_of(was)) }
@@ -214,6 +234,10 @@ pub fn Ledger.fell(edit self, volume: Volume, rank: Rank, date: Date) {
       cut.date == date
         and cut.parcel.rank == rank
         and @standing.any(was => cut.parcel.is_part_of(was))
+    }
+
+    invariant every was in @standing[..at] {
+      standing.any(kept => kept.due == was.due) or felled.any(cut => cut.parcel.due == was.due)
     }
 
     if left == 0 or parcel.rank != rank {

@@ -72,6 +72,24 @@ pub spec fn Account.replaces_what_is_owed(self) -> Bool {
   @offered_or_short == owed_for(@losses, @lot)
 }
 
+// Rule 2. A loss is the buyer's if it's found after its stand's deadline, or after that of any wood
+// there that is still on the cutting list. A revision doesn't show when the wood that has been cut
+// was due, so `history.blame_delays` covers that wood.
+pub spec fn puts_late_decay_on_buyer(sale: Sale, revision: Revision) -> Bool {
+  every loss in revision.losses {
+    if is_past_a_deadline(sale, revision, loss) {
+      loss.borne_by == :buyer and loss.ground == :missed_deadline
+    }
+  }
+}
+
+pub spec fn is_past_a_deadline(sale: Sale, revision: Revision, loss: Loss) -> Bool {
+  sale.contract.stands.any(stand => stand.name == loss.stand and stand.cut_by < loss.found)
+    or revision.cutting_list.any(
+      cut => cut.kind != :substitute and cut.stand == loss.stand and cut.cut_by < loss.found
+    )
+}
+
 // Rule 5. Apart from the substitutes, every line is in the account of some contracted lot.
 pub spec fn names_only_contracted_lots(sale: Sale, revision: Revision) -> Bool {
   stands = sale.contract.stands

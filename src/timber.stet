@@ -4,7 +4,7 @@ import time { Date }
 import ./cutting { Cut, Deadline, Harvested }
 import ./history { Loss, LotHistory, are_distinct, cover_contract, sellers_value }
 import ./pricing { to_cents }
-import ./proofs/accounts { accounts_keep_rules, totals_are_right }
+import ./proofs/accounts { accounts_keep_rules, late_decay_is_buyers, totals_are_right }
 import ./rules
 import ./sale { Sale }
 import ./substitutes { Offer, Shortfall, may_be_offered }
@@ -41,6 +41,7 @@ pub fn revise(sale: Sale) -> Revision {
     }
   }
 
+  claim if succeeds { rules.puts_late_decay_on_buyer(sale, result) }
   claim if succeeds { rules.names_only_contracted_lots(sale, result) }
   claim if succeeds {
     every offer in result.substitutes { may_be_offered(sale, offer.stand) }
@@ -76,6 +77,7 @@ pub fn revise(sale: Sale) -> Revision {
 
   proof accounts_keep_rules(sale, lots, revision)
   proof totals_are_right(sale, lots, revision)
+  proof late_decay_is_buyers(sale, lots, revision)
   revision
 }
 
@@ -93,6 +95,8 @@ fn replay_all(sale: Sale) -> List<LotHistory> {
       }
     }
   }
+
+  claim if succeeds { history.blame_delays(result) }
 
   surveys = sale.surveys.group_by(survey => survey.stand)
   harvests = sale.harvests.group_by(harvest => harvest.stand)

@@ -1,7 +1,7 @@
 // Carries what is known of each lot's history over to its account in the revision.
 import ../cutting { lists_felled, lists_standing }
-import ../history { LotHistory, cover_contract }
-import ../rules { Account, account, has_right_totals, reduced_price }
+import ../history { LotHistory, blame_delays, cover_contract, was_late }
+import ../rules { Account, account, has_right_totals, is_past_a_deadline, reduced_price }
 import ../sale { Sale }
 import ../substitutes { offered_or_short, owed_for }
 import ../timber { Revision, repriced_cents }
@@ -10,7 +10,7 @@ spec fn shows(sale: Sale, lines: Account, history: LotHistory) -> Bool {
   lines.lot == history.lot
     and is_permutation(lines.losses, history.losses)
     and lists_felled(sale, lines.harvested, history)
-    and lists_standing(lines.standing, history)
+    and lists_standing(sale, lines.standing, history)
     and lines.offered_or_short == owed_for(history.losses, history.lot)
 }
 
@@ -58,5 +58,39 @@ pub proof fn totals_are_right(sale: Sale, lots: [LotHistory], revision: Revision
 
   prove every one in lots {
     reduced_price(revision.losses, one.stand, one.lot) == repriced_cents(one)
+  }
+}
+
+pub proof fn late_decay_is_buyers(sale: Sale, lots: [LotHistory], revision: Revision) {
+  require sale.is_unambiguous() and blame_delays(lots)
+  require every history in lots {
+    sale.contract.stands.any(stand => history.follows(sale, stand))
+  }
+
+  require every loss in revision.losses { lots.any(history => history.losses.has(loss)) }
+  require every cut in revision.cutting_list {
+    cut.kind == :substitute or any history in lots { cut.is_of(history.stand, history.lot) }
+  }
+
+  require every history in lots {
+    lists_standing(
+      sale,
+      revision.cutting_list.filter(cut => cut.is_of(history.stand, history.lot)),
+      history,
+    )
+  }
+
+  claim rules.puts_late_decay_on_buyer(sale, revision)
+
+  prove every history in lots {
+    every cut in revision.cutting_list {
+      if cut.is_of(history.stand, history.lot) {
+        history.ledger.standing.any(parcel => parcel.due == cut.cut_by)
+      }
+    }
+  }
+
+  prove every loss in revision.losses {
+    if is_past_a_deadline(sale, revision, loss) { was_late(lots, loss.stand, loss.found) }
   }
 }

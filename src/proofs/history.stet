@@ -1,0 +1,161 @@
+// What is known of a stand's lots after each day of a replay, and why the next day keeps it true.
+part of history
+
+// This is the history of a lot in this stand, up to some day.
+pub spec fn LotHistory.follows(self, sale: Sale, stand: SoldStand) -> Bool {
+  @stand == stand.name and @ledger.contracted.due == stand.cut_by and @fits(sale)
+}
+
+// The sale accounts for the state of the lot's wood. Every survey and harvest keeps this true.
+spec fn LotHistory.fits(self, sale: Sale) -> Bool {
+  @ledger.contracted.rank == sale.rank(@lot.grade) and @was_cut_sound_until_infested(sale)
+}
+
+spec fn LotHistory.was_cut_sound_until_infested(self, sale: Sale) -> Bool {
+  every cut in @ledger.felled {
+    cut.parcel.rank == @ledger.contracted.rank or was_infested(sale.surveys, @stand, cut.date)
+  }
+}
+
+// As `follows`, once all the stand's records have been replayed.
+pub spec fn LotHistory.is_complete(self, sale: Sale, stand: SoldStand) -> Bool {
+  @follows(sale, stand) and every day: Date {
+    felled_on(@ledger.felled, day) == recorded_on(sale.harvests_in(@stand), @lot, day)
+  }
+}
+
+// Each lot of the contract has a history.
+pub spec fn cover_contract(lots: [LotHistory], sale: Sale) -> Bool {
+  every stand in sale.contract.stands {
+    every lot in stand.lots {
+      any history in lots { history.lot == lot and history.is_complete(sale, stand) }
+    }
+  }
+}
+
+spec fn follow_stand(lots: [LotHistory], sale: Sale, stand: SoldStand) -> Bool {
+  lots.size == stand.lots.size and every at, history in lots {
+    history.lot == stand.lots[at] and history.follows(sale, stand)
+  }
+}
+
+// The history has all the harvests of these days, and nothing from any other day.
+spec fn LotHistory.covers(self, days: [Date], harvests: [Harvest]) -> Bool {
+  @losses.all(loss => days.has(loss.found))
+    and @ledger.felled.all(cut => days.has(cut.date))
+    and every day: Date {
+      felled_on(@ledger.felled, day)
+        == if days.has(day) { recorded_on(harvests, @lot, day) } else { 0 }
+    }
+}
+
+// This is what one day's records make of the lot as it was that morning.
+spec fn LotHistory.is_evening_of(
+  self,
+  morning: LotHistory,
+  day: Date,
+  harvests: [Harvest],
+  terms: Terms?,
+) -> Bool {
+  @stand == morning.stand
+    and @lot == morning.lot
+    and @ledger.has_same_delays(morning.ledger, day)
+    and are_judged_on(terms, @losses, morning.losses)
+    and @ledger.felled.all(cut => cut.date == day or morning.ledger.felled.has(cut))
+    and every date: Date {
+      felled_on(@ledger.felled, date)
+        == felled_on(morning.ledger.felled, date) + recorded_on(harvests, @lot, date)
+    }
+}
+
+// Each loss was judged before, or else on these terms.
+spec fn are_judged_on(terms: Terms?, losses: [Loss], before: [Loss]) -> Bool {
+  every loss in losses {
+    before.any(was => was.found == loss.found and was.ground == loss.ground)
+      or (terms is some(today) and today.timing.found == loss.found and today.ground == loss.ground)
+  }
+}
+
+// The earliest deadline of the standing wood tells if the buyer is late, as nothing is cut yet
+// today.
+proof fn late_this_morning(
+  sale: Sale,
+  stand: SoldStand,
+  lots: [LotHistory],
+  day: Date,
+  deadline: Date,
+) {
+  require follow_stand(lots, sale, stand) and is_earliest_deadline(deadline, stand, lots)
+  require every history in lots { history.ledger.felled.all(cut => cut.date < day) }
+  claim lots.is_empty() or was_late(lots, stand.name, day) == (deadline < day)
+
+  if not lots.is_empty() and stand.cut_by < day { prove lots[0].ledger.was_overdue(day) }
+}
+
+proof fn day_keeps_blame(
+  stand: Str,
+  morning: [LotHistory],
+  lots: [LotHistory],
+  day: Date,
+  harvests: [Harvest],
+  terms: Terms?,
+) {
+  require blame_delays(morning) and lots.size == morning.size
+  require every history in morning {
+    history.stand == stand and history.losses.all(loss => loss.found < day)
+  }
+
+  require every at, history in lots { history.is_evening_of(morning[at], day, harvests, terms) }
+  require if terms is some(today) and not lots.is_empty() {
+    today.timing.found == day
+      and (today.ground == :missed_deadline) == was_late(morning, stand, day)
+  }
+
+  claim blame_delays(lots)
+
+  prove every date: Date {
+    if date <= day {
+      was_late(lots, stand, date) == was_late(morning, stand, date)
+    }
+  } by {
+    prove every at in 0..lots.size {
+      lots[at].stand == stand
+        and lots[at].ledger.was_overdue(date) == morning[at].ledger.was_overdue(date)
+    }
+  }
+
+  prove every at, history in lots {
+    history.losses.all(loss => loss.found <= day) and history.blames_delays_in(morning)
+  } by {
+    prove morning[at].blames_delays_in(morning)
+      and are_judged_on(terms, history.losses, morning[at].losses)
+  }
+}
+
+proof fn day_is_covered(
+  morning: LotHistory,
+  history: LotHistory,
+  days: [Date],
+  day: Date,
+  harvests: [Harvest],
+  terms: Terms?,
+) {
+  spec todays = harvests.filter(harvest => harvest.date == day)
+
+  require morning.covers(days, harvests) and not days.has(day)
+  require history.is_evening_of(morning, day, todays, terms)
+  require if terms is some(today) { today.timing.found == day }
+
+  claim history.covers(days + [day], harvests)
+
+  prove every date: Date {
+    recorded_on(todays, history.lot, date)
+      == if date == day { recorded_on(harvests, history.lot, day) } else { 0 }
+  } by {
+    filter_sum(
+      harvests,
+      harvest => harvest.date == day,
+      harvest => harvest.litres_on(history.lot, date),
+    )
+  }
+}
