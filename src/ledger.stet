@@ -31,6 +31,7 @@ pub type Ledger {
   claim total(@standing) + total_felled(@felled) == @contracted.volume.units
   claim every parcel in @standing { parcel.volume > 0 and is_fair(parcel, @contracted) }
   claim every cut in @felled { is_fair(cut.parcel, @contracted) }
+  claim is_worst_first(@standing)
 
 // Claims count volumes in litres, which are the units of a Volume.
 pub spec fn total(parcels: [Parcel]) -> Int { parcels.sum(parcel => parcel.volume.units) }
@@ -45,8 +46,23 @@ spec fn total_at(parcels: [Parcel], rank: Rank) -> Int {
   parcels.sum(parcel => if parcel.rank == rank { parcel.volume.units } else { 0 })
 }
 
-spec fn total_from(parcels: [Parcel], rank: Rank) -> Int {
+pub spec fn total_from(parcels: [Parcel], rank: Rank) -> Int {
   parcels.sum(parcel => if parcel.rank >= rank { parcel.volume.units } else { 0 })
+}
+
+pub spec fn felled_from(felled: [Felled], rank: Rank) -> Int {
+  felled.sum(cut => if cut.parcel.rank >= rank { cut.parcel.volume.units } else { 0 })
+}
+
+// The wood that a downgrade took from grades better than this one.
+pub spec fn dropped_past(drops: [Drop], rank: Rank) -> Int {
+  drops.sum(drop => if drop.from < rank { drop.volume.units } else { 0 })
+}
+
+spec fn is_worst_first(parcels: [Parcel]) -> Bool {
+  every later in 0..parcels.size {
+    every at in 0..later { parcels[at].rank >= parcels[later].rank }
+  }
 }
 
 // What the buyer pays for some wood, in thousandths of a cent.
@@ -140,6 +156,21 @@ pub fn Ledger.observe(edit self, extent: CubicMetres, downgrade: Downgrade) -> L
   claim total_dropped(result) == max(extent.units - known, 0)
   claim if extent.units <= known { self == old self and result.is_empty() }
 
+  // Damaged wood decays before sound wood does, so the same goes for every better grade.
+  claim every rank: Rank {
+    before = total_from(old @standing, rank)
+    total_from(@standing, rank)
+      == if rank <= downgrade.rank { max(extent.units, before) } else { before }
+  }
+
+  claim every rank: Rank {
+    if rank <= downgrade.rank {
+      dropped_past(result, rank) == total_from(@standing, rank) - total_from(old @standing, rank)
+    }
+  }
+
+  claim every drop in result { @contracted.rank <= drop.from < downgrade.rank }
+
   // The price falls by what is reported as lost, and only at the seller's risk.
   spec is_sellers = downgrade.borne_by == :seller
   claim value(@standing)
@@ -176,11 +207,29 @@ pub fn Ledger.observe(edit self, extent: CubicMetres, downgrade: Downgrade) -> L
 
     invariant every was in @standing[..at] { standing.any(kept => kept.due <= was.due) }
 
+    invariant every drop in drops { @contracted.rank <= drop.from < downgrade.rank }
+    invariant every rank: Rank {
+      total_from(standing, rank)
+        == total_from(@standing[..at], rank)
+          + if rank <= downgrade.rank { dropped_past(drops, rank) } else { 0 }
+    }
+
+    invariant left == 0 or standing.all(kept => kept.rank >= downgrade.rank)
+    invariant is_worst_first(standing)
+    invariant at == @standing.size or standing.all(kept => kept.rank >= @standing[at].rank)
+    invariant every rank: Rank {
+      if rank <= downgrade.rank {
+        dropped_past(drops, rank) == max(extent.units - left.units - total_from(@standing, rank), 0)
+      }
+    }
+
     if left == 0 or parcel.rank >= downgrade.rank {
       standing.push(parcel)
       continue
     }
 
+    proof splits_at(@standing, at)
+    prove total(@standing[..at]) == extent.units - left.units
     volume = min(left, parcel.volume)
     damaged = Parcel { ..parcel, volume }.downgraded(downgrade)
     standing.push(damaged)
@@ -196,6 +245,28 @@ pub fn Ledger.observe(edit self, extent: CubicMetres, downgrade: Downgrade) -> L
   drops
 }
 
+// The wood before a parcel is all that is worse than it, and none that is better.
+proof fn splits_at(parcels: [Parcel], at: Int) {
+  require is_worst_first(parcels) and 0 <= at < parcels.size
+
+  spec before = total(parcels[..at])
+  claim every rank: Rank {
+    if rank <= parcels[at].rank {
+      total_from(parcels, rank) >= before + parcels[at].volume.units
+    } else {
+      total_from(parcels, rank) <= before
+    }
+  } by {
+    prove total_from(parcels, rank)
+      == total_from(parcels[..at], rank) + total_from(parcels[at..], rank)
+    prove if rank <= parcels[at].rank {
+      total_from(parcels[..at], rank) == before
+    } else {
+      total_from(parcels[at..], rank) == 0
+    }
+  }
+}
+
 // Cuts wood of one grade, beginning with what is due first, at the price that it has now.
 pub fn Ledger.fell(edit self, volume: Volume, rank: Rank, date: Date) {
   require volume <= @standing_from(rank) - @standing_from(rank + 1)
@@ -204,6 +275,12 @@ pub fn Ledger.fell(edit self, volume: Volume, rank: Rank, date: Date) {
   claim every day: Date {
     felled_on(@felled, day)
       == felled_on(old @felled, day) + if day == date { volume.units } else { 0 }
+  }
+
+  claim every from: Rank {
+    cut = if from <= rank { volume.units } else { 0 }
+    total_from(@standing, from) == total_from(old @standing, from) - cut
+      and felled_from(@felled, from) == felled_from(old @felled, from) + cut
   }
 
   claim @felled.starts_with(old @felled) and @contracted == old @contracted
@@ -238,6 +315,13 @@ pub fn Ledger.fell(edit self, volume: Volume, rank: Rank, date: Date) {
 
     invariant every was in @standing[..at] {
       standing.any(kept => kept.due == was.due) or felled.any(cut => cut.parcel.due == was.due)
+    }
+
+    invariant is_worst_first(standing)
+    invariant at == @standing.size or standing.all(kept => kept.rank >= @standing[at].rank)
+    invariant every from: Rank {
+      total_from(standing, from) + felled_from(felled, from) == total_from(@standing[..at], from)
+        and felled_from(felled, from) == if from <= rank { total_felled(felled) } else { 0 }
     }
 
     if left == 0 or parcel.rank != rank {
