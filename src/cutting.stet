@@ -2,7 +2,9 @@
 import json { Json }
 import time { Date }
 import ./history { LotHistory, are_distinct }
-import ./ledger { Felled, Parcel, felled_on, total, total_felled, value, value_felled }
+import ./ledger {
+  Felled, Parcel, felled_from, felled_on, total, total_felled, total_from, value, value_felled,
+}
 import ./proofs/lists { lines_of_one, sum_by_lines }
 import ./rules
 import ./sale { Lot, Sale }
@@ -54,10 +56,22 @@ pub spec fn harvested_on(cuts: [Harvested], day: Date) -> Int {
   cuts.sum(cut => if cut.date == day { cut.volume.units } else { 0 })
 }
 
+// The litres on these lines that are of this grade or a worse one.
+pub spec fn listed_from(sale: Sale, cuts: [Cut], rank: Rank) -> Int {
+  cuts.sum(cut => if sale.rank(cut.cut_as) >= rank { cut.volume.units } else { 0 })
+}
+
+pub spec fn harvested_from(sale: Sale, cuts: [Harvested], rank: Rank) -> Int {
+  cuts.sum(cut => if sale.rank(cut.cut_as) >= rank { cut.volume.units } else { 0 })
+}
+
 // The lines hold just the wood that is standing in its ledger.
 pub spec fn lists_standing(sale: Sale, cuts: [Cut], history: LotHistory) -> Bool {
   cuts.sum(cut => cut.volume.units) == total(history.ledger.standing)
     and cuts.sum(cut => cut.volume.units * cut.price.units) == value(history.ledger.standing)
+    and (every rank: Rank {
+      listed_from(sale, cuts, rank) == total_from(history.ledger.standing, rank)
+    })
     and every cut in cuts {
       any parcel in history.ledger.standing {
         cut.cut_by == parcel.due
@@ -72,6 +86,9 @@ pub spec fn lists_standing(sale: Sale, cuts: [Cut], history: LotHistory) -> Bool
 pub spec fn lists_felled(sale: Sale, cuts: [Harvested], history: LotHistory) -> Bool {
   cuts.sum(cut => cut.volume.units) == total_felled(history.ledger.felled)
     and cuts.sum(cut => cut.volume.units * cut.price.units) == value_felled(history.ledger.felled)
+    and (every rank: Rank {
+      harvested_from(sale, cuts, rank) == felled_from(history.ledger.felled, rank)
+    })
     and (every day: Date {
       harvested_on(cuts, day) == felled_on(history.ledger.felled, day)
     })
@@ -86,7 +103,7 @@ pub spec fn lists_felled(sale: Sale, cuts: [Harvested], history: LotHistory) -> 
 
 // Lists the standing wood of every lot and the substitutes, with the most urgent first.
 pub fn cutting_list(sale: Sale, lots: [LotHistory], offers: [Offer]) -> List<Cut> {
-  proved require are_distinct(lots)
+  proved require sale.is_unambiguous() and are_distinct(lots)
   claim every history in lots {
     lists_standing(sale, result.filter(cut => cut.is_of(history.stand, history.lot)), history)
   }
@@ -129,7 +146,7 @@ pub fn cutting_list(sale: Sale, lots: [LotHistory], offers: [Offer]) -> List<Cut
 
 // Lists the wood that has been cut in every lot, by date.
 pub fn already_cut(sale: Sale, lots: [LotHistory]) -> List<Harvested> {
-  proved require are_distinct(lots)
+  proved require sale.is_unambiguous() and are_distinct(lots)
   claim every history in lots {
     lists_felled(sale, result.filter(cut => cut.is_of(history.stand, history.lot)), history)
   }
@@ -164,10 +181,9 @@ pub fn already_cut(sale: Sale, lots: [LotHistory]) -> List<Harvested> {
 
 fn left_to_cut(sale: Sale, history: LotHistory) -> List<Cut> {
   claim every cut in result { cut.is_of(history.stand, history.lot) }
-  claim lists_standing(sale, result, history)
+  claim if sale.is_unambiguous() { lists_standing(sale, result, history) }
 
-  standing = history.ledger.standing
-  alike = standing.group_by(standing_key)
+  alike = history.ledger.standing.group_by(standing_key)
   cuts = alike.map(((cut_by, rank, price), parcels) => Cut {
     cut_by,
     stand: history.stand,
@@ -179,29 +195,15 @@ fn left_to_cut(sale: Sale, history: LotHistory) -> List<Cut> {
     price,
   })
 
-  proof sum_by_lines(
-    standing,
-    standing_key,
-    alike,
-    parcel => parcel.volume.units,
-    cuts,
-    _ => 1,
-    cut => cut.volume.units,
-  )
-  proof sum_by_lines(
-    standing,
-    standing_key,
-    alike,
-    parcel => parcel.volume.units,
-    cuts,
-    key => key.2.units,
-    cut => cut.volume.units * cut.price.units,
-  )
+  proof groups_list_standing(sale, history, alike, cuts)
   cuts
 }
 
-fn standing_key(parcel: Parcel) -> (Date, Rank, Price) { (parcel.due, parcel.rank, parcel.price) }
-fn felled_key(cut: Felled) -> (Date, Rank, Price) { (cut.date, cut.parcel.rank, cut.parcel.price) }
+// Wood of one lot shares a line if it has the same day, grade and price.
+type Alike = (Date, Rank, Price)
+
+fn standing_key(parcel: Parcel) -> Alike { (parcel.due, parcel.rank, parcel.price) }
+fn felled_key(cut: Felled) -> Alike { (cut.date, cut.parcel.rank, cut.parcel.price) }
 
 fn substitute_cut(offer: Offer) -> Cut {
   Cut {
@@ -218,10 +220,9 @@ fn substitute_cut(offer: Offer) -> Cut {
 
 fn harvested(sale: Sale, history: LotHistory) -> List<Harvested> {
   claim every cut in result { cut.is_of(history.stand, history.lot) }
-  claim lists_felled(sale, result, history)
+  claim if sale.is_unambiguous() { lists_felled(sale, result, history) }
 
-  felled = history.ledger.felled
-  alike = felled.group_by(felled_key)
+  alike = history.ledger.felled.group_by(felled_key)
   lines = alike.map(((date, rank, price), cuts) => Harvested {
     date,
     stand: history.stand,
@@ -232,36 +233,7 @@ fn harvested(sale: Sale, history: LotHistory) -> List<Harvested> {
     price,
   })
 
-  proof sum_by_lines(
-    felled,
-    felled_key,
-    alike,
-    cut => cut.parcel.volume.units,
-    lines,
-    _ => 1,
-    cut => cut.volume.units,
-  )
-  proof sum_by_lines(
-    felled,
-    felled_key,
-    alike,
-    cut => cut.parcel.volume.units,
-    lines,
-    key => key.2.units,
-    cut => cut.volume.units * cut.price.units,
-  )
-  prove every day: Date { harvested_on(lines, day) == felled_on(felled, day) } by {
-    sum_by_lines(
-      felled,
-      felled_key,
-      alike,
-      cut => cut.parcel.volume.units,
-      lines,
-      key => if key.0 == day { 1 } else { 0 },
-      cut => if cut.date == day { cut.volume.units } else { 0 },
-    )
-  }
-
+  proof groups_list_felled(sale, history, alike, lines)
   lines
 }
 

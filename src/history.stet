@@ -2,11 +2,14 @@
 import json { Json }
 import time { Date }
 import ./infestation { Infestation, was_infested }
-import ./ledger { Downgrade, Ledger, felled_on, value, value_dropped, value_felled }
+import ./ledger {
+  Downgrade, Ledger, dropped_past, felled_from, felled_on, total_from, value, value_dropped,
+  value_felled,
+}
 import ./problem { Problem }
 import ./proofs/lists { lines_of_one }
 import ./risk { Ground, Party, Timing }
-import ./sale { Harvest, Lot, Sale, SoldStand, Survey, recorded_on }
+import ./sale { Damage, Harvest, Lot, Sale, SoldStand, Survey, recorded_on }
 import ./units { CubicMetres, Price, Rank }
 
 part proofs/history
@@ -36,6 +39,15 @@ pub spec fn Loss.is_of(self, stand: Str, lot: Lot) -> Bool {
 pub spec fn sellers_value(losses: [Loss]) -> Int {
   losses.sum(loss => if loss.borne_by == :seller {
     loss.volume.units * loss.value_lost.units
+  } else {
+    0
+  })
+}
+
+// The litres that these losses took from a better grade to this one or a worse one.
+pub spec fn fallen_to(sale: Sale, losses: [Loss], rank: Rank) -> Int {
+  losses.sum(loss => if sale.rank(loss.from) < rank <= sale.rank(loss.to) {
+    loss.volume.units
   } else {
     0
   })
@@ -90,6 +102,7 @@ pub fn replay(
   surveys: [Survey],
   harvests: [Harvest],
 ) -> List<LotHistory> {
+  proved require sale.is_unambiguous()
   proved require surveys == sale.surveys_of(stand.name) and harvests == sale.harvests_in(stand.name)
   claim if succeeds {
     result.size == stand.lots.size and every at, history in result {
@@ -164,6 +177,14 @@ fn replay_day(
   proved require if terms is some(today) {
     today.timing.found == day
       and lots.all(history => was_infested(sale.surveys, history.stand, day))
+  }
+
+  proved require every history in lots {
+    every survey in surveys { sale.surveys_of(history.stand).has(survey) }
+  }
+
+  proved require every history in lots {
+    every harvest in harvests { sale.harvests_in(history.stand).has(harvest) }
   }
 
   spec morning = old lots
@@ -252,13 +273,20 @@ fn LotHistory.problem(self, record: Str, reason: problem.Reason) -> Problem {
 }
 
 fn LotHistory.apply_surveys(edit self, sale: Sale, surveys: [Survey], terms: Terms) {
+  proved require @fits(sale) and surveys.all(survey => sale.surveys_of(@stand).has(survey))
+  claim if succeeds { @fits(sale) }
   claim @ledger.felled == old @ledger.felled
   claim @ledger.has_same_delays(old @ledger, terms.timing.found)
     and are_judged_on(terms, @losses, old @losses)
 
   // With the worst grade first, wood that has fallen two grades is one loss and not two.
   extents = surveys.flat_map(survey => @extents(sale, survey)).sorted_by(extent => -extent.rank)
+  prove every extent in extents {
+    sale.surveys_of(@stand).any(survey => extent.is_found_by(sale, survey, @lot))
+  }
+
   for extent in extents {
+    invariant @fits(sale)
     invariant @ledger.has_same_delays(old @ledger, terms.timing.found)
       and are_judged_on(terms, @losses, old @losses)
 
@@ -271,13 +299,19 @@ fn LotHistory.apply_surveys(edit self, sale: Sale, surveys: [Survey], terms: Ter
 }
 
 fn LotHistory.extents(self, sale: Sale, survey: Survey) -> List<Extent> {
+  claim every extent in result { extent.is_found_by(sale, survey, @lot) }
+
   found = survey.damage
     .filter(damage => damage.species == @lot.species and damage.grade == @lot.grade)
     .sorted_by(damage => -sale.rank_of(damage.now))
 
   var extents = List<Extent>(), volume: CubicMetres = 0
-  for damage in found {
+  for at, damage in found {
+    invariant volume.units == found[..at].sum(worse => worse.volume.units)
+    invariant every extent in extents { extent.is_found_by(sale, survey, @lot) }
+
     volume += damage.volume
+    proof worst_are_found(sale, found, at)
     extents.push(Extent { rank: sale.rank_of(damage.now), volume })
   }
 
@@ -285,7 +319,8 @@ fn LotHistory.extents(self, sale: Sale, survey: Survey) -> List<Extent> {
 }
 
 fn LotHistory.apply_harvests(edit self, sale: Sale, harvests: [Harvest], day: Date, terms: Terms?) {
-  proved require @fits(sale) and harvests.all(harvest => harvest.date == day)
+  proved require @fits(sale)
+    and harvests.all(harvest => harvest.date == day and sale.harvests_in(@stand).has(harvest))
   proved require if terms is some(today) {
     today.timing.found == day and was_infested(sale.surveys, @stand, day)
   }
@@ -304,25 +339,43 @@ fn LotHistory.apply_harvests(edit self, sale: Sale, harvests: [Harvest], day: Da
     loads.sum(load => load.1.litres_on(@lot, date)) == recorded_on(harvests, @lot, date)
   }
 
+  spec in_order = loads.map(load => load.1)
+  prove every date: Date {
+    recorded_on(in_order, @lot, date) == recorded_on(harvests, @lot, date)
+  }
+
   for at, (rank, harvest) in loads {
-    invariant @ledger.felled.all(cut => cut.date == day or (old @ledger).felled.has(cut))
-    invariant @ledger.has_same_delays(old @ledger, day)
-      and are_judged_on(terms, @losses, old @losses)
-    invariant @fits(sale)
-    invariant every date: Date {
-      felled_on(@ledger.felled, date)
-        == felled_on(old @ledger.felled, date)
-          + loads[..at].sum(load => load.1.litres_on(@lot, date))
-    }
+    invariant @fits(sale) and @is_evening_of(old self, day, in_order[..at], terms)
 
-    extent = Extent { rank, volume: @ledger.standing_from(rank + 1) + harvest.volume }
-    if extent.volume > @ledger.standing_from(0) {
-      fail @problem("harvest in {@stand} on {day}", :overcut)
-    }
+    spec before = self
+    @apply_load(sale, harvest, rank, terms)
+    proof one_more_load(old self, before, self, day, in_order[..at], harvest, terms)
+  }
+}
 
-    // A harvest can show damage that no survey has seen yet.
-    if terms is some(today) { @downgrade(sale, extent, today) }
-    @ledger.fell(harvest.volume, rank, day)
+fn LotHistory.apply_load(edit self, sale: Sale, harvest: Harvest, rank: Rank, terms: Terms?) {
+  proved require @fits(sale) and harvest.species == @lot.species and harvest.grade == @lot.grade
+  proved require @may_be_cut_as(sale, rank, harvest.date)
+  proved require if terms is some(today) { today.timing.found == harvest.date }
+  claim if succeeds {
+    @fits(sale) and @is_evening_of(old self, harvest.date, [harvest], terms)
+  }
+
+  extent = Extent { rank, volume: @ledger.standing_from(rank + 1) + harvest.volume }
+  if extent.volume > @ledger.standing_from(0) {
+    fail @problem("harvest in {@stand} on {harvest.date}", :overcut)
+  }
+
+  // A harvest can show damage that no survey has seen yet.
+  if terms is some(today) { @downgrade(sale, extent, today) }
+  @ledger.fell(harvest.volume, rank, harvest.date)
+
+  // That damage leaves with the load, so a harvest never adds to what is standing at any grade.
+  prove every from: Rank {
+    total_from(@ledger.standing, from) <= total_from(old @ledger.standing, from)
+  } by {
+    prove from > rank
+      or total_from(old @ledger.standing, rank + 1) <= total_from(old @ledger.standing, from)
   }
 }
 
@@ -339,6 +392,16 @@ fn LotHistory.rank_when_cut(self, sale: Sale, harvest: Harvest, is_infested: Boo
 }
 
 fn LotHistory.downgrade(edit self, sale: Sale, extent: Extent, terms: Terms) {
+  proved require @is_accounted_for(sale)
+  claim if succeeds { @is_accounted_for(sale) }
+  claim if succeeds {
+    every rank: Rank {
+      before = total_from(old @ledger.standing, rank)
+      total_from(@ledger.standing, rank)
+        == if rank <= extent.rank { max(extent.volume.units, before) } else { before }
+    }
+  }
+
   claim @ledger.felled == old @ledger.felled
   claim @ledger.has_same_delays(old @ledger, terms.timing.found)
     and are_judged_on(terms, @losses, old @losses)
@@ -353,7 +416,14 @@ fn LotHistory.downgrade(edit self, sale: Sale, extent: Extent, terms: Terms) {
   borne_by = terms.ground.party
   downgrade = Downgrade { rank: extent.rank, salvage_price, due: terms.salvage_by, borne_by }
   drops = @ledger.observe(extent.volume, downgrade)
+  prove every rank, grade in sale.grades { sale.rank(grade) == rank }
   for at, drop in drops {
+    invariant every rank: Rank {
+      fallen_to(sale, @losses, rank)
+        == fallen_to(sale, old @losses, rank)
+          + if rank <= extent.rank { dropped_past(drops[..at], rank) } else { 0 }
+    }
+
     invariant are_judged_on(terms, @losses, old @losses)
     invariant sellers_value(@losses)
       == sellers_value(old @losses)
@@ -377,6 +447,12 @@ fn LotHistory.downgrade(edit self, sale: Sale, extent: Extent, terms: Terms) {
 
 // Adds the loss to the last one, if they differ only in volume.
 fn record(edit losses: List<Loss>, take loss: Loss) {
+  claim every sale: Sale {
+    every rank: Rank {
+      fallen_to(sale, losses, rank) == fallen_to(sale, old losses + [old loss], rank)
+    }
+  }
+
   claim sellers_value(losses) == sellers_value(old losses + [old loss])
   claim every kept in losses {
     (old losses).has(kept) or kept == Loss { ..old loss, volume: kept.volume }

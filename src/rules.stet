@@ -1,13 +1,14 @@
 // The rules in NOTES.md, in terms of the sale that the forester gives and the revision that they
 // get. `timber.revise` is proved to keep them, and none of this code runs.
 import time { Date }
-import ./cutting { Cut, Harvested, harvested_on }
-import ./history { Loss, sellers_value }
+import ./cutting { Cut, Harvested, harvested_from, harvested_on, listed_from }
+import ./history { Loss, fallen_to, sellers_value }
 import ./infestation { was_infested }
 import ./pricing { to_cents }
 import ./sale { Lot, Sale, SoldStand, recorded_on }
 import ./substitutes { Offer, offered_or_short, owed_for }
 import ./timber { Revision }
+import ./units { Rank }
 
 // A contracted lot, and the lines of a revision that name it. Claims count volumes in litres.
 pub spec data Account {
@@ -33,6 +34,8 @@ pub spec fn account(revision: Revision, stand: SoldStand, lot: Lot) -> Account {
 pub spec fn Account.keeps_rules(self, sale: Sale) -> Bool {
   @keeps_price_before_infestation(sale)
     and @has_recorded_harvests(sale)
+    and @is_cut_as_recorded(sale)
+    and @downgrades_once(sale)
     and @has_all_wood()
     and @is_reduced_by_sellers_losses()
     and @replaces_what_is_owed()
@@ -51,6 +54,26 @@ pub spec fn Account.keeps_price_before_infestation(self, sale: Sale) -> Bool {
 pub spec fn Account.has_recorded_harvests(self, sale: Sale) -> Bool {
   every day: Date {
     harvested_on(@harvested, day) == recorded_on(sale.harvests_in(@stand.name), @lot, day)
+  }
+}
+
+// Cut wood counts as damaged only if a record of that day gives it that grade.
+pub spec fn Account.is_cut_as_recorded(self, sale: Sale) -> Bool {
+  every cut in @harvested {
+    cut.cut_as == @lot.grade or sale.has_load(@stand.name, @lot, cut.date, sale.rank(cut.cut_as))
+  }
+}
+
+// Rule 3. Surveys don't add up: no more wood is left to cut at a grade or worse than a single
+// survey found. And the losses take just the wood that is now that bad down to it, so none falls
+// twice.
+pub spec fn Account.downgrades_once(self, sale: Sale) -> Bool {
+  every rank: Rank {
+    standing = listed_from(sale, @standing, rank)
+    if rank > sale.rank(@lot.grade) {
+      sale.has_surveyed(standing, @stand.name, @lot, rank)
+        and fallen_to(sale, @losses, rank) == standing + harvested_from(sale, @harvested, rank)
+    }
   }
 }
 

@@ -65,7 +65,11 @@ pub spec fn recorded_on(harvests: [Harvest], lot: Lot, day: Date) -> Int {
 }
 
 pub spec fn Harvest.litres_on(self, lot: Lot, day: Date) -> Int {
-  if @species == lot.species and @grade == lot.grade and @date == day { @volume.units } else { 0 }
+  if @is_of(lot, day) { @volume.units } else { 0 }
+}
+
+spec fn Harvest.is_of(self, lot: Lot, day: Date) -> Bool {
+  @species == lot.species and @grade == lot.grade and @date == day
 }
 
 pub Sale is Json
@@ -101,6 +105,29 @@ pub spec fn Sale.harvests_in(self, stand: Str) -> List<Harvest> {
 // A grade that isn't on the scale ranks below all that are.
 pub spec fn Sale.rank(self, grade: Str) -> Int {
   @grades.find_where(name => name == grade) else @grades.size
+}
+
+// The litres of a lot that a survey finds at this grade or a worse one.
+pub spec fn Sale.surveyed_from(self, survey: Survey, lot: Lot, rank: Rank) -> Int {
+  found =
+    survey.damage.filter(damage => damage.species == lot.species and damage.grade == lot.grade)
+  @damaged_from(found, rank)
+}
+
+pub spec fn Sale.damaged_from(self, found: [Damage], rank: Rank) -> Int {
+  found.sum(damage => if @rank(damage.now) >= rank { damage.volume.units } else { 0 })
+}
+
+// A single survey finds at least this many litres of the lot at this grade or a worse one.
+pub spec fn Sale.has_surveyed(self, litres: Int, stand: Str, lot: Lot, rank: Rank) -> Bool {
+  litres <= 0 or @surveys_of(stand).any(survey => litres <= @surveyed_from(survey, lot, rank))
+}
+
+// A harvest record says that wood of the lot was cut at this grade on this day.
+pub spec fn Sale.has_load(self, stand: Str, lot: Lot, day: Date, rank: Int) -> Bool {
+  any load in @harvests_in(stand) {
+    load.is_of(lot, day) and load.cut_as is some(grade) and @rank(grade) == rank
+  }
 }
 
 pub fn Sale.rank_of(self, grade: Str) -> Rank {

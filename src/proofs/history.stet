@@ -8,13 +8,44 @@ pub spec fn LotHistory.follows(self, sale: Sale, stand: SoldStand) -> Bool {
 
 // The sale accounts for the state of the lot's wood. Every survey and harvest keeps this true.
 spec fn LotHistory.fits(self, sale: Sale) -> Bool {
-  @ledger.contracted.rank == sale.rank(@lot.grade) and @was_cut_sound_until_infested(sale)
+  @is_accounted_for(sale)
+    and @ledger.felled.all(cut => @may_be_cut_as(sale, cut.parcel.rank, cut.date))
+    and @stays_within_surveys(sale)
 }
 
-spec fn LotHistory.was_cut_sound_until_infested(self, sale: Sale) -> Bool {
-  every cut in @ledger.felled {
-    cut.parcel.rank == @ledger.contracted.rank or was_infested(sale.surveys, @stand, cut.date)
+// The part of `fits` that also holds between downgrading a load and cutting it.
+spec fn LotHistory.is_accounted_for(self, sale: Sale) -> Bool {
+  sale.grades.all_distinct(grade => grade)
+    and @ledger.contracted.rank == sale.rank(@lot.grade)
+    and @has_one_loss_per_fall(sale)
+}
+
+spec fn LotHistory.has_one_loss_per_fall(self, sale: Sale) -> Bool {
+  every rank: Rank {
+    if rank > @ledger.contracted.rank {
+      fallen_to(sale, @losses, rank)
+        == total_from(@ledger.standing, rank) + felled_from(@ledger.felled, rank)
+    }
   }
+}
+
+spec fn LotHistory.stays_within_surveys(self, sale: Sale) -> Bool {
+  every rank: Rank {
+    if rank > @ledger.contracted.rank {
+      sale.has_surveyed(total_from(@ledger.standing, rank), @stand, @lot, rank)
+    }
+  }
+}
+
+spec fn Extent.is_found_by(self, sale: Sale, survey: Survey, lot: Lot) -> Bool {
+  every rank: Rank {
+    if rank <= @rank { @volume.units <= sale.surveyed_from(survey, lot, rank) }
+  }
+}
+
+spec fn LotHistory.may_be_cut_as(self, sale: Sale, rank: Rank, day: Date) -> Bool {
+  rank == @ledger.contracted.rank
+    or (was_infested(sale.surveys, @stand, day) and sale.has_load(@stand, @lot, day, rank))
 }
 
 // As `follows`, once all the stand's records have been replayed.
@@ -157,5 +188,34 @@ proof fn day_is_covered(
       harvest => harvest.date == day,
       harvest => harvest.litres_on(history.lot, date),
     )
+  }
+}
+
+proof fn one_more_load(
+  morning: LotHistory,
+  before: LotHistory,
+  after: LotHistory,
+  day: Date,
+  earlier: [Harvest],
+  load: Harvest,
+  terms: Terms?,
+) {
+  require before.is_evening_of(morning, day, earlier, terms)
+  require after.is_evening_of(before, day, [load], terms)
+  claim after.is_evening_of(morning, day, earlier + [load], terms)
+}
+
+// With the worst damage first, all the lines up to one of them are of its grade or a worse one.
+proof fn worst_are_found(sale: Sale, found: [Damage], at: Int) {
+  require 0 <= at < found.size
+  require every worse in found[..at] { sale.rank(worse.now) >= sale.rank(found[at].now) }
+  claim every rank: Rank {
+    if rank <= sale.rank(found[at].now) {
+      found[..at + 1].sum(damage => damage.volume.units) <= sale.damaged_from(found, rank)
+    }
+  } by {
+    prove found[..at + 1].sum(damage => damage.volume.units)
+      == sale.damaged_from(found[..at + 1], rank)
+    prove sale.damaged_from(found[at + 1..], rank) >= 0
   }
 }
