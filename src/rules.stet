@@ -8,7 +8,7 @@ import ./pricing { to_cents }
 import ./sale { Lot, Sale, SoldStand, recorded_on }
 import ./substitutes { Offer, offered_or_short, owed_for }
 import ./timber { Revision }
-import ./units { Rank }
+import ./units { Price, Rank }
 
 // A contracted lot, and the lines of a revision that name it. Claims count volumes in litres.
 pub spec data Account {
@@ -38,6 +38,7 @@ pub spec fn Account.keeps_rules(self, sale: Sale) -> Bool {
     and @downgrades_once(sale)
     and @has_all_wood()
     and @is_reduced_by_sellers_losses()
+    and @has_fair_prices(sale)
     and @replaces_what_is_owed()
 }
 
@@ -88,6 +89,16 @@ pub spec fn Account.is_reduced_by_sellers_losses(self) -> Bool {
   @harvested.sum(cut => cut.volume.units * cut.price.units)
       + @standing.sum(cut => cut.volume.units * cut.price.units)
     == @lot.volume.units * @lot.price.units - sellers_value(@losses)
+}
+
+// Rule 6. No line costs more than was agreed, or less than its wood fetches as salvage.
+pub spec fn Account.has_fair_prices(self, sale: Sale) -> Bool {
+  @harvested.all(cut => is_fair_price(sale, @lot, cut.cut_as, cut.price))
+    and @standing.all(cut => is_fair_price(sale, @lot, cut.cut_as, cut.price))
+}
+
+spec fn is_fair_price(sale: Sale, lot: Lot, cut_as: Str, price: Price) -> Bool {
+  price <= lot.price and sale.pays_for_salvage(price, lot, sale.rank(cut_as))
 }
 
 // All the wood that the lot is owed is either offered or reported as a shortfall, and no more.

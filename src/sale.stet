@@ -140,6 +140,16 @@ pub fn Sale.salvage_price(self, species: Str, grade: Str) -> Price? {
   @salvage_prices.first_where(listed => listed.species == species and listed.grade == grade)?.price
 }
 
+// The price is at least the agreed one, or the salvage price of a grade that the lot's wood could
+// have passed through on its way down to this rank.
+pub spec fn Sale.pays_for_salvage(self, price: Price, lot: Lot, rank: Int) -> Bool {
+  price >= lot.price or any listed in @salvage_prices {
+    listed.species == lot.species
+      and @rank(lot.grade) < @rank(listed.grade) <= rank
+      and price >= listed.price
+  }
+}
+
 // Every lot with the name of its stand, in the contract's order.
 pub spec fn Contract.lots(self) -> List<(Text, Lot)> {
   @stands.flat_map(stand => stand.lots.map(lot => (stand.name, lot)))

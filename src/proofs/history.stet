@@ -18,6 +18,8 @@ spec fn LotHistory.is_accounted_for(self, sale: Sale) -> Bool {
   sale.grades.all_distinct(grade => grade)
     and @ledger.contracted.rank == sale.rank(@lot.grade)
     and @has_one_loss_per_fall(sale)
+    and @ledger.standing.all(parcel => sale.pays_for_salvage(parcel.worth, @lot, parcel.rank))
+    and @ledger.felled.all(cut => sale.pays_for_salvage(cut.parcel.worth, @lot, cut.parcel.rank))
 }
 
 spec fn LotHistory.has_one_loss_per_fall(self, sale: Sale) -> Bool {
