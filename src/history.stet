@@ -1,7 +1,7 @@
 // Replays the surveys and harvests of one contracted stand, a day at a time.
 import json { Json }
 import time { Date }
-import ./infestation { Infestation, was_infested }
+import ./infestation { Infestation, is_date_of_loss, was_infested }
 import ./ledger {
   Downgrade, Ledger, dropped_past, felled_from, felled_on, total_from, value, value_dropped,
   value_felled,
@@ -33,6 +33,20 @@ pub Loss is Json
 
 pub spec fn Loss.is_of(self, stand: Str, lot: Lot) -> Bool {
   @stand == stand and @species == lot.species and @grade == lot.grade
+}
+
+// The loss is dated as its stand's surveys say, and unless a deadline was missed, it falls on the
+// party that had the risk on that date.
+pub spec fn follows_clause(
+  sale: Sale,
+  stand: Str,
+  happened: Date,
+  found: Date,
+  ground: Ground,
+) -> Bool {
+  is_sellers = risk.is_sellers_risk(sale.contract.risk_passes, sale.contract.signed, happened)
+  is_date_of_loss(sale.surveys_of(stand), found, happened)
+    and (ground == :missed_deadline or (ground.party == :seller) == is_sellers)
 }
 
 // What the seller's losses are worth, in thousandths of a cent.
@@ -136,6 +150,7 @@ pub fn replay(
       none
     }
 
+    prove if terms is some(today) { today.fit(sale, stand.name) }
     spec morning = lots
     spec loads = harvests.filter(harvest => harvest.date == day)
     prove loads == (harvests_on.get(day) else [])
@@ -175,8 +190,7 @@ fn replay_day(
   proved require lots.all(history => history.fits(sale))
     and harvests.all(harvest => harvest.date == day)
   proved require if terms is some(today) {
-    today.timing.found == day
-      and lots.all(history => was_infested(sale.surveys, history.stand, day))
+    today.timing.found == day and lots.all(history => today.fit(sale, history.stand))
   }
 
   proved require every history in lots {
@@ -273,6 +287,7 @@ fn LotHistory.problem(self, record: Str, reason: problem.Reason) -> Problem {
 }
 
 fn LotHistory.apply_surveys(edit self, sale: Sale, surveys: [Survey], terms: Terms) {
+  proved require terms.fit(sale, @stand)
   proved require @fits(sale) and surveys.all(survey => sale.surveys_of(@stand).has(survey))
   claim if succeeds { @fits(sale) }
   claim @ledger.felled == old @ledger.felled
@@ -321,9 +336,7 @@ fn LotHistory.extents(self, sale: Sale, survey: Survey) -> List<Extent> {
 fn LotHistory.apply_harvests(edit self, sale: Sale, harvests: [Harvest], day: Date, terms: Terms?) {
   proved require @fits(sale)
     and harvests.all(harvest => harvest.date == day and sale.harvests_in(@stand).has(harvest))
-  proved require if terms is some(today) {
-    today.timing.found == day and was_infested(sale.surveys, @stand, day)
-  }
+  proved require if terms is some(today) { today.timing.found == day and today.fit(sale, @stand) }
 
   claim if succeeds {
     @fits(sale) and @is_evening_of(old self, day, harvests, terms)
@@ -356,7 +369,10 @@ fn LotHistory.apply_harvests(edit self, sale: Sale, harvests: [Harvest], day: Da
 fn LotHistory.apply_load(edit self, sale: Sale, harvest: Harvest, rank: Rank, terms: Terms?) {
   proved require @fits(sale) and harvest.species == @lot.species and harvest.grade == @lot.grade
   proved require @may_be_cut_as(sale, rank, harvest.date)
-  proved require if terms is some(today) { today.timing.found == harvest.date }
+  proved require if terms is some(today) {
+    today.timing.found == harvest.date and today.fit(sale, @stand)
+  }
+
   claim if succeeds {
     @fits(sale) and @is_evening_of(old self, harvest.date, [harvest], terms)
   }
@@ -392,7 +408,7 @@ fn LotHistory.rank_when_cut(self, sale: Sale, harvest: Harvest, is_infested: Boo
 }
 
 fn LotHistory.downgrade(edit self, sale: Sale, extent: Extent, terms: Terms) {
-  proved require @is_accounted_for(sale)
+  proved require @is_accounted_for(sale) and terms.fit(sale, @stand)
   claim if succeeds { @is_accounted_for(sale) }
   claim if succeeds {
     every rank: Rank {
@@ -418,6 +434,10 @@ fn LotHistory.downgrade(edit self, sale: Sale, extent: Extent, terms: Terms) {
   drops = @ledger.observe(extent.volume, downgrade)
   prove every rank, grade in sale.grades { sale.rank(grade) == rank }
   for at, drop in drops {
+    invariant every loss in @losses {
+      follows_clause(sale, @stand, loss.happened, loss.found, loss.ground)
+    }
+
     invariant every rank: Rank {
       fallen_to(sale, @losses, rank)
         == fallen_to(sale, old @losses, rank)

@@ -27,10 +27,26 @@ spec fn shows_beetles_by(survey: Survey, day: Date) -> Bool {
     or (survey.date <= day and any found in survey.damage { found.volume != 0 })
 }
 
+// Of one stand's surveys. A loss dates from the first sign of beetles, unless a survey had already
+// graded damage before the day it was found. Then it dates from that day.
+pub spec fn is_date_of_loss(surveys: [Survey], found: Date, happened: Date) -> Bool {
+  if surveys.any(survey => survey.date < found and survey.damage.any(one => one.volume != 0)) {
+    happened == found
+  } else {
+    surveys.any(survey => shows_beetles_by(survey, happened)) and every survey in surveys {
+      if finds_beetles(survey) { happened <= (survey.infested_since else survey.date) }
+    }
+  }
+}
+
 // Takes the surveys of one stand, and returns none if it's healthy.
 pub fn Infestation.of(surveys: [Survey]) -> Infestation? {
   claim if result is some(attack) {
     surveys.any(survey => shows_beetles_by(survey, attack.began))
+  }
+
+  claim if result is some(attack) {
+    every found: Date { is_date_of_loss(surveys, found, attack.date_of_loss(found)) }
   }
 
   starts = surveys.filter(finds_beetles).map(survey => survey.infested_since else survey.date)

@@ -33,6 +33,14 @@ fn Clause.has_passed(self, signed: Date, day: Date) -> Bool {
   }
 }
 
+pub spec fn is_sellers_risk(clause: Clause, signed: Date, day: Date) -> Bool {
+  match clause {
+    :at_signing => day < signed
+    :on(date) => day < date
+    :at_felling => true
+  }
+}
+
 pub fn assign(clause: Clause, signed: Date, timing: Timing) -> Ground {
   // Decay after a missed deadline is the buyer's, whatever the clause says.
   claim if timing.found > timing.deadline { result.party == :buyer }
@@ -40,11 +48,7 @@ pub fn assign(clause: Clause, signed: Date, timing: Timing) -> Ground {
   // A buyer who is on time is never blamed for being late, and bears what the clause says.
   claim (result == :missed_deadline) == (timing.found > timing.deadline)
   claim if timing.found <= timing.deadline {
-    (result.party == :seller) == match clause {
-      :at_signing => timing.happened < signed
-      :on(date) => timing.happened < date
-      :at_felling => true
-    }
+    (result.party == :seller) == is_sellers_risk(clause, signed, timing.happened)
   }
 
   if timing.found > timing.deadline { return :missed_deadline }

@@ -2,7 +2,7 @@
 // get. `timber.revise` is proved to keep them, and none of this code runs.
 import time { Date }
 import ./cutting { Cut, Harvested, harvested_from, harvested_on, listed_from }
-import ./history { Loss, fallen_to, sellers_value }
+import ./history { Loss, fallen_to, follows_clause, sellers_value }
 import ./infestation { was_infested }
 import ./pricing { to_cents }
 import ./sale { Lot, Sale, SoldStand, recorded_on }
@@ -39,6 +39,7 @@ pub spec fn Account.keeps_rules(self, sale: Sale) -> Bool {
     and @has_all_wood()
     and @is_reduced_by_sellers_losses()
     and @has_fair_prices(sale)
+    and @assigns_losses_by_clause(sale)
     and @replaces_what_is_owed()
 }
 
@@ -99,6 +100,15 @@ pub spec fn Account.has_fair_prices(self, sale: Sale) -> Bool {
 
 spec fn is_fair_price(sale: Sale, lot: Lot, cut_as: Str, price: Price) -> Bool {
   price <= lot.price and sale.pays_for_salvage(price, lot, sale.rank(cut_as))
+}
+
+// Each loss is dated by the surveys, and borne as the risk clause says unless a deadline was
+// missed.
+pub spec fn Account.assigns_losses_by_clause(self, sale: Sale) -> Bool {
+  every loss in @losses {
+    follows_clause(sale, @stand.name, loss.happened, loss.found, loss.ground)
+      and loss.borne_by == loss.ground.party
+  }
 }
 
 // All the wood that the lot is owed is either offered or reported as a shortfall, and no more.

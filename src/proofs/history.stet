@@ -18,6 +18,7 @@ spec fn LotHistory.is_accounted_for(self, sale: Sale) -> Bool {
   sale.grades.all_distinct(grade => grade)
     and @ledger.contracted.rank == sale.rank(@lot.grade)
     and @has_one_loss_per_fall(sale)
+    and @losses.all(loss => follows_clause(sale, @stand, loss.happened, loss.found, loss.ground))
     and @ledger.standing.all(parcel => sale.pays_for_salvage(parcel.worth, @lot, parcel.rank))
     and @ledger.felled.all(cut => sale.pays_for_salvage(cut.parcel.worth, @lot, cut.parcel.rank))
 }
@@ -37,6 +38,11 @@ spec fn LotHistory.stays_within_surveys(self, sale: Sale) -> Bool {
       sale.has_surveyed(total_from(@ledger.standing, rank), @stand, @lot, rank)
     }
   }
+}
+
+spec fn Terms.fit(self, sale: Sale, stand: Str) -> Bool {
+  was_infested(sale.surveys, stand, @timing.found)
+    and follows_clause(sale, stand, @timing.happened, @timing.found, @ground)
 }
 
 spec fn Extent.is_found_by(self, sale: Sale, survey: Survey, lot: Lot) -> Bool {
