@@ -113,6 +113,7 @@ pub fn cutting_list(sale: Sale, lots: [LotHistory], offers: [Offer]) -> List<Cut
   }
 
   claim rules.lists_each_offer_once(result, offers)
+  claim rules.are_in_order(result.map(cut => cut.cut_by))
 
   standing = lots.flat_map(history => left_to_cut(sale, history))
   cuts = standing + offers.map(substitute_cut)
@@ -154,6 +155,8 @@ pub fn already_cut(sale: Sale, lots: [LotHistory]) -> List<Harvested> {
   claim every cut in result {
     any history in lots { cut.is_of(history.stand, history.lot) }
   }
+
+  claim rules.are_in_order(result.map(cut => cut.date))
 
   cuts = lots.flat_map(history => harvested(sale, history))
   spec unsorted = cuts
@@ -239,6 +242,8 @@ fn harvested(sale: Sale, history: LotHistory) -> List<Harvested> {
 
 // Adds up the salvage wood that each stand has due on each day, in the cutting list's order.
 pub fn salvage_deadlines(cutting_list: [Cut], today: Date) -> List<Deadline> {
+  claim rules.sum_up_salvage(result, cutting_list, today)
+
   due = cutting_list.filter(cut => cut.kind == :salvage).group_by(cut => (cut.cut_by, cut.stand))
   due.map(((cut_by, stand), cuts) => Deadline {
     cut_by,

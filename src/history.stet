@@ -3,13 +3,14 @@ import json { Json }
 import time { Date }
 import ./infestation { Infestation, is_date_of_loss, was_infested }
 import ./ledger {
-  Downgrade, Ledger, dropped_past, felled_from, felled_on, total_from, value, value_dropped,
+  Downgrade, Ledger, Parcel, dropped_past, felled_from, felled_on, total_from, value, value_dropped,
   value_felled,
 }
 import ./problem { Problem }
 import ./proofs/lists { lines_of_one }
 import ./risk { Ground, Party, Timing }
-import ./sale { Damage, Harvest, Lot, Sale, SoldStand, Survey, recorded_on }
+import ./rules
+import ./sale { Contract, Damage, Harvest, Lot, Sale, SoldStand, Survey, last_date, recorded_on }
 import ./units { CubicMetres, Price, Rank }
 
 part proofs/history
@@ -47,6 +48,21 @@ pub spec fn follows_clause(
   is_sellers = risk.is_sellers_risk(sale.contract.risk_passes, sale.contract.signed, happened)
   is_date_of_loss(sale.surveys_of(stand), found, happened)
     and (ground == :missed_deadline or (ground.party == :seller) == is_sellers)
+}
+
+// Sound wood is due when its stand is, and damaged wood on the salvage deadline of one of the
+// losses.
+pub spec fn is_due_on(
+  due: Date,
+  is_sound: Bool,
+  contract: Contract,
+  cut_by: Date,
+  losses: [Loss],
+) -> Bool {
+  if is_sound { return due == cut_by }
+  any loss in losses {
+    due.day_number() == min(cut_by.day_number(), contract.salvage_ends(loss.found))
+  }
 }
 
 // What the seller's losses are worth, in thousandths of a cent.
@@ -235,6 +251,8 @@ pub fn all_losses(lots: [LotHistory]) -> List<Loss> {
   claim every loss in result {
     any history in lots { history.losses.has(loss) }
   }
+
+  claim rules.are_in_order(result.map(loss => loss.found))
 
   losses = lots.flat_map(history => history.losses)
   spec unsorted = losses
@@ -434,6 +452,8 @@ fn LotHistory.downgrade(edit self, sale: Sale, extent: Extent, terms: Terms) {
   drops = @ledger.observe(extent.volume, downgrade)
   prove every rank, grade in sale.grades { sale.rank(grade) == rank }
   for at, drop in drops {
+    invariant every was in old @losses { @losses.any(loss => loss.found == was.found) }
+    invariant at == 0 or @losses.any(loss => loss.found == terms.timing.found)
     invariant every loss in @losses {
       follows_clause(sale, @stand, loss.happened, loss.found, loss.ground)
     }
@@ -467,6 +487,7 @@ fn LotHistory.downgrade(edit self, sale: Sale, extent: Extent, terms: Terms) {
 
 // Adds the loss to the last one, if they differ only in volume.
 fn record(edit losses: List<Loss>, take loss: Loss) {
+  claim every was in old losses + [old loss] { losses.any(kept => kept.found == was.found) }
   claim every sale: Sale {
     every rank: Rank {
       fallen_to(sale, losses, rank) == fallen_to(sale, old losses + [old loss], rank)

@@ -1,8 +1,8 @@
 // The rules in NOTES.md, in terms of the sale that the forester gives and the revision that they
 // get. `timber.revise` is proved to keep them, and none of this code runs.
 import time { Date }
-import ./cutting { Cut, Harvested, harvested_from, harvested_on, listed_from }
-import ./history { Loss, fallen_to, follows_clause, sellers_value }
+import ./cutting { Cut, Deadline, Harvested, harvested_from, harvested_on, listed_from }
+import ./history { Loss, fallen_to, follows_clause, is_due_on, sellers_value }
 import ./infestation { was_infested }
 import ./pricing { to_cents }
 import ./sale { Lot, Sale, SoldStand, recorded_on }
@@ -40,6 +40,7 @@ pub spec fn Account.keeps_rules(self, sale: Sale) -> Bool {
     and @is_reduced_by_sellers_losses()
     and @has_fair_prices(sale)
     and @assigns_losses_by_clause(sale)
+    and @has_right_deadlines(sale)
     and @replaces_what_is_owed()
 }
 
@@ -108,6 +109,15 @@ pub spec fn Account.assigns_losses_by_clause(self, sale: Sale) -> Bool {
   every loss in @losses {
     follows_clause(sale, @stand.name, loss.happened, loss.found, loss.ground)
       and loss.borne_by == loss.ground.party
+  }
+}
+
+// Wood is listed as salvage just if it has lost its grade, and is due accordingly.
+pub spec fn Account.has_right_deadlines(self, sale: Sale) -> Bool {
+  every cut in @standing {
+    is_sound = cut.cut_as == @lot.grade
+    (cut.kind == :sound) == is_sound
+      and is_due_on(cut.cut_by, is_sound, sale.contract, @stand.cut_by, @losses)
   }
 }
 
@@ -185,4 +195,29 @@ pub spec fn has_right_totals(sale: Sale, revision: Revision) -> Bool {
 pub spec fn reduced_price(losses: [Loss], stand: Str, lot: Lot) -> Int {
   lost = sellers_value(losses.filter(loss => loss.is_of(stand, lot)))
   to_cents(lot.volume.units * lot.price.units - lost)
+}
+
+// Each stand has one salvage deadline for each day that it has salvage due, with all of that wood.
+pub spec fn sum_up_salvage(deadlines: [Deadline], cutting_list: [Cut], today: Date) -> Bool {
+  salvage = cutting_list.filter(cut => cut.kind == :salvage)
+  deadlines.all_distinct(due => (due.cut_by, due.stand))
+    and salvage.all(
+      cut => deadlines.any(due => due.cut_by == cut.cut_by and due.stand == cut.stand)
+    )
+    and every due in deadlines {
+      cuts = salvage.filter(cut => (cut.cut_by, cut.stand) == (due.cut_by, due.stand))
+      cuts.size > 0
+        and due.volume.units == cuts.sum(cut => cut.volume.units)
+        and due.is_overdue == (today > due.cut_by)
+    }
+}
+
+pub spec fn is_in_date_order(revision: Revision) -> Bool {
+  are_in_order(revision.losses.map(loss => loss.found))
+    and are_in_order(revision.harvested.map(cut => cut.date))
+    and are_in_order(revision.cutting_list.map(cut => cut.cut_by))
+}
+
+pub spec fn are_in_order(dates: [Date]) -> Bool {
+  every at in 1..dates.size { dates[at - 1] <= dates[at] }
 }

@@ -155,7 +155,14 @@ pub spec fn Contract.lots(self) -> List<(Text, Lot)> {
   @stands.flat_map(stand => stand.lots.map(lot => (stand.name, lot)))
 }
 
+// The number of the last day for clearing damage that is found on this one.
+pub spec fn Contract.salvage_ends(self, found: Date) -> Int {
+  max(found.day_number(), @signed.day_number()) + @salvage_days
+}
+
+pub const last_date = Date { year: 9999, month: 12, day: 31 }
+
 // A salvage period that outlasts the calendar ends on its last day.
 pub fn Contract.salvage_deadline(self, start: Date) -> Date {
-  start.plus_days(@salvage_days) else Date { year: 9999, month: 12, day: 31 }
+  start.plus_days(@salvage_days) else last_date
 }

@@ -58,6 +58,11 @@ pub fn revise(sale: Sale) -> Revision {
 
   claim if succeeds { rules.has_right_totals(sale, result) }
   claim if succeeds { 0 <= result.price.reduction <= result.price.agreed }
+  claim if succeeds {
+    rules.sum_up_salvage(result.salvage_deadlines, result.cutting_list, sale.as_of)
+  }
+
+  claim if succeeds { rules.is_in_date_order(result) }
 
   validation.validate(sale)
 

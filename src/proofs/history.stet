@@ -18,6 +18,8 @@ spec fn LotHistory.is_accounted_for(self, sale: Sale) -> Bool {
   sale.grades.all_distinct(grade => grade)
     and @ledger.contracted.rank == sale.rank(@lot.grade)
     and @has_one_loss_per_fall(sale)
+    and @ledger.standing.all(parcel => @has_right_deadline(sale, parcel))
+    and @ledger.felled.all(cut => @has_right_deadline(sale, cut.parcel))
     and @losses.all(loss => follows_clause(sale, @stand, loss.happened, loss.found, loss.ground))
     and @ledger.standing.all(parcel => sale.pays_for_salvage(parcel.worth, @lot, parcel.rank))
     and @ledger.felled.all(cut => sale.pays_for_salvage(cut.parcel.worth, @lot, cut.parcel.rank))
@@ -40,9 +42,16 @@ spec fn LotHistory.stays_within_surveys(self, sale: Sale) -> Bool {
   }
 }
 
+spec fn LotHistory.has_right_deadline(self, sale: Sale, parcel: Parcel) -> Bool {
+  contracted = @ledger.contracted
+  is_due_on(parcel.due, parcel.rank == contracted.rank, sale.contract, contracted.due, @losses)
+}
+
 spec fn Terms.fit(self, sale: Sale, stand: Str) -> Bool {
   was_infested(sale.surveys, stand, @timing.found)
     and follows_clause(sale, stand, @timing.happened, @timing.found, @ground)
+    and @salvage_by.day_number()
+      == min(sale.contract.salvage_ends(@timing.found), last_date.day_number())
 }
 
 spec fn Extent.is_found_by(self, sale: Sale, survey: Survey, lot: Lot) -> Bool {
