@@ -10,7 +10,9 @@ import ./problem { Problem }
 import ./proofs/lists { lines_of_one }
 import ./risk { Ground, Party, Timing }
 import ./rules
-import ./sale { Contract, Damage, Harvest, Lot, Sale, SoldStand, Survey, last_date, recorded_on }
+import ./sale {
+  Contract, Damage, Harvest, Lot, Sale, SoldStand, Survey, last_date, lots_in, recorded_on,
+}
 import ./units { CubicMetres, Price, Rank }
 
 part proofs/history
@@ -132,7 +134,7 @@ pub fn replay(
   surveys: [Survey],
   harvests: [Harvest],
 ) -> List<LotHistory> {
-  proved require sale.is_unambiguous()
+  proved require sale.is_unambiguous() and surveys.all(survey => survey.looks_back())
   proved require surveys == sale.surveys_of(stand.name) and harvests == sale.harvests_in(stand.name)
   claim if succeeds {
     result.size == stand.lots.size and every at, history in result {
@@ -153,9 +155,15 @@ pub fn replay(
   harvests_on = harvests.group_by(harvest => harvest.date)
   days = each_once_in_order(surveys_on.keys() + harvests_on.keys())
   prove every harvest in harvests { days.has(harvest.date) }
+  prove every survey in surveys { days.has(survey.date) }
   for done, day in days {
     invariant follow_stand(lots, sale, stand) and blame_delays(lots)
     invariant every history in lots { history.covers(days[..done], harvests) }
+    invariant every history in lots {
+      every survey in surveys {
+        if days[..done].has(survey.date) { history.counts(sale, survey) }
+      }
+    }
 
     prove every earlier in days[..done] { earlier < day }
     terms = if infestation is some(attack) and attack.began <= day {
@@ -178,6 +186,15 @@ pub fn replay(
       harvests_on.get(day) else [],
       terms,
     )
+    prove every at, history in lots {
+      every survey in surveys {
+        if (days[..done] + [day]).has(survey.date) { history.counts(sale, survey) }
+      }
+    } by {
+      prove history.is_evening_of(morning[at], day, loads, terms)
+      prove if morning[at].counts(sale, survey) { history.counts(sale, survey) }
+    }
+
     proof day_keeps_blame(stand.name, morning, lots, day, loads, terms)
     prove every at, history in lots { history.covers(days[..done] + [day], harvests) } by {
       day_is_covered(morning[at], history, days[..done], day, harvests, terms)
@@ -217,7 +234,13 @@ fn replay_day(
     every harvest in harvests { sale.harvests_in(history.stand).has(harvest) }
   }
 
+  proved require terms is not none
+    or surveys.all(survey => survey.damage.all(found => found.volume == 0))
   spec morning = old lots
+  claim if succeeds {
+    every history in lots { surveys.all(survey => history.counts(sale, survey)) }
+  }
+
   claim lots.size == morning.size
   claim if succeeds {
     every at, history in lots {
@@ -228,6 +251,7 @@ fn replay_day(
   // Surveys come first. Otherwise wood that was surveyed and then cut on the same day would be
   // downgraded by both records.
   for next, edit lot in lots {
+    invariant every history in lots[..next] { surveys.all(survey => history.counts(sale, survey)) }
     invariant every at, history in lots {
       if at < next {
         history.fits(sale) and history.is_evening_of(morning[at], day, harvests, terms)
@@ -237,6 +261,7 @@ fn replay_day(
     }
 
     if terms is some(today) { lot.apply_surveys(sale, surveys, today) }
+    prove every survey in surveys { lot.counts(sale, survey) }
     lot.apply_harvests(sale, harvests, day, terms)
   }
 }
@@ -307,7 +332,8 @@ fn LotHistory.problem(self, record: Str, reason: problem.Reason) -> Problem {
 fn LotHistory.apply_surveys(edit self, sale: Sale, surveys: [Survey], terms: Terms) {
   proved require terms.fit(sale, @stand)
   proved require @fits(sale) and surveys.all(survey => sale.surveys_of(@stand).has(survey))
-  claim if succeeds { @fits(sale) }
+  claim if succeeds { @fits(sale) and @undoes_nothing_of(old self) }
+  claim if succeeds { surveys.all(survey => @counts(sale, survey)) }
   claim @ledger.felled == old @ledger.felled
   claim @ledger.has_same_delays(old @ledger, terms.timing.found)
     and are_judged_on(terms, @losses, old @losses)
@@ -318,8 +344,15 @@ fn LotHistory.apply_surveys(edit self, sale: Sale, surveys: [Survey], terms: Ter
     sale.surveys_of(@stand).any(survey => extent.is_found_by(sale, survey, @lot))
   }
 
-  for extent in extents {
-    invariant @fits(sale)
+  prove every survey in surveys { include_findings(extents, sale, survey, @lot) }
+  for at, extent in extents {
+    invariant @fits(sale) and @undoes_nothing_of(old self)
+    invariant every earlier in extents[..at] {
+      every rank: Rank {
+        if rank <= earlier.rank { earlier.volume.units <= total_from(@ledger.standing, rank) }
+      }
+    }
+
     invariant @ledger.has_same_delays(old @ledger, terms.timing.found)
       and are_judged_on(terms, @losses, old @losses)
 
@@ -332,6 +365,7 @@ fn LotHistory.apply_surveys(edit self, sale: Sale, surveys: [Survey], terms: Ter
 }
 
 fn LotHistory.extents(self, sale: Sale, survey: Survey) -> List<Extent> {
+  claim include_findings(result, sale, survey, @lot)
   claim every extent in result { extent.is_found_by(sale, survey, @lot) }
 
   found = survey.damage
@@ -340,6 +374,11 @@ fn LotHistory.extents(self, sale: Sale, survey: Survey) -> List<Extent> {
 
   var extents = List<Extent>(), volume: CubicMetres = 0
   for at, damage in found {
+    invariant every rank: Rank {
+      include(extents, sale.damaged_from(found[..at], rank), rank)
+        and sale.damaged_from(found[..at], rank) <= volume.units
+    }
+
     invariant volume.units == found[..at].sum(worse => worse.volume.units)
     invariant every extent in extents { extent.is_found_by(sale, survey, @lot) }
 

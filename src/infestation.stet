@@ -49,6 +49,12 @@ pub fn Infestation.of(surveys: [Survey]) -> Infestation? {
     every found: Date { is_date_of_loss(surveys, found, attack.date_of_loss(found)) }
   }
 
+  claim every survey in surveys {
+    if survey.looks_back() and survey.damage.any(found => found.volume != 0) {
+      result is some(attack) and attack.began <= survey.date
+    }
+  }
+
   starts = surveys.filter(finds_beetles).map(survey => survey.infested_since else survey.date)
   first_graded = surveys.filter(finds_damage).map(survey => survey.date).min()
   Infestation { began: try starts.min(), first_graded }

@@ -5,7 +5,7 @@ import ./cutting { Cut, Deadline, Harvested, harvested_from, harvested_on, liste
 import ./history { Loss, fallen_to, follows_clause, is_due_on, sellers_value }
 import ./infestation { was_infested }
 import ./pricing { to_cents }
-import ./sale { Lot, Sale, SoldStand, recorded_on }
+import ./sale { Lot, Sale, SoldStand, lots_in, recorded_on }
 import ./substitutes { Offer, offered_or_short, owed_for }
 import ./timber { Revision }
 import ./units { Price, Rank }
@@ -36,6 +36,7 @@ pub spec fn Account.keeps_rules(self, sale: Sale) -> Bool {
     and @has_recorded_harvests(sale)
     and @is_cut_as_recorded(sale)
     and @downgrades_once(sale)
+    and @counts_every_survey(sale)
     and @has_all_wood()
     and @is_reduced_by_sellers_losses()
     and @has_fair_prices(sale)
@@ -76,6 +77,17 @@ pub spec fn Account.downgrades_once(self, sale: Sale) -> Bool {
     if rank > sale.rank(@lot.grade) {
       sale.has_surveyed(standing, @stand.name, @lot, rank)
         and fallen_to(sale, @losses, rank) == standing + harvested_from(sale, @harvested, rank)
+    }
+  }
+}
+
+// Nor is a survey ignored: the losses take at least as much wood down to a grade as each one found.
+pub spec fn Account.counts_every_survey(self, sale: Sale) -> Bool {
+  every survey in sale.surveys_of(@stand.name) {
+    every rank: Rank {
+      if rank > sale.rank(@lot.grade) {
+        fallen_to(sale, @losses, rank) >= sale.surveyed_from(survey, @lot, rank)
+      }
     }
   }
 }
@@ -179,7 +191,7 @@ pub spec fn is_comparable(sale: Sale, offer: Offer) -> Bool {
 // Rule 6. The totals follow from the contract, the seller's losses and the offers, with each lot
 // and each offer rounded once.
 pub spec fn has_right_totals(sale: Sale, revision: Revision) -> Bool {
-  lots = sale.contract.lots()
+  lots = lots_in(sale.contract.stands)
   agreed = lots.sum(((_, lot)) => to_cents(lot.volume.units * lot.price.units))
   repriced = lots.sum(((stand, lot)) => reduced_price(revision.losses, stand, lot))
   added = revision.substitutes.sum(offer => to_cents(offer.volume.units * offer.price.units))

@@ -46,6 +46,10 @@ pub data Stock { species: Text, grade: Text, volume: Volume }
 // `damage` is all the damaged wood that is standing that morning, and not just what's new.
 pub data Survey { stand: Text, date: Date, infested_since: Date? = none, damage: List<Damage> = [] }
 
+pub spec fn Survey.looks_back(self) -> Bool {
+  if @infested_since is some(since) { since <= @date }
+}
+
 // Wood that was of the grade `grade`, and is of the grade `now`.
 pub data Damage { species: Text, grade: Text, now: Text, volume: Volume }
 
@@ -150,9 +154,9 @@ pub spec fn Sale.pays_for_salvage(self, price: Price, lot: Lot, rank: Int) -> Bo
   }
 }
 
-// Every lot with the name of its stand, in the contract's order.
-pub spec fn Contract.lots(self) -> List<(Text, Lot)> {
-  @stands.flat_map(stand => stand.lots.map(lot => (stand.name, lot)))
+// Every lot with the name of its stand.
+pub spec fn lots_in(stands: [SoldStand]) -> List<(Text, Lot)> {
+  stands.flat_map(stand => stand.lots.map(lot => (stand.name, lot)))
 }
 
 // The number of the last day for clearing damage that is found on this one.

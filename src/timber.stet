@@ -2,7 +2,7 @@
 import json { Json }
 import time { Date }
 import ./cutting { Cut, Deadline, Harvested }
-import ./history { Loss, LotHistory, are_distinct, cover_contract, sellers_value }
+import ./history { Loss, LotHistory, are_histories_of, sellers_value }
 import ./pricing { to_cents }
 import ./proofs/accounts { accounts_keep_rules, late_decay_is_buyers, totals_are_right }
 import ./rules
@@ -87,27 +87,22 @@ pub fn revise(sale: Sale) -> Revision {
 }
 
 fn replay_all(sale: Sale) -> List<LotHistory> {
-  proved require sale.is_unambiguous()
-  claim if succeeds { are_distinct(result) and cover_contract(result, sale) }
-  claim if succeeds {
-    result.map(history => (history.stand, history.lot)) == sale.contract.lots()
-  }
-
-  claim if succeeds {
-    every history in result {
-      any stand in sale.contract.stands {
-        stand.lots.has(history.lot) and history.is_complete(sale, stand)
-      }
-    }
-  }
-
-  claim if succeeds { history.blame_delays(result) }
+  proved require sale.is_unambiguous() and sale.surveys.all(survey => survey.looks_back())
+  claim if succeeds { are_histories_of(result, sale, sale.contract.stands) }
 
   surveys = sale.surveys.group_by(survey => survey.stand)
   harvests = sale.harvests.group_by(harvest => harvest.stand)
-  sale.contract.stands.flat_map(stand => {
-    history.replay(sale, stand, surveys.get(stand.name) else [], harvests.get(stand.name) else [])
-  })
+  var lots = List<LotHistory>()
+  for at, stand in sale.contract.stands {
+    invariant are_histories_of(lots, sale, sale.contract.stands[..at])
+
+    more =
+      history.replay(sale, stand, surveys.get(stand.name) else [], harvests.get(stand.name) else [])
+    proof history.one_more_stand(sale, sale.contract.stands[..at], lots, stand, more)
+    lots.append(more)
+  }
+
+  lots
 }
 
 spec fn agreed_cents(history: LotHistory) -> Int {

@@ -24,6 +24,7 @@ type Declared {
 
 pub fn validate(sale: Sale) {
   claim if succeeds { sale.is_unambiguous() }
+  claim if succeeds { sale.surveys.all(survey => survey.looks_back()) }
 
   var declared = Declared {}
   for grade in sale.grades {
@@ -117,6 +118,8 @@ fn Declared.add_registered_stand(edit self, stand: Stand) {
 }
 
 fn Declared.check_survey(self, sale: Sale, survey: Survey) {
+  claim if succeeds { survey.looks_back() }
+
   place = "survey of {survey.stand} on {survey.date}"
   refuse_if(not @stands.has(survey.stand), place, :unknown_stand)
   refuse_if(survey.date > sale.as_of, place, :in_the_future)

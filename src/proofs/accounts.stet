@@ -1,8 +1,8 @@
 // Carries what is known of each lot's history over to its account in the revision.
 import ../cutting { lists_felled, lists_standing }
-import ../history { LotHistory, blame_delays, cover_contract, was_late }
+import ../history { LotHistory, are_histories_of, blame_delays, was_late }
 import ../rules { Account, account, has_right_totals, is_past_a_deadline, reduced_price }
-import ../sale { Sale }
+import ../sale { Sale, lots_in }
 import ../substitutes { offered_or_short, owed_for }
 import ../timber { Revision, repriced_cents }
 
@@ -15,7 +15,7 @@ spec fn shows(sale: Sale, lines: Account, history: LotHistory) -> Bool {
 }
 
 pub proof fn accounts_keep_rules(sale: Sale, lots: [LotHistory], revision: Revision) {
-  require cover_contract(lots, sale)
+  require are_histories_of(lots, sale, sale.contract.stands)
   require every history in lots {
     every stand in sale.contract.stands {
       if stand.name == history.stand { shows(sale, account(revision, stand, history.lot), history) }
@@ -45,7 +45,7 @@ proof fn account_keeps_rules(sale: Sale, history: LotHistory, lines: Account) {
 }
 
 pub proof fn totals_are_right(sale: Sale, lots: [LotHistory], revision: Revision) {
-  require lots.map(history => (history.stand, history.lot)) == sale.contract.lots()
+  require lots.map(history => (history.stand, history.lot)) == lots_in(sale.contract.stands)
   require every history in lots {
     is_permutation(
       revision.losses.filter(loss => loss.is_of(history.stand, history.lot)),

@@ -27,10 +27,7 @@ spec fn LotHistory.is_accounted_for(self, sale: Sale) -> Bool {
 
 spec fn LotHistory.has_one_loss_per_fall(self, sale: Sale) -> Bool {
   every rank: Rank {
-    if rank > @ledger.contracted.rank {
-      fallen_to(sale, @losses, rank)
-        == total_from(@ledger.standing, rank) + felled_from(@ledger.felled, rank)
-    }
+    if rank > @ledger.contracted.rank { fallen_to(sale, @losses, rank) == @reached(rank) }
   }
 }
 
@@ -60,6 +57,30 @@ spec fn Extent.is_found_by(self, sale: Sale, survey: Survey, lot: Lot) -> Bool {
   }
 }
 
+// Some extent has at least these litres at this grade or a worse one.
+spec fn include(extents: [Extent], litres: Int, rank: Rank) -> Bool {
+  litres <= 0 or extents.any(extent => extent.rank >= rank and extent.volume.units >= litres)
+}
+
+spec fn include_findings(extents: [Extent], sale: Sale, survey: Survey, lot: Lot) -> Bool {
+  every rank: Rank {
+    include(extents, sale.surveyed_from(survey, lot, rank), rank)
+  }
+}
+
+// The litres that have this grade or a worse one, whether they are standing or cut.
+spec fn LotHistory.reached(self, rank: Rank) -> Int {
+  total_from(@ledger.standing, rank) + felled_from(@ledger.felled, rank)
+}
+
+spec fn LotHistory.counts(self, sale: Sale, survey: Survey) -> Bool {
+  every rank: Rank { sale.surveyed_from(survey, @lot, rank) <= @reached(rank) }
+}
+
+spec fn LotHistory.undoes_nothing_of(self, before: LotHistory) -> Bool {
+  every rank: Rank { @reached(rank) >= before.reached(rank) }
+}
+
 spec fn LotHistory.may_be_cut_as(self, sale: Sale, rank: Rank, day: Date) -> Bool {
   rank == @ledger.contracted.rank
     or (was_infested(sale.surveys, @stand, day) and sale.has_load(@stand, @lot, day, rank))
@@ -67,18 +88,32 @@ spec fn LotHistory.may_be_cut_as(self, sale: Sale, rank: Rank, day: Date) -> Boo
 
 // As `follows`, once all the stand's records have been replayed.
 pub spec fn LotHistory.is_complete(self, sale: Sale, stand: SoldStand) -> Bool {
-  @follows(sale, stand) and every day: Date {
-    felled_on(@ledger.felled, day) == recorded_on(sale.harvests_in(@stand), @lot, day)
-  }
+  opaque
+
+  claim if result { @stand == stand.name }
+
+  @follows(sale, stand)
+    and sale.surveys_of(@stand).all(survey => @counts(sale, survey))
+    and every day: Date {
+      felled_on(@ledger.felled, day) == recorded_on(sale.harvests_in(@stand), @lot, day)
+    }
 }
 
-// Each lot of the contract has a history.
-pub spec fn cover_contract(lots: [LotHistory], sale: Sale) -> Bool {
-  every stand in sale.contract.stands {
-    every lot in stand.lots {
-      any history in lots { history.lot == lot and history.is_complete(sale, stand) }
+// There is one complete history for each lot of these stands, in their order.
+pub spec fn are_histories_of(lots: [LotHistory], sale: Sale, stands: [SoldStand]) -> Bool {
+  lots.map(history => (history.stand, history.lot)) == lots_in(stands)
+    and are_distinct(lots)
+    and blame_delays(lots)
+    and lots.all(
+      history => stands.any(
+        stand => stand.lots.has(history.lot) and history.is_complete(sale, stand)
+      )
+    )
+    and every stand in stands {
+      every lot in stand.lots {
+        any history in lots { history.lot == lot and history.is_complete(sale, stand) }
+      }
     }
-  }
 }
 
 spec fn follow_stand(lots: [LotHistory], sale: Sale, stand: SoldStand) -> Bool {
@@ -107,6 +142,7 @@ spec fn LotHistory.is_evening_of(
 ) -> Bool {
   @stand == morning.stand
     and @lot == morning.lot
+    and @undoes_nothing_of(morning)
     and @ledger.has_same_delays(morning.ledger, day)
     and are_judged_on(terms, @losses, morning.losses)
     and @ledger.felled.all(cut => cut.date == day or morning.ledger.felled.has(cut))
@@ -235,4 +271,29 @@ proof fn worst_are_found(sale: Sale, found: [Damage], at: Int) {
       == sale.damaged_from(found[..at + 1], rank)
     prove sale.damaged_from(found[at + 1..], rank) >= 0
   }
+}
+
+pub proof fn one_more_stand(
+  sale: Sale,
+  stands: [SoldStand],
+  lots: [LotHistory],
+  stand: SoldStand,
+  more: [LotHistory],
+) {
+  require are_histories_of(lots, sale, stands)
+  require stand.has_distinct_lots() and stands.all(earlier => earlier.name != stand.name)
+  require more.size == stand.lots.size and blame_delays(more)
+  require every at, history in more {
+    history.lot == stand.lots[at] and history.is_complete(sale, stand)
+  }
+
+  claim are_histories_of(lots + more, sale, stands + [stand])
+
+  prove lots.all(history => history.stand != stand.name)
+    and more.all(history => history.stand == stand.name)
+  prove more.map(history => (history.stand, history.lot)) == lots_in([stand])
+  prove are_distinct(lots + more)
+  prove every history in lots { history.blames_delays_in(lots + more) }
+  prove every history in more { history.blames_delays_in(lots + more) }
+  prove every at, lot in stand.lots { more[at].lot == lot and more[at].is_complete(sale, stand) }
 }
