@@ -1,15 +1,16 @@
 // The library's entry point, which revises a timber sale after beetle surveys.
 import json { Json }
 import time { Date }
-import ./cutting { Cut, Deadline, Harvested }
-import ./history { Loss, LotHistory, are_histories_of, sellers_value }
+import ./cutting { Cut, Deadline, Harvested, lists_felled, lists_standing }
+import ./history { Loss, LotHistory, are_histories_of, blame_delays, sellers_value, was_late }
 import ./pricing { to_cents }
-import ./proofs/accounts { accounts_keep_rules, late_decay_is_buyers, totals_are_right }
-import ./rules
-import ./sale { Sale }
-import ./substitutes { Offer, Shortfall, may_be_offered }
+import ./rules { Account, account }
+import ./sale { Sale, lots_in }
+import ./substitutes { Offer, Shortfall, may_be_offered, owed_for }
 import ./units { Money }
 import ./validation
+
+part proofs/timber
 
 pub data Revision {
   as_of: Date,
@@ -37,7 +38,7 @@ pub Revision is Json
 pub fn revise(sale: Sale) -> Revision {
   claim if succeeds {
     every stand in sale.contract.stands {
-      every lot in stand.lots { rules.account(result, stand, lot).keeps_rules(sale) }
+      every lot in stand.lots { account(result, stand, lot).keeps_rules(sale) }
     }
   }
 
@@ -103,22 +104,6 @@ fn replay_all(sale: Sale) -> List<LotHistory> {
   }
 
   lots
-}
-
-spec fn agreed_cents(history: LotHistory) -> Int {
-  to_cents(history.lot.volume.units * history.lot.price.units)
-}
-
-pub spec fn repriced_cents(history: LotHistory) -> Int {
-  to_cents(history.lot.volume.units * history.lot.price.units - sellers_value(history.losses))
-}
-
-pub spec fn PriceChange.adds_up(self, lots: [LotHistory], offers: [Offer]) -> Bool {
-  @agreed.units == lots.sum(agreed_cents)
-    and @agreed.units - @reduction.units == lots.sum(repriced_cents)
-    and @substitutes.units == offers.sum(offer => to_cents(offer.volume.units * offer.price.units))
-    and @change.units == @substitutes.units - @reduction.units
-    and @revised.units == @agreed.units + @change.units
 }
 
 fn price_change(lots: [LotHistory], offers: [Offer]) -> PriceChange {

@@ -1,11 +1,7 @@
 // Carries what is known of each lot's history over to its account in the revision.
-import ../cutting { lists_felled, lists_standing }
-import ../history { LotHistory, are_histories_of, blame_delays, was_late }
-import ../rules { Account, account, has_right_totals, is_past_a_deadline, reduced_price }
-import ../sale { Sale, lots_in }
-import ../substitutes { offered_or_short, owed_for }
-import ../timber { Revision, repriced_cents }
+part of timber
 
+// The account says what the history does.
 spec fn shows(sale: Sale, lines: Account, history: LotHistory) -> Bool {
   lines.lot == history.lot
     and is_permutation(lines.losses, history.losses)
@@ -14,7 +10,7 @@ spec fn shows(sale: Sale, lines: Account, history: LotHistory) -> Bool {
     and lines.offered_or_short == owed_for(history.losses, history.lot)
 }
 
-pub proof fn accounts_keep_rules(sale: Sale, lots: [LotHistory], revision: Revision) {
+proof fn accounts_keep_rules(sale: Sale, lots: [LotHistory], revision: Revision) {
   require are_histories_of(lots, sale, sale.contract.stands)
   require every history in lots {
     every stand in sale.contract.stands {
@@ -44,7 +40,23 @@ proof fn account_keeps_rules(sale: Sale, history: LotHistory, lines: Account) {
   claim lines.keeps_rules(sale)
 }
 
-pub proof fn totals_are_right(sale: Sale, lots: [LotHistory], revision: Revision) {
+spec fn agreed_cents(history: LotHistory) -> Int {
+  to_cents(history.lot.volume.units * history.lot.price.units)
+}
+
+spec fn repriced_cents(history: LotHistory) -> Int {
+  to_cents(history.lot.volume.units * history.lot.price.units - sellers_value(history.losses))
+}
+
+spec fn PriceChange.adds_up(self, lots: [LotHistory], offers: [Offer]) -> Bool {
+  @agreed.units == lots.sum(agreed_cents)
+    and @agreed.units - @reduction.units == lots.sum(repriced_cents)
+    and @substitutes.units == offers.sum(offer => to_cents(offer.volume.units * offer.price.units))
+    and @change.units == @substitutes.units - @reduction.units
+    and @revised.units == @agreed.units + @change.units
+}
+
+proof fn totals_are_right(sale: Sale, lots: [LotHistory], revision: Revision) {
   require lots.map(history => (history.stand, history.lot)) == lots_in(sale.contract.stands)
   require every history in lots {
     is_permutation(
@@ -54,14 +66,14 @@ pub proof fn totals_are_right(sale: Sale, lots: [LotHistory], revision: Revision
   }
 
   require revision.price.adds_up(lots, revision.substitutes)
-  claim has_right_totals(sale, revision)
+  claim rules.has_right_totals(sale, revision)
 
   prove every one in lots {
-    reduced_price(revision.losses, one.stand, one.lot) == repriced_cents(one)
+    rules.reduced_price(revision.losses, one.stand, one.lot) == repriced_cents(one)
   }
 }
 
-pub proof fn late_decay_is_buyers(sale: Sale, lots: [LotHistory], revision: Revision) {
+proof fn late_decay_is_buyers(sale: Sale, lots: [LotHistory], revision: Revision) {
   require sale.is_unambiguous() and blame_delays(lots)
   require every history in lots {
     sale.contract.stands.any(stand => history.follows(sale, stand))
@@ -91,6 +103,6 @@ pub proof fn late_decay_is_buyers(sale: Sale, lots: [LotHistory], revision: Revi
   }
 
   prove every loss in revision.losses {
-    if is_past_a_deadline(sale, revision, loss) { was_late(lots, loss.stand, loss.found) }
+    if rules.is_past_a_deadline(sale, revision, loss) { was_late(lots, loss.stand, loss.found) }
   }
 }
