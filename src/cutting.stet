@@ -159,7 +159,6 @@ pub fn already_cut(sale: Sale, lots: [LotHistory]) -> List<Harvested> {
   claim rules.are_in_order(result.map(cut => cut.date))
 
   cuts = lots.flat_map(history => harvested(sale, history))
-  spec unsorted = cuts
   sorted = cuts.sorted_by(cut => cut.date)
   prove every at, history in lots {
     lists_felled(sale, sorted.filter(cut => cut.is_of(history.stand, history.lot)), history)
@@ -170,7 +169,6 @@ pub fn already_cut(sale: Sale, lots: [LotHistory]) -> List<Harvested> {
       other => harvested(sale, other),
       cut => cut.is_of(history.stand, history.lot),
     )
-    permutation_filter(sorted, unsorted, cut => cut.is_of(history.stand, history.lot))
     felled_in_any_order(
       sale,
       history,

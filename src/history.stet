@@ -261,7 +261,6 @@ fn replay_day(
     }
 
     if terms is some(today) { lot.apply_surveys(sale, surveys, today) }
-    prove every survey in surveys { lot.counts(sale, survey) }
     lot.apply_harvests(sale, harvests, day, terms)
   }
 }
@@ -280,13 +279,11 @@ pub fn all_losses(lots: [LotHistory]) -> List<Loss> {
   claim rules.are_in_order(result.map(loss => loss.found))
 
   losses = lots.flat_map(history => history.losses)
-  spec unsorted = losses
   sorted = losses.sorted_by(loss => loss.found)
   prove every at, history in lots {
     is_permutation(sorted.filter(loss => loss.is_of(history.stand, history.lot)), history.losses)
   } by {
     lines_of_one(lots, at, other => other.losses, loss => loss.is_of(history.stand, history.lot))
-    permutation_filter(sorted, unsorted, loss => loss.is_of(history.stand, history.lot))
   }
 
   sorted
@@ -352,9 +349,6 @@ fn LotHistory.apply_surveys(edit self, sale: Sale, surveys: [Survey], terms: Ter
         if rank <= earlier.rank { earlier.volume.units <= total_from(@ledger.standing, rank) }
       }
     }
-
-    invariant @ledger.has_same_delays(old @ledger, terms.timing.found)
-      and are_judged_on(terms, @losses, old @losses)
 
     if extent.volume > @ledger.standing_from(0) {
       fail @problem("survey of {@stand} on {terms.timing.found}", :more_than_stands)
@@ -446,9 +440,6 @@ fn LotHistory.apply_load(edit self, sale: Sale, harvest: Harvest, rank: Rank, te
   // That damage leaves with the load, so a harvest never adds to what is standing at any grade.
   prove every from: Rank {
     total_from(@ledger.standing, from) <= total_from(old @ledger.standing, from)
-  } by {
-    prove from > rank
-      or total_from(old @ledger.standing, rank + 1) <= total_from(old @ledger.standing, from)
   }
 }
 

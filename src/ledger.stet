@@ -256,14 +256,6 @@ proof fn splits_at(parcels: [Parcel], at: Int) {
     } else {
       total_from(parcels, rank) <= before
     }
-  } by {
-    prove total_from(parcels, rank)
-      == total_from(parcels[..at], rank) + total_from(parcels[at..], rank)
-    prove if rank <= parcels[at].rank {
-      total_from(parcels[..at], rank) == before
-    } else {
-      total_from(parcels[at..], rank) == 0
-    }
   }
 }
 

@@ -9,16 +9,11 @@ proof fn felled_in_any_order(
 ) {
   require lists_felled(sale, lines, history) and is_permutation(sorted, lines)
   claim lists_felled(sale, sorted, history)
-
-  prove every day: Date { harvested_on(sorted, day) == harvested_on(lines, day) }
-  prove every cut in sorted { lines.has(cut) }
 }
 
 proof fn standing_in_any_order(sale: Sale, history: LotHistory, lines: [Cut], sorted: [Cut]) {
   require lists_standing(sale, lines, history) and is_permutation(sorted, lines)
   claim lists_standing(sale, sorted, history)
-
-  prove every cut in sorted { lines.has(cut) }
 }
 
 proof fn groups_list_standing(

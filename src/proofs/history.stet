@@ -172,8 +172,6 @@ proof fn late_this_morning(
   require follow_stand(lots, sale, stand) and is_earliest_deadline(deadline, stand, lots)
   require every history in lots { history.ledger.felled.all(cut => cut.date < day) }
   claim lots.is_empty() or was_late(lots, stand.name, day) == (deadline < day)
-
-  if not lots.is_empty() and stand.cut_by < day { prove lots[0].ledger.was_overdue(day) }
 }
 
 proof fn day_keeps_blame(
@@ -201,18 +199,6 @@ proof fn day_keeps_blame(
     if date <= day {
       was_late(lots, stand, date) == was_late(morning, stand, date)
     }
-  } by {
-    prove every at in 0..lots.size {
-      lots[at].stand == stand
-        and lots[at].ledger.was_overdue(date) == morning[at].ledger.was_overdue(date)
-    }
-  }
-
-  prove every at, history in lots {
-    history.losses.all(loss => loss.found <= day) and history.blames_delays_in(morning)
-  } by {
-    prove morning[at].blames_delays_in(morning)
-      and are_judged_on(terms, history.losses, morning[at].losses)
   }
 }
 
@@ -266,10 +252,6 @@ proof fn worst_are_found(sale: Sale, found: [Damage], at: Int) {
     if rank <= sale.rank(found[at].now) {
       found[..at + 1].sum(damage => damage.volume.units) <= sale.damaged_from(found, rank)
     }
-  } by {
-    prove found[..at + 1].sum(damage => damage.volume.units)
-      == sale.damaged_from(found[..at + 1], rank)
-    prove sale.damaged_from(found[at + 1..], rank) >= 0
   }
 }
 
@@ -291,9 +273,4 @@ pub proof fn one_more_stand(
 
   prove lots.all(history => history.stand != stand.name)
     and more.all(history => history.stand == stand.name)
-  prove more.map(history => (history.stand, history.lot)) == lots_in([stand])
-  prove are_distinct(lots + more)
-  prove every history in lots { history.blames_delays_in(lots + more) }
-  prove every history in more { history.blames_delays_in(lots + more) }
-  prove every at, lot in stand.lots { more[at].lot == lot and more[at].is_complete(sale, stand) }
 }

@@ -27,11 +27,6 @@ pub proof fn sum_by_lines<Item, K: Key, Line>(
   } by {
     sum_scaled(entry.value, rate(entry.key), amount, item => amount(item) * rate(key(item)))
   }
-
-  prove every size in 0..=lines.size {
-    lines[..size].sum(worth)
-      == entries[..size].sum(entry => entry.value.sum(item => amount(item) * rate(key(item))))
-  }
 }
 
 // A filter that keeps the lines of just one item gets them back from the lines of all items.
