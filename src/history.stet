@@ -102,6 +102,7 @@ pub type LotHistory {
     @stand == old @stand and @lot == old @lot and @ledger.contracted == old @ledger.contracted
   }
 
+// No two of these are histories of the same lot.
 pub spec fn are_distinct(lots: [LotHistory]) -> Bool {
   lots.all_distinct(history => (history.stand, history.lot.species, history.lot.grade))
 }
@@ -154,16 +155,9 @@ pub fn replay(
   surveys_on = surveys.group_by(survey => survey.date)
   harvests_on = harvests.group_by(harvest => harvest.date)
   days = each_once_in_order(surveys_on.keys() + harvests_on.keys())
-  prove every harvest in harvests { days.has(harvest.date) }
-  prove every survey in surveys { days.has(survey.date) }
+  prove harvests.all(load => days.has(load.date)) and surveys.all(survey => days.has(survey.date))
   for done, day in days {
-    invariant follow_stand(lots, sale, stand) and blame_delays(lots)
-    invariant every history in lots { history.covers(days[..done], harvests) }
-    invariant every history in lots {
-      every survey in surveys {
-        if days[..done].has(survey.date) { history.counts(sale, survey) }
-      }
-    }
+    invariant have_replayed(lots, sale, stand, days[..done])
 
     prove every earlier in days[..done] { earlier < day }
     terms = if infestation is some(attack) and attack.began <= day {
@@ -174,31 +168,13 @@ pub fn replay(
       none
     }
 
-    prove if terms is some(today) { today.fit(sale, stand.name) }
-    spec morning = lots
-    spec loads = harvests.filter(harvest => harvest.date == day)
-    prove loads == (harvests_on.get(day) else [])
-    replay_day(
-      edit lots,
-      sale,
-      day,
-      surveys_on.get(day) else [],
-      harvests_on.get(day) else [],
-      terms,
-    )
-    prove every at, history in lots {
-      every survey in surveys {
-        if (days[..done] + [day]).has(survey.date) { history.counts(sale, survey) }
-      }
-    } by {
-      prove history.is_evening_of(morning[at], day, loads, terms)
-      prove if morning[at].counts(sale, survey) { history.counts(sale, survey) }
-    }
+    visits = surveys_on.get(day) else []
+    loads = harvests_on.get(day) else []
+    prove is_one_day(sale, stand.name, day, visits, loads, terms)
 
-    proof day_keeps_blame(stand.name, morning, lots, day, loads, terms)
-    prove every at, history in lots { history.covers(days[..done] + [day], harvests) } by {
-      day_is_covered(morning[at], history, days[..done], day, harvests, terms)
-    }
+    spec morning = lots
+    replay_day(edit lots, sale, day, visits, loads, terms)
+    proof one_more_day(sale, stand, morning, lots, days[..done], day, terms)
   }
 
   lots
@@ -220,31 +196,17 @@ fn replay_day(
   harvests: [Harvest],
   terms: Terms?,
 ) {
-  proved require lots.all(history => history.fits(sale))
-    and harvests.all(harvest => harvest.date == day)
-  proved require if terms is some(today) {
-    today.timing.found == day and lots.all(history => today.fit(sale, history.stand))
-  }
-
   proved require every history in lots {
-    every survey in surveys { sale.surveys_of(history.stand).has(survey) }
+    history.fits(sale) and is_one_day(sale, history.stand, day, surveys, harvests, terms)
   }
 
-  proved require every history in lots {
-    every harvest in harvests { sale.harvests_in(history.stand).has(harvest) }
-  }
-
-  proved require terms is not none
-    or surveys.all(survey => survey.damage.all(found => found.volume == 0))
   spec morning = old lots
-  claim if succeeds {
-    every history in lots { surveys.all(survey => history.counts(sale, survey)) }
-  }
-
   claim lots.size == morning.size
   claim if succeeds {
     every at, history in lots {
-      history.fits(sale) and history.is_evening_of(morning[at], day, harvests, terms)
+      history.fits(sale)
+        and history.is_evening_of(morning[at], day, harvests, terms)
+        and surveys.all(survey => history.counts(sale, survey))
     }
   }
 
@@ -287,13 +249,6 @@ pub fn all_losses(lots: [LotHistory]) -> List<Loss> {
   }
 
   sorted
-}
-
-spec fn is_earliest_deadline(day: Date, stand: SoldStand, lots: [LotHistory]) -> Bool {
-  day <= stand.cut_by
-    and lots.all(lot => lot.ledger.standing.all(parcel => day <= parcel.due))
-    and (day == stand.cut_by
-      or lots.any(lot => lot.ledger.standing.any(parcel => day == parcel.due)))
 }
 
 fn earliest_deadline(stand: SoldStand, lots: [LotHistory]) -> Date {
@@ -517,21 +472,21 @@ fn LotHistory.downgrade(edit self, sale: Sale, extent: Extent, terms: Terms) {
 
 // Adds the loss to the last one, if they differ only in volume.
 fn record(edit losses: List<Loss>, take loss: Loss) {
-  claim every was in old losses + [old loss] { losses.any(kept => kept.found == was.found) }
+  // Merging makes no difference to anything that is claimed of the losses.
+  spec unmerged = old losses + [old loss]
+  claim every was in unmerged { losses.any(kept => kept.found == was.found) }
   claim every sale: Sale {
     every rank: Rank {
-      fallen_to(sale, losses, rank) == fallen_to(sale, old losses + [old loss], rank)
+      fallen_to(sale, losses, rank) == fallen_to(sale, unmerged, rank)
     }
   }
 
-  claim sellers_value(losses) == sellers_value(old losses + [old loss])
+  claim sellers_value(losses) == sellers_value(unmerged)
   claim every kept in losses {
     (old losses).has(kept) or kept == Loss { ..old loss, volume: kept.volume }
   }
 
-  claim if (old losses + [old loss]).all(one => one.volume >= 0) {
-    losses.all(one => one.volume >= 0)
-  }
+  claim if unmerged.all(one => one.volume >= 0) { losses.all(one => one.volume >= 0) }
 
   if edit losses.last() is some(last) and last == Loss { ..loss, volume: last.volume } {
     last.volume += loss.volume

@@ -138,6 +138,8 @@ pub spec fn Account.replaces_what_is_owed(self) -> Bool {
   @offered_or_short == owed_for(@losses, @lot)
 }
 
+// The remaining rules are about a revision as a whole.
+
 // Rule 2. A loss is the buyer's if it's found after its stand's deadline, or after that of any wood
 // there that is still on the cutting list. A revision doesn't show when the wood that has been cut
 // was due, so `history.blame_delays` covers that wood.
@@ -156,19 +158,20 @@ pub spec fn is_past_a_deadline(sale: Sale, revision: Revision, loss: Loss) -> Bo
     )
 }
 
-// Rule 5. Apart from the substitutes, every line is in the account of some contracted lot.
+// Rule 5. Apart from the substitutes, each loss and each cut is in the account of some contracted
+// lot.
 pub spec fn names_only_contracted_lots(sale: Sale, revision: Revision) -> Bool {
-  stands = sale.contract.stands
-  revision.losses.all(
-    loss => stands.any(stand => stand.lots.any(lot => loss.is_of(stand.name, lot)))
-  )
-    and revision.harvested.all(
-      cut => stands.any(stand => stand.lots.any(lot => cut.is_of(stand.name, lot)))
-    )
-    and revision.cutting_list.all(cut => {
-      cut.kind == :substitute
-        or stands.any(stand => stand.lots.any(lot => cut.is_of(stand.name, lot)))
-    })
+  revision.losses.all(loss => is_contracted(sale, loss.stand, loss.species, loss.grade))
+    and revision.harvested.all(cut => is_contracted(sale, cut.stand, cut.species, cut.grade))
+    and every cut in revision.cutting_list {
+      cut.kind == :substitute or is_contracted(sale, cut.stand, cut.species, cut.grade)
+    }
+}
+
+spec fn is_contracted(sale: Sale, name: Str, species: Str, grade: Str) -> Bool {
+  any stand in sale.contract.stands {
+    stand.name == name and stand.lots.any(lot => lot.species == species and lot.grade == grade)
+  }
 }
 
 // Rule 5. The substitutes on the cutting list are the offers, each of them once.

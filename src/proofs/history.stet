@@ -51,6 +51,7 @@ spec fn Terms.fit(self, sale: Sale, stand: Str) -> Bool {
       == min(sale.contract.salvage_ends(@timing.found), last_date.day_number())
 }
 
+// The extent says no more than the survey does, of its own grade or a better one.
 spec fn Extent.is_found_by(self, sale: Sale, survey: Survey, lot: Lot) -> Bool {
   every rank: Rank {
     if rank <= @rank { @volume.units <= sale.surveyed_from(survey, lot, rank) }
@@ -73,6 +74,7 @@ spec fn LotHistory.reached(self, rank: Rank) -> Int {
   total_from(@ledger.standing, rank) + felled_from(@ledger.felled, rank)
 }
 
+// At least as much wood has reached each grade as the survey found.
 spec fn LotHistory.counts(self, sale: Sale, survey: Survey) -> Bool {
   every rank: Rank { sale.surveyed_from(survey, @lot, rank) <= @reached(rank) }
 }
@@ -122,6 +124,37 @@ spec fn follow_stand(lots: [LotHistory], sale: Sale, stand: SoldStand) -> Bool {
   }
 }
 
+// What holds of a stand's lots once these days have been replayed.
+spec fn have_replayed(lots: [LotHistory], sale: Sale, stand: SoldStand, days: [Date]) -> Bool {
+  follow_stand(lots, sale, stand) and blame_delays(lots) and every history in lots {
+    history.covers(days, sale.harvests_in(stand.name)) and history.counts_surveys_on(days, sale)
+  }
+}
+
+spec fn LotHistory.counts_surveys_on(self, days: [Date], sale: Sale) -> Bool {
+  every survey in sale.surveys_of(@stand) {
+    if days.has(survey.date) { @counts(sale, survey) }
+  }
+}
+
+// These are the stand's records for the day, and terms that suit them.
+spec fn is_one_day(
+  sale: Sale,
+  stand: Str,
+  day: Date,
+  surveys: [Survey],
+  harvests: [Harvest],
+  terms: Terms?,
+) -> Bool {
+  surveys == sale.surveys_of(stand).filter(survey => survey.date == day)
+    and harvests == sale.harvests_in(stand).filter(harvest => harvest.date == day)
+    and if terms is some(today) {
+      today.timing.found == day and today.fit(sale, stand)
+    } else {
+      surveys.all(survey => survey.damage.all(found => found.volume == 0))
+    }
+}
+
 // The history has all the harvests of these days, and nothing from any other day.
 spec fn LotHistory.covers(self, days: [Date], harvests: [Harvest]) -> Bool {
   @losses.all(loss => days.has(loss.found))
@@ -160,6 +193,13 @@ spec fn are_judged_on(terms: Terms?, losses: [Loss], before: [Loss]) -> Bool {
   }
 }
 
+spec fn is_earliest_deadline(day: Date, stand: SoldStand, lots: [LotHistory]) -> Bool {
+  day <= stand.cut_by
+    and lots.all(lot => lot.ledger.standing.all(parcel => day <= parcel.due))
+    and (day == stand.cut_by
+      or lots.any(lot => lot.ledger.standing.any(parcel => day == parcel.due)))
+}
+
 // The earliest deadline of the standing wood tells if the buyer is late, as nothing is cut yet
 // today.
 proof fn late_this_morning(
@@ -172,6 +212,44 @@ proof fn late_this_morning(
   require follow_stand(lots, sale, stand) and is_earliest_deadline(deadline, stand, lots)
   require every history in lots { history.ledger.felled.all(cut => cut.date < day) }
   claim lots.is_empty() or was_late(lots, stand.name, day) == (deadline < day)
+}
+
+proof fn one_more_day(
+  sale: Sale,
+  stand: SoldStand,
+  morning: [LotHistory],
+  lots: [LotHistory],
+  days: [Date],
+  day: Date,
+  terms: Terms?,
+) {
+  spec visits = sale.surveys_of(stand.name).filter(survey => survey.date == day)
+  spec loads = sale.harvests_in(stand.name).filter(harvest => harvest.date == day)
+
+  require have_replayed(morning, sale, stand, days) and days.all(earlier => earlier < day)
+  require follow_stand(lots, sale, stand) and lots.size == morning.size
+  require every at, history in lots {
+    history.is_evening_of(morning[at], day, loads, terms)
+      and visits.all(survey => history.counts(sale, survey))
+  }
+
+  require if terms is some(today) and not lots.is_empty() {
+    today.timing.found == day
+      and (today.ground == :missed_deadline) == was_late(morning, stand.name, day)
+  }
+
+  claim have_replayed(lots, sale, stand, days + [day])
+
+  day_keeps_blame(stand.name, morning, lots, day, loads, terms)
+  prove every at, history in lots {
+    history.covers(days + [day], sale.harvests_in(stand.name))
+  } by {
+    day_is_covered(morning[at], history, days, day, sale.harvests_in(stand.name), terms)
+  }
+
+  prove every at, history in lots { history.counts_surveys_on(days + [day], sale) } by {
+    prove history.undoes_nothing_of(morning[at]) and morning[at].counts_surveys_on(days, sale)
+  }
 }
 
 proof fn day_keeps_blame(
