@@ -120,3 +120,8 @@ test "the first loss happened when the attack began, and a later one when it was
   expect lot.losses.map(loss => (loss.happened, loss.found))
     == [(day(40), day(50)), (day(60), day(60))]
 }
+
+test "of one day's loads, a worse one doesn't use up the wood that a better one names" {
+  sale = spruce_sale([survey(50, [("B", 100)])], [harvest(60, 40, "C"), harvest(60, 100, "B")])
+  expect losses(sale) == ["100 A>B before_risk_passed", "40 A>C before_risk_passed"]
+}

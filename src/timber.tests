@@ -135,3 +135,15 @@ test "a substitute is never due sooner than salvage would be" {
   sale = Sale { ..damaged_sale([spruce_stand("East", "A", 500)]), as_of: day(190) }
   expect revise(sale).substitutes.map(offer => offer.cut_by) == [day(220)]
 }
+
+test "damage can be found on the last day of the calendar" {
+  end = Date { year: 9999, month: 12, day: 31 }
+  var sale = Sale { ..damaged_sale([spruce_stand("East", "A", 500)]), as_of: end }
+  sale.contract.stands[0].cut_by = end
+  sale.surveys[0].date = end
+  expect cuts(revise(sale)) == [
+    "9999-12-31 North salvage 100.000 B at 70.00",
+    "9999-12-31 North sound 200.000 A at 100.00",
+    "9999-12-31 East substitute 100.000 A at 100.00",
+  ]
+}

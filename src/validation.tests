@@ -1,4 +1,5 @@
 import ./helpers { day, harvest, spruce_sale, spruce_stand, survey }
+import ./sale { Damage }
 
 // Returns why a valid sale is refused after `spoil` has changed it.
 fn refusal(spoil: fn(edit Sale)) -> Reason? {
@@ -20,6 +21,8 @@ test "a consistent sale is accepted" {
 test "a name has one spelling" {
   expect refusal(sale => sale.register[0].name = " north") == :two_spellings
   expect refusal(sale => sale.register[0].stock[0].species = "Spruce") == :two_spellings
+  expect refusal(sale => sale.salvage_prices[1].species = "Spruce") == :two_spellings
+  expect refusal(sale => sale.contract.stands[0].lots[0].species = "Spruce") == :two_spellings
   expect refusal(sale => sale.grades.push("a")) == :two_spellings
   expect refusal(sale => sale.register[0].name = " ") == :blank_name
 }
@@ -49,6 +52,7 @@ test "a record is about wood that the sale knows" {
   expect refusal(sale => sale.surveys[0].damage[0].species = "sprcue") == :not_contracted
   expect refusal(sale => sale.harvests[0].stand = "East") == :not_contracted
   expect refusal(sale => sale.surveys[0].damage[0].now = "A") == :not_a_downgrade
+  expect refusal(sale => sale.surveys[0].damage[0].grade = "C") == :not_a_downgrade
   expect refusal(sale => sale.contract.stands[0].lots[0].replaced = 301) == :replaced_too_much
 }
 
@@ -63,4 +67,24 @@ test "dates are in a possible order" {
   expect refusal(sale => sale.harvests[0].date = day(9)) == :before_signing
   expect refusal(sale => sale.contract.stands[0].cut_by = day(9)) == :before_signing
   expect refusal(sale => sale.surveys[0].infested_since = day(51)) == :infested_later
+}
+
+// No lot would take such a harvest, so it would be left out of the revision without a word.
+test "a harvest has to match a lot in full, wherever it is in the list" {
+  stray =
+    each(Harvest { ..harvest(60, 1), species: "pine" }, Harvest { ..harvest(60, 1), grade: "B" })
+  at = each(0, 1)
+  expect refusal(sale => sale.harvests.insert(at, stray)) == :not_contracted
+}
+
+test "a later survey is checked like the first" {
+  stray = Survey { ..survey(55, []), stand: "West" }
+  expect refusal(sale => sale.surveys.push(stray)) == :unknown_stand
+}
+
+test "a survey of a contracted stand may also report its unsold stock" {
+  expect refusal(sale => {
+    sale.register = [spruce_stand("North", "B", 50)]
+    sale.surveys[0].damage.push(Damage { species: "spruce", grade: "B", now: "C", volume: 5 })
+  }) is none
 }

@@ -180,6 +180,7 @@ fn any_counts(edit rng: Rng) -> [Count; 3] { [rng.below(4), rng.below(4), rng.be
 fn count_or_none(edit rng: Rng) -> Count? { Count.of(rng.below(6)) }
 
 fn any_plot(edit rng: Rng) -> Plot {
+  felling_day = any_day(edit rng)
   Plot {
     days_early: rng.below(7),
     deals: arrays.filled_by(_ => Deal {
@@ -193,7 +194,7 @@ fn any_plot(edit rng: Rng) -> Plot {
       found: arrays.filled_by(_ => if rng.chance(0.6) { any_counts(edit rng) } else { none }),
     }),
     loads: List.filled_by(rng.below(7), _ => Load {
-      on: any_day(edit rng),
+      on: if rng.chance(0.5) { felling_day } else { any_day(edit rng) },
       lot: rng.below(3),
       cut_as: count_or_none(edit rng),
       logs: rng.below(4),

@@ -28,3 +28,9 @@ test ! -s out
 
 expect_exit 2 "$PROGRAM" missing
 grep -qF 'no such file or folder' err
+
+# Not every system has a device that is always full.
+if [ -c /dev/full ]; then
+  expect_exit 3 sh -c '"$0" "$1" > /dev/full' "$PROGRAM" "$examples/sale.json"
+  grep -qF 'the output is incomplete' err
+fi
