@@ -1,8 +1,12 @@
 import ./helpers { day, harvest, spruce_sale, survey }
 import ./sale { Damage }
+import ./validation
 
 fn lots_of(sale: Sale) -> List<LotHistory> {
-  replay(sale, sale.contract.stands[0], sale.surveys, sale.harvests)
+  validation.validate(sale)
+  stand = sale.contract.stands[0]
+  surveys = sale.surveys.filter(record => record.stand == stand.name)
+  replay(sale, stand, surveys, sale.harvests.filter(record => record.stand == stand.name))
 }
 
 fn losses(sale: Sale) -> List<Text> {
