@@ -16,6 +16,9 @@ SPEC.md is a short brief. These are the choices that move money, and the owner s
 5. **Can a later record undo a loss?** No. A survey that finds less than an earlier one changes
    nothing. A load that is graded better than the surveyed wood is taken to be other trees, and is
    refused if no such trees are left. To withdraw a finding, the forester corrects that survey.
+6. **May a worse grade have a higher salvage price?** It's accepted, and wood is then worth the lowest
+   price that it has been found at. So with B at 30 and C at 70, wood that the surveys see go
+   through B to C is worth 30, and wood that they first find at C is worth 70.
 
 ## Rules that must always hold
 1. Wood that was cut before the infestation keeps its agreed price.

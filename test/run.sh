@@ -29,6 +29,9 @@ test ! -s out
 expect_exit 2 "$PROGRAM" missing
 grep -qF 'no such file or folder' err
 
+expect_exit 2 "$PROGRAM" --jsno "$examples/sale.json"
+test ! -s out
+
 # Not every system has a device that is always full.
 if [ -c /dev/full ]; then
   expect_exit 3 sh -c '"$0" "$1" > /dev/full' "$PROGRAM" "$examples/sale.json"
