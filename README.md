@@ -48,21 +48,43 @@ accepted ones to the contract as lots, and give the volume as `replaced` on the 
 that it isn't offered again. [NOTES.md](NOTES.md) has the finer rules, and the open questions.
 
 ## What is proved, and what is tested
-Proved, for every input:
-- A revision never offers a stand that is protected, sold, in this contract or found infested.
-- A loss that is found after the deadline is the buyer's, and any other goes by the risk clause. A
-  buyer's loss leaves the price alone, and a seller's lowers it by just the value lost. Working out
-  the deadline and the date of the loss, and applying the verdict to the right wood, is only tested.
-- Recording a finding in a lot downgrades exactly the volume beyond what was already known at that
-  grade or worse, and never touches wood that is cut. Turning surveys into findings is only tested.
-- A lot's standing and cut wood always add up to its contracted volume. Wood that has its contracted
-  grade has its agreed price, and no lot costs more than was agreed.
-- A harvest in a stand that isn't infested yet counts at the contracted grade. Finding out when the
-  infestation began is only tested.
-- Sharing out substitutes matches the species, gives no worse grade, and exceeds neither a stock nor
-  a need. What each lot is owed, and that it gets all there is to be had, is only tested.
+These are proved of every revision that `timber.revise` returns. The numbers are those of the rules
+in NOTES.md, and [src/rules.stet](src/rules.stet) is the place to start reading the claims.
 
-Only tested: input checks, salvage deadlines, the lists and totals in a revision, and the command.
-Losses, lists and prices are compared with a model that follows each cubic metre, on generated
-histories of one stand. The built program is run on 5,000 stands with 100,000 surveys, which takes
-about a second. Arithmetic overflow is checked at run time.
+1. Wood that was cut before the first sign of beetles in its stand's surveys has its agreed grade
+   and price. Later wood counts as damaged only if a harvest record of that day gives it that grade.
+   How much of a day's harvest gets each grade is only tested.
+2. A loss is the buyer's if it's found after its stand's deadline, or after that of any wood there
+   that is still on the cutting list. Unless a deadline was missed, the risk clause decides, for the
+   date that the surveys give the loss. A revision doesn't show when its cut wood was due, so the
+   rest is proved one step earlier, of the lots' histories: wood that was cut late counts too, and
+   the buyer is never blamed for delay when nothing was overdue.
+3. No more of a lot is left to cut at a lower grade, or worse, than a single survey found. The
+   losses take just the wood that is now that bad down to that grade, and at least as much as each
+   survey found. The exact volume between those bounds, and the day each loss is found, are only
+   tested.
+4. A stand that is protected, sold, in this contract or found infested is never offered. An offer has
+   the lot's species and agreed price, and no worse a grade.
+5. A lot's cut wood and its cutting list add up to its contracted volume, and the wood cut on each
+   day is what the harvest records say. The only other lines on the cutting list are the offers,
+   once each, and they stay within each stand's stock. A lot's offers and shortfall add up to what
+   left its grade at the seller's risk and isn't `replaced` yet. Which stands are chosen, and that a
+   lot gets all there is to be had, are only tested.
+6. A lot's lines cost what was agreed, less exactly the losses that the seller bears. The totals
+   follow from those and the offers, with each lot and each offer rounded once. No line costs more
+   than was agreed, and none is reduced below the lowest salvage price of the grades down to its
+   own. That a loss is valued at the salvage price of its new grade is only tested.
+
+It's also proved that losses and cuts are listed by date, and that the salvage deadlines add up each
+stand's salvage wood for each day. Sound wood is due when its stand is, and damaged wood on the
+salvage deadline of one of its lot's losses. That it's the loss which first hit that wood is only
+tested.
+
+The proofs say nothing about a sale that is refused, or a call that panics. That a valid sale is
+accepted is only tested, and so are most of the input checks, reading JSON, the printed report and
+the command. Overflow and indexes are checked at run time.
+
+The tests compare whole revisions with a model that follows each log by itself. Their generated sales
+have up to three stands, lots of two species and two grades, fractional volumes, salvage prices in
+any order, and a register whose stock the lots compete for. The built program is run on 5,000 stands
+with 100,000 surveys, which takes about a second.
