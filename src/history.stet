@@ -298,6 +298,7 @@ fn LotHistory.apply_surveys(edit self, sale: Sale, surveys: [Survey], terms: Ter
 
   prove every survey in surveys { include_findings(extents, sale, survey, @lot) }
   for at, extent in extents {
+    // A finding raises the damage to at most what its own survey found, and never lowers it.
     invariant @fits(sale) and @undoes_nothing_of(old self)
     invariant every earlier in extents[..at] {
       every rank: Rank {
