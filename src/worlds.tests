@@ -1,6 +1,5 @@
 // Generated sales. A world is small, so that records often share a day or fall on a deadline, and
 // it counts wood in logs of one size, so that a model can follow each of them.
-import arrays
 import random { Rng }
 import ./helpers { day }
 import ./risk { Clause, Ground }
@@ -169,7 +168,7 @@ fn World.busy(seed: u64) -> World {
     log_litres: rng.between(1, 25_000),
     passing: [Passing.at_felling, :at_felling, :on(any_day(edit rng)), :at_signing][rng.below(4)],
     salvage_days: rng.below(4),
-    salvage_prices: arrays.filled_by(_ => arrays.filled_by(_ => Price.units(rng.below(9_000)))),
+    salvage_prices: [any_prices(edit rng), any_prices(edit rng)],
     plots: List.filled_by(rng.between(2, 3), _ => any_plot(edit rng)),
     reserves: List.filled_by(4, _ => any_reserve(edit rng)),
   }
@@ -179,19 +178,31 @@ fn any_day(edit rng: Rng) -> Day { rng.between(0, last_day) }
 fn any_counts(edit rng: Rng) -> [Count; 3] { [rng.below(4), rng.below(4), rng.below(4)] }
 fn count_or_none(edit rng: Rng) -> Count? { Count.of(rng.below(6)) }
 
+fn any_prices(edit rng: Rng) -> [Price; 3] {
+  [Price.units(rng.below(9_000)), Price.units(rng.below(9_000)), Price.units(rng.below(9_000))]
+}
+
+fn any_finding(edit rng: Rng) -> [Count; 3]? {
+  if rng.chance(0.6) { any_counts(edit rng) } else { none }
+}
+
+fn any_deal(edit rng: Rng) -> Deal {
+  Deal {
+    spare: rng.between(2, 9),
+    price: Price.units(rng.between(5_000, 12_000)),
+    replaced: rng.below(3),
+  }
+}
+
 fn any_plot(edit rng: Rng) -> Plot {
   felling_day = any_day(edit rng)
   Plot {
     days_early: rng.below(7),
-    deals: arrays.filled_by(_ => Deal {
-      spare: rng.between(2, 9),
-      price: Price.units(rng.between(5_000, 12_000)),
-      replaced: rng.below(3),
-    }),
+    deals: [any_deal(edit rng), any_deal(edit rng), any_deal(edit rng)],
     visits: List.filled_by(rng.below(7), _ => Visit {
       on: any_day(edit rng),
       backdated: count_or_none(edit rng),
-      found: arrays.filled_by(_ => if rng.chance(0.6) { any_counts(edit rng) } else { none }),
+      found: [any_finding(edit rng), any_finding(edit rng), any_finding(edit rng)],
     }),
     loads: List.filled_by(rng.below(7), _ => Load {
       on: if rng.chance(0.5) { felling_day } else { any_day(edit rng) },
