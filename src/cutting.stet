@@ -120,7 +120,7 @@ pub fn cutting_list(sale: Sale, lots: [LotHistory], offers: [Offer]) -> List<Cut
   spec unsorted = cuts
   sorted = cuts.sorted_by(cut => cut.cut_by)
   prove rules.lists_each_offer_once(sorted, offers) by {
-    prove unsorted.filter(cut => cut.kind == :substitute) == offers.map(substitute_cut)
+    prove unsorted.filter(cut => cut.kind == :substitute) == offers.map(rules.as_listed)
     permutation_filter(sorted, unsorted, cut => cut.kind == :substitute)
   }
 

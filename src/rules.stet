@@ -179,7 +179,7 @@ pub spec fn lists_each_offer_once(cutting_list: [Cut], offers: [Offer]) -> Bool 
   is_permutation(cutting_list.filter(cut => cut.kind == :substitute), offers.map(as_listed))
 }
 
-spec fn as_listed(offer: Offer) -> Cut {
+pub spec fn as_listed(offer: Offer) -> Cut {
   Offer { cut_by, stand, species, grade, cut_as, volume, price, .. } = offer
   Cut { cut_by, stand, kind: :substitute, species, grade, cut_as, volume, price }
 }
