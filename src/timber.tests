@@ -106,6 +106,12 @@ test "protected, sold, contracted and infested stands are passed over" {
   expect offers(sale) == ["100 A from Clean for A"]
 }
 
+test "a sold stand isn't offered because the register has a no-break space in its name" {
+  var sale = damaged_sale([spruce_stand("Mill\u{a0}Side", "A", 500)])
+  sale.contract.stands.push(SoldStand { ..sale.contract.stands[0], name: "Mill Side" })
+  expect offers(sale) fails Problem { reason: :two_spellings, .. }
+}
+
 test "wood is replaced once, and only if the seller bore its loss" {
   var sale = damaged_sale([spruce_stand("East", "A", 500)])
   sale.surveys.push(survey(55, [("C", 100)]))
