@@ -1,5 +1,8 @@
 // Tries rules that need no model on generated sales. Most of them compare two revisions.
-import ./helpers { day }
+import random { Rng }
+import unicode
+import ./helpers { day, spruce_stand }
+import ./problem { Problem }
 import ./sale { Contract, Damage, Sale, Survey }
 import ./timber { Revision, revise }
 import ./worlds { Count, Drawn, last_day, last_deadline }
@@ -84,5 +87,40 @@ test "a stand is revised as it would be if it had been sold alone" (drawn: Drawn
     expect alone.cutting_list == together.cutting_list.filter(cut => cut.stand == stand.name)
     expect alone.salvage_deadlines
       == together.salvage_deadlines.filter(due => due.stand == stand.name)
+  }
+}
+
+// Draws one of the characters that have a Unicode property.
+fn char_with(property: Str, edit rng: Rng) -> Char {
+  bounds = unicode.property_ranges(property) else panic("a known property")
+  at = 2 * rng.below(bounds.size / 2)
+  Char.of(u32(rng.between(bounds[at], bounds[at + 1]))) else panic("a range holds characters")
+}
+
+// Returns the name with other spacing, or with a character in it that doesn't show.
+fn disguised(name: Str, edit rng: Rng) -> Text {
+  space = char_with("White_Space", edit rng)
+  at = rng.between(0, name.size)
+  disguises: List<Text> = [
+    "{name[..at]}{char_with("Default_Ignorable_Code_Point", edit rng)}{name[at..]}",
+    "{space}{name}",
+    "{name}{space}",
+    name.replace(" ", "{space}"),
+    name.replace(" ", " {space}"),
+  ]
+
+  rng.choice(disguises.filter(other => other != name)) else panic("a longer name differs")
+}
+
+test "no stand gets into the register under a name that only looks like its own" (
+  drawn: Drawn,
+  seed: u64,
+) {
+  sale = drawn.world().sale()
+  var rng = random.new(seed)
+  for name in sale.contract.stands.map(sold => sold.name) + sale.register.map(one => one.name) {
+    double = spruce_stand(disguised(name, edit rng), "A", 500)
+    doubled = Sale { ..sale, register: sale.register + [double] }
+    expect revise(doubled) fails Problem { reason: :two_spellings, .. }
   }
 }
