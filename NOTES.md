@@ -48,4 +48,5 @@ SPEC.md is a short brief. These are the choices that move money, and the owner s
 - Each lot and each substitute is rounded to the cent once, with half a cent going up.
 - A sale is refused if a record needs more wood than is standing or is dated after the revision, if
   a harvest is outside the contract or before the signing, if a contracted stand is protected, if
-  anything is declared twice, or if two names differ only in case or surrounding spaces.
+  anything is declared twice, or if two declared names differ only in case, in the kind or length of
+  their spaces, or in characters that don't show. Any other difference makes two names.

@@ -43,8 +43,15 @@ fn refuse_if(is_wrong: Bool, subject: Str, reason: Reason) {
   if is_wrong { fail Problem { subject, reason } }
 }
 
+// Two names have one key if they differ only in case, in spacing or in characters that don't show.
+// A gap between words still counts, since compartment 1 12 isn't compartment 11 2.
+fn spelling_key(name: Str) -> Text {
+  visible = unicode.split_where(name, unicode.is_default_ignorable).join("")
+  unicode.name_key(unicode.words(visible).join(" "))
+}
+
 fn Names.has(self, name: Str) -> Bool {
-  @spellings.get(unicode.name_key(name)) is some(spelling) and spelling == name
+  @spellings.get(spelling_key(name)) is some(spelling) and spelling == name
 }
 
 fn Names.add(edit self, name: Str) {
@@ -53,7 +60,7 @@ fn Names.add(edit self, name: Str) {
     if (old self).has(other) { @has(other) }
   }
 
-  key = unicode.name_key(name)
+  key = spelling_key(name)
   subject = "{@kind} \"{name}\""
   refuse_if(key.is_empty(), subject, :blank_name)
   refuse_if(@spellings.get_or_insert(key, name) != name, subject, :two_spellings)

@@ -25,6 +25,12 @@ test "a name has one spelling" {
   expect refusal(sale => sale.contract.stands[0].lots[0].species = "Spruce") == :two_spellings
   expect refusal(sale => sale.grades.push("a")) == :two_spellings
   expect refusal(sale => sale.register[0].name = " ") == :blank_name
+  expect refusal(sale => sale.register[0].name = "\u{200b}") == :blank_name
+}
+
+test "names that a reader can tell apart are different stands" {
+  names = ["1 12", "11 2", "112", "11²", "Süd", "Sud"]
+  expect refusal(sale => sale.register = names.map(name => spruce_stand(name, "A", 1))) is none
 }
 
 test "nothing is declared twice" {
