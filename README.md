@@ -16,11 +16,11 @@ output was lost.
 
 ## The library
 `timber.revise` takes a `Sale` and returns a `Revision`, or fails with a `Problem` that says which
-record is at fault. It reads no file and no clock. From a module in src/:
+record is at fault. It reads no file and no clock. [timber.stet](timber.stet) lists the public types.
+In another project, run `stet add THIS_FOLDER forest/timber`, and then:
 
 ```stet
-import ./sale { Sale }
-import ./timber
+import forest/timber { Sale }
 
 pub fn summary(source: Str) -> Text {
   revision = timber.revise(Sale.from_json(source))

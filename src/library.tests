@@ -1,6 +1,6 @@
 // Imports the library by its name, and so sees just what another project would.
-import time { Date }
 import timber { Contract, Damage, Lot, Problem, Sale, SalvagePrice, SoldStand, Survey }
+import time { Date }
 
 const example: Str = embed "../examples/sale.json"
 

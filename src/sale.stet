@@ -79,7 +79,7 @@ spec fn Harvest.is_of(self, lot: Lot, day: Date) -> Bool {
 pub Sale is Json
 
 // Reads a sale from JSON. An unknown field is refused, since a misspelled one could hide a survey.
-pub fn Sale.from_json(source: [u8]) -> Sale { json.decode_strict<Sale>(source) }
+pub fn Sale.from_json(source: [u8]) -> Sale fails json.Error { json.decode_strict<Sale>(source) }
 
 // Each name stands for one grade, one stand, one lot or one stock.
 pub spec fn Sale.is_unambiguous(self) -> Bool {
@@ -134,7 +134,7 @@ pub spec fn Sale.has_load(self, stand: Str, lot: Lot, day: Date, rank: Int) -> B
   }
 }
 
-pub fn Sale.rank_of(self, grade: Str) -> Rank {
+internal fn Sale.rank_of(self, grade: Str) -> Rank {
   claim result == @rank(grade) and result < @grades.size and @grades[result] == grade
 
   @grades.find_where(name => name == grade) else panic("a valid sale has every grade on its scale")
