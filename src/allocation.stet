@@ -14,8 +14,19 @@ pub fn allocate(needs: [Wood], supplies: [Wood]) -> List<Share> {
   claim every at, supply in supplies { taken_from(result, at) <= supply.volume.units }
   claim every at, need in needs { given_to(result, at) <= need.volume.units }
 
+  // A need only goes short once all the wood that would do for it has been given out.
+  claim every at, need in needs {
+    given_to(result, at) == need.volume.units or every from, supply in supplies {
+      if supply.would_do_for(need) { taken_from(result, from) == supply.volume.units }
+    }
+  }
+
   var shares = List<Share>(), left: List<Volume> = supplies.map(supply => supply.volume)
   for need_at, need in needs {
+    invariant every at, other in needs[..need_at] {
+      given_to(shares, at) == other.volume.units or are_used_up(supplies, left, other)
+    }
+
     var wanted = need.volume
     for supply_at, supply in supplies {
       invariant every share in shares { is_comparable(share, needs, supplies) }
@@ -23,7 +34,12 @@ pub fn allocate(needs: [Wood], supplies: [Wood]) -> List<Share> {
         taken_from(shares, at) + left[at].units == other.volume.units
       }
 
-      invariant given_to(shares, need_at) + wanted.units <= need.volume.units
+      invariant given_to(shares, need_at) + wanted.units == need.volume.units
+      invariant wanted == 0 or are_used_up(supplies[..supply_at], left, need)
+      invariant every at, other in needs[..need_at] {
+        given_to(shares, at) == other.volume.units or are_used_up(supplies, left, other)
+      }
+
       invariant every at, other in needs {
         given_to(shares, at) <= if at <= need_at { other.volume.units } else { 0 }
       }
@@ -44,11 +60,20 @@ pub fn allocate(needs: [Wood], supplies: [Wood]) -> List<Share> {
 }
 
 // The same species, at the same grade or a better one.
+pub spec fn Wood.would_do_for(self, need: Wood) -> Bool {
+  @species == need.species and @rank <= need.rank
+}
+
+spec fn are_used_up(supplies: [Wood], left: [Volume], need: Wood) -> Bool {
+  every at, supply in supplies {
+    if supply.would_do_for(need) { at < left.size and left[at] == 0 }
+  }
+}
+
 pub spec fn is_comparable(share: Share, needs: [Wood], supplies: [Wood]) -> Bool {
   share.need < needs.size
     and share.supply < supplies.size
-    and supplies[share.supply].species == needs[share.need].species
-    and supplies[share.supply].rank <= needs[share.need].rank
+    and supplies[share.supply].would_do_for(needs[share.need])
 }
 
 pub spec fn taken_from(shares: [Share], supply: Int) -> Int {

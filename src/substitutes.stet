@@ -4,8 +4,10 @@ import time { Date }
 import ./allocation { Wood, given_to, taken_from }
 import ./history { Loss, LotHistory, are_distinct }
 import ./infestation { finds_beetles }
-import ./sale { Lot, Sale, Stock }
-import ./units { CubicMetres, Price, Volume }
+import ./sale { Lot, Sale, Stand, Stock }
+import ./units { Price, Volume }
+
+part proofs/substitutes
 
 // Wood of the grade `cut_as` in `stand`, for the lot that `replaces` was to deliver as `grade`.
 pub data Offer {
@@ -20,7 +22,7 @@ pub data Offer {
 }
 
 // Lost wood that nothing comparable is left to replace.
-pub data Shortfall { stand: Text, species: Text, grade: Text, volume: CubicMetres }
+pub data Shortfall { stand: Text, species: Text, grade: Text, volume: Volume }
 
 pub data Proposal { offers: List<Offer>, shortfalls: List<Shortfall> }
 
@@ -61,6 +63,21 @@ pub spec fn are_in_stock(sale: Sale, offers: [Offer]) -> Bool {
     }
 }
 
+// All the stock that could have made up the shortfall has been offered.
+pub spec fn Shortfall.is_unavoidable(self, sale: Sale, offers: [Offer]) -> Bool {
+  every stand in sale.register {
+    every stock in stand.stock {
+      if may_be_offered(sale, stand.name) and @could_use(sale, stock) {
+        offered_from(offers, stand.name, stock) == stock.volume.units
+      }
+    }
+  }
+}
+
+spec fn Shortfall.could_use(self, sale: Sale, stock: Stock) -> Bool {
+  stock.species == @species and sale.rank(stock.grade) <= sale.rank(@grade)
+}
+
 spec fn offered_from(offers: [Offer], stand: Str, stock: Stock) -> Int {
   offers.sum(offer => if offer.is_from(stand, stock) { offer.volume.units } else { 0 })
 }
@@ -96,6 +113,7 @@ pub fn propose(sale: Sale, lots: [LotHistory]) -> Proposal {
 
   claim every offer in result.offers { may_be_offered(sale, offer.stand) }
   claim are_in_stock(sale, result.offers)
+  claim every short in result.shortfalls { short.is_unavoidable(sale, result.offers) }
   claim every offer in result.offers {
     sale.rank(offer.cut_as) <= sale.rank(offer.grade) and any history in lots {
       offer.is_for(history.stand, history.lot) and offer.price == history.lot.price
@@ -137,9 +155,15 @@ pub fn propose(sale: Sale, lots: [LotHistory]) -> Proposal {
         == needs[at].volume.units
     }
 
+    invariant every at, need in needs {
+      given_to(shares[..done], at) + missing[at].units == need.volume.units
+    }
+
     offers.push(offer_for(sale, owed[share.need], supplies[share.supply], share.volume))
     missing[share.need] -= share.volume
   }
+
+  proof stock_suffices(sale, supplies, offers)
 
   var shortfalls = List<Shortfall>()
   for at, history in owed {
@@ -148,14 +172,21 @@ pub fn propose(sale: Sale, lots: [LotHistory]) -> Proposal {
         == if other < at { missing[other].units } else { 0 }
     }
 
+    invariant every short in shortfalls { short.is_unavoidable(sale, offers) }
+
     if missing[at] == 0 { continue }
-    lot = history.lot
-    shortfalls.push(Shortfall {
-      stand: history.stand,
-      species: lot.species,
-      grade: lot.grade,
-      volume: missing[at],
-    })
+    Lot { species, grade, .. } = history.lot
+    shortfall = Shortfall { stand: history.stand, species, grade, volume: missing[at] }
+    prove every from, supply in supplies {
+      if shortfall.could_use(sale, supply.stock) {
+        offered_from(offers, supply.stand, supply.stock) == supply.stock.volume.units
+      }
+    } by {
+      prove on_offer[from].would_do_for(needs[at])
+    }
+
+    proof nothing_is_left(sale, supplies, offers, shortfall)
+    shortfalls.push(shortfall)
   }
 
   Proposal { offers, shortfalls }
@@ -178,6 +209,7 @@ fn offerable_stock(sale: Sale) -> List<Supply> {
     any stand in sale.register { stand.name == supply.stand and stand.stock.has(supply.stock) }
   }
 
+  claim have_all_offerable(result, sale, sale.register)
   claim result.all_distinct(supply => (supply.stand, supply.stock.species, supply.stock.grade))
 
   unavailable =
@@ -186,7 +218,10 @@ fn offerable_stock(sale: Sale) -> List<Supply> {
   infested = Set.of(sale.surveys.filter(finds_beetles).map(survey => survey.stand))
 
   var supplies = List<Supply>()
-  for stand in sale.register {
+  for at, stand in sale.register {
+    invariant have_all_offerable(supplies, sale, sale.register[..at])
+    invariant supplies.all(supply => sale.register[..at].any(done => done.name == supply.stand))
+
     if unavailable.has(stand.name) or contracted.has(stand.name) or infested.has(stand.name) {
       continue
     }

@@ -54,6 +54,10 @@ pub fn revise(sale: Sale) -> Revision {
 
   claim if succeeds { substitutes.are_in_stock(sale, result.substitutes) }
   claim if succeeds {
+    every short in result.shortfalls { short.is_unavoidable(sale, result.substitutes) }
+  }
+
+  claim if succeeds {
     rules.lists_each_offer_once(result.cutting_list, result.substitutes)
   }
 

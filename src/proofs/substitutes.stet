@@ -1,0 +1,38 @@
+// Carries what is known of the wood on offer over to the register's stock.
+part of substitutes
+
+spec fn have_all_offerable(supplies: [Supply], sale: Sale, stands: [Stand]) -> Bool {
+  every stand in stands {
+    every stock in stand.stock {
+      if may_be_offered(sale, stand.name) { supplies.has(Supply { stand: stand.name, stock }) }
+    }
+  }
+}
+
+proof fn nothing_is_left(sale: Sale, supplies: [Supply], offers: [Offer], short: Shortfall) {
+  require have_all_offerable(supplies, sale, sale.register)
+  require every supply in supplies {
+    if short.could_use(sale, supply.stock) {
+      offered_from(offers, supply.stand, supply.stock) == supply.stock.volume.units
+    }
+  }
+
+  claim short.is_unavoidable(sale, offers)
+}
+
+proof fn stock_suffices(sale: Sale, supplies: [Supply], offers: [Offer]) {
+  require sale.is_unambiguous()
+  require every supply in supplies {
+    any stand in sale.register { stand.name == supply.stand and stand.stock.has(supply.stock) }
+  }
+
+  require every supply in supplies {
+    offered_from(offers, supply.stand, supply.stock) <= supply.stock.volume.units
+  }
+
+  require every offer in offers {
+    supplies.any(supply => offer.is_from(supply.stand, supply.stock))
+  }
+
+  claim are_in_stock(sale, offers)
+}
