@@ -4,7 +4,7 @@ import time { Date }
 import ./allocation { Wood, given_to, taken_from }
 import ./history { Loss, LotHistory, are_distinct }
 import ./infestation { finds_beetles }
-import ./sale { Lot, Sale, Stand, Stock }
+import ./sale { Lot, Sale, Stand, Stock, last_date }
 import ./units { Price, Volume }
 
 part proofs/substitutes
@@ -45,6 +45,12 @@ pub spec fn Offer.is_for(self, stand: Str, lot: Lot) -> Bool {
 
 pub spec fn Offer.is_from(self, stand: Str, stock: Stock) -> Bool {
   @stand == stand and @species == stock.species and @cut_as == stock.grade
+}
+
+// The buyer has at least a salvage period from the day of the revision to cut the substitute.
+pub spec fn Offer.leaves_time(self, sale: Sale) -> Bool {
+  @cut_by == last_date
+    or @cut_by.day_number() - sale.as_of.day_number() >= sale.contract.salvage_days
 }
 
 pub spec fn Shortfall.is_of(self, stand: Str, lot: Lot) -> Bool {
@@ -112,6 +118,7 @@ pub fn propose(sale: Sale, lots: [LotHistory]) -> Proposal {
   }
 
   claim every offer in result.offers { may_be_offered(sale, offer.stand) }
+  claim every offer in result.offers { offer.leaves_time(sale) }
   claim are_in_stock(sale, result.offers)
   claim every short in result.shortfalls { short.is_unavoidable(sale, result.offers) }
   claim every offer in result.offers {
@@ -233,6 +240,8 @@ fn offerable_stock(sale: Sale) -> List<Supply> {
 }
 
 fn offer_for(sale: Sale, history: LotHistory, supply: Supply, volume: Volume) -> Offer {
+  claim result.leaves_time(sale)
+
   // The lot's own deadline may be close or past, and the buyer needs time to move to a new stand.
   earliest = sale.contract.salvage_deadline(sale.as_of)
   due = history.ledger.contracted.due

@@ -49,7 +49,7 @@ pub fn revise(sale: Sale) -> Revision {
   }
 
   claim if succeeds {
-    result.substitutes.all(offer => rules.is_comparable(sale, offer))
+    result.substitutes.all(offer => rules.is_comparable(sale, offer) and offer.leaves_time(sale))
   }
 
   claim if succeeds { substitutes.are_in_stock(sale, result.substitutes) }
