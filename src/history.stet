@@ -67,6 +67,8 @@ pub spec fn is_due_on(
   }
 }
 
+pub spec fn are_all_sellers(losses: [Loss]) -> Bool { losses.all(loss => loss.borne_by == :seller) }
+
 // What the seller's losses are worth, in thousandths of a cent.
 pub spec fn sellers_value(losses: [Loss]) -> Int {
   losses.sum(loss => if loss.borne_by == :seller {
@@ -450,6 +452,8 @@ fn LotHistory.downgrade(edit self, sale: Sale, extent: Extent, terms: Terms) {
           + if rank <= extent.rank { dropped_past(drops[..at], rank) } else { 0 }
     }
 
+    invariant are_all_sellers(@losses)
+      == (are_all_sellers(old @losses) and (at == 0 or borne_by == :seller))
     invariant are_judged_on(terms, @losses, old @losses)
     invariant sellers_value(@losses)
       == sellers_value(old @losses)
@@ -483,6 +487,7 @@ fn record(edit losses: List<Loss>, take loss: Loss) {
   }
 
   claim sellers_value(losses) == sellers_value(unmerged)
+  claim are_all_sellers(losses) == are_all_sellers(unmerged)
   claim every kept in losses {
     (old losses).has(kept) or kept == Loss { ..old loss, volume: kept.volume }
   }

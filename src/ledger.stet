@@ -86,6 +86,7 @@ spec fn Parcel.has_fallen_from(self, was: Parcel, downgrade: Downgrade) -> Bool 
   was.rank < @rank
     and @rank == downgrade.rank
     and @worth == min(was.worth, downgrade.salvage_price)
+    and (downgrade.borne_by == :buyer or @price - @worth == was.price - was.worth)
     and @due == if downgrade.due < was.due { downgrade.due } else { was.due }
 }
 

@@ -2,7 +2,7 @@
 // get. `timber.revise` is proved to keep them, and none of this code runs.
 import time { Date }
 import ./cutting { Cut, Deadline, Harvested, harvested_from, harvested_on, listed_from }
-import ./history { Loss, fallen_to, follows_clause, is_due_on, sellers_value }
+import ./history { Loss, are_all_sellers, fallen_to, follows_clause, is_due_on, sellers_value }
 import ./infestation { was_infested }
 import ./pricing { to_cents }
 import ./sale { Lot, Sale, SoldStand, lots_in, recorded_on }
@@ -40,6 +40,7 @@ pub spec fn Account.keeps_rules(self, sale: Sale) -> Bool {
     and @has_all_wood()
     and @is_reduced_by_sellers_losses()
     and @has_fair_prices(sale)
+    and @reprices_salvage(sale)
     and @assigns_losses_by_clause(sale)
     and @has_right_deadlines(sale)
     and @replaces_what_is_owed()
@@ -113,6 +114,14 @@ pub spec fn Account.has_fair_prices(self, sale: Sale) -> Bool {
 
 spec fn is_fair_price(sale: Sale, lot: Lot, cut_as: Str, price: Price) -> Bool {
   price <= lot.price and sale.pays_for_salvage(price, lot, sale.rank(cut_as))
+}
+
+// A buyer who bears none of a lot's losses pays no more for its damaged wood than salvage fetches.
+pub spec fn Account.reprices_salvage(self, sale: Sale) -> Bool {
+  if are_all_sellers(@losses) {
+    @harvested.all(cut => sale.is_marked_down(cut.price, @lot, sale.rank(cut.cut_as)))
+      and @standing.all(cut => sale.is_marked_down(cut.price, @lot, sale.rank(cut.cut_as)))
+  }
 }
 
 // Each loss is dated by the surveys, and borne as the risk clause says unless a deadline was

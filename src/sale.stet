@@ -154,6 +154,13 @@ pub spec fn Sale.pays_for_salvage(self, price: Price, lot: Lot, rank: Int) -> Bo
   }
 }
 
+// The wood has kept the lot's grade, or the price is at most the salvage price of its new one.
+pub spec fn Sale.is_marked_down(self, price: Price, lot: Lot, rank: Int) -> Bool {
+  rank == @rank(lot.grade) or any listed in @salvage_prices {
+    listed.species == lot.species and @rank(listed.grade) == rank and price <= listed.price
+  }
+}
+
 // Every lot with the name of its stand.
 pub spec fn lots_in(stands: [SoldStand]) -> List<(Text, Lot)> {
   stands.flat_map(stand => stand.lots.map(lot => (stand.name, lot)))

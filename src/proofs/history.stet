@@ -23,6 +23,13 @@ spec fn LotHistory.is_accounted_for(self, sale: Sale) -> Bool {
     and @losses.all(loss => follows_clause(sale, @stand, loss.happened, loss.found, loss.ground))
     and @ledger.standing.all(parcel => sale.pays_for_salvage(parcel.worth, @lot, parcel.rank))
     and @ledger.felled.all(cut => sale.pays_for_salvage(cut.parcel.worth, @lot, cut.parcel.rank))
+    and @ledger.standing.all(parcel => @has_repriced(sale, parcel))
+    and @ledger.felled.all(cut => @has_repriced(sale, cut.parcel))
+}
+
+spec fn LotHistory.has_repriced(self, sale: Sale, parcel: Parcel) -> Bool {
+  sale.is_marked_down(parcel.worth, @lot, parcel.rank)
+    and if are_all_sellers(@losses) { parcel.price == parcel.worth }
 }
 
 spec fn LotHistory.has_one_loss_per_fall(self, sale: Sale) -> Bool {
