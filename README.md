@@ -43,9 +43,18 @@ cubic metre, with two decimals and up to ten million.
 | `surveys` | **All** the damaged wood that is **still standing** in a lot that morning, not just what's new. `infested_since` is the team's estimate of when the attack began. |
 | `harvests` | Wood that was cut. Give damaged wood its `cut_as` grade, or it counts as sound. |
 
-The revised price assumes that the buyer accepts every substitute. Before the next revision, add the
-accepted ones to the contract as lots, and give the volume as `replaced` on the lot that lost it, so
-that it isn't offered again. [NOTES.md](NOTES.md) has the finer rules, and the open questions.
+In a survey or a harvest, `grade` names the lot, so it stays the contracted grade however far the wood
+has decayed. [NOTES.md](NOTES.md) has the finer rules, and the open questions.
+
+The revised price assumes that the buyer accepts every substitute. Before the next revision, enter
+each one that was accepted:
+
+1. Add its volume to `replaced` on the lot that lost the wood, so that it isn't offered again.
+2. Add its stand to the contract, under the register's name and with the offer's `cut_by`. Give it a
+   lot at the offer's price, of the grade that the wood really has (`cut_as`). Under another grade,
+   damage to it would pass for damage to unsold stock.
+3. A stand has one deadline, and one lot of each species and grade. If a second offer from it doesn't
+   fit, enter that part as a stand by itself, such as "Ridge 2", with its own surveys and harvests.
 
 ## What is proved, and what is tested
 These are proved of every revision that `timber.revise` returns. The numbers are those of the rules

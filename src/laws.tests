@@ -3,7 +3,8 @@ import random { Rng }
 import unicode
 import ./helpers { day, spruce_stand }
 import ./problem { Problem }
-import ./sale { Contract, Damage, Sale, Survey }
+import ./sale { Contract, Damage, Lot, Sale, SoldStand, Survey }
+import ./substitutes { Offer }
 import ./timber { Revision, revise }
 import ./worlds { Count, Drawn, last_day, last_deadline }
 
@@ -88,6 +89,32 @@ test "a stand is revised as it would be if it had been sold alone" (drawn: Drawn
     expect alone.salvage_deadlines
       == together.salvage_deadlines.filter(due => due.stand == stand.name)
   }
+}
+
+// Enters an accepted substitute as README.md tells the forester to.
+fn accept(edit stands: List<SoldStand>, offer: Offer) {
+  edit replaced = stands.first_where(stand => stand.name == offer.replaces)
+    else panic("an offer is for a contracted stand")
+  for edit lot in replaced.lots {
+    if lot.species == offer.species and lot.grade == offer.grade { lot.replaced += offer.volume }
+  }
+
+  Offer { species, cut_as, volume, price, cut_by, .. } = offer
+  is_first = stands.all(stand => stand.name != offer.stand)
+  name = if is_first { offer.stand } else { "{offer.stand} {stands.size}" }
+  stands.push(SoldStand { name, cut_by, lots: [Lot { species, grade: cut_as, volume, price }] })
+}
+
+test "once every offer is accepted, the price is as quoted and nothing is offered again" (
+  drawn: Drawn,
+) {
+  var sale = drawn.world().sale()
+  quoted = revised(sale) else return
+  for offer in quoted.substitutes { accept(edit sale.contract.stands, offer) }
+
+  amended = revise(sale)
+  expect amended.price.revised == quoted.price.revised
+  expect amended.substitutes.is_empty() and amended.shortfalls == quoted.shortfalls
 }
 
 // Draws one of the characters that have a Unicode property.

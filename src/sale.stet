@@ -50,7 +50,7 @@ pub spec fn Survey.looks_back(self) -> Bool {
   if @infested_since is some(since) { since <= @date }
 }
 
-// Wood that was of the grade `grade`, and is of the grade `now`.
+// Wood that was contracted or registered as `grade`, and is of the grade `now`.
 pub data Damage { species: Text, grade: Text, now: Text, volume: Volume }
 
 // Wood that was contracted as `grade`. Without `cut_as`, it was still sound when it was cut.
