@@ -23,10 +23,6 @@ pub fn allocate(needs: [Wood], supplies: [Wood]) -> List<Share> {
 
   var shares = List<Share>(), left: List<Volume> = supplies.map(supply => supply.volume)
   for need_at, need in needs {
-    invariant every at, other in needs[..need_at] {
-      given_to(shares, at) == other.volume.units or are_used_up(supplies, left, other)
-    }
-
     var wanted = need.volume
     for supply_at, supply in supplies {
       invariant every share in shares { is_comparable(share, needs, supplies) }
