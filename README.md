@@ -66,23 +66,28 @@ in NOTES.md, and [src/rules.stet](src/rules.stet) is the place to start reading 
 2. A loss is the buyer's if it's found after its stand's deadline, or after that of any wood there
    that is still on the cutting list. Unless a deadline was missed, the risk clause decides, for the
    date that the surveys give the loss. A revision doesn't show when its cut wood was due, so the
-   rest is proved one step earlier, of the lots' histories: wood that was cut late counts too, and
-   the buyer is never blamed for delay when nothing was overdue.
+   rest is proved one step earlier, of the lots' histories: wood that was cut late counts too, up
+   to the day it was cut, and the buyer is never blamed for delay when nothing was overdue.
 3. No more of a lot is left to cut at a lower grade, or worse, than a single survey found. The
    losses take just the wood that is now that bad down to that grade, and at least as much as each
    survey found. The exact volume between those bounds, and the day each loss is found, are only
+   tested. The proof is about volumes, and not trees: a load that is graded better than it was
+   surveyed counts as a second loss (question 5 in NOTES.md).
+4. A stand that is protected, sold, in this contract or found infested is never offered under that
+   name. Refusing a second spelling is only tested. An offer has the lot's species and agreed price,
+   and no worse a grade, and leaves at least `salvage_days` to cut it. Its exact deadline is only
    tested.
-4. A stand that is protected, sold, in this contract or found infested is never offered. An offer has
-   the lot's species and agreed price, and no worse a grade.
 5. A lot's cut wood and its cutting list add up to its contracted volume, and the wood cut on each
    day is what the harvest records say. The only other lines on the cutting list are the offers,
    once each, and they stay within each stand's stock. A lot's offers and shortfall add up to what
-   left its grade at the seller's risk and isn't `replaced` yet. Which stands are chosen, and that a
-   lot gets all there is to be had, are only tested.
+   left its grade at the seller's risk and isn't `replaced` yet. A lot only has a shortfall if all
+   the comparable stock that may be offered has been. Which stands are chosen, and which lot goes
+   short, are only tested.
 6. A lot's lines cost what was agreed, less exactly the losses that the seller bears. The totals
    follow from those and the offers, with each lot and each offer rounded once. No line costs more
    than was agreed, and none is reduced below the lowest salvage price of the grades down to its
-   own. That a loss is valued at the salvage price of its new grade is only tested.
+   own. If the seller bears all of a lot's losses, its damaged wood costs at most the salvage price
+   of its grade. The exact value of each loss is only tested.
 
 It's also proved that losses and cuts are listed by date, and that the salvage deadlines add up each
 stand's salvage wood for each day. Sound wood is due when its stand is, and damaged wood on the
