@@ -1,26 +1,14 @@
 # Notes
 
 ## Open questions
-SPEC.md is a short brief. These are the choices that move money, and the owner should confirm them.
-Questions 5 and 2 matter most. The examples have 300 m3 of A at 100, with salvage at 70 for B and 30
-for C.
+The owner has answered these two, and their rules come with the fixes. The examples have 300 m3 of A
+at 100, with salvage at 70 for B and 30 for C.
 
-1. **When did a loss happen?** A survey only shows that it happened by that day. For the risk
-   clause, the losses found up to a stand's first downgrading survey date from the start of the
-   infestation, and later ones from the day they were found. For a deadline it is always the day
-   they were found, so a late buyer also bears decay that nobody recorded before the deadline.
-   So if an attack began before the risk passed, and surveys afterwards find one litre and, a day
-   later, 200 m3, the seller bears one litre. The alternative is to date a survey's new losses from
-   its own `infested_since`.
 2. **How far does a missed deadline reach?** While overdue wood is standing, every new loss in that
    stand is the buyer's, since beetles spread from it. Once it is cut, the risk clause applies again.
    So a buyer who clears it 70 days late bears 150 m3 of spread if it's surveyed that morning, but
    the seller bears it (4,500, and substitutes) if it's surveyed a day later. The alternative is to
    keep losses with the buyer up to and including the first survey after the clearing.
-3. **Does a substitute replace the salvage wood, or come on top?** On top: the buyer still clears the
-   damaged wood at its new price, and is offered the volume again at the agreed grade and price.
-4. **What is comparable and healthy?** The same species, at the same grade or a better one, in a
-   stand where no survey has found beetles. A stand that was never surveyed counts as healthy.
 5. **Can a later record undo a loss?** No. A survey that finds less than an earlier one changes
    nothing. A load that is graded better than the surveyed wood is taken to be other trees, and is
    refused if no such trees are left. To withdraw a finding, the forester corrects that survey.
@@ -29,17 +17,6 @@ for C.
    surveyed and measures 99 when it's cut, the last one goes overdue and makes later losses the
    buyer's. The alternative is to let measured loads and later surveys overrule an estimate, or to
    refuse a sale in which they disagree.
-6. **May a worse grade have a higher salvage price?** It's accepted, and wood is then worth the lowest
-   price that it has been found at. So with B at 30 and C at 70, wood that the surveys see go
-   through B to C is worth 30, and wood that they first find at C is worth 70.
-7. **Does an infestation ever end?** No. A record of beetles from years ago dates the stand's first
-   loss, even after a clean survey and a new `infested_since`, and no harvest since then counts as
-   cut before the infestation. The alternative is for a clean survey to close an attack.
-8. **When does the risk pass for a substitute?** On the contract's own date. Under `at_signing`, the
-   buyer so bears an attack that began before the stand was offered. The alternative is a signing
-   date for each stand.
-9. **May the risk pass before the signing?** A clause with such a date is accepted, and the buyer
-   bears losses from then on. The alternative is to refuse it as a slip.
 
 ## Rules that must always hold
 1. Wood that was cut before the infestation keeps its agreed price.
@@ -52,6 +29,25 @@ for C.
    wood is still worth.
 
 ## Other rules
+The owner settled these:
+- **When a loss happened.** For the risk clause, the losses found up to a stand's first downgrading
+  survey date from the start of the infestation. A later one, whether it's new damage, further decay
+  or a load, dates from the earliest `infested_since` in that day's surveys of the stand, or else
+  from the day it was found. A missed deadline outranks that, and goes by the day it was found.
+- **A substitute comes on top of the salvage wood.** The buyer still clears the damaged wood at its
+  new price, and is offered the volume again at the agreed grade and price.
+- **Comparable and healthy** is the same species, at the same grade or a better one, in a stand where
+  no survey has ever found beetles. A stand that was never surveyed counts as healthy.
+- **Salvage prices can't rise as the grade falls.** A sale in which a species has a higher one for a
+  worse grade is refused, naming the species and both grades. Equal prices pass.
+- **A clean survey on or before the day of signing ends an old attack.** The stand's surveys of
+  earlier days then date neither its infestation nor its first damage. A clean survey has no damage
+  lines and no `infested_since`. After the signing, it only corrects volumes.
+- **The risk for a substitute passes on the contract's own date.** Under `at_signing`, the buyer so
+  bears an attack that began before the stand was offered.
+- **The risk can't pass before the signing.** A clause with an earlier date is refused.
+
+The finer ones:
 - The risk is the buyer's on the day that it passes. A deadline is missed on the day after it.
 - Damaged wood is due `salvage_days` after it's first found, or after the signing if that is later,
   and never later than the stand's `cut_by`. Further decay doesn't restart the clock.
