@@ -24,6 +24,11 @@ pub data Contract {
   stands: List<SoldStand>,
 }
 
+// The clause names no day before the signing.
+pub spec fn Contract.passes_risk_once_signed(self) -> Bool {
+  if @risk_passes is :on(date) { @signed <= date }
+}
+
 pub data SoldStand { name: Text, cut_by: Date, lots: List<Lot> }
 
 pub data Lot {

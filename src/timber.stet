@@ -68,6 +68,7 @@ pub fn revise(sale: Sale) -> Revision {
   }
 
   claim if succeeds { rules.is_in_date_order(result) }
+  claim if succeeds { sale.contract.passes_risk_once_signed() }
 
   validation.validate(sale)
 

@@ -2,7 +2,7 @@
 // stand's history is replayed.
 import unicode
 import ./problem { Problem, Reason }
-import ./sale { Harvest, Sale, SoldStand, Stand, Survey }
+import ./sale { Contract, Harvest, Sale, SoldStand, Stand, Survey }
 
 // A stand, a species and a grade.
 type Wood = (Text, Text, Text)
@@ -25,6 +25,7 @@ type Declared {
 pub fn validate(sale: Sale) {
   claim if succeeds { sale.is_unambiguous() }
   claim if succeeds { sale.surveys.all(survey => survey.looks_back()) }
+  claim if succeeds { sale.contract.passes_risk_once_signed() }
 
   var declared = Declared {}
   for grade in sale.grades {
@@ -37,6 +38,7 @@ pub fn validate(sale: Sale) {
   for stand in sale.register { declared.add_registered_stand(stand) }
   for survey in sale.surveys { declared.check_survey(sale, survey) }
   for harvest in sale.harvests { declared.check_harvest(sale, harvest) }
+  check_clause(sale.contract)
 }
 
 fn refuse_if(is_wrong: Bool, subject: Str, reason: Reason) {
@@ -154,4 +156,11 @@ fn Declared.check_harvest(self, sale: Sale, harvest: Harvest) {
   refuse_if(harvest.date < sale.contract.signed, place, :before_signing)
   refuse_if(harvest.date > sale.as_of, place, :in_the_future)
   if harvest.cut_as is some(grade) { @check_grade(grade, place) }
+}
+
+fn check_clause(contract: Contract) {
+  claim succeeds == contract.passes_risk_once_signed()
+
+  :on(date) = contract.risk_passes else return
+  refuse_if(date < contract.signed, "passing of the risk on {date}", :before_signing)
 }

@@ -67,7 +67,7 @@ pub fn World.logs(self, count: Int) -> Volume { Volume.units(count * @log_litres
 pub fn World.sale(self) -> Sale {
   risk_passes = match @passing {
     :at_signing => Clause.at_signing
-    :on(number) => Clause.on(day(number))
+    :on(number) => Clause.on(day(max(number, signed)))
     :at_felling => Clause.at_felling
   }
 

@@ -1,0 +1,30 @@
+// The owner's own cases, with their dates and amounts.
+import time { Date }
+import ./helpers { spruce_sale }
+import ./problem { Problem }
+import ./sale { Harvest, Sale, Survey }
+import ./timber { revise }
+
+fn on(day: Int, month: Int, year: Int = 2026) -> Date {
+  Date.of(year, month, day) else panic("a case's date is in the calendar")
+}
+
+// As `spruce_sale`, but signed on 1 February, due on 31 December and revised on 1 October.
+fn north(surveys: [Survey] = [], harvests: [Harvest] = []) -> Sale {
+  var sale = Sale { ..spruce_sale(surveys, harvests), as_of: on(1, 10) }
+  sale.contract.signed = on(1, 2)
+  sale.contract.stands[0].cut_by = on(31, 12)
+  sale
+}
+
+test "a clause that passes the risk before the signing is refused" {
+  var sale = north()
+  sale.contract.risk_passes = :on(on(31, 1))
+  expect revise(sale) fails Problem {
+    subject: "passing of the risk on 2026-01-31",
+    reason: :before_signing,
+  }
+
+  sale.contract.risk_passes = :on(on(1, 2))
+  expect revise(sale).price.change == 0
+}
