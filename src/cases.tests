@@ -28,3 +28,16 @@ test "a clause that passes the risk before the signing is refused" {
   sale.contract.risk_passes = :on(on(1, 2))
   expect revise(sale).price.change == 0
 }
+
+test "a worse grade may have the same salvage price as a better one, but not a higher" {
+  var sale = north()
+  sale.salvage_prices[0].price = 30
+  sale.salvage_prices[1].price = 70
+  expect revise(sale) fails Problem {
+    subject: "salvage prices of spruce B and C",
+    reason: :rising_price,
+  }
+
+  sale.salvage_prices[1].price = 30
+  expect revise(sale).price.change == 0
+}

@@ -98,13 +98,6 @@ test "records that need more wood than is standing are refused" {
   }
 }
 
-test "wood is worth the lowest salvage price that it has been found at" {
-  var sale = spruce_sale([survey(50, [("B", 10)]), survey(55, [("C", 20)])], [harvest(60, 20, "C")])
-  sale.salvage_prices[0].price = 30
-  sale.salvage_prices[1].price = 70
-  expect prices_when_cut(sale) == [30, 70]
-}
-
 test "a loss needs a salvage price" {
   expect lots_of(Sale {
     ..spruce_sale([survey(50, [("C", 0), ("B", 1)])]),

@@ -17,6 +17,7 @@ pub table Reason    | explanation: Str {
   overcut           | "cuts more than is standing at that grade or a better one"
   no_salvage_price  | "has no salvage price"
   too_large         | "is too large to hold exactly"
+  rising_price      | "the worse grade can't fetch more than the better one"
 }
 
 // `subject` says which part of the sale is at fault, in the forester's own names.

@@ -149,6 +149,17 @@ pub fn Sale.salvage_price(self, species: Str, grade: Str) -> Price? {
   @salvage_prices.first_where(listed => listed.species == species and listed.grade == grade)?.price
 }
 
+// No species has a higher salvage price for a worse grade than for a better one.
+pub spec fn Sale.has_falling_prices(self) -> Bool {
+  every better in @salvage_prices {
+    every worse in @salvage_prices {
+      if worse.species == better.species and @rank(worse.grade) > @rank(better.grade) {
+        worse.price <= better.price
+      }
+    }
+  }
+}
+
 // The price is at least the agreed one, or the salvage price of a grade that the lot's wood could
 // have passed through on its way down to this rank.
 pub spec fn Sale.pays_for_salvage(self, price: Price, lot: Lot, rank: Int) -> Bool {

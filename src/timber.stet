@@ -68,7 +68,9 @@ pub fn revise(sale: Sale) -> Revision {
   }
 
   claim if succeeds { rules.is_in_date_order(result) }
-  claim if succeeds { sale.contract.passes_risk_once_signed() }
+  claim if succeeds {
+    sale.contract.passes_risk_once_signed() and sale.has_falling_prices()
+  }
 
   validation.validate(sale)
 

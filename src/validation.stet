@@ -1,5 +1,5 @@
-// Refuses a sale whose names or dates don't fit together. Volumes are checked later, as each
-// stand's history is replayed.
+// Refuses a sale whose names, dates or prices don't fit together. Volumes are checked later, as
+// each stand's history is replayed.
 import unicode
 import ./problem { Problem, Reason }
 import ./sale { Contract, Harvest, Sale, SoldStand, Stand, Survey }
@@ -25,7 +25,9 @@ type Declared {
 pub fn validate(sale: Sale) {
   claim if succeeds { sale.is_unambiguous() }
   claim if succeeds { sale.surveys.all(survey => survey.looks_back()) }
-  claim if succeeds { sale.contract.passes_risk_once_signed() }
+  claim if succeeds {
+    sale.contract.passes_risk_once_signed() and sale.has_falling_prices()
+  }
 
   var declared = Declared {}
   for grade in sale.grades {
@@ -39,6 +41,7 @@ pub fn validate(sale: Sale) {
   for survey in sale.surveys { declared.check_survey(sale, survey) }
   for harvest in sale.harvests { declared.check_harvest(sale, harvest) }
   check_clause(sale.contract)
+  check_price_order(sale)
 }
 
 fn refuse_if(is_wrong: Bool, subject: Str, reason: Reason) {
@@ -163,4 +166,20 @@ fn check_clause(contract: Contract) {
 
   :on(date) = contract.risk_passes else return
   refuse_if(date < contract.signed, "passing of the risk on {date}", :before_signing)
+}
+
+fn check_price_order(sale: Sale) {
+  claim succeeds == sale.has_falling_prices()
+
+  for species, listed in sale.salvage_prices.group_by(one => one.species) {
+    ranked = listed.map(one => (sale.rank_of(one.grade), one))
+    for (rank, better) in ranked {
+      for (lower, worse) in ranked {
+        if lower > rank and worse.price > better.price {
+          subject = "salvage prices of {species} {better.grade} and {worse.grade}"
+          fail Problem { subject, reason: :rising_price }
+        }
+      }
+    }
+  }
 }

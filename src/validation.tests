@@ -1,5 +1,5 @@
 import ./helpers { day, harvest, spruce_sale, spruce_stand, survey }
-import ./sale { Damage }
+import ./sale { Damage, SalvagePrice }
 
 // Returns why a valid sale is refused after `spoil` has changed it.
 fn refusal(spoil: fn(edit Sale)) -> Reason? {
@@ -93,4 +93,13 @@ test "a survey of a contracted stand may also report its unsold stock" {
     sale.register = [spruce_stand("North", "B", 50)]
     sale.surveys[0].damage.push(Damage { species: "spruce", grade: "B", now: "C", volume: 5 })
   }) is none
+}
+
+test "salvage prices are compared within a species, in any order and across a gap" {
+  best = SalvagePrice { species: "pine", grade: "A", price: 20 }
+  worst = SalvagePrice { ..best, grade: "C" }
+  dearer = SalvagePrice { ..worst, price: 20.01 }
+  expect refusal(sale => sale.salvage_prices.extend([worst, best])) is none
+  expect refusal(sale => sale.salvage_prices.extend([dearer, best])) == :rising_price
+  expect refusal(sale => sale.salvage_prices.extend([best, dearer])) == :rising_price
 }

@@ -32,7 +32,7 @@ pub data World {
   log_litres: Litres,
   passing: Passing,
   salvage_days: Count,
-  salvage_prices: [[Price; 3]; 2],  // In any order, and not always below the agreed price.
+  salvage_prices: [[Price; 3]; 2],  // Sorted for the sale, but not always below the agreed price.
   plots: List<Plot>,
   reserves: List<Reserve>,
 } where 1 <= plots.size <= 3 and reserves.size <= 4
@@ -74,7 +74,7 @@ pub fn World.sale(self) -> Sale {
   contract = Contract { signed: day(signed), risk_passes, salvage_days: @salvage_days, stands: [] }
   var sale = Sale { as_of: day(last_day), grades, contract }
   for at, prices in @salvage_prices {
-    for worse, price in prices {
+    for worse, price in prices.sorted().reversed() {
       grade = grades[worse + 1]
       sale.salvage_prices.push(SalvagePrice { species: species[at], grade, price })
     }
