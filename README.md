@@ -44,7 +44,8 @@ cubic metre, with two decimals and up to ten million.
 | `harvests` | Wood that was cut. Give damaged wood its `cut_as` grade, or it counts as sound. |
 
 In a survey or a harvest, `grade` names the lot, so it stays the contracted grade however far the wood
-has decayed. [NOTES.md](NOTES.md) has the finer rules, and the open questions.
+has decayed. The new losses of a survey's day date from its `infested_since`, so repeat that date only
+where the new damage comes from that attack. [NOTES.md](NOTES.md) has the finer rules, and the open questions.
 
 The revised price assumes that the buyer accepts every substitute. Before the next revision, enter
 each one that was accepted:

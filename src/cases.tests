@@ -1,9 +1,10 @@
 // The owner's own cases, with their dates and amounts.
 import time { Date }
-import ./helpers { spruce_sale }
+import ./helpers { spruce_sale, survey }
 import ./problem { Problem }
 import ./sale { Harvest, Sale, Survey }
 import ./timber { revise }
+import ./units { Volume }
 
 fn on(day: Int, month: Int, year: Int = 2026) -> Date {
   Date.of(year, month, day) else panic("a case's date is in the calendar")
@@ -15,6 +16,16 @@ fn north(surveys: [Survey] = [], harvests: [Harvest] = []) -> Sale {
   sale.contract.signed = on(1, 2)
   sale.contract.stands[0].cut_by = on(31, 12)
   sale
+}
+
+fn finds(date: Date, volume: Volume, now: Str, since: Date? = none) -> Survey {
+  Survey { ..survey(0, [(now, volume)]), date, infested_since: since }
+}
+
+fn losses(sale: Sale) -> List<Text> {
+  revise(sale).losses.map(loss => {
+    "{loss.volume.to_int(:down)} {loss.from}>{loss.to} {loss.happened} {loss.ground.name}"
+  })
 }
 
 test "a clause that passes the risk before the signing is refused" {
@@ -40,4 +51,19 @@ test "a worse grade may have the same salvage price as a better one, but not a h
 
   sale.salvage_prices[1].price = 30
   expect revise(sale).price.change == 0
+}
+
+test "a survey's new losses date from its own infested_since" {
+  var sale = north([
+    finds(on(10, 6), 1, "B", since: on(15, 5)),
+    finds(on(11, 6), 200, "B", since: on(15, 5)),
+    finds(on(20, 6), 200, "C"),
+  ])
+  sale.contract.risk_passes = :on(on(1, 6))
+  expect losses(sale) == [
+    "1 A>B 2026-05-15 before_risk_passed",
+    "199 A>B 2026-05-15 before_risk_passed",
+    "200 B>C 2026-06-20 after_risk_passed",
+  ]
+  expect revise(sale).price.change == -6_000
 }

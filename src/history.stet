@@ -162,16 +162,16 @@ pub fn replay(
     invariant have_replayed(lots, sale, stand, days[..done])
 
     prove every earlier in days[..done] { earlier < day }
+    visits = surveys_on.get(day) else []
+    loads = harvests_on.get(day) else []
     terms = if infestation is some(attack) and attack.began <= day {
       deadline = earliest_deadline(stand, lots)
       proof late_this_morning(sale, stand, lots, day, deadline)
-      terms_on(day, sale, attack, deadline)
+      terms_on(sale, Timing { happened: attack.date_of_loss(day, visits), found: day, deadline })
     } else {
       none
     }
 
-    visits = surveys_on.get(day) else []
-    loads = harvests_on.get(day) else []
     prove is_one_day(sale, stand.name, day, visits, loads, terms)
 
     spec morning = lots
@@ -266,12 +266,11 @@ fn earliest_deadline(stand: SoldStand, lots: [LotHistory]) -> Date {
   earliest
 }
 
-fn terms_on(day: Date, sale: Sale, infestation: Infestation, deadline: Date) -> Terms {
+fn terms_on(sale: Sale, timing: Timing) -> Terms {
   contract = sale.contract
-  timing = Timing { happened: infestation.date_of_loss(day), found: day, deadline }
 
   // The buyer can't begin to cut before the contract is signed.
-  start = if day < contract.signed { contract.signed } else { day }
+  start = if timing.found < contract.signed { contract.signed } else { timing.found }
   Terms {
     timing,
     ground: risk.assign(contract.risk_passes, contract.signed, timing),

@@ -72,11 +72,23 @@ test "overdue wood makes the buyer answer for the stand's other lots" {
   expect losses(sale) == ["100 A>B before_risk_passed", "5 B>C missed_deadline"]
 }
 
-test "an attack from before the risk passed is the seller's, and its later decay isn't" {
-  var sale = spruce_sale([survey(50, [("B", 100)]), survey(60, [("C", 100)])])
-  for edit found in sale.surveys { found.infested_since = day(5) }
+test "an attack from before the risk passed is the seller's, and its decay if the survey says so" {
+  first = Survey { ..survey(50, [("B", 100)]), infested_since: day(5) }
+  var sale = spruce_sale([first, survey(60, [("C", 100)])])
   sale.contract.risk_passes = :at_signing
   expect losses(sale) == ["100 A>B before_risk_passed", "100 B>C after_risk_passed"]
+
+  sale.surveys[1].infested_since = day(5)
+  expect losses(sale) == ["100 A>B before_risk_passed", "100 B>C before_risk_passed"]
+
+  sale.surveys[1].date = day(81)
+  expect losses(sale) == ["100 A>B before_risk_passed", "100 B>C missed_deadline"]
+}
+
+test "a load's loss is backdated by a survey of the same day, and of no other" {
+  visits = [survey(50, [("B", 100)]), Survey { ..survey(60, []), infested_since: day(55) }]
+  lot = lots_of(spruce_sale(visits, [harvest(60, 10, "C"), harvest(61, 10, "C")]))[0]
+  expect lot.losses.map(loss => loss.happened) == [day(50), day(55), day(61)]
 }
 
 test "salvage runs from the signing at the earliest, and to the contract's deadline at the latest" {

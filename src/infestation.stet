@@ -28,14 +28,22 @@ spec fn shows_beetles_by(survey: Survey, day: Date) -> Bool {
 }
 
 // Of one stand's surveys. A loss dates from the first sign of beetles, unless a survey had already
-// graded damage before the day it was found. Then it dates from that day.
+// graded damage before the day it was found. Then that day's surveys date it.
 pub spec fn is_date_of_loss(surveys: [Survey], found: Date, happened: Date) -> Bool {
   if surveys.any(survey => survey.date < found and survey.damage.any(one => one.volume != 0)) {
-    happened == found
+    is_dated_by(surveys.filter(survey => survey.date == found), found, happened)
   } else {
     surveys.any(survey => shows_beetles_by(survey, happened)) and every survey in surveys {
       if finds_beetles(survey) { happened <= (survey.infested_since else survey.date) }
     }
+  }
+}
+
+// The date is the earliest `infested_since` in these surveys, or the day itself if they give none.
+spec fn is_dated_by(surveys: [Survey], found: Date, happened: Date) -> Bool {
+  if surveys.all(survey => survey.infested_since is none) { return happened == found }
+  surveys.any(survey => survey.infested_since == happened) and every survey in surveys {
+    if survey.infested_since is some(since) { happened <= since }
   }
 }
 
@@ -46,7 +54,10 @@ pub fn Infestation.of(surveys: [Survey]) -> Infestation? {
   }
 
   claim if result is some(attack) {
-    every found: Date { is_date_of_loss(surveys, found, attack.date_of_loss(found)) }
+    every found: Date {
+      visits = surveys.filter(survey => survey.date == found)
+      is_date_of_loss(surveys, found, attack.date_of_loss(found, visits))
+    }
   }
 
   claim every survey in surveys {
@@ -60,9 +71,13 @@ pub fn Infestation.of(surveys: [Survey]) -> Infestation? {
   Infestation { began: try starts.min(), first_graded }
 }
 
-// Returns the day on which a loss counts as having happened. The first damage to be graded is the
-// attack itself. Later damage is dated when it's found, or a survey that repeated the start of the
-// infestation would move all decay back to before the risk passed.
-pub fn Infestation.date_of_loss(self, found: Date) -> Date {
-  if @first_graded is some(first) and found > first { found } else { @began }
+// Returns the day on which a loss counts as having happened, given the surveys of the day it was
+// found. The first damage to be graded is the attack itself. Later damage may be new, so it's only
+// backdated if one of those surveys says so.
+pub fn Infestation.date_of_loss(self, found: Date, visits: [Survey]) -> Date {
+  if @first_graded is some(first) and found > first {
+    visits.filter_map(survey => survey.infested_since).min() else found
+  } else {
+    @began
+  }
 }

@@ -28,7 +28,13 @@ test "the order of the records doesn't matter, and nor does a second copy of eac
 test "a later survey that finds the same damage changes nothing" (drawn: Drawn, later: Count) {
   var sale = Sale { ..drawn.world().sale(), as_of: day(300), harvests: [] }
   first = revise(sale)
-  sale.surveys += sale.surveys.map(survey => Survey { ..survey, date: day(last_day + later) })
+  sale.surveys += sale.surveys.map(survey => Survey {
+    ..survey,
+    date: day(last_day + later),
+    // The last day may have losses of its own, which an estimate would date.
+    infested_since: if later == 0 { none } else { survey.infested_since },
+  })
+
   expect revise(sale) == first
 }
 

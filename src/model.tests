@@ -59,7 +59,8 @@ fn Model.today(self, stand: Str, number: Int) -> Today {
   signs = surveys.filter_map(survey => survey.infested_since)
     + surveys.filter(has_damage).map(survey => survey.date)
   was_graded = surveys.any(survey => survey.date < date and has_damage(survey))
-  happened = if was_graded { date } else { signs.min() else date }
+  estimates = surveys.filter(survey => survey.date == date).filter_map(one => one.infested_since)
+  happened = (if was_graded { estimates.min() } else { signs.min() }) else date
   passes = match @sale.contract.risk_passes {
     :at_signing => @sale.contract.signed
     :on(then) => then
