@@ -1,6 +1,6 @@
 // The owner's own cases, with their dates and amounts.
 import time { Date }
-import ./helpers { spruce_sale, survey }
+import ./helpers { harvest, spruce_sale, survey }
 import ./problem { Problem }
 import ./sale { Harvest, Sale, Survey }
 import ./timber { revise }
@@ -20,6 +20,10 @@ fn north(surveys: [Survey] = [], harvests: [Harvest] = []) -> Sale {
 
 fn finds(date: Date, volume: Volume, now: Str, since: Date? = none) -> Survey {
   Survey { ..survey(0, [(now, volume)]), date, infested_since: since }
+}
+
+fn cuts(date: Date, volume: Volume, cut_as: Text) -> Harvest {
+  Harvest { ..harvest(0, volume, cut_as), date }
 }
 
 fn losses(sale: Sale) -> List<Text> {
@@ -66,4 +70,16 @@ test "a survey's new losses date from its own infested_since" {
     "200 B>C 2026-06-20 after_risk_passed",
   ]
   expect revise(sale).price.change == -6_000
+}
+
+test "a buyer who clears overdue wood bears the spread that the next survey finds" {
+  next = each(finds(on(19, 9), 150, "B"), finds(on(18, 9), 250, "B"))
+  surveys = [finds(on(10, 6), 100, "B"), next, finds(on(25, 9), 170, "B")]
+  sale = north(surveys, [cuts(on(18, 9), 100, "B")])
+  expect losses(sale) == [
+    "100 A>B 2026-06-10 before_risk_passed",
+    "150 A>B {next.date} missed_deadline",
+    "20 A>B 2026-09-25 before_risk_passed",
+  ]
+  expect revise(sale).price.change == -3_600
 }
