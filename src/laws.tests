@@ -1,9 +1,10 @@
 // Tries rules that need no model on generated sales. Most of them compare two revisions.
 import random { Rng }
 import unicode
+import ./cutting { Cut }
 import ./helpers { day, spruce_stand }
 import ./problem { Problem }
-import ./sale { Contract, Damage, Lot, Sale, SoldStand, Survey }
+import ./sale { Contract, Damage, Harvest, Lot, Sale, SoldStand, Survey }
 import ./substitutes { Offer }
 import ./timber { Revision, revise }
 import ./worlds { Count, Drawn, last_day, last_deadline }
@@ -73,6 +74,31 @@ test "once the buyer has left wood standing too long, no decay lowers the price"
 
   after = revise(sale)
   expect after.cutting_list.all(cut => cut.kind == :substitute or cut.cut_as == "D")
+  expect after.substitutes == before.substitutes
+  expect after.price == before.price and after.shortfalls == before.shortfalls
+}
+
+test "a late buyer gains nothing by clearing the overdue wood before the next survey" (
+  drawn: Drawn,
+  wait: Count,
+) {
+  var sale = Sale { ..drawn.world().sale(), as_of: day(300) }
+  for edit stand in sale.contract.stands { stand.cut_by = day(300) }
+  before = revised(sale) else return
+  late = before.salvage_deadlines.map(due => due.stand)
+  left = before.cutting_list.filter(cut => late.has(cut.stand))
+  for cut in left {
+    Cut { stand, species, grade, cut_as, volume, .. } = cut
+    if cut.kind == :salvage {
+      sale.harvests.push(Harvest { stand, date: day(100), species, grade, cut_as, volume })
+    } else {
+      damage = Damage { species, grade, now: "D", volume }
+      sale.surveys.push(Survey { stand, date: day(101 + 60 * wait), damage: [damage] })
+    }
+  }
+
+  after = revise(sale)
+  expect after.cutting_list.all(cut => cut.cut_as == "D" or not late.has(cut.stand))
   expect after.substitutes == before.substitutes
   expect after.price == before.price and after.shortfalls == before.shortfalls
 }

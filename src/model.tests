@@ -51,6 +51,12 @@ fn Log.stands_in(self, stand: Str, lot: Lot) -> Bool {
   @cut is none and @stand == stand and @lot == lot
 }
 
+// The log is overdue, or was when it was cut and the stand hasn't been surveyed since.
+fn Log.makes_late(self, date: Date, surveys: [Survey]) -> Bool {
+  cut = @cut else return @due < date
+  @due < cut and not surveys.any(survey => cut <= survey.date < date)
+}
+
 fn has_damage(survey: Survey) -> Bool { survey.damage.sum(damage => damage.volume.units) > 0 }
 
 fn Model.today(self, stand: Str, number: Int) -> Today {
@@ -67,7 +73,7 @@ fn Model.today(self, stand: Str, number: Int) -> Today {
     :at_felling => day(999)
   }
 
-  ground = if @logs.any(log => log.stand == stand and log.cut is none and log.due < date) {
+  ground = if @logs.any(log => log.stand == stand and log.makes_late(date, surveys)) {
     Ground.missed_deadline
   } else if happened < passes {
     Ground.before_risk_passed

@@ -38,12 +38,13 @@ pub data World {
 } where 1 <= plots.size <= 3 and reserves.size <= 4
 
 // What a test takes as its input.
-pub type Drawn = quiet(World) | busy(u64)
+pub type Drawn = quiet(World) | busy(u64) | salvaged(u64)
 
 pub fn Drawn.world(self) -> World {
   match self {
     :quiet(world) => world
     :busy(seed) => World.busy(seed)
+    :salvaged(seed) => World.salvaged(seed)
   }
 }
 
@@ -172,6 +173,32 @@ fn World.busy(seed: u64) -> World {
     plots: List.filled_by(rng.between(2, 3), _ => any_plot(edit rng)),
     reserves: List.filled_by(4, _ => any_reserve(edit rng)),
   }
+}
+
+// In a busy world, some overdue wood is nearly always left. These have little damage, and loads
+// that often clear all of it.
+fn World.salvaged(seed: u64) -> World {
+  var rng = random.new(seed), world = World.busy(seed)
+  for edit plot in world.plots {
+    plot.visits = List.filled_by(rng.between(3, 6), _ => light_visit(edit rng))
+    plot.loads = List.filled_by(rng.between(2, 4), _ => Load {
+      on: any_day(edit rng),
+      lot: 1,
+      cut_as: rng.between(1, 3),
+      logs: rng.between(1, 3),
+    })
+  }
+
+  world
+}
+
+// A quarter of these are clean, and a few are of another lot.
+fn light_visit(edit rng: Rng) -> Visit {
+  var visit = Visit { on: any_day(edit rng), backdated: none, found: [none, none, none] }
+  if rng.chance(0.25) { return visit }
+  if rng.chance(0.3) { visit.backdated = rng.below(4) }
+  visit.found[if rng.chance(0.8) { 1 } else { 2 }] = [rng.below(2), rng.below(2), rng.below(2)]
+  visit
 }
 
 fn any_day(edit rng: Rng) -> Day { rng.between(0, last_day) }
