@@ -1,14 +1,9 @@
 # Notes
 
 ## Open questions
-The owner has answered these two, and their rules come with the fixes. The examples have 300 m3 of A
+The owner has answered this one, and its rule comes with the fix. The examples have 300 m3 of A
 at 100, with salvage at 70 for B and 30 for C.
 
-2. **How far does a missed deadline reach?** While overdue wood is standing, every new loss in that
-   stand is the buyer's, since beetles spread from it. Once it is cut, the risk clause applies again.
-   So a buyer who clears it 70 days late bears 150 m3 of spread if it's surveyed that morning, but
-   the seller bears it (4,500, and substitutes) if it's surveyed a day later. The alternative is to
-   keep losses with the buyer up to and including the first survey after the clearing.
 5. **Can a later record undo a loss?** No. A survey that finds less than an earlier one changes
    nothing. A load that is graded better than the surveyed wood is taken to be other trees, and is
    refused if no such trees are left. To withdraw a finding, the forester corrects that survey.
@@ -20,7 +15,8 @@ at 100, with salvage at 70 for B and 30 for C.
 
 ## Rules that must always hold
 1. Wood that was cut before the infestation keeps its agreed price.
-2. Decay after a missed cutting deadline falls on the buyer.
+2. Decay after a missed cutting deadline falls on the buyer, even if the overdue wood is gone before
+   the survey.
 3. Repeated surveys never downgrade the same volume twice for one loss.
 4. A protected or already sold stand is never offered as a substitute, and nor is an infested one.
 5. No wood is lost or invented: every contracted cubic metre is either cut or on the cutting list,
@@ -34,6 +30,9 @@ The owner settled these:
   survey date from the start of the infestation. A later one, whether it's new damage, further decay
   or a load, dates from the earliest `infested_since` in that day's surveys of the stand, or else
   from the day it was found. A missed deadline outranks that, and goes by the day it was found.
+- **How far a missed deadline reaches.** While overdue wood is standing, every new loss in that stand
+  is the buyer's. Once it's cut, that goes on up to and including the day of the stand's first survey
+  on or after the day it was cut. Any survey of the stand counts, however long afterwards.
 - **A substitute comes on top of the salvage wood.** The buyer still clears the damaged wood at its
   new price, and is offered the volume again at the agreed grade and price.
 - **Comparable and healthy** is the same species, at the same grade or a better one, in a stand where

@@ -47,6 +47,10 @@ In a survey or a harvest, `grade` names the lot, so it stays the contracted grad
 has decayed. The new losses of a survey's day date from its `infested_since`, so repeat that date only
 where the new damage comes from that attack. [NOTES.md](NOTES.md) has the finer rules, and the open questions.
 
+While overdue wood is standing, every new loss in its stand is the buyer's. After that wood is cut,
+the stand's losses stay the buyer's up to and including the day of its first survey on or after the
+day of the cutting. Any survey of the stand counts, however long afterwards.
+
 The revised price assumes that the buyer accepts every substitute. Before the next revision, enter
 each one that was accepted:
 

@@ -109,18 +109,28 @@ pub spec fn are_distinct(lots: [LotHistory]) -> Bool {
   lots.all_distinct(history => (history.stand, history.lot.species, history.lot.grade))
 }
 
-pub spec fn was_late(lots: [LotHistory], stand: Str, day: Date) -> Bool {
-  any history in lots { history.stand == stand and history.ledger.was_overdue(day) }
+// In some lot of the stand, wood was overdue that morning, or had been cut overdue with no survey
+// since.
+pub spec fn was_late(sale: Sale, lots: [LotHistory], stand: Str, day: Date) -> Bool {
+  any history in lots {
+    history.stand == stand and (history.ledger.was_overdue(day) or history.awaits_survey(sale, day))
+  }
 }
 
-// A loss is put down to a missed deadline just if some lot of its stand was overdue that morning.
-pub spec fn blame_delays(lots: [LotHistory]) -> Bool {
-  every history in lots { history.blames_delays_in(lots) }
+spec fn LotHistory.awaits_survey(self, sale: Sale, day: Date) -> Bool {
+  any cut in @ledger.felled {
+    cut.parcel.due < cut.date < day and not sale.was_surveyed(@stand, cut.date, day)
+  }
 }
 
-spec fn LotHistory.blames_delays_in(self, lots: [LotHistory]) -> Bool {
+// A loss is put down to a missed deadline just if the buyer was late in its stand that day.
+pub spec fn blame_delays(sale: Sale, lots: [LotHistory]) -> Bool {
+  every history in lots { history.blames_delays_in(sale, lots) }
+}
+
+spec fn LotHistory.blames_delays_in(self, sale: Sale, lots: [LotHistory]) -> Bool {
   every loss in @losses {
-    (loss.ground == :missed_deadline) == was_late(lots, @stand, loss.found)
+    (loss.ground == :missed_deadline) == was_late(sale, lots, @stand, loss.found)
   }
 }
 
@@ -145,7 +155,7 @@ pub fn replay(
     }
   }
 
-  claim if succeeds { blame_delays(result) }
+  claim if succeeds { blame_delays(sale, result) }
 
   var lots = stand.lots.map(lot => LotHistory {
     stand: stand.name,
@@ -158,15 +168,19 @@ pub fn replay(
   harvests_on = harvests.group_by(harvest => harvest.date)
   days = each_once_in_order(surveys_on.keys() + harvests_on.keys())
   prove harvests.all(load => days.has(load.date)) and surveys.all(survey => days.has(survey.date))
+
+  // A missed deadline outlasts its wood, until a survey has seen what spread from that.
+  var missed: Date? = none
   for done, day in days {
     invariant have_replayed(lots, sale, stand, days[..done])
 
     prove every earlier in days[..done] { earlier < day }
     visits = surveys_on.get(day) else []
     loads = harvests_on.get(day) else []
+    deadline = missed else earliest_deadline(stand, lots)
+    missed = if deadline < day and visits.is_empty() { deadline } else { none }
+    proof late_this_morning(sale, stand, lots, day, deadline)
     terms = if infestation is some(attack) and attack.began <= day {
-      deadline = earliest_deadline(stand, lots)
-      proof late_this_morning(sale, stand, lots, day, deadline)
       terms_on(sale, Timing { happened: attack.date_of_loss(day, visits), found: day, deadline })
     } else {
       none

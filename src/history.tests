@@ -61,6 +61,20 @@ test "decay and spread are the buyer's from the day after the salvage deadline" 
   expect prices_when_cut(spruce_sale([first], [harvest(81, 100, "C")])) == [70]
 }
 
+test "cut overdue wood counts against the buyer until any survey of the stand, however late" {
+  first = survey(50, [("B", 100)])
+  loads = [harvest(81, 100, "B"), harvest(90, 1, "C"), harvest(190, 2, "C"), harvest(191, 3, "C")]
+  closing = each(survey(190, []), Survey { ..survey(190, []), infested_since: day(45) })
+  expect losses(spruce_sale([first, closing], loads))[1..]
+    == ["1 A>C missed_deadline", "2 A>C missed_deadline", "3 A>C before_risk_passed"]
+  expect losses(spruce_sale([first], loads)).last() == "3 A>C missed_deadline"
+}
+
+test "wood that is cut on its deadline leaves the next survey to the clause" {
+  sale = spruce_sale([survey(50, [("B", 100)]), survey(81, [("B", 20)])], [harvest(80, 100, "B")])
+  expect losses(sale) == ["100 A>B before_risk_passed", "20 A>B before_risk_passed"]
+}
+
 test "damage after the contract's own deadline is the buyer's" {
   expect losses(spruce_sale([survey(201, [("B", 100)])])) == ["100 A>B missed_deadline"]
 }

@@ -22,7 +22,7 @@ pub Ground is Json
 pub data Timing {
   happened: Date,
   found: Date,
-  deadline: Date,  // The earliest deadline of the wood that was standing there that morning.
+  deadline: Date,  // One that the buyer still answers for missing, or else the stand's next.
 }
 
 fn Clause.has_passed(self, signed: Date, day: Date) -> Bool {

@@ -107,6 +107,11 @@ pub spec fn Sale.surveys_of(self, stand: Str) -> List<Survey> {
   @surveys.filter(survey => survey.stand == stand)
 }
 
+// The stand has a survey on the first of these days or later, and before the second.
+pub spec fn Sale.was_surveyed(self, stand: Str, from: Date, until: Date) -> Bool {
+  any survey in @surveys_of(stand) { from <= survey.date < until }
+}
+
 pub spec fn Sale.harvests_in(self, stand: Str) -> List<Harvest> {
   @harvests.filter(harvest => harvest.stand == stand)
 }

@@ -112,7 +112,7 @@ pub spec fn LotHistory.is_complete(self, sale: Sale, stand: SoldStand) -> Bool {
 pub spec fn are_histories_of(lots: [LotHistory], sale: Sale, stands: [SoldStand]) -> Bool {
   lots.map(history => (history.stand, history.lot)) == lots_in(stands)
     and are_distinct(lots)
-    and blame_delays(lots)
+    and blame_delays(sale, lots)
     and lots.all(
       history => stands.any(
         stand => stand.lots.has(history.lot) and history.is_complete(sale, stand)
@@ -133,7 +133,7 @@ spec fn follow_stand(lots: [LotHistory], sale: Sale, stand: SoldStand) -> Bool {
 
 // What holds of a stand's lots once these days have been replayed.
 spec fn have_replayed(lots: [LotHistory], sale: Sale, stand: SoldStand, days: [Date]) -> Bool {
-  follow_stand(lots, sale, stand) and blame_delays(lots) and every history in lots {
+  follow_stand(lots, sale, stand) and blame_delays(sale, lots) and every history in lots {
     history.covers(days, sale.harvests_in(stand.name)) and history.counts_surveys_on(days, sale)
   }
 }
@@ -218,7 +218,7 @@ proof fn late_this_morning(
 ) {
   require follow_stand(lots, sale, stand) and is_earliest_deadline(deadline, stand, lots)
   require every history in lots { history.ledger.felled.all(cut => cut.date < day) }
-  claim lots.is_empty() or was_late(lots, stand.name, day) == (deadline < day)
+  claim lots.is_empty() or was_late(sale, lots, stand.name, day) == (deadline < day)
 }
 
 proof fn one_more_day(
@@ -242,12 +242,12 @@ proof fn one_more_day(
 
   require if terms is some(today) and not lots.is_empty() {
     today.timing.found == day
-      and (today.ground == :missed_deadline) == was_late(morning, stand.name, day)
+      and (today.ground == :missed_deadline) == was_late(sale, morning, stand.name, day)
   }
 
   claim have_replayed(lots, sale, stand, days + [day])
 
-  day_keeps_blame(stand.name, morning, lots, day, loads, terms)
+  day_keeps_blame(sale, stand.name, morning, lots, day, loads, terms)
   prove every at, history in lots {
     history.covers(days + [day], sale.harvests_in(stand.name))
   } by {
@@ -260,6 +260,7 @@ proof fn one_more_day(
 }
 
 proof fn day_keeps_blame(
+  sale: Sale,
   stand: Str,
   morning: [LotHistory],
   lots: [LotHistory],
@@ -267,7 +268,7 @@ proof fn day_keeps_blame(
   harvests: [Harvest],
   terms: Terms?,
 ) {
-  require blame_delays(morning) and lots.size == morning.size
+  require blame_delays(sale, morning) and lots.size == morning.size
   require every history in morning {
     history.stand == stand and history.losses.all(loss => loss.found < day)
   }
@@ -275,14 +276,14 @@ proof fn day_keeps_blame(
   require every at, history in lots { history.is_evening_of(morning[at], day, harvests, terms) }
   require if terms is some(today) and not lots.is_empty() {
     today.timing.found == day
-      and (today.ground == :missed_deadline) == was_late(morning, stand, day)
+      and (today.ground == :missed_deadline) == was_late(sale, morning, stand, day)
   }
 
-  claim blame_delays(lots)
+  claim blame_delays(sale, lots)
 
   prove every date: Date {
     if date <= day {
-      was_late(lots, stand, date) == was_late(morning, stand, date)
+      was_late(sale, lots, stand, date) == was_late(sale, morning, stand, date)
     }
   }
 }
@@ -349,7 +350,7 @@ pub proof fn one_more_stand(
 ) {
   require are_histories_of(lots, sale, stands)
   require stand.has_distinct_lots() and stands.all(earlier => earlier.name != stand.name)
-  require more.size == stand.lots.size and blame_delays(more)
+  require more.size == stand.lots.size and blame_delays(sale, more)
   require every at, history in more {
     history.lot == stand.lots[at] and history.is_complete(sale, stand)
   }

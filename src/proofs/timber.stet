@@ -74,7 +74,7 @@ proof fn totals_are_right(sale: Sale, lots: [LotHistory], revision: Revision) {
 }
 
 proof fn late_decay_is_buyers(sale: Sale, lots: [LotHistory], revision: Revision) {
-  require sale.is_unambiguous() and blame_delays(lots)
+  require sale.is_unambiguous() and blame_delays(sale, lots)
   require every history in lots {
     sale.contract.stands.any(stand => history.follows(sale, stand))
   }
@@ -103,6 +103,8 @@ proof fn late_decay_is_buyers(sale: Sale, lots: [LotHistory], revision: Revision
   }
 
   prove every loss in revision.losses {
-    if rules.is_past_a_deadline(sale, revision, loss) { was_late(lots, loss.stand, loss.found) }
+    if rules.is_past_a_deadline(sale, revision, loss) {
+      was_late(sale, lots, loss.stand, loss.found)
+    }
   }
 }
