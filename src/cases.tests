@@ -2,7 +2,7 @@
 import time { Date }
 import ./helpers { harvest, spruce_sale, survey }
 import ./problem { Problem }
-import ./sale { Harvest, Sale, Survey }
+import ./sale { Damage, Harvest, Lot, Sale, Survey }
 import ./timber { revise }
 import ./units { Volume }
 
@@ -22,6 +22,8 @@ fn finds(date: Date, volume: Volume, now: Str, since: Date? = none) -> Survey {
   Survey { ..survey(0, [(now, volume)]), date, infested_since: since }
 }
 
+fn clean(date: Date) -> Survey { Survey { stand: "North", date } }
+
 fn cuts(date: Date, volume: Volume, cut_as: Text) -> Harvest {
   Harvest { ..harvest(0, volume, cut_as), date }
 }
@@ -29,6 +31,12 @@ fn cuts(date: Date, volume: Volume, cut_as: Text) -> Harvest {
 fn losses(sale: Sale) -> List<Text> {
   revise(sale).losses.map(loss => {
     "{loss.volume.to_int(:down)} {loss.from}>{loss.to} {loss.happened} {loss.ground.name}"
+  })
+}
+
+fn cutting_list(sale: Sale) -> List<Text> {
+  revise(sale).cutting_list.map(cut => {
+    "{cut.cut_by} {cut.volume.to_int(:down)} {cut.grade} as {cut.cut_as} at {cut.price}"
   })
 }
 
@@ -82,4 +90,42 @@ test "a buyer who clears overdue wood bears the spread that the next survey find
     "20 A>B 2026-09-25 before_risk_passed",
   ]
   expect revise(sale).price.change == -3_600
+}
+
+test "a later survey corrects the grade that an earlier one gave, and a load alone doesn't" {
+  first = finds(on(10, 6), 100, "C")
+  sale = north([first, finds(on(15, 6), 100, "B")], [cuts(on(20, 6), 100, "B")])
+  expect losses(sale) == ["100 A>B 2026-06-10 before_risk_passed"]
+  expect cutting_list(sale) == ["2026-12-31 200 A as A at 100.00"]
+
+  revision = revise(sale)
+  expect revision.losses[0].found == on(10, 6) and revision.salvage_deadlines.is_empty()
+  expect revision.shortfalls.map(short => short.volume) == [100]
+  expect revision.price.change == -3_000
+  expect revise(Sale { ..sale, surveys: [first] }).price.change == -10_000
+}
+
+test "a clean survey after the salvage leaves nothing to go overdue" {
+  surveys = [finds(on(10, 6), 100, "B"), clean(on(25, 6)), finds(on(20, 8), 150, "C")]
+  sale = north(surveys, [cuts(on(20, 6), 97, "B")])
+  expect losses(sale)
+    == ["97 A>B 2026-06-10 before_risk_passed", "150 A>C 2026-08-20 before_risk_passed"]
+  expect cutting_list(sale) == ["2026-09-19 150 A as C at 30.00", "2026-12-31 53 A as A at 100.00"]
+  expect revise(sale).shortfalls.map(short => short.volume) == [247]
+  expect revise(sale).price.change == -13_410
+}
+
+test "a survey corrects only the lots that it names" {
+  other = Damage { species: "spruce", grade: "B", now: "C", volume: 50 }
+  var sale = north([
+    finds(on(10, 6), 100, "B"),
+    finds(on(15, 6), 80, "B"),
+    Survey { stand: "North", date: on(20, 6), damage: [other] },
+  ])
+  sale.contract.stands[0].lots.push(Lot { species: "spruce", grade: "B", volume: 200, price: 80 })
+  expect losses(sale)
+    == ["80 A>B 2026-06-10 before_risk_passed", "50 B>C 2026-06-20 before_risk_passed"]
+  expect cutting_list(sale)[..2]
+    == ["2026-07-10 80 A as B at 70.00", "2026-07-20 50 B as C at 30.00"]
+  expect revise(sale).price.change == -4_900
 }
