@@ -39,6 +39,34 @@ test "a later survey that finds the same damage changes nothing" (drawn: Drawn, 
   expect revise(sale) == first
 }
 
+test "the losses are no more than what was cut as damaged, and what a last survey finds" (
+  drawn: Drawn,
+  now: Count,
+  logs: Count,
+) {
+  world = drawn.world()
+  var sale = Sale { ..world.sale(), as_of: day(300) }
+  lot = sale.contract.stands[0].lots[1]
+  damage = Damage { species: lot.species, grade: lot.grade, now: sale.grades[now], volume: 0 }
+  lines: List<Damage> = if now == 0 { [] } else { [Damage { ..damage, volume: world.logs(logs) }] }
+  sale.surveys.push(Survey { stand: "North", date: day(last_day + 1), damage: lines })
+  revision = revised(sale) else return
+
+  name = ("North", lot.species, lot.grade)
+  losses = revision.losses.filter(loss => (loss.stand, loss.species, loss.grade) == name)
+  listed = revision.cutting_list.filter(cut => (cut.stand, cut.species, cut.grade) == name)
+  loads = sale.harvests.filter(load => (load.stand, load.species, load.grade) == name)
+
+  // The grades' names are in the order of the scale.
+  for grade in sale.grades[1..] {
+    found = lines.filter(line => line.now >= grade).sum(line => line.volume)
+    felled = loads.filter(load => (load.cut_as else lot.grade) >= grade).sum(load => load.volume)
+    lost = losses.filter(loss => loss.from < grade <= loss.to).sum(loss => loss.volume)
+    expect listed.filter(cut => cut.cut_as >= grade).sum(cut => cut.volume) == found
+    expect lost <= found + felled
+  }
+}
+
 test "wood cut before the infestation keeps its agreed price" (drawn: Drawn) {
   sale = drawn.world().sale()
   revision = revised(sale) else return

@@ -124,14 +124,46 @@ fn Model.decay(edit self, at: Int, rank: Int, today: Today) {
   @logs[at] = log
 }
 
+fn is_clean(survey: Survey) -> Bool { survey.damage.is_empty() and survey.infested_since is none }
+
+fn is_of(survey: Survey, stand: Str, lot: Lot) -> Bool {
+  is_named = survey.damage.any(one => one.species == lot.species and one.grade == lot.grade)
+  survey.stand == stand and (is_named or is_clean(survey))
+}
+
+// The logs of the lot that the survey reports at this grade or a worse one.
+fn Model.seen(self, survey: Survey, lot: Lot, rank: Int) -> Int {
+  survey.damage
+    .filter(one => one.species == lot.species and one.grade == lot.grade)
+    .sum(one => if @rank(one.now) >= rank { @count(one.volume) } else { 0 })
+}
+
+// How many of those count, in the light of each later survey.
+fn Model.upheld(self, survey: Survey, lot: Lot, rank: Int) -> Int {
+  surveys = @sale.surveys.filter(one => is_of(one, survey.stand, lot))
+  var logs = @seen(survey, lot, rank)
+  for later in surveys.filter(one => one.date > survey.date) {
+    cut = @sale.harvests
+      .filter(load => load.stand == survey.stand and survey.date <= load.date < later.date)
+      .filter(load => load.species == lot.species and load.grade == lot.grade)
+      .sum(load => if @rank(load.cut_as else lot.grade) >= rank { @count(load.volume) } else { 0 })
+    while surveys.all(one => one.date != later.date or @seen(one, lot, rank) + cut < logs) {
+      logs -= 1
+    }
+  }
+
+  logs
+}
+
 fn Model.survey(edit self, stand: Str, lot: Lot, today: Today) {
   surveys = @sale.surveys.filter(one => one.stand == stand and one.date == day(today.number))
+  standing = @logs.count(log => log.stands_in(stand, lot))
+  if surveys.any(survey => @seen(survey, lot, 0) > standing) { fail Impossible {} }
+
   for rank in reverse @rank(lot.grade) + 1..@sale.grades.size {
     for survey in surveys {
-      seen = survey.damage
-        .filter(one => one.species == lot.species and one.grade == lot.grade)
-        .sum(one => if @rank(one.now) >= rank { @count(one.volume) } else { 0 })
-      while @logs.count(log => log.rank >= rank and log.stands_in(stand, lot)) < seen {
+      upheld = @upheld(survey, lot, rank)
+      while @logs.count(log => log.rank >= rank and log.stands_in(stand, lot)) < upheld {
         @decay(@pick(stand, lot, rank - 1), rank, today)
       }
     }
