@@ -1,23 +1,14 @@
 # Notes
 
 ## Open questions
-The owner has answered this one, and its rule comes with the fix. The examples have 300 m3 of A
-at 100, with salvage at 70 for B and 30 for C.
-
-5. **Can a later record undo a loss?** No. A survey that finds less than an earlier one changes
-   nothing. A load that is graded better than the surveyed wood is taken to be other trees, and is
-   refused if no such trees are left. To withdraw a finding, the forester corrects that survey.
-   So 100 m3 that is surveyed as C and cut as B counts as 200 m3 lost (10,000, where B alone is
-   3,000), and 100 m3 of C stays listed as overdue, even after a clean survey. And if 100 m3 is
-   surveyed and measures 99 when it's cut, the last one goes overdue and makes later losses the
-   buyer's. The alternative is to let measured loads and later surveys overrule an estimate, or to
-   refuse a sale in which they disagree.
+None.
 
 ## Rules that must always hold
 1. Wood that was cut before the infestation keeps its agreed price.
 2. Decay after a missed cutting deadline falls on the buyer, even if the overdue wood is gone before
    the survey.
-3. Repeated surveys never downgrade the same volume twice for one loss.
+3. Repeated surveys never downgrade the same volume twice for one loss. No more of a lot is listed as
+   salvage, at any grade or worse, than its latest survey found.
 4. A protected or already sold stand is never offered as a substitute, and nor is an infested one.
 5. No wood is lost or invented: every contracted cubic metre is either cut or on the cutting list,
    and no substitute wood is promised twice.
@@ -37,11 +28,22 @@ The owner settled these:
   new price, and is offered the volume again at the agreed grade and price.
 - **Comparable and healthy** is the same species, at the same grade or a better one, in a stand where
   no survey has ever found beetles. A stand that was never surveyed counts as healthy.
+- **A later survey corrects an earlier one,** since wood doesn't heal.
+  - For each lot and each lower grade, a survey's volume at that grade or worse counts only up to what
+    every later survey of the lot found at that grade or worse, plus the loads recorded as cut at that
+    grade or worse in between. Those include the loads of the earlier day, and not those of the later.
+  - A survey is of a lot if it has a damage line for it, even of volume 0, or is clean. A clean survey
+    has no damage lines and no `infested_since`, and finds 0 in every lot.
+  - Losses, prices, deadlines and substitutes follow from the corrected volumes. Surveys as entered
+    still date the infestation and its first damage, and one that reports more wood than is standing
+    is still refused.
+  - A load alone corrects nothing. One that is graded better than the surveyed wood is taken to be
+    other trees, and is refused if no such trees are left.
 - **Salvage prices can't rise as the grade falls.** A sale in which a species has a higher one for a
   worse grade is refused, naming the species and both grades. Equal prices pass.
 - **A clean survey on or before the day of signing ends an old attack.** The stand's surveys of
-  earlier days then date neither its infestation nor its first damage. A clean survey has no damage
-  lines and no `infested_since`. After the signing, it only corrects volumes.
+  earlier days then date neither its infestation nor its first damage. After the signing, a clean
+  survey only corrects volumes.
 - **The risk for a substitute passes on the contract's own date.** Under `at_signing`, the buyer so
   bears an attack that began before the stand was offered.
 - **The risk can't pass before the signing.** A clause with an earlier date is refused.

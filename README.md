@@ -47,6 +47,15 @@ In a survey or a harvest, `grade` names the lot, so it stays the contracted grad
 has decayed. The new losses of a survey's day date from its `infested_since`, so repeat that date only
 where the new damage comes from that attack. [NOTES.md](NOTES.md) has the finer rules, and the open questions.
 
+A later survey of a lot corrects an earlier one, which then counts only up to what the later one found
+and what was cut as damaged in between. A clean survey, with no `damage` lines and no
+`infested_since`, finds 0 in every lot. Any other corrects only the lots that it has a line for, even
+of volume 0.
+
+A load alone corrects nothing, since it may be other trees. If 100 m3 is surveyed as C and cut as B,
+both count as lost and the C stays on the cutting list, where it goes overdue. **So survey a stand
+once its salvage is done.**
+
 While overdue wood is standing, every new loss in its stand is the buyer's. After that wood is cut,
 the stand's losses stay the buyer's up to and including the day of its first survey on or after the
 day of the cutting. Any survey of the stand counts, however long afterwards.

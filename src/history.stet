@@ -1,6 +1,7 @@
 // Replays the surveys and harvests of one contracted stand, a day at a time.
 import json { Json }
 import time { Date }
+import ./correction { Finding, corrected_on }
 import ./infestation { Infestation, is_date_of_loss, was_infested }
 import ./ledger {
   Downgrade, Ledger, Parcel, dropped_past, felled_from, felled_on, total_from, value, value_dropped,
@@ -10,9 +11,7 @@ import ./problem { Problem }
 import ./proofs/lists { lines_of_one }
 import ./risk { Ground, Party, Timing }
 import ./rules
-import ./sale {
-  Contract, Damage, Harvest, Lot, Sale, SoldStand, Survey, last_date, lots_in, recorded_on,
-}
+import ./sale { Contract, Harvest, Lot, Sale, SoldStand, Survey, last_date, lots_in, recorded_on }
 import ./units { CubicMetres, Price, Rank }
 
 part proofs/history
@@ -167,6 +166,7 @@ pub fn replay(
   surveys_on = surveys.group_by(survey => survey.date)
   harvests_on = harvests.group_by(harvest => harvest.date)
   days = each_once_in_order(surveys_on.keys() + harvests_on.keys())
+  findings = stand.lots.map(lot => correction.findings(sale, lot, days, surveys_on, harvests_on))
   prove harvests.all(load => days.has(load.date)) and surveys.all(survey => days.has(survey.date))
 
   // A missed deadline outlasts its wood, until a survey has seen what spread from that.
@@ -186,10 +186,10 @@ pub fn replay(
       none
     }
 
-    prove is_one_day(sale, stand.name, day, visits, loads, terms)
+    prove is_one_day(sale, stand.name, day, loads, terms)
 
     spec morning = lots
-    replay_day(edit lots, sale, day, visits, loads, terms)
+    replay_day(edit lots, sale, day, findings, loads, terms)
     proof one_more_day(sale, stand, morning, lots, days[..done], day, terms)
   }
 
@@ -203,17 +203,17 @@ fn each_once_in_order(days: [Date]) -> List<Date> {
   Set.of(days).keys().sorted()
 }
 
-// `terms` is none while the stand is still healthy.
+// `findings` has those of each lot. `terms` is none while the stand is still healthy.
 fn replay_day(
   edit lots: List<LotHistory>,
   sale: Sale,
   day: Date,
-  surveys: [Survey],
+  findings: [Map<Date, Finding>],
   harvests: [Harvest],
   terms: Terms?,
 ) {
   proved require every history in lots {
-    history.fits(sale) and is_one_day(sale, history.stand, day, surveys, harvests, terms)
+    history.fits(sale) and is_one_day(sale, history.stand, day, harvests, terms)
   }
 
   spec morning = old lots
@@ -222,14 +222,14 @@ fn replay_day(
     every at, history in lots {
       history.fits(sale)
         and history.is_evening_of(morning[at], day, harvests, terms)
-        and surveys.all(survey => history.counts(sale, survey))
+        and history.counts(sale, day)
     }
   }
 
   // Surveys come first. Otherwise wood that was surveyed and then cut on the same day would be
   // downgraded by both records.
   for next, edit lot in lots {
-    invariant every history in lots[..next] { surveys.all(survey => history.counts(sale, survey)) }
+    invariant every history in lots[..next] { history.counts(sale, day) }
     invariant every at, history in lots {
       if at < next {
         history.fits(sale) and history.is_evening_of(morning[at], day, harvests, terms)
@@ -238,7 +238,14 @@ fn replay_day(
       }
     }
 
-    if terms is some(today) { lot.apply_surveys(sale, surveys, today) }
+    if findings[next].get(day) is some(finding) {
+      if finding.reported > lot.ledger.standing_from(0) {
+        fail lot.problem("survey of {lot.stand} on {day}", :more_than_stands)
+      }
+
+      if terms is some(today) { lot.apply_finding(sale, finding, today) }
+    }
+
     lot.apply_harvests(sale, harvests, day, terms)
   }
 }
@@ -296,63 +303,19 @@ fn LotHistory.problem(self, record: Str, reason: problem.Reason) -> Problem {
   Problem { subject: "{record}, {@lot.species} {@lot.grade}", reason }
 }
 
-fn LotHistory.apply_surveys(edit self, sale: Sale, surveys: [Survey], terms: Terms) {
-  proved require terms.fit(sale, @stand)
-  proved require @fits(sale) and surveys.all(survey => sale.surveys_of(@stand).has(survey))
+fn LotHistory.apply_finding(edit self, sale: Sale, finding: Finding, terms: Terms) {
+  proved require terms.fit(sale, @stand) and @fits(sale)
   claim if succeeds { @fits(sale) and @undoes_nothing_of(old self) }
-  claim if succeeds { surveys.all(survey => @counts(sale, survey)) }
+  claim if succeeds { @counts(sale, terms.timing.found) }
   claim @ledger.felled == old @ledger.felled
   claim @ledger.has_same_delays(old @ledger, terms.timing.found)
     and are_judged_on(terms, @losses, old @losses)
 
   // With the worst grade first, wood that has fallen two grades is one loss and not two.
-  extents = surveys.flat_map(survey => @extents(sale, survey)).sorted_by(extent => -extent.rank)
-  prove every extent in extents {
-    sale.surveys_of(@stand).any(survey => extent.is_found_by(sale, survey, @lot))
+  for rank in reverse @ledger.contracted.rank + 1..finding.corrected.size {
+    volume = finding.corrected[rank]
+    if volume > 0 { @downgrade(sale, Extent { rank, volume }, terms) }
   }
-
-  prove every survey in surveys { include_findings(extents, sale, survey, @lot) }
-  for at, extent in extents {
-    // A finding raises the damage to at most what its own survey found, and never lowers it.
-    invariant @fits(sale) and @undoes_nothing_of(old self)
-    invariant every earlier in extents[..at] {
-      every rank: Rank {
-        if rank <= earlier.rank { earlier.volume.units <= total_from(@ledger.standing, rank) }
-      }
-    }
-
-    if extent.volume > @ledger.standing_from(0) {
-      fail @problem("survey of {@stand} on {terms.timing.found}", :more_than_stands)
-    }
-
-    @downgrade(sale, extent, terms)
-  }
-}
-
-fn LotHistory.extents(self, sale: Sale, survey: Survey) -> List<Extent> {
-  claim include_findings(result, sale, survey, @lot)
-  claim every extent in result { extent.is_found_by(sale, survey, @lot) }
-
-  found = survey.damage
-    .filter(damage => damage.species == @lot.species and damage.grade == @lot.grade)
-    .sorted_by(damage => -sale.rank_of(damage.now))
-
-  var extents = List<Extent>(), volume: CubicMetres = 0
-  for at, damage in found {
-    invariant every rank: Rank {
-      include(extents, sale.damaged_from(found[..at], rank), rank)
-        and sale.damaged_from(found[..at], rank) <= volume.units
-    }
-
-    invariant volume.units == found[..at].sum(worse => worse.volume.units)
-    invariant every extent in extents { extent.is_found_by(sale, survey, @lot) }
-
-    volume += damage.volume
-    proof worst_are_found(sale, found, at)
-    extents.push(Extent { rank: sale.rank_of(damage.now), volume })
-  }
-
-  extents
 }
 
 fn LotHistory.apply_harvests(edit self, sale: Sale, harvests: [Harvest], day: Date, terms: Terms?) {

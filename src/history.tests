@@ -34,7 +34,7 @@ test "a repeated survey adds only what is new" {
     survey(60, [("B", 70), ("C", 40)]),
   ])
   expect losses(sale)
-    == ["100 A>B before_risk_passed", "40 B>C before_risk_passed", "10 A>B before_risk_passed"]
+    == ["80 A>B before_risk_passed", "40 B>C before_risk_passed", "30 A>B before_risk_passed"]
 }
 
 test "wood cut before the infestation keeps its price, however it was graded" {
@@ -154,4 +154,36 @@ test "the first loss happened when the attack began, and a later one when it was
 test "of one day's loads, a worse one doesn't use up the wood that a better one names" {
   sale = spruce_sale([survey(50, [("B", 100)])], [harvest(60, 40, "C"), harvest(60, 100, "B")])
   expect losses(sale) == ["100 A>B before_risk_passed", "40 A>C before_risk_passed"]
+}
+
+test "a correction counts the loads of the earlier survey's day, and not those of the later" {
+  surveys = [survey(50, [("B", 100)]), survey(60, [("B", 10)])]
+  loads = [harvest(50, 20, "B"), harvest(55, 5), harvest(55, 30, "C"), harvest(60, 10, "B")]
+  expect losses(spruce_sale(surveys, loads))
+    == ["60 A>B before_risk_passed", "30 B>C before_risk_passed"]
+}
+
+test "a line of volume 0 corrects its lot, and a survey that only dates an attack doesn't" {
+  first = survey(50, [("C", 100)])
+  expect losses(spruce_sale([first, survey(60, [("B", 0)])])).is_empty()
+  expect losses(spruce_sale([first, Survey { ..survey(60, []), infested_since: day(45) }]))
+    == ["100 A>C before_risk_passed"]
+}
+
+test "on one day the larger finding counts, at each grade" {
+  later = [survey(60, []), survey(60, [("B", 70)]), survey(60, [("C", 30)])]
+  expect losses(spruce_sale([survey(50, [("C", 100)])] + later))
+    == ["30 A>C before_risk_passed", "40 A>B before_risk_passed"]
+}
+
+test "a survey that is corrected to nothing still dates the attack and its first damage" {
+  first = Survey { ..survey(50, [("B", 100)]), infested_since: day(40) }
+  sale = spruce_sale([first, survey(55, []), survey(60, [("B", 20)])], [harvest(45, 10, "B")])
+  expect lots_of(sale)[0].losses.map(loss => (loss.volume, loss.happened))
+    == [(10, day(40)), (20, day(60))]
+}
+
+test "a survey of more wood than is standing is refused, even if a later one corrects it" {
+  sale = spruce_sale([survey(each(5, 50), [("B", 301)]), survey(each(8, 60), [])])
+  expect lots_of(sale) fails Problem { reason: :more_than_stands, .. }
 }

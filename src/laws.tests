@@ -26,12 +26,21 @@ test "the order of the records doesn't matter, and nor does a second copy of eac
   expect revised(shuffled) == revised(sale)
 }
 
+// No later survey of the stand is clean, or has a line for the same lot.
+fn is_last_word(surveys: [Survey], survey: Survey, found: Damage) -> Bool {
+  surveys.filter(next => next.stand == survey.stand and next.date > survey.date).all(next => {
+    next != Survey { stand: next.stand, date: next.date }
+      and next.damage.all(line => (line.species, line.grade) != (found.species, found.grade))
+  })
+}
+
 test "a later survey that finds the same damage changes nothing" (drawn: Drawn, later: Count) {
   var sale = Sale { ..drawn.world().sale(), as_of: day(300), harvests: [] }
   first = revise(sale)
   sale.surveys += sale.surveys.map(survey => Survey {
     ..survey,
     date: day(last_day + later),
+    damage: survey.damage.filter(found => is_last_word(sale.surveys, survey, found)),
     // The last day may have losses of its own, which an estimate would date.
     infested_since: if later == 0 { none } else { survey.infested_since },
   })

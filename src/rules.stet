@@ -1,6 +1,7 @@
 // The rules in NOTES.md, in terms of the sale that the forester gives and the revision that they
 // get. `timber.revise` is proved to keep them, and none of this code runs.
 import time { Date }
+import ./correction { corrected_on, found_on }
 import ./cutting { Cut, Deadline, Harvested, harvested_from, harvested_on, listed_from }
 import ./history { Loss, are_all_sellers, fallen_to, follows_clause, is_due_on, sellers_value }
 import ./infestation { was_infested }
@@ -36,6 +37,7 @@ pub spec fn Account.keeps_rules(self, sale: Sale) -> Bool {
     and @has_recorded_harvests(sale)
     and @is_cut_as_recorded(sale)
     and @downgrades_once(sale)
+    and @stays_within_latest_survey(sale)
     and @counts_every_survey(sale)
     and @has_all_wood()
     and @is_reduced_by_sellers_losses()
@@ -82,12 +84,24 @@ pub spec fn Account.downgrades_once(self, sale: Sale) -> Bool {
   }
 }
 
-// Nor is a survey ignored: the losses take at least as much wood down to a grade as each one found.
+// Rule 3. Nor is more left to cut than the lot's latest survey found, or the larger on that day.
+pub spec fn Account.stays_within_latest_survey(self, sale: Sale) -> Bool {
+  every survey in sale.surveys_of(@stand.name) {
+    every rank: Rank {
+      if sale.is_latest(survey, @lot) and rank > sale.rank(@lot.grade) {
+        listed_from(sale, @standing, rank) <= found_on(sale, @stand.name, @lot, survey.date, rank)
+      }
+    }
+  }
+}
+
+// Nor is a survey ignored: the losses take at least as much wood down to a grade as each one found,
+// once the later ones have corrected it.
 pub spec fn Account.counts_every_survey(self, sale: Sale) -> Bool {
   every survey in sale.surveys_of(@stand.name) {
     every rank: Rank {
       if rank > sale.rank(@lot.grade) {
-        fallen_to(sale, @losses, rank) >= sale.surveyed_from(survey, @lot, rank)
+        fallen_to(sale, @losses, rank) >= corrected_on(sale, @stand.name, @lot, survey.date, rank)
       }
     }
   }

@@ -55,6 +55,13 @@ pub spec fn Survey.looks_back(self) -> Bool {
   if @infested_since is some(since) { since <= @date }
 }
 
+internal fn Survey.is_clean(self) -> Bool { @damage.is_empty() and @infested_since is none }
+
+// A clean survey finds 0 in every lot. Any other says nothing of a lot that it has no line for.
+internal fn Survey.is_of(self, lot: Lot) -> Bool {
+  @is_clean() or @damage.any(damage => damage.species == lot.species and damage.grade == lot.grade)
+}
+
 // Wood that was contracted or registered as `grade`, and is of the grade `now`.
 pub data Damage { species: Text, grade: Text, now: Text, volume: Volume }
 
@@ -130,6 +137,25 @@ pub spec fn Sale.surveyed_from(self, survey: Survey, lot: Lot, rank: Rank) -> In
 
 pub spec fn Sale.damaged_from(self, found: [Damage], rank: Rank) -> Int {
   found.sum(damage => if @rank(damage.now) >= rank { damage.volume.units } else { 0 })
+}
+
+// The litres of a lot that these loads record as cut at this grade or a worse one.
+pub spec fn Sale.loaded_from(self, loads: [Harvest], lot: Lot, rank: Rank) -> Int {
+  loads.sum(load => if @is_cut_from(load, lot, rank) { load.volume.units } else { 0 })
+}
+
+pub spec fn Sale.is_cut_from(self, load: Harvest, lot: Lot, rank: Rank) -> Bool {
+  load.species == lot.species
+    and load.grade == lot.grade
+    and load.cut_as is some(grade)
+    and @rank(grade) >= rank
+}
+
+// The survey is of the lot, and no later one is.
+pub spec fn Sale.is_latest(self, survey: Survey, lot: Lot) -> Bool {
+  survey.is_of(lot) and every other in @surveys_of(survey.stand) {
+    if other.is_of(lot) { other.date <= survey.date }
+  }
 }
 
 // A single survey finds at least this many litres of the lot at this grade or a worse one.

@@ -58,32 +58,18 @@ spec fn Terms.fit(self, sale: Sale, stand: Str) -> Bool {
       == min(sale.contract.salvage_ends(@timing.found), last_date.day_number())
 }
 
-// The extent says no more than the survey does, of its own grade or a better one.
-spec fn Extent.is_found_by(self, sale: Sale, survey: Survey, lot: Lot) -> Bool {
-  every rank: Rank {
-    if rank <= @rank { @volume.units <= sale.surveyed_from(survey, lot, rank) }
-  }
-}
-
-// Some extent has at least these litres at this grade or a worse one.
-spec fn include(extents: [Extent], litres: Int, rank: Rank) -> Bool {
-  litres <= 0 or extents.any(extent => extent.rank >= rank and extent.volume.units >= litres)
-}
-
-spec fn include_findings(extents: [Extent], sale: Sale, survey: Survey, lot: Lot) -> Bool {
-  every rank: Rank {
-    include(extents, sale.surveyed_from(survey, lot, rank), rank)
-  }
-}
-
 // The litres that have this grade or a worse one, whether they are standing or cut.
 spec fn LotHistory.reached(self, rank: Rank) -> Int {
   total_from(@ledger.standing, rank) + felled_from(@ledger.felled, rank)
 }
 
-// At least as much wood has reached each grade as the survey found.
-spec fn LotHistory.counts(self, sale: Sale, survey: Survey) -> Bool {
-  every rank: Rank { sale.surveyed_from(survey, @lot, rank) <= @reached(rank) }
+// At least as much wood has reached each lower grade as that day's surveys count for.
+spec fn LotHistory.counts(self, sale: Sale, day: Date) -> Bool {
+  every rank: Rank {
+    if rank > @ledger.contracted.rank {
+      corrected_on(sale, @stand, @lot, day, rank) <= @reached(rank)
+    }
+  }
 }
 
 spec fn LotHistory.undoes_nothing_of(self, before: LotHistory) -> Bool {
@@ -102,7 +88,7 @@ pub spec fn LotHistory.is_complete(self, sale: Sale, stand: SoldStand) -> Bool {
   claim if result { @stand == stand.name }
 
   @follows(sale, stand)
-    and sale.surveys_of(@stand).all(survey => @counts(sale, survey))
+    and sale.surveys_of(@stand).all(survey => @counts(sale, survey.date))
     and every day: Date {
       felled_on(@ledger.felled, day) == recorded_on(sale.harvests_in(@stand), @lot, day)
     }
@@ -139,26 +125,16 @@ spec fn have_replayed(lots: [LotHistory], sale: Sale, stand: SoldStand, days: [D
 }
 
 spec fn LotHistory.counts_surveys_on(self, days: [Date], sale: Sale) -> Bool {
-  every survey in sale.surveys_of(@stand) {
-    if days.has(survey.date) { @counts(sale, survey) }
-  }
+  every day in days { @counts(sale, day) }
 }
 
-// These are the stand's records for the day, and terms that suit them.
-spec fn is_one_day(
-  sale: Sale,
-  stand: Str,
-  day: Date,
-  surveys: [Survey],
-  harvests: [Harvest],
-  terms: Terms?,
-) -> Bool {
-  surveys == sale.surveys_of(stand).filter(survey => survey.date == day)
-    and harvests == sale.harvests_in(stand).filter(harvest => harvest.date == day)
+// These are the stand's harvests for the day, and terms that suit its surveys.
+spec fn is_one_day(sale: Sale, stand: Str, day: Date, harvests: [Harvest], terms: Terms?) -> Bool {
+  harvests == sale.harvests_in(stand).filter(harvest => harvest.date == day)
     and if terms is some(today) {
       today.timing.found == day and today.fit(sale, stand)
     } else {
-      surveys.all(survey => survey.damage.all(found => found.volume == 0))
+      not was_infested(sale.surveys, stand, day)
     }
 }
 
@@ -230,14 +206,12 @@ proof fn one_more_day(
   day: Date,
   terms: Terms?,
 ) {
-  spec visits = sale.surveys_of(stand.name).filter(survey => survey.date == day)
   spec loads = sale.harvests_in(stand.name).filter(harvest => harvest.date == day)
 
   require have_replayed(morning, sale, stand, days) and days.all(earlier => earlier < day)
   require follow_stand(lots, sale, stand) and lots.size == morning.size
   require every at, history in lots {
-    history.is_evening_of(morning[at], day, loads, terms)
-      and visits.all(survey => history.counts(sale, survey))
+    history.is_evening_of(morning[at], day, loads, terms) and history.counts(sale, day)
   }
 
   require if terms is some(today) and not lots.is_empty() {
@@ -328,17 +302,6 @@ proof fn one_more_load(
   require before.is_evening_of(morning, day, earlier, terms)
   require after.is_evening_of(before, day, [load], terms)
   claim after.is_evening_of(morning, day, earlier + [load], terms)
-}
-
-// With the worst damage first, all the lines up to one of them are of its grade or a worse one.
-proof fn worst_are_found(sale: Sale, found: [Damage], at: Int) {
-  require 0 <= at < found.size
-  require every worse in found[..at] { sale.rank(worse.now) >= sale.rank(found[at].now) }
-  claim every rank: Rank {
-    if rank <= sale.rank(found[at].now) {
-      found[..at + 1].sum(damage => damage.volume.units) <= sale.damaged_from(found, rank)
-    }
-  }
 }
 
 pub proof fn one_more_stand(
