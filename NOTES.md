@@ -1,7 +1,11 @@
 # Notes
 
 ## Open questions
-None.
+**Does a clean survey end an old attack if another survey finds damage on the same day?** It does, and
+the larger finding still counts, so that damage belongs to a new attack. If the day is the signing,
+the risk passes on it and no survey from then on gives an earlier `infested_since`, the buyer so
+bears wood that an earlier survey had already found damaged. The alternative is for an attack to end
+only on a day when all the stand's surveys are clean.
 
 ## Rules that must always hold
 1. Wood that was cut before the infestation keeps its agreed price.

@@ -52,6 +52,10 @@ and what was cut as damaged in between. A clean survey, with no `damage` lines a
 `infested_since`, finds 0 in every lot. Any other corrects only the lots that it has a line for, even
 of volume 0.
 
+A clean survey on or before the day of signing also ends an old attack, so the stand's surveys of
+earlier days no longer date its infestation. A stand in which any survey found beetles is still never
+offered as a substitute.
+
 A load alone corrects nothing, since it may be other trees. If 100 m3 is surveyed as C and cut as B,
 both count as lost and the C stays on the cutting list, where it goes overdue. **So survey a stand
 once its salvage is done.**

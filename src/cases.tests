@@ -129,3 +129,17 @@ test "a survey corrects only the lots that it names" {
     == ["2026-07-10 80 A as B at 70.00", "2026-07-20 50 B as C at 30.00"]
   expect revise(sale).price.change == -4_900
 }
+
+test "a clean survey before the signing ends an old attack" {
+  surveys = [
+    Survey { stand: "North", date: on(1, 7, 2021), infested_since: on(1, 6, 2021) },
+    clean(on(1, 7, 2022)),
+    finds(on(10, 7), 100, "C", since: on(20, 6)),
+  ]
+
+  var sale = north(surveys, [cuts(on(10, 3), 100, "B")])
+  sale.contract.risk_passes = :on(on(1, 6))
+  expect revise(sale).harvested.map(cut => (cut.cut_as, cut.price)) == [("A", 100)]
+  expect losses(sale) == ["100 A>C 2026-06-20 after_risk_passed"]
+  expect revise(sale).price.change == 0
+}

@@ -2,7 +2,9 @@
 import json { Json }
 import time { Date }
 import ./correction { Finding, corrected_on }
-import ./infestation { Infestation, is_date_of_loss, was_infested }
+import ./infestation {
+  Infestation, dating_surveys, is_date_of_loss, was_infested, without_old_attacks,
+}
 import ./ledger {
   Downgrade, Ledger, Parcel, dropped_past, felled_from, felled_on, total_from, value, value_dropped,
   value_felled,
@@ -47,7 +49,7 @@ pub spec fn follows_clause(
   ground: Ground,
 ) -> Bool {
   is_sellers = risk.is_sellers_risk(sale.contract.risk_passes, sale.contract.signed, happened)
-  is_date_of_loss(sale.surveys_of(stand), found, happened)
+  is_date_of_loss(dating_surveys(sale, stand), found, happened)
     and (ground == :missed_deadline or (ground.party == :seller) == is_sellers)
 }
 
@@ -162,7 +164,7 @@ pub fn replay(
     ledger: Ledger.new(lot.volume, sale.rank_of(lot.grade), lot.price, stand.cut_by),
   })
 
-  infestation = Infestation.of(surveys)
+  infestation = Infestation.of(without_old_attacks(surveys, sale.contract.signed))
   surveys_on = surveys.group_by(survey => survey.date)
   harvests_on = harvests.group_by(harvest => harvest.date)
   days = each_once_in_order(surveys_on.keys() + harvests_on.keys())

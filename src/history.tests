@@ -187,3 +187,24 @@ test "a survey of more wood than is standing is refused, even if a later one cor
   sale = spruce_sale([survey(each(5, 50), [("B", 301)]), survey(each(8, 60), [])])
   expect lots_of(sale) fails Problem { reason: :more_than_stands, .. }
 }
+
+test "a clean survey ends an attack on the day of signing, and not on the day after" {
+  clean = each(10, 11)
+  sale = spruce_sale(
+    [survey(5, [("B", 100)]), survey(clean, []), survey(50, [("B", 20)])],
+    [harvest(20, 10, "B")],
+  )
+  expect prices_when_cut(sale) == [if clean == 10 { 100 } else { 70 }]
+}
+
+test "after an old attack has ended, the next damage is the first" {
+  fresh = Survey { ..survey(30, []), infested_since: day(25) }
+  sale = spruce_sale([survey(5, [("B", 100)]), survey(8, []), fresh, survey(50, [("B", 20)])])
+  expect lots_of(sale)[0].losses.map(loss => (loss.volume, loss.happened)) == [(20, day(25))]
+}
+
+test "damage that is found on the day an old attack ends belongs to a new one" {
+  sale = spruce_sale([survey(5, [("B", 100)]), survey(8, []), survey(8, [("B", 60)])])
+  expect lots_of(sale)[0].losses.map(loss => (loss.volume, loss.happened, loss.found))
+    == [(60, day(8), day(8))]
+}

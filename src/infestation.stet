@@ -1,6 +1,6 @@
 // What a stand's surveys say about when the beetles came.
 import time { Date }
-import ./sale { Survey }
+import ./sale { Sale, Survey }
 
 pub data Infestation {
   began: Date,
@@ -17,9 +17,29 @@ pub fn finds_beetles(survey: Survey) -> Bool {
   survey.infested_since is not none or finds_damage(survey)
 }
 
-// Some survey dates an attack on this stand, or finds damage in it, on or before the day.
-pub spec fn was_infested(surveys: [Survey], stand: Str, day: Date) -> Bool {
-  any survey in surveys { survey.stand == stand and shows_beetles_by(survey, day) }
+// A later survey among these is clean, and is no later than the signing.
+pub spec fn is_of_old_attack(survey: Survey, surveys: [Survey], signed: Date) -> Bool {
+  any later in surveys { later.is_clean() and survey.date < later.date <= signed }
+}
+
+// The surveys that can date the stand's infestation and its first damage.
+pub spec fn dating_surveys(sale: Sale, stand: Str) -> List<Survey> {
+  surveys = sale.surveys_of(stand)
+  surveys.filter(survey => not is_of_old_attack(survey, surveys, sale.contract.signed))
+}
+
+// Takes the surveys of one stand.
+pub fn without_old_attacks(surveys: [Survey], signed: Date) -> List<Survey> {
+  claim result == surveys.filter(survey => not is_of_old_attack(survey, surveys, signed))
+
+  clean_days = surveys.filter(survey => survey.is_clean()).map(survey => survey.date)
+  ended = clean_days.filter(day => day <= signed).max()
+  surveys.filter(survey => not (ended is some(day) and survey.date < day))
+}
+
+// One of those surveys dates an attack on this stand, or finds damage in it, on or before the day.
+pub spec fn was_infested(sale: Sale, stand: Str, day: Date) -> Bool {
+  any survey in dating_surveys(sale, stand) { shows_beetles_by(survey, day) }
 }
 
 spec fn shows_beetles_by(survey: Survey, day: Date) -> Bool {
@@ -27,8 +47,8 @@ spec fn shows_beetles_by(survey: Survey, day: Date) -> Bool {
     or (survey.date <= day and any found in survey.damage { found.volume != 0 })
 }
 
-// Of one stand's surveys. A loss dates from the first sign of beetles, unless a survey had already
-// graded damage before the day it was found. Then that day's surveys date it.
+// Of one stand's dating surveys. A loss dates from the first sign of beetles, unless a survey had
+// already graded damage before the day it was found. Then that day's surveys date it.
 pub spec fn is_date_of_loss(surveys: [Survey], found: Date, happened: Date) -> Bool {
   if surveys.any(survey => survey.date < found and survey.damage.any(one => one.volume != 0)) {
     is_dated_by(surveys.filter(survey => survey.date == found), found, happened)
@@ -47,7 +67,7 @@ spec fn is_dated_by(surveys: [Survey], found: Date, happened: Date) -> Bool {
   }
 }
 
-// Takes the surveys of one stand, and returns none if it's healthy.
+// Takes the dating surveys of one stand, and returns none if it's healthy.
 pub fn Infestation.of(surveys: [Survey]) -> Infestation? {
   claim if result is some(attack) {
     surveys.any(survey => shows_beetles_by(survey, attack.began))

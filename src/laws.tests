@@ -26,10 +26,20 @@ test "the order of the records doesn't matter, and nor does a second copy of eac
   expect revised(shuffled) == revised(sale)
 }
 
+fn is_clean(survey: Survey) -> Bool { survey == Survey { stand: survey.stand, date: survey.date } }
+
+fn has_ended(sale: Sale, survey: Survey) -> Bool {
+  sale.surveys.any(next => {
+    next.stand == survey.stand
+      and is_clean(next)
+      and survey.date < next.date <= sale.contract.signed
+  })
+}
+
 // No later survey of the stand is clean, or has a line for the same lot.
 fn is_last_word(surveys: [Survey], survey: Survey, found: Damage) -> Bool {
   surveys.filter(next => next.stand == survey.stand and next.date > survey.date).all(next => {
-    next != Survey { stand: next.stand, date: next.date }
+    not is_clean(next)
       and next.damage.all(line => (line.species, line.grade) != (found.species, found.grade))
   })
 }
@@ -41,8 +51,13 @@ test "a later survey that finds the same damage changes nothing" (drawn: Drawn, 
     ..survey,
     date: day(last_day + later),
     damage: survey.damage.filter(found => is_last_word(sale.surveys, survey, found)),
-    // The last day may have losses of its own, which an estimate would date.
-    infested_since: if later == 0 { none } else { survey.infested_since },
+    // The last day may have losses of its own, which an estimate would date. And to repeat that of
+    // an attack that has ended is to say that it hasn't.
+    infested_since: if later == 0 or has_ended(sale, survey) {
+      none
+    } else {
+      survey.infested_since
+    },
   })
 
   expect revise(sale) == first
@@ -81,7 +96,7 @@ test "wood cut before the infestation keeps its agreed price" (drawn: Drawn) {
   revision = revised(sale) else return
   for stand in sale.contract.stands {
     began = sale.surveys
-        .filter(survey => survey.stand == stand.name)
+        .filter(survey => survey.stand == stand.name and not has_ended(sale, survey))
         .filter(one => one.infested_since is not none or one.damage.any(found => found.volume > 0))
         .map(survey => survey.infested_since else survey.date)
         .min()
@@ -91,6 +106,24 @@ test "wood cut before the infestation keeps its agreed price" (drawn: Drawn) {
       expect lot?.price == cut.price
     }
   }
+}
+
+test "an attack that a clean survey ended before the sale changes nothing" (drawn: Drawn) {
+  var sale = drawn.world().sale()
+  without = revised(sale)
+  for stand in sale.contract.stands {
+    damage = stand.lots.map(lot => Damage {
+      species: lot.species,
+      grade: lot.grade,
+      now: "D",
+      volume: lot.volume,
+    })
+
+    attack = Survey { stand: stand.name, date: day(-400), infested_since: day(-430), damage }
+    sale.surveys.append([attack, Survey { stand: stand.name, date: day(-30) }])
+  }
+
+  expect revised(sale) == without
 }
 
 test "once the buyer has left wood standing too long, no decay lowers the price" (drawn: Drawn) {

@@ -62,9 +62,11 @@ fn has_damage(survey: Survey) -> Bool { survey.damage.sum(damage => damage.volum
 fn Model.today(self, stand: Str, number: Int) -> Today {
   date = day(number)
   surveys = @sale.surveys.filter(survey => survey.stand == stand)
-  signs = surveys.filter_map(survey => survey.infested_since)
-    + surveys.filter(has_damage).map(survey => survey.date)
-  was_graded = surveys.any(survey => survey.date < date and has_damage(survey))
+  endings = surveys.filter(survey => is_clean(survey) and survey.date <= @sale.contract.signed)
+  dating = surveys.filter(survey => endings.all(clean => clean.date <= survey.date))
+  signs = dating.filter_map(survey => survey.infested_since)
+    + dating.filter(has_damage).map(survey => survey.date)
+  was_graded = dating.any(survey => survey.date < date and has_damage(survey))
   estimates = surveys.filter(survey => survey.date == date).filter_map(one => one.infested_since)
   happened = (if was_graded { estimates.min() } else { signs.min() }) else date
   passes = match @sale.contract.risk_passes {
@@ -159,6 +161,7 @@ fn Model.survey(edit self, stand: Str, lot: Lot, today: Today) {
   surveys = @sale.surveys.filter(one => one.stand == stand and one.date == day(today.number))
   standing = @logs.count(log => log.stands_in(stand, lot))
   if surveys.any(survey => @seen(survey, lot, 0) > standing) { fail Impossible {} }
+  if not today.is_infested { return }
 
   for rank in reverse @rank(lot.grade) + 1..@sale.grades.size {
     for survey in surveys {

@@ -51,7 +51,7 @@ pub spec fn Account.keeps_rules(self, sale: Sale) -> Bool {
 // Rule 1. Wood that was cut before the stand was infested has its agreed grade and price.
 pub spec fn Account.keeps_price_before_infestation(self, sale: Sale) -> Bool {
   every cut in @harvested {
-    if not was_infested(sale.surveys, @stand.name, cut.date) {
+    if not was_infested(sale, @stand.name, cut.date) {
       cut.cut_as == @lot.grade and cut.price == @lot.price
     }
   }

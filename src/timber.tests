@@ -94,6 +94,7 @@ test "protected, sold, contracted and infested stands are passed over" {
     spruce_stand("Ours", "A", 500),
     spruce_stand("Attacked", "A", 500),
     spruce_stand("Damaged", "A", 500),
+    spruce_stand("Recovered", "A", 500),
     spruce_stand("Clean", "A", 500),
   ])
   sale.contract.stands.push(SoldStand { name: "Ours", cut_by: day(200), lots: [] })
@@ -102,6 +103,8 @@ test "protected, sold, contracted and infested stands are passed over" {
     Survey { stand: "Attacked", date: day(55) },
     Survey { ..survey(20, [("B", 1)]), stand: "Damaged" },
     Survey { stand: "Clean", date: day(20) },
+    Survey { ..survey(2, [("B", 1)]), stand: "Recovered" },
+    Survey { stand: "Recovered", date: day(5) },
   ])
   expect offers(sale) == ["100 A from Clean for A"]
 }

@@ -52,7 +52,7 @@ spec fn LotHistory.has_right_deadline(self, sale: Sale, parcel: Parcel) -> Bool 
 }
 
 spec fn Terms.fit(self, sale: Sale, stand: Str) -> Bool {
-  was_infested(sale.surveys, stand, @timing.found)
+  was_infested(sale, stand, @timing.found)
     and follows_clause(sale, stand, @timing.happened, @timing.found, @ground)
     and @salvage_by.day_number()
       == min(sale.contract.salvage_ends(@timing.found), last_date.day_number())
@@ -78,7 +78,7 @@ spec fn LotHistory.undoes_nothing_of(self, before: LotHistory) -> Bool {
 
 spec fn LotHistory.may_be_cut_as(self, sale: Sale, rank: Rank, day: Date) -> Bool {
   rank == @ledger.contracted.rank
-    or (was_infested(sale.surveys, @stand, day) and sale.has_load(@stand, @lot, day, rank))
+    or (was_infested(sale, @stand, day) and sale.has_load(@stand, @lot, day, rank))
 }
 
 // As `follows`, once all the stand's records have been replayed.
@@ -134,7 +134,7 @@ spec fn is_one_day(sale: Sale, stand: Str, day: Date, harvests: [Harvest], terms
     and if terms is some(today) {
       today.timing.found == day and today.fit(sale, stand)
     } else {
-      not was_infested(sale.surveys, stand, day)
+      not was_infested(sale, stand, day)
     }
 }
 
