@@ -1,10 +1,17 @@
 // Corrects a lot's surveys by the later ones, since wood doesn't heal.
 import time { Date }
+import ./proofs/lists { greatest, smallest }
 import ./sale { Harvest, Lot, Sale, Survey }
 import ./units { CubicMetres, Rank }
 
+part proofs/correction
+
 // For each rank on the scale, the volume that is of that grade or a worse one.
 type Volumes = List<CubicMetres>
+
+pub spec fn litres(volumes: [CubicMetres], rank: Int) -> Int {
+  if 0 <= rank < volumes.size { volumes[rank].units } else { 0 }
+}
 
 // What one day's surveys find in a lot.
 pub data Finding {
@@ -12,47 +19,122 @@ pub data Finding {
   corrected: Volumes,
 }
 
+// A lot has one for each day on which a survey reports damage to it.
+pub type Findings = Map<Date, Finding>
+
 // The litres of the lot that the larger of a day's surveys finds at this grade or a worse one.
 pub spec fn found_on(sale: Sale, stand: Str, lot: Lot, day: Date, rank: Rank) -> Int {
-  visits = sale.surveys_of(stand).filter(survey => survey.date == day)
-  visits.map(survey => sale.surveyed_from(survey, lot, rank)).max() else 0
+  opaque
+
+  claim result >= 0 and is_largest(result, sale, visits_on(sale, stand, day), lot, rank)
+
+  greatest(visits_on(sale, stand, day).map(survey => sale.surveyed_from(survey, lot, rank)))
 }
 
 // Those count up to what each later day's surveys of the lot find, plus the loads in between.
 pub spec fn corrected_on(sale: Sale, stand: Str, lot: Lot, day: Date, rank: Rank) -> Int {
-  later = sale.surveys_of(stand).filter(survey => survey.is_of(lot) and survey.date > day)
-  limits = later.map(survey => limit_on(sale, stand, lot, day, survey.date, rank))
+  opaque
+
+  claim 0 <= result <= found_on(sale, stand, lot, day, rank)
+
   found = found_on(sale, stand, lot, day, rank)
-  min(found, limits.min() else found)
+  min(found, least_limit(sale, stand, lot, day, rank) else found)
+}
+
+// This is none if no later survey is of the lot.
+spec fn least_limit(sale: Sale, stand: Str, lot: Lot, day: Date, rank: Rank) -> Int? {
+  opaque
+
+  claim is_least_limit(result, sale, stand, lot, day, rank)
+
+  later = sale.surveys_of(stand).filter(survey => survey.is_of(lot) and survey.date > day)
+  smallest(later.map(survey => limit_on(sale, stand, lot, day, survey.date, rank)))
 }
 
 spec fn limit_on(sale: Sale, stand: Str, lot: Lot, day: Date, later: Date, rank: Rank) -> Int {
+  opaque
+
+  claim result >= 0
+
   between = sale.harvests_in(stand).filter(load => day <= load.date < later)
   found_on(sale, stand, lot, later, rank) + sale.loaded_from(between, lot, rank)
 }
 
-// Takes the days that a stand has records for, in order, and those records. Returns the lot's
-// finding for each day on which a survey reports damage to it.
+pub spec fn are_findings(findings: Findings, sale: Sale, stand: Str, lot: Lot) -> Bool {
+  opaque
+
+  every day: Date { is_finding(findings.get(day), sale, stand, lot, day) }
+}
+
+spec fn is_finding(finding: Finding?, sale: Sale, stand: Str, lot: Lot, day: Date) -> Bool {
+  every rank: Rank {
+    corrected_on(sale, stand, lot, day, rank)
+      == if finding is some(found) { litres(found.corrected, rank) } else { 0 }
+  }
+}
+
+// Takes the days that a stand has records for, in order, and those records.
 pub fn findings(
   sale: Sale,
+  stand: ProofOnly<Text>,
   lot: Lot,
   days: [Date],
   surveys_on: Map<Date, List<Survey>>,
   harvests_on: Map<Date, List<Harvest>>,
-) -> Map<Date, Finding> {
-  var by_day = Map<Date, Finding>()
+) -> Findings {
+  proved require are_record_days(days, sale, stand)
+  proved require every day in days {
+    (surveys_on.get(day) else []) == visits_on(sale, stand, day)
+      and (harvests_on.get(day) else []) == loads_on(sale, stand, day)
+  }
+
+  claim are_findings(result, sale, stand, lot)
+
+  var by_day: Findings = Map()
 
   // The most that can have been standing that morning. Nothing limits the lot's last survey.
   var limit: Volumes? = none
-  for day in reverse days {
+  for at, day in reverse days {
+    invariant if limit is some(most) { most.size == sale.grades.size }
+    invariant at == 0 or limits_evening(limit, sale, stand, lot, days[at - 1])
+    invariant every date: Date {
+      if days[at..].has(date) {
+        is_finding(by_day.get(date), sale, stand, lot, date)
+      } else {
+        not by_day.has(date)
+      }
+    }
+
     if edit limit is some(most) {
       add_loads(edit most, sale, lot, harvests_on.get(day) else [])
     }
 
-    found = largest_finding(sale, lot, surveys_on.get(day) else []) else continue
-    corrected = if limit is some(most) { smaller(found, most) } else { copy found }
-    if found[0] > 0 { by_day[day] = Finding { reported: found[0], corrected } }
-    limit = corrected
+    prove limits_morning(limit, sale, stand, lot, day)
+
+    if largest_finding(sale, lot, surveys_on.get(day) else []) is some(found) {
+      corrected = if limit is some(most) { smaller(found, most) } else { copy found }
+      prove every rank: Rank { litres(found, rank) == found_on(sale, stand, lot, day, rank) }
+      prove every rank: Rank {
+        litres(corrected, rank) == corrected_on(sale, stand, lot, day, rank)
+      }
+
+      if found[0] > 0 { by_day[day] = Finding { reported: found[0], corrected } }
+      limit = corrected
+    }
+
+    prove is_finding(by_day.get(day), sale, stand, lot, day) by {
+      found_falls(sale, stand, lot, day)
+      unsurveyed_is_nothing(sale, stand, lot, day)
+    }
+
+    prove if at > 0 { limits_evening(limit, sale, stand, lot, days[at - 1]) } by {
+      nothing_between(sale, stand, days, at - 1)
+      one_day_back(sale, stand, lot, days[at - 1], day, limit)
+    }
+  }
+
+  prove every date: Date { is_finding(by_day.get(date), sale, stand, lot, date) } by {
+    unsurveyed_is_nothing(sale, stand, lot, date)
   }
 
   by_day
@@ -60,8 +142,12 @@ pub fn findings(
 
 // Returns none if no survey is of the lot.
 fn largest_finding(sale: Sale, lot: Lot, surveys: [Survey]) -> Volumes? {
+  claim is_largest_finding(result, sale, surveys, lot)
+
   var largest: Volumes? = none
-  for survey in surveys {
+  for at, survey in surveys {
+    invariant is_largest_finding(largest, sale, surveys[..at], lot)
+
     if not survey.is_of(lot) { continue }
     found = surveyed(sale, lot, survey)
     largest = if largest is some(most) { larger(found, most) } else { found }
@@ -71,18 +157,38 @@ fn largest_finding(sale: Sale, lot: Lot, surveys: [Survey]) -> Volumes? {
 }
 
 fn surveyed(sale: Sale, lot: Lot, survey: Survey) -> Volumes {
+  claim result.size == sale.grades.size
+  claim every rank: Rank {
+    litres(result, rank) == sale.surveyed_from(survey, lot, rank)
+  }
+
   var volumes: Volumes = List.filled(sale.grades.size, 0)
-  for damage in survey.damage {
-    if damage.species == lot.species and damage.grade == lot.grade {
-      add(edit volumes, sale.rank_of(damage.now), damage.volume)
+  lines =
+    survey.damage.filter(damage => damage.species == lot.species and damage.grade == lot.grade)
+  for at, damage in lines {
+    invariant volumes.size == sale.grades.size
+    invariant every rank: Rank {
+      litres(volumes, rank) == sale.damaged_from(lines[..at], rank)
     }
+
+    add(edit volumes, sale.rank_of(damage.now), damage.volume)
   }
 
   volumes
 }
 
 fn add_loads(edit volumes: Volumes, sale: Sale, lot: Lot, loads: [Harvest]) {
-  for load in loads {
+  claim volumes.size == old volumes.size
+  claim every rank: Rank {
+    litres(volumes, rank) == litres(old volumes, rank) + sale.loaded_from(loads, lot, rank)
+  }
+
+  for at, load in loads {
+    invariant volumes.size == old volumes.size
+    invariant every rank: Rank {
+      litres(volumes, rank) == litres(old volumes, rank) + sale.loaded_from(loads[..at], lot, rank)
+    }
+
     if load.species == lot.species and load.grade == lot.grade and load.cut_as is some(grade) {
       add(edit volumes, sale.rank_of(grade), load.volume)
     }
@@ -90,13 +196,38 @@ fn add_loads(edit volumes: Volumes, sale: Sale, lot: Lot, loads: [Harvest]) {
 }
 
 fn add(edit volumes: Volumes, rank: Rank, volume: CubicMetres) {
-  for better in 0..rank + 1 { volumes[better] += volume }
+  claim volumes.size == old volumes.size
+  claim every from: Rank {
+    litres(volumes, from) == litres(old volumes, from) + if from <= rank { volume.units } else { 0 }
+  }
+
+  for better in 0..rank + 1 {
+    invariant volumes.size == old volumes.size and better <= volumes.size
+    invariant every from: Rank {
+      litres(volumes, from)
+        == litres(old volumes, from) + if from < better { volume.units } else { 0 }
+    }
+
+    volumes[better] += volume
+  }
 }
 
 fn smaller(a: Volumes, b: Volumes) -> Volumes {
+  proved require a.size == b.size
+  claim result.size == a.size
+  claim every rank: Rank {
+    litres(result, rank) == min(litres(a, rank), litres(b, rank))
+  }
+
   List.filled_by(a.size, rank => min(a[rank], b[rank]))
 }
 
 fn larger(a: Volumes, b: Volumes) -> Volumes {
+  proved require a.size == b.size
+  claim result.size == a.size
+  claim every rank: Rank {
+    litres(result, rank) == max(litres(a, rank), litres(b, rank))
+  }
+
   List.filled_by(a.size, rank => max(a[rank], b[rank]))
 }

@@ -168,8 +168,10 @@ pub fn replay(
   surveys_on = surveys.group_by(survey => survey.date)
   harvests_on = harvests.group_by(harvest => harvest.date)
   days = each_once_in_order(surveys_on.keys() + harvests_on.keys())
-  findings = stand.lots.map(lot => correction.findings(sale, lot, days, surveys_on, harvests_on))
-  prove harvests.all(load => days.has(load.date)) and surveys.all(survey => days.has(survey.date))
+  prove correction.are_record_days(days, sale, stand.name)
+  name: ProofOnly<Text> = proof_only(stand.name)
+  findings =
+    stand.lots.map(lot => correction.findings(sale, name, lot, days, surveys_on, harvests_on))
 
   // A missed deadline outlasts its wood, until a survey has seen what spread from that.
   var missed: Date? = none

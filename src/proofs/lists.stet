@@ -1,4 +1,23 @@
-// Lemmas about lists that have been grouped or joined.
+// Terms for lists, and lemmas about ones that have been grouped or joined.
+
+// This is 0 if no amount is above that. A proof's numbers may be too large for `max` and `min`.
+pub spec fn greatest(amounts: [Int]) -> Int {
+  claim result >= 0 and amounts.all(amount => amount <= result)
+  claim result == 0 or amounts.has(result)
+
+  if amounts.size == 0 { 0 } else { max(amounts[0], greatest(amounts[1..])) }
+}
+
+pub spec fn smallest(amounts: [Int]) -> Int? {
+  claim if result is some(least) {
+    amounts.has(least) and amounts.all(amount => least <= amount)
+  } else {
+    amounts.size == 0
+  }
+
+  if amounts.size == 0 { return none }
+  min(amounts[0], smallest(amounts[1..]) else amounts[0])
+}
 
 // Each group becomes a line, which is worth the group's amount at a rate that goes by its key. The
 // lines are then worth what the items are.

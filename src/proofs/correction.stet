@@ -1,0 +1,225 @@
+// Why one pass from the last day to the first corrects each survey by every later one, and what
+// follows for the wood that is left.
+part of correction
+
+spec fn is_largest(found: Int, sale: Sale, surveys: [Survey], lot: Lot, rank: Rank) -> Bool {
+  surveys.all(survey => sale.surveyed_from(survey, lot, rank) <= found)
+    and (found == 0 or surveys.any(survey => sale.surveyed_from(survey, lot, rank) == found))
+}
+
+spec fn is_largest_finding(found: Volumes?, sale: Sale, surveys: [Survey], lot: Lot) -> Bool {
+  if found is some(volumes) {
+    volumes.size == sale.grades.size
+      and surveys.any(survey => survey.is_of(lot))
+      and every rank: Rank { is_largest(litres(volumes, rank), sale, surveys, lot, rank) }
+  } else {
+    surveys.all(survey => not survey.is_of(lot))
+  }
+}
+
+spec fn is_least_limit(
+  limit: Int?,
+  sale: Sale,
+  stand: Str,
+  lot: Lot,
+  day: Date,
+  rank: Rank,
+) -> Bool {
+  later = sale.surveys_of(stand).filter(survey => survey.is_of(lot) and survey.date > day)
+  least = limit else return later.size == 0
+  later.all(survey => least <= limit_on(sale, stand, lot, day, survey.date, rank))
+    and later.any(survey => least == limit_on(sale, stand, lot, day, survey.date, rank))
+}
+
+// The days are in order, and include that of each of the stand's records.
+pub spec fn are_record_days(days: [Date], sale: Sale, stand: Str) -> Bool {
+  sale.surveys_of(stand).all(survey => days.has(survey.date))
+    and sale.harvests_in(stand).all(load => days.has(load.date))
+    and every at, day in days { days[..at].all(earlier => earlier < day) }
+}
+
+spec fn are_next(day: Date, next: Date, sale: Sale, stand: Str) -> Bool {
+  day < next
+    and sale.surveys_of(stand).all(survey => survey.date <= day or next <= survey.date)
+    and sale.harvests_in(stand).all(load => load.date <= day or next <= load.date)
+}
+
+spec fn visits_on(sale: Sale, stand: Str, day: Date) -> List<Survey> {
+  sale.surveys_of(stand).filter(survey => survey.date == day)
+}
+
+spec fn loads_on(sale: Sale, stand: Str, day: Date) -> List<Harvest> {
+  sale.harvests_in(stand).filter(load => load.date == day)
+}
+
+spec fn is_surveyed_on(sale: Sale, stand: Str, lot: Lot, day: Date) -> Bool {
+  any survey in sale.surveys_of(stand) { survey.date == day and survey.is_of(lot) }
+}
+
+// This is what the later surveys allow before the day's loads are cut.
+spec fn limits_morning(limit: Volumes?, sale: Sale, stand: Str, lot: Lot, day: Date) -> Bool {
+  every rank: Rank {
+    least = least_limit(sale, stand, lot, day, rank)
+    if limit is some(most) { least is some(n) and n == litres(most, rank) } else { least is none }
+  }
+}
+
+// And this is what they allow afterwards.
+spec fn limits_evening(limit: Volumes?, sale: Sale, stand: Str, lot: Lot, day: Date) -> Bool {
+  every rank: Rank {
+    least = least_limit(sale, stand, lot, day, rank)
+    cut = sale.loaded_from(loads_on(sale, stand, day), lot, rank)
+    if limit is some(most) {
+      least is some(n) and n == litres(most, rank) + cut
+    } else {
+      least is none
+    }
+  }
+}
+
+pub proof fn nothing_between(sale: Sale, stand: Str, days: [Date], at: Int) {
+  require are_record_days(days, sale, stand) and 0 <= at < days.size - 1
+  claim are_next(days[at], days[at + 1], sale, stand)
+}
+
+proof fn one_day_back(sale: Sale, stand: Str, lot: Lot, day: Date, next: Date, limit: Volumes?) {
+  require are_next(day, next, sale, stand)
+  require if is_surveyed_on(sale, stand, lot, next) {
+    limit is some(most) and every rank: Rank {
+      litres(most, rank) == corrected_on(sale, stand, lot, next, rank)
+    }
+  } else {
+    limits_morning(limit, sale, stand, lot, next)
+  }
+
+  claim limits_evening(limit, sale, stand, lot, day)
+
+  prove every rank: Rank { is_one_day_back(sale, stand, lot, day, next, rank) } by {
+    least_limit_back(sale, stand, lot, day, next, rank)
+  }
+}
+
+spec fn is_one_day_back(
+  sale: Sale,
+  stand: Str,
+  lot: Lot,
+  day: Date,
+  next: Date,
+  rank: Rank,
+) -> Bool {
+  least = least_limit(sale, stand, lot, day, rank)
+  cut = sale.loaded_from(loads_on(sale, stand, day), lot, rank)
+  if is_surveyed_on(sale, stand, lot, next) {
+    least is some(n) and n == corrected_on(sale, stand, lot, next, rank) + cut
+  } else if least_limit(sale, stand, lot, next, rank) is some(most) {
+    least is some(n) and n == most + cut
+  } else {
+    least is none
+  }
+}
+
+proof fn least_limit_back(sale: Sale, stand: Str, lot: Lot, day: Date, next: Date, rank: Rank) {
+  require are_next(day, next, sale, stand)
+  claim is_one_day_back(sale, stand, lot, day, next, rank)
+
+  spec cut = sale.loaded_from(loads_on(sale, stand, day), lot, rank)
+  prove limit_on(sale, stand, lot, next, next, rank) == found_on(sale, stand, lot, next, rank)
+  prove every survey in sale.surveys_of(stand) {
+    if survey.date > day {
+      limit_on(sale, stand, lot, day, survey.date, rank)
+        == limit_on(sale, stand, lot, next, survey.date, rank) + cut
+    }
+  } by {
+    limit_back(sale, stand, lot, day, next, survey.date, rank)
+  }
+}
+
+proof fn limit_back(
+  sale: Sale,
+  stand: Str,
+  lot: Lot,
+  day: Date,
+  next: Date,
+  later: Date,
+  rank: Rank,
+) {
+  require are_next(day, next, sale, stand) and next <= later
+  claim limit_on(sale, stand, lot, day, later, rank)
+    == limit_on(sale, stand, lot, next, later, rank)
+      + sale.loaded_from(loads_on(sale, stand, day), lot, rank)
+
+  loads_split(sale, sale.harvests_in(stand), lot, day, next, later, rank)
+}
+
+proof fn loads_split(
+  sale: Sale,
+  loads: [Harvest],
+  lot: Lot,
+  day: Date,
+  next: Date,
+  later: Date,
+  rank: Rank,
+) {
+  require day < next <= later and loads.all(load => load.date <= day or next <= load.date)
+  claim sale.loaded_from(loads.filter(load => day <= load.date < later), lot, rank)
+    == sale.loaded_from(loads.filter(load => next <= load.date < later), lot, rank)
+      + sale.loaded_from(loads.filter(load => load.date == day), lot, rank)
+
+  if loads.size > 0 {
+    loads_split(sale, loads[..loads.size - 1], lot, day, next, later, rank)
+  }
+}
+
+proof fn unsurveyed_is_nothing(sale: Sale, stand: Str, lot: Lot, day: Date) {
+  claim if not is_surveyed_on(sale, stand, lot, day) {
+    every rank: Rank { found_on(sale, stand, lot, day, rank) == 0 }
+  }
+}
+
+pub proof fn nothing_is_found(sale: Sale, stand: Str, lot: Lot, day: Date) {
+  require every survey in sale.surveys_of(stand) {
+    if survey.date == day { survey.damage.all(found => found.volume == 0) }
+  }
+
+  claim every rank: Rank { corrected_on(sale, stand, lot, day, rank) == 0 }
+}
+
+// There is never more wood from a worse grade on than from a better one.
+proof fn found_falls(sale: Sale, stand: Str, lot: Lot, day: Date) {
+  claim every rank: Rank {
+    every worse: Rank {
+      if worse >= rank {
+        found_on(sale, stand, lot, day, worse) <= found_on(sale, stand, lot, day, rank)
+      }
+    }
+  }
+}
+
+proof fn corrected_falls(sale: Sale, stand: Str, lot: Lot, day: Date, rank: Rank, worse: Rank) {
+  require worse >= rank
+  claim corrected_on(sale, stand, lot, day, worse) <= corrected_on(sale, stand, lot, day, rank)
+
+  found_falls(sale, stand, lot, day)
+  prove every survey in sale.surveys_of(stand) {
+    limit_on(sale, stand, lot, day, survey.date, worse)
+      <= limit_on(sale, stand, lot, day, survey.date, rank)
+  } by {
+    found_falls(sale, stand, lot, survey.date)
+  }
+}
+
+// Corrected volumes are still ones that a survey could have found, and no more than one did.
+pub proof fn is_a_finding(sale: Sale, stand: Str, lot: Lot, day: Date, corrected: [CubicMetres]) {
+  require every rank: Rank {
+    litres(corrected, rank) == corrected_on(sale, stand, lot, day, rank)
+  }
+
+  claim every rank: Rank { sale.has_surveyed(litres(corrected, rank), stand, lot, rank) }
+  claim every rank: Rank {
+    every worse: Rank {
+      if worse >= rank { litres(corrected, worse) <= litres(corrected, rank) }
+    }
+  } by {
+    corrected_falls(sale, stand, lot, day, rank, worse)
+  }
+}
