@@ -1,7 +1,7 @@
 // Corrects a lot's surveys by the later ones, since wood doesn't heal.
 import time { Date }
 import ./proofs/lists { greatest, smallest }
-import ./sale { Harvest, Lot, Sale, Survey }
+import ./sale { Harvest, Lot, Sale, SoldStand, Survey }
 import ./units { CubicMetres, Rank }
 
 part proofs/correction
@@ -73,8 +73,28 @@ spec fn is_finding(finding: Finding?, sale: Sale, stand: Str, lot: Lot, day: Dat
   }
 }
 
-// Takes the days that a stand has records for, in order, and those records.
+// Takes the days that a stand has records for, in order, and those records. Returns the findings of
+// each of its lots.
 pub fn findings(
+  sale: Sale,
+  stand: SoldStand,
+  days: [Date],
+  surveys_on: Map<Date, List<Survey>>,
+  harvests_on: Map<Date, List<Harvest>>,
+) -> List<Findings> {
+  proved require are_records(days, surveys_on, harvests_on, sale, stand.name)
+  claim result.size == stand.lots.size
+  claim every at, lot in stand.lots { are_findings(result[at], sale, stand.name, lot) }
+
+  var by_lot = List<Findings>()
+  for lot in stand.lots {
+    by_lot.push(findings_of(sale, proof_only(stand.name), lot, days, surveys_on, harvests_on))
+  }
+
+  by_lot
+}
+
+fn findings_of(
   sale: Sale,
   stand: ProofOnly<Text>,
   lot: Lot,
@@ -82,12 +102,7 @@ pub fn findings(
   surveys_on: Map<Date, List<Survey>>,
   harvests_on: Map<Date, List<Harvest>>,
 ) -> Findings {
-  proved require are_record_days(days, sale, stand)
-  proved require every day in days {
-    (surveys_on.get(day) else []) == visits_on(sale, stand, day)
-      and (harvests_on.get(day) else []) == loads_on(sale, stand, day)
-  }
-
+  proved require are_records(days, surveys_on, harvests_on, sale, stand)
   claim are_findings(result, sale, stand, lot)
 
   var by_day: Findings = Map()

@@ -1,9 +1,9 @@
 // Replays the surveys and harvests of one contracted stand, a day at a time.
 import json { Json }
 import time { Date }
-import ./correction { Finding, corrected_on }
+import ./correction { Findings, are_findings, corrected_on, found_on, litres, room }
 import ./infestation {
-  Infestation, dating_surveys, is_date_of_loss, was_infested, without_old_attacks,
+  Infestation, dating_surveys, is_date_of_loss, keeps_whole_days, was_infested, without_old_attacks,
 }
 import ./ledger {
   Downgrade, Ledger, Parcel, dropped_past, felled_from, felled_on, total_from, value, value_dropped,
@@ -49,7 +49,8 @@ pub spec fn follows_clause(
   ground: Ground,
 ) -> Bool {
   is_sellers = risk.is_sellers_risk(sale.contract.risk_passes, sale.contract.signed, happened)
-  is_date_of_loss(dating_surveys(sale, stand), found, happened)
+  was_infested(sale, stand, found)
+    and is_date_of_loss(dating_surveys(sale, stand), found, happened)
     and (ground == :missed_deadline or (ground.party == :seller) == is_sellers)
 }
 
@@ -169,21 +170,24 @@ pub fn replay(
   harvests_on = harvests.group_by(harvest => harvest.date)
   days = each_once_in_order(surveys_on.keys() + harvests_on.keys())
   prove correction.are_record_days(days, sale, stand.name)
-  name: ProofOnly<Text> = proof_only(stand.name)
-  findings =
-    stand.lots.map(lot => correction.findings(sale, name, lot, days, surveys_on, harvests_on))
+  proof correction.groups_are_records(days, surveys_on, harvests_on, sale, stand.name)
+  findings = correction.findings(sale, stand, days, surveys_on, harvests_on)
 
   // A missed deadline outlasts its wood, until a survey has seen what spread from that.
   var missed: Date? = none
   for done, day in days {
     invariant have_replayed(lots, sale, stand, days[..done])
+    invariant every history in lots { history.stays_within_latest(sale, days[..done]) }
+    invariant done == days.size or is_still_missed(missed, sale, stand.name, lots, days[done])
 
     prove every earlier in days[..done] { earlier < day }
     visits = surveys_on.get(day) else []
     loads = harvests_on.get(day) else []
+    prove loads == sale.harvests_in(stand.name).filter(harvest => harvest.date == day)
     deadline = missed else earliest_deadline(stand, lots)
+    proof late_this_morning(sale, stand, lots, day, missed, deadline)
     missed = if deadline < day and visits.is_empty() { deadline } else { none }
-    proof late_this_morning(sale, stand, lots, day, deadline)
+    proof keeps_whole_days(sale, stand.name, day, visits)
     terms = if infestation is some(attack) and attack.began <= day {
       terms_on(sale, Timing { happened: attack.date_of_loss(day, visits), found: day, deadline })
     } else {
@@ -195,6 +199,18 @@ pub fn replay(
     spec morning = lots
     replay_day(edit lots, sale, day, findings, loads, terms)
     proof one_more_day(sale, stand, morning, lots, days[..done], day, terms)
+    prove lots.is_empty() or was_late(sale, lots, stand.name, day) == (deadline < day)
+    proof day_stays_within_latest(sale, stand, morning, lots, days[..done], day, terms)
+    prove if done + 1 < days.size {
+      is_still_missed(missed, sale, stand.name, lots, days[done + 1])
+    } by {
+      correction.nothing_between(sale, stand.name, days, done)
+      late_next_morning(sale, stand.name, lots, day, days[done + 1], deadline, missed)
+    }
+  }
+
+  prove every history in lots { history.is_complete(sale, stand) } by {
+    all_days_complete(sale, stand, history, days)
   }
 
   lots
@@ -212,7 +228,7 @@ fn replay_day(
   edit lots: List<LotHistory>,
   sale: Sale,
   day: Date,
-  findings: [Map<Date, Finding>],
+  findings: [Findings],
   harvests: [Harvest],
   terms: Terms?,
 ) {
@@ -220,20 +236,26 @@ fn replay_day(
     history.fits(sale) and is_one_day(sale, history.stand, day, harvests, terms)
   }
 
+  proved require findings.size == lots.size
+    and every at, history in lots { are_findings(findings[at], sale, history.stand, history.lot) }
+
   spec morning = old lots
   claim lots.size == morning.size
   claim if succeeds {
     every at, history in lots {
       history.fits(sale)
         and history.is_evening_of(morning[at], day, harvests, terms)
-        and history.counts(sale, day)
+        and (terms is none or history.heeds_surveys(sale, morning[at], day, harvests))
     }
   }
 
   // Surveys come first. Otherwise wood that was surveyed and then cut on the same day would be
   // downgraded by both records.
   for next, edit lot in lots {
-    invariant every history in lots[..next] { history.counts(sale, day) }
+    invariant terms is none or every at, history in lots[..next] {
+      history.heeds_surveys(sale, morning[at], day, harvests)
+    }
+
     invariant every at, history in lots {
       if at < next {
         history.fits(sale) and history.is_evening_of(morning[at], day, harvests, terms)
@@ -242,15 +264,12 @@ fn replay_day(
       }
     }
 
-    if findings[next].get(day) is some(finding) {
-      if finding.reported > lot.ledger.standing_from(0) {
-        fail lot.problem("survey of {lot.stand} on {day}", :more_than_stands)
-      }
-
-      if terms is some(today) { lot.apply_finding(sale, finding, today) }
-    }
-
+    lot.apply_surveys(sale, findings[next], day, terms)
+    spec surveyed = lot
     lot.apply_harvests(sale, harvests, day, terms)
+    prove if terms is not none { lot.heeds_surveys(sale, morning[next], day, harvests) } by {
+      surveys_then_loads(sale, morning[next], surveyed, lot, day, harvests)
+    }
   }
 }
 
@@ -307,18 +326,44 @@ fn LotHistory.problem(self, record: Str, reason: problem.Reason) -> Problem {
   Problem { subject: "{record}, {@lot.species} {@lot.grade}", reason }
 }
 
-fn LotHistory.apply_finding(edit self, sale: Sale, finding: Finding, terms: Terms) {
-  proved require terms.fit(sale, @stand) and @fits(sale)
+fn LotHistory.apply_surveys(edit self, sale: Sale, findings: Findings, day: Date, terms: Terms?) {
+  proved require @fits(sale) and are_findings(findings, sale, @stand, @lot)
+  proved require if terms is some(today) { today.timing.found == day and today.fit(sale, @stand) }
   claim if succeeds { @fits(sale) and @undoes_nothing_of(old self) }
-  claim if succeeds { @counts(sale, terms.timing.found) }
+  claim if succeeds and terms is not none {
+    every rank: Rank {
+      if rank > @ledger.contracted.rank {
+        total_from(@ledger.standing, rank) == (old self).once_surveyed(sale, day, rank)
+      }
+    }
+  }
+
   claim @ledger.felled == old @ledger.felled
-  claim @ledger.has_same_delays(old @ledger, terms.timing.found)
-    and are_judged_on(terms, @losses, old @losses)
+  claim @ledger.has_same_delays(old @ledger, day) and are_judged_on(terms, @losses, old @losses)
+
+  finding = findings.get(day) else return
+  if finding.reported > @ledger.standing_from(0) {
+    fail @problem("survey of {@stand} on {day}", :more_than_stands)
+  }
+
+  today = terms else return
+  corrected = finding.corrected
+  proof correction.is_a_finding(sale, @stand, @lot, day, corrected)
 
   // With the worst grade first, wood that has fallen two grades is one loss and not two.
-  for rank in reverse @ledger.contracted.rank + 1..finding.corrected.size {
-    volume = finding.corrected[rank]
-    if volume > 0 { @downgrade(sale, Extent { rank, volume }, terms) }
+  var worse: CubicMetres = 0
+  for rank in reverse @ledger.contracted.rank + 1..corrected.size {
+    invariant @is_accounted_for(sale) and worse.units == litres(corrected, rank)
+    invariant every from: Rank {
+      before = total_from(old @ledger.standing, from)
+      total_from(@ledger.standing, from) == max(before, litres(corrected, max(from, rank)))
+    }
+
+    if corrected[rank] > worse {
+      @downgrade(sale, Extent { rank, volume: corrected[rank] }, today)
+    }
+
+    worse = corrected[rank]
   }
 }
 
@@ -330,6 +375,8 @@ fn LotHistory.apply_harvests(edit self, sale: Sale, harvests: [Harvest], day: Da
   claim if succeeds {
     @fits(sale) and @is_evening_of(old self, day, harvests, terms)
   }
+
+  claim if succeeds and terms is not none { @is_cleared_by(sale, old self, harvests) }
 
   // With the best grade first, a worse load can't use up the wood that a better one names.
   loads = harvests
@@ -346,12 +393,20 @@ fn LotHistory.apply_harvests(edit self, sale: Sale, harvests: [Harvest], day: Da
     recorded_on(in_order, @lot, date) == recorded_on(harvests, @lot, date)
   }
 
+  prove every from: Rank {
+    sale.loaded_from(in_order, @lot, from) == sale.loaded_from(harvests, @lot, from)
+  }
+
   for at, (rank, harvest) in loads {
     invariant @fits(sale) and @is_evening_of(old self, day, in_order[..at], terms)
+    invariant terms is none or @is_cleared_by(sale, old self, in_order[..at])
 
     spec before = self
     @apply_load(sale, harvest, rank, terms)
     proof one_more_load(old self, before, self, day, in_order[..at], harvest, terms)
+    prove if terms is not none { @is_cleared_by(sale, old self, in_order[..at] + [harvest]) } by {
+      load_clears(sale, old self, before, self, in_order[..at], harvest, rank)
+    }
   }
 }
 
@@ -365,6 +420,8 @@ fn LotHistory.apply_load(edit self, sale: Sale, harvest: Harvest, rank: Rank, te
   claim if succeeds {
     @fits(sale) and @is_evening_of(old self, harvest.date, [harvest], terms)
   }
+
+  claim if succeeds { @has_given_up(old self, harvest.volume.units, rank) }
 
   extent = Extent { rank, volume: @ledger.standing_from(rank + 1) + harvest.volume }
   if extent.volume > @ledger.standing_from(0) {

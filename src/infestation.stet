@@ -34,6 +34,10 @@ pub fn without_old_attacks(surveys: [Survey], signed: Date) -> List<Survey> {
 
   clean_days = surveys.filter(survey => survey.is_clean()).map(survey => survey.date)
   ended = clean_days.filter(day => day <= signed).max()
+  prove every survey in surveys {
+    is_of_old_attack(survey, surveys, signed) == (ended is some(day) and survey.date < day)
+  }
+
   surveys.filter(survey => not (ended is some(day) and survey.date < day))
 }
 
@@ -67,6 +71,14 @@ spec fn is_dated_by(surveys: [Survey], found: Date, happened: Date) -> Bool {
   }
 }
 
+// These are the day's own among the dating surveys. That only matters once an earlier one exists.
+pub spec fn are_visits_on(visits: [Survey], day: Date, surveys: [Survey]) -> Bool {
+  if surveys.any(survey => survey.date < day) {
+    visits.all(visit => visit.date == day and surveys.has(visit))
+      and surveys.all(survey => survey.date != day or visits.has(survey))
+  }
+}
+
 // Takes the dating surveys of one stand, and returns none if it's healthy.
 pub fn Infestation.of(surveys: [Survey]) -> Infestation? {
   claim if result is some(attack) {
@@ -75,29 +87,68 @@ pub fn Infestation.of(surveys: [Survey]) -> Infestation? {
 
   claim if result is some(attack) {
     every found: Date {
-      visits = surveys.filter(survey => survey.date == found)
-      is_date_of_loss(surveys, found, attack.date_of_loss(found, visits))
+      every visits: List<Survey> {
+        if are_visits_on(visits, found, surveys) {
+          is_date_of_loss(surveys, found, attack.date_of_loss(found, visits))
+        }
+      }
     }
   }
 
   claim every survey in surveys {
-    if survey.looks_back() and survey.damage.any(found => found.volume != 0) {
-      result is some(attack) and attack.began <= survey.date
+    every day: Date {
+      if survey.looks_back() and shows_beetles_by(survey, day) {
+        result is some(attack) and attack.began <= day
+      }
     }
   }
 
   starts = surveys.filter(finds_beetles).map(survey => survey.infested_since else survey.date)
   first_graded = surveys.filter(finds_damage).map(survey => survey.date).min()
-  Infestation { began: try starts.min(), first_graded }
+  prove every found: Date {
+    (first_graded is some(first) and found > first)
+      == surveys.any(survey => survey.date < found and survey.damage.any(one => one.volume != 0))
+  }
+
+  attack = Infestation { began: try starts.min(), first_graded }
+  prove every survey in surveys {
+    if finds_beetles(survey) { attack.began <= (survey.infested_since else survey.date) }
+  }
+
+  attack
 }
 
 // Returns the day on which a loss counts as having happened, given the surveys of the day it was
 // found. The first damage to be graded is the attack itself. Later damage may be new, so it's only
 // backdated if one of those surveys says so.
 pub fn Infestation.date_of_loss(self, found: Date, visits: [Survey]) -> Date {
+  claim if @first_graded is some(first) and found > first {
+    is_dated_by(visits, found, result)
+  } else {
+    result == @began
+  }
+
   if @first_graded is some(first) and found > first {
     visits.filter_map(survey => survey.infested_since).min() else found
   } else {
     @began
   }
+}
+
+pub proof fn lasts(sale: Sale, stand: Str, day: Date) {
+  claim every earlier: Date {
+    if earlier <= day and was_infested(sale, stand, earlier) { was_infested(sale, stand, day) }
+  }
+}
+
+pub proof fn finds_nothing_before(sale: Sale, stand: Str, survey: Survey) {
+  require dating_surveys(sale, stand).has(survey) and not was_infested(sale, stand, survey.date)
+  claim every other in sale.surveys_of(stand) {
+    if other.date == survey.date { other.damage.all(found => found.volume == 0) }
+  }
+}
+
+pub proof fn keeps_whole_days(sale: Sale, stand: Str, day: Date, visits: [Survey]) {
+  require visits == sale.surveys_of(stand).filter(survey => survey.date == day)
+  claim are_visits_on(visits, day, dating_surveys(sale, stand))
 }

@@ -4,7 +4,7 @@ import time { Date }
 import ./correction { corrected_on, found_on }
 import ./cutting { Cut, Deadline, Harvested, harvested_from, harvested_on, listed_from }
 import ./history { Loss, are_all_sellers, fallen_to, follows_clause, is_due_on, sellers_value }
-import ./infestation { was_infested }
+import ./infestation { dating_surveys, was_infested }
 import ./pricing { to_cents }
 import ./sale { Lot, Sale, SoldStand, lots_in, recorded_on }
 import ./substitutes { Offer, offered_or_short, owed_for }
@@ -96,9 +96,9 @@ pub spec fn Account.stays_within_latest_survey(self, sale: Sale) -> Bool {
 }
 
 // Nor is a survey ignored: the losses take at least as much wood down to a grade as each one found,
-// once the later ones have corrected it.
+// once the later ones have corrected it. This leaves out those of an attack that has ended.
 pub spec fn Account.counts_every_survey(self, sale: Sale) -> Bool {
-  every survey in sale.surveys_of(@stand.name) {
+  every survey in dating_surveys(sale, @stand.name) {
     every rank: Rank {
       if rank > sale.rank(@lot.grade) {
         fallen_to(sale, @losses, rank) >= corrected_on(sale, @stand.name, @lot, survey.date, rank)

@@ -182,13 +182,13 @@ pub fn Sale.salvage_price(self, species: Str, grade: Str) -> Price? {
 
 // No species has a higher salvage price for a worse grade than for a better one.
 pub spec fn Sale.has_falling_prices(self) -> Bool {
-  every better in @salvage_prices {
-    every worse in @salvage_prices {
-      if worse.species == better.species and @rank(worse.grade) > @rank(better.grade) {
-        worse.price <= better.price
-      }
-    }
-  }
+  every better in @salvage_prices { @salvage_prices.all(worse => not @rises(better, worse)) }
+}
+
+pub spec fn Sale.rises(self, better: SalvagePrice, worse: SalvagePrice) -> Bool {
+  worse.species == better.species
+    and @rank(worse.grade) > @rank(better.grade)
+    and worse.price > better.price
 }
 
 // The price is at least the agreed one, or the salvage price of a grade that the lot's wood could

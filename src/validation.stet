@@ -171,15 +171,22 @@ fn check_clause(contract: Contract) {
 fn check_price_order(sale: Sale) {
   claim succeeds == sale.has_falling_prices()
 
-  for species, listed in sale.salvage_prices.group_by(one => one.species) {
-    ranked = listed.map(one => (sale.rank_of(one.grade), one))
-    for (rank, better) in ranked {
-      for (lower, worse) in ranked {
-        if lower > rank and worse.price > better.price {
-          subject = "salvage prices of {species} {better.grade} and {worse.grade}"
-          fail Problem { subject, reason: :rising_price }
-        }
-      }
+  ranked = sale.salvage_prices.map(one => (sale.rank_of(one.grade), one))
+  by_species = ranked.group_by(((_, one)) => one.species)
+  for at, (rank, better) in ranked {
+    invariant every done in sale.salvage_prices[..at] {
+      sale.salvage_prices.all(worse => not sale.rises(done, worse))
+    }
+
+    listed = by_species[better.species]
+    dearer = listed.first_where(((lower, one)) => lower > rank and one.price > better.price)
+    if dearer is some((_, worse)) {
+      subject = "salvage prices of {better.species} {better.grade} and {worse.grade}"
+      fail Problem { subject, reason: :rising_price }
+    }
+
+    prove every other, worse in sale.salvage_prices { not sale.rises(better, worse) } by {
+      prove if worse.species == better.species { listed.has(ranked[other]) }
     }
   }
 }

@@ -38,6 +38,21 @@ pub spec fn are_record_days(days: [Date], sale: Sale, stand: Str) -> Bool {
     and every at, day in days { days[..at].all(earlier => earlier < day) }
 }
 
+spec fn are_records(
+  days: [Date],
+  surveys_on: Map<Date, List<Survey>>,
+  harvests_on: Map<Date, List<Harvest>>,
+  sale: Sale,
+  stand: Str,
+) -> Bool {
+  opaque
+
+  are_record_days(days, sale, stand) and every day in days {
+    (surveys_on.get(day) else []) == visits_on(sale, stand, day)
+      and (harvests_on.get(day) else []) == loads_on(sale, stand, day)
+  }
+}
+
 spec fn are_next(day: Date, next: Date, sale: Sale, stand: Str) -> Bool {
   day < next
     and sale.surveys_of(stand).all(survey => survey.date <= day or next <= survey.date)
@@ -74,6 +89,33 @@ spec fn limits_evening(limit: Volumes?, sale: Sale, stand: Str, lot: Lot, day: D
     } else {
       least is none
     }
+  }
+}
+
+pub proof fn groups_are_records(
+  days: [Date],
+  surveys_on: Map<Date, List<Survey>>,
+  harvests_on: Map<Date, List<Harvest>>,
+  sale: Sale,
+  stand: Str,
+) {
+  spec surveys = sale.surveys_of(stand)
+  spec harvests = sale.harvests_in(stand)
+
+  require are_record_days(days, sale, stand)
+  require surveys.all(survey => surveys_on.has(survey.date))
+  require harvests.all(load => harvests_on.has(load.date))
+  require every day, group in surveys_on { group == surveys.filter(survey => survey.date == day) }
+  require every day, group in harvests_on { group == harvests.filter(load => load.date == day) }
+
+  claim are_records(days, surveys_on, harvests_on, sale, stand)
+
+  prove every day in days { (surveys_on.get(day) else []) == visits_on(sale, stand, day) } by {
+    cases surveys_on.has(day)
+  }
+
+  prove every day in days { (harvests_on.get(day) else []) == loads_on(sale, stand, day) } by {
+    cases harvests_on.has(day)
   }
 }
 
@@ -221,5 +263,130 @@ pub proof fn is_a_finding(sale: Sale, stand: Str, lot: Lot, day: Date, corrected
     }
   } by {
     corrected_falls(sale, stand, lot, day, rank, worse)
+  }
+}
+
+// What the lot's last survey finds, plus the loads before it that these days don't include.
+pub spec fn room(sale: Sale, stand: Str, lot: Lot, days: [Date], last: Date, rank: Rank) -> Int {
+  opaque
+
+  claim result >= 0
+
+  found_on(sale, stand, lot, last, rank)
+    + sale.loaded_from(to_come(sale.harvests_in(stand), days, last), lot, rank)
+}
+
+spec fn to_come(loads: [Harvest], days: [Date], last: Date) -> List<Harvest> {
+  loads.filter(load => not days.has(load.date) and load.date < last)
+}
+
+// The day's finding fits in the room before the latest survey, and only its loads use that up.
+pub proof fn room_after(sale: Sale, stand: Str, lot: Lot, days: [Date], day: Date, latest: Survey) {
+  require sale.surveys_of(stand).has(latest) and sale.is_latest(latest, lot)
+  require days.all(earlier => earlier < day)
+
+  spec last = latest.date
+  claim every rank: Rank {
+    corrected_on(sale, stand, lot, day, rank) <= room(sale, stand, lot, days, last, rank)
+  } by {
+    finding_has_room(sale, stand, lot, days, day, latest, rank)
+  }
+
+  claim every rank: Rank {
+    every worse: Rank {
+      if worse >= rank {
+        room(sale, stand, lot, days, last, worse)
+          <= room(sale, stand, lot, days + [day], last, rank)
+            + sale.loaded_from(loads_on(sale, stand, day), lot, worse)
+      }
+    }
+  } by {
+    loads_use_room(sale, stand, lot, days, day, last, rank, worse)
+  }
+}
+
+proof fn finding_has_room(
+  sale: Sale,
+  stand: Str,
+  lot: Lot,
+  days: [Date],
+  day: Date,
+  latest: Survey,
+  rank: Rank,
+) {
+  require sale.surveys_of(stand).has(latest) and sale.is_latest(latest, lot)
+  require days.all(earlier => earlier < day)
+  claim corrected_on(sale, stand, lot, day, rank) <= room(sale, stand, lot, days, latest.date, rank)
+
+  unsurveyed_is_nothing(sale, stand, lot, day)
+  prove limit_on(sale, stand, lot, day, latest.date, rank)
+      <= room(sale, stand, lot, days, latest.date, rank) by {
+    fewer_loads(sale, sale.harvests_in(stand), lot, days, day, latest.date, rank)
+  }
+}
+
+proof fn fewer_loads(
+  sale: Sale,
+  loads: [Harvest],
+  lot: Lot,
+  days: [Date],
+  day: Date,
+  last: Date,
+  rank: Rank,
+) {
+  require days.all(earlier => earlier < day)
+  claim sale.loaded_from(loads.filter(load => day <= load.date < last), lot, rank)
+    <= sale.loaded_from(to_come(loads, days, last), lot, rank)
+
+  if loads.size > 0 {
+    fewer_loads(sale, loads[..loads.size - 1], lot, days, day, last, rank)
+  }
+}
+
+proof fn loads_use_room(
+  sale: Sale,
+  stand: Str,
+  lot: Lot,
+  days: [Date],
+  day: Date,
+  last: Date,
+  rank: Rank,
+  worse: Rank,
+) {
+  require worse >= rank
+  claim room(sale, stand, lot, days, last, worse)
+    <= room(sale, stand, lot, days + [day], last, rank)
+      + sale.loaded_from(loads_on(sale, stand, day), lot, worse)
+
+  found_falls(sale, stand, lot, last)
+  loads_come(sale, sale.harvests_in(stand), lot, days, day, last, rank, worse)
+}
+
+proof fn loads_come(
+  sale: Sale,
+  loads: [Harvest],
+  lot: Lot,
+  days: [Date],
+  day: Date,
+  last: Date,
+  rank: Rank,
+  worse: Rank,
+) {
+  require worse >= rank
+  claim sale.loaded_from(to_come(loads, days, last), lot, worse)
+    <= sale.loaded_from(to_come(loads, days + [day], last), lot, rank)
+      + sale.loaded_from(loads.filter(load => load.date == day), lot, worse)
+
+  if loads.size > 0 {
+    loads_come(sale, loads[..loads.size - 1], lot, days, day, last, rank, worse)
+  }
+}
+
+pub proof fn no_room_is_left(sale: Sale, stand: Str, lot: Lot, days: [Date]) {
+  require are_record_days(days, sale, stand)
+  claim every last: Date {
+    every rank: Rank {
+      room(sale, stand, lot, days, last, rank) == found_on(sale, stand, lot, last, rank)
+    }
   }
 }

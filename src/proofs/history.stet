@@ -52,8 +52,7 @@ spec fn LotHistory.has_right_deadline(self, sale: Sale, parcel: Parcel) -> Bool 
 }
 
 spec fn Terms.fit(self, sale: Sale, stand: Str) -> Bool {
-  was_infested(sale, stand, @timing.found)
-    and follows_clause(sale, stand, @timing.happened, @timing.found, @ground)
+  follows_clause(sale, stand, @timing.happened, @timing.found, @ground)
     and @salvage_by.day_number()
       == min(sale.contract.salvage_ends(@timing.found), last_date.day_number())
 }
@@ -68,6 +67,66 @@ spec fn LotHistory.counts(self, sale: Sale, day: Date) -> Bool {
   every rank: Rank {
     if rank > @ledger.contracted.rank {
       corrected_on(sale, @stand, @lot, day, rank) <= @reached(rank)
+    }
+  }
+}
+
+// The litres at this grade or a worse one that the day's surveys leave standing.
+spec fn LotHistory.once_surveyed(self, sale: Sale, day: Date, rank: Rank) -> Int {
+  max(total_from(@ledger.standing, rank), corrected_on(sale, @stand, @lot, day, rank))
+}
+
+// A load of this rank takes damaged wood first, but leaves what is worse than itself.
+spec fn LotHistory.has_given_up(self, before: LotHistory, cut: Int, rank: Rank) -> Bool {
+  every from: Rank {
+    any worse: Rank {
+      worse >= from and @has_left(before, if worse <= rank { cut } else { 0 }, from, worse)
+    }
+  }
+}
+
+spec fn LotHistory.has_left(self, before: LotHistory, cut: Int, rank: Rank, worse: Rank) -> Bool {
+  total_from(@ledger.standing, rank) + cut <= total_from(before.ledger.standing, worse)
+}
+
+// The damage at each grade is no more than the loads leave of that grade, or of some worse one.
+spec fn LotHistory.is_cleared_by(self, sale: Sale, before: LotHistory, loads: [Harvest]) -> Bool {
+  every rank: Rank {
+    left = total_from(@ledger.standing, rank)
+    left == 0 or any worse: Rank {
+      worse >= rank and @has_left(before, sale.loaded_from(loads, @lot, worse), rank, worse)
+    }
+  }
+}
+
+// The day's surveys count in full, and leave no more than that once its loads are gone.
+spec fn LotHistory.heeds_surveys(
+  self,
+  sale: Sale,
+  morning: LotHistory,
+  day: Date,
+  loads: [Harvest],
+) -> Bool {
+  opaque
+
+  @counts(sale, day) and every rank: Rank {
+    left = total_from(@ledger.standing, rank)
+    rank <= @ledger.contracted.rank or left == 0 or any worse: Rank {
+      worse >= rank
+        and left + sale.loaded_from(loads, @lot, worse) <= morning.once_surveyed(sale, day, worse)
+    }
+  }
+}
+
+// Once these days are done, the loads still to come leave no more than the latest survey finds.
+spec fn LotHistory.stays_within_latest(self, sale: Sale, days: [Date]) -> Bool {
+  opaque
+
+  every survey in sale.surveys_of(@stand) {
+    every rank: Rank {
+      if sale.is_latest(survey, @lot) and rank > @ledger.contracted.rank {
+        total_from(@ledger.standing, rank) <= room(sale, @stand, @lot, days, survey.date, rank)
+      }
     }
   }
 }
@@ -88,10 +147,21 @@ pub spec fn LotHistory.is_complete(self, sale: Sale, stand: SoldStand) -> Bool {
   claim if result { @stand == stand.name }
 
   @follows(sale, stand)
-    and sale.surveys_of(@stand).all(survey => @counts(sale, survey.date))
+    and dating_surveys(sale, @stand).all(survey => @counts(sale, survey.date))
+    and @matches_latest(sale)
     and every day: Date {
       felled_on(@ledger.felled, day) == recorded_on(sale.harvests_in(@stand), @lot, day)
     }
+}
+
+spec fn LotHistory.matches_latest(self, sale: Sale) -> Bool {
+  every survey in sale.surveys_of(@stand) {
+    every rank: Rank {
+      if sale.is_latest(survey, @lot) and rank > @ledger.contracted.rank {
+        total_from(@ledger.standing, rank) <= found_on(sale, @stand, @lot, survey.date, rank)
+      }
+    }
+  }
 }
 
 // There is one complete history for each lot of these stands, in their order.
@@ -125,7 +195,9 @@ spec fn have_replayed(lots: [LotHistory], sale: Sale, stand: SoldStand, days: [D
 }
 
 spec fn LotHistory.counts_surveys_on(self, days: [Date], sale: Sale) -> Bool {
-  every day in days { @counts(sale, day) }
+  every day in days {
+    if was_infested(sale, @stand, day) { @counts(sale, day) }
+  }
 }
 
 // These are the stand's harvests for the day, and terms that suit its surveys.
@@ -162,6 +234,7 @@ spec fn LotHistory.is_evening_of(
     and @ledger.has_same_delays(morning.ledger, day)
     and are_judged_on(terms, @losses, morning.losses)
     and @ledger.felled.all(cut => cut.date == day or morning.ledger.felled.has(cut))
+    and morning.ledger.felled.all(cut => @ledger.felled.has(cut))
     and every date: Date {
       felled_on(@ledger.felled, date)
         == felled_on(morning.ledger.felled, date) + recorded_on(harvests, @lot, date)
@@ -183,18 +256,59 @@ spec fn is_earliest_deadline(day: Date, stand: SoldStand, lots: [LotHistory]) ->
       or lots.any(lot => lot.ledger.standing.any(parcel => day == parcel.due)))
 }
 
-// The earliest deadline of the standing wood tells if the buyer is late, as nothing is cut yet
-// today.
+// The buyer is late that morning if there is a missed deadline, and otherwise isn't late for any
+// wood that has been cut.
+spec fn is_still_missed(
+  missed: Date?,
+  sale: Sale,
+  stand: Str,
+  lots: [LotHistory],
+  day: Date,
+) -> Bool {
+  if missed is some(deadline) {
+    deadline < day and (lots.is_empty() or was_late(sale, lots, stand, day))
+  } else {
+    lots.all(history => not history.awaits_survey(sale, day))
+  }
+}
+
+// Unless one is still missed, the earliest deadline of the standing wood tells if the buyer is
+// late, as nothing is cut yet today.
 proof fn late_this_morning(
   sale: Sale,
   stand: SoldStand,
   lots: [LotHistory],
   day: Date,
+  missed: Date?,
   deadline: Date,
 ) {
-  require follow_stand(lots, sale, stand) and is_earliest_deadline(deadline, stand, lots)
+  require follow_stand(lots, sale, stand) and is_still_missed(missed, sale, stand.name, lots, day)
+  require missed == deadline or (missed is none and is_earliest_deadline(deadline, stand, lots))
   require every history in lots { history.ledger.felled.all(cut => cut.date < day) }
   claim lots.is_empty() or was_late(sale, lots, stand.name, day) == (deadline < day)
+}
+
+// Wood that was overdue today is either still standing or was cut, so only a survey ends the delay.
+proof fn late_next_morning(
+  sale: Sale,
+  stand: Str,
+  lots: [LotHistory],
+  day: Date,
+  next: Date,
+  deadline: Date,
+  missed: Date?,
+) {
+  spec is_surveyed = sale.surveys_of(stand).any(survey => survey.date == day)
+
+  require day < next and sale.surveys_of(stand).all(one => one.date <= day or next <= one.date)
+  require every history in lots {
+    history.stand == stand and history.ledger.felled.all(cut => cut.date <= day)
+  }
+
+  require lots.is_empty() or was_late(sale, lots, stand, day) == (deadline < day)
+  require if deadline < day and not is_surveyed { missed == deadline } else { missed is none }
+
+  claim is_still_missed(missed, sale, stand, lots, next)
 }
 
 proof fn one_more_day(
@@ -211,8 +325,11 @@ proof fn one_more_day(
   require have_replayed(morning, sale, stand, days) and days.all(earlier => earlier < day)
   require follow_stand(lots, sale, stand) and lots.size == morning.size
   require every at, history in lots {
-    history.is_evening_of(morning[at], day, loads, terms) and history.counts(sale, day)
+    history.is_evening_of(morning[at], day, loads, terms)
+      and (terms is none or history.heeds_surveys(sale, morning[at], day, loads))
   }
+
+  require terms is not none or not was_infested(sale, stand.name, day)
 
   require if terms is some(today) and not lots.is_empty() {
     today.timing.found == day
@@ -220,6 +337,12 @@ proof fn one_more_day(
   }
 
   claim have_replayed(lots, sale, stand, days + [day])
+  claim every history in lots {
+    history.losses.all(loss => loss.found <= day)
+      and history.ledger.felled.all(cut => cut.date <= day)
+  }
+
+  claim was_late(sale, lots, stand.name, day) == was_late(sale, morning, stand.name, day)
 
   day_keeps_blame(sale, stand.name, morning, lots, day, loads, terms)
   prove every at, history in lots {
@@ -254,6 +377,7 @@ proof fn day_keeps_blame(
   }
 
   claim blame_delays(sale, lots)
+  claim was_late(sale, lots, stand, day) == was_late(sale, morning, stand, day)
 
   prove every date: Date {
     if date <= day {
@@ -302,6 +426,153 @@ proof fn one_more_load(
   require before.is_evening_of(morning, day, earlier, terms)
   require after.is_evening_of(before, day, [load], terms)
   claim after.is_evening_of(morning, day, earlier + [load], terms)
+}
+
+proof fn load_clears(
+  sale: Sale,
+  morning: LotHistory,
+  before: LotHistory,
+  after: LotHistory,
+  earlier: [Harvest],
+  load: Harvest,
+  rank: Rank,
+) {
+  require after.lot == before.lot and before.is_cleared_by(sale, morning, earlier)
+  require after.has_given_up(before, load.volume.units, rank)
+  require if load.cut_as is some(grade) { sale.rank(grade) <= rank }
+  claim after.is_cleared_by(sale, morning, earlier + [load])
+
+  prove every worse: Rank {
+    sale.loaded_from(earlier + [load], after.lot, worse)
+      <= sale.loaded_from(earlier, after.lot, worse)
+        + if worse <= rank { load.volume.units } else { 0 }
+  }
+
+  prove every from: Rank {
+    every between: Rank {
+      every worse: Rank {
+        if between <= worse
+            and after.has_left(
+              before,
+              if between <= rank { load.volume.units } else { 0 },
+              from,
+              between,
+            )
+            and before.has_left(
+              morning,
+              sale.loaded_from(earlier, after.lot, worse),
+              between,
+              worse,
+            ) {
+          after.has_left(morning, sale.loaded_from(earlier + [load], after.lot, worse), from, worse)
+        }
+      }
+    }
+  }
+}
+
+proof fn surveys_then_loads(
+  sale: Sale,
+  morning: LotHistory,
+  surveyed: LotHistory,
+  evening: LotHistory,
+  day: Date,
+  loads: [Harvest],
+) {
+  require evening.stand == morning.stand and evening.lot == morning.lot
+  require every rank: Rank {
+    if rank > evening.ledger.contracted.rank {
+      total_from(surveyed.ledger.standing, rank) == morning.once_surveyed(sale, day, rank)
+    }
+  }
+
+  require evening.is_cleared_by(sale, surveyed, loads) and evening.undoes_nothing_of(surveyed)
+  claim evening.heeds_surveys(sale, morning, day, loads)
+}
+
+proof fn day_stays_within_latest(
+  sale: Sale,
+  stand: SoldStand,
+  morning: [LotHistory],
+  lots: [LotHistory],
+  days: [Date],
+  day: Date,
+  terms: Terms?,
+) {
+  spec loads = sale.harvests_in(stand.name).filter(harvest => harvest.date == day)
+
+  require follow_stand(morning, sale, stand) and follow_stand(lots, sale, stand)
+  require days.all(earlier => earlier < day)
+  require every history in morning { history.stays_within_latest(sale, days) }
+  require every history in lots { history.losses.all(loss => loss.found <= day) }
+  require terms is not none or not was_infested(sale, stand.name, day)
+  require terms is none
+    or every at, history in lots { history.heeds_surveys(sale, morning[at], day, loads) }
+
+  claim every history in lots { history.stays_within_latest(sale, days + [day]) }
+
+  prove every at, history in lots { history.stays_within_latest(sale, days + [day]) } by {
+    if terms is none {
+      prove history.losses.size == 0 by { infestation.lasts(sale, stand.name, day) }
+      no_loss_is_within_latest(sale, history, days + [day])
+    } else {
+      lot_stays_within_latest(sale, morning[at], history, days, day)
+    }
+  }
+}
+
+proof fn no_loss_is_within_latest(sale: Sale, history: LotHistory, days: [Date]) {
+  require history.losses.size == 0 and history.has_one_loss_per_fall(sale)
+  claim history.stays_within_latest(sale, days)
+}
+
+proof fn lot_stays_within_latest(
+  sale: Sale,
+  morning: LotHistory,
+  history: LotHistory,
+  days: [Date],
+  day: Date,
+) {
+  spec stand = history.stand
+  spec loads = sale.harvests_in(stand).filter(harvest => harvest.date == day)
+
+  require morning.stand == stand and morning.lot == history.lot
+  require morning.ledger.contracted.rank == history.ledger.contracted.rank
+  require days.all(earlier => earlier < day) and morning.stays_within_latest(sale, days)
+  require history.heeds_surveys(sale, morning, day, loads)
+
+  claim history.stays_within_latest(sale, days + [day])
+
+  prove every survey in sale.surveys_of(stand) {
+    every rank: Rank {
+      if sale.is_latest(survey, history.lot) and rank > history.ledger.contracted.rank {
+        total_from(history.ledger.standing, rank)
+          <= room(sale, stand, history.lot, days + [day], survey.date, rank)
+      }
+    }
+  } by {
+    if sale.is_latest(survey, history.lot) {
+      correction.room_after(sale, stand, history.lot, days, day, survey)
+    }
+  }
+}
+
+proof fn all_days_complete(sale: Sale, stand: SoldStand, history: LotHistory, days: [Date]) {
+  require correction.are_record_days(days, sale, stand.name) and history.follows(sale, stand)
+  require history.covers(days, sale.harvests_in(stand.name))
+  require history.counts_surveys_on(days, sale) and history.stays_within_latest(sale, days)
+  claim history.is_complete(sale, stand)
+
+  prove history.matches_latest(sale) by {
+    correction.no_room_is_left(sale, stand.name, history.lot, days)
+  }
+
+  prove every survey in dating_surveys(sale, stand.name) { history.counts(sale, survey.date) } by {
+    if not was_infested(sale, stand.name, survey.date) {
+      infestation.finds_nothing_before(sale, stand.name, survey)
+      correction.nothing_is_found(sale, stand.name, history.lot, survey.date)
+    }
+  }
 }
 
 pub proof fn one_more_stand(
