@@ -55,10 +55,21 @@ pub spec fn Survey.looks_back(self) -> Bool {
   if @infested_since is some(since) { since <= @date }
 }
 
-internal fn Survey.is_clean(self) -> Bool { @damage.is_empty() and @infested_since is none }
+internal fn Survey.is_clean(self) -> Bool {
+  claim result == (self == Survey { stand: @stand, date: @date })
+
+  @damage.is_empty() and @infested_since is none
+}
 
 // A clean survey finds 0 in every lot. Any other says nothing of a lot that it has no line for.
 internal fn Survey.is_of(self, lot: Lot) -> Bool {
+  claim result
+    == if @damage.size == 0 {
+      @infested_since is none
+    } else {
+      any line in @damage { (line.species, line.grade) == (lot.species, lot.grade) }
+    }
+
   @is_clean() or @damage.any(damage => damage.species == lot.species and damage.grade == lot.grade)
 }
 
