@@ -181,7 +181,6 @@ fn surveyed(sale: Sale, lot: Lot, survey: Survey) -> Volumes {
   lines =
     survey.damage.filter(damage => damage.species == lot.species and damage.grade == lot.grade)
   for at, damage in lines {
-    invariant volumes.size == sale.grades.size
     invariant every rank: Rank {
       litres(volumes, rank) == sale.damaged_from(lines[..at], rank)
     }
@@ -198,12 +197,7 @@ fn add_loads(edit volumes: Volumes, sale: Sale, lot: Lot, loads: [Harvest]) {
     litres(volumes, rank) == litres(old volumes, rank) + sale.loaded_from(loads, lot, rank)
   }
 
-  for at, load in loads {
-    invariant volumes.size == old volumes.size
-    invariant every rank: Rank {
-      litres(volumes, rank) == litres(old volumes, rank) + sale.loaded_from(loads[..at], lot, rank)
-    }
-
+  for load in loads {
     if load.species == lot.species and load.grade == lot.grade and load.cut_as is some(grade) {
       add(edit volumes, sale.rank_of(grade), load.volume)
     }
@@ -216,15 +210,7 @@ fn add(edit volumes: Volumes, rank: Rank, volume: CubicMetres) {
     litres(volumes, from) == litres(old volumes, from) + if from <= rank { volume.units } else { 0 }
   }
 
-  for better in 0..rank + 1 {
-    invariant volumes.size == old volumes.size and better <= volumes.size
-    invariant every from: Rank {
-      litres(volumes, from)
-        == litres(old volumes, from) + if from < better { volume.units } else { 0 }
-    }
-
-    volumes[better] += volume
-  }
+  for better in 0..rank + 1 { volumes[better] += volume }
 }
 
 fn smaller(a: Volumes, b: Volumes) -> Volumes {

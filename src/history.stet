@@ -252,6 +252,7 @@ fn replay_day(
   // Surveys come first. Otherwise wood that was surveyed and then cut on the same day would be
   // downgraded by both records.
   for next, edit lot in lots {
+    // The lots that are done have had both their finding and their loads.
     invariant terms is none or every at, history in lots[..next] {
       history.heeds_surveys(sale, morning[at], day, harvests)
     }

@@ -135,19 +135,14 @@ pub fn Infestation.date_of_loss(self, found: Date, visits: [Survey]) -> Date {
   }
 }
 
+// Once a stand counts as infested, it does on every later day.
 pub proof fn lasts(sale: Sale, stand: Str, day: Date) {
   claim every earlier: Date {
     if earlier <= day and was_infested(sale, stand, earlier) { was_infested(sale, stand, day) }
   }
 }
 
-pub proof fn finds_nothing_before(sale: Sale, stand: Str, survey: Survey) {
-  require dating_surveys(sale, stand).has(survey) and not was_infested(sale, stand, survey.date)
-  claim every other in sale.surveys_of(stand) {
-    if other.date == survey.date { other.damage.all(found => found.volume == 0) }
-  }
-}
-
+// An attack ends between two days, so it takes either all of a day's surveys or none.
 pub proof fn keeps_whole_days(sale: Sale, stand: Str, day: Date, visits: [Survey]) {
   require visits == sale.surveys_of(stand).filter(survey => survey.date == day)
   claim are_visits_on(visits, day, dating_surveys(sale, stand))

@@ -109,14 +109,6 @@ pub proof fn groups_are_records(
   require every day, group in harvests_on { group == harvests.filter(load => load.date == day) }
 
   claim are_records(days, surveys_on, harvests_on, sale, stand)
-
-  prove every day in days { (surveys_on.get(day) else []) == visits_on(sale, stand, day) } by {
-    cases surveys_on.has(day)
-  }
-
-  prove every day in days { (harvests_on.get(day) else []) == loads_on(sale, stand, day) } by {
-    cases harvests_on.has(day)
-  }
 }
 
 pub proof fn nothing_between(sale: Sale, stand: Str, days: [Date], at: Int) {
@@ -359,27 +351,6 @@ proof fn loads_use_room(
       + sale.loaded_from(loads_on(sale, stand, day), lot, worse)
 
   found_falls(sale, stand, lot, last)
-  loads_come(sale, sale.harvests_in(stand), lot, days, day, last, rank, worse)
-}
-
-proof fn loads_come(
-  sale: Sale,
-  loads: [Harvest],
-  lot: Lot,
-  days: [Date],
-  day: Date,
-  last: Date,
-  rank: Rank,
-  worse: Rank,
-) {
-  require worse >= rank
-  claim sale.loaded_from(to_come(loads, days, last), lot, worse)
-    <= sale.loaded_from(to_come(loads, days + [day], last), lot, rank)
-      + sale.loaded_from(loads.filter(load => load.date == day), lot, worse)
-
-  if loads.size > 0 {
-    loads_come(sale, loads[..loads.size - 1], lot, days, day, last, rank, worse)
-  }
 }
 
 pub proof fn no_room_is_left(sale: Sale, stand: Str, lot: Lot, days: [Date]) {

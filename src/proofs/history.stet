@@ -569,7 +569,6 @@ proof fn all_days_complete(sale: Sale, stand: SoldStand, history: LotHistory, da
 
   prove every survey in dating_surveys(sale, stand.name) { history.counts(sale, survey.date) } by {
     if not was_infested(sale, stand.name, survey.date) {
-      infestation.finds_nothing_before(sale, stand.name, survey)
       correction.nothing_is_found(sale, stand.name, history.lot, survey.date)
     }
   }
