@@ -11,7 +11,7 @@ def day(number):
     return str(datetime.date(2026, 1, 1) + datetime.timedelta(days=number))
 
 
-def revise(stands, volume, price, surveys, register):
+def revise(stands, volume, price, surveys, register, found=lambda visit: visit + 1):
     lot = {"species": "spruce", "grade": "A", "volume": volume, "price": price}
     sale = {
         "as_of": day(9000),
@@ -28,10 +28,10 @@ def revise(stands, volume, price, surveys, register):
              "stock": [{"species": "spruce", "grade": "A", "volume": 7}]}
             for n in range(register)
         ],
-        # Each survey finds one more cubic metre than the last.
+        # Unless `found` says otherwise, each survey finds one more cubic metre than the last.
         "surveys": [
             {"stand": f"s{n}", "date": day(visit),
-             "damage": [{"species": "spruce", "grade": "A", "now": "B", "volume": visit + 1}]}
+             "damage": [{"species": "spruce", "grade": "A", "now": "B", "volume": found(visit)}]}
             for n in range(stands) for visit in range(surveys)
         ],
     }
@@ -49,6 +49,11 @@ price = price_of(revise(stands=5000, volume=100, price=100, surveys=20, register
 assert price["change"] == 5000 * 20 * (100 - 40), price
 price = price_of(revise(stands=1, volume=10000, price=100, surveys=5000, register=0))
 assert price["change"] == -5000 * 40, price
+
+# Each survey finds less than the last, and so corrects every earlier one.
+run = revise(stands=10, volume=10000, price=100, surveys=9000, register=0,
+             found=lambda visit: 9000 - visit)
+assert price_of(run)["change"] == 10 * -40, run.stdout
 
 # The largest lots there can be, up to a total that no longer fits.
 price = price_of(revise(stands=9000, volume=10**6, price=10**7, surveys=0, register=0))
