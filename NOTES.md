@@ -47,7 +47,7 @@ The owner settled these:
   worse grade is refused, naming the species and both grades. Equal prices pass.
 - **A clean survey on or before the day of signing ends an old attack.** The stand's surveys of
   earlier days then date neither its infestation nor its first damage. After the signing, a clean
-  survey only corrects volumes.
+  survey only corrects volumes. A later survey that repeats the old `infested_since` still counts.
 - **The risk for a substitute passes on the contract's own date.** Under `at_signing`, the buyer so
   bears an attack that began before the stand was offered.
 - **The risk can't pass before the signing.** A clause with an earlier date is refused.
@@ -58,7 +58,8 @@ The finer ones:
   and never later than the stand's `cut_by`. Further decay doesn't restart the clock.
 - When a record doesn't say which trees, it's the damaged wood that decays further before sound wood
   does, and the oldest damage that decays or is cut first.
-- On one day, surveys come before harvests. Of two surveys, the larger finding counts.
+- On one day, surveys come before harvests. Of two surveys, the larger finding counts at each grade,
+  also when they correct an earlier one.
 - In an infested stand, a harvest that is graded worse than the surveys explain is a loss, found on
   that day. Wood that is graded better than it was contracted keeps its agreed price.
 - A salvage price above what the wood was worth leaves its price as it was. A loss to a grade with

@@ -45,7 +45,7 @@ cubic metre, with two decimals and up to ten million.
 
 In a survey or a harvest, `grade` names the lot, so it stays the contracted grade however far the wood
 has decayed. The new losses of a survey's day date from its `infested_since`, so repeat that date only
-where the new damage comes from that attack. [NOTES.md](NOTES.md) has the finer rules, and the open questions.
+where the new damage comes from that attack. [NOTES.md](NOTES.md) has the finer rules.
 
 A later survey of a lot corrects an earlier one, which then counts only up to what the later one found
 and what was cut as damaged in between. A clean survey, with no `damage` lines and no
@@ -78,19 +78,22 @@ each one that was accepted:
 These are proved of every revision that `timber.revise` returns. The numbers are those of the rules
 in NOTES.md, and [src/rules.stet](src/rules.stet) is the place to start reading the claims.
 
-1. Wood that was cut before the first sign of beetles in its stand's surveys has its agreed grade
-   and price. Later wood counts as damaged only if a harvest record of that day gives it that grade.
-   How much of a day's harvest gets each grade is only tested.
+1. Wood that was cut before the first sign of beetles in its stand's surveys, leaving out those of an
+   attack that has ended, has its agreed grade and price. Later wood counts as damaged only if a
+   harvest record of that day gives it that grade. How much of a day's harvest gets each grade is
+   only tested.
 2. A loss is the buyer's if it's found after its stand's deadline, or after that of any wood there
    that is still on the cutting list. Unless a deadline was missed, the risk clause decides, for the
    date that the surveys give the loss. A revision doesn't show when its cut wood was due, so the
-   rest is proved one step earlier, of the lots' histories: wood that was cut late counts too, up
-   to the day it was cut, and the buyer is never blamed for delay when nothing was overdue.
-3. No more of a lot is left to cut at a lower grade, or worse, than a single survey found. The
-   losses take just the wood that is now that bad down to that grade, and at least as much as each
-   survey found. The exact volume between those bounds, and the day each loss is found, are only
-   tested. The proof is about volumes, and not trees: a load that is graded better than it was
-   surveyed counts as a second loss (question 5 in NOTES.md).
+   rest is proved one step earlier, of the lots' histories: wood that was cut late counts too, up to
+   and including the day of the stand's first survey from the cutting on, and the buyer is blamed for
+   delay at no other time.
+3. No more of a lot is left to cut at a lower grade, or worse, than its latest survey found, or the
+   larger of that day's. The losses take just the wood that is now that bad down to that grade, and at
+   least as much as each survey found once the later ones have corrected it, apart from those of an
+   attack that has ended. The exact volume between those bounds, and the day each loss is found, are
+   only tested. The proof is about volumes, and not trees: until a later survey corrects it, a load
+   that is graded better than it was surveyed counts as a second loss.
 4. A stand that is protected, sold, in this contract or found infested is never offered under that
    name. Refusing a second spelling is only tested. An offer has the lot's species and agreed price,
    and no worse a grade, and leaves at least `salvage_days` to cut it. Its exact deadline is only
@@ -112,11 +115,13 @@ stand's salvage wood for each day. Sound wood is due when its stand is, and dama
 salvage deadline of one of its lot's losses. That it's the loss which first hit that wood is only
 tested.
 
-The proofs say nothing about a sale that is refused, or a call that panics. That a valid sale is
-accepted is only tested, and so are most of the input checks, reading JSON, the printed report and
-the command. Overflow and indexes are checked at run time.
+It's proved that no sale is revised if its clause passes the risk before the signing, or if a
+species has a higher salvage price for a worse grade. Beyond that, the proofs say nothing about a
+sale that is refused, or a call that panics. That a valid sale is accepted is only tested, and so
+are most of the input checks, reading JSON, the printed report and the command. Overflow and indexes
+are checked at run time.
 
 The tests compare whole revisions with a model that follows each log by itself. Their generated sales
-have up to three stands, lots of two species and two grades, fractional volumes, salvage prices in
-any order, and a register whose stock the lots compete for. The built program is run on 5,000 stands
-with 100,000 surveys, which takes about a second.
+have up to three stands, lots of two species and two grades, fractional volumes, surveys that correct
+each other, overdue wood that gets cleared, and a register whose stock the lots compete for. The built
+program is run on 5,000 stands with 100,000 surveys, which takes about a second.
