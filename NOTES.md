@@ -1,11 +1,9 @@
 # Notes
 
 ## Open questions
-**Does a clean survey end an old attack if another survey finds damage on the same day?** It does, and
-the larger finding still counts, so that damage belongs to a new attack. If the day is the signing,
-the risk passes on it and no survey from then on gives an earlier `infested_since`, the buyer so
-bears wood that an earlier survey had already found damaged. The alternative is for an attack to end
-only on a day when all the stand's surveys are clean.
+**Should a decline change which stands the other lots are offered?** It doesn't: the lots still choose
+in the old order. So a lot that declined one stand can go short, although an earlier lot could have
+taken that stand and left it another.
 
 ## Rules that must always hold
 1. Wood that was cut before the infestation keeps its agreed price.
@@ -14,10 +12,13 @@ only on a day when all the stand's surveys are clean.
 3. Repeated surveys never downgrade the same volume twice for one loss. No more of a lot is listed as
    salvage, at any grade or worse, than its latest survey found.
 4. A protected or already sold stand is never offered as a substitute, and nor is an infested one.
-5. No wood is lost or invented: every contracted cubic metre is either cut or on the cutting list,
-   and no substitute wood is promised twice.
+5. No wood is lost or invented: every contracted or accepted cubic metre is either cut or on the
+   cutting list. No wood is promised twice: accepted and offered wood never exceed a stock.
 6. Only a loss that the seller bears lowers the price. No loss raises it, or takes it below what the
    wood is still worth.
+7. Unless a deadline was missed, the buyer never bears a loss dated before that wood was accepted.
+8. Accepting all of a signed sale's offers on the day of the revision leaves its revised price
+   unchanged, and nothing on offer.
 
 ## Other rules
 The owner settled these:
@@ -45,12 +46,28 @@ The owner settled these:
     other trees, and is refused if no such trees are left.
 - **Salvage prices can't rise as the grade falls.** A sale in which a species has a higher one for a
   worse grade is refused, naming the species and both grades. Equal prices pass.
-- **A clean survey on or before the day of signing ends an old attack.** The stand's surveys of
-  earlier days then date neither its infestation nor its first damage. After the signing, a clean
+- **An old attack ends on a day, by the signing, when all the stand's surveys are clean.** Its surveys
+  of earlier days then date neither its infestation nor its first damage. On any other day, a clean
   survey only corrects volumes. A later survey that repeats the old `infested_since` still counts.
-- **The risk for a substitute passes on the contract's own date.** Under `at_signing`, the buyer so
-  bears an attack that began before the stand was offered.
 - **The risk can't pass before the signing.** A clause with an earlier date is refused.
+- **Accepted wood follows every rule for a contracted lot,** from the morning of its date, with its own
+  price and `cut_by`. It's named by its own stand and real grade.
+  - Its risk passes as the clause says, but never before its date. A missed deadline outranks that,
+    throughout its stand.
+  - Acceptances of one stock share their surveys and loads. Where no other rule says which trees, it's
+    the acceptance with the earliest `cut_by`, then the earliest date, then the lot first in the
+    contract, then the larger volume. The worst damage is placed first.
+  - If it leaves its real grade at the seller's risk, that volume is owed again to the lot it replaced.
+- **A lot is offered what it's owed, less `replaced` and all that was accepted for it.** What was
+  accepted beyond what's owed after `replaced` stands, and is listed as a surplus. A stock's
+  unaccepted rest may still be offered, but a stand is never offered for a lot that declined it.
+- **An acceptance or a decline is refused** if its lot isn't contracted or its stand isn't registered.
+  So is an acceptance if:
+  - it's dated before the signing or after the revision, is due before its date, or has volume 0;
+  - its price isn't the lot's, or `cut_as` is worse than the lot's grade;
+  - its stand is protected, sold or in the contract, or a survey on or before its date found beetles
+    there;
+  - acceptances add up to more than the stock.
 
 The finer ones:
 - The risk is the buyer's on the day that it passes. A deadline is missed on the day after it.
@@ -68,8 +85,16 @@ The finer ones:
   best lots choose first, in the contract's order, and take the nearest grade.
 - A substitute is due on the `cut_by` of the stand it replaces, or `salvage_days` after the revision
   if that is later.
-- Each lot and each substitute is rounded to the cent once, with half a cent going up.
+- Each lot, each acceptance and each offer is rounded to the cent once, with half a cent going up.
+- An acceptance that was cut in time misses no deadline, so its `cut_by` doesn't count against the
+  other accepted wood in its stand.
+- Two equal acceptances both count, as two equal loads do. A repeated decline changes nothing.
+- Acceptances of one stock share a line of the revision where they'd differ only in volume. On each
+  day, accepted wood is listed after the contract's, in the register's order.
+- After the day of a stand's first acceptance, a damage line there is refused if it names none of the
+  stand's stock, since a misspelling would drop a loss.
 - A sale is refused if a record needs more wood than is standing or is dated after the revision, if
-  a harvest is outside the contract or before the signing, if a contracted stand is protected, if
-  anything is declared twice, or if two declared names differ only in case, in the kind or length of
-  their spaces, or in characters that don't show. Any other difference makes two names.
+  a harvest is of wood that is neither contracted nor accepted yet, or is before the signing, if a
+  contracted stand is protected, if anything is declared twice, or if two declared names differ only
+  in case, in the kind or length of their spaces, or in characters that don't show. Any other
+  difference makes two names.
