@@ -143,3 +143,11 @@ test "a clean survey before the signing ends an old attack" {
   expect losses(sale) == ["100 A>C 2026-06-20 after_risk_passed"]
   expect revise(sale).price.change == 0
 }
+
+test "a clean survey doesn't end an attack that another finds on the same day" {
+  var sale = north([finds(on(20, 1), 100, "B"), clean(on(1, 2)), finds(on(1, 2), 100, "B")])
+  sale.contract.risk_passes = :at_signing
+  expect losses(sale) == ["100 A>B 2026-01-20 before_risk_passed"]
+  expect revise(sale).losses[0].found == on(20, 1)
+  expect revise(sale).price.reduction == 3_000
+}

@@ -203,8 +203,12 @@ test "after an old attack has ended, the next damage is the first" {
   expect lots_of(sale)[0].losses.map(loss => (loss.volume, loss.happened)) == [(20, day(25))]
 }
 
-test "damage that is found on the day an old attack ends belongs to a new one" {
+test "an old attack goes on if any survey of the clean one's day isn't clean" {
   sale = spruce_sale([survey(5, [("B", 100)]), survey(8, []), survey(8, [("B", 60)])])
   expect lots_of(sale)[0].losses.map(loss => (loss.volume, loss.happened, loss.found))
-    == [(60, day(8), day(8))]
+    == [(60, day(5), day(5))]
+
+  other = each(survey(8, [("B", 0)]), Survey { ..survey(8, []), infested_since: day(7) })
+  loaded = spruce_sale([survey(5, [("B", 100)]), survey(8, []), other], [harvest(20, 10, "B")])
+  expect prices_when_cut(loaded) == [70]
 }

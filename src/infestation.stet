@@ -17,9 +17,12 @@ pub fn finds_beetles(survey: Survey) -> Bool {
   survey.infested_since is not none or finds_damage(survey)
 }
 
-// A later survey among these is clean, and is no later than the signing.
+// These surveys have a later day, no later than the signing, on which all of them are clean.
 pub spec fn is_of_old_attack(survey: Survey, surveys: [Survey], signed: Date) -> Bool {
-  any later in surveys { later.is_clean() and survey.date < later.date <= signed }
+  any later in surveys {
+    survey.date < later.date <= signed
+      and surveys.all(other => other.date != later.date or other.is_clean())
+  }
 }
 
 // The surveys that can date the stand's infestation and its first damage.
@@ -32,8 +35,9 @@ pub spec fn dating_surveys(sale: Sale, stand: Str) -> List<Survey> {
 pub fn without_old_attacks(surveys: [Survey], signed: Date) -> List<Survey> {
   claim result == surveys.filter(survey => not is_of_old_attack(survey, surveys, signed))
 
-  clean_days = surveys.filter(survey => survey.is_clean()).map(survey => survey.date)
-  ended = clean_days.filter(day => day <= signed).max()
+  early = surveys.filter(survey => survey.date <= signed)
+  unclean_days = Set.of(early.filter(survey => not survey.is_clean()).map(survey => survey.date))
+  ended = early.map(survey => survey.date).filter(day => not unclean_days.has(day)).max()
   prove every survey in surveys {
     is_of_old_attack(survey, surveys, signed) == (ended is some(day) and survey.date < day)
   }

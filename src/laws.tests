@@ -29,11 +29,8 @@ test "the order of the records doesn't matter, and nor does a second copy of eac
 fn is_clean(survey: Survey) -> Bool { survey == Survey { stand: survey.stand, date: survey.date } }
 
 fn has_ended(sale: Sale, survey: Survey) -> Bool {
-  sale.surveys.any(next => {
-    next.stand == survey.stand
-      and is_clean(next)
-      and survey.date < next.date <= sale.contract.signed
-  })
+  days = sale.surveys.filter(next => next.stand == survey.stand).group_by(next => next.date)
+  days.any((date, visits) => survey.date < date <= sale.contract.signed and visits.all(is_clean))
 }
 
 // No later survey of the stand is clean, or has a line for the same lot.

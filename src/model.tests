@@ -62,7 +62,9 @@ fn has_damage(survey: Survey) -> Bool { survey.damage.sum(damage => damage.volum
 fn Model.today(self, stand: Str, number: Int) -> Today {
   date = day(number)
   surveys = @sale.surveys.filter(survey => survey.stand == stand)
-  endings = surveys.filter(survey => is_clean(survey) and survey.date <= @sale.contract.signed)
+  endings = surveys
+    .filter(survey => survey.date <= @sale.contract.signed)
+    .filter(survey => surveys.filter(one => one.date == survey.date).all(is_clean))
   dating = surveys.filter(survey => endings.all(clean => clean.date <= survey.date))
   signs = dating.filter_map(survey => survey.infested_since)
     + dating.filter(has_damage).map(survey => survey.date)
