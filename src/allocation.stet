@@ -1,13 +1,16 @@
 // Shares out the wood on offer among the lots that need it.
 import ./units { Rank, Volume }
 
-pub data Wood { species: Text, rank: Rank, volume: Volume }
+// `declined` has the stands that it won't take.
+pub data Need { species: Text, rank: Rank, volume: Volume, declined: Set<Text> = Set() }
+
+pub data Wood { stand: Text, species: Text, rank: Rank, volume: Volume }
 
 // `need` and `supply` are positions in the lists that `allocate` was given.
 pub data Share { need: Size, supply: Size, volume: Volume }
 
 // Each need in turn takes from the first supplies that are comparable and have wood left.
-pub fn allocate(needs: [Wood], supplies: [Wood]) -> List<Share> {
+pub fn allocate(needs: [Need], supplies: [Wood]) -> List<Share> {
   claim every share in result { is_comparable(share, needs, supplies) }
 
   // No wood is promised twice, and no lot gets more than it needs.
@@ -45,6 +48,8 @@ pub fn allocate(needs: [Wood], supplies: [Wood]) -> List<Share> {
         continue
       }
 
+      if need.declined.has(supply.stand) { continue }
+
       volume = min(wanted, left[supply_at])
       shares.push(Share { need: need_at, supply: supply_at, volume })
       left[supply_at] -= volume
@@ -55,18 +60,18 @@ pub fn allocate(needs: [Wood], supplies: [Wood]) -> List<Share> {
   shares
 }
 
-// The same species, at the same grade or a better one.
-pub spec fn Wood.would_do_for(self, need: Wood) -> Bool {
-  @species == need.species and @rank <= need.rank
+// The same species, at the same grade or a better one, in a stand that wasn't declined.
+pub spec fn Wood.would_do_for(self, need: Need) -> Bool {
+  @species == need.species and @rank <= need.rank and not need.declined.has(@stand)
 }
 
-spec fn are_used_up(supplies: [Wood], left: [Volume], need: Wood) -> Bool {
+spec fn are_used_up(supplies: [Wood], left: [Volume], need: Need) -> Bool {
   every at, supply in supplies {
     if supply.would_do_for(need) { at < left.size and left[at] == 0 }
   }
 }
 
-pub spec fn is_comparable(share: Share, needs: [Wood], supplies: [Wood]) -> Bool {
+pub spec fn is_comparable(share: Share, needs: [Need], supplies: [Wood]) -> Bool {
   share.need < needs.size
     and share.supply < supplies.size
     and supplies[share.supply].would_do_for(needs[share.need])
@@ -81,12 +86,12 @@ pub spec fn given_to(shares: [Share], need: Int) -> Int {
 }
 
 test "needs share a supply, and pass over another species and a worse grade" {
-  need = Wood { species: "spruce", rank: 1, volume: 60 }
+  need = Need { species: "spruce", rank: 1, volume: 60 }
   supplies = [
-    Wood { species: "pine", rank: 1, volume: 500 },
-    Wood { species: "spruce", rank: 2, volume: 500 },
-    Wood { species: "spruce", rank: 1, volume: 100 },
-    Wood { species: "spruce", rank: 0, volume: 5 },
+    Wood { stand: "East", species: "pine", rank: 1, volume: 500 },
+    Wood { stand: "East", species: "spruce", rank: 2, volume: 500 },
+    Wood { stand: "East", species: "spruce", rank: 1, volume: 100 },
+    Wood { stand: "East", species: "spruce", rank: 0, volume: 5 },
   ]
   expect allocate([need, need], supplies) == [
     Share { need: 0, supply: 2, volume: 60 },

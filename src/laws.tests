@@ -21,6 +21,7 @@ test "the order of the records doesn't matter, and nor does a second copy of eac
     ..sale,
     surveys: sale.surveys.reversed() + sale.surveys,
     harvests: sale.harvests.reversed(),
+    declines: sale.declines.reversed() + sale.declines,
   }
 
   expect revised(shuffled) == revised(sale)
@@ -178,6 +179,7 @@ test "a stand is revised as it would be if it had been sold alone" (drawn: Drawn
       ..sale,
       contract: Contract { ..sale.contract, stands: [stand] },
       register: [],
+      declines: [],
       surveys: sale.surveys.filter(survey => survey.stand == stand.name),
       harvests: sale.harvests.filter(harvest => harvest.stand == stand.name),
     })

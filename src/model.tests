@@ -6,7 +6,7 @@ import ./helpers { day }
 import ./history { Loss }
 import ./problem { Problem }
 import ./risk { Ground }
-import ./sale { Lot, Sale, SoldStand, Survey }
+import ./sale { Decline, Lot, Sale, SoldStand, Survey }
 import ./substitutes { Offer, Shortfall }
 import ./timber { PriceChange, revise }
 import ./units { CubicMetres, Money, Price, Volume }
@@ -213,7 +213,17 @@ fn Model.replace(edit self, stand: SoldStand, lot: Lot, edit spares: List<Spare>
     - @count(lot.replaced)
   for rank in reverse 0..@rank(lot.grade) + 1 {
     while owed > 0 {
-      at = spares.find_where(one => one.species == lot.species and one.rank == rank) else break
+      at = spares.find_where(one => {
+        decline = Decline {
+          replaces: stand.name,
+          species: lot.species,
+          grade: lot.grade,
+          stand: one.stand,
+        }
+
+        one.species == lot.species and one.rank == rank and not @sale.declines.has(decline)
+      }) else break
+
       @offers.push(Offer {
         stand: spares.remove(at).stand,
         replaces: stand.name,

@@ -18,6 +18,7 @@ pub table Reason    | explanation: Str {
   no_salvage_price  | "has no salvage price"
   too_large         | "is too large to hold exactly"
   rising_price      | "the worse grade can't fetch more than the better one"
+  not_registered    | "the stand isn't in the register"
 }
 
 // `subject` says which part of the sale is at fault, in the forester's own names.

@@ -13,7 +13,11 @@ pub data Sale {
   register: List<Stand> = [],  // The owner's stands, in the order they should be offered.
   surveys: List<Survey> = [],
   harvests: List<Harvest> = [],
+  declines: List<Decline> = [],
 }
+
+// A stand, a species and a grade, which name a lot or a stock throughout the sale.
+pub type WoodName = (Text, Text, Text)
 
 pub type Days = Int where it >= 0
 
@@ -97,6 +101,17 @@ pub spec fn Harvest.litres_on(self, lot: Lot, day: Date) -> Int {
 
 spec fn Harvest.is_of(self, lot: Lot, day: Date) -> Bool {
   @species == lot.species and @grade == lot.grade and @date == day
+}
+
+// The buyer doesn't want `stand` for the lot that `replaces` was to deliver.
+pub data Decline { replaces: Text, species: Text, grade: Text, stand: Text }
+
+pub fn Decline.lot(self) -> WoodName { (@replaces, @species, @grade) }
+
+pub spec fn Sale.has_declined(self, lot: WoodName, stand: Str) -> Bool {
+  any decline in @declines {
+    (decline.replaces, decline.species, decline.grade) == lot and decline.stand == stand
+  }
 }
 
 pub Sale is Json

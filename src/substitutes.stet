@@ -1,10 +1,10 @@
 // Offers healthy stands in place of the wood that the seller can no longer deliver at its grade.
 import json { Json }
 import time { Date }
-import ./allocation { Wood, given_to, taken_from }
+import ./allocation { Need, Wood, given_to, taken_from }
 import ./history { Loss, LotHistory, are_distinct }
 import ./infestation { finds_beetles }
-import ./sale { Lot, Sale, Stand, Stock, last_date }
+import ./sale { Decline, Lot, Sale, Stand, Stock, last_date }
 import ./units { Price, Volume }
 
 part proofs/substitutes
@@ -53,6 +53,10 @@ pub spec fn Offer.leaves_time(self, sale: Sale) -> Bool {
     or @cut_by.day_number() - sale.as_of.day_number() >= sale.contract.salvage_days
 }
 
+pub spec fn Offer.was_declined(self, sale: Sale) -> Bool {
+  sale.has_declined((@replaces, @species, @grade), @stand)
+}
+
 pub spec fn Shortfall.is_of(self, stand: Str, lot: Lot) -> Bool {
   @stand == stand and @species == lot.species and @grade == lot.grade
 }
@@ -73,15 +77,17 @@ pub spec fn are_in_stock(sale: Sale, offers: [Offer]) -> Bool {
 pub spec fn Shortfall.is_unavoidable(self, sale: Sale, offers: [Offer]) -> Bool {
   every stand in sale.register {
     every stock in stand.stock {
-      if may_be_offered(sale, stand.name) and @could_use(sale, stock) {
+      if may_be_offered(sale, stand.name) and @could_use(sale, stand.name, stock) {
         offered_from(offers, stand.name, stock) == stock.volume.units
       }
     }
   }
 }
 
-spec fn Shortfall.could_use(self, sale: Sale, stock: Stock) -> Bool {
-  stock.species == @species and sale.rank(stock.grade) <= sale.rank(@grade)
+spec fn Shortfall.could_use(self, sale: Sale, stand: Str, stock: Stock) -> Bool {
+  stock.species == @species
+    and sale.rank(stock.grade) <= sale.rank(@grade)
+    and not sale.has_declined((@stand, @species, @grade), stand)
 }
 
 spec fn offered_from(offers: [Offer], stand: Str, stock: Stock) -> Int {
@@ -118,7 +124,7 @@ pub fn propose(sale: Sale, lots: [LotHistory]) -> Proposal {
   }
 
   claim every offer in result.offers { may_be_offered(sale, offer.stand) }
-  claim every offer in result.offers { offer.leaves_time(sale) }
+  claim every offer in result.offers { offer.leaves_time(sale) and not offer.was_declined(sale) }
   claim are_in_stock(sale, result.offers)
   claim every short in result.shortfalls { short.is_unavoidable(sale, result.offers) }
   claim every offer in result.offers {
@@ -132,17 +138,23 @@ pub fn propose(sale: Sale, lots: [LotHistory]) -> Proposal {
       == owed_for(history.losses, history.lot)
   }
 
-  // The best lots choose first, and take the nearest grade. That replaces as much as any choice
-  // could, and doesn't give away good wood where plainer wood would do.
+  // The best lots choose first, and take the nearest grade. Unless stands were declined, that
+  // replaces as much as any choice could. It doesn't give away good wood where plainer wood would
+  // do.
   owed = lots.sorted_by(history => history.ledger.contracted.rank)
   supplies = offerable_stock(sale).sorted_by(supply => -sale.rank_of(supply.stock.grade))
-  needs = owed.map(history => Wood {
+  declines = sale.declines.group_by(decline => decline.lot())
+  needs = owed.map(history => Need {
     species: history.lot.species,
     rank: history.ledger.contracted.rank,
     volume: volume_owed(history),
+    declined: stands_in(
+      declines.get((history.stand, history.lot.species, history.lot.grade)) else []
+    ),
   })
 
   on_offer = supplies.map(supply => Wood {
+    stand: supply.stand,
     species: supply.stock.species,
     rank: sale.rank_of(supply.stock.grade),
     volume: supply.stock.volume,
@@ -185,7 +197,7 @@ pub fn propose(sale: Sale, lots: [LotHistory]) -> Proposal {
     Lot { species, grade, .. } = history.lot
     shortfall = Shortfall { stand: history.stand, species, grade, volume: missing[at] }
     prove every from, supply in supplies {
-      if shortfall.could_use(sale, supply.stock) {
+      if shortfall.could_use(sale, supply.stand, supply.stock) {
         offered_from(offers, supply.stand, supply.stock) == supply.stock.volume.units
       }
     } by {
@@ -198,6 +210,8 @@ pub fn propose(sale: Sale, lots: [LotHistory]) -> Proposal {
 
   Proposal { offers, shortfalls }
 }
+
+fn stands_in(declines: [Decline]) -> Set<Text> { Set.of(declines.map(decline => decline.stand)) }
 
 // Wood is owed when it leaves its contracted grade, and not again if it decays further.
 fn volume_owed(history: LotHistory) -> Volume {

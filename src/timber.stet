@@ -45,7 +45,9 @@ pub fn revise(sale: Sale) -> Revision {
   claim if succeeds { rules.puts_late_decay_on_buyer(sale, result) }
   claim if succeeds { rules.names_only_contracted_lots(sale, result) }
   claim if succeeds {
-    every offer in result.substitutes { may_be_offered(sale, offer.stand) }
+    every offer in result.substitutes {
+      may_be_offered(sale, offer.stand) and not offer.was_declined(sale)
+    }
   }
 
   claim if succeeds {

@@ -1,6 +1,6 @@
 import ./helpers { day, harvest, spruce_sale, spruce_stand, survey }
 import ./problem { Problem }
-import ./sale { Damage, Harvest, Lot, SoldStand, Stand, Survey }
+import ./sale { Damage, Decline, Harvest, Lot, SoldStand, Stand, Survey }
 
 fn cuts(revision: Revision) -> List<Text> {
   revision.cutting_list.map(cut => {
@@ -138,6 +138,15 @@ test "the best lot chooses first, and each takes the nearest grade" {
 
   sale.surveys[0].damage.push(Damage { species: "spruce", grade: "B", now: "C", volume: 50 })
   expect offers(sale) == ["100 A from East for A", "30 B from West for B", "10 A from East for B"]
+}
+
+test "a declined stand is passed over for that lot alone" {
+  var sale = damaged_sale([spruce_stand("East", "A", 500), spruce_stand("West", "A", 60)])
+  sale.contract.stands[0].lots.push(Lot { species: "spruce", grade: "B", volume: 50, price: 80 })
+  sale.surveys[0].damage.push(Damage { species: "spruce", grade: "B", now: "C", volume: 50 })
+  sale.declines = [Decline { replaces: "North", species: "spruce", grade: "A", stand: "East" }]
+  expect offers(sale) == ["60 A from West for A", "50 A from East for B"]
+  expect revise(sale).shortfalls.map(short => (short.grade, short.volume)) == [("A", 40)]
 }
 
 test "a substitute is never due sooner than salvage would be" {

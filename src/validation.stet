@@ -2,10 +2,7 @@
 // each stand's history is replayed.
 import unicode
 import ./problem { Problem, Reason }
-import ./sale { Contract, Harvest, Sale, SoldStand, Stand, Survey }
-
-// A stand, a species and a grade.
-type Wood = (Text, Text, Text)
+import ./sale { Contract, Decline, Harvest, Sale, SoldStand, Stand, Survey, WoodName }
 
 // The names of one kind. Names are compared exactly everywhere else, so a second spelling could
 // pass a sold stand off as another one.
@@ -18,8 +15,8 @@ type Declared {
   stands: Names = Names { kind: "stand" },
   sold: Set<Text> = Set(),
   registered: Set<Text> = Set(),
-  lots: Set<Wood> = Set(),
-  stock: Set<Wood> = Set(),
+  lots: Set<WoodName> = Set(),
+  stock: Set<WoodName> = Set(),
 }
 
 pub fn validate(sale: Sale) {
@@ -40,6 +37,7 @@ pub fn validate(sale: Sale) {
   for stand in sale.register { declared.add_registered_stand(stand) }
   for survey in sale.surveys { declared.check_survey(sale, survey) }
   for harvest in sale.harvests { declared.check_harvest(sale, harvest) }
+  for decline in sale.declines { declared.check_decline(decline) }
   check_clause(sale.contract)
   check_price_order(sale)
 }
@@ -146,7 +144,7 @@ fn Declared.check_survey(self, sale: Sale, survey: Survey) {
     refuse_if(not seen.add((damage.species, damage.grade, damage.now)), subject, :listed_twice)
 
     // In a contracted stand, a misspelled species would drop a loss without a word.
-    wood: Wood = (survey.stand, damage.species, damage.grade)
+    wood: WoodName = (survey.stand, damage.species, damage.grade)
     is_known = @lots.has(wood) or @stock.has(wood)
     refuse_if(@sold.has(survey.stand) and not is_known, subject, :not_contracted)
   }
@@ -159,6 +157,13 @@ fn Declared.check_harvest(self, sale: Sale, harvest: Harvest) {
   refuse_if(harvest.date < sale.contract.signed, place, :before_signing)
   refuse_if(harvest.date > sale.as_of, place, :in_the_future)
   if harvest.cut_as is some(grade) { @check_grade(grade, place) }
+}
+
+fn Declared.check_decline(self, decline: Decline) {
+  Decline { replaces, species, grade, stand } = decline
+  subject = "decline of {stand} for {replaces}, {species} {grade}"
+  refuse_if(not @lots.has(decline.lot()), subject, :not_contracted)
+  refuse_if(not @registered.has(stand), subject, :not_registered)
 }
 
 fn check_clause(contract: Contract) {

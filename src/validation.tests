@@ -103,3 +103,16 @@ test "salvage prices are compared within a species, in any order and across a ga
   expect refusal(sale => sale.salvage_prices.extend([dearer, best])) == :rising_price
   expect refusal(sale => sale.salvage_prices.extend([best, dearer])) == :rising_price
 }
+
+test "a decline names a contracted lot and a registered stand" {
+  decline = Decline { replaces: "North", species: "spruce", grade: "A", stand: "East" }
+  expect refusal(sale => sale.declines = [decline, decline]) is none
+  expect refusal(sale => sale.declines = [decline, Decline { ..decline, grade: "B" }])
+    == :not_contracted
+  expect refusal(sale => sale.declines = [Decline { ..decline, replaces: "East" }])
+    == :not_contracted
+  expect validate(Sale {
+    ..spruce_sale(),
+    declines: [Decline { ..decline, stand: "North" }],
+  }) fails Problem { subject: "decline of North for North, spruce A", reason: :not_registered }
+}

@@ -4,7 +4,7 @@ import random { Rng }
 import ./helpers { day }
 import ./risk { Clause, Ground }
 import ./sale { Contract, Damage, Harvest, Lot, Sale, SalvagePrice, SoldStand, Stand, Status }
-import ./sale { Stock, Survey }
+import ./sale { Decline, Stock, Survey }
 import ./timber { revise }
 import ./units { Price, Volume }
 
@@ -55,7 +55,12 @@ data Plot { days_early: Day, deals: [Deal; 3], visits: List<Visit>, loads: List<
 data Deal { spare: Spare, price: Price, replaced: Count }
 
 // A stand in the register. `stock` has its logs of each species that are A, B and C.
-data Reserve { status: Status, health: Health, stock: [[Count; 3]; 2] }
+data Reserve { status: Status, health: Health, stock: [[Count; 3]; 2], declined: List<Pick> = [] }
+  where declined.size <= 4
+
+// A contracted lot. Its plot is the last one, if the world has fewer.
+data Pick { plot: Int, lot: Int } where 0 <= plot < 3 and 0 <= lot < 3
+
 type Health = never_surveyed | clean | attacked | damaged
 
 // For each lot that it looked at, `found` has the logs that are now B, C and D.
@@ -105,6 +110,11 @@ fn World.register(self, edit sale: Sale, name: Str, reserve: Reserve) {
     }
   }
 
+  for pick in reserve.declined {
+    (replaces, lot) = pick.of(sale)
+    sale.declines.push(Decline { replaces, species: lot.species, grade: lot.grade, stand: name })
+  }
+
   // A contracted stand has surveys of its own, and a sale in which it's protected isn't valid.
   is_contracted = sale.contract.stands.any(sold => sold.name == name)
   if is_contracted and stand.status == :protected { stand.status = :available }
@@ -119,6 +129,11 @@ fn World.register(self, edit sale: Sale, name: Str, reserve: Reserve) {
   }
 
   sale.surveys.push(@survey(name, visit))
+}
+
+fn Pick.of(self, sale: Sale) -> (Text, Lot) {
+  stand = sale.contract.stands[min(@plot, sale.contract.stands.size - 1)]
+  (stand.name, stand.lots[@lot])
 }
 
 // A lot is large enough for its surveys alone, and for its harvests alone.
@@ -165,7 +180,7 @@ fn World.harvest(self, stand: Str, load: Load) -> Harvest {
 // These have many records and several healthy stands.
 fn World.busy(seed: u64) -> World {
   var rng = random.new(seed)
-  World {
+  var world = World {
     log_litres: rng.between(1, 25_000),
     passing: [Passing.at_felling, :at_felling, :on(any_day(edit rng)), :at_signing][rng.below(4)],
     salvage_days: rng.below(4),
@@ -173,6 +188,12 @@ fn World.busy(seed: u64) -> World {
     plots: List.filled_by(rng.between(2, 3), _ => any_plot(edit rng)),
     reserves: List.filled_by(4, _ => any_reserve(edit rng)),
   }
+
+  for edit reserve in world.reserves {
+    reserve.declined = List.filled_by(rng.below(4), _ => any_pick(edit rng))
+  }
+
+  world
 }
 
 // In a busy world, some overdue wood is nearly always left. These have little damage, and loads
@@ -247,6 +268,8 @@ fn any_reserve(edit rng: Rng) -> Reserve {
     stock: [any_counts(edit rng), any_counts(edit rng)],
   }
 }
+
+fn any_pick(edit rng: Rng) -> Pick { Pick { plot: rng.below(3), lot: rng.below(3) } }
 
 // The other tests would still pass if the worlds stopped reaching these cases.
 test "busy worlds have every kind of loss, and lots that compete for substitutes" {

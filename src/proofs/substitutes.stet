@@ -12,7 +12,7 @@ spec fn have_all_offerable(supplies: [Supply], sale: Sale, stands: [Stand]) -> B
 proof fn nothing_is_left(sale: Sale, supplies: [Supply], offers: [Offer], short: Shortfall) {
   require have_all_offerable(supplies, sale, sale.register)
   require every supply in supplies {
-    if short.could_use(sale, supply.stock) {
+    if short.could_use(sale, supply.stand, supply.stock) {
       offered_from(offers, supply.stand, supply.stock) == supply.stock.volume.units
     }
   }
