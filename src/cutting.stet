@@ -77,7 +77,7 @@ pub spec fn lists_standing(sale: Sale, cuts: [Cut], history: LotHistory) -> Bool
         cut.cut_by == parcel.due
           and cut.price == parcel.price
           and sale.grades.get(parcel.rank) == cut.cut_as
-          and (cut.kind == :sound) == (parcel.rank == history.ledger.contracted.rank)
+          and (cut.kind == :sound) == (parcel.rank == history.ledger.rank)
       }
     }
 }
@@ -188,7 +188,7 @@ fn left_to_cut(sale: Sale, history: LotHistory) -> List<Cut> {
   cuts = alike.map(((cut_by, rank, price), parcels) => Cut {
     cut_by,
     stand: history.stand,
-    kind: if rank == history.ledger.contracted.rank { :sound } else { :salvage },
+    kind: if rank == history.ledger.rank { :sound } else { :salvage },
     species: history.lot.species,
     grade: history.lot.grade,
     cut_as: sale.grades[rank],

@@ -11,6 +11,7 @@ import ./ledger {
 }
 import ./problem { Problem }
 import ./proofs/lists { lines_of_one }
+import ./purchases { Purchase, value_bought }
 import ./risk { Ground, Party, Timing }
 import ./rules
 import ./sale { Contract, Harvest, Lot, Sale, SoldStand, Survey, last_date, lots_in, recorded_on }
@@ -95,15 +96,19 @@ pub type LotHistory {
   pub readonly ledger: Ledger,
   pub readonly losses: List<Loss> = [],
 }
-  claim @ledger.contracted.volume == @lot.volume and @ledger.contracted.price == @lot.price
+  claim @ledger.purchases.size == 1
+    and (@ledger.purchases[0].volume, @ledger.purchases[0].price) == (@lot.volume, @lot.price)
   claim every loss in @losses {
     loss.is_of(@stand, @lot) and loss.volume >= 0 and loss.borne_by == loss.ground.party
   }
   // The price has fallen by just the losses that are reported as the seller's.
   claim value(@ledger.standing) + value_felled(@ledger.felled)
-    == @lot.volume.units * @lot.price.units - sellers_value(@losses)
+    == value_bought(@ledger.purchases) - sellers_value(@losses)
   claim every method {
-    @stand == old @stand and @lot == old @lot and @ledger.contracted == old @ledger.contracted
+    @stand == old @stand
+      and @lot == old @lot
+      and @ledger.rank == old @ledger.rank
+      and @ledger.purchases == old @ledger.purchases
   }
 
 // No two of these are histories of the same lot.
@@ -162,7 +167,9 @@ pub fn replay(
   var lots = stand.lots.map(lot => LotHistory {
     stand: stand.name,
     lot,
-    ledger: Ledger.new(lot.volume, sale.rank_of(lot.grade), lot.price, stand.cut_by),
+    ledger: Ledger.new(sale.rank_of(lot.grade), [
+      Purchase { volume: lot.volume, price: lot.price, cut_by: stand.cut_by },
+    ]),
   })
 
   infestation = Infestation.of(without_old_attacks(surveys, sale.contract.signed))
@@ -184,7 +191,7 @@ pub fn replay(
     visits = surveys_on.get(day) else []
     loads = harvests_on.get(day) else []
     prove loads == sale.harvests_in(stand.name).filter(harvest => harvest.date == day)
-    deadline = missed else earliest_deadline(stand, lots)
+    deadline = missed else earliest_deadline(lots)
     proof late_this_morning(sale, stand, lots, day, missed, deadline)
     missed = if deadline < day and visits.is_empty() { deadline } else { none }
     proof keeps_whole_days(sale, stand.name, day, visits)
@@ -298,10 +305,11 @@ pub fn all_losses(lots: [LotHistory]) -> List<Loss> {
   sorted
 }
 
-fn earliest_deadline(stand: SoldStand, lots: [LotHistory]) -> Date {
-  claim is_earliest_deadline(result, stand, lots)
+// Only wood that is standing counts, since a purchase that was cut in time has met its deadline.
+fn earliest_deadline(lots: [LotHistory]) -> Date {
+  claim is_earliest_deadline(result, lots)
 
-  var earliest = stand.cut_by
+  var earliest = last_date
   for lot in lots {
     for parcel in lot.ledger.standing {
       if parcel.due < earliest { earliest = parcel.due }
@@ -333,7 +341,7 @@ fn LotHistory.apply_surveys(edit self, sale: Sale, findings: Findings, day: Date
   claim if succeeds { @fits(sale) and @undoes_nothing_of(old self) }
   claim if succeeds and terms is not none {
     every rank: Rank {
-      if rank > @ledger.contracted.rank {
+      if rank > @ledger.rank {
         total_from(@ledger.standing, rank) == (old self).once_surveyed(sale, day, rank)
       }
     }
@@ -353,7 +361,7 @@ fn LotHistory.apply_surveys(edit self, sale: Sale, findings: Findings, day: Date
 
   // With the worst grade first, wood that has fallen two grades is one loss and not two.
   var worse: CubicMetres = 0
-  for rank in reverse @ledger.contracted.rank + 1..corrected.size {
+  for rank in reverse @ledger.rank + 1..corrected.size {
     invariant @is_accounted_for(sale) and worse.units == litres(corrected, rank)
     invariant every from: Rank {
       before = total_from(old @ledger.standing, from)
@@ -441,9 +449,9 @@ fn LotHistory.apply_load(edit self, sale: Sale, harvest: Harvest, rank: Rank, te
 
 fn LotHistory.rank_when_cut(self, sale: Sale, harvest: Harvest, is_infested: Bool) -> Rank {
   // Wood that was cut before the infestation counts as contracted, however it was graded.
-  claim if not is_infested { result == @ledger.contracted.rank }
+  claim if not is_infested { result == @ledger.rank }
 
-  contracted = @ledger.contracted.rank
+  contracted = @ledger.rank
   if is_infested and harvest.cut_as is some(grade) {
     max(sale.rank_of(grade), contracted)
   } else {

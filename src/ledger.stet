@@ -1,10 +1,13 @@
-// Follows the wood of one contracted lot, as it loses grade and is cut.
+// Follows the wood of one lot, as it loses grade and is cut. It may have been bought in several
+// purchases, each with its own price and deadline.
 import time { Date }
+import ./purchases { Purchase, total_bought, value_bought }
 import ./risk { Party }
 import ./units { CubicMetres, Price, Rank, Volume }
 
 // Wood that has had the same history so far.
 pub data Parcel {
+  purchase: Size,  // A position in its ledger's `purchases`.
   volume: Volume,
   rank: Rank,
   worth: Price,  // The agreed price, less every loss.
@@ -21,25 +24,38 @@ pub data Downgrade { rank: Rank, salvage_price: Price, due: Date, borne_by: Part
 pub data Drop { from: Rank, volume: Volume, value_lost: Price }
 
 // `standing` runs from the worst wood to the best, and within a grade from the oldest damage to the
-// newest. Downgrades and harvests take the first wood that fits, which keeps that order.
+// newest, and then in the order of `purchases`. Downgrades and harvests take the first wood that
+// fits, which keeps that order.
 pub type Ledger {
-  pub readonly contracted: Parcel,
+  pub readonly rank: Rank,  // That of its sound wood.
+  pub readonly purchases: List<Purchase>,
   pub readonly standing: List<Parcel>,
   pub readonly felled: List<Felled> = [],
 }
   // No wood is lost or invented.
-  claim total(@standing) + total_felled(@felled) == @contracted.volume.units
-  claim every parcel in @standing { parcel.volume > 0 and is_fair(parcel, @contracted) }
-  claim every cut in @felled { is_fair(cut.parcel, @contracted) }
+  claim total(@standing) + total_felled(@felled) == total_bought(@purchases)
+  claim every at, purchase in @purchases {
+    total_of(@standing, at) + felled_of(@felled, at) == purchase.volume.units
+  }
+  claim every parcel in @standing { parcel.volume > 0 and is_fair(parcel, @rank, @purchases) }
+  claim every cut in @felled { is_fair(cut.parcel, @rank, @purchases) }
   claim is_worst_first(@standing)
+  claim every method { @rank == old @rank and @purchases == old @purchases }
 
-// Claims count volumes in litres, which are the units of a Volume.
 pub spec fn total(parcels: [Parcel]) -> Int { parcels.sum(parcel => parcel.volume.units) }
 pub spec fn total_felled(felled: [Felled]) -> Int { felled.sum(cut => cut.parcel.volume.units) }
 spec fn total_dropped(drops: [Drop]) -> Int { drops.sum(drop => drop.volume.units) }
 
 pub spec fn felled_on(felled: [Felled], day: Date) -> Int {
   felled.sum(cut => if cut.date == day { cut.parcel.volume.units } else { 0 })
+}
+
+pub spec fn total_of(parcels: [Parcel], purchase: Int) -> Int {
+  parcels.sum(parcel => if parcel.purchase == purchase { parcel.volume.units } else { 0 })
+}
+
+pub spec fn felled_of(felled: [Felled], purchase: Int) -> Int {
+  felled.sum(cut => if cut.parcel.purchase == purchase { cut.parcel.volume.units } else { 0 })
 }
 
 spec fn total_at(parcels: [Parcel], rank: Rank) -> Int {
@@ -84,6 +100,7 @@ spec fn Parcel.is_part_of(self, whole: Parcel) -> Bool {
 
 spec fn Parcel.has_fallen_from(self, was: Parcel, downgrade: Downgrade) -> Bool {
   was.rank < @rank
+    and @purchase == was.purchase
     and @rank == downgrade.rank
     and @worth == min(was.worth, downgrade.salvage_price)
     and (downgrade.borne_by == :buyer or @price - @worth == was.price - was.worth)
@@ -92,19 +109,17 @@ spec fn Parcel.has_fallen_from(self, was: Parcel, downgrade: Downgrade) -> Bool 
 
 // The buyer pays no more than was agreed, and no less than the wood is worth. Wood that has kept
 // its grade has also kept its price and its deadline, and no deadline is ever extended.
-pub spec fn is_fair(parcel: Parcel, contracted: Parcel) -> Bool {
-  parcel.worth <= parcel.price <= contracted.price
-    and parcel.rank >= contracted.rank
-    and parcel.due.day_number() <= contracted.due.day_number()
-    and if parcel.rank == contracted.rank {
-      parcel.price == contracted.price and parcel.due == contracted.due
-    }
+pub spec fn is_fair(parcel: Parcel, sound: Rank, purchases: [Purchase]) -> Bool {
+  bought = purchases.get(parcel.purchase) else return false
+  parcel.worth <= parcel.price <= bought.price
+    and parcel.rank >= sound
+    and parcel.due.day_number() <= bought.cut_by.day_number()
+    and if parcel.rank == sound { parcel.price == bought.price and parcel.due == bought.cut_by }
 }
 
-// That morning, the contract's deadline had passed, or wood was standing past its own deadline.
+// That morning, wood was standing past its deadline.
 pub spec fn Ledger.was_overdue(self, day: Date) -> Bool {
-  @contracted.due < day
-    or @standing.any(parcel => parcel.due < day)
+  @standing.any(parcel => parcel.due < day)
     or @felled.any(cut => cut.parcel.due < day and day <= cut.date)
 }
 
@@ -115,9 +130,17 @@ pub spec fn Ledger.has_same_delays(self, before: Ledger, today: Date) -> Bool {
   }
 }
 
-pub fn Ledger.new(volume: Volume, rank: Rank, price: Price, due: Date) -> Ledger {
-  contracted = Parcel { volume, rank, worth: price, price, due }
-  Ledger { contracted, standing: if volume > 0 { [contracted] } else { [] } }
+pub fn Ledger.new(rank: Rank, purchases: [Purchase]) -> Ledger {
+  claim value(result.standing) == value_bought(purchases)
+
+  var standing = List<Parcel>()
+  for purchase, bought in purchases {
+    Purchase { volume, price, cut_by, .. } = bought
+    if volume == 0 { continue }
+    standing.push(Parcel { purchase, volume, rank, worth: price, price, due: cut_by })
+  }
+
+  Ledger { rank, purchases, standing }
 }
 
 // Returns the volume that is standing at this grade or a worse one.
@@ -143,7 +166,7 @@ fn Parcel.downgraded(self, downgrade: Downgrade) -> Parcel {
 
   // Further decay doesn't restart the clock.
   due = if downgrade.due < @due { downgrade.due } else { @due }
-  Parcel { volume: @volume, rank: downgrade.rank, worth, price, due }
+  Parcel { ..self, rank: downgrade.rank, worth, price, due }
 }
 
 // Records that `extent` is standing at the downgrade's grade or a worse one, and downgrades only
@@ -170,7 +193,7 @@ pub fn Ledger.observe(edit self, extent: CubicMetres, downgrade: Downgrade) -> L
     }
   }
 
-  claim every drop in result { @contracted.rank <= drop.from < downgrade.rank }
+  claim every drop in result { @rank <= drop.from < downgrade.rank }
 
   // The price falls by what is reported as lost, and only at the seller's risk.
   spec is_sellers = downgrade.borne_by == :seller
@@ -185,7 +208,7 @@ pub fn Ledger.observe(edit self, extent: CubicMetres, downgrade: Downgrade) -> L
   claim @has_same_delays(old self, downgrade.due)
 
   // Wood that has been cut is out of reach.
-  claim @felled == old @felled and @contracted == old @contracted
+  claim @felled == old @felled
 
   var left = extent - @standing_from(downgrade.rank)
   if left <= 0 { return [] }
@@ -196,10 +219,11 @@ pub fn Ledger.observe(edit self, extent: CubicMetres, downgrade: Downgrade) -> L
       <= left.units
       <= total(@standing[at..]) - total_from(@standing[at..], downgrade.rank)
     invariant total(standing) == total(@standing[..at])
+    invariant every one: Int { total_of(standing, one) == total_of(@standing[..at], one) }
     invariant total_dropped(drops) == extent.units - known - left.units
     invariant total_from(standing, downgrade.rank)
       == total_from(@standing[..at], downgrade.rank) + total_dropped(drops)
-    invariant every kept in standing { kept.volume > 0 and is_fair(kept, @contracted) }
+    invariant every kept in standing { kept.volume > 0 and is_fair(kept, @rank, @purchases) }
     invariant value(standing)
       == value(@standing[..at]) - if is_sellers { value_dropped(drops) } else { 0 }
     invariant every kept in standing {
@@ -208,7 +232,7 @@ pub fn Ledger.observe(edit self, extent: CubicMetres, downgrade: Downgrade) -> L
 
     invariant every was in @standing[..at] { standing.any(kept => kept.due <= was.due) }
 
-    invariant every drop in drops { @contracted.rank <= drop.from < downgrade.rank }
+    invariant every drop in drops { @rank <= drop.from < downgrade.rank }
     invariant every rank: Rank {
       total_from(standing, rank)
         == total_from(@standing[..at], rank)
@@ -276,7 +300,7 @@ pub fn Ledger.fell(edit self, volume: Volume, rank: Rank, date: Date) {
       and felled_from(@felled, from) == felled_from(old @felled, from) + cut
   }
 
-  claim @felled.starts_with(old @felled) and @contracted == old @contracted
+  claim @felled.starts_with(old @felled)
 
   claim @has_same_delays(old self, date)
 
@@ -293,6 +317,10 @@ pub fn Ledger.fell(edit self, volume: Volume, rank: Rank, date: Date) {
   for at, parcel in @standing {
     invariant left.units <= total_at(@standing[at..], rank)
     invariant total(standing) + total_felled(felled) == total(@standing[..at])
+    invariant every one: Int {
+      total_of(standing, one) + felled_of(felled, one) == total_of(@standing[..at], one)
+    }
+
     invariant total_felled(felled) == volume.units - left.units
     invariant every day: Date {
       felled_on(felled, day) == if day == date { total_felled(felled) } else { 0 }

@@ -1,7 +1,8 @@
-// Turns volumes and prices into money. Each lot is worked out exactly and rounded once, so the way
-// that surveys happened to split its wood can't move a cent.
-import ./ledger { Ledger, Parcel, total, value, value_felled }
+// Turns volumes and prices into money. Each purchase is worked out exactly and rounded once, so the
+// way that surveys happened to split its wood can't move a cent.
+import ./ledger { Ledger, Parcel, total_of, value, value_felled }
 import ./problem { Problem }
+import ./purchases { Purchase }
 import ./units { Money, Price, Volume }
 
 // A volume times a price, in thousandths of a cent.
@@ -22,32 +23,62 @@ pub fn cost(volume: Volume, price: Price) -> Money {
   to_money(volume.units * price.units)
 }
 
+// What was agreed for the purchases, with each rounded once.
+pub spec fn cents_bought(purchases: [Purchase]) -> Int {
+  purchases.sum(purchase => to_cents(purchase.volume.units * purchase.price.units))
+}
+
+// What the buyer pays for the wood of one purchase, in thousandths of a cent.
+spec fn value_of(parcels: [Parcel], purchase: Int) -> Int {
+  parcels.sum(parcel => if parcel.purchase == purchase { exact_cost(parcel) } else { 0 })
+}
+
 // Returns what the buyer pays for a lot, whether its wood has been cut or not.
 pub fn revised_cost(ledger: Ledger) -> Money {
-  spec agreed = ledger.contracted.price
-  claim result.units == to_cents(value(ledger.standing) + value_felled(ledger.felled))
-  claim 0 <= result <= cost(ledger.contracted.volume, agreed)
-  claim if ledger.standing.all(parcel => parcel.price == agreed)
-      and ledger.felled.all(cut => cut.parcel.price == agreed) {
-    result == cost(ledger.contracted.volume, agreed)
+  spec wood = ledger.standing + ledger.felled.map(cut => cut.parcel)
+  claim result.units == range_list(0, ledger.purchases.size).sum(at => to_cents(value_of(wood, at)))
+  claim if ledger.purchases.size == 1 {
+    result.units == to_cents(value(ledger.standing) + value_felled(ledger.felled))
+  }
+
+  claim 0 <= result.units <= cents_bought(ledger.purchases)
+  claim if wood.all(parcel => parcel.price == ledger.purchases[parcel.purchase].price) {
+    result.units == cents_bought(ledger.purchases)
   }
 
   parcels = ledger.standing + ledger.felled.map(cut => cut.parcel)
-  prove total(parcels) == ledger.contracted.volume.units
-  proof cost_is_bounded(parcels, agreed)
-  to_money(parcels.sum(exact_cost))
+  var costs: List<Exact> = List.filled(ledger.purchases.size, 0)
+  for done, parcel in parcels {
+    invariant every at, exact in costs { exact == value_of(parcels[..done], at) }
+
+    costs[parcel.purchase] += exact_cost(parcel)
+  }
+
+  prove every at, bought in ledger.purchases {
+    agreed = bought.volume.units * bought.price.units
+    costs[at] <= agreed
+      and if parcels.all(parcel => parcel.price == ledger.purchases[parcel.purchase].price) {
+        costs[at] == agreed
+      }
+  } by {
+    cost_is_bounded(parcels, at, bought.price)
+  }
+
+  costs.sum(to_money)
 }
 
 fn exact_cost(parcel: Parcel) -> Exact { parcel.volume.units * parcel.price.units }
 
-proof fn cost_is_bounded(parcels: [Parcel], agreed: Price) {
-  require every parcel in parcels { parcel.price <= agreed }
-  claim 0 <= parcels.sum(exact_cost) <= total(parcels) * agreed.units
-  claim if parcels.all(parcel => parcel.price == agreed) {
-    parcels.sum(exact_cost) == total(parcels) * agreed.units
+proof fn cost_is_bounded(parcels: [Parcel], purchase: Int, agreed: Price) {
+  require every parcel in parcels { parcel.purchase != purchase or parcel.price <= agreed }
+  claim 0 <= value_of(parcels, purchase) <= total_of(parcels, purchase) * agreed.units
+  claim if parcels.all(parcel => parcel.purchase != purchase or parcel.price == agreed) {
+    value_of(parcels, purchase) == total_of(parcels, purchase) * agreed.units
   }
 
-  if not parcels.is_empty() { cost_is_bounded(parcels[..parcels.size - 1], agreed) }
+  if not parcels.is_empty() {
+    cost_is_bounded(parcels[..parcels.size - 1], purchase, agreed)
+  }
 }
 
 pub fn add_up(amounts: [Money]) -> Money {

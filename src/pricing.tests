@@ -8,11 +8,18 @@ test "half a cent is rounded up" {
 }
 
 test "a lot is rounded once, however it has been split" {
-  var lot = Ledger.new(1, 0, 0.05, day(200))
+  var lot = Ledger.new(0, [Purchase { volume: 1, price: 0.05, cut_by: day(200) }])
   downgrade = Downgrade { rank: 1, salvage_price: 0.01, due: day(40), borne_by: :seller }
   for tenths in 1..=10 { _ = lot.observe(Volume.units(tenths * 100), downgrade) }
   lot.fell(0.4, 1, day(30))
   expect revised_cost(lot) == 0.01
+}
+
+test "each purchase is rounded by itself, even if another has the same terms" {
+  half = Purchase { volume: 0.5, price: 0.01, cut_by: day(200) }
+  var lot = Ledger.new(0, [half, half, half])
+  lot.fell(0.7, 0, day(30))
+  expect revised_cost(lot) == 0.03
 }
 
 test "a total that doesn't fit is refused" {

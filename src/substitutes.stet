@@ -119,9 +119,7 @@ pub spec fn owed_for(losses: [Loss], lot: Lot) -> Int {
 // Takes a valid sale, and the histories of its lots.
 pub fn propose(sale: Sale, lots: [LotHistory]) -> Proposal {
   proved require sale.is_unambiguous() and are_distinct(lots)
-  proved require every history in lots {
-    history.ledger.contracted.rank == sale.rank(history.lot.grade)
-  }
+  proved require every history in lots { history.ledger.rank == sale.rank(history.lot.grade) }
 
   claim every offer in result.offers { may_be_offered(sale, offer.stand) }
   claim every offer in result.offers { offer.leaves_time(sale) and not offer.was_declined(sale) }
@@ -141,12 +139,12 @@ pub fn propose(sale: Sale, lots: [LotHistory]) -> Proposal {
   // The best lots choose first, and take the nearest grade. Unless stands were declined, that
   // replaces as much as any choice could. It doesn't give away good wood where plainer wood would
   // do.
-  owed = lots.sorted_by(history => history.ledger.contracted.rank)
+  owed = lots.sorted_by(history => history.ledger.rank)
   supplies = offerable_stock(sale).sorted_by(supply => -sale.rank_of(supply.stock.grade))
   declines = sale.declines.group_by(decline => decline.lot())
   needs = owed.map(history => Need {
     species: history.lot.species,
-    rank: history.ledger.contracted.rank,
+    rank: history.ledger.rank,
     volume: volume_owed(history),
     declined: stands_in(
       declines.get((history.stand, history.lot.species, history.lot.grade)) else []
@@ -258,7 +256,7 @@ fn offer_for(sale: Sale, history: LotHistory, supply: Supply, volume: Volume) ->
 
   // The lot's own deadline may be close or past, and the buyer needs time to move to a new stand.
   earliest = sale.contract.salvage_deadline(sale.as_of)
-  due = history.ledger.contracted.due
+  due = history.ledger.purchases[0].cut_by
   Offer {
     stand: supply.stand,
     replaces: history.stand,

@@ -35,7 +35,7 @@ proof fn groups_list_standing(
     cuts[at].cut_by == due
       and sale.grades.get(rank) == cuts[at].cut_as
       and cuts[at].price == price
-      and (cuts[at].kind == :sound) == (rank == history.ledger.contracted.rank)
+      and (cuts[at].kind == :sound) == (rank == history.ledger.rank)
       and cuts[at].volume.units == total(group.value)
   }
 

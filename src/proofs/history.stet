@@ -3,7 +3,7 @@ part of history
 
 // This is the history of a lot in this stand, up to some day.
 pub spec fn LotHistory.follows(self, sale: Sale, stand: SoldStand) -> Bool {
-  @stand == stand.name and @ledger.contracted.due == stand.cut_by and @fits(sale)
+  @stand == stand.name and @ledger.purchases[0].cut_by == stand.cut_by and @fits(sale)
 }
 
 // The sale accounts for the state of the lot's wood. Every survey and harvest keeps this true.
@@ -16,7 +16,7 @@ spec fn LotHistory.fits(self, sale: Sale) -> Bool {
 // The part of `fits` that also holds between downgrading a load and cutting it.
 spec fn LotHistory.is_accounted_for(self, sale: Sale) -> Bool {
   sale.grades.all_distinct(grade => grade)
-    and @ledger.contracted.rank == sale.rank(@lot.grade)
+    and @ledger.rank == sale.rank(@lot.grade)
     and @has_one_loss_per_fall(sale)
     and @ledger.standing.all(parcel => @has_right_deadline(sale, parcel))
     and @ledger.felled.all(cut => @has_right_deadline(sale, cut.parcel))
@@ -34,21 +34,21 @@ spec fn LotHistory.has_repriced(self, sale: Sale, parcel: Parcel) -> Bool {
 
 spec fn LotHistory.has_one_loss_per_fall(self, sale: Sale) -> Bool {
   every rank: Rank {
-    if rank > @ledger.contracted.rank { fallen_to(sale, @losses, rank) == @reached(rank) }
+    if rank > @ledger.rank { fallen_to(sale, @losses, rank) == @reached(rank) }
   }
 }
 
 spec fn LotHistory.stays_within_surveys(self, sale: Sale) -> Bool {
   every rank: Rank {
-    if rank > @ledger.contracted.rank {
+    if rank > @ledger.rank {
       sale.has_surveyed(total_from(@ledger.standing, rank), @stand, @lot, rank)
     }
   }
 }
 
 spec fn LotHistory.has_right_deadline(self, sale: Sale, parcel: Parcel) -> Bool {
-  contracted = @ledger.contracted
-  is_due_on(parcel.due, parcel.rank == contracted.rank, sale.contract, contracted.due, @losses)
+  bought = @ledger.purchases.get(parcel.purchase) else return false
+  is_due_on(parcel.due, parcel.rank == @ledger.rank, sale.contract, bought.cut_by, @losses)
 }
 
 spec fn Terms.fit(self, sale: Sale, stand: Str) -> Bool {
@@ -65,7 +65,7 @@ spec fn LotHistory.reached(self, rank: Rank) -> Int {
 // At least as much wood has reached each lower grade as that day's surveys count for.
 spec fn LotHistory.counts(self, sale: Sale, day: Date) -> Bool {
   every rank: Rank {
-    if rank > @ledger.contracted.rank {
+    if rank > @ledger.rank {
       corrected_on(sale, @stand, @lot, day, rank) <= @reached(rank)
     }
   }
@@ -111,7 +111,7 @@ spec fn LotHistory.heeds_surveys(
 
   @counts(sale, day) and every rank: Rank {
     left = total_from(@ledger.standing, rank)
-    rank <= @ledger.contracted.rank or left == 0 or any worse: Rank {
+    rank <= @ledger.rank or left == 0 or any worse: Rank {
       worse >= rank
         and left + sale.loaded_from(loads, @lot, worse) <= morning.once_surveyed(sale, day, worse)
     }
@@ -124,7 +124,7 @@ spec fn LotHistory.stays_within_latest(self, sale: Sale, days: [Date]) -> Bool {
 
   every survey in sale.surveys_of(@stand) {
     every rank: Rank {
-      if sale.is_latest(survey, @lot) and rank > @ledger.contracted.rank {
+      if sale.is_latest(survey, @lot) and rank > @ledger.rank {
         total_from(@ledger.standing, rank) <= room(sale, @stand, @lot, days, survey.date, rank)
       }
     }
@@ -136,7 +136,7 @@ spec fn LotHistory.undoes_nothing_of(self, before: LotHistory) -> Bool {
 }
 
 spec fn LotHistory.may_be_cut_as(self, sale: Sale, rank: Rank, day: Date) -> Bool {
-  rank == @ledger.contracted.rank
+  rank == @ledger.rank
     or (was_infested(sale, @stand, day) and sale.has_load(@stand, @lot, day, rank))
 }
 
@@ -157,7 +157,7 @@ pub spec fn LotHistory.is_complete(self, sale: Sale, stand: SoldStand) -> Bool {
 spec fn LotHistory.matches_latest(self, sale: Sale) -> Bool {
   every survey in sale.surveys_of(@stand) {
     every rank: Rank {
-      if sale.is_latest(survey, @lot) and rank > @ledger.contracted.rank {
+      if sale.is_latest(survey, @lot) and rank > @ledger.rank {
         total_from(@ledger.standing, rank) <= found_on(sale, @stand, @lot, survey.date, rank)
       }
     }
@@ -249,11 +249,9 @@ spec fn are_judged_on(terms: Terms?, losses: [Loss], before: [Loss]) -> Bool {
   }
 }
 
-spec fn is_earliest_deadline(day: Date, stand: SoldStand, lots: [LotHistory]) -> Bool {
-  day <= stand.cut_by
-    and lots.all(lot => lot.ledger.standing.all(parcel => day <= parcel.due))
-    and (day == stand.cut_by
-      or lots.any(lot => lot.ledger.standing.any(parcel => day == parcel.due)))
+spec fn is_earliest_deadline(day: Date, lots: [LotHistory]) -> Bool {
+  lots.all(lot => lot.ledger.standing.all(parcel => day <= parcel.due))
+    and (day == last_date or lots.any(lot => lot.ledger.standing.any(parcel => day == parcel.due)))
 }
 
 // The buyer is late that morning if there is a missed deadline, and otherwise isn't late for any
@@ -283,7 +281,7 @@ proof fn late_this_morning(
   deadline: Date,
 ) {
   require follow_stand(lots, sale, stand) and is_still_missed(missed, sale, stand.name, lots, day)
-  require missed == deadline or (missed is none and is_earliest_deadline(deadline, stand, lots))
+  require missed == deadline or (missed is none and is_earliest_deadline(deadline, lots))
   require every history in lots { history.ledger.felled.all(cut => cut.date < day) }
   claim lots.is_empty() or was_late(sale, lots, stand.name, day) == (deadline < day)
 }
@@ -481,7 +479,7 @@ proof fn surveys_then_loads(
 ) {
   require evening.stand == morning.stand and evening.lot == morning.lot
   require every rank: Rank {
-    if rank > evening.ledger.contracted.rank {
+    if rank > evening.ledger.rank {
       total_from(surveyed.ledger.standing, rank) == morning.once_surveyed(sale, day, rank)
     }
   }
@@ -537,7 +535,7 @@ proof fn lot_stays_within_latest(
   spec loads = sale.harvests_in(stand).filter(harvest => harvest.date == day)
 
   require morning.stand == stand and morning.lot == history.lot
-  require morning.ledger.contracted.rank == history.ledger.contracted.rank
+  require morning.ledger.rank == history.ledger.rank
   require days.all(earlier => earlier < day) and morning.stays_within_latest(sale, days)
   require history.heeds_surveys(sale, morning, day, loads)
 
@@ -545,7 +543,7 @@ proof fn lot_stays_within_latest(
 
   prove every survey in sale.surveys_of(stand) {
     every rank: Rank {
-      if sale.is_latest(survey, history.lot) and rank > history.ledger.contracted.rank {
+      if sale.is_latest(survey, history.lot) and rank > history.ledger.rank {
         total_from(history.ledger.standing, rank)
           <= room(sale, stand, history.lot, days + [day], survey.date, rank)
       }
