@@ -2,7 +2,8 @@
 import time { Date }
 import ./sale { Contract, Damage, Harvest, Lot, Sale, SalvagePrice, SoldStand, Stand, Status }
 import ./sale { Stock, Survey }
-import ./units { Volume }
+import ./purchases { Purchase }
+import ./units { Price, Volume }
 
 // Returns the date `number` days after 1 January 2026.
 pub fn day(number: Int) -> Date {
@@ -44,4 +45,8 @@ pub fn harvest(on: Int, volume: Volume, cut_as: Text? = none) -> Harvest {
 
 pub fn spruce_stand(name: Str, grade: Str, volume: Volume, status: Status = :available) -> Stand {
   Stand { name, status, stock: [Stock { species: "spruce", grade, volume }] }
+}
+
+pub fn bought(volume: Volume, price: Price, due: Int) -> Purchase {
+  Purchase { for_lot: ("North", "spruce", "A"), volume, price, cut_by: day(due) }
 }

@@ -15,6 +15,7 @@ import ./purchases { Purchase, value_bought }
 import ./risk { Ground, Party, Timing }
 import ./rules
 import ./sale { Contract, Harvest, Lot, Sale, SoldStand, Survey, last_date, lots_in, recorded_on }
+import ./tally { Amount }
 import ./units { CubicMetres, Price, Rank }
 
 part proofs/history
@@ -81,6 +82,15 @@ pub spec fn sellers_value(losses: [Loss]) -> Int {
   })
 }
 
+// The litres that left their lot's grade at the seller's risk.
+pub spec fn undelivered(losses: [Loss]) -> Int {
+  losses.sum(loss => if loss.borne_by == :seller and loss.from == loss.grade {
+    loss.volume.units
+  } else {
+    0
+  })
+}
+
 // The litres that these losses took from a better grade to this one or a worse one.
 pub spec fn fallen_to(sale: Sale, losses: [Loss], rank: Rank) -> Int {
   losses.sum(loss => if sale.rank(loss.from) < rank <= sale.rank(loss.to) {
@@ -95,7 +105,11 @@ pub type LotHistory {
   pub readonly lot: Lot,
   pub readonly ledger: Ledger,
   pub readonly losses: List<Loss> = [],
+  pub readonly owed: List<Amount>,  // For each purchase, what left its grade at the seller's risk.
 }
+  claim @owed.size == @ledger.purchases.size and every at, owed in @owed {
+    owed.wood == @ledger.purchases[at].for_lot and owed.volume >= 0
+  }
   claim @ledger.purchases.size == 1
     and (@ledger.purchases[0].volume, @ledger.purchases[0].price) == (@lot.volume, @lot.price)
   claim every loss in @losses {
@@ -165,10 +179,16 @@ pub fn replay(
   claim if succeeds { blame_delays(sale, result) }
 
   var lots = stand.lots.map(lot => LotHistory {
+    owed: [Amount { wood: (stand.name, lot.species, lot.grade), volume: 0 }],
     stand: stand.name,
     lot,
     ledger: Ledger.new(sale.rank_of(lot.grade), [
-      Purchase { volume: lot.volume, price: lot.price, cut_by: stand.cut_by },
+      Purchase {
+        for_lot: (stand.name, lot.species, lot.grade),
+        volume: lot.volume,
+        price: lot.price,
+        cut_by: stand.cut_by,
+      },
     ]),
   })
 
@@ -505,6 +525,13 @@ fn LotHistory.downgrade(edit self, sale: Sale, extent: Extent, terms: Terms) {
       == sellers_value(old @losses)
         + if borne_by == :seller { value_dropped(drops[..at]) } else { 0 }
 
+    invariant @owed.sum(owed => owed.volume.units) == undelivered(@losses)
+
+    // Wood is owed when it leaves its lot's grade, and not again if it decays further.
+    if borne_by == :seller and drop.from == @ledger.rank {
+      @owed[drop.purchase].volume += drop.volume
+    }
+
     record(edit @losses, Loss {
       stand: @stand,
       species: @lot.species,
@@ -533,6 +560,7 @@ fn record(edit losses: List<Loss>, take loss: Loss) {
   }
 
   claim sellers_value(losses) == sellers_value(unmerged)
+  claim undelivered(losses) == undelivered(unmerged)
   claim are_all_sellers(losses) == are_all_sellers(unmerged)
   claim every kept in losses {
     (old losses).has(kept) or kept == Loss { ..old loss, volume: kept.volume }

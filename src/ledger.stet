@@ -21,7 +21,7 @@ pub data Felled { parcel: Parcel, date: Date }
 pub data Downgrade { rank: Rank, salvage_price: Price, due: Date, borne_by: Party }
 
 // Wood that a downgrade took from the grade `from`, and what each cubic metre lost by it.
-pub data Drop { from: Rank, volume: Volume, value_lost: Price }
+pub data Drop { purchase: Size, from: Rank, volume: Volume, value_lost: Price }
 
 // `standing` runs from the worst wood to the best, and within a grade from the oldest damage to the
 // newest, and then in the order of `purchases`. Downgrades and harvests take the first wood that
@@ -193,7 +193,9 @@ pub fn Ledger.observe(edit self, extent: CubicMetres, downgrade: Downgrade) -> L
     }
   }
 
-  claim every drop in result { @rank <= drop.from < downgrade.rank }
+  claim every drop in result {
+    @rank <= drop.from < downgrade.rank and drop.purchase < @purchases.size
+  }
 
   // The price falls by what is reported as lost, and only at the seller's risk.
   spec is_sellers = downgrade.borne_by == :seller
@@ -232,7 +234,10 @@ pub fn Ledger.observe(edit self, extent: CubicMetres, downgrade: Downgrade) -> L
 
     invariant every was in @standing[..at] { standing.any(kept => kept.due <= was.due) }
 
-    invariant every drop in drops { @rank <= drop.from < downgrade.rank }
+    invariant every drop in drops {
+      @rank <= drop.from < downgrade.rank and drop.purchase < @purchases.size
+    }
+
     invariant every rank: Rank {
       total_from(standing, rank)
         == total_from(@standing[..at], rank)
@@ -262,7 +267,13 @@ pub fn Ledger.observe(edit self, extent: CubicMetres, downgrade: Downgrade) -> L
       standing.push(Parcel { ..parcel, volume: parcel.volume - volume })
     }
 
-    drops.push(Drop { from: parcel.rank, volume, value_lost: parcel.worth - damaged.worth })
+    drops.push(Drop {
+      purchase: parcel.purchase,
+      from: parcel.rank,
+      volume,
+      value_lost: parcel.worth - damaged.worth,
+    })
+
     left -= volume
   }
 

@@ -1,4 +1,4 @@
-import ./helpers { day }
+import ./helpers { bought, day }
 import ./ledger { Downgrade }
 
 test "half a cent is rounded up" {
@@ -8,7 +8,7 @@ test "half a cent is rounded up" {
 }
 
 test "a lot is rounded once, however it has been split" {
-  var lot = Ledger.new(0, [Purchase { volume: 1, price: 0.05, cut_by: day(200) }])
+  var lot = Ledger.new(0, [bought(1, 0.05, 200)])
   downgrade = Downgrade { rank: 1, salvage_price: 0.01, due: day(40), borne_by: :seller }
   for tenths in 1..=10 { _ = lot.observe(Volume.units(tenths * 100), downgrade) }
   lot.fell(0.4, 1, day(30))
@@ -16,7 +16,7 @@ test "a lot is rounded once, however it has been split" {
 }
 
 test "each purchase is rounded by itself, even if another has the same terms" {
-  half = Purchase { volume: 0.5, price: 0.01, cut_by: day(200) }
+  half = bought(0.5, 0.01, 200)
   var lot = Ledger.new(0, [half, half, half])
   lot.fell(0.7, 0, day(30))
   expect revised_cost(lot) == 0.03

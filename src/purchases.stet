@@ -1,9 +1,15 @@
 // The wood that the buyer has bought.
 import time { Date }
+import ./sale { WoodName }
 import ./units { Price, Volume }
 
 // Wood that was bought on one set of terms.
-pub data Purchase { volume: Volume, price: Price, cut_by: Date }
+pub data Purchase {
+  for_lot: WoodName,  // The contracted lot that is owed whatever the seller fails to deliver.
+  volume: Volume,
+  price: Price,
+  cut_by: Date,
+}
 
 // Claims count volumes in litres, which are the units of a Volume.
 pub spec fn total_bought(purchases: [Purchase]) -> Int {

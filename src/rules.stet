@@ -3,11 +3,14 @@
 import time { Date }
 import ./correction { corrected_on, found_on }
 import ./cutting { Cut, Deadline, Harvested, harvested_from, harvested_on, listed_from }
-import ./history { Loss, are_all_sellers, fallen_to, follows_clause, is_due_on, sellers_value }
+import ./debts { balance_of }
+import ./history {
+  Loss, are_all_sellers, fallen_to, follows_clause, is_due_on, sellers_value, undelivered,
+}
 import ./infestation { dating_surveys, was_infested }
 import ./pricing { to_cents }
 import ./sale { Lot, Sale, SoldStand, lots_in, recorded_on }
-import ./substitutes { Offer, offered_or_short, owed_for }
+import ./substitutes { Offer, offered_or_short }
 import ./timber { Revision }
 import ./units { Price, Rank }
 
@@ -158,7 +161,7 @@ pub spec fn Account.has_right_deadlines(self, sale: Sale) -> Bool {
 
 // All the wood that the lot is owed is either offered or reported as a shortfall, and no more.
 pub spec fn Account.replaces_what_is_owed(self) -> Bool {
-  @offered_or_short == owed_for(@losses, @lot)
+  @offered_or_short == balance_of(@lot, undelivered(@losses))
 }
 
 // The remaining rules are about a revision as a whole.

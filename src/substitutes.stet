@@ -2,7 +2,7 @@
 import json { Json }
 import time { Date }
 import ./allocation { Need, Wood, given_to, taken_from }
-import ./history { Loss, LotHistory, are_distinct }
+import ./debts { Debt }
 import ./infestation { finds_beetles }
 import ./sale { Decline, Lot, Sale, Stand, Stock, last_date }
 import ./units { Price, Volume }
@@ -105,50 +105,35 @@ pub spec fn offered_or_short(
     + shortfalls.sum(short => if short.is_of(stand, lot) { short.volume.units } else { 0 })
 }
 
-// The wood that left its contracted grade at the seller's risk, and hasn't been replaced yet.
-pub spec fn owed_for(losses: [Loss], lot: Lot) -> Int {
-  lost = losses.sum(loss => if loss.borne_by == :seller and loss.from == loss.grade {
-    loss.volume.units
-  } else {
-    0
-  })
-
-  max(lost - lot.replaced.units, 0)
-}
-
-// Takes a valid sale, and the histories of its lots.
-pub fn propose(sale: Sale, lots: [LotHistory]) -> Proposal {
-  proved require sale.is_unambiguous() and are_distinct(lots)
-  proved require every history in lots { history.ledger.rank == sale.rank(history.lot.grade) }
+// Takes a valid sale, and what each of its lots is owed.
+pub fn propose(sale: Sale, debts: [Debt]) -> Proposal {
+  proved require sale.is_unambiguous() and debts.all_distinct(debt => debt.name())
 
   claim every offer in result.offers { may_be_offered(sale, offer.stand) }
   claim every offer in result.offers { offer.leaves_time(sale) and not offer.was_declined(sale) }
   claim are_in_stock(sale, result.offers)
   claim every short in result.shortfalls { short.is_unavoidable(sale, result.offers) }
   claim every offer in result.offers {
-    sale.rank(offer.cut_as) <= sale.rank(offer.grade) and any history in lots {
-      offer.is_for(history.stand, history.lot) and offer.price == history.lot.price
+    sale.rank(offer.cut_as) <= sale.rank(offer.grade) and any debt in debts {
+      offer.is_for(debt.stand, debt.lot) and offer.price == debt.lot.price
     }
   }
 
-  claim every history in lots {
-    offered_or_short(result.offers, result.shortfalls, history.stand, history.lot)
-      == owed_for(history.losses, history.lot)
+  claim every debt in debts {
+    offered_or_short(result.offers, result.shortfalls, debt.stand, debt.lot) == debt.balance.units
   }
 
   // The best lots choose first, and take the nearest grade. Unless stands were declined, that
   // replaces as much as any choice could. It doesn't give away good wood where plainer wood would
   // do.
-  owed = lots.sorted_by(history => history.ledger.rank)
+  owed = debts.sorted_by(debt => sale.rank_of(debt.lot.grade))
   supplies = offerable_stock(sale).sorted_by(supply => -sale.rank_of(supply.stock.grade))
   declines = sale.declines.group_by(decline => decline.lot())
-  needs = owed.map(history => Need {
-    species: history.lot.species,
-    rank: history.ledger.rank,
-    volume: volume_owed(history),
-    declined: stands_in(
-      declines.get((history.stand, history.lot.species, history.lot.grade)) else []
-    ),
+  needs = owed.map(debt => Need {
+    species: debt.lot.species,
+    rank: sale.rank_of(debt.lot.grade),
+    volume: debt.balance,
+    declined: stands_in(declines.get(debt.name()) else []),
   })
 
   on_offer = supplies.map(supply => Wood {
@@ -160,15 +145,15 @@ pub fn propose(sale: Sale, lots: [LotHistory]) -> Proposal {
 
   var offers = List<Offer>(), missing: List<Volume> = needs.map(need => need.volume)
   shares = allocation.allocate(needs, on_offer)
-  prove are_distinct(owed)
+  prove owed.all_distinct(debt => debt.name())
   prove supplies.all_distinct(supply => (supply.stand, supply.stock.species, supply.stock.grade))
   for done, share in shares {
     invariant every at, supply in supplies {
       offered_from(offers, supply.stand, supply.stock) == taken_from(shares[..done], at)
     }
 
-    invariant every at, history in owed {
-      offered_or_short(offers, [], history.stand, history.lot) + missing[at].units
+    invariant every at, debt in owed {
+      offered_or_short(offers, [], debt.stand, debt.lot) + missing[at].units
         == needs[at].volume.units
     }
 
@@ -183,7 +168,7 @@ pub fn propose(sale: Sale, lots: [LotHistory]) -> Proposal {
   proof stock_suffices(sale, supplies, offers)
 
   var shortfalls = List<Shortfall>()
-  for at, history in owed {
+  for at, debt in owed {
     invariant every other, lot in owed {
       offered_or_short([], shortfalls, lot.stand, lot.lot)
         == if other < at { missing[other].units } else { 0 }
@@ -192,8 +177,8 @@ pub fn propose(sale: Sale, lots: [LotHistory]) -> Proposal {
     invariant every short in shortfalls { short.is_unavoidable(sale, offers) }
 
     if missing[at] == 0 { continue }
-    Lot { species, grade, .. } = history.lot
-    shortfall = Shortfall { stand: history.stand, species, grade, volume: missing[at] }
+    Lot { species, grade, .. } = debt.lot
+    shortfall = Shortfall { stand: debt.stand, species, grade, volume: missing[at] }
     prove every from, supply in supplies {
       if shortfall.could_use(sale, supply.stand, supply.stock) {
         offered_from(offers, supply.stand, supply.stock) == supply.stock.volume.units
@@ -210,16 +195,6 @@ pub fn propose(sale: Sale, lots: [LotHistory]) -> Proposal {
 }
 
 fn stands_in(declines: [Decline]) -> Set<Text> { Set.of(declines.map(decline => decline.stand)) }
-
-// Wood is owed when it leaves its contracted grade, and not again if it decays further.
-fn volume_owed(history: LotHistory) -> Volume {
-  claim result.units == owed_for(history.losses, history.lot)
-
-  lost = history.losses
-    .filter(loss => loss.borne_by == :seller and loss.from == loss.grade)
-    .sum(loss => loss.volume)
-  max(lost - history.lot.replaced, 0)
-}
 
 fn offerable_stock(sale: Sale) -> List<Supply> {
   proved require sale.is_unambiguous()
@@ -251,20 +226,19 @@ fn offerable_stock(sale: Sale) -> List<Supply> {
   supplies
 }
 
-fn offer_for(sale: Sale, history: LotHistory, supply: Supply, volume: Volume) -> Offer {
+fn offer_for(sale: Sale, debt: Debt, supply: Supply, volume: Volume) -> Offer {
   claim result.leaves_time(sale)
 
   // The lot's own deadline may be close or past, and the buyer needs time to move to a new stand.
   earliest = sale.contract.salvage_deadline(sale.as_of)
-  due = history.ledger.purchases[0].cut_by
   Offer {
     stand: supply.stand,
-    replaces: history.stand,
+    replaces: debt.stand,
     species: supply.stock.species,
-    grade: history.lot.grade,
+    grade: debt.lot.grade,
     cut_as: supply.stock.grade,
     volume,
-    price: history.lot.price,
-    cut_by: if due < earliest { earliest } else { due },
+    price: debt.lot.price,
+    cut_by: if debt.cut_by < earliest { earliest } else { debt.cut_by },
   }
 }

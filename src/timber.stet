@@ -2,11 +2,14 @@
 import json { Json }
 import time { Date }
 import ./cutting { Cut, Deadline, Harvested, lists_felled, lists_standing }
-import ./history { Loss, LotHistory, are_histories_of, blame_delays, sellers_value, was_late }
+import ./debts { balance_of }
+import ./history {
+  Loss, LotHistory, are_histories_of, blame_delays, sellers_value, undelivered, was_late,
+}
 import ./pricing { to_cents }
 import ./rules { Account, account }
 import ./sale { Sale, lots_in }
-import ./substitutes { Offer, Shortfall, may_be_offered, owed_for }
+import ./substitutes { Offer, Shortfall, may_be_offered }
 import ./units { Money }
 import ./validation
 
@@ -77,7 +80,7 @@ pub fn revise(sale: Sale) -> Revision {
   validation.validate(sale)
 
   lots = replay_all(sale)
-  proposal = substitutes.propose(sale, lots)
+  proposal = substitutes.propose(sale, debts.debts(sale, lots.flat_map(history => history.owed)))
   cutting_list = cutting.cutting_list(sale, lots, proposal.offers)
   revision = Revision {
     as_of: sale.as_of,

@@ -18,6 +18,7 @@ spec fn LotHistory.is_accounted_for(self, sale: Sale) -> Bool {
   sale.grades.all_distinct(grade => grade)
     and @ledger.rank == sale.rank(@lot.grade)
     and @has_one_loss_per_fall(sale)
+    and @owed.sum(owed => owed.volume.units) == undelivered(@losses)
     and @ledger.standing.all(parcel => @has_right_deadline(sale, parcel))
     and @ledger.felled.all(cut => @has_right_deadline(sale, cut.parcel))
     and @losses.all(loss => follows_clause(sale, @stand, loss.happened, loss.found, loss.ground))

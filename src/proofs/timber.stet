@@ -7,7 +7,7 @@ spec fn shows(sale: Sale, lines: Account, history: LotHistory) -> Bool {
     and is_permutation(lines.losses, history.losses)
     and lists_felled(sale, lines.harvested, history)
     and lists_standing(sale, lines.standing, history)
-    and lines.offered_or_short == owed_for(history.losses, history.lot)
+    and lines.offered_or_short == balance_of(history.lot, undelivered(history.losses))
 }
 
 proof fn accounts_keep_rules(sale: Sale, lots: [LotHistory], revision: Revision) {
