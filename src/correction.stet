@@ -1,7 +1,8 @@
 // Corrects a lot's surveys by the later ones, since wood doesn't heal.
 import time { Date }
 import ./proofs/lists { greatest, smallest }
-import ./sale { Harvest, Lot, Sale, SoldStand, Survey }
+import ./purchases { Site }
+import ./sale { Harvest, LotName, Sale, Survey }
 import ./units { CubicMetres, Rank }
 
 part proofs/correction
@@ -23,7 +24,7 @@ pub data Finding {
 pub type Findings = Map<Date, Finding>
 
 // The litres of the lot that the larger of a day's surveys finds at this grade or a worse one.
-pub spec fn found_on(sale: Sale, stand: Str, lot: Lot, day: Date, rank: Rank) -> Int {
+pub spec fn found_on(sale: Sale, stand: Str, lot: LotName, day: Date, rank: Rank) -> Int {
   opaque
 
   claim result >= 0 and is_largest(result, sale, visits_on(sale, stand, day), lot, rank)
@@ -32,7 +33,7 @@ pub spec fn found_on(sale: Sale, stand: Str, lot: Lot, day: Date, rank: Rank) ->
 }
 
 // Those count up to what each later day's surveys of the lot find, plus the loads in between.
-pub spec fn corrected_on(sale: Sale, stand: Str, lot: Lot, day: Date, rank: Rank) -> Int {
+pub spec fn corrected_on(sale: Sale, stand: Str, lot: LotName, day: Date, rank: Rank) -> Int {
   opaque
 
   claim 0 <= result <= found_on(sale, stand, lot, day, rank)
@@ -42,7 +43,7 @@ pub spec fn corrected_on(sale: Sale, stand: Str, lot: Lot, day: Date, rank: Rank
 }
 
 // This is none if no later survey is of the lot.
-spec fn least_limit(sale: Sale, stand: Str, lot: Lot, day: Date, rank: Rank) -> Int? {
+spec fn least_limit(sale: Sale, stand: Str, lot: LotName, day: Date, rank: Rank) -> Int? {
   opaque
 
   claim is_least_limit(result, sale, stand, lot, day, rank)
@@ -51,7 +52,7 @@ spec fn least_limit(sale: Sale, stand: Str, lot: Lot, day: Date, rank: Rank) -> 
   smallest(later.map(survey => limit_on(sale, stand, lot, day, survey.date, rank)))
 }
 
-spec fn limit_on(sale: Sale, stand: Str, lot: Lot, day: Date, later: Date, rank: Rank) -> Int {
+spec fn limit_on(sale: Sale, stand: Str, lot: LotName, day: Date, later: Date, rank: Rank) -> Int {
   opaque
 
   claim result >= 0
@@ -60,13 +61,13 @@ spec fn limit_on(sale: Sale, stand: Str, lot: Lot, day: Date, later: Date, rank:
   found_on(sale, stand, lot, later, rank) + sale.loaded_from(between, lot, rank)
 }
 
-pub spec fn are_findings(findings: Findings, sale: Sale, stand: Str, lot: Lot) -> Bool {
+pub spec fn are_findings(findings: Findings, sale: Sale, stand: Str, lot: LotName) -> Bool {
   opaque
 
   every day: Date { is_finding(findings.get(day), sale, stand, lot, day) }
 }
 
-spec fn is_finding(finding: Finding?, sale: Sale, stand: Str, lot: Lot, day: Date) -> Bool {
+spec fn is_finding(finding: Finding?, sale: Sale, stand: Str, lot: LotName, day: Date) -> Bool {
   every rank: Rank {
     corrected_on(sale, stand, lot, day, rank)
       == if finding is some(found) { litres(found.corrected, rank) } else { 0 }
@@ -77,18 +78,22 @@ spec fn is_finding(finding: Finding?, sale: Sale, stand: Str, lot: Lot, day: Dat
 // each of its lots.
 pub fn findings(
   sale: Sale,
-  stand: SoldStand,
+  site: Site,
   days: [Date],
   surveys_on: Map<Date, List<Survey>>,
   harvests_on: Map<Date, List<Harvest>>,
 ) -> List<Findings> {
-  proved require are_records(days, surveys_on, harvests_on, sale, stand.name)
-  claim result.size == stand.lots.size
-  claim every at, lot in stand.lots { are_findings(result[at], sale, stand.name, lot) }
+  proved require are_records(days, surveys_on, harvests_on, sale, site.name)
+  claim result.size == site.holdings.size
+  claim every at, holding in site.holdings {
+    are_findings(result[at], sale, site.name, holding.lot)
+  }
 
   var by_lot = List<Findings>()
-  for lot in stand.lots {
-    by_lot.push(findings_of(sale, proof_only(stand.name), lot, days, surveys_on, harvests_on))
+  for holding in site.holdings {
+    by_lot.push(
+      findings_of(sale, proof_only(site.name), holding.lot, days, surveys_on, harvests_on)
+    )
   }
 
   by_lot
@@ -97,7 +102,7 @@ pub fn findings(
 fn findings_of(
   sale: Sale,
   stand: ProofOnly<Text>,
-  lot: Lot,
+  lot: LotName,
   days: [Date],
   surveys_on: Map<Date, List<Survey>>,
   harvests_on: Map<Date, List<Harvest>>,
@@ -156,7 +161,7 @@ fn findings_of(
 }
 
 // Returns none if no survey is of the lot.
-fn largest_finding(sale: Sale, lot: Lot, surveys: [Survey]) -> Volumes? {
+fn largest_finding(sale: Sale, lot: LotName, surveys: [Survey]) -> Volumes? {
   claim is_largest_finding(result, sale, surveys, lot)
 
   var largest: Volumes? = none
@@ -171,7 +176,7 @@ fn largest_finding(sale: Sale, lot: Lot, surveys: [Survey]) -> Volumes? {
   largest
 }
 
-fn surveyed(sale: Sale, lot: Lot, survey: Survey) -> Volumes {
+fn surveyed(sale: Sale, lot: LotName, survey: Survey) -> Volumes {
   claim result.size == sale.grades.size
   claim every rank: Rank {
     litres(result, rank) == sale.surveyed_from(survey, lot, rank)
@@ -191,7 +196,7 @@ fn surveyed(sale: Sale, lot: Lot, survey: Survey) -> Volumes {
   volumes
 }
 
-fn add_loads(edit volumes: Volumes, sale: Sale, lot: Lot, loads: [Harvest]) {
+fn add_loads(edit volumes: Volumes, sale: Sale, lot: LotName, loads: [Harvest]) {
   claim volumes.size == old volumes.size
   claim every rank: Rank {
     litres(volumes, rank) == litres(old volumes, rank) + sale.loaded_from(loads, lot, rank)

@@ -7,7 +7,7 @@ import ./ledger {
 }
 import ./proofs/lists { lines_of_one, sum_by_lines }
 import ./rules
-import ./sale { Lot, Sale }
+import ./sale { LotName, Sale }
 import ./substitutes { Offer }
 import ./units { CubicMetres, Price, Rank }
 
@@ -44,11 +44,11 @@ pub Cut is Json
 pub Harvested is Json
 pub Deadline is Json
 
-pub spec fn Cut.is_of(self, stand: Str, lot: Lot) -> Bool {
+internal spec fn Cut.is_of(self, stand: Str, lot: LotName) -> Bool {
   @kind != :substitute and @stand == stand and @species == lot.species and @grade == lot.grade
 }
 
-pub spec fn Harvested.is_of(self, stand: Str, lot: Lot) -> Bool {
+internal spec fn Harvested.is_of(self, stand: Str, lot: LotName) -> Bool {
   @stand == stand and @species == lot.species and @grade == lot.grade
 }
 

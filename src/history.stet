@@ -1,4 +1,4 @@
-// Replays the surveys and harvests of one contracted stand, a day at a time.
+// Replays the surveys and harvests of one stand, a day at a time.
 import json { Json }
 import time { Date }
 import ./correction { Findings, are_findings, corrected_on, found_on, litres, room }
@@ -11,10 +11,10 @@ import ./ledger {
 }
 import ./problem { Problem }
 import ./proofs/lists { lines_of_one }
-import ./purchases { Purchase, value_bought }
+import ./purchases { Holding, Purchase, Site, holdings_in, value_bought }
 import ./risk { Ground, Party, Timing }
 import ./rules
-import ./sale { Contract, Harvest, Lot, Sale, SoldStand, Survey, last_date, lots_in, recorded_on }
+import ./sale { Contract, Harvest, LotName, Sale, Survey, last_date, recorded_on }
 import ./tally { Amount }
 import ./units { CubicMetres, Price, Rank }
 
@@ -37,7 +37,7 @@ pub data Loss {
 
 pub Loss is Json
 
-pub spec fn Loss.is_of(self, stand: Str, lot: Lot) -> Bool {
+internal spec fn Loss.is_of(self, stand: Str, lot: LotName) -> Bool {
   @stand == stand and @species == lot.species and @grade == lot.grade
 }
 
@@ -56,7 +56,16 @@ pub spec fn follows_clause(
     and (ground == :missed_deadline or (ground.party == :seller) == is_sellers)
 }
 
-// Sound wood is due when its stand is, and damaged wood on the salvage deadline of one of the
+// The loss follows the clause for one of these purchases, and wasn't found after that one's
+// deadline unless it's put down to a delay.
+internal spec fn Loss.is_fairly_assigned(self, sale: Sale, purchases: [Purchase]) -> Bool {
+  any purchase in purchases {
+    follows_clause(sale, @stand, @happened, @found, @ground)
+      and (@ground == :missed_deadline or @found <= purchase.cut_by)
+  }
+}
+
+// Sound wood is due when its purchase is, and damaged wood on the salvage deadline of one of the
 // losses.
 pub spec fn is_due_on(
   due: Date,
@@ -102,7 +111,7 @@ pub spec fn fallen_to(sale: Sale, losses: [Loss], rank: Rank) -> Int {
 
 pub type LotHistory {
   pub readonly stand: Text,
-  pub readonly lot: Lot,
+  pub readonly lot: LotName,
   pub readonly ledger: Ledger,
   pub readonly losses: List<Loss> = [],
   pub readonly owed: List<Amount>,  // For each purchase, what left its grade at the seller's risk.
@@ -110,8 +119,6 @@ pub type LotHistory {
   claim @owed.size == @ledger.purchases.size and every at, owed in @owed {
     owed.wood == @ledger.purchases[at].for_lot and owed.volume >= 0
   }
-  claim @ledger.purchases.size == 1
-    and (@ledger.purchases[0].volume, @ledger.purchases[0].price) == (@lot.volume, @lot.price)
   claim every loss in @losses {
     loss.is_of(@stand, @lot) and loss.volume >= 0 and loss.borne_by == loss.ground.party
   }
@@ -124,6 +131,19 @@ pub type LotHistory {
       and @ledger.rank == old @ledger.rank
       and @ledger.purchases == old @ledger.purchases
   }
+
+fn LotHistory.new(sale: Sale, stand: Str, holding: Holding) -> LotHistory {
+  LotHistory {
+    stand,
+    lot: holding.lot,
+    ledger: Ledger.new(sale.rank_of(holding.lot.grade), holding.purchases),
+    owed: holding.purchases.map(purchase => Amount { wood: purchase.for_lot, volume: 0 }),
+  }
+}
+
+pub spec fn LotHistory.holding(self) -> Holding {
+  Holding { lot: @lot, purchases: @ledger.purchases }
+}
 
 // No two of these are histories of the same lot.
 pub spec fn are_distinct(lots: [LotHistory]) -> Bool {
@@ -162,82 +182,60 @@ data Terms { timing: Timing, ground: Ground, salvage_by: Date } where timing.fou
 data Extent { rank: Rank, volume: CubicMetres }
 
 // Takes a valid sale, and the records of this stand alone. Returns a history for each of its lots.
-pub fn replay(
-  sale: Sale,
-  stand: SoldStand,
-  surveys: [Survey],
-  harvests: [Harvest],
-) -> List<LotHistory> {
+pub fn replay(sale: Sale, site: Site, surveys: [Survey], harvests: [Harvest]) -> List<LotHistory> {
   proved require sale.is_unambiguous() and surveys.all(survey => survey.looks_back())
-  proved require surveys == sale.surveys_of(stand.name) and harvests == sale.harvests_in(stand.name)
-  claim if succeeds {
-    result.size == stand.lots.size and every at, history in result {
-      history.lot == stand.lots[at] and history.is_complete(sale, stand)
-    }
-  }
+  proved require surveys == sale.surveys_of(site.name) and harvests == sale.harvests_in(site.name)
+  claim if succeeds { are_complete(result, sale, site) }
 
   claim if succeeds { blame_delays(sale, result) }
 
-  var lots = stand.lots.map(lot => LotHistory {
-    owed: [Amount { wood: (stand.name, lot.species, lot.grade), volume: 0 }],
-    stand: stand.name,
-    lot,
-    ledger: Ledger.new(sale.rank_of(lot.grade), [
-      Purchase {
-        for_lot: (stand.name, lot.species, lot.grade),
-        volume: lot.volume,
-        price: lot.price,
-        cut_by: stand.cut_by,
-      },
-    ]),
-  })
-
+  var lots = site.holdings.map(holding => LotHistory.new(sale, site.name, holding))
   infestation = Infestation.of(without_old_attacks(surveys, sale.contract.signed))
   surveys_on = surveys.group_by(survey => survey.date)
   harvests_on = harvests.group_by(harvest => harvest.date)
   days = each_once_in_order(surveys_on.keys() + harvests_on.keys())
-  prove correction.are_record_days(days, sale, stand.name)
-  proof correction.groups_are_records(days, surveys_on, harvests_on, sale, stand.name)
-  findings = correction.findings(sale, stand, days, surveys_on, harvests_on)
+  prove correction.are_record_days(days, sale, site.name)
+  proof correction.groups_are_records(days, surveys_on, harvests_on, sale, site.name)
+  findings = correction.findings(sale, site, days, surveys_on, harvests_on)
 
   // A missed deadline outlasts its wood, until a survey has seen what spread from that.
   var missed: Date? = none
   for done, day in days {
-    invariant have_replayed(lots, sale, stand, days[..done])
+    invariant have_replayed(lots, sale, site, days[..done])
     invariant every history in lots { history.stays_within_latest(sale, days[..done]) }
-    invariant done == days.size or is_still_missed(missed, sale, stand.name, lots, days[done])
+    invariant done == days.size or is_still_missed(missed, sale, site.name, lots, days[done])
 
     prove every earlier in days[..done] { earlier < day }
     visits = surveys_on.get(day) else []
     loads = harvests_on.get(day) else []
-    prove loads == sale.harvests_in(stand.name).filter(harvest => harvest.date == day)
+    prove loads == sale.harvests_in(site.name).filter(harvest => harvest.date == day)
     deadline = missed else earliest_deadline(lots)
-    proof late_this_morning(sale, stand, lots, day, missed, deadline)
+    proof late_this_morning(sale, site, lots, day, missed, deadline)
     missed = if deadline < day and visits.is_empty() { deadline } else { none }
-    proof keeps_whole_days(sale, stand.name, day, visits)
+    proof keeps_whole_days(sale, site.name, day, visits)
     terms = if infestation is some(attack) and attack.began <= day {
       terms_on(sale, Timing { happened: attack.date_of_loss(day, visits), found: day, deadline })
     } else {
       none
     }
 
-    prove is_one_day(sale, stand.name, day, loads, terms)
+    prove is_one_day(sale, site.name, day, loads, terms)
 
     spec morning = lots
     replay_day(edit lots, sale, day, findings, loads, terms)
-    proof one_more_day(sale, stand, morning, lots, days[..done], day, terms)
-    prove lots.is_empty() or was_late(sale, lots, stand.name, day) == (deadline < day)
-    proof day_stays_within_latest(sale, stand, morning, lots, days[..done], day, terms)
+    proof one_more_day(sale, site, morning, lots, days[..done], day, terms)
+    prove lots.is_empty() or was_late(sale, lots, site.name, day) == (deadline < day)
+    proof day_stays_within_latest(sale, site, morning, lots, days[..done], day, terms)
     prove if done + 1 < days.size {
-      is_still_missed(missed, sale, stand.name, lots, days[done + 1])
+      is_still_missed(missed, sale, site.name, lots, days[done + 1])
     } by {
-      correction.nothing_between(sale, stand.name, days, done)
-      late_next_morning(sale, stand.name, lots, day, days[done + 1], deadline, missed)
+      correction.nothing_between(sale, site.name, days, done)
+      late_next_morning(sale, site.name, lots, day, days[done + 1], deadline, missed)
     }
   }
 
-  prove every history in lots { history.is_complete(sale, stand) } by {
-    all_days_complete(sale, stand, history, days)
+  prove every history in lots { history.is_complete(sale) } by {
+    all_days_complete(sale, site.name, history, days)
   }
 
   lots
@@ -260,7 +258,9 @@ fn replay_day(
   terms: Terms?,
 ) {
   proved require every history in lots {
-    history.fits(sale) and is_one_day(sale, history.stand, day, harvests, terms)
+    history.fits(sale)
+      and is_one_day(sale, history.stand, day, harvests, terms)
+      and history.may_take(terms)
   }
 
   proved require findings.size == lots.size
@@ -356,7 +356,7 @@ fn LotHistory.problem(self, record: Str, reason: problem.Reason) -> Problem {
 }
 
 fn LotHistory.apply_surveys(edit self, sale: Sale, findings: Findings, day: Date, terms: Terms?) {
-  proved require @fits(sale) and are_findings(findings, sale, @stand, @lot)
+  proved require @fits(sale) and @may_take(terms) and are_findings(findings, sale, @stand, @lot)
   proved require if terms is some(today) { today.timing.found == day and today.fit(sale, @stand) }
   claim if succeeds { @fits(sale) and @undoes_nothing_of(old self) }
   claim if succeeds and terms is not none {
@@ -398,6 +398,7 @@ fn LotHistory.apply_surveys(edit self, sale: Sale, findings: Findings, day: Date
 
 fn LotHistory.apply_harvests(edit self, sale: Sale, harvests: [Harvest], day: Date, terms: Terms?) {
   proved require @fits(sale)
+    and @may_take(terms)
     and harvests.all(harvest => harvest.date == day and sale.harvests_in(@stand).has(harvest))
   proved require if terms is some(today) { today.timing.found == day and today.fit(sale, @stand) }
 
@@ -441,7 +442,7 @@ fn LotHistory.apply_harvests(edit self, sale: Sale, harvests: [Harvest], day: Da
 
 fn LotHistory.apply_load(edit self, sale: Sale, harvest: Harvest, rank: Rank, terms: Terms?) {
   proved require @fits(sale) and harvest.species == @lot.species and harvest.grade == @lot.grade
-  proved require @may_be_cut_as(sale, rank, harvest.date)
+  proved require @may_be_cut_as(sale, rank, harvest.date) and @may_take(terms)
   proved require if terms is some(today) {
     today.timing.found == harvest.date and today.fit(sale, @stand)
   }
@@ -480,7 +481,7 @@ fn LotHistory.rank_when_cut(self, sale: Sale, harvest: Harvest, is_infested: Boo
 }
 
 fn LotHistory.downgrade(edit self, sale: Sale, extent: Extent, terms: Terms) {
-  proved require @is_accounted_for(sale) and terms.fit(sale, @stand)
+  proved require @is_accounted_for(sale) and terms.fit(sale, @stand) and @may_take(terms)
   claim if succeeds { @is_accounted_for(sale) }
   claim if succeeds {
     every rank: Rank {
@@ -508,9 +509,7 @@ fn LotHistory.downgrade(edit self, sale: Sale, extent: Extent, terms: Terms) {
   for at, drop in drops {
     invariant every was in old @losses { @losses.any(loss => loss.found == was.found) }
     invariant at == 0 or @losses.any(loss => loss.found == terms.timing.found)
-    invariant every loss in @losses {
-      follows_clause(sale, @stand, loss.happened, loss.found, loss.ground)
-    }
+    invariant every loss in @losses { loss.is_fairly_assigned(sale, @ledger.purchases) }
 
     invariant every rank: Rank {
       fallen_to(sale, @losses, rank)

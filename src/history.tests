@@ -1,10 +1,10 @@
 import ./helpers { day, harvest, spruce_sale, survey }
-import ./sale { Damage }
+import ./sale { Damage, Lot }
 import ./validation
 
 fn lots_of(sale: Sale) -> List<LotHistory> {
   validation.validate(sale)
-  stand = sale.contract.stands[0]
+  stand = purchases.contracted_site(sale.contract.stands[0])
   surveys = sale.surveys.filter(record => record.stand == stand.name)
   replay(sale, stand, surveys, sale.harvests.filter(record => record.stand == stand.name))
 }

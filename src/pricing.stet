@@ -33,10 +33,16 @@ spec fn value_of(parcels: [Parcel], purchase: Int) -> Int {
   parcels.sum(parcel => if parcel.purchase == purchase { exact_cost(parcel) } else { 0 })
 }
 
+// The same for all of a lot's purchases, in cents and with each rounded once.
+pub spec fn cents_due(ledger: Ledger) -> Int {
+  wood = ledger.standing + ledger.felled.map(cut => cut.parcel)
+  range_list(0, ledger.purchases.size).sum(at => to_cents(value_of(wood, at)))
+}
+
 // Returns what the buyer pays for a lot, whether its wood has been cut or not.
 pub fn revised_cost(ledger: Ledger) -> Money {
   spec wood = ledger.standing + ledger.felled.map(cut => cut.parcel)
-  claim result.units == range_list(0, ledger.purchases.size).sum(at => to_cents(value_of(wood, at)))
+  claim result.units == cents_due(ledger)
   claim if ledger.purchases.size == 1 {
     result.units == to_cents(value(ledger.standing) + value_felled(ledger.felled))
   }

@@ -4,34 +4,34 @@ import time { Date }
 import ./correction { corrected_on, found_on }
 import ./cutting { Cut, Deadline, Harvested, harvested_from, harvested_on, listed_from }
 import ./debts { balance_of }
-import ./history {
-  Loss, are_all_sellers, fallen_to, follows_clause, is_due_on, sellers_value, undelivered,
-}
+import ./history { Loss, are_all_sellers, fallen_to, is_due_on, sellers_value, undelivered }
 import ./infestation { dating_surveys, was_infested }
 import ./pricing { to_cents }
-import ./sale { Lot, Sale, SoldStand, lots_in, recorded_on }
+import ./purchases { Holding, Purchase, total_bought, value_bought }
+import ./sale { Lot, LotName, Sale, lots_in, recorded_on }
 import ./substitutes { Offer, offered_or_short }
 import ./timber { Revision }
 import ./units { Price, Rank }
 
-// A contracted lot, and the lines of a revision that name it. Claims count volumes in litres.
+// A lot's purchases, and the lines of a revision that name it. Claims count volumes in litres.
 pub spec data Account {
-  stand: SoldStand,
-  lot: Lot,
+  stand: Text,
+  lot: LotName,
+  purchases: List<Purchase>,
   losses: List<Loss>,
   harvested: List<Harvested>,
   standing: List<Cut>,
-  offered_or_short: Int,
 }
 
-pub spec fn account(revision: Revision, stand: SoldStand, lot: Lot) -> Account {
+pub spec fn account(revision: Revision, stand: Str, holding: Holding) -> Account {
+  Holding { lot, purchases } = holding
   Account {
     stand,
     lot,
-    losses: revision.losses.filter(loss => loss.is_of(stand.name, lot)),
-    harvested: revision.harvested.filter(cut => cut.is_of(stand.name, lot)),
-    standing: revision.cutting_list.filter(cut => cut.is_of(stand.name, lot)),
-    offered_or_short: offered_or_short(revision.substitutes, revision.shortfalls, stand.name, lot),
+    purchases,
+    losses: revision.losses.filter(loss => loss.is_of(stand, lot)),
+    harvested: revision.harvested.filter(cut => cut.is_of(stand, lot)),
+    standing: revision.cutting_list.filter(cut => cut.is_of(stand, lot)),
   }
 }
 
@@ -48,14 +48,13 @@ pub spec fn Account.keeps_rules(self, sale: Sale) -> Bool {
     and @reprices_salvage(sale)
     and @assigns_losses_by_clause(sale)
     and @has_right_deadlines(sale)
-    and @replaces_what_is_owed()
 }
 
 // Rule 1. Wood that was cut before the stand was infested has its agreed grade and price.
 pub spec fn Account.keeps_price_before_infestation(self, sale: Sale) -> Bool {
   every cut in @harvested {
-    if not was_infested(sale, @stand.name, cut.date) {
-      cut.cut_as == @lot.grade and cut.price == @lot.price
+    if not was_infested(sale, @stand, cut.date) {
+      cut.cut_as == @lot.grade and @purchases.any(purchase => cut.price == purchase.price)
     }
   }
 }
@@ -63,14 +62,14 @@ pub spec fn Account.keeps_price_before_infestation(self, sale: Sale) -> Bool {
 // Rules 1 and 5. The wood that is listed as cut on a day is what the lot's harvest records say.
 pub spec fn Account.has_recorded_harvests(self, sale: Sale) -> Bool {
   every day: Date {
-    harvested_on(@harvested, day) == recorded_on(sale.harvests_in(@stand.name), @lot, day)
+    harvested_on(@harvested, day) == recorded_on(sale.harvests_in(@stand), @lot, day)
   }
 }
 
 // Cut wood counts as damaged only if a record of that day gives it that grade.
 pub spec fn Account.is_cut_as_recorded(self, sale: Sale) -> Bool {
   every cut in @harvested {
-    cut.cut_as == @lot.grade or sale.has_load(@stand.name, @lot, cut.date, sale.rank(cut.cut_as))
+    cut.cut_as == @lot.grade or sale.has_load(@stand, @lot, cut.date, sale.rank(cut.cut_as))
   }
 }
 
@@ -81,7 +80,7 @@ pub spec fn Account.downgrades_once(self, sale: Sale) -> Bool {
   every rank: Rank {
     standing = listed_from(sale, @standing, rank)
     if rank > sale.rank(@lot.grade) {
-      sale.has_surveyed(standing, @stand.name, @lot, rank)
+      sale.has_surveyed(standing, @stand, @lot, rank)
         and fallen_to(sale, @losses, rank) == standing + harvested_from(sale, @harvested, rank)
     }
   }
@@ -89,10 +88,10 @@ pub spec fn Account.downgrades_once(self, sale: Sale) -> Bool {
 
 // Rule 3. Nor is more left to cut than the lot's latest survey found, or the larger on that day.
 pub spec fn Account.stays_within_latest_survey(self, sale: Sale) -> Bool {
-  every survey in sale.surveys_of(@stand.name) {
+  every survey in sale.surveys_of(@stand) {
     every rank: Rank {
       if sale.is_latest(survey, @lot) and rank > sale.rank(@lot.grade) {
-        listed_from(sale, @standing, rank) <= found_on(sale, @stand.name, @lot, survey.date, rank)
+        listed_from(sale, @standing, rank) <= found_on(sale, @stand, @lot, survey.date, rank)
       }
     }
   }
@@ -101,10 +100,10 @@ pub spec fn Account.stays_within_latest_survey(self, sale: Sale) -> Bool {
 // Nor is a survey ignored: the losses take at least as much wood down to a grade as each one found,
 // once the later ones have corrected it. This leaves out those of an attack that has ended.
 pub spec fn Account.counts_every_survey(self, sale: Sale) -> Bool {
-  every survey in dating_surveys(sale, @stand.name) {
+  every survey in dating_surveys(sale, @stand) {
     every rank: Rank {
       if rank > sale.rank(@lot.grade) {
-        fallen_to(sale, @losses, rank) >= corrected_on(sale, @stand.name, @lot, survey.date, rank)
+        fallen_to(sale, @losses, rank) >= corrected_on(sale, @stand, @lot, survey.date, rank)
       }
     }
   }
@@ -113,24 +112,27 @@ pub spec fn Account.counts_every_survey(self, sale: Sale) -> Bool {
 // Rule 5. Every contracted cubic metre is either cut or on the cutting list.
 pub spec fn Account.has_all_wood(self) -> Bool {
   @harvested.sum(cut => cut.volume.units) + @standing.sum(cut => cut.volume.units)
-    == @lot.volume.units
+    == total_bought(@purchases)
 }
 
 // Rule 6. The lot's lines cost what was agreed, less exactly the losses that the seller bears.
 pub spec fn Account.is_reduced_by_sellers_losses(self) -> Bool {
   @harvested.sum(cut => cut.volume.units * cut.price.units)
       + @standing.sum(cut => cut.volume.units * cut.price.units)
-    == @lot.volume.units * @lot.price.units - sellers_value(@losses)
+    == value_bought(@purchases) - sellers_value(@losses)
 }
 
 // Rule 6. No line costs more than was agreed, or less than its wood fetches as salvage.
 pub spec fn Account.has_fair_prices(self, sale: Sale) -> Bool {
-  @harvested.all(cut => is_fair_price(sale, @lot, cut.cut_as, cut.price))
-    and @standing.all(cut => is_fair_price(sale, @lot, cut.cut_as, cut.price))
+  @harvested.all(cut => @is_fair_price(sale, cut.cut_as, cut.price))
+    and @standing.all(cut => @is_fair_price(sale, cut.cut_as, cut.price))
 }
 
-spec fn is_fair_price(sale: Sale, lot: Lot, cut_as: Str, price: Price) -> Bool {
-  price <= lot.price and sale.pays_for_salvage(price, lot, sale.rank(cut_as))
+spec fn Account.is_fair_price(self, sale: Sale, cut_as: Str, price: Price) -> Bool {
+  any purchase in @purchases {
+    price <= purchase.price
+      and sale.pays_for_salvage(price, purchase.price, @lot, sale.rank(cut_as))
+  }
 }
 
 // A buyer who bears none of a lot's losses pays no more for its damaged wood than salvage fetches.
@@ -145,8 +147,7 @@ pub spec fn Account.reprices_salvage(self, sale: Sale) -> Bool {
 // missed.
 pub spec fn Account.assigns_losses_by_clause(self, sale: Sale) -> Bool {
   every loss in @losses {
-    follows_clause(sale, @stand.name, loss.happened, loss.found, loss.ground)
-      and loss.borne_by == loss.ground.party
+    loss.is_fairly_assigned(sale, @purchases) and loss.borne_by == loss.ground.party
   }
 }
 
@@ -154,17 +155,20 @@ pub spec fn Account.assigns_losses_by_clause(self, sale: Sale) -> Bool {
 pub spec fn Account.has_right_deadlines(self, sale: Sale) -> Bool {
   every cut in @standing {
     is_sound = cut.cut_as == @lot.grade
-    (cut.kind == :sound) == is_sound
-      and is_due_on(cut.cut_by, is_sound, sale.contract, @stand.cut_by, @losses)
+    (cut.kind == :sound) == is_sound and any purchase in @purchases {
+      is_due_on(cut.cut_by, is_sound, sale.contract, purchase.cut_by, @losses)
+    }
   }
 }
 
-// All the wood that the lot is owed is either offered or reported as a shortfall, and no more.
-pub spec fn Account.replaces_what_is_owed(self) -> Bool {
-  @offered_or_short == balance_of(@lot, undelivered(@losses))
-}
-
 // The remaining rules are about a revision as a whole.
+
+// All the wood that a contracted lot is owed is either offered or reported as a shortfall, and no
+// more.
+pub spec fn replaces_what_is_owed(revision: Revision, stand: Str, lot: Lot) -> Bool {
+  lost = undelivered(revision.losses.filter(loss => loss.is_of(stand, lot.name())))
+  offered_or_short(revision.substitutes, revision.shortfalls, stand, lot) == balance_of(lot, lost)
+}
 
 // Rule 2. A loss is the buyer's if it's found after its stand's deadline, or after that of any wood
 // there that is still on the cutting list. A revision doesn't show when the wood that has been cut
@@ -234,7 +238,7 @@ pub spec fn has_right_totals(sale: Sale, revision: Revision) -> Bool {
 }
 
 pub spec fn reduced_price(losses: [Loss], stand: Str, lot: Lot) -> Int {
-  lost = sellers_value(losses.filter(loss => loss.is_of(stand, lot)))
+  lost = sellers_value(losses.filter(loss => loss.is_of(stand, lot.name())))
   to_cents(lot.volume.units * lot.price.units - lost)
 }
 

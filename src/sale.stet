@@ -43,6 +43,11 @@ pub data Lot {
   replaced: Volume = 0,  // Lost wood that an earlier amendment has found a substitute for.
 }
 
+// How the records of a stand name one of its lots.
+pub data LotName { species: Text, grade: Text }
+
+internal fn Lot.name(self) -> LotName { LotName { species: @species, grade: @grade } }
+
 pub data SalvagePrice { species: Text, grade: Text, price: Price }
 
 // `status` has no default, so that leaving it out can't put a protected stand on offer.
@@ -66,7 +71,7 @@ internal fn Survey.is_clean(self) -> Bool {
 }
 
 // A clean survey finds 0 in every lot. Any other says nothing of a lot that it has no line for.
-internal fn Survey.is_of(self, lot: Lot) -> Bool {
+internal fn Survey.is_of(self, lot: LotName) -> Bool {
   claim result
     == if @damage.size == 0 {
       @infested_since is none
@@ -91,22 +96,22 @@ pub data Harvest {
 }
 
 // The litres that one stand's harvest records take from a lot on one day.
-pub spec fn recorded_on(harvests: [Harvest], lot: Lot, day: Date) -> Int {
+pub spec fn recorded_on(harvests: [Harvest], lot: LotName, day: Date) -> Int {
   harvests.sum(harvest => harvest.litres_on(lot, day))
 }
 
-pub spec fn Harvest.litres_on(self, lot: Lot, day: Date) -> Int {
+internal spec fn Harvest.litres_on(self, lot: LotName, day: Date) -> Int {
   if @is_of(lot, day) { @volume.units } else { 0 }
 }
 
-spec fn Harvest.is_of(self, lot: Lot, day: Date) -> Bool {
+spec fn Harvest.is_of(self, lot: LotName, day: Date) -> Bool {
   @species == lot.species and @grade == lot.grade and @date == day
 }
 
 // The buyer doesn't want `stand` for the lot that `replaces` was to deliver.
 pub data Decline { replaces: Text, species: Text, grade: Text, stand: Text }
 
-pub fn Decline.lot(self) -> WoodName { (@replaces, @species, @grade) }
+internal fn Decline.lot(self) -> WoodName { (@replaces, @species, @grade) }
 
 pub spec fn Sale.has_declined(self, lot: WoodName, stand: Str) -> Bool {
   any decline in @declines {
@@ -155,7 +160,7 @@ pub spec fn Sale.rank(self, grade: Str) -> Int {
 }
 
 // The litres of a lot that a survey finds at this grade or a worse one.
-pub spec fn Sale.surveyed_from(self, survey: Survey, lot: Lot, rank: Rank) -> Int {
+internal spec fn Sale.surveyed_from(self, survey: Survey, lot: LotName, rank: Rank) -> Int {
   found =
     survey.damage.filter(damage => damage.species == lot.species and damage.grade == lot.grade)
   @damaged_from(found, rank)
@@ -166,11 +171,11 @@ pub spec fn Sale.damaged_from(self, found: [Damage], rank: Rank) -> Int {
 }
 
 // The litres of a lot that these loads record as cut at this grade or a worse one.
-pub spec fn Sale.loaded_from(self, loads: [Harvest], lot: Lot, rank: Rank) -> Int {
+internal spec fn Sale.loaded_from(self, loads: [Harvest], lot: LotName, rank: Rank) -> Int {
   loads.sum(load => if @is_cut_from(load, lot, rank) { load.volume.units } else { 0 })
 }
 
-pub spec fn Sale.is_cut_from(self, load: Harvest, lot: Lot, rank: Rank) -> Bool {
+internal spec fn Sale.is_cut_from(self, load: Harvest, lot: LotName, rank: Rank) -> Bool {
   load.species == lot.species
     and load.grade == lot.grade
     and load.cut_as is some(grade)
@@ -178,19 +183,25 @@ pub spec fn Sale.is_cut_from(self, load: Harvest, lot: Lot, rank: Rank) -> Bool 
 }
 
 // The survey is of the lot, and no later one is.
-pub spec fn Sale.is_latest(self, survey: Survey, lot: Lot) -> Bool {
+internal spec fn Sale.is_latest(self, survey: Survey, lot: LotName) -> Bool {
   survey.is_of(lot) and every other in @surveys_of(survey.stand) {
     if other.is_of(lot) { other.date <= survey.date }
   }
 }
 
 // A single survey finds at least this many litres of the lot at this grade or a worse one.
-pub spec fn Sale.has_surveyed(self, litres: Int, stand: Str, lot: Lot, rank: Rank) -> Bool {
+internal spec fn Sale.has_surveyed(
+  self,
+  litres: Int,
+  stand: Str,
+  lot: LotName,
+  rank: Rank,
+) -> Bool {
   litres <= 0 or @surveys_of(stand).any(survey => litres <= @surveyed_from(survey, lot, rank))
 }
 
 // A harvest record says that wood of the lot was cut at this grade on this day.
-pub spec fn Sale.has_load(self, stand: Str, lot: Lot, day: Date, rank: Int) -> Bool {
+internal spec fn Sale.has_load(self, stand: Str, lot: LotName, day: Date, rank: Int) -> Bool {
   any load in @harvests_in(stand) {
     load.is_of(lot, day) and load.cut_as is some(grade) and @rank(grade) == rank
   }
@@ -219,8 +230,14 @@ pub spec fn Sale.rises(self, better: SalvagePrice, worse: SalvagePrice) -> Bool 
 
 // The price is at least the agreed one, or the salvage price of a grade that the lot's wood could
 // have passed through on its way down to this rank.
-pub spec fn Sale.pays_for_salvage(self, price: Price, lot: Lot, rank: Int) -> Bool {
-  price >= lot.price or any listed in @salvage_prices {
+internal spec fn Sale.pays_for_salvage(
+  self,
+  price: Price,
+  agreed: Price,
+  lot: LotName,
+  rank: Int,
+) -> Bool {
+  price >= agreed or any listed in @salvage_prices {
     listed.species == lot.species
       and @rank(lot.grade) < @rank(listed.grade) <= rank
       and price >= listed.price
@@ -228,7 +245,7 @@ pub spec fn Sale.pays_for_salvage(self, price: Price, lot: Lot, rank: Int) -> Bo
 }
 
 // The wood has kept the lot's grade, or the price is at most the salvage price of its new one.
-pub spec fn Sale.is_marked_down(self, price: Price, lot: Lot, rank: Int) -> Bool {
+internal spec fn Sale.is_marked_down(self, price: Price, lot: LotName, rank: Int) -> Bool {
   rank == @rank(lot.grade) or any listed in @salvage_prices {
     listed.species == lot.species and @rank(listed.grade) == rank and price <= listed.price
   }

@@ -7,6 +7,7 @@ import ./history {
   Loss, LotHistory, are_histories_of, blame_delays, sellers_value, undelivered, was_late,
 }
 import ./pricing { to_cents }
+import ./purchases { Site, as_contracted }
 import ./rules { Account, account }
 import ./sale { Sale, lots_in }
 import ./substitutes { Offer, Shortfall, may_be_offered }
@@ -41,7 +42,10 @@ pub Revision is Json
 pub fn revise(sale: Sale) -> Revision {
   claim if succeeds {
     every stand in sale.contract.stands {
-      every lot in stand.lots { account(result, stand, lot).keeps_rules(sale) }
+      every lot in stand.lots {
+        account(result, stand.name, as_contracted(stand, lot)).keeps_rules(sale)
+          and rules.replaces_what_is_owed(result, stand.name, lot)
+      }
     }
   }
 
@@ -79,7 +83,8 @@ pub fn revise(sale: Sale) -> Revision {
 
   validation.validate(sale)
 
-  lots = replay_all(sale)
+  sites = sale.contract.stands.map(purchases.contracted_site)
+  lots = replay_all(sale, sites)
   proposal = substitutes.propose(sale, debts.debts(sale, lots.flat_map(history => history.owed)))
   cutting_list = cutting.cutting_list(sale, lots, proposal.offers)
   revision = Revision {
@@ -90,7 +95,7 @@ pub fn revise(sale: Sale) -> Revision {
     shortfalls: proposal.shortfalls,
     salvage_deadlines: cutting.salvage_deadlines(cutting_list, sale.as_of),
     cutting_list,
-    price: price_change(lots, proposal.offers),
+    price: price_change(sale, lots, proposal.offers),
   }
 
   proof accounts_keep_rules(sale, lots, revision)
@@ -99,43 +104,40 @@ pub fn revise(sale: Sale) -> Revision {
   revision
 }
 
-fn replay_all(sale: Sale) -> List<LotHistory> {
+fn replay_all(sale: Sale, sites: [Site]) -> List<LotHistory> {
   proved require sale.is_unambiguous() and sale.surveys.all(survey => survey.looks_back())
-  claim if succeeds { are_histories_of(result, sale, sale.contract.stands) }
+  proved require purchases.are_unambiguous(sites)
+  claim if succeeds { are_histories_of(result, sale, sites) }
 
   surveys = sale.surveys.group_by(survey => survey.stand)
   harvests = sale.harvests.group_by(harvest => harvest.stand)
   var lots = List<LotHistory>()
-  for at, stand in sale.contract.stands {
-    invariant are_histories_of(lots, sale, sale.contract.stands[..at])
+  for at, site in sites {
+    invariant are_histories_of(lots, sale, sites[..at])
 
     more =
-      history.replay(sale, stand, surveys.get(stand.name) else [], harvests.get(stand.name) else [])
-    proof history.one_more_stand(sale, sale.contract.stands[..at], lots, stand, more)
+      history.replay(sale, site, surveys.get(site.name) else [], harvests.get(site.name) else [])
+    proof history.one_more_stand(sale, sites[..at], lots, site, more)
     lots.append(more)
   }
 
   lots
 }
 
-fn price_change(lots: [LotHistory], offers: [Offer]) -> PriceChange {
-  claim if succeeds {
-    result.adds_up(lots, offers) and 0 <= result.reduction <= result.agreed
-  }
+fn price_change(sale: Sale, lots: [LotHistory], offers: [Offer]) -> PriceChange {
+  claim if succeeds { result.adds_up(sale, lots, offers) }
 
-  agreed = pricing.add_up(lots.map(history => pricing.cost(history.lot.volume, history.lot.price)))
+  contracted = sale.contract.stands.flat_map(stand => stand.lots)
+  agreed = pricing.add_up(contracted.map(lot => pricing.cost(lot.volume, lot.price)))
   repriced = pricing.add_up(lots.map(history => pricing.revised_cost(history.ledger)))
   added = pricing.add_up(offers.map(offer => pricing.cost(offer.volume, offer.price)))
   revised = pricing.add_up([repriced, added])
-  prove agreed.units == lots.sum(agreed_cents)
   prove every one in lots {
-    pricing.revised_cost(one.ledger).units == repriced_cents(one)
+    pricing.revised_cost(one.ledger).units == pricing.cents_due(one.ledger)
   }
 
-  prove repriced.units == lots.sum(repriced_cents)
+  prove repriced.units == lots.sum(one => pricing.cents_due(one.ledger))
   prove added.units == offers.sum(offer => to_cents(offer.volume.units * offer.price.units))
-  prove every one in lots { 0 <= repriced_cents(one) <= agreed_cents(one) }
-  prove 0 <= repriced <= agreed
   PriceChange {
     agreed,
     reduction: agreed - repriced,

@@ -2,12 +2,12 @@
 // follows for the wood that is left.
 part of correction
 
-spec fn is_largest(found: Int, sale: Sale, surveys: [Survey], lot: Lot, rank: Rank) -> Bool {
+spec fn is_largest(found: Int, sale: Sale, surveys: [Survey], lot: LotName, rank: Rank) -> Bool {
   surveys.all(survey => sale.surveyed_from(survey, lot, rank) <= found)
     and (found == 0 or surveys.any(survey => sale.surveyed_from(survey, lot, rank) == found))
 }
 
-spec fn is_largest_finding(found: Volumes?, sale: Sale, surveys: [Survey], lot: Lot) -> Bool {
+spec fn is_largest_finding(found: Volumes?, sale: Sale, surveys: [Survey], lot: LotName) -> Bool {
   if found is some(volumes) {
     volumes.size == sale.grades.size
       and surveys.any(survey => survey.is_of(lot))
@@ -21,7 +21,7 @@ spec fn is_least_limit(
   limit: Int?,
   sale: Sale,
   stand: Str,
-  lot: Lot,
+  lot: LotName,
   day: Date,
   rank: Rank,
 ) -> Bool {
@@ -67,12 +67,12 @@ spec fn loads_on(sale: Sale, stand: Str, day: Date) -> List<Harvest> {
   sale.harvests_in(stand).filter(load => load.date == day)
 }
 
-spec fn is_surveyed_on(sale: Sale, stand: Str, lot: Lot, day: Date) -> Bool {
+spec fn is_surveyed_on(sale: Sale, stand: Str, lot: LotName, day: Date) -> Bool {
   any survey in sale.surveys_of(stand) { survey.date == day and survey.is_of(lot) }
 }
 
 // This is what the later surveys allow before the day's loads are cut.
-spec fn limits_morning(limit: Volumes?, sale: Sale, stand: Str, lot: Lot, day: Date) -> Bool {
+spec fn limits_morning(limit: Volumes?, sale: Sale, stand: Str, lot: LotName, day: Date) -> Bool {
   every rank: Rank {
     least = least_limit(sale, stand, lot, day, rank)
     if limit is some(most) { least is some(n) and n == litres(most, rank) } else { least is none }
@@ -80,7 +80,7 @@ spec fn limits_morning(limit: Volumes?, sale: Sale, stand: Str, lot: Lot, day: D
 }
 
 // And this is what they allow afterwards.
-spec fn limits_evening(limit: Volumes?, sale: Sale, stand: Str, lot: Lot, day: Date) -> Bool {
+spec fn limits_evening(limit: Volumes?, sale: Sale, stand: Str, lot: LotName, day: Date) -> Bool {
   every rank: Rank {
     least = least_limit(sale, stand, lot, day, rank)
     cut = sale.loaded_from(loads_on(sale, stand, day), lot, rank)
@@ -116,7 +116,14 @@ pub proof fn nothing_between(sale: Sale, stand: Str, days: [Date], at: Int) {
   claim are_next(days[at], days[at + 1], sale, stand)
 }
 
-proof fn one_day_back(sale: Sale, stand: Str, lot: Lot, day: Date, next: Date, limit: Volumes?) {
+proof fn one_day_back(
+  sale: Sale,
+  stand: Str,
+  lot: LotName,
+  day: Date,
+  next: Date,
+  limit: Volumes?,
+) {
   require are_next(day, next, sale, stand)
   require if is_surveyed_on(sale, stand, lot, next) {
     limit is some(most) and every rank: Rank {
@@ -136,7 +143,7 @@ proof fn one_day_back(sale: Sale, stand: Str, lot: Lot, day: Date, next: Date, l
 spec fn is_one_day_back(
   sale: Sale,
   stand: Str,
-  lot: Lot,
+  lot: LotName,
   day: Date,
   next: Date,
   rank: Rank,
@@ -152,7 +159,7 @@ spec fn is_one_day_back(
   }
 }
 
-proof fn least_limit_back(sale: Sale, stand: Str, lot: Lot, day: Date, next: Date, rank: Rank) {
+proof fn least_limit_back(sale: Sale, stand: Str, lot: LotName, day: Date, next: Date, rank: Rank) {
   require are_next(day, next, sale, stand)
   claim is_one_day_back(sale, stand, lot, day, next, rank)
 
@@ -171,7 +178,7 @@ proof fn least_limit_back(sale: Sale, stand: Str, lot: Lot, day: Date, next: Dat
 proof fn limit_back(
   sale: Sale,
   stand: Str,
-  lot: Lot,
+  lot: LotName,
   day: Date,
   next: Date,
   later: Date,
@@ -188,7 +195,7 @@ proof fn limit_back(
 proof fn loads_split(
   sale: Sale,
   loads: [Harvest],
-  lot: Lot,
+  lot: LotName,
   day: Date,
   next: Date,
   later: Date,
@@ -204,13 +211,13 @@ proof fn loads_split(
   }
 }
 
-proof fn unsurveyed_is_nothing(sale: Sale, stand: Str, lot: Lot, day: Date) {
+proof fn unsurveyed_is_nothing(sale: Sale, stand: Str, lot: LotName, day: Date) {
   claim if not is_surveyed_on(sale, stand, lot, day) {
     every rank: Rank { found_on(sale, stand, lot, day, rank) == 0 }
   }
 }
 
-pub proof fn nothing_is_found(sale: Sale, stand: Str, lot: Lot, day: Date) {
+pub proof fn nothing_is_found(sale: Sale, stand: Str, lot: LotName, day: Date) {
   require every survey in sale.surveys_of(stand) {
     if survey.date == day { survey.damage.all(found => found.volume == 0) }
   }
@@ -219,7 +226,7 @@ pub proof fn nothing_is_found(sale: Sale, stand: Str, lot: Lot, day: Date) {
 }
 
 // There is never more wood from a worse grade on than from a better one.
-proof fn found_falls(sale: Sale, stand: Str, lot: Lot, day: Date) {
+proof fn found_falls(sale: Sale, stand: Str, lot: LotName, day: Date) {
   claim every rank: Rank {
     every worse: Rank {
       if worse >= rank {
@@ -229,7 +236,7 @@ proof fn found_falls(sale: Sale, stand: Str, lot: Lot, day: Date) {
   }
 }
 
-proof fn corrected_falls(sale: Sale, stand: Str, lot: Lot, day: Date, rank: Rank, worse: Rank) {
+proof fn corrected_falls(sale: Sale, stand: Str, lot: LotName, day: Date, rank: Rank, worse: Rank) {
   require worse >= rank
   claim corrected_on(sale, stand, lot, day, worse) <= corrected_on(sale, stand, lot, day, rank)
 
@@ -243,7 +250,13 @@ proof fn corrected_falls(sale: Sale, stand: Str, lot: Lot, day: Date, rank: Rank
 }
 
 // Corrected volumes are still ones that a survey could have found, and no more than one did.
-pub proof fn is_a_finding(sale: Sale, stand: Str, lot: Lot, day: Date, corrected: [CubicMetres]) {
+pub proof fn is_a_finding(
+  sale: Sale,
+  stand: Str,
+  lot: LotName,
+  day: Date,
+  corrected: [CubicMetres],
+) {
   require every rank: Rank {
     litres(corrected, rank) == corrected_on(sale, stand, lot, day, rank)
   }
@@ -259,7 +272,14 @@ pub proof fn is_a_finding(sale: Sale, stand: Str, lot: Lot, day: Date, corrected
 }
 
 // What the lot's last survey finds, plus the loads before it that these days don't include.
-pub spec fn room(sale: Sale, stand: Str, lot: Lot, days: [Date], last: Date, rank: Rank) -> Int {
+pub spec fn room(
+  sale: Sale,
+  stand: Str,
+  lot: LotName,
+  days: [Date],
+  last: Date,
+  rank: Rank,
+) -> Int {
   opaque
 
   claim result >= 0
@@ -273,7 +293,14 @@ spec fn to_come(loads: [Harvest], days: [Date], last: Date) -> List<Harvest> {
 }
 
 // The day's finding fits in the room before the latest survey, and only its loads use that up.
-pub proof fn room_after(sale: Sale, stand: Str, lot: Lot, days: [Date], day: Date, latest: Survey) {
+pub proof fn room_after(
+  sale: Sale,
+  stand: Str,
+  lot: LotName,
+  days: [Date],
+  day: Date,
+  latest: Survey,
+) {
   require sale.surveys_of(stand).has(latest) and sale.is_latest(latest, lot)
   require days.all(earlier => earlier < day)
 
@@ -300,7 +327,7 @@ pub proof fn room_after(sale: Sale, stand: Str, lot: Lot, days: [Date], day: Dat
 proof fn finding_has_room(
   sale: Sale,
   stand: Str,
-  lot: Lot,
+  lot: LotName,
   days: [Date],
   day: Date,
   latest: Survey,
@@ -320,7 +347,7 @@ proof fn finding_has_room(
 proof fn fewer_loads(
   sale: Sale,
   loads: [Harvest],
-  lot: Lot,
+  lot: LotName,
   days: [Date],
   day: Date,
   last: Date,
@@ -338,7 +365,7 @@ proof fn fewer_loads(
 proof fn loads_use_room(
   sale: Sale,
   stand: Str,
-  lot: Lot,
+  lot: LotName,
   days: [Date],
   day: Date,
   last: Date,
@@ -353,7 +380,7 @@ proof fn loads_use_room(
   found_falls(sale, stand, lot, last)
 }
 
-pub proof fn no_room_is_left(sale: Sale, stand: Str, lot: Lot, days: [Date]) {
+pub proof fn no_room_is_left(sale: Sale, stand: Str, lot: LotName, days: [Date]) {
   require are_record_days(days, sale, stand)
   claim every last: Date {
     every rank: Rank {

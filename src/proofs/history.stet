@@ -1,11 +1,6 @@
 // What is known of a stand's lots after each day of a replay, and why the next day keeps it true.
 part of history
 
-// This is the history of a lot in this stand, up to some day.
-pub spec fn LotHistory.follows(self, sale: Sale, stand: SoldStand) -> Bool {
-  @stand == stand.name and @ledger.purchases[0].cut_by == stand.cut_by and @fits(sale)
-}
-
 // The sale accounts for the state of the lot's wood. Every survey and harvest keeps this true.
 spec fn LotHistory.fits(self, sale: Sale) -> Bool {
   @is_accounted_for(sale)
@@ -21,11 +16,16 @@ spec fn LotHistory.is_accounted_for(self, sale: Sale) -> Bool {
     and @owed.sum(owed => owed.volume.units) == undelivered(@losses)
     and @ledger.standing.all(parcel => @has_right_deadline(sale, parcel))
     and @ledger.felled.all(cut => @has_right_deadline(sale, cut.parcel))
-    and @losses.all(loss => follows_clause(sale, @stand, loss.happened, loss.found, loss.ground))
-    and @ledger.standing.all(parcel => sale.pays_for_salvage(parcel.worth, @lot, parcel.rank))
-    and @ledger.felled.all(cut => sale.pays_for_salvage(cut.parcel.worth, @lot, cut.parcel.rank))
+    and @losses.all(loss => loss.is_fairly_assigned(sale, @ledger.purchases))
+    and @ledger.standing.all(parcel => @has_fair_worth(sale, parcel))
+    and @ledger.felled.all(cut => @has_fair_worth(sale, cut.parcel))
     and @ledger.standing.all(parcel => @has_repriced(sale, parcel))
     and @ledger.felled.all(cut => @has_repriced(sale, cut.parcel))
+}
+
+spec fn LotHistory.has_fair_worth(self, sale: Sale, parcel: Parcel) -> Bool {
+  bought = @ledger.purchases.get(parcel.purchase) else return false
+  sale.pays_for_salvage(parcel.worth, bought.price, @lot, parcel.rank)
 }
 
 spec fn LotHistory.has_repriced(self, sale: Sale, parcel: Parcel) -> Bool {
@@ -56,6 +56,13 @@ spec fn Terms.fit(self, sale: Sale, stand: Str) -> Bool {
   follows_clause(sale, stand, @timing.happened, @timing.found, @ground)
     and @salvage_by.day_number()
       == min(sale.contract.salvage_ends(@timing.found), last_date.day_number())
+}
+
+// Terms that blame no delay aren't given to a lot with overdue wood.
+spec fn LotHistory.may_take(self, terms: Terms?) -> Bool {
+  if terms is some(today) {
+    today.ground == :missed_deadline or not @ledger.was_overdue(today.timing.found)
+  }
 }
 
 // The litres that have this grade or a worse one, whether they are standing or cut.
@@ -141,13 +148,11 @@ spec fn LotHistory.may_be_cut_as(self, sale: Sale, rank: Rank, day: Date) -> Boo
     or (was_infested(sale, @stand, day) and sale.has_load(@stand, @lot, day, rank))
 }
 
-// As `follows`, once all the stand's records have been replayed.
-pub spec fn LotHistory.is_complete(self, sale: Sale, stand: SoldStand) -> Bool {
+// As `fits`, once all the stand's records have been replayed.
+pub spec fn LotHistory.is_complete(self, sale: Sale) -> Bool {
   opaque
 
-  claim if result { @stand == stand.name }
-
-  @follows(sale, stand)
+  @fits(sale)
     and dating_surveys(sale, @stand).all(survey => @counts(sale, survey.date))
     and @matches_latest(sale)
     and every day: Date {
@@ -165,33 +170,42 @@ spec fn LotHistory.matches_latest(self, sale: Sale) -> Bool {
   }
 }
 
-// There is one complete history for each lot of these stands, in their order.
-pub spec fn are_histories_of(lots: [LotHistory], sale: Sale, stands: [SoldStand]) -> Bool {
-  lots.map(history => (history.stand, history.lot)) == lots_in(stands)
+spec fn are_complete(lots: [LotHistory], sale: Sale, site: Site) -> Bool {
+  lots.size == site.holdings.size and every at, history in lots {
+    history.stand == site.name
+      and history.holding() == site.holdings[at]
+      and history.is_complete(sale)
+  }
+}
+
+// There is one complete history for each holding of these sites, in their order.
+pub spec fn are_histories_of(lots: [LotHistory], sale: Sale, sites: [Site]) -> Bool {
+  lots.map(history => (history.stand, history.holding())) == holdings_in(sites)
     and are_distinct(lots)
     and blame_delays(sale, lots)
+    and lots.all(history => history.is_complete(sale))
     and lots.all(
-      history => stands.any(
-        stand => stand.lots.has(history.lot) and history.is_complete(sale, stand)
+      history => sites.any(
+        site => site.name == history.stand and site.holdings.has(history.holding())
       )
     )
-    and every stand in stands {
-      every lot in stand.lots {
-        any history in lots { history.lot == lot and history.is_complete(sale, stand) }
+    and every site in sites {
+      every holding in site.holdings {
+        any history in lots { history.stand == site.name and history.holding() == holding }
       }
     }
 }
 
-spec fn follow_stand(lots: [LotHistory], sale: Sale, stand: SoldStand) -> Bool {
-  lots.size == stand.lots.size and every at, history in lots {
-    history.lot == stand.lots[at] and history.follows(sale, stand)
+spec fn follow_stand(lots: [LotHistory], sale: Sale, site: Site) -> Bool {
+  lots.size == site.holdings.size and every at, history in lots {
+    history.stand == site.name and history.holding() == site.holdings[at] and history.fits(sale)
   }
 }
 
 // What holds of a stand's lots once these days have been replayed.
-spec fn have_replayed(lots: [LotHistory], sale: Sale, stand: SoldStand, days: [Date]) -> Bool {
-  follow_stand(lots, sale, stand) and blame_delays(sale, lots) and every history in lots {
-    history.covers(days, sale.harvests_in(stand.name)) and history.counts_surveys_on(days, sale)
+spec fn have_replayed(lots: [LotHistory], sale: Sale, site: Site, days: [Date]) -> Bool {
+  follow_stand(lots, sale, site) and blame_delays(sale, lots) and every history in lots {
+    history.covers(days, sale.harvests_in(site.name)) and history.counts_surveys_on(days, sale)
   }
 }
 
@@ -230,7 +244,7 @@ spec fn LotHistory.is_evening_of(
   terms: Terms?,
 ) -> Bool {
   @stand == morning.stand
-    and @lot == morning.lot
+    and @holding() == morning.holding()
     and @undoes_nothing_of(morning)
     and @ledger.has_same_delays(morning.ledger, day)
     and are_judged_on(terms, @losses, morning.losses)
@@ -275,16 +289,16 @@ spec fn is_still_missed(
 // late, as nothing is cut yet today.
 proof fn late_this_morning(
   sale: Sale,
-  stand: SoldStand,
+  site: Site,
   lots: [LotHistory],
   day: Date,
   missed: Date?,
   deadline: Date,
 ) {
-  require follow_stand(lots, sale, stand) and is_still_missed(missed, sale, stand.name, lots, day)
+  require follow_stand(lots, sale, site) and is_still_missed(missed, sale, site.name, lots, day)
   require missed == deadline or (missed is none and is_earliest_deadline(deadline, lots))
   require every history in lots { history.ledger.felled.all(cut => cut.date < day) }
-  claim lots.is_empty() or was_late(sale, lots, stand.name, day) == (deadline < day)
+  claim lots.is_empty() or was_late(sale, lots, site.name, day) == (deadline < day)
 }
 
 // Wood that was overdue today is either still standing or was cut, so only a survey ends the delay.
@@ -312,42 +326,40 @@ proof fn late_next_morning(
 
 proof fn one_more_day(
   sale: Sale,
-  stand: SoldStand,
+  site: Site,
   morning: [LotHistory],
   lots: [LotHistory],
   days: [Date],
   day: Date,
   terms: Terms?,
 ) {
-  spec loads = sale.harvests_in(stand.name).filter(harvest => harvest.date == day)
+  spec loads = sale.harvests_in(site.name).filter(harvest => harvest.date == day)
 
-  require have_replayed(morning, sale, stand, days) and days.all(earlier => earlier < day)
-  require follow_stand(lots, sale, stand) and lots.size == morning.size
+  require have_replayed(morning, sale, site, days) and days.all(earlier => earlier < day)
+  require follow_stand(lots, sale, site) and lots.size == morning.size
   require every at, history in lots {
     history.is_evening_of(morning[at], day, loads, terms)
       and (terms is none or history.heeds_surveys(sale, morning[at], day, loads))
   }
 
-  require terms is not none or not was_infested(sale, stand.name, day)
+  require terms is not none or not was_infested(sale, site.name, day)
 
   require if terms is some(today) and not lots.is_empty() {
     today.timing.found == day
-      and (today.ground == :missed_deadline) == was_late(sale, morning, stand.name, day)
+      and (today.ground == :missed_deadline) == was_late(sale, morning, site.name, day)
   }
 
-  claim have_replayed(lots, sale, stand, days + [day])
+  claim have_replayed(lots, sale, site, days + [day])
   claim every history in lots {
     history.losses.all(loss => loss.found <= day)
       and history.ledger.felled.all(cut => cut.date <= day)
   }
 
-  claim was_late(sale, lots, stand.name, day) == was_late(sale, morning, stand.name, day)
+  claim was_late(sale, lots, site.name, day) == was_late(sale, morning, site.name, day)
 
-  day_keeps_blame(sale, stand.name, morning, lots, day, loads, terms)
-  prove every at, history in lots {
-    history.covers(days + [day], sale.harvests_in(stand.name))
-  } by {
-    day_is_covered(morning[at], history, days, day, sale.harvests_in(stand.name), terms)
+  day_keeps_blame(sale, site.name, morning, lots, day, loads, terms)
+  prove every at, history in lots { history.covers(days + [day], sale.harvests_in(site.name)) } by {
+    day_is_covered(morning[at], history, days, day, sale.harvests_in(site.name), terms)
   }
 
   prove every at, history in lots { history.counts_surveys_on(days + [day], sale) } by {
@@ -491,20 +503,20 @@ proof fn surveys_then_loads(
 
 proof fn day_stays_within_latest(
   sale: Sale,
-  stand: SoldStand,
+  site: Site,
   morning: [LotHistory],
   lots: [LotHistory],
   days: [Date],
   day: Date,
   terms: Terms?,
 ) {
-  spec loads = sale.harvests_in(stand.name).filter(harvest => harvest.date == day)
+  spec loads = sale.harvests_in(site.name).filter(harvest => harvest.date == day)
 
-  require follow_stand(morning, sale, stand) and follow_stand(lots, sale, stand)
+  require follow_stand(morning, sale, site) and follow_stand(lots, sale, site)
   require days.all(earlier => earlier < day)
   require every history in morning { history.stays_within_latest(sale, days) }
   require every history in lots { history.losses.all(loss => loss.found <= day) }
-  require terms is not none or not was_infested(sale, stand.name, day)
+  require terms is not none or not was_infested(sale, site.name, day)
   require terms is none
     or every at, history in lots { history.heeds_surveys(sale, morning[at], day, loads) }
 
@@ -512,7 +524,7 @@ proof fn day_stays_within_latest(
 
   prove every at, history in lots { history.stays_within_latest(sale, days + [day]) } by {
     if terms is none {
-      prove history.losses.size == 0 by { infestation.lasts(sale, stand.name, day) }
+      prove history.losses.size == 0 by { infestation.lasts(sale, site.name, day) }
       no_loss_is_within_latest(sale, history, days + [day])
     } else {
       lot_stays_within_latest(sale, morning[at], history, days, day)
@@ -556,39 +568,37 @@ proof fn lot_stays_within_latest(
   }
 }
 
-proof fn all_days_complete(sale: Sale, stand: SoldStand, history: LotHistory, days: [Date]) {
-  require correction.are_record_days(days, sale, stand.name) and history.follows(sale, stand)
-  require history.covers(days, sale.harvests_in(stand.name))
+proof fn all_days_complete(sale: Sale, stand: Str, history: LotHistory, days: [Date]) {
+  require correction.are_record_days(days, sale, stand)
+    and history.stand == stand
+    and history.fits(sale)
+  require history.covers(days, sale.harvests_in(stand))
   require history.counts_surveys_on(days, sale) and history.stays_within_latest(sale, days)
-  claim history.is_complete(sale, stand)
+  claim history.is_complete(sale)
 
   prove history.matches_latest(sale) by {
-    correction.no_room_is_left(sale, stand.name, history.lot, days)
+    correction.no_room_is_left(sale, stand, history.lot, days)
   }
 
-  prove every survey in dating_surveys(sale, stand.name) { history.counts(sale, survey.date) } by {
-    if not was_infested(sale, stand.name, survey.date) {
-      correction.nothing_is_found(sale, stand.name, history.lot, survey.date)
+  prove every survey in dating_surveys(sale, stand) { history.counts(sale, survey.date) } by {
+    if not was_infested(sale, stand, survey.date) {
+      correction.nothing_is_found(sale, stand, history.lot, survey.date)
     }
   }
 }
 
 pub proof fn one_more_stand(
   sale: Sale,
-  stands: [SoldStand],
+  sites: [Site],
   lots: [LotHistory],
-  stand: SoldStand,
+  site: Site,
   more: [LotHistory],
 ) {
-  require are_histories_of(lots, sale, stands)
-  require stand.has_distinct_lots() and stands.all(earlier => earlier.name != stand.name)
-  require more.size == stand.lots.size and blame_delays(sale, more)
-  require every at, history in more {
-    history.lot == stand.lots[at] and history.is_complete(sale, stand)
-  }
+  require are_histories_of(lots, sale, sites) and sites.all(earlier => earlier.name != site.name)
+  require site.holdings.all_distinct(holding => holding.lot)
+  require are_complete(more, sale, site) and blame_delays(sale, more)
+  claim are_histories_of(lots + more, sale, sites + [site])
 
-  claim are_histories_of(lots + more, sale, stands + [stand])
-
-  prove lots.all(history => history.stand != stand.name)
-    and more.all(history => history.stand == stand.name)
+  prove lots.all(history => history.stand != site.name)
+    and more.all(history => history.stand == site.name)
 }

@@ -3,61 +3,43 @@ part of timber
 
 // The account says what the history does.
 spec fn shows(sale: Sale, lines: Account, history: LotHistory) -> Bool {
-  lines.lot == history.lot
+  lines.stand == history.stand
+    and lines.lot == history.lot
+    and is_permutation(lines.purchases, history.ledger.purchases)
     and is_permutation(lines.losses, history.losses)
     and lists_felled(sale, lines.harvested, history)
     and lists_standing(sale, lines.standing, history)
-    and lines.offered_or_short == balance_of(history.lot, undelivered(history.losses))
 }
 
 proof fn accounts_keep_rules(sale: Sale, lots: [LotHistory], revision: Revision) {
-  require are_histories_of(lots, sale, sale.contract.stands)
   require every history in lots {
-    every stand in sale.contract.stands {
-      if stand.name == history.stand { shows(sale, account(revision, stand, history.lot), history) }
-    }
+    history.is_complete(sale)
+      and shows(sale, account(revision, history.stand, history.holding()), history)
   }
 
-  claim every stand in sale.contract.stands {
-    every lot in stand.lots { account(revision, stand, lot).keeps_rules(sale) }
-  }
-
-  prove every stand in sale.contract.stands {
-    every lot in stand.lots { account(revision, stand, lot).keeps_rules(sale) }
+  claim every history in lots {
+    account(revision, history.stand, history.holding()).keeps_rules(sale)
   } by {
-    prove every history in lots {
-      if history.is_complete(sale, stand) {
-        account(revision, stand, history.lot).keeps_rules(sale)
-      }
-    } by {
-      account_keeps_rules(sale, history, account(revision, stand, history.lot))
-    }
+    account_keeps_rules(sale, history, account(revision, history.stand, history.holding()))
   }
 }
 
 proof fn account_keeps_rules(sale: Sale, history: LotHistory, lines: Account) {
-  require history.is_complete(sale, lines.stand) and shows(sale, lines, history)
+  require history.is_complete(sale) and shows(sale, lines, history)
   claim lines.keeps_rules(sale)
 }
 
-spec fn agreed_cents(history: LotHistory) -> Int {
-  to_cents(history.lot.volume.units * history.lot.price.units)
-}
-
-spec fn repriced_cents(history: LotHistory) -> Int {
-  to_cents(history.lot.volume.units * history.lot.price.units - sellers_value(history.losses))
-}
-
-spec fn PriceChange.adds_up(self, lots: [LotHistory], offers: [Offer]) -> Bool {
-  @agreed.units == lots.sum(agreed_cents)
-    and @agreed.units - @reduction.units == lots.sum(repriced_cents)
+spec fn PriceChange.adds_up(self, sale: Sale, lots: [LotHistory], offers: [Offer]) -> Bool {
+  @agreed.units == lots_in(sale.contract.stands)
+      .sum(((_, lot)) => to_cents(lot.volume.units * lot.price.units))
+    and @agreed.units - @reduction.units == lots.sum(one => pricing.cents_due(one.ledger))
     and @substitutes.units == offers.sum(offer => to_cents(offer.volume.units * offer.price.units))
     and @change.units == @substitutes.units - @reduction.units
     and @revised.units == @agreed.units + @change.units
 }
 
 proof fn totals_are_right(sale: Sale, lots: [LotHistory], revision: Revision) {
-  require lots.map(history => (history.stand, history.lot)) == lots_in(sale.contract.stands)
+  require are_histories_of(lots, sale, sale.contract.stands.map(purchases.contracted_site))
   require every history in lots {
     is_permutation(
       revision.losses.filter(loss => loss.is_of(history.stand, history.lot)),
@@ -65,19 +47,13 @@ proof fn totals_are_right(sale: Sale, lots: [LotHistory], revision: Revision) {
     )
   }
 
-  require revision.price.adds_up(lots, revision.substitutes)
+  require revision.price.adds_up(sale, lots, revision.substitutes)
   claim rules.has_right_totals(sale, revision)
-
-  prove every one in lots {
-    rules.reduced_price(revision.losses, one.stand, one.lot) == repriced_cents(one)
-  }
 }
 
 proof fn late_decay_is_buyers(sale: Sale, lots: [LotHistory], revision: Revision) {
   require sale.is_unambiguous() and blame_delays(sale, lots)
-  require every history in lots {
-    sale.contract.stands.any(stand => history.follows(sale, stand))
-  }
+  require are_histories_of(lots, sale, sale.contract.stands.map(purchases.contracted_site))
 
   require every loss in revision.losses { lots.any(history => history.losses.has(loss)) }
   require every cut in revision.cutting_list {
