@@ -24,6 +24,7 @@ pub type Stock = sales.Stock
 pub type Survey = sales.Survey
 pub type Damage = sales.Damage
 pub type Harvest = sales.Harvest
+pub type Acceptance = sales.Acceptance
 pub type Decline = sales.Decline
 
 // What comes back.

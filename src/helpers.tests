@@ -1,7 +1,7 @@
 // Shared by the tests of several modules.
 import time { Date }
 import ./sale { Contract, Damage, Harvest, Lot, Sale, SalvagePrice, SoldStand, Stand, Status }
-import ./sale { Stock, Survey }
+import ./sale { Acceptance, Stock, Survey }
 import ./purchases { Purchase }
 import ./units { Price, Volume }
 
@@ -41,6 +41,21 @@ pub fn survey(on: Int, found: [(Str, Volume)]) -> Survey {
 // A harvest of North's spruce A.
 pub fn harvest(on: Int, volume: Volume, cut_as: Text? = none) -> Harvest {
   Harvest { stand: "North", date: day(on), species: "spruce", grade: "A", cut_as, volume }
+}
+
+// Spruce A from East, accepted for North and due when that is.
+pub fn acceptance(on: Int, volume: Volume) -> Acceptance {
+  Acceptance {
+    date: day(on),
+    stand: "East",
+    replaces: "North",
+    species: "spruce",
+    grade: "A",
+    cut_as: "A",
+    volume,
+    price: 100,
+    cut_by: day(200),
+  }
 }
 
 pub fn spruce_stand(name: Str, grade: Str, volume: Volume, status: Status = :available) -> Stand {

@@ -19,6 +19,14 @@ pub table Reason    | explanation: Str {
   too_large         | "is too large to hold exactly"
   rising_price      | "the worse grade can't fetch more than the better one"
   not_registered    | "the stand isn't in the register"
+  due_too_early     | "is due before its own date"
+  no_volume         | "has no volume"
+  wrong_price       | "the price isn't that of the lot it replaces"
+  worse_grade       | "the wood is of a worse grade than the lot it replaces"
+  sold_stand        | "the stand is sold or in the contract"
+  infested_stand    | "a survey had already found beetles in the stand"
+  more_than_stock   | "the acceptances add up to more than the stock"
+  before_acceptance | "is dated before that wood was accepted"
 }
 
 // `subject` says which part of the sale is at fault, in the forester's own names.

@@ -5,10 +5,10 @@ import ./correction { corrected_on, found_on }
 import ./cutting { Cut, Deadline, Harvested, harvested_from, harvested_on, listed_from }
 import ./debts { balance_of }
 import ./history { Loss, are_all_sellers, fallen_to, is_due_on, sellers_value, undelivered }
-import ./infestation { dating_surveys, was_infested }
+import ./infestation { dating_surveys, finds_beetles, was_infested }
 import ./pricing { to_cents }
 import ./purchases { Holding, Purchase, total_bought, value_bought }
-import ./sale { Lot, LotName, Sale, lots_in, recorded_on }
+import ./sale { Acceptance, Lot, LotName, Sale, lots_in, recorded_on }
 import ./substitutes { Offer, offered_or_short }
 import ./timber { Revision }
 import ./units { Price, Rank }
@@ -219,6 +219,36 @@ pub spec fn is_comparable(sale: Sale, offer: Offer) -> Bool {
   sale.rank(offer.cut_as) <= sale.rank(offer.grade) and any stand in sale.contract.stands {
     any lot in stand.lots { offer.is_for(stand.name, lot) and offer.price == lot.price }
   }
+}
+
+// What a sale's acceptances have to be like, or else it's refused.
+pub spec fn has_valid_acceptances(sale: Sale) -> Bool {
+  every one in sale.acceptances { has_valid_terms(sale, one) and has_valid_stand(sale, one) }
+}
+
+pub spec fn has_valid_terms(sale: Sale, one: Acceptance) -> Bool {
+  sale.contract.signed <= one.date <= sale.as_of
+    and one.date <= one.cut_by
+    and one.volume > 0
+    and sale.rank(one.cut_as) <= sale.rank(one.grade)
+    and any stand in sale.contract.stands {
+      stand.name == one.replaces
+        and stand.lots.any(
+          lot => (lot.species, lot.grade, lot.price) == (one.species, one.grade, one.price)
+        )
+    }
+}
+
+pub spec fn has_valid_stand(sale: Sale, one: Acceptance) -> Bool {
+  sale.contract.stands.all(stand => stand.name != one.stand)
+    and sale.surveys_of(one.stand)
+      .all(survey => survey.date > one.date or not finds_beetles(survey))
+    and any stand in sale.register {
+      stand.name == one.stand and stand.status == :available and any stock in stand.stock {
+        (stock.species, stock.grade) == (one.species, one.cut_as)
+          and sale.accepted_from((stand.name, stock.species, stock.grade)) <= stock.volume.units
+      }
+    }
 }
 
 // Rule 6. The totals follow from the contract, the seller's losses and the offers, with each lot

@@ -13,6 +13,7 @@ pub data Sale {
   register: List<Stand> = [],  // The owner's stands, in the order they should be offered.
   surveys: List<Survey> = [],
   harvests: List<Harvest> = [],
+  acceptances: List<Acceptance> = [],
   declines: List<Decline> = [],
 }
 
@@ -54,7 +55,7 @@ pub data SalvagePrice { species: Text, grade: Text, price: Price }
 pub data Stand { name: Text, status: Status, stock: List<Stock> = [] }
 pub type Status = available | protected | sold
 
-// Wood that is standing on the day of the revision.
+// Wood that is standing on the day of the revision, and accepted wood even once it's cut.
 pub data Stock { species: Text, grade: Text, volume: Volume }
 
 // `damage` is all the damaged wood that is standing that morning, and not just what's new.
@@ -106,6 +107,32 @@ internal spec fn Harvest.litres_on(self, lot: LotName, day: Date) -> Int {
 
 spec fn Harvest.is_of(self, lot: LotName, day: Date) -> Bool {
   @species == lot.species and @grade == lot.grade and @date == day
+}
+
+// An offer that the buyer took on `date`, though its volume and deadline may differ. It's wood of
+// the grade `cut_as` in `stand`, for the lot that `replaces` was to deliver as `grade`.
+pub data Acceptance {
+  date: Date,
+  stand: Text,
+  replaces: Text,
+  species: Text,
+  grade: Text,
+  cut_as: Text,
+  volume: Volume,
+  price: Price,
+  cut_by: Date,
+}
+
+internal fn Acceptance.lot(self) -> WoodName { (@replaces, @species, @grade) }
+internal fn Acceptance.stock(self) -> WoodName { (@stand, @species, @cut_as) }
+
+// The litres that were accepted from a stock.
+internal spec fn Sale.accepted_from(self, stock: WoodName) -> Int {
+  @acceptances.sum(one => if (one.stand, one.species, one.cut_as) == stock {
+    one.volume.units
+  } else {
+    0
+  })
 }
 
 // The buyer doesn't want `stand` for the lot that `replaces` was to deliver.

@@ -81,6 +81,8 @@ pub fn revise(sale: Sale) -> Revision {
     sale.contract.passes_risk_once_signed() and sale.has_falling_prices()
   }
 
+  claim if succeeds { rules.has_valid_acceptances(sale) }
+
   validation.validate(sale)
 
   sites = sale.contract.stands.map(purchases.contracted_site)

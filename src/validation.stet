@@ -1,8 +1,12 @@
-// Refuses a sale whose names, dates or prices don't fit together. Volumes are checked later, as
-// each stand's history is replayed.
+// Refuses a sale whose names, dates or prices don't fit together. Its surveys' and harvests'
+// volumes are checked later, as each stand's history is replayed.
+import time { Date }
 import unicode
+import ./infestation { finds_beetles }
 import ./problem { Problem, Reason }
-import ./sale { Contract, Decline, Harvest, Sale, SoldStand, Stand, Survey, WoodName }
+import ./rules
+import ./sale { Acceptance, Contract, Decline, Harvest, Sale, SoldStand, Stand, Survey, WoodName }
+import ./tally { Amount, Tally }
 
 // The names of one kind. Names are compared exactly everywhere else, so a second spelling could
 // pass a sold stand off as another one.
@@ -17,6 +21,9 @@ type Declared {
   registered: Set<Text> = Set(),
   lots: Set<WoodName> = Set(),
   stock: Set<WoodName> = Set(),
+  // The day of the first acceptance from each stand, and from each stock.
+  accepted_stands: Map<Text, Date> = Map(),
+  accepted_stock: Map<WoodName, Date> = Map(),
 }
 
 pub fn validate(sale: Sale) {
@@ -25,6 +32,8 @@ pub fn validate(sale: Sale) {
   claim if succeeds {
     sale.contract.passes_risk_once_signed() and sale.has_falling_prices()
   }
+
+  claim if succeeds { rules.has_valid_acceptances(sale) }
 
   var declared = Declared {}
   for grade in sale.grades {
@@ -35,6 +44,8 @@ pub fn validate(sale: Sale) {
   declared.add_prices(sale)
   for stand in sale.contract.stands { declared.add_sold_stand(sale, stand) }
   for stand in sale.register { declared.add_registered_stand(stand) }
+  for acceptance in sale.acceptances { declared.add_acceptance(acceptance) }
+  check_acceptances(sale)
   for survey in sale.surveys { declared.check_survey(sale, survey) }
   for harvest in sale.harvests { declared.check_harvest(sale, harvest) }
   for decline in sale.declines { declared.check_decline(decline) }
@@ -127,6 +138,58 @@ fn Declared.add_registered_stand(edit self, stand: Stand) {
   }
 }
 
+fn subject_of(acceptance: Acceptance) -> Text {
+  Acceptance { date, stand, replaces, species, grade, .. } = acceptance
+  "acceptance of {stand} on {date} for {replaces}, {species} {grade}"
+}
+
+fn Declared.add_acceptance(edit self, acceptance: Acceptance) {
+  @check_grade(acceptance.cut_as, subject_of(acceptance))
+  date = acceptance.date
+  @accepted_stands[acceptance.stand] = min(date, @accepted_stands.get(acceptance.stand) else date)
+  @accepted_stock[acceptance.stock()] = min(date, @accepted_stock.get(acceptance.stock()) else date)
+}
+
+fn check_acceptances(sale: Sale) {
+  proved require sale.is_unambiguous()
+  claim if succeeds { rules.has_valid_acceptances(sale) }
+
+  if sale.acceptances.is_empty() { return }
+  sold = sale.contract.stands.group_by(stand => stand.name)
+  registered = sale.register.group_by(stand => stand.name)
+  attacks = sale.surveys.filter(finds_beetles).group_by(survey => survey.stand)
+  accepted = Tally(sale.acceptances.map(one => Amount { wood: one.stock(), volume: one.volume }))
+  for one in sale.acceptances {
+    subject = subject_of(one)
+    check_terms(sale, one, sold.get(one.replaces)?.first())
+
+    stand = registered.get(one.stand)?.first()
+      else fail Problem { subject, reason: :not_registered }
+    refuse_if(stand.status == :protected, subject, :protected_stand)
+    refuse_if(stand.status == :sold or sold.has(one.stand), subject, :sold_stand)
+    was_attacked = (attacks.get(one.stand) else []).any(survey => survey.date <= one.date)
+    refuse_if(was_attacked, subject, :infested_stand)
+
+    stock =
+      stand.stock.first_where(wood => wood.species == one.species and wood.grade == one.cut_as)
+    refuse_if(accepted.of(one.stock()) > (stock?.volume else 0), subject, :more_than_stock)
+  }
+}
+
+// `replaced` is the contracted stand that the acceptance names, if there is one.
+fn check_terms(sale: Sale, one: Acceptance, replaced: read SoldStand?) {
+  subject = subject_of(one)
+  lot = replaced?.lots.first_where(lot => lot.species == one.species and lot.grade == one.grade)
+    else fail Problem { subject, reason: :not_contracted }
+
+  refuse_if(one.date < sale.contract.signed, subject, :before_signing)
+  refuse_if(one.date > sale.as_of, subject, :in_the_future)
+  refuse_if(one.cut_by < one.date, subject, :due_too_early)
+  refuse_if(one.volume == 0, subject, :no_volume)
+  refuse_if(one.price != lot.price, subject, :wrong_price)
+  refuse_if(sale.rank_of(one.cut_as) > sale.rank_of(one.grade), subject, :worse_grade)
+}
+
 fn Declared.check_survey(self, sale: Sale, survey: Survey) {
   claim if succeeds { survey.looks_back() }
 
@@ -135,6 +198,8 @@ fn Declared.check_survey(self, sale: Sale, survey: Survey) {
   refuse_if(survey.date > sale.as_of, place, :in_the_future)
   refuse_if(survey.infested_since is some(began) and began > survey.date, place, :infested_later)
 
+  has_bought = @sold.has(survey.stand)
+    or (@accepted_stands.get(survey.stand) is some(first) and first < survey.date)
   var seen = Set<(Text, Text, Text)>()
   for damage in survey.damage {
     subject = "{place}, {damage.species} {damage.grade} to {damage.now}"
@@ -143,17 +208,22 @@ fn Declared.check_survey(self, sale: Sale, survey: Survey) {
     refuse_if(sale.rank_of(damage.now) <= sale.rank_of(damage.grade), subject, :not_a_downgrade)
     refuse_if(not seen.add((damage.species, damage.grade, damage.now)), subject, :listed_twice)
 
-    // In a contracted stand, a misspelled species would drop a loss without a word.
+    // Where the buyer has wood, a misspelled species would drop a loss without a word.
     wood: WoodName = (survey.stand, damage.species, damage.grade)
     is_known = @lots.has(wood) or @stock.has(wood)
-    refuse_if(@sold.has(survey.stand) and not is_known, subject, :not_contracted)
+    refuse_if(has_bought and not is_known, subject, :not_contracted)
   }
 }
 
 fn Declared.check_harvest(self, sale: Sale, harvest: Harvest) {
   place = "harvest in {harvest.stand} on {harvest.date}"
-  is_contracted = @lots.has((harvest.stand, harvest.species, harvest.grade))
-  refuse_if(not is_contracted, "{place}, {harvest.species} {harvest.grade}", :not_contracted)
+  subject = "{place}, {harvest.species} {harvest.grade}"
+  wood: WoodName = (harvest.stand, harvest.species, harvest.grade)
+  if not @lots.has(wood) {
+    accepted = @accepted_stock.get(wood) else fail Problem { subject, reason: :not_contracted }
+    refuse_if(harvest.date < accepted, subject, :before_acceptance)
+  }
+
   refuse_if(harvest.date < sale.contract.signed, place, :before_signing)
   refuse_if(harvest.date > sale.as_of, place, :in_the_future)
   if harvest.cut_as is some(grade) { @check_grade(grade, place) }

@@ -1,5 +1,5 @@
-import ./helpers { day, harvest, spruce_sale, spruce_stand, survey }
-import ./sale { Damage, SalvagePrice }
+import ./helpers { acceptance, day, harvest, spruce_sale, spruce_stand, survey }
+import ./sale { Damage, SalvagePrice, Stock }
 
 // Returns why a valid sale is refused after `spoil` has changed it.
 fn refusal(spoil: fn(edit Sale)) -> Reason? {
@@ -115,4 +115,79 @@ test "a decline names a contracted lot and a registered stand" {
     ..spruce_sale(),
     declines: [Decline { ..decline, stand: "North" }],
   }) fails Problem { subject: "decline of North for North, spruce A", reason: :not_registered }
+}
+
+// As `refusal`, for a sale in which 20 and 30 cubic metres were accepted from East. `spoil` is
+// given the later of those.
+fn acceptance_refusal(spoil: fn(edit Acceptance)) -> Reason? {
+  refusal(sale => {
+    sale.acceptances = [acceptance(70, 20), acceptance(80, 30)]
+    spoil(edit sale.acceptances[1])
+  })
+}
+
+fn refusal_once_accepted(spoil: fn(edit Sale)) -> Reason? {
+  refusal(sale => {
+    sale.acceptances = [acceptance(80, 30), acceptance(70, 20)]
+    spoil(edit sale)
+  })
+}
+
+test "an acceptance is dated from the signing to the revision, and isn't due before that" {
+  expect acceptance_refusal(one => one.date = day(10)) is none
+  expect acceptance_refusal(one => one.date = day(9)) == :before_signing
+  expect acceptance_refusal(one => one.date = day(301)) == :in_the_future
+  expect acceptance_refusal(one => one.cut_by = day(79)) == :due_too_early
+  expect acceptance_refusal(one => one = Acceptance { ..one, date: day(300), cut_by: day(300) })
+    is none
+}
+
+test "an acceptance is of comparable wood, for a contracted lot at its price" {
+  expect acceptance_refusal(one => one.replaces = "East") == :not_contracted
+  expect acceptance_refusal(one => one.species = "pine") == :not_contracted
+  expect acceptance_refusal(one => one.grade = "X") == :not_contracted
+  expect acceptance_refusal(one => one.cut_as = "X") == :unknown_grade
+  expect acceptance_refusal(one => one.cut_as = "B") == :worse_grade
+  expect acceptance_refusal(one => one.price = each(99.99, 100.01)) == :wrong_price
+  expect acceptance_refusal(one => one.volume = 0) == :no_volume
+}
+
+test "an acceptance is from an available stand, whose stock is enough for them all" {
+  expect acceptance_refusal(one => one.stand = each("east", "North")) == :not_registered
+  expect acceptance_refusal(one => one.volume = 30.001) == :more_than_stock
+  expect refusal_once_accepted(sale => sale.register[0].stock[0].grade = "B") == :more_than_stock
+  expect refusal_once_accepted(sale => sale.register[0].status = :sold) == :sold_stand
+  expect refusal_once_accepted(sale => sale.register[0].status = :protected) == :protected_stand
+
+  contracted = SoldStand { name: "East", cut_by: day(200), lots: [] }
+  expect refusal_once_accepted(sale => sale.contract.stands.push(contracted)) == :sold_stand
+}
+
+fn east(on: Int, damage: [Damage] = []) -> Survey {
+  Survey { stand: "East", date: day(on), damage }
+}
+
+test "no survey had found beetles in an accepted stand, even in an attack that has ended" {
+  found = Damage { species: "spruce", grade: "A", now: "B", volume: 1 }
+  expect refusal_once_accepted(sale => sale.surveys.push(east(81, [found]))) is none
+  expect refusal_once_accepted(sale => sale.surveys.push(east(80, [found]))) == :infested_stand
+  expect refusal_once_accepted(sale => sale.surveys.append([east(2, [found]), east(5)]))
+    == :infested_stand
+}
+
+test "once wood is accepted from a stand, its damage lines name its stock" {
+  stray = Damage { species: "spruce", grade: "B", now: "C", volume: 0 }
+  expect refusal_once_accepted(sale => sale.surveys.push(east(70, [stray]))) is none
+  expect refusal_once_accepted(sale => sale.surveys.push(east(71, [stray]))) == :not_contracted
+}
+
+test "accepted wood can be harvested from the day of its stock's first acceptance" {
+  load = Harvest { ..harvest(70, 0), stand: "East" }
+  expect refusal_once_accepted(sale => sale.harvests.push(load)) is none
+  expect refusal_once_accepted(sale => sale.harvests.push(Harvest { ..load, date: day(69) }))
+    == :before_acceptance
+  expect refusal_once_accepted(sale => {
+    sale.register[0].stock.push(Stock { species: "spruce", grade: "B", volume: 9 })
+    sale.harvests.push(Harvest { ..load, grade: "B" })
+  }) == :not_contracted
 }
