@@ -42,15 +42,17 @@ internal spec fn Loss.is_of(self, stand: Str, lot: LotName) -> Bool {
 }
 
 // The loss is dated as its stand's surveys say, and unless a deadline was missed, it falls on the
-// party that had the risk on that date.
+// party that had the risk on that date. Before wood is `accepted`, that is the seller.
 pub spec fn follows_clause(
   sale: Sale,
   stand: Str,
   happened: Date,
   found: Date,
   ground: Ground,
+  accepted: Date?,
 ) -> Bool {
   is_sellers = risk.is_sellers_risk(sale.contract.risk_passes, sale.contract.signed, happened)
+    or risk.is_before_acceptance(happened, accepted)
   was_infested(sale, stand, found)
     and is_date_of_loss(dating_surveys(sale, stand), found, happened)
     and (ground == :missed_deadline or (ground.party == :seller) == is_sellers)
@@ -60,7 +62,7 @@ pub spec fn follows_clause(
 // deadline unless it's put down to a delay.
 internal spec fn Loss.is_fairly_assigned(self, sale: Sale, purchases: [Purchase]) -> Bool {
   any purchase in purchases {
-    follows_clause(sale, @stand, @happened, @found, @ground)
+    follows_clause(sale, @stand, @happened, @found, @ground, purchase.accepted)
       and (@ground == :missed_deadline or @found <= purchase.cut_by)
   }
 }
@@ -80,7 +82,14 @@ pub spec fn is_due_on(
   }
 }
 
-pub spec fn are_all_sellers(losses: [Loss]) -> Bool { losses.all(loss => loss.borne_by == :seller) }
+// The buyer can have borne none of these losses in this purchase.
+pub spec fn spare_buyer(losses: [Loss], purchase: Purchase) -> Bool {
+  every loss in losses {
+    loss.borne_by == :seller
+      or (loss.ground != :missed_deadline
+        and risk.is_before_acceptance(loss.happened, purchase.accepted))
+  }
+}
 
 // What the seller's losses are worth, in thousandths of a cent.
 pub spec fn sellers_value(losses: [Loss]) -> Int {
@@ -123,7 +132,7 @@ pub type LotHistory {
     loss.is_of(@stand, @lot) and loss.volume >= 0 and loss.borne_by == loss.ground.party
   }
   // The price has fallen by just the losses that are reported as the seller's.
-  claim value(@ledger.standing) + value_felled(@ledger.felled)
+  claim value(@ledger.waiting) + value(@ledger.standing) + value_felled(@ledger.felled)
     == value_bought(@ledger.purchases) - sellers_value(@losses)
   claim every method {
     @stand == old @stand
@@ -193,7 +202,8 @@ pub fn replay(sale: Sale, site: Site, surveys: [Survey], harvests: [Harvest]) ->
   infestation = Infestation.of(without_old_attacks(surveys, sale.contract.signed))
   surveys_on = surveys.group_by(survey => survey.date)
   harvests_on = harvests.group_by(harvest => harvest.date)
-  days = each_once_in_order(surveys_on.keys() + harvests_on.keys())
+  accepted = site.holdings.flat_map(holding => holding.purchases.filter_map(one => one.accepted))
+  days = each_once_in_order(surveys_on.keys() + harvests_on.keys() + accepted)
   prove correction.are_record_days(days, sale, site.name)
   proof correction.groups_are_records(days, surveys_on, harvests_on, sale, site.name)
   findings = correction.findings(sale, site, days, surveys_on, harvests_on)
@@ -292,6 +302,7 @@ fn replay_day(
       }
     }
 
+    lot.admit(proof_only(sale), day)
     lot.apply_surveys(sale, findings[next], day, terms)
     spec surveyed = lot
     lot.apply_harvests(sale, harvests, day, terms)
@@ -353,6 +364,13 @@ fn terms_on(sale: Sale, timing: Timing) -> Terms {
 
 fn LotHistory.problem(self, record: Str, reason: problem.Reason) -> Problem {
   Problem { subject: "{record}, {@lot.species} {@lot.grade}", reason }
+}
+
+fn LotHistory.admit(edit self, sale: ProofOnly<Sale>, day: Date) {
+  proved require @fits(sale)
+  claim @fits(sale) and @is_evening_of(old self, day, [], none)
+
+  @ledger.admit(day)
 }
 
 fn LotHistory.apply_surveys(edit self, sale: Sale, findings: Findings, day: Date, terms: Terms?) {
@@ -502,8 +520,14 @@ fn LotHistory.downgrade(edit self, sale: Sale, extent: Extent, terms: Terms) {
   salvage_price = sale.salvage_price(@lot.species, to)
     else fail Problem { subject: "{@lot.species} {to}", reason: :no_salvage_price }
 
-  borne_by = terms.ground.party
-  downgrade = Downgrade { rank: extent.rank, salvage_price, due: terms.salvage_by, borne_by }
+  downgrade = Downgrade {
+    rank: extent.rank,
+    salvage_price,
+    due: terms.salvage_by,
+    happened: terms.timing.happened,
+    ground: terms.ground,
+  }
+
   drops = @ledger.observe(extent.volume, downgrade)
   prove every rank, grade in sale.grades { sale.rank(grade) == rank }
   for at, drop in drops {
@@ -517,14 +541,20 @@ fn LotHistory.downgrade(edit self, sale: Sale, extent: Extent, terms: Terms) {
           + if rank <= extent.rank { dropped_past(drops[..at], rank) } else { 0 }
     }
 
-    invariant are_all_sellers(@losses)
-      == (are_all_sellers(old @losses) and (at == 0 or borne_by == :seller))
+    invariant every bought in @ledger.purchases {
+      if spare_buyer(@losses, bought) { spare_buyer(old @losses, bought) }
+    }
+
+    invariant every done in drops[..at] {
+      done.ground.party == :seller or not spare_buyer(@losses, @ledger.purchases[done.purchase])
+    }
+
     invariant are_judged_on(terms, @losses, old @losses)
-    invariant sellers_value(@losses)
-      == sellers_value(old @losses)
-        + if borne_by == :seller { value_dropped(drops[..at]) } else { 0 }
+    invariant sellers_value(@losses) == sellers_value(old @losses) + value_dropped(drops[..at])
 
     invariant @owed.sum(owed => owed.volume.units) == undelivered(@losses)
+
+    borne_by = drop.ground.party
 
     // Wood is owed when it leaves its lot's grade, and not again if it decays further.
     if borne_by == :seller and drop.from == @ledger.rank {
@@ -542,7 +572,7 @@ fn LotHistory.downgrade(edit self, sale: Sale, extent: Extent, terms: Terms) {
       happened: terms.timing.happened,
       found: terms.timing.found,
       borne_by,
-      ground: terms.ground,
+      ground: drop.ground,
     })
   }
 }
@@ -560,7 +590,7 @@ fn record(edit losses: List<Loss>, take loss: Loss) {
 
   claim sellers_value(losses) == sellers_value(unmerged)
   claim undelivered(losses) == undelivered(unmerged)
-  claim are_all_sellers(losses) == are_all_sellers(unmerged)
+  claim every bought: Purchase { spare_buyer(losses, bought) == spare_buyer(unmerged, bought) }
   claim every kept in losses {
     (old losses).has(kept) or kept == Loss { ..old loss, volume: kept.volume }
   }

@@ -2,7 +2,7 @@
 // purchases, each with its own price and deadline.
 import time { Date }
 import ./purchases { Purchase, total_bought, value_bought }
-import ./risk { Party }
+import ./risk { Ground, Party }
 import ./units { CubicMetres, Price, Rank, Volume }
 
 // Wood that has had the same history so far.
@@ -17,11 +17,16 @@ pub data Parcel {
 
 pub data Felled { parcel: Parcel, date: Date }
 
-// What becomes of wood that is found at a worse grade.
-pub data Downgrade { rank: Rank, salvage_price: Price, due: Date, borne_by: Party }
+// What becomes of wood that is found at a worse grade. `ground` is that for wood which the buyer
+// already had when the loss `happened`.
+pub data Downgrade { rank: Rank, salvage_price: Price, due: Date, happened: Date, ground: Ground }
+
+pub fn Downgrade.ground_for(self, purchase: Purchase) -> Ground {
+  risk.for_wood_accepted(purchase.accepted, @happened, @ground)
+}
 
 // Wood that a downgrade took from the grade `from`, and what each cubic metre lost by it.
-pub data Drop { purchase: Size, from: Rank, volume: Volume, value_lost: Price }
+pub data Drop { purchase: Size, from: Rank, volume: Volume, value_lost: Price, ground: Ground }
 
 // `standing` runs from the worst wood to the best, and within a grade from the oldest damage to the
 // newest, and then in the order of `purchases`. Downgrades and harvests take the first wood that
@@ -29,14 +34,17 @@ pub data Drop { purchase: Size, from: Rank, volume: Volume, value_lost: Price }
 pub type Ledger {
   pub readonly rank: Rank,  // That of its sound wood.
   pub readonly purchases: List<Purchase>,
+  pub readonly waiting: List<Parcel>,  // Wood that is only accepted on a later day.
   pub readonly standing: List<Parcel>,
   pub readonly felled: List<Felled> = [],
 }
   // No wood is lost or invented.
-  claim total(@standing) + total_felled(@felled) == total_bought(@purchases)
+  claim total(@waiting) + total(@standing) + total_felled(@felled) == total_bought(@purchases)
   claim every at, purchase in @purchases {
-    total_of(@standing, at) + felled_of(@felled, at) == purchase.volume.units
+    total_of(@waiting, at) + total_of(@standing, at) + felled_of(@felled, at)
+      == purchase.volume.units
   }
+  claim every parcel in @waiting { parcel.is_untouched(@rank, @purchases) }
   claim every parcel in @standing { parcel.volume > 0 and is_fair(parcel, @rank, @purchases) }
   claim every cut in @felled { is_fair(cut.parcel, @rank, @purchases) }
   claim is_worst_first(@standing)
@@ -90,20 +98,29 @@ pub spec fn value_felled(felled: [Felled]) -> Int {
   felled.sum(cut => cut.parcel.volume.units * cut.parcel.price.units)
 }
 
+// The seller's part of it that a downgrade took away.
 pub spec fn value_dropped(drops: [Drop]) -> Int {
-  drops.sum(drop => drop.volume.units * drop.value_lost.units)
+  drops.sum(drop => if drop.ground.party == :seller {
+    drop.volume.units * drop.value_lost.units
+  } else {
+    0
+  })
 }
 
 spec fn Parcel.is_part_of(self, whole: Parcel) -> Bool {
   self == Parcel { ..whole, volume: @volume }
 }
 
-spec fn Parcel.has_fallen_from(self, was: Parcel, downgrade: Downgrade) -> Bool {
+pub spec fn Parcel.is_untouched(self, sound: Rank, purchases: [Purchase]) -> Bool {
+  @volume > 0 and @rank == sound and @worth == @price and is_fair(self, sound, purchases)
+}
+
+spec fn Parcel.has_fallen_from(self, was: Parcel, downgrade: Downgrade, drop: Drop) -> Bool {
   was.rank < @rank
-    and @purchase == was.purchase
+    and @purchase == was.purchase == drop.purchase
     and @rank == downgrade.rank
     and @worth == min(was.worth, downgrade.salvage_price)
-    and (downgrade.borne_by == :buyer or @price - @worth == was.price - was.worth)
+    and (drop.ground.party == :buyer or @price - @worth == was.price - was.worth)
     and @due == if downgrade.due < was.due { downgrade.due } else { was.due }
 }
 
@@ -131,16 +148,52 @@ pub spec fn Ledger.has_same_delays(self, before: Ledger, today: Date) -> Bool {
 }
 
 pub fn Ledger.new(rank: Rank, purchases: [Purchase]) -> Ledger {
-  claim value(result.standing) == value_bought(purchases)
+  claim value(result.waiting) + value(result.standing) == value_bought(purchases)
+  claim result.standing.all(parcel => parcel.is_untouched(rank, purchases))
+  claim result.waiting.all(parcel => purchases[parcel.purchase].accepted is not none)
 
-  var standing = List<Parcel>()
+  var waiting = List<Parcel>(), standing = List<Parcel>()
   for purchase, bought in purchases {
     Purchase { volume, price, cut_by, .. } = bought
     if volume == 0 { continue }
-    standing.push(Parcel { purchase, volume, rank, worth: price, price, due: cut_by })
+    parcel = Parcel { purchase, volume, rank, worth: price, price, due: cut_by }
+    if bought.accepted is none { standing.push(parcel) } else { waiting.push(parcel) }
   }
 
-  Ledger { rank, purchases, standing }
+  Ledger { rank, purchases, waiting, standing }
+}
+
+pub fn Ledger.is_accepted_on(self, parcel: Parcel, day: Date) -> Bool {
+  @purchases[parcel.purchase].accepted == day
+}
+
+// Adds the wood that was accepted on this day to what is standing.
+pub fn Ledger.admit(edit self, day: Date) {
+  claim every parcel in @waiting {
+    (old @waiting).has(parcel) and not @is_accepted_on(parcel, day)
+  }
+
+  claim every parcel in @standing { (old @standing).has(parcel) or (old @waiting).has(parcel) }
+  claim every rank: Rank {
+    before = total_from(old @standing, rank)
+    if rank > @rank {
+      total_from(@standing, rank) == before
+    } else {
+      total_from(@standing, rank) >= before
+    }
+  }
+
+  claim value(@waiting) + value(@standing) == value(old @waiting) + value(old @standing)
+  claim @felled == old @felled and @has_same_delays(old self, day)
+
+  arrived = @waiting.filter(parcel => @is_accepted_on(parcel, day))
+  if arrived.is_empty() { return }
+
+  waiting = @waiting.filter(parcel => not @is_accepted_on(parcel, day))
+  @standing = (@standing + arrived).sorted_by(
+    parcel => (-parcel.rank, if parcel.rank == @rank { parcel.purchase } else { 0 })
+  )
+  @waiting = waiting
 }
 
 // Returns the volume that is standing at this grade or a worse one.
@@ -150,16 +203,16 @@ pub fn Ledger.standing_from(self, rank: Rank) -> CubicMetres {
   @standing.sum(parcel => if parcel.rank >= rank { parcel.volume } else { 0 })
 }
 
-fn Parcel.downgraded(self, downgrade: Downgrade) -> Parcel {
+fn Parcel.downgraded(self, downgrade: Downgrade, borne_by: Party) -> Parcel {
   require @worth <= @price
 
   // Each party pays for its own loss, and for no earlier one.
   claim result.worth == min(@worth, downgrade.salvage_price)
-  claim if downgrade.borne_by == :buyer { result.price == @price }
-  claim if downgrade.borne_by == :seller { result.price - result.worth == @price - @worth }
+  claim if borne_by == :buyer { result.price == @price }
+  claim if borne_by == :seller { result.price - result.worth == @price - @worth }
 
   worth = min(@worth, downgrade.salvage_price)
-  price = match downgrade.borne_by {
+  price = match borne_by {
     :seller => @price - (@worth - worth)
     :buyer => @price
   }
@@ -167,6 +220,14 @@ fn Parcel.downgraded(self, downgrade: Downgrade) -> Parcel {
   // Further decay doesn't restart the clock.
   due = if downgrade.due < @due { downgrade.due } else { @due }
   Parcel { ..self, rank: downgrade.rank, worth, price, due }
+}
+
+// The drop is of standing wood, and is borne as that wood's own purchase has it.
+pub spec fn Ledger.explains(self, drop: Drop, downgrade: Downgrade) -> Bool {
+  bought = @purchases.get(drop.purchase) else return false
+  @rank <= drop.from < downgrade.rank
+    and drop.ground == downgrade.ground_for(bought)
+    and @standing.any(parcel => parcel.purchase == drop.purchase)
 }
 
 // Records that `extent` is standing at the downgrade's grade or a worse one, and downgrades only
@@ -193,24 +254,20 @@ pub fn Ledger.observe(edit self, extent: CubicMetres, downgrade: Downgrade) -> L
     }
   }
 
-  claim every drop in result {
-    @rank <= drop.from < downgrade.rank and drop.purchase < @purchases.size
-  }
+  claim every drop in result { (old self).explains(drop, downgrade) }
 
   // The price falls by what is reported as lost, and only at the seller's risk.
-  spec is_sellers = downgrade.borne_by == :seller
-  claim value(@standing)
-    == value(old @standing) - if is_sellers { value_dropped(result) } else { 0 }
+  claim value(@standing) == value(old @standing) - value_dropped(result)
   claim every parcel in @standing {
     any was in old @standing {
-      parcel.is_part_of(was) or parcel.has_fallen_from(was, downgrade)
+      parcel.is_part_of(was) or result.any(drop => parcel.has_fallen_from(was, downgrade, drop))
     }
   }
 
   claim @has_same_delays(old self, downgrade.due)
 
   // Wood that has been cut is out of reach.
-  claim @felled == old @felled
+  claim @felled == old @felled and @waiting == old @waiting
 
   var left = extent - @standing_from(downgrade.rank)
   if left <= 0 { return [] }
@@ -226,17 +283,16 @@ pub fn Ledger.observe(edit self, extent: CubicMetres, downgrade: Downgrade) -> L
     invariant total_from(standing, downgrade.rank)
       == total_from(@standing[..at], downgrade.rank) + total_dropped(drops)
     invariant every kept in standing { kept.volume > 0 and is_fair(kept, @rank, @purchases) }
-    invariant value(standing)
-      == value(@standing[..at]) - if is_sellers { value_dropped(drops) } else { 0 }
+    invariant value(standing) == value(@standing[..at]) - value_dropped(drops)
     invariant every kept in standing {
-      any was in @standing { kept.is_part_of(was) or kept.has_fallen_from(was, downgrade) }
+      any was in @standing {
+        kept.is_part_of(was) or drops.any(drop => kept.has_fallen_from(was, downgrade, drop))
+      }
     }
 
     invariant every was in @standing[..at] { standing.any(kept => kept.due <= was.due) }
 
-    invariant every drop in drops {
-      @rank <= drop.from < downgrade.rank and drop.purchase < @purchases.size
-    }
+    invariant every drop in drops { @explains(drop, downgrade) }
 
     invariant every rank: Rank {
       total_from(standing, rank)
@@ -261,7 +317,8 @@ pub fn Ledger.observe(edit self, extent: CubicMetres, downgrade: Downgrade) -> L
     proof splits_at(@standing, at)
     prove total(@standing[..at]) == extent.units - left.units
     volume = min(left, parcel.volume)
-    damaged = Parcel { ..parcel, volume }.downgraded(downgrade)
+    ground = downgrade.ground_for(@purchases[parcel.purchase])
+    damaged = Parcel { ..parcel, volume }.downgraded(downgrade, ground.party)
     standing.push(damaged)
     if volume < parcel.volume {
       standing.push(Parcel { ..parcel, volume: parcel.volume - volume })
@@ -272,6 +329,7 @@ pub fn Ledger.observe(edit self, extent: CubicMetres, downgrade: Downgrade) -> L
       from: parcel.rank,
       volume,
       value_lost: parcel.worth - damaged.worth,
+      ground,
     })
 
     left -= volume
@@ -311,7 +369,7 @@ pub fn Ledger.fell(edit self, volume: Volume, rank: Rank, date: Date) {
       and felled_from(@felled, from) == felled_from(old @felled, from) + cut
   }
 
-  claim @felled.starts_with(old @felled)
+  claim @felled.starts_with(old @felled) and @waiting == old @waiting
 
   claim @has_same_delays(old self, date)
 

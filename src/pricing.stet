@@ -35,16 +35,17 @@ spec fn value_of(parcels: [Parcel], purchase: Int) -> Int {
 
 // The same for all of a lot's purchases, in cents and with each rounded once.
 pub spec fn cents_due(ledger: Ledger) -> Int {
-  wood = ledger.standing + ledger.felled.map(cut => cut.parcel)
+  wood = ledger.waiting + ledger.standing + ledger.felled.map(cut => cut.parcel)
   range_list(0, ledger.purchases.size).sum(at => to_cents(value_of(wood, at)))
 }
 
 // Returns what the buyer pays for a lot, whether its wood has been cut or not.
 pub fn revised_cost(ledger: Ledger) -> Money {
-  spec wood = ledger.standing + ledger.felled.map(cut => cut.parcel)
+  spec wood = ledger.waiting + ledger.standing + ledger.felled.map(cut => cut.parcel)
   claim result.units == cents_due(ledger)
   claim if ledger.purchases.size == 1 {
-    result.units == to_cents(value(ledger.standing) + value_felled(ledger.felled))
+    result.units
+      == to_cents(value(ledger.waiting) + value(ledger.standing) + value_felled(ledger.felled))
   }
 
   claim 0 <= result.units <= cents_bought(ledger.purchases)
@@ -52,7 +53,7 @@ pub fn revised_cost(ledger: Ledger) -> Money {
     result.units == cents_bought(ledger.purchases)
   }
 
-  parcels = ledger.standing + ledger.felled.map(cut => cut.parcel)
+  parcels = ledger.waiting + ledger.standing + ledger.felled.map(cut => cut.parcel)
   var costs: List<Exact> = List.filled(ledger.purchases.size, 0)
   for done, parcel in parcels {
     invariant every at, exact in costs { exact == value_of(parcels[..done], at) }

@@ -9,7 +9,14 @@ test "half a cent is rounded up" {
 
 test "a lot is rounded once, however it has been split" {
   var lot = Ledger.new(0, [bought(1, 0.05, 200)])
-  downgrade = Downgrade { rank: 1, salvage_price: 0.01, due: day(40), borne_by: :seller }
+  downgrade = Downgrade {
+    rank: 1,
+    salvage_price: 0.01,
+    due: day(40),
+    happened: day(10),
+    ground: :before_risk_passed,
+  }
+
   for tenths in 1..=10 { _ = lot.observe(Volume.units(tenths * 100), downgrade) }
   lot.fell(0.4, 1, day(30))
   expect revised_cost(lot) == 0.01

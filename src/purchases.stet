@@ -9,7 +9,8 @@ pub data Purchase {
   volume: Volume,
   price: Price,
   cut_by: Date,
-}
+  accepted: Date? = none,  // This is none for the contract's own wood.
+} where accepted is none or (accepted is some(date) and date <= cut_by)
 
 // The buyer's wood that a stand's records know by one name. Where they don't say which trees, it's
 // those of the first purchase.

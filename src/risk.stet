@@ -41,6 +41,25 @@ pub spec fn is_sellers_risk(clause: Clause, signed: Date, day: Date) -> Bool {
   }
 }
 
+pub spec fn is_before_acceptance(day: Date, accepted: Date?) -> Bool {
+  accepted is some(date) and day < date
+}
+
+// The risk for accepted wood never passes before its date. A missed deadline outranks that.
+pub fn for_wood_accepted(accepted: Date?, happened: Date, ground: Ground) -> Ground {
+  claim (result == :missed_deadline) == (ground == :missed_deadline)
+  claim if ground != :missed_deadline {
+    (result.party == :seller)
+      == (ground.party == :seller or is_before_acceptance(happened, accepted))
+  }
+
+  if ground == :after_risk_passed and accepted is some(date) and happened < date {
+    :before_risk_passed
+  } else {
+    ground
+  }
+}
+
 pub fn assign(clause: Clause, signed: Date, timing: Timing) -> Ground {
   // Decay after a missed deadline is the buyer's, whatever the clause says.
   claim if timing.found > timing.deadline { result.party == :buyer }

@@ -4,7 +4,7 @@ import time { Date }
 import ./correction { corrected_on, found_on }
 import ./cutting { Cut, Deadline, Harvested, harvested_from, harvested_on, listed_from }
 import ./debts { balance_of }
-import ./history { Loss, are_all_sellers, fallen_to, is_due_on, sellers_value, undelivered }
+import ./history { Loss, fallen_to, is_due_on, sellers_value, spare_buyer, undelivered }
 import ./infestation { dating_surveys, finds_beetles, was_infested }
 import ./pricing { to_cents }
 import ./purchases { Holding, Purchase, total_bought, value_bought }
@@ -135,9 +135,10 @@ spec fn Account.is_fair_price(self, sale: Sale, cut_as: Str, price: Price) -> Bo
   }
 }
 
-// A buyer who bears none of a lot's losses pays no more for its damaged wood than salvage fetches.
+// A buyer who can have borne none of a purchase's losses pays no more for its damaged wood than
+// salvage fetches.
 pub spec fn Account.reprices_salvage(self, sale: Sale) -> Bool {
-  if are_all_sellers(@losses) {
+  if @purchases.all(purchase => spare_buyer(@losses, purchase)) {
     @harvested.all(cut => sale.is_marked_down(cut.price, @lot, sale.rank(cut.cut_as)))
       and @standing.all(cut => sale.is_marked_down(cut.price, @lot, sale.rank(cut.cut_as)))
   }

@@ -28,9 +28,12 @@ spec fn LotHistory.has_fair_worth(self, sale: Sale, parcel: Parcel) -> Bool {
   sale.pays_for_salvage(parcel.worth, bought.price, @lot, parcel.rank)
 }
 
+// Rule 7. Unless the buyer bore a loss for a delay, or one dated from this wood's own acceptance
+// on, it costs only what it's now worth.
 spec fn LotHistory.has_repriced(self, sale: Sale, parcel: Parcel) -> Bool {
+  bought = @ledger.purchases.get(parcel.purchase) else return false
   sale.is_marked_down(parcel.worth, @lot, parcel.rank)
-    and if are_all_sellers(@losses) { parcel.price == parcel.worth }
+    and if spare_buyer(@losses, bought) { parcel.price == parcel.worth }
 }
 
 spec fn LotHistory.has_one_loss_per_fall(self, sale: Sale) -> Bool {
@@ -53,7 +56,7 @@ spec fn LotHistory.has_right_deadline(self, sale: Sale, parcel: Parcel) -> Bool 
 }
 
 spec fn Terms.fit(self, sale: Sale, stand: Str) -> Bool {
-  follows_clause(sale, stand, @timing.happened, @timing.found, @ground)
+  follows_clause(sale, stand, @timing.happened, @timing.found, @ground, none)
     and @salvage_by.day_number()
       == min(sale.contract.salvage_ends(@timing.found), last_date.day_number())
 }
@@ -153,6 +156,7 @@ pub spec fn LotHistory.is_complete(self, sale: Sale) -> Bool {
   opaque
 
   @fits(sale)
+    and @ledger.waiting.size == 0
     and dating_surveys(sale, @stand).all(survey => @counts(sale, survey.date))
     and @matches_latest(sale)
     and every day: Date {
@@ -260,7 +264,9 @@ spec fn LotHistory.is_evening_of(
 spec fn are_judged_on(terms: Terms?, losses: [Loss], before: [Loss]) -> Bool {
   every loss in losses {
     before.any(was => was.found == loss.found and was.ground == loss.ground)
-      or (terms is some(today) and today.timing.found == loss.found and today.ground == loss.ground)
+      or (terms is some(today)
+        and today.timing.found == loss.found
+        and (today.ground == :missed_deadline) == (loss.ground == :missed_deadline))
   }
 }
 
