@@ -1,14 +1,10 @@
 // The owner's own cases, with their dates and amounts.
 import time { Date }
-import ./helpers { harvest, spruce_sale, survey }
+import ./helpers { harvest, on, spruce_sale, survey }
 import ./problem { Problem }
 import ./sale { Damage, Harvest, Lot, Sale, Survey }
 import ./timber { revise }
 import ./units { Volume }
-
-fn on(day: Int, month: Int, year: Int = 2026) -> Date {
-  Date.of(year, month, day) else panic("a case's date is in the calendar")
-}
 
 // As `spruce_sale`, but signed on 1 February, due on 31 December and revised on 1 October.
 fn north(surveys: [Survey] = [], harvests: [Harvest] = []) -> Sale {

@@ -10,6 +10,10 @@ pub fn day(number: Int) -> Date {
   Date { year: 2026, month: 1, day: 1 }.plus_days(number) else panic("a test's day is a date")
 }
 
+pub fn on(day_of_month: Int, month: Int, year: Int = 2026) -> Date {
+  Date.of(year, month, day_of_month) else panic("a case's date is in the calendar")
+}
+
 // The stand North has 300 cubic metres of spruce A at 100, sold on day 10 and due on day 200. The
 // risk passes at felling, salvage takes 30 days, and the revision is on day 300.
 pub fn spruce_sale(surveys: [Survey] = [], harvests: [Harvest] = []) -> Sale {

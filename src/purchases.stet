@@ -1,6 +1,6 @@
 // The wood that the buyer has bought.
 import time { Date }
-import ./sale { Lot, LotName, Sale, SoldStand, WoodName }
+import ./sale { Acceptance, Lot, LotName, Sale, SoldStand, WoodName }
 import ./units { Price, Volume }
 
 // Wood that was bought on one set of terms.
@@ -62,4 +62,56 @@ pub fn contracted_site(stand: SoldStand) -> Site {
   })
 
   Site { name: stand.name, holdings }
+}
+
+// Accepted wood is named by its real grade, and has a purchase for each acceptance of that stock.
+pub spec fn as_accepted(sale: Sale, stock: WoodName) -> Holding {
+  Holding {
+    lot: LotName { species: stock.1, grade: stock.2 },
+    purchases: sale.acceptances
+      .filter(one => (one.stand, one.species, one.cut_as) == stock)
+      .map(purchase_of),
+  }
+}
+
+pub fn purchase_of(one: Acceptance) -> Purchase {
+  Purchase {
+    for_lot: one.lot(),
+    volume: one.volume,
+    price: one.price,
+    cut_by: one.cut_by,
+    accepted: one.date,
+  }
+}
+
+// Takes a valid sale. Returns the stands that wood was accepted from, in the register's order.
+pub fn accepted_sites(sale: Sale) -> List<Site> {
+  by_stand = in_order(sale).group_by(one => one.stand)
+  by_stand.map((name, acceptances) => Site { name, holdings: holdings_of(acceptances) })
+}
+
+// Takes the acceptances of one stand.
+fn holdings_of(acceptances: [Acceptance]) -> List<Holding> {
+  by_stock = acceptances.group_by(one => LotName { species: one.species, grade: one.cut_as })
+  by_stock.map((lot, shared) => Holding { lot, purchases: shared.map(purchase_of) })
+}
+
+// Sorts the acceptances by stock, and those of one stock as their trees are taken.
+fn in_order(sale: Sale) -> List<Acceptance> {
+  claim is_permutation(result, sale.acceptances)
+
+  var stocks = Map<WoodName, Int>(), lots = Map<WoodName, Int>()
+  for stand in sale.register {
+    for stock in stand.stock {
+      stocks[(stand.name, stock.species, stock.grade)] = stocks.size
+    }
+  }
+
+  for stand in sale.contract.stands {
+    for lot in stand.lots { lots[(stand.name, lot.species, lot.grade)] = lots.size }
+  }
+
+  sale.acceptances.sorted_by(
+    one => (stocks[one.stock()], one.cut_by, one.date, lots[one.lot()], -one.volume)
+  )
 }

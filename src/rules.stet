@@ -8,8 +8,8 @@ import ./history { Loss, fallen_to, is_due_on, sellers_value, spare_buyer, undel
 import ./infestation { dating_surveys, finds_beetles, was_infested }
 import ./pricing { to_cents }
 import ./purchases { Holding, Purchase, total_bought, value_bought }
-import ./sale { Acceptance, Lot, LotName, Sale, lots_in, recorded_on }
-import ./substitutes { Offer, offered_or_short }
+import ./sale { Acceptance, Lot, LotName, Sale, WoodName, lots_in, recorded_on }
+import ./substitutes { Offer, listed_for, offered_or_short }
 import ./timber { Revision }
 import ./units { Price, Rank }
 
@@ -164,11 +164,25 @@ pub spec fn Account.has_right_deadlines(self, sale: Sale) -> Bool {
 
 // The remaining rules are about a revision as a whole.
 
-// All the wood that a contracted lot is owed is either offered or reported as a shortfall, and no
-// more.
-pub spec fn replaces_what_is_owed(revision: Revision, stand: Str, lot: Lot) -> Bool {
+// All the wood that a contracted lot is still owed is either offered or reported as a shortfall,
+// and what was accepted beyond that is its surplus. A revision doesn't show which acceptance a loss
+// fell on, so it only bounds what is owed again.
+pub spec fn replaces_what_is_owed(sale: Sale, revision: Revision, stand: Str, lot: Lot) -> Bool {
   lost = undelivered(revision.losses.filter(loss => loss.is_of(stand, lot.name())))
-  offered_or_short(revision.substitutes, revision.shortfalls, stand, lot) == balance_of(lot, lost)
+  open = offered_or_short(revision.substitutes, revision.shortfalls, stand, lot)
+  surplus = listed_for(revision.surpluses, stand, lot)
+  name: WoodName = (stand, lot.species, lot.grade)
+  min(open, surplus) == 0
+    and open - surplus >= balance_of(sale, stand, lot, lost)
+    and (open - surplus == balance_of(sale, stand, lot, lost)
+      or revision.losses.any(loss => may_be_owed_again(sale, loss, name)))
+}
+
+// The seller bears the loss, in a stock that was accepted for this lot.
+pub spec fn may_be_owed_again(sale: Sale, loss: Loss, lot: WoodName) -> Bool {
+  loss.borne_by == :seller and loss.from == loss.grade and any one in sale.acceptances {
+    one.lot() == lot and one.stock() == (loss.stand, loss.species, loss.grade)
+  }
 }
 
 // Rule 2. A loss is the buyer's if it's found after its stand's deadline, or after that of any wood
@@ -190,19 +204,20 @@ pub spec fn is_past_a_deadline(sale: Sale, revision: Revision, loss: Loss) -> Bo
 }
 
 // Rule 5. Apart from the substitutes, each loss and each cut is in the account of some contracted
-// lot.
-pub spec fn names_only_contracted_lots(sale: Sale, revision: Revision) -> Bool {
-  revision.losses.all(loss => is_contracted(sale, loss.stand, loss.species, loss.grade))
-    and revision.harvested.all(cut => is_contracted(sale, cut.stand, cut.species, cut.grade))
+// lot or accepted stock.
+pub spec fn names_only_bought_wood(sale: Sale, revision: Revision) -> Bool {
+  revision.losses.all(loss => is_bought(sale, loss.stand, loss.species, loss.grade))
+    and revision.harvested.all(cut => is_bought(sale, cut.stand, cut.species, cut.grade))
     and every cut in revision.cutting_list {
-      cut.kind == :substitute or is_contracted(sale, cut.stand, cut.species, cut.grade)
+      cut.kind == :substitute or is_bought(sale, cut.stand, cut.species, cut.grade)
     }
 }
 
-spec fn is_contracted(sale: Sale, name: Str, species: Str, grade: Str) -> Bool {
-  any stand in sale.contract.stands {
-    stand.name == name and stand.lots.any(lot => lot.species == species and lot.grade == grade)
-  }
+spec fn is_bought(sale: Sale, name: Str, species: Str, grade: Str) -> Bool {
+  sale.acceptances.any(one => one.stock() == (name, species, grade))
+    or any stand in sale.contract.stands {
+      stand.name == name and stand.lots.any(lot => lot.species == species and lot.grade == grade)
+    }
 }
 
 // Rule 5. The substitutes on the cutting list are the offers, each of them once.
@@ -252,20 +267,30 @@ pub spec fn has_valid_stand(sale: Sale, one: Acceptance) -> Bool {
     }
 }
 
-// Rule 6. The totals follow from the contract, the seller's losses and the offers, with each lot
-// and each offer rounded once.
+// Rule 6. The totals follow from the contract, the acceptances, the seller's losses and the offers,
+// with each lot, acceptance and offer rounded once. A revision doesn't show which acceptance a loss
+// fell on, so it only tells the reduction for that wood to a cent for each.
 pub spec fn has_right_totals(sale: Sale, revision: Revision) -> Bool {
   lots = lots_in(sale.contract.stands)
   agreed = lots.sum(((_, lot)) => to_cents(lot.volume.units * lot.price.units))
   repriced = lots.sum(((stand, lot)) => reduced_price(revision.losses, stand, lot))
+  accepted = sale.acceptances.sum(one => to_cents(one.volume.units * one.price.units))
   added = revision.substitutes.sum(offer => to_cents(offer.volume.units * offer.price.units))
 
   price = revision.price
+  for_accepted = price.reduction.units - (agreed - repriced)
+  exact = sellers_value(revision.losses.filter(loss => is_accepted_from(sale, loss.stand)))
   price.agreed.units == agreed
-    and price.reduction.units == agreed - repriced
+    and price.accepted.units == accepted
+    and 0 <= for_accepted <= accepted
+    and -1000 * sale.acceptances.size <= 1000 * for_accepted - exact <= 1000 * sale.acceptances.size
     and price.substitutes.units == added
-    and price.revised.units == repriced + added
-    and price.change.units == repriced + added - agreed
+    and price.revised.units == agreed + accepted - price.reduction.units + added
+    and price.change.units == price.revised.units - agreed
+}
+
+pub spec fn is_accepted_from(sale: Sale, stand: Str) -> Bool {
+  sale.acceptances.any(one => one.stand == stand)
 }
 
 pub spec fn reduced_price(losses: [Loss], stand: Str, lot: Lot) -> Int {

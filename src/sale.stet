@@ -135,6 +135,15 @@ internal spec fn Sale.accepted_from(self, stock: WoodName) -> Int {
   })
 }
 
+// The litres that were accepted for a lot.
+internal spec fn Sale.accepted_for(self, lot: WoodName) -> Int {
+  @acceptances.sum(one => if (one.replaces, one.species, one.grade) == lot {
+    one.volume.units
+  } else {
+    0
+  })
+}
+
 // The buyer doesn't want `stand` for the lot that `replaces` was to deliver.
 pub data Decline { replaces: Text, species: Text, grade: Text, stand: Text }
 

@@ -5,7 +5,8 @@ import ./allocation { Need, Wood, given_to, taken_from }
 import ./debts { Debt }
 import ./infestation { finds_beetles }
 import ./sale { Decline, Lot, Sale, Stand, Stock, last_date }
-import ./units { Price, Volume }
+import ./tally
+import ./units { CubicMetres, Price, Volume }
 
 part proofs/substitutes
 
@@ -21,8 +22,9 @@ pub data Offer {
   cut_by: Date,
 }
 
-// Lost wood that nothing comparable is left to replace.
-pub data Shortfall { stand: Text, species: Text, grade: Text, volume: Volume }
+// Lost wood that nothing comparable is left to replace. A surplus has the same form, and can add up
+// to more than a Volume holds.
+pub data Shortfall { stand: Text, species: Text, grade: Text, volume: CubicMetres }
 
 pub data Proposal { offers: List<Offer>, shortfalls: List<Shortfall> }
 
@@ -68,17 +70,17 @@ pub spec fn are_in_stock(sale: Sale, offers: [Offer]) -> Bool {
   )
     and every stand in sale.register {
       every stock in stand.stock {
-        offered_from(offers, stand.name, stock) <= stock.volume.units
+        promised_from(sale, offers, stand.name, stock) <= stock.volume.units
       }
     }
 }
 
-// All the stock that could have made up the shortfall has been offered.
+// All the stock that could have made up the shortfall has been accepted or offered.
 pub spec fn Shortfall.is_unavoidable(self, sale: Sale, offers: [Offer]) -> Bool {
   every stand in sale.register {
     every stock in stand.stock {
       if may_be_offered(sale, stand.name) and @could_use(sale, stand.name, stock) {
-        offered_from(offers, stand.name, stock) == stock.volume.units
+        promised_from(sale, offers, stand.name, stock) == stock.volume.units
       }
     }
   }
@@ -88,6 +90,10 @@ spec fn Shortfall.could_use(self, sale: Sale, stand: Str, stock: Stock) -> Bool 
   stock.species == @species
     and sale.rank(stock.grade) <= sale.rank(@grade)
     and not sale.has_declined((@stand, @species, @grade), stand)
+}
+
+spec fn promised_from(sale: Sale, offers: [Offer], stand: Str, stock: Stock) -> Int {
+  sale.accepted_from((stand, stock.species, stock.grade)) + offered_from(offers, stand, stock)
 }
 
 spec fn offered_from(offers: [Offer], stand: Str, stock: Stock) -> Int {
@@ -102,12 +108,17 @@ pub spec fn offered_or_short(
   lot: Lot,
 ) -> Int {
   offers.sum(offer => if offer.is_for(stand, lot) { offer.volume.units } else { 0 })
-    + shortfalls.sum(short => if short.is_of(stand, lot) { short.volume.units } else { 0 })
+    + listed_for(shortfalls, stand, lot)
+}
+
+pub spec fn listed_for(lines: [Shortfall], stand: Str, lot: Lot) -> Int {
+  lines.sum(line => if line.is_of(stand, lot) { line.volume.units } else { 0 })
 }
 
 // Takes a valid sale, and what each of its lots is owed.
 pub fn propose(sale: Sale, debts: [Debt]) -> Proposal {
   proved require sale.is_unambiguous() and debts.all_distinct(debt => debt.name())
+  proved require are_in_stock(sale, [])
 
   claim every offer in result.offers { may_be_offered(sale, offer.stand) }
   claim every offer in result.offers { offer.leaves_time(sale) and not offer.was_declined(sale) }
@@ -120,7 +131,8 @@ pub fn propose(sale: Sale, debts: [Debt]) -> Proposal {
   }
 
   claim every debt in debts {
-    offered_or_short(result.offers, result.shortfalls, debt.stand, debt.lot) == debt.balance.units
+    offered_or_short(result.offers, result.shortfalls, debt.stand, debt.lot)
+      == max(debt.balance.units, 0)
   }
 
   // The best lots choose first, and take the nearest grade. Unless stands were declined, that
@@ -132,15 +144,17 @@ pub fn propose(sale: Sale, debts: [Debt]) -> Proposal {
   needs = owed.map(debt => Need {
     species: debt.lot.species,
     rank: sale.rank_of(debt.lot.grade),
-    volume: debt.balance,
+    volume: max(debt.balance, 0),
     declined: stands_in(declines.get(debt.name()) else []),
   })
 
+  accepted = tally.accepted_by_stock(sale)
   on_offer = supplies.map(supply => Wood {
     stand: supply.stand,
     species: supply.stock.species,
     rank: sale.rank_of(supply.stock.grade),
-    volume: supply.stock.volume,
+    volume: supply.stock.volume
+      - accepted.of((supply.stand, supply.stock.species, supply.stock.grade)),
   })
 
   var offers = List<Offer>(), missing: List<Volume> = needs.map(need => need.volume)
@@ -181,7 +195,7 @@ pub fn propose(sale: Sale, debts: [Debt]) -> Proposal {
     shortfall = Shortfall { stand: debt.stand, species, grade, volume: missing[at] }
     prove every from, supply in supplies {
       if shortfall.could_use(sale, supply.stand, supply.stock) {
-        offered_from(offers, supply.stand, supply.stock) == supply.stock.volume.units
+        promised_from(sale, offers, supply.stand, supply.stock) == supply.stock.volume.units
       }
     } by {
       prove on_offer[from].would_do_for(needs[at])
@@ -192,6 +206,22 @@ pub fn propose(sale: Sale, debts: [Debt]) -> Proposal {
   }
 
   Proposal { offers, shortfalls }
+}
+
+// Lists what was accepted beyond each lot's debt, with the best lots first as shortfalls are.
+pub fn surpluses(sale: Sale, debts: [Debt]) -> List<Shortfall> {
+  proved require debts.all_distinct(debt => debt.name())
+  claim every debt in debts {
+    listed_for(result, debt.stand, debt.lot) == max(-debt.balance.units, 0)
+  }
+
+  overpaid = debts.filter(debt => debt.balance < 0).sorted_by(debt => sale.rank_of(debt.lot.grade))
+  overpaid.map(debt => Shortfall {
+    stand: debt.stand,
+    species: debt.lot.species,
+    grade: debt.lot.grade,
+    volume: -debt.balance,
+  })
 }
 
 fn stands_in(declines: [Decline]) -> Set<Text> { Set.of(declines.map(decline => decline.stand)) }

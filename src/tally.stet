@@ -1,5 +1,5 @@
 // Adds up volumes by the lot or the stock that they're about.
-import ./sale { WoodName }
+import ./sale { Sale, WoodName }
 import ./units { CubicMetres }
 
 pub data Amount { wood: WoodName, volume: CubicMetres }
@@ -26,3 +26,15 @@ pub fn Tally.new(amounts: [Amount]) -> Tally {
 }
 
 pub fn Tally.of(self, wood: WoodName) -> CubicMetres { @volumes.get(wood) else 0 }
+
+pub fn accepted_by_stock(sale: Sale) -> Tally {
+  claim every stock: WoodName { result.of(stock).units == sale.accepted_from(stock) }
+
+  Tally(sale.acceptances.map(one => Amount { wood: one.stock(), volume: one.volume }))
+}
+
+pub fn accepted_by_lot(sale: Sale) -> Tally {
+  claim every lot: WoodName { result.of(lot).units == sale.accepted_for(lot) }
+
+  Tally(sale.acceptances.map(one => Amount { wood: one.lot(), volume: one.volume }))
+}

@@ -7,7 +7,7 @@ import ./history {
   Loss, LotHistory, are_histories_of, blame_delays, sellers_value, undelivered, was_late,
 }
 import ./pricing { to_cents }
-import ./purchases { Site, as_contracted }
+import ./purchases { Site, as_accepted, as_contracted }
 import ./rules { Account, account }
 import ./sale { Sale, lots_in }
 import ./substitutes { Offer, Shortfall, may_be_offered }
@@ -22,15 +22,17 @@ pub data Revision {
   harvested: List<Harvested>,
   substitutes: List<Offer>,
   shortfalls: List<Shortfall>,
-  cutting_list: List<Cut>,  // The most urgent first.
+  surpluses: List<Shortfall> = [],  // What was accepted for a lot beyond what it's owed.
+  cutting_list: List<Cut>,          // The most urgent first.
   salvage_deadlines: List<Deadline>,
   price: PriceChange,
 }
 
 pub data PriceChange {
-  agreed: Money,
-  reduction: Money,    // For the losses that the seller bears.
-  substitutes: Money,  // If the buyer accepts every offer.
+  agreed: Money,        // For the signed contract.
+  accepted: Money = 0,  // For the acceptances, at their own prices.
+  reduction: Money,     // For the losses that the seller bears.
+  substitutes: Money,   // If the buyer accepts every open offer.
   revised: Money,
   change: Money,
 }
@@ -44,13 +46,19 @@ pub fn revise(sale: Sale) -> Revision {
     every stand in sale.contract.stands {
       every lot in stand.lots {
         account(result, stand.name, as_contracted(stand, lot)).keeps_rules(sale)
-          and rules.replaces_what_is_owed(result, stand.name, lot)
+          and rules.replaces_what_is_owed(sale, result, stand.name, lot)
       }
     }
   }
 
+  claim if succeeds {
+    every one in sale.acceptances {
+      account(result, one.stand, as_accepted(sale, one.stock())).keeps_rules(sale)
+    }
+  }
+
   claim if succeeds { rules.puts_late_decay_on_buyer(sale, result) }
-  claim if succeeds { rules.names_only_contracted_lots(sale, result) }
+  claim if succeeds { rules.names_only_bought_wood(sale, result) }
   claim if succeeds {
     every offer in result.substitutes {
       may_be_offered(sale, offer.stand) and not offer.was_declined(sale)
@@ -71,7 +79,10 @@ pub fn revise(sale: Sale) -> Revision {
   }
 
   claim if succeeds { rules.has_right_totals(sale, result) }
-  claim if succeeds { 0 <= result.price.reduction <= result.price.agreed }
+  claim if succeeds {
+    0 <= result.price.reduction.units <= result.price.agreed.units + result.price.accepted.units
+  }
+
   claim if succeeds {
     rules.sum_up_salvage(result.salvage_deadlines, result.cutting_list, sale.as_of)
   }
@@ -85,9 +96,10 @@ pub fn revise(sale: Sale) -> Revision {
 
   validation.validate(sale)
 
-  sites = sale.contract.stands.map(purchases.contracted_site)
+  sites = sale.contract.stands.map(purchases.contracted_site) + purchases.accepted_sites(sale)
   lots = replay_all(sale, sites)
-  proposal = substitutes.propose(sale, debts.debts(sale, lots.flat_map(history => history.owed)))
+  owed = debts.debts(sale, lots.flat_map(history => history.owed))
+  proposal = substitutes.propose(sale, owed)
   cutting_list = cutting.cutting_list(sale, lots, proposal.offers)
   revision = Revision {
     as_of: sale.as_of,
@@ -95,6 +107,7 @@ pub fn revise(sale: Sale) -> Revision {
     harvested: cutting.already_cut(sale, lots),
     substitutes: proposal.offers,
     shortfalls: proposal.shortfalls,
+    surpluses: substitutes.surpluses(sale, owed),
     salvage_deadlines: cutting.salvage_deadlines(cutting_list, sale.as_of),
     cutting_list,
     price: price_change(sale, lots, proposal.offers),
@@ -131,6 +144,7 @@ fn price_change(sale: Sale, lots: [LotHistory], offers: [Offer]) -> PriceChange 
 
   contracted = sale.contract.stands.flat_map(stand => stand.lots)
   agreed = pricing.add_up(contracted.map(lot => pricing.cost(lot.volume, lot.price)))
+  accepted = pricing.add_up(sale.acceptances.map(one => pricing.cost(one.volume, one.price)))
   repriced = pricing.add_up(lots.map(history => pricing.revised_cost(history.ledger)))
   added = pricing.add_up(offers.map(offer => pricing.cost(offer.volume, offer.price)))
   revised = pricing.add_up([repriced, added])
@@ -142,7 +156,8 @@ fn price_change(sale: Sale, lots: [LotHistory], offers: [Offer]) -> PriceChange 
   prove added.units == offers.sum(offer => to_cents(offer.volume.units * offer.price.units))
   PriceChange {
     agreed,
-    reduction: agreed - repriced,
+    accepted,
+    reduction: pricing.add_up([agreed - repriced, accepted]),
     substitutes: added,
     revised,
     change: revised - agreed,

@@ -6,7 +6,7 @@ import ./infestation { finds_beetles }
 import ./problem { Problem, Reason }
 import ./rules
 import ./sale { Acceptance, Contract, Decline, Harvest, Sale, SoldStand, Stand, Survey, WoodName }
-import ./tally { Amount, Tally }
+import ./tally
 
 // The names of one kind. Names are compared exactly everywhere else, so a second spelling could
 // pass a sold stand off as another one.
@@ -158,7 +158,7 @@ fn check_acceptances(sale: Sale) {
   sold = sale.contract.stands.group_by(stand => stand.name)
   registered = sale.register.group_by(stand => stand.name)
   attacks = sale.surveys.filter(finds_beetles).group_by(survey => survey.stand)
-  accepted = Tally(sale.acceptances.map(one => Amount { wood: one.stock(), volume: one.volume }))
+  accepted = tally.accepted_by_stock(sale)
   for one in sale.acceptances {
     subject = subject_of(one)
     check_terms(sale, one, sold.get(one.replaces)?.first())

@@ -13,7 +13,7 @@ proof fn nothing_is_left(sale: Sale, supplies: [Supply], offers: [Offer], short:
   require have_all_offerable(supplies, sale, sale.register)
   require every supply in supplies {
     if short.could_use(sale, supply.stand, supply.stock) {
-      offered_from(offers, supply.stand, supply.stock) == supply.stock.volume.units
+      promised_from(sale, offers, supply.stand, supply.stock) == supply.stock.volume.units
     }
   }
 
@@ -21,13 +21,13 @@ proof fn nothing_is_left(sale: Sale, supplies: [Supply], offers: [Offer], short:
 }
 
 proof fn stock_suffices(sale: Sale, supplies: [Supply], offers: [Offer]) {
-  require sale.is_unambiguous()
+  require sale.is_unambiguous() and are_in_stock(sale, [])
   require every supply in supplies {
     any stand in sale.register { stand.name == supply.stand and stand.stock.has(supply.stock) }
   }
 
   require every supply in supplies {
-    offered_from(offers, supply.stand, supply.stock) <= supply.stock.volume.units
+    promised_from(sale, offers, supply.stand, supply.stock) <= supply.stock.volume.units
   }
 
   require every offer in offers {

@@ -32,9 +32,11 @@ proof fn account_keeps_rules(sale: Sale, history: LotHistory, lines: Account) {
 spec fn PriceChange.adds_up(self, sale: Sale, lots: [LotHistory], offers: [Offer]) -> Bool {
   @agreed.units == lots_in(sale.contract.stands)
       .sum(((_, lot)) => to_cents(lot.volume.units * lot.price.units))
-    and @agreed.units - @reduction.units == lots.sum(one => pricing.cents_due(one.ledger))
+    and @accepted.units == sale.acceptances.sum(one => to_cents(one.volume.units * one.price.units))
+    and @agreed.units + @accepted.units - @reduction.units
+      == lots.sum(one => pricing.cents_due(one.ledger))
     and @substitutes.units == offers.sum(offer => to_cents(offer.volume.units * offer.price.units))
-    and @change.units == @substitutes.units - @reduction.units
+    and @change.units == @accepted.units + @substitutes.units - @reduction.units
     and @revised.units == @agreed.units + @change.units
 }
 
