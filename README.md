@@ -39,9 +39,10 @@ cubic metre, with two decimals and up to ten million.
 | `grades` | Your own grade names, from the best to the worst. |
 | `contract` | The day it was `signed`, the `salvage_days` allowed for clearing damaged wood, and its `stands`, each with a `cut_by` date and `lots` by species and grade. `risk_passes` is `"at_signing"`, `"at_felling"` or `{"on": "2026-07-01"}`. |
 | `salvage_prices` | What downgraded wood fetches, by species and new grade. |
-| `register` | The owner's stands, in the order they should be offered. Each is `available`, `protected` or `sold`, and lists the `stock` that stands there now. |
+| `register` | The owner's stands, in the order they should be offered. Each is `available`, `protected` or `sold`, and lists the `stock` that stands there now, plus any accepted wood that has been cut. |
 | `surveys` | **All** the damaged wood that is **still standing** in a lot that morning, not just what's new. `infested_since` is the team's estimate of when the attack began. |
 | `harvests` | Wood that was cut. Give damaged wood its `cut_as` grade, or it counts as sound. |
+| `acceptances`, `declines` | The buyer's answers to earlier offers, as [below](#accepted-and-declined-substitutes). |
 
 In a survey or a harvest, `grade` names the lot, so it stays the contracted grade however far the wood
 has decayed. The new losses of a survey's day date from its `infested_since`, so repeat that date only
@@ -64,15 +65,34 @@ While overdue wood is standing, every new loss in its stand is the buyer's. Afte
 the stand's losses stay the buyer's up to and including the day of its first survey on or after the
 day of the cutting. Any survey of the stand counts, however long afterwards.
 
-The revised price assumes that the buyer accepts every substitute. Before the next revision, enter
-each one that was accepted:
+## Accepted and declined substitutes
+The revised price assumes that the buyer accepts every open offer. Before the next revision, add a
+record of each answer, and leave the contract as it was signed. In the example, the buyer takes Ridge
+for North, and doesn't want it for Brook:
 
-1. Add its volume to `replaced` on the lot that lost the wood, so that it isn't offered again.
-2. Add its stand to the contract, under the register's name and with the offer's `cut_by`. Give it a
-   lot at the offer's price, of the grade that the wood really has (`cut_as`). Under another grade,
-   damage to it would pass for damage to unsold stock.
-3. A stand has one deadline, and one lot of each species and grade. If a second offer from it doesn't
-   fit, enter that part as a stand by itself, such as "Ridge 2", with its own surveys and harvests.
+```json
+"acceptances": [
+  {"date": "2026-09-01", "stand": "Ridge", "replaces": "North", "species": "spruce", "grade": "A",
+   "cut_as": "A", "volume": 120, "price": 110, "cut_by": "2026-12-31"}
+],
+"declines": [{"replaces": "Brook", "species": "spruce", "grade": "B", "stand": "Ridge"}],
+```
+
+An acceptance is an offer as `--json` prints it, plus a `date`. Its `volume` and `cut_by` may differ
+from the offer's. Keep its stand `available`, and keep the accepted wood in its `stock` even once it's
+cut. The rest of that stock may still be offered.
+
+From its date, accepted wood is treated like a contracted lot, but its risk never passes before that
+date. Surveys, harvests and the revision name it by its own stand and real grade, which here is Ridge,
+spruce A. If it loses that grade at the seller's risk, the lot it replaced is owed the volume again.
+What was accepted beyond a lot's due stands, and is listed under `surpluses`.
+
+**A damage line for a stock with accepted wood counts the accepted wood alone,** and is refused if less
+of that is standing. Damage to its unsold trees can't be given a volume, so enter those beetles by
+`infested_since` alone.
+
+`agreed` stays the signed contract's price, and `accepted` is the acceptances at their prices.
+`revised` is `agreed` + `accepted` - `reduction` + `substitutes`, and `change` is from `agreed`.
 
 ## What is proved, and what is tested
 These are proved of every revision that `timber.revise` returns. The numbers are those of the rules

@@ -34,6 +34,27 @@ test "a clause can name the day that the risk passes" with scenarios {
   })
 }
 
+// These are the records in README.md.
+const answers: Str = """
+  "acceptances": [
+    \{"date": "2026-09-01", "stand": "Ridge", "replaces": "North", "species": "spruce", "grade": "A",
+     "cut_as": "A", "volume": 120, "price": 110, "cut_by": "2026-12-31"}
+  ],
+  "declines": [\{"replaces": "Brook", "species": "spruce", "grade": "B", "stand": "Ridge"}],
+  """
+
+test "acceptances and declines are read from the sale" with scenarios {
+  with_tool(() => {
+    answered = example.replace(`"surveys"`, answers + `"surveys"`)
+    revision = json.decode_strict<timber.Revision>(run_command("--json", input: answered).stdout)
+    expect revision.substitutes.is_empty()
+      and revision.shortfalls.map(short => short.volume) == [50]
+    expect (revision.price.accepted, revision.price.revised) == (13_200, 79_290)
+    expect run_command("", input: answered.replace(`"stand": "Ridge"}`, `"stand": "Rigde"}`))
+      == refused("decline of Rigde for Brook, spruce B: the stand isn't in the register")
+  })
+}
+
 test "a sale that is refused says where and why" with scenarios {
   with_tool(() => {
     expect run_command("", input: example.replace("2026-06-24", "2062-06-24"))

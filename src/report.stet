@@ -1,5 +1,6 @@
 // Lays a revision out as plain text, for people to read.
 import unicode { Align }
+import ./substitutes { Shortfall }
 import ./timber { PriceChange, Revision }
 import ./units { CubicMetres, Money }
 
@@ -34,12 +35,6 @@ pub fn render(revision: Revision) -> Text {
     volume(offer.volume),
   ]))
 
-  shortfalls = revision.shortfalls.map(lot => row([
-    lot.stand,
-    "{lot.species} {lot.grade}",
-    volume(lot.volume),
-  ]))
-
   cuts = revision.cutting_list.map(cut => row([
     "{cut.cut_by}",
     cut.stand,
@@ -57,11 +52,18 @@ pub fn render(revision: Revision) -> Text {
     if due.is_overdue { "overdue" } else { "open" },
   ]))
 
+  surpluses = if revision.surpluses.is_empty() {
+    ""
+  } else {
+    lots_section("Surpluses", revision.surpluses)
+  }
+
   "Revision as of {revision.as_of}\n"
     + section("Losses", ["found", "stand", "lot", "grade", "m3", "lost/m3", "borne by"], losses)
     + section("Already cut", ["date", "stand", "lot", "cut as", "m3", "price/m3"], harvested)
     + section("Substitutes", ["for", "lot", "from", "grade", "m3"], offers)
-    + section("Without a substitute", ["stand", "lot", "m3"], shortfalls)
+    + lots_section("Without a substitute", revision.shortfalls)
+    + surpluses
     + section("Cutting list", ["cut by", "stand", "kind", "lot", "cut as", "m3", "price/m3"], cuts)
     + section("Salvage deadlines", ["cut by", "stand", "m3", "status"], deadlines)
     + price_section(revision.price)
@@ -78,15 +80,22 @@ fn section(title: Str, headings: List<Text>, rows: List<List<Text>>) -> Text {
   "\n{title}\n" + unicode.format_table([headings] + rows, alignments)
 }
 
+fn lots_section(title: Str, lots: [Shortfall]) -> Text {
+  rows = lots.map(lot => row([lot.stand, "{lot.species} {lot.grade}", volume(lot.volume)]))
+  section(title, ["stand", "lot", "m3"], rows)
+}
+
 fn price_section(price: PriceChange) -> Text {
   sign = if price.change > 0 { "+" } else { "" }
-  rows: List<List<Text>> = [
+  var rows: List<List<Text>> = [
     ["agreed", money(price.agreed)],
     ["seller's losses", money(-price.reduction)],
     ["substitutes", money(price.substitutes)],
     ["revised", money(price.revised)],
     ["change", sign + money(price.change)],
   ]
+
+  if price.accepted > 0 { rows.insert(1, ["accepted", money(price.accepted)]) }
 
   "\nPrice\n" + unicode.format_table(rows, [:left, :right])
 }
