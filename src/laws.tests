@@ -4,7 +4,7 @@ import unicode
 import ./cutting { Cut }
 import ./helpers { day, spruce_stand }
 import ./problem { Problem }
-import ./sale { Contract, Damage, Harvest, Lot, Sale, SoldStand, Survey }
+import ./sale { Acceptance, Contract, Damage, Harvest, Lot, Sale, SoldStand, Survey }
 import ./substitutes { Offer }
 import ./timber { Revision, revise }
 import ./worlds { Count, Drawn, last_day, last_deadline }
@@ -21,6 +21,7 @@ test "the order of the records doesn't matter, and nor does a second copy of eac
     ..sale,
     surveys: sale.surveys.reversed() + sale.surveys,
     harvests: sale.harvests.reversed(),
+    acceptances: sale.acceptances.reversed(),
     declines: sale.declines.reversed() + sale.declines,
   }
 
@@ -124,21 +125,30 @@ test "an attack that a clean survey ended before the sale changes nothing" (draw
   expect revised(sale) == without
 }
 
+// Returns surveys that find all the wood on these lines to be D.
+fn ruin(cuts: [Cut], on: Int) -> List<Survey> {
+  lots = cuts.group_by(cut => (cut.stand, cut.species, cut.grade))
+  lots.map(((stand, species, grade), lines) => {
+    damage = Damage { species, grade, now: "D", volume: lines.sum(cut => cut.volume) }
+    Survey { stand, date: day(on), damage: [damage] }
+  })
+}
+
 test "once the buyer has left wood standing too long, no decay lowers the price" (drawn: Drawn) {
   var sale = Sale { ..drawn.world().sale(), as_of: day(300) }
-  before = revised(sale) else return
-  for stand in sale.contract.stands {
-    damage = stand.lots.map(lot => Damage {
-      species: lot.species,
-      grade: lot.grade,
-      now: "D",
-      volume: before.cutting_list
-        .filter(cut => (cut.stand, cut.species, cut.grade) == (stand.name, lot.species, lot.grade))
-        .sum(cut => cut.volume),
-    })
 
-    sale.surveys.push(Survey { stand: stand.name, date: day(last_deadline + 1), damage })
-  }
+  // The decay would take an accepted stand's unsold rest off offer, so that is done beforehand.
+  late = day(last_deadline + 1)
+  sale.surveys.append(sale.acceptances.map(one => Survey {
+    stand: one.stand,
+    date: late,
+    infested_since: late,
+  }))
+
+  before = revised(sale) else return
+  sale.surveys.append(
+    ruin(before.cutting_list.filter(cut => cut.kind != :substitute), last_deadline + 1)
+  )
 
   after = revise(sale)
   expect after.cutting_list.all(cut => cut.kind == :substitute or cut.cut_as == "D")
@@ -152,18 +162,16 @@ test "a late buyer gains nothing by clearing the overdue wood before the next su
 ) {
   var sale = Sale { ..drawn.world().sale(), as_of: day(300) }
   for edit stand in sale.contract.stands { stand.cut_by = day(300) }
+  for edit one in sale.acceptances { one.cut_by = day(300) }
   before = revised(sale) else return
   late = before.salvage_deadlines.map(due => due.stand)
   left = before.cutting_list.filter(cut => late.has(cut.stand))
-  for cut in left {
+  for cut in left.filter(cut => cut.kind == :salvage) {
     Cut { stand, species, grade, cut_as, volume, .. } = cut
-    if cut.kind == :salvage {
-      sale.harvests.push(Harvest { stand, date: day(100), species, grade, cut_as, volume })
-    } else {
-      damage = Damage { species, grade, now: "D", volume }
-      sale.surveys.push(Survey { stand, date: day(101 + 60 * wait), damage: [damage] })
-    }
+    sale.harvests.push(Harvest { stand, date: day(100), species, grade, cut_as, volume })
   }
+
+  sale.surveys.append(ruin(left.filter(cut => cut.kind == :sound), 101 + 60 * wait))
 
   after = revise(sale)
   expect after.cutting_list.all(cut => cut.cut_as == "D" or not late.has(cut.stand))
@@ -179,6 +187,7 @@ test "a stand is revised as it would be if it had been sold alone" (drawn: Drawn
       ..sale,
       contract: Contract { ..sale.contract, stands: [stand] },
       register: [],
+      acceptances: [],
       declines: [],
       surveys: sale.surveys.filter(survey => survey.stand == stand.name),
       harvests: sale.harvests.filter(harvest => harvest.stand == stand.name),
@@ -192,7 +201,7 @@ test "a stand is revised as it would be if it had been sold alone" (drawn: Drawn
   }
 }
 
-// Enters an accepted substitute as README.md tells the forester to.
+// Enters an accepted substitute in the contract, as sales from before `acceptances` have it.
 fn accept(edit stands: List<SoldStand>, offer: Offer) {
   edit replaced = stands.first_where(stand => stand.name == offer.replaces)
     else panic("an offer is for a contracted stand")
@@ -206,16 +215,69 @@ fn accept(edit stands: List<SoldStand>, offer: Offer) {
   stands.push(SoldStand { name, cut_by, lots: [Lot { species, grade: cut_as, volume, price }] })
 }
 
-test "once every offer is accepted, the price is as quoted and nothing is offered again" (
+test "offers that were copied into the contract cost as quoted, and aren't made again" (
   drawn: Drawn,
 ) {
-  var sale = drawn.world().sale()
+  var sale = drawn.world().without_acceptances().sale()
   quoted = revised(sale) else return
   for offer in quoted.substitutes { accept(edit sale.contract.stands, offer) }
 
   amended = revise(sale)
   expect amended.price.revised == quoted.price.revised
   expect amended.substitutes.is_empty() and amended.shortfalls == quoted.shortfalls
+}
+
+test "once every offer is accepted, the price is as quoted and nothing is offered again" (
+  drawn: Drawn,
+) {
+  var sale = drawn.world().sale()
+  quoted = revised(sale) else return
+  for offer in quoted.substitutes {
+    Offer { stand, replaces, species, grade, cut_as, volume, price, cut_by } = offer
+    sale.acceptances.push(Acceptance {
+      date: sale.as_of,
+      stand,
+      replaces,
+      species,
+      grade,
+      cut_as,
+      volume,
+      price,
+      cut_by,
+    })
+  }
+
+  amended = revise(sale)
+  expect amended.price.revised == quoted.price.revised and amended.substitutes.is_empty()
+  expect amended.shortfalls == quoted.shortfalls and amended.surpluses == quoted.surpluses
+}
+
+test "a buyer who is on time pays no more than salvage for an attack from before the acceptances" (
+  drawn: Drawn,
+) {
+  var sale = Sale { ..drawn.world().sale(), as_of: day(300) }
+  stands = sale.acceptances.map(one => one.stand)
+  sale.contract.risk_passes = :at_signing
+  sale.surveys.retain(survey => not stands.has(survey.stand))
+  for edit one in sale.acceptances { one.cut_by = day(300) }
+  before = revised(sale) else return
+
+  // The attack begins after the signing, and all the acceptances move to the day after that.
+  for edit one in sale.acceptances { one.date = day(last_day) }
+  for edit load in sale.harvests {
+    if stands.has(load.stand) { load.date = day(last_day) }
+  }
+
+  left = before.cutting_list.filter(cut => cut.kind == :sound and stands.has(cut.stand))
+  for survey in ruin(left, 100) {
+    sale.surveys.push(Survey { ..survey, infested_since: day(last_day - 1) })
+  }
+
+  after = revise(sale)
+  expect after.losses.all(loss => loss.borne_by == :seller or not stands.has(loss.stand))
+  for cut in after.cutting_list.filter(cut => stands.has(cut.stand)) {
+    expect cut.price <= (sale.salvage_price(cut.species, "D") else 0)
+  }
 }
 
 // Draws one of the characters that have a Unicode property.

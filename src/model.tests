@@ -6,15 +6,17 @@ import ./helpers { day }
 import ./history { Loss }
 import ./problem { Problem }
 import ./risk { Ground }
-import ./sale { Decline, Lot, Sale, SoldStand, Survey }
+import ./sale { Acceptance, Decline, Lot, Sale, SoldStand, Survey }
 import ./substitutes { Offer, Shortfall }
 import ./timber { PriceChange, revise }
 import ./units { CubicMetres, Money, Price, Volume }
 import ./worlds { Drawn, last_day, last_deadline }
 
+// An accepted log's `lot` has its real grade, and the volume and price of its acceptance.
 data Log {
   stand: Text,
   lot: Lot,
+  acceptance: Int? = none,  // A position in the sale's list.
   rank: Int,
   worth: Price,
   price: Price,
@@ -35,6 +37,7 @@ data Model {
   losses: List<Loss> = [],
   offers: List<Offer> = [],
   shortfalls: List<Shortfall> = [],
+  surpluses: List<Shortfall> = [],
 }
 
 data Today { number: Int, is_infested: Bool, happened: Date, ground: Ground }
@@ -48,7 +51,22 @@ fn Model.after_salvage(self, start: Date) -> Date {
 }
 
 fn Log.stands_in(self, stand: Str, lot: Lot) -> Bool {
-  @cut is none and @stand == stand and @lot == lot
+  @cut is none and @stand == stand and (@lot.species, @lot.grade) == (lot.species, lot.grade)
+}
+
+fn Model.acceptance_of(self, log: Log) -> Acceptance? { @sale.acceptances[try log.acceptance] }
+
+fn is_for(one: Acceptance, stand: Str, lot: Lot) -> Bool {
+  one.replaces == stand and one.species == lot.species and one.grade == lot.grade
+}
+
+// Of two logs that are otherwise alike, a record means the one for which this is less.
+fn Model.precedence(self, log: Log) -> List<Int> {
+  one = @acceptance_of(log) else return []
+  lots =
+    @sale.contract.stands.flat_map(stand => stand.lots.map(lot => is_for(one, stand.name, lot)))
+  place = lots.find(true) else panic("a world's acceptances are for its lots")
+  [one.cut_by.day_number(), one.date.day_number(), place, -one.volume.units]
 }
 
 // The log is overdue, or was when it was cut and the stand hasn't been surveyed since.
@@ -93,7 +111,8 @@ fn Model.pick(self, stand: Str, lot: Lot, rank: Int) -> Int {
   fits = List
     .filled_by(@logs.size, at => at)
     .filter(at => @logs[at].rank <= rank and @logs[at].stands_in(stand, lot))
-  fits.min_by(at => (-@logs[at].rank, @logs[at].hit)) else fail Impossible {}
+  fits.min_by(at => (-@logs[at].rank, @logs[at].hit, @precedence(@logs[at])))
+    else fail Impossible {}
 }
 
 fn Model.decay(edit self, at: Int, rank: Int, today: Today) {
@@ -101,7 +120,14 @@ fn Model.decay(edit self, at: Int, rank: Int, today: Today) {
   to = @sale.grades[rank]
   listed = @sale.salvage_prices.filter(one => one.species == log.lot.species and one.grade == to)
   value_lost: Price = max(log.worth - listed[0].price, 0)
-  is_sellers = today.ground == :before_risk_passed
+  is_older = @acceptance_of(log) is some(one) and today.happened < one.date
+  ground = if is_older and today.ground != :missed_deadline {
+    Ground.before_risk_passed
+  } else {
+    today.ground
+  }
+
+  is_sellers = ground == :before_risk_passed
   @losses.push(Loss {
     stand: log.stand,
     species: log.lot.species,
@@ -113,7 +139,7 @@ fn Model.decay(edit self, at: Int, rank: Int, today: Today) {
     happened: today.happened,
     found: day(today.number),
     borne_by: if is_sellers { :seller } else { :buyer },
-    ground: today.ground,
+    ground,
   })
 
   if log.rank == @rank(log.lot.grade) {
@@ -200,7 +226,11 @@ fn Model.spares(self) -> List<Spare> {
 
     for stock in stand.stock {
       spare = Spare { stand: stand.name, species: stock.species, rank: @rank(stock.grade) }
-      spares.grow_by(@count(stock.volume), spare)
+      taken = @logs.count(
+        log => log.stand == stand.name
+          and (log.lot.species, log.lot.grade) == (stock.species, stock.grade)
+      )
+      spares.grow_by(@count(stock.volume) - taken, spare)
     }
   }
 
@@ -209,8 +239,10 @@ fn Model.spares(self) -> List<Spare> {
 
 // Finds the nearest comparable log for each one that the lot is still owed.
 fn Model.replace(edit self, stand: SoldStand, lot: Lot, edit spares: List<Spare>) {
-  var owed = @logs.count(log => log.is_owed and log.stand == stand.name and log.lot == lot)
-    - @count(lot.replaced)
+  own = @logs.filter(log => log.stand == stand.name and log.lot == lot)
+  accepted = @logs.filter(log => @acceptance_of(log) is some(one) and is_for(one, stand.name, lot))
+  var owed =
+    max((own + accepted).count(log => log.is_owed) - @count(lot.replaced), 0) - accepted.size
   for rank in reverse 0..@rank(lot.grade) + 1 {
     while owed > 0 {
       at = spares.find_where(one => {
@@ -239,9 +271,39 @@ fn Model.replace(edit self, stand: SoldStand, lot: Lot, edit spares: List<Spare>
     }
   }
 
-  if owed <= 0 { return }
-  volume = CubicMetres.units(owed * @log_size.units)
-  @shortfalls.push(Shortfall { stand: stand.name, species: lot.species, grade: lot.grade, volume })
+  volume = CubicMetres.units(owed.abs() * @log_size.units)
+  line = Shortfall { stand: stand.name, species: lot.species, grade: lot.grade, volume }
+  if owed > 0 { @shortfalls.push(line) }
+  if owed < 0 { @surpluses.push(line) }
+}
+
+fn Model.follow_accepted(edit self, stand: Str) {
+  var lots = List<Lot>()
+  for number in 0..=last_day {
+    for at, one in copy @sale.acceptances {
+      if one.stand != stand or one.date != day(number) { continue }
+      lot = Lot { species: one.species, grade: one.cut_as, volume: one.volume, price: one.price }
+      if lots.all(other => (other.species, other.grade) != (lot.species, lot.grade)) {
+        lots.push(lot)
+      }
+
+      @logs.grow_by(@count(one.volume), Log {
+        stand,
+        lot,
+        acceptance: at,
+        rank: @rank(one.cut_as),
+        worth: one.price,
+        price: one.price,
+        due: one.cut_by,
+      })
+    }
+
+    today = @today(stand, number)
+    for lot in lots {
+      @survey(stand, lot, today)
+      @harvest(stand, lot, today)
+    }
+  }
 }
 
 fn Model.of(sale: Sale, log_size: Volume) -> Model {
@@ -266,6 +328,8 @@ fn Model.of(sale: Sale, log_size: Volume) -> Model {
       }
     }
   }
+
+  for stand in sale.register { model.follow_accepted(stand.name) }
 
   var spares = model.spares()
   for grade in sale.grades {
@@ -314,8 +378,10 @@ fn Model.harvested(self) -> List<Harvested> {
 fn Model.deadlines(self) -> List<Deadline> {
   salvage = @standing().filter(cut => cut.kind == :salvage)
   var deadlines = List<Deadline>()
+  stands =
+    Set.of(@sale.contract.stands.map(stand => stand.name) + @sale.register.map(stand => stand.name))
   for cut_by in day(0).through(day(last_deadline)) {
-    for stand in @sale.contract.stands.map(stand => stand.name) {
+    for stand in stands {
       due = salvage.filter(cut => cut.cut_by == cut_by and cut.stand == stand)
       if due.is_empty() { continue }
       volume = due.sum(cut => cut.volume)
@@ -333,13 +399,18 @@ fn Model.bill(self, prices: [Price]) -> Money {
 }
 
 fn Model.price(self) -> PriceChange {
-  lots = @logs.group_by(log => (log.stand, log.lot.species, log.lot.grade)).values()
-  agreed = lots.sum(logs => @bill(logs.map(log => log.lot.price)))
-  reduction = agreed - lots.sum(logs => @bill(logs.map(log => log.price)))
+  lots = @logs
+    .group_by(log => (log.stand, log.lot.species, log.lot.grade, log.acceptance else -1))
+    .values()
+  agreed = lots
+    .filter(logs => logs[0].acceptance is none)
+    .sum(logs => @bill(logs.map(log => log.lot.price)))
+  accepted = lots.sum(logs => @bill(logs.map(log => log.lot.price))) - agreed
+  reduction = agreed + accepted - lots.sum(logs => @bill(logs.map(log => log.price)))
   offers = @offers.group_by(offer => "{offer}").values()
   substitutes = offers.sum(logs => @bill(logs.map(log => log.price)))
-  change = substitutes - reduction
-  PriceChange { agreed, reduction, substitutes, revised: agreed + change, change }
+  change = accepted + substitutes - reduction
+  PriceChange { agreed, accepted, reduction, substitutes, revised: agreed + change, change }
 }
 
 // Repeats a line of a revision once for each of its logs.
@@ -376,6 +447,7 @@ test "a revision agrees with the model" (drawn: Drawn) {
   offers = revision.substitutes.flat_map(one => model.per_log(one.volume, Offer { ..one, volume }))
   expect offers == model.offers
   expect revision.shortfalls == model.shortfalls
+  expect revision.surpluses == model.surpluses
   expect revision.salvage_deadlines == model.deadlines()
   expect revision.price == model.price()
 }

@@ -4,7 +4,7 @@ import random { Rng }
 import ./helpers { day }
 import ./risk { Clause, Ground }
 import ./sale { Contract, Damage, Harvest, Lot, Sale, SalvagePrice, SoldStand, Stand, Status }
-import ./sale { Decline, Stock, Survey }
+import ./sale { Acceptance, Decline, Stock, Survey }
 import ./timber { revise }
 import ./units { Price, Volume }
 
@@ -38,13 +38,14 @@ pub data World {
 } where 1 <= plots.size <= 3 and reserves.size <= 4
 
 // What a test takes as its input.
-pub type Drawn = quiet(World) | busy(u64) | salvaged(u64)
+pub type Drawn = quiet(World) | busy(u64) | salvaged(u64) | amended(u64)
 
 pub fn Drawn.world(self) -> World {
   match self {
     :quiet(world) => world
     :busy(seed) => World.busy(seed)
     :salvaged(seed) => World.salvaged(seed)
+    :amended(seed) => World.amended(seed)
   }
 }
 
@@ -55,8 +56,19 @@ data Plot { days_early: Day, deals: [Deal; 3], visits: List<Visit>, loads: List<
 data Deal { spare: Spare, price: Price, replaced: Count }
 
 // A stand in the register. `stock` has its logs of each species that are A, B and C.
-data Reserve { status: Status, health: Health, stock: [[Count; 3]; 2], declined: List<Pick> = [] }
-  where declined.size <= 4
+// Its takes come on top of that, and they and its own records only count if it can be accepted.
+data Reserve {
+  status: Status,
+  health: Health,
+  stock: [[Count; 3]; 2],
+  declined: List<Pick> = [],
+  takes: List<Take> = [],
+  visits: List<Visit> = [],
+  loads: List<Load> = [],
+} where declined.size <= 4 and takes.size <= 6 and visits.size <= 6 and loads.size <= 6
+
+// An acceptance. If it `is_best`, it's of A whatever the lot's grade.
+data Take { pick: Pick, is_best: Bool, on: Day, days_to_cut: Day, logs: Int } where 1 <= logs <= 6
 
 // A contracted lot. Its plot is the last one, if the world has fewer.
 data Pick { plot: Int, lot: Int } where 0 <= plot < 3 and 0 <= lot < 3
@@ -121,6 +133,10 @@ fn World.register(self, edit sale: Sale, name: Str, reserve: Reserve) {
   sale.register.push(stand)
   if is_contracted { return }
 
+  if reserve.status == :available and reserve.health is :never_surveyed | :clean {
+    @accept(edit sale, name, reserve)
+  }
+
   visit = match reserve.health {
     :never_surveyed => return
     :clean => Visit { on: signed, backdated: none, found: [[0, 0, 0], none, none] }
@@ -129,6 +145,59 @@ fn World.register(self, edit sale: Sale, name: Str, reserve: Reserve) {
   }
 
   sale.surveys.push(@survey(name, visit))
+}
+
+// The stand is the last in the register so far.
+fn World.accept(self, edit sale: Sale, name: Str, reserve: Reserve) {
+  taken = reserve.takes.map(one => @acceptance(sale, name, one))
+  sale.acceptances.extend(taken)
+  for edit stock in sale.register[sale.register.size - 1].stock {
+    stock.volume += of_stock(taken, stock.species, stock.grade).sum(one => one.volume)
+  }
+
+  // Beetles are only found after the last acceptance, and in no more wood than was accepted.
+  last = taken.map(one => one.date).max() else return
+  for visit in reserve.visits {
+    var survey = @survey(name, visit)
+    lines = survey.damage
+    survey.damage = lines.filter(line => {
+      found = lines.filter(other => (other.species, other.grade) == (line.species, line.grade))
+      bought = of_stock(taken, line.species, line.grade)
+      bought.is_empty() or found.sum(one => one.volume) <= bought.sum(one => one.volume)
+    })
+
+    if survey.date > last { sale.surveys.push(survey) }
+  }
+
+  for load in reserve.loads.map(load => @harvest(name, load)) {
+    if of_stock(taken, load.species, load.grade).any(one => one.date <= load.date) {
+      sale.harvests.push(load)
+    }
+  }
+}
+
+fn of_stock(taken: [Acceptance], kind: Str, grade: Str) -> List<Acceptance> {
+  taken.filter(one => one.species == kind and one.cut_as == grade)
+}
+
+fn World.acceptance(self, sale: Sale, stand: Str, taken: Take) -> Acceptance {
+  (replaces, lot) = taken.pick.of(sale)
+  on = max(taken.on, signed)
+  Acceptance {
+    date: day(on),
+    stand,
+    replaces,
+    species: lot.species,
+    grade: lot.grade,
+    cut_as: if taken.is_best { "A" } else { lot.grade },
+    volume: @logs(taken.logs),
+    price: lot.price,
+    cut_by: day(min(on + taken.days_to_cut, last_deadline)),
+  }
+}
+
+pub fn World.without_acceptances(self) -> World {
+  World { ..self, reserves: @reserves.map(reserve => Reserve { ..reserve, takes: [] }) }
 }
 
 fn Pick.of(self, sale: Sale) -> (Text, Lot) {
@@ -213,6 +282,45 @@ fn World.salvaged(seed: u64) -> World {
   world
 }
 
+// These have stands with several acceptances of one stock, which often tie, and then beetles.
+fn World.amended(seed: u64) -> World {
+  var rng = random.new(seed), world = World.salvaged(seed)
+  world.passing = [Passing.at_felling, :on(any_day(edit rng)), :at_signing][rng.below(3)]
+  for edit reserve in world.reserves {
+    if rng.chance(0.3) { continue }
+    reserve.status = :available
+    reserve.health = :never_surveyed
+    reserve.takes = List.filled_by(rng.between(2, 6), _ => Take {
+      pick: any_pick(edit rng),
+      is_best: rng.chance(0.8),
+      on: [2, 2, 4, 6][rng.below(4)],
+      days_to_cut: [2, 6, 8, 12, 12, 12][rng.below(6)],
+      logs: rng.between(2, 6),
+    })
+
+    reserve.visits = List.filled_by(rng.below(5), _ => {
+      var visit = light_visit(edit rng)
+      visit.on = rng.between(5, last_day)
+      visit
+    })
+
+    // This attack began between two of the acceptances, and no later survey corrects all of it.
+    if rng.chance(0.5) {
+      reserve.visits.retain(visit => visit.found[1] is some(found) and found.sum() > 1)
+      reserve.visits.push(Visit { on: 7, backdated: 3, found: [none, any_counts(edit rng), none] })
+    }
+
+    reserve.loads = List.filled_by(rng.below(4), _ => Load {
+      on: any_day(edit rng),
+      lot: [0, 1, 1, 2][rng.below(4)],
+      cut_as: count_or_none(edit rng),
+      logs: rng.below(4),
+    })
+  }
+
+  world
+}
+
 // A quarter of these are clean, and a few are of another lot.
 fn light_visit(edit rng: Rng) -> Visit {
   var visit = Visit { on: any_day(edit rng), backdated: none, found: [none, none, none] }
@@ -289,4 +397,23 @@ test "busy worlds have every kind of loss, and lots that compete for substitutes
       and Set.of(one.substitutes.map(offer => offer.replaces)).size >= 2
       and not one.shortfalls.is_empty()
   }) >= 20
+}
+
+test "amended worlds have every kind of loss in accepted wood, and surpluses beside offers" {
+  var revisions = List<timber.Revision>(), split_days = 0
+  for seed in 0..200 {
+    var revision = revise(World.amended(u64(seed)).sale()) catch _ { continue }
+    revision.losses.retain(loss => not plot_names.has(loss.stand))
+    days = revision.losses.group_by(loss => (loss.stand, loss.found))
+    split_days += days.count((_, losses) => losses.any(loss => loss.borne_by != losses[0].borne_by))
+    revisions.push(revision)
+  }
+
+  expect 100 <= revisions.size < 200 and split_days >= 5
+  for ground in Ground.all {
+    expect revisions.count(one => one.losses.any(loss => loss.ground == ground)) >= 20
+  }
+
+  expect revisions.count(one => not one.surpluses.is_empty() and not one.substitutes.is_empty())
+    >= 20
 }
