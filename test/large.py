@@ -11,9 +11,9 @@ def day(number):
     return str(datetime.date(2026, 1, 1) + datetime.timedelta(days=number))
 
 
-def revise(stands, volume, price, surveys, register, found=lambda visit: visit + 1):
+def sale_of(stands, volume, price, surveys, register, found=lambda visit: visit + 1):
     lot = {"species": "spruce", "grade": "A", "volume": volume, "price": price}
-    sale = {
+    return {
         "as_of": day(9000),
         "grades": ["A", "B"],
         "contract": {
@@ -35,6 +35,13 @@ def revise(stands, volume, price, surveys, register, found=lambda visit: visit +
             for n in range(stands) for visit in range(surveys)
         ],
     }
+
+
+def revise(**sizes):
+    return run_on(sale_of(**sizes))
+
+
+def run_on(sale):
     command = [os.environ["PROGRAM"], "--json"]
     return subprocess.run(command, input=json.dumps(sale), capture_output=True, text=True)
 
@@ -60,3 +67,38 @@ price = price_of(revise(stands=9000, volume=10**6, price=10**7, surveys=0, regis
 assert price["revised"] == 9000 * 10**13, price
 run = revise(stands=10000, volume=10**6, price=10**7, surveys=0, register=0)
 assert run.returncode == 1 and "too large" in run.stderr, run.stderr
+
+
+def accept(stand, replaces, volume, on=0):
+    return {"date": day(on), "stand": stand, "replaces": replaces, "species": "spruce", "grade": "A",
+            "cut_as": "A", "volume": volume, "price": 100, "cut_by": day(9000 - on)}
+
+
+def attack(stand, on, volume):
+    return {"stand": stand, "date": day(on),
+            "damage": [{"species": "spruce", "grade": "A", "now": "B", "volume": volume}]}
+
+
+# Each stand is answered with two acceptances that are then attacked, and with ten declines.
+sale = sale_of(stands=5000, volume=100, price=100, surveys=20, register=30000)
+sale["acceptances"] = [accept(f"r{n}", f"s{n // 2}", 7) for n in range(10000)]
+sale["surveys"] += [attack(f"r{n}", 30, 1) for n in range(10000)]
+sale["declines"] = [{"replaces": f"s{n // 10}", "species": "spruce", "grade": "A",
+                     "stand": f"r{10000 + n // 9}"} for n in range(50000)]
+price = price_of(run_on(sale))
+assert price["accepted"] == 70000 * 100 and price["change"] == 5000 * 22 * (100 - 40), price
+
+# One stock has 10,000 acceptances on 2,000 days, and then 2,000 surveys.
+sale = sale_of(stands=1, volume=10000, price=100, surveys=0, register=1)
+sale["register"][0]["stock"][0]["volume"] = 10000
+sale["acceptances"] = [accept("r0", "s0", 1, on=n % 2000) for n in range(10000)]
+sale["surveys"] = [attack("r0", 2000 + n, 5 * (n + 1)) for n in range(2000)]
+assert price_of(run_on(sale))["change"] == 10000 * 60
+
+# A surplus can be more than any one line may hold.
+sale = sale_of(stands=1, volume=1, price=100, surveys=0, register=3)
+for stand in sale["register"]:
+    stand["stock"][0]["volume"] = 10**6
+sale["acceptances"] = [accept(f"r{n}", "s0", 10**6) for n in range(3)]
+run = run_on(sale)
+assert json.loads(run.stdout)["surpluses"][0]["volume"] == 3 * 10**6, run.stderr
