@@ -18,6 +18,7 @@ pub spec fn balance_of(sale: Sale, stand: Str, lot: Lot, lost: Int) -> Int {
 // Returns one for each lot, in the contract's order.
 pub fn debts(sale: Sale, lost: [Amount]) -> List<Debt> {
   claim result.map(debt => (debt.stand, debt.lot)) == lots_in(sale.contract.stands)
+  claim if sale.is_unambiguous() { result.all_distinct(debt => debt.name()) }
   claim every debt in result {
     debt.balance.units == balance_of(sale, debt.stand, debt.lot, litres_of(lost, debt.name()))
   }

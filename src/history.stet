@@ -142,6 +142,11 @@ pub type LotHistory {
   }
 
 fn LotHistory.new(sale: Sale, stand: Str, holding: Holding) -> LotHistory {
+  proved require sale.grades.all_distinct(grade => grade)
+  claim result.stand == stand and result.holding() == holding and result.fits(sale)
+  claim result.losses.is_empty() and result.ledger.felled.is_empty()
+  claim result.ledger.waiting.all(parcel => result.ledger.accepted_on(parcel) is not none)
+
   LotHistory {
     stand,
     lot: holding.lot,
@@ -199,11 +204,25 @@ pub fn replay(sale: Sale, site: Site, surveys: [Survey], harvests: [Harvest]) ->
   claim if succeeds { blame_delays(sale, result) }
 
   var lots = site.holdings.map(holding => LotHistory.new(sale, site.name, holding))
+  prove follow_stand(lots, sale, site)
+  prove every history in lots { history.stays_within_latest(sale, []) } by {
+    no_loss_is_within_latest(sale, history, [])
+  }
+
   infestation = Infestation.of(without_old_attacks(surveys, sale.contract.signed))
   surveys_on = surveys.group_by(survey => survey.date)
   harvests_on = harvests.group_by(harvest => harvest.date)
   accepted = site.holdings.flat_map(holding => holding.purchases.filter_map(one => one.accepted))
+  spec acceptance_days = accepted
   days = each_once_in_order(surveys_on.keys() + harvests_on.keys() + accepted)
+  prove every holding in site.holdings {
+    every bought in holding.purchases {
+      if bought.accepted is some(day) { days.has(day) }
+    }
+  } by {
+    prove if bought.accepted is some(day) { acceptance_days.has(day) }
+  }
+
   prove correction.are_record_days(days, sale, site.name)
   proof correction.groups_are_records(days, surveys_on, harvests_on, sale, site.name)
   findings = correction.findings(sale, site, days, surveys_on, harvests_on)
@@ -282,6 +301,7 @@ fn replay_day(
     every at, history in lots {
       history.fits(sale)
         and history.is_evening_of(morning[at], day, harvests, terms)
+        and history.ledger.has_admitted(day)
         and (terms is none or history.heeds_surveys(sale, morning[at], day, harvests))
     }
   }
@@ -296,7 +316,9 @@ fn replay_day(
 
     invariant every at, history in lots {
       if at < next {
-        history.fits(sale) and history.is_evening_of(morning[at], day, harvests, terms)
+        history.fits(sale)
+          and history.is_evening_of(morning[at], day, harvests, terms)
+          and history.ledger.has_admitted(day)
       } else {
         history == morning[at]
       }
@@ -323,6 +345,7 @@ pub fn all_losses(lots: [LotHistory]) -> List<Loss> {
     any history in lots { history.losses.has(loss) }
   }
 
+  claim is_permutation(result, lots.flat_map(history => history.losses))
   claim rules.are_in_order(result.map(loss => loss.found))
 
   losses = lots.flat_map(history => history.losses)
@@ -368,7 +391,13 @@ fn LotHistory.problem(self, record: Str, reason: problem.Reason) -> Problem {
 
 fn LotHistory.admit(edit self, sale: ProofOnly<Sale>, day: Date) {
   proved require @fits(sale)
-  claim @fits(sale) and @is_evening_of(old self, day, [], none)
+  claim @fits(sale) and @is_evening_of(old self, day, [], none) and @ledger.has_admitted(day)
+  claim @losses == old @losses and @ledger.felled == old @ledger.felled
+  claim every rank: Rank {
+    if rank > @ledger.rank {
+      total_from(@ledger.standing, rank) == total_from(old @ledger.standing, rank)
+    }
+  }
 
   @ledger.admit(day)
 }
@@ -385,7 +414,7 @@ fn LotHistory.apply_surveys(edit self, sale: Sale, findings: Findings, day: Date
     }
   }
 
-  claim @ledger.felled == old @ledger.felled
+  claim @ledger.felled == old @ledger.felled and @ledger.waiting == old @ledger.waiting
   claim @ledger.has_same_delays(old @ledger, day) and are_judged_on(terms, @losses, old @losses)
 
   finding = findings.get(day) else return
@@ -509,7 +538,7 @@ fn LotHistory.downgrade(edit self, sale: Sale, extent: Extent, terms: Terms) {
     }
   }
 
-  claim @ledger.felled == old @ledger.felled
+  claim @ledger.felled == old @ledger.felled and @ledger.waiting == old @ledger.waiting
   claim @ledger.has_same_delays(old @ledger, terms.timing.found)
     and are_judged_on(terms, @losses, old @losses)
 

@@ -38,6 +38,19 @@ pub fn without_old_attacks(surveys: [Survey], signed: Date) -> List<Survey> {
   early = surveys.filter(survey => survey.date <= signed)
   unclean_days = Set.of(early.filter(survey => not survey.is_clean()).map(survey => survey.date))
   ended = early.map(survey => survey.date).filter(day => not unclean_days.has(day)).max()
+  prove every later in early {
+    unclean_days.has(later.date)
+      == surveys.any(other => other.date == later.date and not other.is_clean())
+  }
+
+  prove every later in early {
+    unclean_days.has(later.date) or (ended is some(day) and later.date <= day)
+  }
+
+  prove if ended is some(day) {
+    early.any(later => later.date == day) and not unclean_days.has(day)
+  }
+
   prove every survey in surveys {
     is_of_old_attack(survey, surveys, signed) == (ended is some(day) and survey.date < day)
   }

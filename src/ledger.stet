@@ -45,6 +45,7 @@ pub type Ledger {
       == purchase.volume.units
   }
   claim every parcel in @waiting { parcel.is_untouched(@rank, @purchases) }
+  claim @purchases.all(purchase => purchase.is_due_once_accepted())
   claim every parcel in @standing { parcel.volume > 0 and is_fair(parcel, @rank, @purchases) }
   claim every cut in @felled { is_fair(cut.parcel, @rank, @purchases) }
   claim is_worst_first(@standing)
@@ -148,12 +149,20 @@ pub spec fn Ledger.has_same_delays(self, before: Ledger, today: Date) -> Bool {
 }
 
 pub fn Ledger.new(rank: Rank, purchases: [Purchase]) -> Ledger {
+  require purchases.all(purchase => purchase.is_due_once_accepted())
+  claim result.rank == rank and result.purchases == purchases and result.felled.is_empty()
   claim value(result.waiting) + value(result.standing) == value_bought(purchases)
   claim result.standing.all(parcel => parcel.is_untouched(rank, purchases))
   claim result.waiting.all(parcel => purchases[parcel.purchase].accepted is not none)
 
   var waiting = List<Parcel>(), standing = List<Parcel>()
   for purchase, bought in purchases {
+    invariant (waiting + standing).all(parcel => parcel.purchase < purchase)
+    invariant every at, one in purchases {
+      total_of(waiting, at) + total_of(standing, at)
+        == if at < purchase { one.volume.units } else { 0 }
+    }
+
     Purchase { volume, price, cut_by, .. } = bought
     if volume == 0 { continue }
     parcel = Parcel { purchase, volume, rank, worth: price, price, due: cut_by }
@@ -163,16 +172,17 @@ pub fn Ledger.new(rank: Rank, purchases: [Purchase]) -> Ledger {
   Ledger { rank, purchases, waiting, standing }
 }
 
-pub fn Ledger.is_accepted_on(self, parcel: Parcel, day: Date) -> Bool {
-  @purchases[parcel.purchase].accepted == day
+pub fn Ledger.accepted_on(self, parcel: Parcel) -> Date? {
+  @purchases.get(parcel.purchase)?.accepted
+}
+
+pub spec fn Ledger.has_admitted(self, day: Date) -> Bool {
+  @waiting.all(parcel => @accepted_on(parcel) != day)
 }
 
 // Adds the wood that was accepted on this day to what is standing.
 pub fn Ledger.admit(edit self, day: Date) {
-  claim every parcel in @waiting {
-    (old @waiting).has(parcel) and not @is_accepted_on(parcel, day)
-  }
-
+  claim @has_admitted(day) and @waiting.all(parcel => (old @waiting).has(parcel))
   claim every parcel in @standing { (old @standing).has(parcel) or (old @waiting).has(parcel) }
   claim every rank: Rank {
     before = total_from(old @standing, rank)
@@ -186,14 +196,46 @@ pub fn Ledger.admit(edit self, day: Date) {
   claim value(@waiting) + value(@standing) == value(old @waiting) + value(old @standing)
   claim @felled == old @felled and @has_same_delays(old self, day)
 
-  arrived = @waiting.filter(parcel => @is_accepted_on(parcel, day))
+  arrived = @waiting.filter(parcel => @accepted_on(parcel) == day)
   if arrived.is_empty() { return }
 
-  waiting = @waiting.filter(parcel => not @is_accepted_on(parcel, day))
-  @standing = (@standing + arrived).sorted_by(
+  spec moved = arrived
+  waiting = @waiting.filter(parcel => @accepted_on(parcel) != day)
+  standing = (@standing + arrived).sorted_by(
     parcel => (-parcel.rank, if parcel.rank == @rank { parcel.purchase } else { 0 })
   )
+  proof splits_by(@waiting, parcel => @accepted_on(parcel) == day, moved, waiting)
+  proof moves_over(@waiting, @standing, moved, waiting, standing)
+  prove is_worst_first(standing)
+  @standing = standing
   @waiting = waiting
+}
+
+proof fn splits_by(all: [Parcel], keep: fn(Parcel) -> Bool, kept: [Parcel], rest: [Parcel]) {
+  require kept == all.filter(keep) and rest == all.filter(parcel => not keep(parcel))
+  claim is_permutation(all, kept + rest)
+}
+
+proof fn moves_over(
+  was_waiting: [Parcel],
+  was_standing: [Parcel],
+  arrived: [Parcel],
+  waiting: [Parcel],
+  standing: [Parcel],
+) {
+  require is_permutation(was_waiting, arrived + waiting)
+    and is_permutation(standing, was_standing + arrived)
+
+  claim total(waiting) + total(standing) == total(was_waiting) + total(was_standing)
+  claim value(waiting) + value(standing) == value(was_waiting) + value(was_standing)
+  claim every at: Int {
+    total_of(waiting, at) + total_of(standing, at)
+      == total_of(was_waiting, at) + total_of(was_standing, at)
+  }
+
+  claim every rank: Rank {
+    total_from(standing, rank) == total_from(was_standing, rank) + total_from(arrived, rank)
+  }
 }
 
 // Returns the volume that is standing at this grade or a worse one.

@@ -2,7 +2,7 @@
 // way that surveys happened to split its wood can't move a cent.
 import ./ledger { Ledger, Parcel, total_of, value, value_felled }
 import ./problem { Problem }
-import ./purchases { Purchase }
+import ./purchases { Purchase, value_bought }
 import ./units { Money, Price, Volume }
 
 // A volume times a price, in thousandths of a cent.
@@ -30,28 +30,29 @@ pub spec fn cents_bought(purchases: [Purchase]) -> Int {
 
 // What the buyer pays for the wood of one purchase, in thousandths of a cent.
 spec fn value_of(parcels: [Parcel], purchase: Int) -> Int {
-  parcels.sum(parcel => if parcel.purchase == purchase { exact_cost(parcel) } else { 0 })
+  parcels.sum(parcel => if parcel.purchase == purchase {
+    parcel.volume.units * parcel.price.units
+  } else {
+    0
+  })
 }
 
-// The same for all of a lot's purchases, in cents and with each rounded once.
+// All of a lot's wood, whether it has been cut or not.
+spec fn wood_in(ledger: Ledger) -> List<Parcel> {
+  ledger.waiting + ledger.standing + ledger.felled.map(cut => cut.parcel)
+}
+
+spec fn cents_of_first(parcels: [Parcel], purchases: Int) -> Int {
+  range_list(0, purchases).sum(at => to_cents(value_of(parcels, at)))
+}
+
+// What the buyer pays for a lot, with each of its purchases rounded once.
 pub spec fn cents_due(ledger: Ledger) -> Int {
-  wood = ledger.waiting + ledger.standing + ledger.felled.map(cut => cut.parcel)
-  range_list(0, ledger.purchases.size).sum(at => to_cents(value_of(wood, at)))
+  cents_of_first(wood_in(ledger), ledger.purchases.size)
 }
 
-// Returns what the buyer pays for a lot, whether its wood has been cut or not.
 pub fn revised_cost(ledger: Ledger) -> Money {
-  spec wood = ledger.waiting + ledger.standing + ledger.felled.map(cut => cut.parcel)
   claim result.units == cents_due(ledger)
-  claim if ledger.purchases.size == 1 {
-    result.units
-      == to_cents(value(ledger.waiting) + value(ledger.standing) + value_felled(ledger.felled))
-  }
-
-  claim 0 <= result.units <= cents_bought(ledger.purchases)
-  claim if wood.all(parcel => parcel.price == ledger.purchases[parcel.purchase].price) {
-    result.units == cents_bought(ledger.purchases)
-  }
 
   parcels = ledger.waiting + ledger.standing + ledger.felled.map(cut => cut.parcel)
   var costs: List<Exact> = List.filled(ledger.purchases.size, 0)
@@ -61,17 +62,62 @@ pub fn revised_cost(ledger: Ledger) -> Money {
     costs[parcel.purchase] += exact_cost(parcel)
   }
 
-  prove every at, bought in ledger.purchases {
-    agreed = bought.volume.units * bought.price.units
-    costs[at] <= agreed
-      and if parcels.all(parcel => parcel.price == ledger.purchases[parcel.purchase].price) {
-        costs[at] == agreed
-      }
-  } by {
-    cost_is_bounded(parcels, at, bought.price)
+  costs.sum(to_money)
+}
+
+// The buyer pays no more than was agreed, and just that if no price fell.
+pub proof fn due_is_fair(ledger: Ledger) {
+  spec wood = wood_in(ledger)
+  spec exact = value(ledger.waiting) + value(ledger.standing) + value_felled(ledger.felled)
+  spec count = ledger.purchases.size
+
+  claim 0 <= cents_due(ledger) <= cents_bought(ledger.purchases)
+  claim if wood.all(parcel => parcel.price == ledger.purchases[parcel.purchase].price) {
+    cents_due(ledger) == cents_bought(ledger.purchases)
   }
 
-  costs.sum(to_money)
+  claim if count == 1 { cents_due(ledger) == to_cents(exact) }
+  claim -500 * count <= 1000 * cents_due(ledger) - exact <= 500 * count
+  claim -500 * count
+    <= 1000 * cents_bought(ledger.purchases) - value_bought(ledger.purchases)
+    <= 500 * count
+
+  prove every at, bought in ledger.purchases {
+    agreed = bought.volume.units * bought.price.units
+    0 <= value_of(wood, at) <= agreed
+      and if wood.all(parcel => parcel.price == ledger.purchases[parcel.purchase].price) {
+        value_of(wood, at) == agreed
+      }
+  } by {
+    prove total_of(wood, at) == bought.volume.units
+    cost_is_bounded(wood, at, bought.price)
+  }
+
+  prove value_of_first(wood, count) == exact
+  prove if count == 1 { value_of(wood, 0) == exact }
+  rounding_is_bounded(wood, ledger.purchases)
+}
+
+spec fn value_of_first(parcels: [Parcel], purchases: Int) -> Int {
+  parcels.sum(parcel => if parcel.purchase < purchases {
+    parcel.volume.units * parcel.price.units
+  } else {
+    0
+  })
+}
+
+proof fn rounding_is_bounded(parcels: [Parcel], bought: [Purchase]) {
+  spec count = bought.size
+  claim -500 * count
+    <= 1000 * cents_of_first(parcels, count) - value_of_first(parcels, count)
+    <= 500 * count
+  claim -500 * count <= 1000 * cents_bought(bought) - value_bought(bought) <= 500 * count
+
+  if count == 0 { return }
+  rounding_is_bounded(parcels, bought[..count - 1])
+  prove value_of_first(parcels, count)
+    == value_of_first(parcels, count - 1) + value_of(parcels, count - 1)
+  prove value_of(parcels, count - 1) >= 0
 }
 
 fn exact_cost(parcel: Parcel) -> Exact { parcel.volume.units * parcel.price.units }

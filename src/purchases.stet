@@ -1,7 +1,11 @@
 // The wood that the buyer has bought.
 import time { Date }
-import ./sale { Acceptance, Lot, LotName, Sale, SoldStand, WoodName }
+import ./pricing { cents_bought, to_cents }
+import ./proofs/lists { sum_by_parts }
+import ./sale { Acceptance, Lot, LotName, Sale, SoldStand, WoodName, lots_in }
 import ./units { Price, Volume }
+
+part proofs/purchases
 
 // Wood that was bought on one set of terms.
 pub data Purchase {
@@ -10,7 +14,9 @@ pub data Purchase {
   price: Price,
   cut_by: Date,
   accepted: Date? = none,  // This is none for the contract's own wood.
-} where accepted is none or (accepted is some(date) and date <= cut_by)
+}
+
+pub fn Purchase.is_due_once_accepted(self) -> Bool { (@accepted else @cut_by) <= @cut_by }
 
 // The buyer's wood that a stand's records know by one name. Where they don't say which trees, it's
 // those of the first purchase.
@@ -70,11 +76,18 @@ pub spec fn as_accepted(sale: Sale, stock: WoodName) -> Holding {
     lot: LotName { species: stock.1, grade: stock.2 },
     purchases: sale.acceptances
       .filter(one => (one.stand, one.species, one.cut_as) == stock)
-      .map(purchase_of),
+      .map(as_purchase),
   }
 }
 
-pub fn purchase_of(one: Acceptance) -> Purchase {
+pub spec fn as_purchase(one: Acceptance) -> Purchase {
+  Acceptance { date, replaces, species, grade, volume, price, cut_by, .. } = one
+  Purchase { for_lot: (replaces, species, grade), volume, price, cut_by, accepted: date }
+}
+
+fn purchase_of(one: Acceptance) -> Purchase {
+  claim result == as_purchase(one)
+
   Purchase {
     for_lot: one.lot(),
     volume: one.volume,
@@ -86,14 +99,69 @@ pub fn purchase_of(one: Acceptance) -> Purchase {
 
 // Takes a valid sale. Returns the stands that wood was accepted from, in the register's order.
 pub fn accepted_sites(sale: Sale) -> List<Site> {
-  by_stand = in_order(sale).group_by(one => one.stand)
-  by_stand.map((name, acceptances) => Site { name, holdings: holdings_of(acceptances) })
+  claim are_accepted(result, sale)
+
+  ordered = in_order(sale)
+  by_stand = ordered.group_by(one => one.stand)
+  sites = by_stand.map((name, acceptances) => Site { name, holdings: holdings_of(acceptances) })
+  prove every at, entry in by_stand.entry_list() {
+    sites[at].name == entry.key and are_holdings_of(sites[at].holdings, entry.value)
+  }
+
+  prove every site in sites {
+    are_holdings_of(site.holdings, ordered.filter(one => one.stand == site.name))
+  }
+
+  prove every one in sale.acceptances {
+    any site in sites {
+      site.holdings.any(holding => one.stock() == stock_of(site.name, holding))
+    }
+  } by {
+    prove ordered.has(one) and by_stand[one.stand].has(one)
+    prove any site in sites {
+      site.name == one.stand and site.holdings.any(holding => is_named(one, holding.lot))
+    }
+  }
+
+  prove every site in sites {
+    every holding in site.holdings { is_accepted(sale, site.name, holding) }
+  } by {
+    holding_is_accepted(sale, ordered, site.name, holding)
+  }
+
+  proof sites_add_up(ordered, sites)
+  prove cents_accepted(ordered) == cents_accepted(sale.acceptances)
+    and ordered.size == sale.acceptances.size
+  prove are_unambiguous(sites)
+  prove sites.all(site => sale.acceptances.any(one => one.stand == site.name))
+  prove sites.sum(site => cents_held(site.holdings)) == cents_accepted(sale.acceptances)
+  prove sites.sum(site => count_held(site.holdings)) == sale.acceptances.size
+  sites
 }
+
+fn real_name(one: Acceptance) -> (Text, Text) { (one.species, one.cut_as) }
 
 // Takes the acceptances of one stand.
 fn holdings_of(acceptances: [Acceptance]) -> List<Holding> {
-  by_stock = acceptances.group_by(one => LotName { species: one.species, grade: one.cut_as })
-  by_stock.map((lot, shared) => Holding { lot, purchases: shared.map(purchase_of) })
+  claim are_holdings_of(result, acceptances)
+
+  by_stock = acceptances.group_by(real_name)
+  holdings = by_stock.map(((species, grade), shared) => Holding {
+    lot: LotName { species, grade },
+    purchases: shared.map(purchase_of),
+  })
+
+  prove every at, holding in holdings {
+    holding.purchases == acceptances.filter(one => is_named(one, holding.lot)).map(as_purchase)
+  } by {
+    spec entry = by_stock.entry_list()[at]
+    prove entry.key == (holding.lot.species, holding.lot.grade)
+    prove holding.purchases == entry.value.map(as_purchase)
+    prove entry.value == acceptances.filter(one => is_named(one, holding.lot))
+  }
+
+  proof holdings_add_up(acceptances, holdings)
+  holdings
 }
 
 // Sorts the acceptances by stock, and those of one stock as their trees are taken.

@@ -4,7 +4,7 @@ import time { Date }
 import ./allocation { Need, Wood, given_to, taken_from }
 import ./debts { Debt }
 import ./infestation { finds_beetles }
-import ./sale { Decline, Lot, Sale, Stand, Stock, last_date }
+import ./sale { Lot, Sale, Stand, Stock, last_date }
 import ./tally
 import ./units { CubicMetres, Price, Volume }
 
@@ -140,22 +140,8 @@ pub fn propose(sale: Sale, debts: [Debt]) -> Proposal {
   // do.
   owed = debts.sorted_by(debt => sale.rank_of(debt.lot.grade))
   supplies = offerable_stock(sale).sorted_by(supply => -sale.rank_of(supply.stock.grade))
-  declines = sale.declines.group_by(decline => decline.lot())
-  needs = owed.map(debt => Need {
-    species: debt.lot.species,
-    rank: sale.rank_of(debt.lot.grade),
-    volume: max(debt.balance, 0),
-    declined: stands_in(declines.get(debt.name()) else []),
-  })
-
-  accepted = tally.accepted_by_stock(sale)
-  on_offer = supplies.map(supply => Wood {
-    stand: supply.stand,
-    species: supply.stock.species,
-    rank: sale.rank_of(supply.stock.grade),
-    volume: supply.stock.volume
-      - accepted.of((supply.stand, supply.stock.species, supply.stock.grade)),
-  })
+  needs = needs_of(sale, owed)
+  on_offer = unaccepted(sale, supplies)
 
   var offers = List<Offer>(), missing: List<Volume> = needs.map(need => need.volume)
   shares = allocation.allocate(needs, on_offer)
@@ -175,6 +161,16 @@ pub fn propose(sale: Sale, debts: [Debt]) -> Proposal {
       given_to(shares[..done], at) + missing[at].units == need.volume.units
     }
 
+    invariant offers.all(offer => offer.leaves_time(sale) and not offer.was_declined(sale))
+    invariant every offer in offers {
+      sale.rank(offer.cut_as) <= sale.rank(offer.grade) and any debt in owed {
+        offer.is_for(debt.stand, debt.lot) and offer.price == debt.lot.price
+      }
+    }
+
+    prove on_offer[share.supply].would_do_for(needs[share.need])
+    prove is_need_of(needs[share.need], sale, owed[share.need])
+      and is_rest_of(on_offer[share.supply], sale, supplies[share.supply])
     offers.push(offer_for(sale, owed[share.need], supplies[share.supply], share.volume))
     missing[share.need] -= share.volume
   }
@@ -198,6 +194,7 @@ pub fn propose(sale: Sale, debts: [Debt]) -> Proposal {
         promised_from(sale, offers, supply.stand, supply.stock) == supply.stock.volume.units
       }
     } by {
+      prove is_need_of(needs[at], sale, debt) and is_rest_of(on_offer[from], sale, supply)
       prove on_offer[from].would_do_for(needs[at])
     }
 
@@ -224,7 +221,31 @@ pub fn surpluses(sale: Sale, debts: [Debt]) -> List<Shortfall> {
   })
 }
 
-fn stands_in(declines: [Decline]) -> Set<Text> { Set.of(declines.map(decline => decline.stand)) }
+fn needs_of(sale: Sale, debts: [Debt]) -> List<Need> {
+  claim result.size == debts.size and every at, need in result { is_need_of(need, sale, debts[at]) }
+
+  declines = sale.declines.group_by(decline => decline.lot())
+  debts.map(debt => Need {
+    species: debt.lot.species,
+    rank: sale.rank_of(debt.lot.grade),
+    volume: max(debt.balance, 0),
+    declined: Set.of((declines.get(debt.name()) else []).map(decline => decline.stand)),
+  })
+}
+
+fn unaccepted(sale: Sale, supplies: [Supply]) -> List<Wood> {
+  claim result.size == supplies.size
+    and every at, wood in result { is_rest_of(wood, sale, supplies[at]) }
+
+  accepted = tally.accepted_by_stock(sale)
+  supplies.map(supply => Wood {
+    stand: supply.stand,
+    species: supply.stock.species,
+    rank: sale.rank_of(supply.stock.grade),
+    volume: supply.stock.volume
+      - accepted.of((supply.stand, supply.stock.species, supply.stock.grade)),
+  })
+}
 
 fn offerable_stock(sale: Sale) -> List<Supply> {
   proved require sale.is_unambiguous()

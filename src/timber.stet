@@ -2,15 +2,20 @@
 import json { Json }
 import time { Date }
 import ./cutting { Cut, Deadline, Harvested, lists_felled, lists_standing }
-import ./debts { balance_of }
+import ./debts { Debt, balance_of }
 import ./history {
-  Loss, LotHistory, are_histories_of, blame_delays, sellers_value, undelivered, was_late,
+  Loss, LotHistory, are_distinct, are_histories_of, blame_delays, owes_its_losses, sellers_value,
+  spare_buyer, undelivered, was_late,
 }
-import ./pricing { to_cents }
-import ./purchases { Site, as_accepted, as_contracted }
+import ./pricing { cents_bought, cents_due, to_cents }
+import ./purchases {
+  Site, are_accepted, are_contracted, as_accepted, as_contracted, holdings_in, is_accepted,
+  is_contracted, stock_of,
+}
 import ./rules { Account, account }
-import ./sale { Sale, lots_in }
-import ./substitutes { Offer, Shortfall, may_be_offered }
+import ./sale { Lot, Sale, WoodName, lots_in }
+import ./substitutes { Offer, Shortfall, listed_for, may_be_offered, offered_or_short }
+import ./tally { litres_of }
 import ./units { Money }
 import ./validation
 
@@ -97,8 +102,14 @@ pub fn revise(sale: Sale) -> Revision {
   validation.validate(sale)
 
   sites = sale.contract.stands.map(purchases.contracted_site) + purchases.accepted_sites(sale)
+  spec contracted = sites[..sale.contract.stands.size]
+  spec accepted = sites[sale.contract.stands.size..]
+  prove sites == contracted + accepted
+  proof sites_are_apart(sale, contracted, accepted)
   lots = replay_all(sale, sites)
+  proof histories_are_the_sales(sale, contracted, accepted, lots)
   owed = debts.debts(sale, lots.flat_map(history => history.owed))
+  proof acceptances_are_in_stock(sale)
   proposal = substitutes.propose(sale, owed)
   cutting_list = cutting.cutting_list(sale, lots, proposal.offers)
   revision = Revision {
@@ -113,8 +124,13 @@ pub fn revise(sale: Sale) -> Revision {
     price: price_change(sale, lots, proposal.offers),
   }
 
+  prove lists_histories(sale, revision, lots)
   proof accounts_keep_rules(sale, lots, revision)
-  proof totals_are_right(sale, lots, revision)
+  proof debts_are_right(sale, lots, owed, revision)
+  spec sold = lots_in(sale.contract.stands).size
+  prove lots == lots[..sold] + lots[sold..]
+  proof totals_are_right(sale, lots[..sold], lots[sold..], revision)
+  proof names_are_bought(sale, lots, revision)
   proof late_decay_is_buyers(sale, lots, revision)
   revision
 }
@@ -143,16 +159,17 @@ fn price_change(sale: Sale, lots: [LotHistory], offers: [Offer]) -> PriceChange 
   claim if succeeds { result.adds_up(sale, lots, offers) }
 
   contracted = sale.contract.stands.flat_map(stand => stand.lots)
+  prove contracted == lots_in(sale.contract.stands).map(one => one.1)
   agreed = pricing.add_up(contracted.map(lot => pricing.cost(lot.volume, lot.price)))
   accepted = pricing.add_up(sale.acceptances.map(one => pricing.cost(one.volume, one.price)))
   repriced = pricing.add_up(lots.map(history => pricing.revised_cost(history.ledger)))
   added = pricing.add_up(offers.map(offer => pricing.cost(offer.volume, offer.price)))
   revised = pricing.add_up([repriced, added])
   prove every one in lots {
-    pricing.revised_cost(one.ledger).units == pricing.cents_due(one.ledger)
+    pricing.revised_cost(one.ledger).units == cents_due(one.ledger)
   }
 
-  prove repriced.units == lots.sum(one => pricing.cents_due(one.ledger))
+  prove repriced.units == lots.sum(one => cents_due(one.ledger))
   prove added.units == offers.sum(offer => to_cents(offer.volume.units * offer.price.units))
   PriceChange {
     agreed,

@@ -159,7 +159,11 @@ fn check_acceptances(sale: Sale) {
   registered = sale.register.group_by(stand => stand.name)
   attacks = sale.surveys.filter(finds_beetles).group_by(survey => survey.stand)
   accepted = tally.accepted_by_stock(sale)
-  for one in sale.acceptances {
+  for at, one in sale.acceptances {
+    invariant every done in sale.acceptances[..at] {
+      rules.has_valid_terms(sale, done) and rules.has_valid_stand(sale, done)
+    }
+
     subject = subject_of(one)
     check_terms(sale, one, sold.get(one.replaces)?.first())
 
@@ -173,11 +177,23 @@ fn check_acceptances(sale: Sale) {
     stock =
       stand.stock.first_where(wood => wood.species == one.species and wood.grade == one.cut_as)
     refuse_if(accepted.of(one.stock()) > (stock?.volume else 0), subject, :more_than_stock)
+
+    prove sale.register.has(stand) and stand.name == one.stand
+    prove sale.accepted_from(one.stock()) >= one.volume.units
+    prove sale.surveys_of(one.stand)
+      .all(survey => survey.date > one.date or not finds_beetles(survey))
+    prove rules.has_valid_stand(sale, one)
   }
 }
 
 // `replaced` is the contracted stand that the acceptance names, if there is one.
 fn check_terms(sale: Sale, one: Acceptance, replaced: read SoldStand?) {
+  proved require if replaced is some(stand) {
+    sale.contract.stands.has(stand) and stand.name == one.replaces
+  }
+
+  claim if succeeds { rules.has_valid_terms(sale, one) }
+
   subject = subject_of(one)
   lot = replaced?.lots.first_where(lot => lot.species == one.species and lot.grade == one.grade)
     else fail Problem { subject, reason: :not_contracted }

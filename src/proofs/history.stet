@@ -232,6 +232,9 @@ spec fn is_one_day(sale: Sale, stand: Str, day: Date, harvests: [Harvest], terms
 // The history has all the harvests of these days, and nothing from any other day.
 spec fn LotHistory.covers(self, days: [Date], harvests: [Harvest]) -> Bool {
   @losses.all(loss => days.has(loss.found))
+    and @ledger.waiting.all(
+      parcel => @ledger.accepted_on(parcel) is some(day) and not days.has(day)
+    )
     and @ledger.felled.all(cut => days.has(cut.date))
     and every day: Date {
       felled_on(@ledger.felled, day)
@@ -250,6 +253,7 @@ spec fn LotHistory.is_evening_of(
   @stand == morning.stand
     and @holding() == morning.holding()
     and @undoes_nothing_of(morning)
+    and @ledger.waiting.all(parcel => morning.ledger.waiting.has(parcel))
     and @ledger.has_same_delays(morning.ledger, day)
     and are_judged_on(terms, @losses, morning.losses)
     and @ledger.felled.all(cut => cut.date == day or morning.ledger.felled.has(cut))
@@ -345,6 +349,7 @@ proof fn one_more_day(
   require follow_stand(lots, sale, site) and lots.size == morning.size
   require every at, history in lots {
     history.is_evening_of(morning[at], day, loads, terms)
+      and history.ledger.has_admitted(day)
       and (terms is none or history.heeds_surveys(sale, morning[at], day, loads))
   }
 
@@ -414,7 +419,7 @@ proof fn day_is_covered(
   spec todays = harvests.filter(harvest => harvest.date == day)
 
   require morning.covers(days, harvests) and not days.has(day)
-  require history.is_evening_of(morning, day, todays, terms)
+  require history.is_evening_of(morning, day, todays, terms) and history.ledger.has_admitted(day)
   require if terms is some(today) { today.timing.found == day }
 
   claim history.covers(days + [day], harvests)
@@ -579,6 +584,10 @@ proof fn all_days_complete(sale: Sale, stand: Str, history: LotHistory, days: [D
     and history.stand == stand
     and history.fits(sale)
   require history.covers(days, sale.harvests_in(stand))
+  require every bought in history.ledger.purchases {
+    if bought.accepted is some(day) { days.has(day) }
+  }
+
   require history.counts_surveys_on(days, sale) and history.stays_within_latest(sale, days)
   claim history.is_complete(sale)
 
@@ -607,4 +616,9 @@ pub proof fn one_more_stand(
 
   prove lots.all(history => history.stand != site.name)
     and more.all(history => history.stand == site.name)
+}
+
+pub proof fn owes_its_losses(sale: Sale, history: LotHistory) {
+  require history.is_complete(sale)
+  claim history.owed.sum(owed => owed.volume.units) == undelivered(history.losses)
 }

@@ -70,3 +70,33 @@ pub proof fn lines_of_one<Item: Exact, Line: Exact>(
     lines_of_one(items[..items.size - 1], chosen, lines_of, keep)
   }
 }
+
+// Each part is worth the items that have its key, so together they're worth all that have any.
+pub proof fn sum_by_parts<Item: Exact, K: Exact, Part: Exact>(
+  items: [Item],
+  key: fn(Item) -> K,
+  amount: fn(Item) -> Int,
+  parts: [Part],
+  key_of: fn(Part) -> K,
+  worth: fn(Part) -> Int,
+) {
+  require every at, one in parts {
+    parts[..at].all(other => not identical(key_of(other), key_of(one)))
+  }
+
+  require every one in parts {
+    worth(one)
+      == items.sum(item => if identical(key(item), key_of(one)) { amount(item) } else { 0 })
+  }
+
+  claim parts.sum(worth)
+    == items.sum(item => if parts.any(one => identical(key(item), key_of(one))) {
+      amount(item)
+    } else {
+      0
+    })
+
+  if parts.size > 0 {
+    sum_by_parts(items, key, amount, parts[..parts.size - 1], key_of, worth)
+  }
+}

@@ -9,6 +9,23 @@ spec fn have_all_offerable(supplies: [Supply], sale: Sale, stands: [Stand]) -> B
   }
 }
 
+spec fn is_need_of(need: Need, sale: Sale, debt: Debt) -> Bool {
+  need.species == debt.lot.species
+    and need.rank == sale.rank(debt.lot.grade)
+    and need.volume.units == max(debt.balance.units, 0)
+    and every stand: Text {
+      need.declined.has(stand) == sale.has_declined(debt.name(), stand)
+    }
+}
+
+spec fn is_rest_of(wood: Wood, sale: Sale, supply: Supply) -> Bool {
+  Stock { species, grade, volume } = supply.stock
+  wood.stand == supply.stand
+    and wood.species == species
+    and wood.rank == sale.rank(grade)
+    and wood.volume.units == volume.units - sale.accepted_from((supply.stand, species, grade))
+}
+
 proof fn nothing_is_left(sale: Sale, supplies: [Supply], offers: [Offer], short: Shortfall) {
   require have_all_offerable(supplies, sale, sale.register)
   require every supply in supplies {
