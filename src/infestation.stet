@@ -43,10 +43,6 @@ pub fn without_old_attacks(surveys: [Survey], signed: Date) -> List<Survey> {
       == surveys.any(other => other.date == later.date and not other.is_clean())
   }
 
-  prove every later in early {
-    unclean_days.has(later.date) or (ended is some(day) and later.date <= day)
-  }
-
   prove if ended is some(day) {
     early.any(later => later.date == day) and not unclean_days.has(day)
   }

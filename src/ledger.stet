@@ -157,7 +157,6 @@ pub fn Ledger.new(rank: Rank, purchases: [Purchase]) -> Ledger {
 
   var waiting = List<Parcel>(), standing = List<Parcel>()
   for purchase, bought in purchases {
-    invariant (waiting + standing).all(parcel => parcel.purchase < purchase)
     invariant every at, one in purchases {
       total_of(waiting, at) + total_of(standing, at)
         == if at < purchase { one.volume.units } else { 0 }

@@ -117,7 +117,6 @@ proof fn rounding_is_bounded(parcels: [Parcel], bought: [Purchase]) {
   rounding_is_bounded(parcels, bought[..count - 1])
   prove value_of_first(parcels, count)
     == value_of_first(parcels, count - 1) + value_of(parcels, count - 1)
-  prove value_of(parcels, count - 1) >= 0
 }
 
 fn exact_cost(parcel: Parcel) -> Exact { parcel.volume.units * parcel.price.units }

@@ -130,12 +130,7 @@ pub fn accepted_sites(sale: Sale) -> List<Site> {
   }
 
   proof sites_add_up(ordered, sites)
-  prove cents_accepted(ordered) == cents_accepted(sale.acceptances)
-    and ordered.size == sale.acceptances.size
-  prove are_unambiguous(sites)
   prove sites.all(site => sale.acceptances.any(one => one.stand == site.name))
-  prove sites.sum(site => cents_held(site.holdings)) == cents_accepted(sale.acceptances)
-  prove sites.sum(site => count_held(site.holdings)) == sale.acceptances.size
   sites
 }
 

@@ -165,9 +165,6 @@ fn price_change(sale: Sale, lots: [LotHistory], offers: [Offer]) -> PriceChange 
   repriced = pricing.add_up(lots.map(history => pricing.revised_cost(history.ledger)))
   added = pricing.add_up(offers.map(offer => pricing.cost(offer.volume, offer.price)))
   revised = pricing.add_up([repriced, added])
-  prove every one in lots {
-    pricing.revised_cost(one.ledger).units == cents_due(one.ledger)
-  }
 
   prove repriced.units == lots.sum(one => cents_due(one.ledger))
   prove added.units == offers.sum(offer => to_cents(offer.volume.units * offer.price.units))

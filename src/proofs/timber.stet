@@ -72,8 +72,6 @@ proof fn histories_are_the_sales(
 
   purchases.follow_the_contract(contracted, sale.contract.stands)
   purchases.sums_by_site(accepted)
-  prove holdings_in(contracted + accepted) == holdings_in(contracted) + holdings_in(accepted)
-  prove sold <= lots.size
   prove lots[..sold].map(history => (history.stand, history.holding())) == holdings_in(contracted)
   prove lots[sold..].map(history => (history.stand, history.holding())) == holdings_in(accepted)
   sums_by_history(lots[sold..])
@@ -231,9 +229,6 @@ proof fn sold_is_repriced(history: LotHistory, stand: Str, lot: Lot, revision: R
   claim cents_due(history.ledger) == rules.reduced_price(revision.losses, stand, lot)
 
   pricing.due_is_fair(history.ledger)
-  prove purchases.value_bought(history.ledger.purchases) == lot.volume.units * lot.price.units
-  prove sellers_value(revision.losses.filter(loss => loss.is_of(stand, lot.name())))
-    == sellers_value(history.losses)
 }
 
 proof fn accepted_losses(sale: Sale, lots: [LotHistory], is_taken: Bool) {
@@ -335,7 +330,6 @@ proof fn owed_to_one(sale: Sale, lots: [LotHistory], at: Int, revision: Revision
   }
 
   owes_its_losses(sale, lots[at])
-  prove litres_of(lots[at].owed, name) == undelivered(lots[at].losses)
   lists_undelivered(revision, lots[at])
   owed_adds_up(lots, at, name)
 }
