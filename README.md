@@ -96,7 +96,10 @@ of that is standing. Damage to its unsold trees can't be given a volume, so ente
 
 ## What is proved, and what is tested
 These are proved of every revision that `timber.revise` returns. The numbers are those of the rules
-in NOTES.md, and [src/rules.stet](src/rules.stet) is the place to start reading the claims.
+in NOTES.md, and [src/rules.stet](src/rules.stet) is the place to start reading the claims. In rules 1
+to 3 and 6, a lot may also be all the wood accepted from one stock. A revision doesn't show which
+acceptance a line belongs to, so its agreed price and deadline are then proved to be those of one of
+them. Which one is hit or cut first is only tested, and so is that none is cut before its date.
 
 1. Wood that was cut before the first sign of beetles in its stand's surveys, leaving out those of an
    attack that has ended, has its agreed grade and price. Later wood counts as damaged only if a
@@ -104,10 +107,10 @@ in NOTES.md, and [src/rules.stet](src/rules.stet) is the place to start reading 
    only tested.
 2. A loss is the buyer's if it's found after its stand's deadline, or after that of any wood there
    that is still on the cutting list. Unless a deadline was missed, the risk clause decides, for the
-   date that the surveys give the loss. A revision doesn't show when its cut wood was due, so the
-   rest is proved one step earlier, of the lots' histories: wood that was cut late counts too, up to
-   and including the day of the stand's first survey from the cutting on, and the buyer is blamed for
-   delay at no other time.
+   date that the surveys give the loss, apart from rule 7. A revision doesn't show when its cut wood
+   was due, so the rest is proved one step earlier, of the lots' histories: wood that was cut late
+   counts too, up to and including the day of the stand's first survey from the cutting on, and the
+   buyer is blamed for delay at no other time.
 3. No more of a lot is left to cut at a lower grade, or worse, than its latest survey found, or the
    larger of that day's. The losses take just the wood that is now that bad down to that grade, and at
    least as much as each survey found once the later ones have corrected it, apart from those of an
@@ -115,33 +118,41 @@ in NOTES.md, and [src/rules.stet](src/rules.stet) is the place to start reading 
    only tested. The proof is about volumes, and not trees: until a later survey corrects it, a load
    that is graded better than it was surveyed counts as a second loss.
 4. A stand that is protected, sold, in this contract or found infested is never offered under that
-   name. Refusing a second spelling is only tested. An offer has the lot's species and agreed price,
-   and no worse a grade, and leaves at least `salvage_days` to cut it. Its exact deadline is only
-   tested.
-5. A lot's cut wood and its cutting list add up to its contracted volume, and the wood cut on each
-   day is what the harvest records say. The only other lines on the cutting list are the offers,
-   once each, and they stay within each stand's stock. A lot's offers and shortfall add up to what
-   left its grade at the seller's risk and isn't `replaced` yet. A lot only has a shortfall if all
-   the comparable stock that may be offered has been. Which stands are chosen, and which lot goes
-   short, are only tested.
+   name, and nor is a stand for a lot that declined it. Refusing a second spelling is only tested. An
+   offer has the lot's species and agreed price, and no worse a grade, and leaves at least
+   `salvage_days` to cut it. Its exact deadline is only tested.
+5. A lot's cut wood and its cutting list add up to its contracted volume, and an accepted stock's to
+   its acceptances. The wood cut on each day is what the harvest records say. The only other lines on
+   the cutting list are the offers, once each, and accepted and offered wood together stay within each
+   stock. A lot's offers and shortfall add up to what left its grade at the seller's risk, less
+   `replaced` and what was accepted for it, and any excess is its surplus. It's owed more than that
+   only if the seller bears a loss in a stock that was accepted for it, and how much more is only
+   tested. A lot only has a shortfall if all the comparable stock that may be offered for it has been
+   accepted or offered. Which stands are chosen, and which lot goes short, are only tested.
 6. A lot's lines cost what was agreed, less exactly the losses that the seller bears. The totals
-   follow from those and the offers, with each lot and each offer rounded once. No line costs more
-   than was agreed, and none is reduced below the lowest salvage price of the grades down to its
-   own. If the seller bears all of a lot's losses, its damaged wood costs at most the salvage price
-   of its grade. The exact value of each loss is only tested.
+   follow from those, the acceptances and the offers, with each rounded once, though the reduction
+   for accepted wood is only tied to its listed losses to within a cent for each acceptance. No line
+   costs more than was agreed, and none is reduced below the lowest salvage price of the grades down
+   to its own. If the seller bears all of a lot's losses, its damaged wood costs at most the salvage
+   price of its grade. The exact value of each loss is only tested.
+7. Unless a deadline was missed, the buyer bears no loss dated before its stock's first acceptance.
+   The rest is proved of the lots' histories: an acceptance's wood costs more than it's now worth only
+   if the buyer bore a loss in that stock for a delay, or one dated from that acceptance on.
+8. That accepting every offer keeps the price, and leaves nothing on offer, is only tested.
 
 It's also proved that losses and cuts are listed by date, and that the salvage deadlines add up each
-stand's salvage wood for each day. Sound wood is due when its stand is, and damaged wood on the
+stand's salvage wood for each day. Sound wood is due on its `cut_by`, and damaged wood on the
 salvage deadline of one of its lot's losses. That it's the loss which first hit that wood is only
 tested.
 
-It's proved that no sale is revised if its clause passes the risk before the signing, or if a
-species has a higher salvage price for a worse grade. Beyond that, the proofs say nothing about a
-sale that is refused, or a call that panics. That a valid sale is accepted is only tested, and so
-are most of the input checks, reading JSON, the printed report and the command. Overflow and indexes
-are checked at run time.
+It's proved that no sale is revised if its clause passes the risk before the signing, if a species has
+a higher salvage price for a worse grade, or if an acceptance has one of the faults that NOTES.md
+lists. Beyond that, the proofs say nothing about a sale that is refused, or a call that panics. That a
+valid sale is accepted is only tested, and so are the other input checks, reading JSON, the printed
+report and the command. Overflow and indexes are checked at run time.
 
 The tests compare whole revisions with a model that follows each log by itself. Their generated sales
 have up to three stands, lots of two species and two grades, fractional volumes, surveys that correct
-each other, overdue wood that gets cleared, and a register whose stock the lots compete for. The built
-program is run on 5,000 stands with 100,000 surveys, which takes about a second.
+each other, overdue wood that gets cleared, a register whose stock the lots compete for, declines, and
+acceptances that share a stock which is then attacked. The built program is run on 5,000 stands with
+110,000 surveys, 10,000 acceptances and 50,000 declines, which takes about a second.

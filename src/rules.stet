@@ -109,7 +109,7 @@ pub spec fn Account.counts_every_survey(self, sale: Sale) -> Bool {
   }
 }
 
-// Rule 5. Every contracted cubic metre is either cut or on the cutting list.
+// Rule 5. Every contracted or accepted cubic metre is either cut or on the cutting list.
 pub spec fn Account.has_all_wood(self) -> Bool {
   @harvested.sum(cut => cut.volume.units) + @standing.sum(cut => cut.volume.units)
     == total_bought(@purchases)
@@ -135,7 +135,7 @@ spec fn Account.is_fair_price(self, sale: Sale, cut_as: Str, price: Price) -> Bo
   }
 }
 
-// A buyer who can have borne none of a purchase's losses pays no more for its damaged wood than
+// A buyer who can have borne none of a lot's losses pays no more for its damaged wood than
 // salvage fetches.
 pub spec fn Account.reprices_salvage(self, sale: Sale) -> Bool {
   if @purchases.all(purchase => spare_buyer(@losses, purchase)) {
@@ -145,7 +145,8 @@ pub spec fn Account.reprices_salvage(self, sale: Sale) -> Bool {
 }
 
 // Each loss is dated by the surveys, and borne as the risk clause says unless a deadline was
-// missed.
+// missed or the wood was accepted later. A revision doesn't show which acceptance a loss fell on,
+// so `LotHistory.has_repriced` has the rest of rule 7.
 pub spec fn Account.assigns_losses_by_clause(self, sale: Sale) -> Bool {
   every loss in @losses {
     loss.is_fairly_assigned(sale, @purchases) and loss.borne_by == loss.ground.party
