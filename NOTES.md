@@ -1,9 +1,11 @@
 # Notes
 
 ## Open questions
-**Should a decline change which stands the other lots are offered?** It doesn't: the lots still choose
-in the old order. So a lot that declined one stand can go short, although an earlier lot could have
-taken that stand and left it another.
+**Does an extension excuse a deadline that was already missed when it was agreed?** It doesn't, since
+rule 2 outranks the ticket's "overdue only after" the new day. The wood is listed as open, with its new
+day. But the losses found while it was overdue stay the buyer's, and so do those up to and including
+the day of the stand's first survey on or after the day of the agreement, as if the wood had been cut
+then. That survey is the first to see what decayed during the delay.
 
 ## Rules that must always hold
 1. Wood that was cut before the infestation keeps its agreed price.
@@ -19,6 +21,8 @@ taken that stand and left it another.
 7. Unless a deadline was missed, the buyer never bears a loss dated before that wood was accepted.
 8. Accepting all of a signed sale's offers on the day of the revision leaves its revised price
    unchanged, and nothing on offer.
+9. An extension never brings a deadline forward, or takes one past the `cut_by` of that wood's stand
+   or acceptance. A sale without extensions keeps its figures.
 
 ## Other rules
 The owner settled these:
@@ -68,11 +72,24 @@ The owner settled these:
   - its stand is protected, sold or in the contract, or a survey on or before its date found beetles
     there;
   - acceptances add up to more than the stock.
+- **A decline doesn't change the order in which lots choose,** even if a lot then goes short.
+- **An acceptance that was cut in time misses no deadline,** so its `cut_by` doesn't count against the
+  other accepted wood in its stand.
+- **Two equal acceptances both count,** as two equal loads do.
+- **After the day of a stand's first acceptance, a damage line there is refused** if it names none of
+  the stand's stock, since a misspelling would drop a loss.
+- **An extension moves its stand's salvage to its `cut_by`,** if that would otherwise be due earlier.
+  - It covers contracted and accepted wood, and damage that is found later. Of several, the latest
+    `cut_by` counts.
+  - If it goes past the `cut_by` of the wood's stand or acceptance, the wood is due on that day.
+  - Sound wood, offers and other stands keep their deadlines.
+  - It's refused if its stand has neither contracted nor accepted wood, if it's dated before the
+    signing or after the revision, or if its `cut_by` is before its date.
 
 The finer ones:
 - The risk is the buyer's on the day that it passes. A deadline is missed on the day after it.
-- Damaged wood is due `salvage_days` after it's first found, or after the signing if that is later,
-  and never later than the stand's `cut_by`. Further decay doesn't restart the clock.
+- Without an extension, damaged wood is due `salvage_days` after it's first found, or after the signing
+  if that is later, and never later than the stand's `cut_by`. Further decay doesn't restart the clock.
 - When a record doesn't say which trees, it's the damaged wood that decays further before sound wood
   does, and the oldest damage that decays or is cut first.
 - On one day, surveys come before harvests. Of two surveys, the larger finding counts at each grade,
@@ -86,13 +103,13 @@ The finer ones:
 - A substitute is due on the `cut_by` of the stand it replaces, or `salvage_days` after the revision
   if that is later.
 - Each lot, each acceptance and each offer is rounded to the cent once, with half a cent going up.
-- An acceptance that was cut in time misses no deadline, so its `cut_by` doesn't count against the
-  other accepted wood in its stand.
-- Two equal acceptances both count, as two equal loads do. A repeated decline changes nothing.
+- A repeated decline or extension changes nothing.
 - Acceptances of one stock share a line of the revision where they'd differ only in volume. On each
   day, accepted wood is listed after the contract's, in the register's order.
-- After the day of a stand's first acceptance, a damage line there is refused if it names none of the
-  stand's stock, since a misspelling would drop a loss.
+- An extension is in time if it's agreed by the day that the wood is due. One that is agreed on the
+  day after is late, as a cutting on that day would be.
+- An extension may be dated before its stand's first acceptance. A contracted stand whose lots have no
+  volume has no wood to extend.
 - A sale is refused if a record needs more wood than is standing or is dated after the revision, if
   a harvest is of wood that is neither contracted nor accepted yet, or is before the signing, if a
   contracted stand is protected, if anything is declared twice, or if two declared names differ only
