@@ -87,6 +87,11 @@ date. Surveys, harvests and the revision name it by its own stand and real grade
 spruce A. If it loses that grade at the seller's risk, the lot it replaced is owed the volume again.
 What was accepted beyond a lot's due stands, and is listed under `surpluses`.
 
+A decline doesn't change the order in which lots choose: the best go first, in the contract's order.
+So a lot that declined one stand can go short, although an earlier lot could have taken that stand and
+left it another. The forester may record acceptances that share the stands another way, since an
+acceptance needn't follow an offer.
+
 **A damage line for a stock with accepted wood counts the accepted wood alone,** and is refused if less
 of that is standing. Damage to its unsold trees can't be given a volume, so enter those beetles by
 `infested_since` alone.

@@ -209,3 +209,18 @@ test "an acceptance that doesn't fit is refused by name, and so is a record of u
   expect refusal(sale => sale.surveys.push(finds("Ridge", on(10, 9), "A", [(171, "B")])))
     == "survey of Ridge on 2026-09-10, spruce A: more_than_stands"
 }
+
+test "a decline can leave a lot short, unless acceptances share the stands another way" {
+  var sale = Sale {
+    ..offered(),
+    register: [spruce_stand("Ridge", "A", 120), spruce_stand("Hill", "A", 50)],
+    declines: [Decline { replaces: "Brook", species: "spruce", grade: "B", stand: "Hill" }],
+  }
+
+  expect offers(sale) == ["120 Ridge for North"]
+  expect revise(sale).shortfalls.map(short => (short.stand, short.volume)) == [("Brook", 50)]
+
+  sale.acceptances = [accepted().acceptances[1]]
+  expect offers(sale) == ["70 Ridge for North", "50 Hill for North"]
+  expect revise(sale).shortfalls.is_empty()
+}
