@@ -26,6 +26,7 @@ pub type Damage = sales.Damage
 pub type Harvest = sales.Harvest
 pub type Acceptance = sales.Acceptance
 pub type Decline = sales.Decline
+pub type Extension = sales.Extension
 
 // What comes back.
 pub type Revision = revisions.Revision

@@ -27,6 +27,7 @@ pub table Reason    | explanation: Str {
   infested_stand    | "a survey had already found beetles in the stand"
   more_than_stock   | "the acceptances add up to more than the stock"
   before_acceptance | "is dated before that wood was accepted"
+  nothing_bought    | "the stand has neither contracted nor accepted wood"
 }
 
 // `subject` says which part of the sale is at fault, in the forester's own names.

@@ -268,6 +268,17 @@ pub spec fn has_valid_stand(sale: Sale, one: Acceptance) -> Bool {
     }
 }
 
+// The same, for its extensions.
+pub spec fn has_valid_extensions(sale: Sale) -> Bool {
+  every one in sale.extensions {
+    sale.contract.signed <= one.date <= sale.as_of
+      and one.date <= one.cut_by
+      and (is_accepted_from(sale, one.stand) or any stand in sale.contract.stands {
+        stand.name == one.stand and stand.lots.any(lot => lot.volume > 0)
+      })
+  }
+}
+
 // Rule 6. The totals follow from the contract, the acceptances, the seller's losses and the offers,
 // with each lot, acceptance and offer rounded once. A revision doesn't show which acceptance a loss
 // fell on, so it only tells the reduction for that wood to a cent for each.

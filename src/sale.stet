@@ -15,6 +15,7 @@ pub data Sale {
   harvests: List<Harvest> = [],
   acceptances: List<Acceptance> = [],
   declines: List<Decline> = [],
+  extensions: List<Extension> = [],
 }
 
 // A stand, a species and a grade, which name a lot or a stock throughout the sale.
@@ -154,6 +155,9 @@ pub spec fn Sale.has_declined(self, lot: WoodName, stand: Str) -> Bool {
     (decline.replaces, decline.species, decline.grade) == lot and decline.stand == stand
   }
 }
+
+// On `date`, the seller gave the buyer until `cut_by` to clear the stand's salvage.
+pub data Extension { stand: Text, date: Date, cut_by: Date }
 
 pub Sale is Json
 

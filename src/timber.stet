@@ -97,7 +97,9 @@ pub fn revise(sale: Sale) -> Revision {
     sale.contract.passes_risk_once_signed() and sale.has_falling_prices()
   }
 
-  claim if succeeds { rules.has_valid_acceptances(sale) }
+  claim if succeeds {
+    rules.has_valid_acceptances(sale) and rules.has_valid_extensions(sale)
+  }
 
   validation.validate(sale)
 

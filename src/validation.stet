@@ -33,7 +33,9 @@ pub fn validate(sale: Sale) {
     sale.contract.passes_risk_once_signed() and sale.has_falling_prices()
   }
 
-  claim if succeeds { rules.has_valid_acceptances(sale) }
+  claim if succeeds {
+    rules.has_valid_acceptances(sale) and rules.has_valid_extensions(sale)
+  }
 
   var declared = Declared {}
   for grade in sale.grades {
@@ -49,6 +51,7 @@ pub fn validate(sale: Sale) {
   for survey in sale.surveys { declared.check_survey(sale, survey) }
   for harvest in sale.harvests { declared.check_harvest(sale, harvest) }
   for decline in sale.declines { declared.check_decline(decline) }
+  check_extensions(sale)
   check_clause(sale.contract)
   check_price_order(sale)
 }
@@ -250,6 +253,21 @@ fn Declared.check_decline(self, decline: Decline) {
   subject = "decline of {stand} for {replaces}, {species} {grade}"
   refuse_if(not @lots.has(decline.lot()), subject, :not_contracted)
   refuse_if(not @registered.has(stand), subject, :not_registered)
+}
+
+fn check_extensions(sale: Sale) {
+  claim succeeds == rules.has_valid_extensions(sale)
+
+  if sale.extensions.is_empty() { return }
+  stocked = sale.contract.stands.filter(stand => stand.lots.any(lot => lot.volume > 0))
+  bought = Set.of(stocked.map(stand => stand.name) + sale.acceptances.map(one => one.stand))
+  for one in sale.extensions {
+    subject = "extension for {one.stand} on {one.date} to {one.cut_by}"
+    refuse_if(not bought.has(one.stand), subject, :nothing_bought)
+    refuse_if(one.date < sale.contract.signed, subject, :before_signing)
+    refuse_if(one.date > sale.as_of, subject, :in_the_future)
+    refuse_if(one.cut_by < one.date, subject, :due_too_early)
+  }
 }
 
 fn check_clause(contract: Contract) {
