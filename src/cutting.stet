@@ -3,7 +3,8 @@ import json { Json }
 import time { Date }
 import ./history { LotHistory, are_distinct }
 import ./ledger {
-  Felled, Parcel, felled_from, felled_on, total, total_felled, total_from, value, value_felled,
+  Felled, Ledger, Parcel, felled_from, felled_on, total, total_felled, total_from, value,
+  value_felled,
 }
 import ./proofs/lists { lines_of_one, sum_by_lines }
 import ./rules
@@ -74,7 +75,7 @@ pub spec fn lists_standing(sale: Sale, cuts: [Cut], history: LotHistory) -> Bool
     })
     and every cut in cuts {
       any parcel in history.ledger.standing {
-        cut.cut_by == parcel.due
+        cut.cut_by == history.ledger.due_with(parcel, sale.extended_to(history.stand))
           and cut.price == parcel.price
           and sale.grades.get(parcel.rank) == cut.cut_as
           and (cut.kind == :sound) == (parcel.rank == history.ledger.rank)
@@ -115,7 +116,8 @@ pub fn cutting_list(sale: Sale, lots: [LotHistory], offers: [Offer]) -> List<Cut
   claim rules.lists_each_offer_once(result, offers)
   claim rules.are_in_order(result.map(cut => cut.cut_by))
 
-  standing = lots.flat_map(history => left_to_cut(sale, history))
+  extended = latest_extensions(sale)
+  standing = lots.flat_map(history => left_to_cut(sale, history, extended.get(history.stand)))
   cuts = standing + offers.map(substitute_cut)
   spec unsorted = cuts
   sorted = cuts.sorted_by(cut => cut.cut_by)
@@ -130,14 +132,14 @@ pub fn cutting_list(sale: Sale, lots: [LotHistory], offers: [Offer]) -> List<Cut
     lines_of_one(
       lots,
       at,
-      other => left_to_cut(sale, other),
+      other => left_to_cut(sale, other, extended.get(other.stand)),
       cut => cut.is_of(history.stand, history.lot),
     )
     permutation_filter(sorted, unsorted, cut => cut.is_of(history.stand, history.lot))
     standing_in_any_order(
       sale,
       history,
-      left_to_cut(sale, history),
+      left_to_cut(sale, history, extended.get(history.stand)),
       sorted.filter(cut => cut.is_of(history.stand, history.lot)),
     )
   }
@@ -180,11 +182,26 @@ pub fn already_cut(sale: Sale, lots: [LotHistory]) -> List<Harvested> {
   sorted
 }
 
-fn left_to_cut(sale: Sale, history: LotHistory) -> List<Cut> {
-  claim every cut in result { cut.is_of(history.stand, history.lot) }
-  claim if sale.is_unambiguous() { lists_standing(sale, result, history) }
+// Returns the day that each stand's salvage has been extended to.
+fn latest_extensions(sale: Sale) -> Map<Text, Date> {
+  claim every stand: Text { result.get(stand) == sale.extended_to(stand) }
 
-  alike = history.ledger.standing.group_by(standing_key)
+  var latest = Map<Text, Date>()
+  for one in sale.extensions {
+    latest[one.stand] = max(one.cut_by, latest.get(one.stand) else one.cut_by)
+  }
+
+  latest
+}
+
+fn left_to_cut(sale: Sale, history: LotHistory, extended_to: Date?) -> List<Cut> {
+  claim every cut in result { cut.is_of(history.stand, history.lot) }
+  claim if sale.is_unambiguous() and extended_to == sale.extended_to(history.stand) {
+    lists_standing(sale, result, history)
+  }
+
+  alike =
+    history.ledger.standing.group_by(parcel => standing_key(history.ledger, parcel, extended_to))
   cuts = alike.map(((cut_by, rank, price), parcels) => Cut {
     cut_by,
     stand: history.stand,
@@ -196,14 +213,17 @@ fn left_to_cut(sale: Sale, history: LotHistory) -> List<Cut> {
     price,
   })
 
-  proof groups_list_standing(sale, history, alike, cuts)
+  proof groups_list_standing(sale, history, extended_to, alike, cuts)
   cuts
 }
 
 // Wood of one lot shares a line if it has the same day, grade and price.
 type Alike = (Date, Rank, Price)
 
-fn standing_key(parcel: Parcel) -> Alike { (parcel.due, parcel.rank, parcel.price) }
+fn standing_key(ledger: Ledger, parcel: Parcel, extended_to: Date?) -> Alike {
+  (ledger.due_with(parcel, extended_to), parcel.rank, parcel.price)
+}
+
 fn felled_key(cut: Felled) -> Alike { (cut.date, cut.parcel.rank, cut.parcel.price) }
 
 fn substitute_cut(offer: Offer) -> Cut {

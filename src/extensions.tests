@@ -70,3 +70,56 @@ test "an extension needs wood that was bought in its stand, on whatever day" {
   sale.contract.stands[0].lots[0].volume = 0
   expect refusal(sale).ends_with("nothing_bought")
 }
+
+fn cutting_list(sale: Sale) -> List<Text> {
+  revise(sale).cutting_list.map(cut => {
+    "{cut.cut_by} {cut.stand} {cut.kind.name} {cut.volume.to_int(:down)} {cut.cut_as}"
+  })
+}
+
+fn deadlines(sale: Sale) -> List<Text> {
+  revise(sale).salvage_deadlines.map(due => {
+    status = if due.is_overdue { "overdue" } else { "open" }
+    "{due.cut_by} {due.stand} {due.volume.to_int(:down)} {status}"
+  })
+}
+
+test "salvage is due on the new day, and overdue only after it" {
+  sale = north([usual()])
+  expect cutting_list(sale) == [
+    "2026-08-31 North salvage 120 B",
+    "2026-12-31 North sound 180 A",
+    "2026-12-31 Ridge substitute 120 A",
+  ]
+  expect revise(sale).price.reduction == 3_600 and revise(sale).price.revised == 38_400
+  expect deadlines(sale) == ["2026-08-31 North 120 open"]
+  expect deadlines(Sale { ..sale, as_of: on(31, 8) }) == ["2026-08-31 North 120 open"]
+  expect deadlines(Sale { ..sale, as_of: on(1, 9) }) == ["2026-08-31 North 120 overdue"]
+}
+
+test "an extension neither brings a deadline forward nor takes it past the stand's" {
+  expect deadlines(north([extension(on(1, 7), on(5, 7))])) == ["2026-07-10 North 120 overdue"]
+  expect cutting_list(north([extension(on(1, 7), on(31, 1, 2027))])) == [
+    "2026-12-31 North salvage 120 B",
+    "2026-12-31 North sound 180 A",
+    "2026-12-31 Ridge substitute 120 A",
+  ]
+}
+
+test "of several extensions, the latest cut_by counts" {
+  expect deadlines(north([usual(), extension(on(15, 8), on(15, 9))]))
+    == ["2026-09-15 North 120 open"]
+  expect deadlines(north([usual(), extension(on(15, 8), on(25, 8))]))
+    == ["2026-08-31 North 120 open"]
+}
+
+test "accepted salvage is extended by its own stand, up to its acceptance's deadline" {
+  var sale = with_ridge([usual()])
+  sale.surveys.push(finds(on(20, 7), [("B", 40)], "Ridge"))
+  expect deadlines(sale) == ["2026-08-19 Ridge 40 overdue", "2026-08-31 North 120 open"]
+  expect revise(sale).price.revised == 37_200
+
+  sale.extensions.push(extension(on(10, 8), on(15, 10), "Ridge"))
+  expect deadlines(sale) == ["2026-08-31 North 120 open", "2026-09-30 Ridge 40 open"]
+  expect revise(sale).price.revised == 37_200
+}

@@ -68,17 +68,20 @@ internal spec fn Loss.is_fairly_assigned(self, sale: Sale, purchases: [Purchase]
 }
 
 // Sound wood is due when its purchase is, and damaged wood on the salvage deadline of one of the
-// losses.
+// losses, or on the day that it's extended to if that is later.
 pub spec fn is_due_on(
   due: Date,
   is_sound: Bool,
   contract: Contract,
   cut_by: Date,
   losses: [Loss],
+  extended_to: Date?,
 ) -> Bool {
   if is_sound { return due == cut_by }
   any loss in losses {
-    due.day_number() == min(cut_by.day_number(), contract.salvage_ends(loss.found))
+    usual = contract.salvage_ends(loss.found)
+    allowed = if extended_to is some(until) { max(usual, until.day_number()) } else { usual }
+    due.day_number() == min(cut_by.day_number(), allowed)
   }
 }
 

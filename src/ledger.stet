@@ -12,7 +12,7 @@ pub data Parcel {
   rank: Rank,
   worth: Price,  // The agreed price, less every loss.
   price: Price,  // The agreed price, less the seller's losses. This is what the buyer pays.
-  due: Date,
+  due: Date,     // Without any extension, which `Ledger.due_with` adds.
 }
 
 pub data Felled { parcel: Parcel, date: Date }
@@ -126,7 +126,7 @@ spec fn Parcel.has_fallen_from(self, was: Parcel, downgrade: Downgrade, drop: Dr
 }
 
 // The buyer pays no more than was agreed, and no less than the wood is worth. Wood that has kept
-// its grade has also kept its price and its deadline, and no deadline is ever extended.
+// its grade has also kept its price and its deadline, and no wood is due later than its purchase.
 pub spec fn is_fair(parcel: Parcel, sound: Rank, purchases: [Purchase]) -> Bool {
   bought = purchases.get(parcel.purchase) else return false
   parcel.worth <= parcel.price <= bought.price
@@ -173,6 +173,18 @@ pub fn Ledger.new(rank: Rank, purchases: [Purchase]) -> Ledger {
 
 pub fn Ledger.accepted_on(self, parcel: Parcel) -> Date? {
   @purchases.get(parcel.purchase)?.accepted
+}
+
+// Returns the wood's deadline once its stand's salvage has been extended to a day. Sound wood is
+// already due on its purchase's `cut_by`, and so keeps that.
+pub fn Ledger.due_with(self, parcel: Parcel, extended_to: Date?) -> Date {
+  // An extension never brings a deadline forward, or takes it past that of the purchase.
+  claim if is_fair(parcel, @rank, @purchases) {
+    parcel.due <= result <= @purchases[parcel.purchase].cut_by
+  }
+
+  until = extended_to else return parcel.due
+  min(max(parcel.due, until), @purchases[parcel.purchase].cut_by)
 }
 
 pub spec fn Ledger.has_admitted(self, day: Date) -> Bool {

@@ -48,6 +48,7 @@ pub spec fn Account.keeps_rules(self, sale: Sale) -> Bool {
     and @reprices_salvage(sale)
     and @assigns_losses_by_clause(sale)
     and @has_right_deadlines(sale)
+    and @is_due_within_bounds(sale)
 }
 
 // Rule 1. Wood that was cut before the stand was infested has its agreed grade and price.
@@ -158,7 +159,29 @@ pub spec fn Account.has_right_deadlines(self, sale: Sale) -> Bool {
   every cut in @standing {
     is_sound = cut.cut_as == @lot.grade
     (cut.kind == :sound) == is_sound and any purchase in @purchases {
-      is_due_on(cut.cut_by, is_sound, sale.contract, purchase.cut_by, @losses)
+      is_due_on(
+        cut.cut_by,
+        is_sound,
+        sale.contract,
+        purchase.cut_by,
+        @losses,
+        sale.extended_to(@stand),
+      )
+    }
+  }
+}
+
+// Rule 9. Whatever the extensions say, no wood is due after its purchase. It's due before that only
+// if it's salvage, and has had at least its `salvage_days`.
+pub spec fn Account.is_due_within_bounds(self, sale: Sale) -> Bool {
+  every cut in @standing {
+    any purchase in @purchases {
+      cut.cut_by == purchase.cut_by
+        or (cut.cut_by < purchase.cut_by
+          and cut.kind == :salvage
+          and @losses.any(
+            loss => sale.contract.salvage_ends(loss.found) <= cut.cut_by.day_number()
+          ))
     }
   }
 }

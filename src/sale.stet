@@ -159,6 +159,15 @@ pub spec fn Sale.has_declined(self, lot: WoodName, stand: Str) -> Bool {
 // On `date`, the seller gave the buyer until `cut_by` to clear the stand's salvage.
 pub data Extension { stand: Text, date: Date, cut_by: Date }
 
+pub spec fn Sale.extensions_of(self, stand: Str) -> List<Extension> {
+  @extensions.filter(one => one.stand == stand)
+}
+
+// Of a stand's extensions, the one with the latest `cut_by` counts.
+pub spec fn Sale.extended_to(self, stand: Str) -> Date? {
+  @extensions_of(stand).map(one => one.cut_by).max()
+}
+
 pub Sale is Json
 
 // Reads a sale from JSON. An unknown field is refused, since a misspelled one could hide a survey.

@@ -19,14 +19,22 @@ proof fn standing_in_any_order(sale: Sale, history: LotHistory, lines: [Cut], so
 proof fn groups_list_standing(
   sale: Sale,
   history: LotHistory,
+  extended_to: Date?,
   groups: Map<Alike, List<Parcel>>,
   cuts: [Cut],
 ) {
   spec standing = history.ledger.standing
 
-  require every parcel in standing { groups.has(standing_key(parcel)) }
+  require every parcel in standing {
+    groups.has(standing_key(history.ledger, parcel, extended_to))
+  }
+
   require every key, group in groups {
-    group.size > 0 and identical(group, standing.filter(parcel => standing_key(parcel) == key))
+    group.size > 0
+      and identical(
+        group,
+        standing.filter(parcel => standing_key(history.ledger, parcel, extended_to) == key),
+      )
   }
 
   require cuts.size == groups.size
@@ -39,13 +47,23 @@ proof fn groups_list_standing(
       and cuts[at].volume.units == total(group.value)
   }
 
-  claim if sale.is_unambiguous() { lists_standing(sale, cuts, history) }
+  claim if sale.is_unambiguous() and extended_to == sale.extended_to(history.stand) {
+    lists_standing(sale, cuts, history)
+  }
 
   if not sale.is_unambiguous() { return }
-  sum_by_lines(standing, standing_key, groups, litres, cuts, _ => 1, cut => cut.volume.units)
   sum_by_lines(
     standing,
-    standing_key,
+    parcel => standing_key(history.ledger, parcel, extended_to),
+    groups,
+    litres,
+    cuts,
+    _ => 1,
+    cut => cut.volume.units,
+  )
+  sum_by_lines(
+    standing,
+    parcel => standing_key(history.ledger, parcel, extended_to),
     groups,
     litres,
     cuts,
@@ -56,7 +74,7 @@ proof fn groups_list_standing(
   prove every rank: Rank { listed_from(sale, cuts, rank) == total_from(standing, rank) } by {
     sum_by_lines(
       standing,
-      standing_key,
+      parcel => standing_key(history.ledger, parcel, extended_to),
       groups,
       litres,
       cuts,

@@ -52,7 +52,7 @@ spec fn LotHistory.stays_within_surveys(self, sale: Sale) -> Bool {
 
 spec fn LotHistory.has_right_deadline(self, sale: Sale, parcel: Parcel) -> Bool {
   bought = @ledger.purchases.get(parcel.purchase) else return false
-  is_due_on(parcel.due, parcel.rank == @ledger.rank, sale.contract, bought.cut_by, @losses)
+  is_due_on(parcel.due, parcel.rank == @ledger.rank, sale.contract, bought.cut_by, @losses, none)
 }
 
 spec fn Terms.fit(self, sale: Sale, stand: Str) -> Bool {
