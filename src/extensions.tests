@@ -1,7 +1,7 @@
-// The owner's cases of extended salvage deadlines, with their dates and amounts.
+// Extended salvage deadlines. The owner's cases have their own dates and amounts.
 import time { Date }
-import ./helpers { on, spruce_sale, spruce_stand, survey }
-import ./sale { Acceptance, Extension, Sale, Survey }
+import ./helpers { harvest, on, spruce_sale, spruce_stand, survey }
+import ./sale { Acceptance, Extension, Harvest, Sale, Survey }
 import ./timber { revise }
 import ./units { Volume }
 
@@ -122,4 +122,87 @@ test "accepted salvage is extended by its own stand, up to its acceptance's dead
   sale.extensions.push(extension(on(10, 8), on(15, 10), "Ridge"))
   expect deadlines(sale) == ["2026-08-31 North 120 open", "2026-09-30 Ridge 40 open"]
   expect revise(sale).price.revised == 37_200
+}
+
+// The losses after the first, which is the seller's 120 of B.
+fn later_losses(sale: Sale) -> List<Text> {
+  revise(sale).losses[1..].map(loss => {
+    "{loss.volume.to_int(:down)} {loss.from}>{loss.to} at {loss.value_lost} {loss.ground.name}"
+  })
+}
+
+// On this day, 40 of the 120 are found to be C.
+fn decayed(date: Date, extensions: [Extension]) -> Sale {
+  var sale = north(extensions)
+  sale.surveys.push(finds(date, [("B", 80), ("C", 40)]))
+  sale.as_of = max(sale.as_of, date)
+  sale
+}
+
+test "the seller bears decay up to the new day" {
+  sale = decayed(each(on(5, 8), on(31, 8)), [usual()])
+  expect later_losses(sale) == ["40 B>C at 40.00 before_risk_passed"]
+  expect deadlines(sale) == ["2026-08-31 North 120 open"]
+  expect revise(sale).price.reduction == 5_200
+
+  without = Sale { ..sale, extensions: [] }
+  expect later_losses(without) == ["40 B>C at 40.00 missed_deadline"]
+  expect revise(without).price.reduction == 3_600
+}
+
+test "the buyer bears decay after the new day" {
+  sale = decayed(on(1, 9), [usual()])
+  expect later_losses(sale) == ["40 B>C at 40.00 missed_deadline"]
+  expect revise(sale).price.reduction == 3_600
+}
+
+test "damage that is found later is extended too, unless it has longer anyway" {
+  var sale = north([usual()])
+  sale.surveys.append([finds(on(15, 7), [("B", 150)]), finds(on(10, 8), [("B", 170)])])
+  expect cutting_list(sale)[..2]
+    == ["2026-08-31 North salvage 150 B", "2026-09-09 North salvage 20 B"]
+  expect deadlines(sale) == ["2026-08-31 North 150 open", "2026-09-09 North 20 open"]
+  expect revise(sale).losses.all(loss => loss.borne_by == :seller)
+  expect revise(sale).price.reduction == 5_100
+}
+
+test "an extension doesn't excuse decay after the stand's own deadline" {
+  var sale = decayed(on(5, 8), [usual()])
+  sale.contract.stands[0].cut_by = on(4, 8)
+  expect later_losses(sale) == ["40 B>C at 40.00 missed_deadline"]
+}
+
+test "an extension doesn't hand the seller decay that was found while the wood was overdue" {
+  sale = decayed(on(5, 8), [extension(each(on(5, 8), on(10, 8)), on(31, 8))])
+  expect later_losses(sale) == ["40 B>C at 40.00 missed_deadline"]
+  expect revise(sale).price.reduction == 3_600
+  expect deadlines(sale) == ["2026-08-31 North 120 open"]
+}
+
+test "after a late extension, the buyer bears what the next survey finds, and no more" {
+  var sale = decayed(on(5, 8), [extension(each(on(11, 7), on(5, 8)), on(31, 8))])
+  sale.surveys.push(finds(on(6, 8), [("B", 70), ("C", 50)]))
+  expect later_losses(sale)
+    == ["40 B>C at 40.00 missed_deadline", "10 B>C at 40.00 before_risk_passed"]
+}
+
+test "an extension is in time on the day that the wood is due" {
+  expect later_losses(decayed(on(5, 8), [extension(on(10, 7), on(31, 8))]))
+    == ["40 B>C at 40.00 before_risk_passed"]
+
+  first = extension(on(1, 7), on(20, 7))
+  expect later_losses(decayed(on(5, 8), [extension(on(20, 7), on(31, 8)), first]))
+    == ["40 B>C at 40.00 before_risk_passed"]
+  expect later_losses(decayed(on(5, 8), [extension(on(21, 7), on(31, 8)), first]))
+    == ["40 B>C at 40.00 missed_deadline"]
+}
+
+test "wood is cut in time under an extension, but one that comes afterwards changes nothing" {
+  var sale = north([usual()])
+  sale.harvests = [Harvest { ..harvest(0, 120, "B"), date: on(20, 7) }]
+  sale.surveys.push(finds(on(5, 8), [("B", 50)]))
+  expect later_losses(sale) == ["50 A>B at 30.00 before_risk_passed"]
+
+  sale.extensions[0].date = on(25, 7)
+  expect later_losses(sale) == ["50 A>B at 30.00 missed_deadline"]
 }

@@ -14,7 +14,7 @@ import ./proofs/lists { lines_of_one }
 import ./purchases { Holding, Purchase, Site, holdings_in, value_bought }
 import ./risk { Ground, Party, Timing }
 import ./rules
-import ./sale { Contract, Harvest, LotName, Sale, Survey, last_date, recorded_on }
+import ./sale { Contract, Extension, Harvest, LotName, Sale, Survey, last_date, recorded_on }
 import ./tally { Amount }
 import ./units { CubicMetres, Price, Rank }
 
@@ -167,17 +167,19 @@ pub spec fn are_distinct(lots: [LotHistory]) -> Bool {
   lots.all_distinct(history => (history.stand, history.lot.species, history.lot.grade))
 }
 
-// In some lot of the stand, wood was overdue that morning, or had been cut overdue with no survey
-// since.
+// In some lot of the stand, wood was overdue that morning, or on an earlier one with no survey
+// since. It may have been cut in between, or been given more time.
 pub spec fn was_late(sale: Sale, lots: [LotHistory], stand: Str, day: Date) -> Bool {
-  any history in lots {
-    history.stand == stand and (history.ledger.was_overdue(day) or history.awaits_survey(sale, day))
+  any since: Date {
+    since <= day
+      and had_overdue(sale, lots, stand, since)
+      and not sale.was_surveyed(stand, since, day)
   }
 }
 
-spec fn LotHistory.awaits_survey(self, sale: Sale, day: Date) -> Bool {
-  any cut in @ledger.felled {
-    cut.parcel.due < cut.date < day and not sale.was_surveyed(@stand, cut.date, day)
+pub spec fn had_overdue(sale: Sale, lots: [LotHistory], stand: Str, day: Date) -> Bool {
+  any history in lots {
+    history.stand == stand and history.ledger.was_overdue(day, sale.is_extended(stand, day))
   }
 }
 
@@ -199,9 +201,16 @@ data Terms { timing: Timing, ground: Ground, salvage_by: Date } where timing.fou
 data Extent { rank: Rank, volume: CubicMetres }
 
 // Takes a valid sale, and the records of this stand alone. Returns a history for each of its lots.
-pub fn replay(sale: Sale, site: Site, surveys: [Survey], harvests: [Harvest]) -> List<LotHistory> {
+pub fn replay(
+  sale: Sale,
+  site: Site,
+  surveys: [Survey],
+  harvests: [Harvest],
+  extensions: [Extension],
+) -> List<LotHistory> {
   proved require sale.is_unambiguous() and surveys.all(survey => survey.looks_back())
   proved require surveys == sale.surveys_of(site.name) and harvests == sale.harvests_in(site.name)
+  proved require extensions == sale.extensions_of(site.name)
   claim if succeeds { are_complete(result, sale, site) }
 
   claim if succeeds { blame_delays(sale, result) }
@@ -215,9 +224,11 @@ pub fn replay(sale: Sale, site: Site, surveys: [Survey], harvests: [Harvest]) ->
   infestation = Infestation.of(without_old_attacks(surveys, sale.contract.signed))
   surveys_on = surveys.group_by(survey => survey.date)
   harvests_on = harvests.group_by(harvest => harvest.date)
+  extensions_on = extensions.group_by(one => one.date)
   accepted = site.holdings.flat_map(holding => holding.purchases.filter_map(one => one.accepted))
   spec acceptance_days = accepted
-  days = each_once_in_order(surveys_on.keys() + harvests_on.keys() + accepted)
+  days =
+    each_once_in_order(surveys_on.keys() + harvests_on.keys() + extensions_on.keys() + accepted)
   prove every holding in site.holdings {
     every bought in holding.purchases {
       if bought.accepted is some(day) { days.has(day) }
@@ -230,8 +241,9 @@ pub fn replay(sale: Sale, site: Site, surveys: [Survey], harvests: [Harvest]) ->
   proof correction.groups_are_records(days, surveys_on, harvests_on, sale, site.name)
   findings = correction.findings(sale, site, days, surveys_on, harvests_on)
 
-  // A missed deadline outlasts its wood, until a survey has seen what spread from that.
-  var missed: Date? = none
+  // A missed deadline outlasts its wood and any later extension, until a survey has seen what
+  // spread.
+  var missed: Date? = none, extended_to: Date? = none
   for done, day in days {
     invariant have_replayed(lots, sale, site, days[..done])
     invariant every history in lots { history.stays_within_latest(sale, days[..done]) }
@@ -241,8 +253,8 @@ pub fn replay(sale: Sale, site: Site, surveys: [Survey], harvests: [Harvest]) ->
     visits = surveys_on.get(day) else []
     loads = harvests_on.get(day) else []
     prove loads == sale.harvests_in(site.name).filter(harvest => harvest.date == day)
-    deadline = missed else earliest_deadline(lots)
-    proof late_this_morning(sale, site, lots, day, missed, deadline)
+    deadline = missed else earliest_deadline(lots, extended_to)
+    proof late_this_morning(sale, site, lots, day, extended_to, missed, deadline)
     missed = if deadline < day and visits.is_empty() { deadline } else { none }
     proof keeps_whole_days(sale, site.name, day, visits)
     terms = if infestation is some(attack) and attack.began <= day {
@@ -258,6 +270,12 @@ pub fn replay(sale: Sale, site: Site, surveys: [Survey], harvests: [Harvest]) ->
     proof one_more_day(sale, site, morning, lots, days[..done], day, terms)
     prove lots.is_empty() or was_late(sale, lots, site.name, day) == (deadline < day)
     proof day_stays_within_latest(sale, site, morning, lots, days[..done], day, terms)
+
+    // An extension comes last in its day, so it can't undo a deadline that was missed that morning.
+    for one in extensions_on.get(day) else [] {
+      extended_to = max(one.cut_by, extended_to else one.cut_by)
+    }
+
     prove if done + 1 < days.size {
       is_still_missed(missed, sale, site.name, lots, days[done + 1])
     } by {
@@ -363,13 +381,14 @@ pub fn all_losses(lots: [LotHistory]) -> List<Loss> {
 }
 
 // Only wood that is standing counts, since a purchase that was cut in time has met its deadline.
-fn earliest_deadline(lots: [LotHistory]) -> Date {
-  claim is_earliest_deadline(result, lots)
+fn earliest_deadline(lots: [LotHistory], extended_to: Date?) -> Date {
+  claim is_earliest_deadline(result, lots, extended_to)
 
   var earliest = last_date
   for lot in lots {
     for parcel in lot.ledger.standing {
-      if parcel.due < earliest { earliest = parcel.due }
+      due = lot.ledger.due_with(parcel, extended_to)
+      if due < earliest { earliest = due }
     }
   }
 

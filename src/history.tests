@@ -6,7 +6,7 @@ fn lots_of(sale: Sale) -> List<LotHistory> {
   validation.validate(sale)
   stand = purchases.contracted_site(sale.contract.stands[0])
   surveys = sale.surveys.filter(record => record.stand == stand.name)
-  replay(sale, stand, surveys, sale.harvests.filter(record => record.stand == stand.name))
+  replay(sale, stand, surveys, sale.harvests.filter(record => record.stand == stand.name), [])
 }
 
 fn losses(sale: Sale) -> List<Text> {

@@ -135,16 +135,34 @@ pub spec fn is_fair(parcel: Parcel, sound: Rank, purchases: [Purchase]) -> Bool 
     and if parcel.rank == sound { parcel.price == bought.price and parcel.due == bought.cut_by }
 }
 
+// While an extension runs, wood is only overdue after its purchase's `cut_by`.
+pub spec fn is_overdue(
+  parcel: Parcel,
+  purchases: [Purchase],
+  day: Date,
+  is_extended: Bool,
+) -> Bool {
+  if is_extended {
+    purchases.get(parcel.purchase) is some(bought) and bought.cut_by < day
+  } else {
+    parcel.due < day
+  }
+}
+
 // That morning, wood was standing past its deadline.
-pub spec fn Ledger.was_overdue(self, day: Date) -> Bool {
-  @standing.any(parcel => parcel.due < day)
-    or @felled.any(cut => cut.parcel.due < day and day <= cut.date)
+pub spec fn Ledger.was_overdue(self, day: Date, is_extended: Bool) -> Bool {
+  @standing.any(parcel => is_overdue(parcel, @purchases, day, is_extended))
+    or @felled.any(cut => is_overdue(cut.parcel, @purchases, day, is_extended) and day <= cut.date)
 }
 
 // What is recorded on one day doesn't change whether the buyer had been late up to then.
 pub spec fn Ledger.has_same_delays(self, before: Ledger, today: Date) -> Bool {
   every day: Date {
-    if day <= today { @was_overdue(day) == before.was_overdue(day) }
+    every is_extended: Bool {
+      if day <= today {
+        @was_overdue(day, is_extended) == before.was_overdue(day, is_extended)
+      }
+    }
   }
 }
 

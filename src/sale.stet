@@ -168,6 +168,11 @@ pub spec fn Sale.extended_to(self, stand: Str) -> Date? {
   @extensions_of(stand).map(one => one.cut_by).max()
 }
 
+// That morning, an extension had been agreed for the stand, and hadn't run out.
+pub spec fn Sale.is_extended(self, stand: Str, day: Date) -> Bool {
+  @extensions_of(stand).any(one => one.date < day <= one.cut_by)
+}
+
 pub Sale is Json
 
 // Reads a sale from JSON. An unknown field is refused, since a misspelled one could hide a survey.

@@ -144,12 +144,18 @@ fn replay_all(sale: Sale, sites: [Site]) -> List<LotHistory> {
 
   surveys = sale.surveys.group_by(survey => survey.stand)
   harvests = sale.harvests.group_by(harvest => harvest.stand)
+  extensions = sale.extensions.group_by(one => one.stand)
   var lots = List<LotHistory>()
   for at, site in sites {
     invariant are_histories_of(lots, sale, sites[..at])
 
-    more =
-      history.replay(sale, site, surveys.get(site.name) else [], harvests.get(site.name) else [])
+    more = history.replay(
+      sale,
+      site,
+      surveys.get(site.name) else [],
+      harvests.get(site.name) else [],
+      extensions.get(site.name) else [],
+    )
     proof history.one_more_stand(sale, sites[..at], lots, site, more)
     lots.append(more)
   }

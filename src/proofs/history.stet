@@ -61,10 +61,10 @@ spec fn Terms.fit(self, sale: Sale, stand: Str) -> Bool {
       == min(sale.contract.salvage_ends(@timing.found), last_date.day_number())
 }
 
-// Terms that blame no delay aren't given to a lot with overdue wood.
+// Terms that blame no delay aren't given to a lot with wood that is overdue even if it's extended.
 spec fn LotHistory.may_take(self, terms: Terms?) -> Bool {
   if terms is some(today) {
-    today.ground == :missed_deadline or not @ledger.was_overdue(today.timing.found)
+    today.ground == :missed_deadline or not @ledger.was_overdue(today.timing.found, true)
   }
 }
 
@@ -274,13 +274,18 @@ spec fn are_judged_on(terms: Terms?, losses: [Loss], before: [Loss]) -> Bool {
   }
 }
 
-spec fn is_earliest_deadline(day: Date, lots: [LotHistory]) -> Bool {
-  lots.all(lot => lot.ledger.standing.all(parcel => day <= parcel.due))
-    and (day == last_date or lots.any(lot => lot.ledger.standing.any(parcel => day == parcel.due)))
+spec fn is_earliest_deadline(day: Date, lots: [LotHistory], extended_to: Date?) -> Bool {
+  lots.all(
+    lot => lot.ledger.standing.all(parcel => day <= lot.ledger.due_with(parcel, extended_to))
+  )
+    and (day == last_date
+      or lots.any(
+        lot => lot.ledger.standing.any(parcel => day == lot.ledger.due_with(parcel, extended_to))
+      ))
 }
 
-// The buyer is late that morning if there is a missed deadline, and otherwise isn't late for any
-// wood that has been cut.
+// The buyer is late that morning if there is a missed deadline, and otherwise is late only for
+// wood that is overdue then.
 spec fn is_still_missed(
   missed: Date?,
   sale: Sale,
@@ -291,7 +296,7 @@ spec fn is_still_missed(
   if missed is some(deadline) {
     deadline < day and (lots.is_empty() or was_late(sale, lots, stand, day))
   } else {
-    lots.all(history => not history.awaits_survey(sale, day))
+    had_overdue(sale, lots, stand, day) or not was_late(sale, lots, stand, day)
   }
 }
 
@@ -302,11 +307,13 @@ proof fn late_this_morning(
   site: Site,
   lots: [LotHistory],
   day: Date,
+  extended_to: Date?,
   missed: Date?,
   deadline: Date,
 ) {
   require follow_stand(lots, sale, site) and is_still_missed(missed, sale, site.name, lots, day)
-  require missed == deadline or (missed is none and is_earliest_deadline(deadline, lots))
+  require missed == deadline
+    or (missed is none and is_earliest_deadline(deadline, lots, extended_to))
   require every history in lots { history.ledger.felled.all(cut => cut.date < day) }
   claim lots.is_empty() or was_late(sale, lots, site.name, day) == (deadline < day)
 }
