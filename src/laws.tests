@@ -1,12 +1,14 @@
 // Tries rules that need no model on generated sales. Most of them compare two revisions.
 import random { Rng }
+import time { Date }
 import unicode
 import ./cutting { Cut }
 import ./helpers { day, spruce_stand }
 import ./problem { Problem }
-import ./sale { Acceptance, Contract, Damage, Harvest, Lot, Sale, SoldStand, Survey }
+import ./sale { Acceptance, Contract, Damage, Extension, Harvest, Lot, Sale, SoldStand, Survey }
 import ./substitutes { Offer }
 import ./timber { Revision, revise }
+import ./units { CubicMetres }
 import ./worlds { Count, Drawn, last_day, last_deadline }
 
 fn revised(sale: Sale) -> Revision? {
@@ -23,6 +25,7 @@ test "the order of the records doesn't matter, and nor does a second copy of eac
     harvests: sale.harvests.reversed(),
     acceptances: sale.acceptances.reversed(),
     declines: sale.declines.reversed() + sale.declines,
+    extensions: sale.extensions.reversed() + sale.extensions,
   }
 
   expect revised(shuffled) == revised(sale)
@@ -191,6 +194,7 @@ test "a stand is revised as it would be if it had been sold alone" (drawn: Drawn
       declines: [],
       surveys: sale.surveys.filter(survey => survey.stand == stand.name),
       harvests: sale.harvests.filter(harvest => harvest.stand == stand.name),
+      extensions: sale.extensions.filter(one => one.stand == stand.name),
     })
 
     expect alone.losses == together.losses.filter(loss => loss.stand == stand.name)
@@ -278,6 +282,65 @@ test "a buyer who is on time pays no more than salvage for an attack from before
   for cut in after.cutting_list.filter(cut => stands.has(cut.stand)) {
     expect cut.price <= (sale.salvage_price(cut.species, "D") else 0)
   }
+}
+
+// The volume of a lot that is listed at this grade, and due by this day.
+fn due_by(revision: Revision, like: Cut, date: Date) -> CubicMetres {
+  name = (like.stand, like.kind, like.species, like.grade, like.cut_as)
+  revision.cutting_list
+    .filter(cut => (cut.stand, cut.kind, cut.species, cut.grade, cut.cut_as) == name)
+    .sum(cut => if cut.cut_by <= date { cut.volume } else { 0 })
+}
+
+test "one more extension makes nothing due sooner, and only moves its own stand's salvage" (
+  drawn: Drawn,
+) {
+  sale = drawn.world().sale()
+  last = sale.extensions.last() else return
+  after = revised(sale) else return
+  before = revise(Sale { ..sale, extensions: sale.extensions[..sale.extensions.size - 1] })
+  limits = sale.contract.stands.filter(stand => stand.name == last.stand).map(stand => stand.cut_by)
+    + sale.acceptances.filter(one => one.stand == last.stand).map(one => one.cut_by)
+
+  for cut in after.cutting_list.filter(cut => cut.kind != :substitute) {
+    if cut.kind == :salvage and cut.stand == last.stand {
+      expect due_by(after, cut, cut.cut_by) <= due_by(before, cut, cut.cut_by)
+      expect limits.any(limit => cut.cut_by <= limit)
+    } else {
+      expect before.cutting_list.has(cut)
+    }
+  }
+
+  expect after.price.reduction >= before.price.reduction
+}
+
+test "an extension moves no loss that was found by the day it was agreed" (drawn: Drawn) {
+  sale = drawn.world().sale()
+  revision = revised(sale) else return
+  for one in sale.extensions {
+    earlier = sale.extensions.filter(other => other.date < one.date)
+    expect revise(Sale { ..sale, extensions: earlier }).losses
+        .filter(loss => loss.found <= one.date)
+      == revision.losses.filter(loss => loss.found <= one.date)
+  }
+}
+
+test "a late buyer gains nothing by getting an extension before the next survey" (
+  drawn: Drawn,
+  wait: Count,
+) {
+  var sale = Sale { ..drawn.world().sale(), as_of: day(300) }
+  for edit stand in sale.contract.stands { stand.cut_by = day(300) }
+  for edit one in sale.acceptances { one.cut_by = day(300) }
+  before = revised(sale) else return
+  late = before.salvage_deadlines.map(due => due.stand)
+  sale.extensions.append(late.map(stand => Extension { stand, date: day(100), cut_by: day(300) }))
+  left = before.cutting_list.filter(cut => late.has(cut.stand))
+  sale.surveys.append(ruin(left, 100 + 60 * wait))
+
+  after = revise(sale)
+  expect after.salvage_deadlines.all(due => not due.is_overdue)
+  expect after.price == before.price and after.shortfalls == before.shortfalls
 }
 
 // Draws one of the characters that have a Unicode property.

@@ -21,7 +21,9 @@ data Log {
   worth: Price,
   price: Price,
   due: Date,
-  hit: Int = 99,  // The day that it was first found damaged.
+  cut_by: Date,                // That of its stand or its acceptance.
+  reprieved: List<Date> = [],  // The days on which it was overdue, and an extension was agreed.
+  hit: Int = 99,               // The day that it was first found damaged.
   cut: Date? = none,
   is_owed: Bool = false,
 }
@@ -69,8 +71,9 @@ fn Model.precedence(self, log: Log) -> List<Int> {
   [one.cut_by.day_number(), one.date.day_number(), place, -one.volume.units]
 }
 
-// The log is overdue, or was when it was cut and the stand hasn't been surveyed since.
+// The log is overdue, or was when it was cut or extended and the stand hasn't been surveyed since.
 fn Log.makes_late(self, date: Date, surveys: [Survey]) -> Bool {
+  if @reprieved.any(then => not surveys.any(survey => then <= survey.date < date)) { return true }
   cut = @cut else return @due < date
   @due < cut and not surveys.any(survey => cut <= survey.date < date)
 }
@@ -216,6 +219,19 @@ fn Model.harvest(edit self, stand: Str, lot: Lot, today: Today) {
   }
 }
 
+// In the evening, the stand's salvage gets the time that has been allowed so far.
+fn Model.extend(edit self, stand: Str, date: Date) {
+  agreed = @sale.extensions.filter(one => one.stand == stand and one.date <= date)
+  for edit log in @logs {
+    if log.stand != stand or log.cut is not none or log.hit > last_day { continue }
+    for one in agreed {
+      if one.date == date and log.due < date { log.reprieved.push(date) }
+      if log.due < one.cut_by { log.due = one.cut_by }
+      if log.due > log.cut_by { log.due = log.cut_by }
+    }
+  }
+}
+
 fn Model.spares(self) -> List<Spare> {
   var spares = List<Spare>()
   for stand in @sale.register {
@@ -295,6 +311,7 @@ fn Model.follow_accepted(edit self, stand: Str) {
         worth: one.price,
         price: one.price,
         due: one.cut_by,
+        cut_by: one.cut_by,
       })
     }
 
@@ -303,6 +320,8 @@ fn Model.follow_accepted(edit self, stand: Str) {
       @survey(stand, lot, today)
       @harvest(stand, lot, today)
     }
+
+    @extend(stand, day(number))
   }
 }
 
@@ -317,6 +336,7 @@ fn Model.of(sale: Sale, log_size: Volume) -> Model {
         worth: lot.price,
         price: lot.price,
         due: stand.cut_by,
+        cut_by: stand.cut_by,
       })
     }
 
@@ -326,6 +346,8 @@ fn Model.of(sale: Sale, log_size: Volume) -> Model {
         model.survey(stand.name, lot, today)
         model.harvest(stand.name, lot, today)
       }
+
+      model.extend(stand.name, day(number))
     }
   }
 

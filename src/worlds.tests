@@ -4,7 +4,7 @@ import random { Rng }
 import ./helpers { day }
 import ./risk { Clause, Ground }
 import ./sale { Contract, Damage, Harvest, Lot, Sale, SalvagePrice, SoldStand, Stand, Status }
-import ./sale { Acceptance, Decline, Stock, Survey }
+import ./sale { Acceptance, Decline, Extension, Stock, Survey }
 import ./timber { revise }
 import ./units { Price, Volume }
 
@@ -35,10 +35,11 @@ pub data World {
   salvage_prices: [[Price; 3]; 2],  // Sorted for the sale, but not always below the agreed price.
   plots: List<Plot>,
   reserves: List<Reserve>,
-} where 1 <= plots.size <= 3 and reserves.size <= 4
+  reprieves: List<Reprieve> = [],
+} where 1 <= plots.size <= 3 and reserves.size <= 4 and reprieves.size <= 8
 
 // What a test takes as its input.
-pub type Drawn = quiet(World) | busy(u64) | salvaged(u64) | amended(u64)
+pub type Drawn = quiet(World) | busy(u64) | salvaged(u64) | amended(u64) | extended(u64)
 
 pub fn Drawn.world(self) -> World {
   match self {
@@ -46,6 +47,7 @@ pub fn Drawn.world(self) -> World {
     :busy(seed) => World.busy(seed)
     :salvaged(seed) => World.salvaged(seed)
     :amended(seed) => World.amended(seed)
+    :extended(seed) => World.extended(seed)
   }
 }
 
@@ -72,6 +74,9 @@ data Take { pick: Pick, is_best: Bool, on: Day, days_to_cut: Day, logs: Int } wh
 
 // A contracted lot. Its plot is the last one, if the world has fewer.
 data Pick { plot: Int, lot: Int } where 0 <= plot < 3 and 0 <= lot < 3
+
+// An extension. `stand` counts round the stands that the buyer has wood in.
+data Reprieve { stand: Int, on: Day, days_to_cut: Day } where 0 <= stand < 12
 
 type Health = never_surveyed | clean | attacked | damaged
 
@@ -111,7 +116,19 @@ pub fn World.sale(self) -> Sale {
   }
 
   for at, reserve in @reserves { @register(edit sale, reserve_names[at], reserve) }
+
+  stocked = sale.contract.stands.filter(stand => stand.lots.any(lot => lot.volume > 0))
+  bought = Set.of(stocked.map(stand => stand.name) + sale.acceptances.map(one => one.stand)).keys()
+  if not bought.is_empty() {
+    sale.extensions = @reprieves.map(one => one.extension(bought))
+  }
+
   sale
+}
+
+fn Reprieve.extension(self, stands: [Text]) -> Extension {
+  on = max(@on, signed)
+  Extension { stand: stands[@stand % stands.size], date: day(on), cut_by: day(on + @days_to_cut) }
 }
 
 fn World.register(self, edit sale: Sale, name: Str, reserve: Reserve) {
@@ -321,6 +338,18 @@ fn World.amended(seed: u64) -> World {
   world
 }
 
+// These have extensions too, most of them early enough to be in time.
+fn World.extended(seed: u64) -> World {
+  var rng = random.new(~seed), world = World.amended(seed)
+  world.reprieves = List.filled_by(rng.between(2, 8), _ => Reprieve {
+    stand: rng.below(12),
+    on: min(any_day(edit rng), any_day(edit rng)),
+    days_to_cut: any_day(edit rng),
+  })
+
+  world
+}
+
 // A quarter of these are clean, and a few are of another lot.
 fn light_visit(edit rng: Rng) -> Visit {
   var visit = Visit { on: any_day(edit rng), backdated: none, found: [none, none, none] }
@@ -416,4 +445,17 @@ test "amended worlds have every kind of loss in accepted wood, and surpluses bes
 
   expect revisions.count(one => not one.surpluses.is_empty() and not one.substitutes.is_empty())
     >= 20
+}
+
+test "extended worlds have extensions that move a loss, and ones that come too late to" {
+  var moved = 0, too_late = 0
+  for seed in 0..200 {
+    sale = World.extended(u64(seed)).sale()
+    revision = revise(sale) catch _ { continue }
+    early = sale.extensions.map(one => Extension { ..one, date: day(signed) })
+    if revise(Sale { ..sale, extensions: [] }).losses != revision.losses { moved += 1 }
+    if revise(Sale { ..sale, extensions: early }).losses != revision.losses { too_late += 1 }
+  }
+
+  expect moved >= 20 and too_late >= 20
 }
