@@ -43,6 +43,7 @@ cubic metre, with two decimals and up to ten million.
 | `surveys` | **All** the damaged wood that is **still standing** in a lot that morning, not just what's new. `infested_since` is the team's estimate of when the attack began. |
 | `harvests` | Wood that was cut. Give damaged wood its `cut_as` grade, or it counts as sound. |
 | `acceptances`, `declines` | The buyer's answers to earlier offers, as [below](#accepted-and-declined-substitutes). |
+| `extensions` | More time for a stand's salvage, as [below](#more-time-for-salvage). |
 
 In a survey or a harvest, `grade` names the lot, so it stays the contracted grade however far the wood
 has decayed. The new losses of a survey's day date from its `infested_since`, so repeat that date only
@@ -98,6 +99,26 @@ of that is standing. Damage to its unsold trees can't be given a volume, so ente
 
 `agreed` stays the signed contract's price, and `accepted` is the acceptances at their prices.
 `revised` is `agreed` + `accepted` - `reduction` + `substitutes`, and `change` is from `agreed`.
+
+## More time for salvage
+When the seller allows longer for a stand's salvage, record the `date` on which that was agreed and the
+new `cut_by`. In the example, North's salvage would otherwise be due on 10 July:
+
+```json
+"extensions": [{"stand": "North", "date": "2026-07-01", "cut_by": "2026-09-15"}],
+```
+
+The stand's salvage, contracted or accepted, is then due on that day if it would otherwise be due
+earlier, and so is damage that is found later. Of several extensions, the latest `cut_by` counts.
+Salvage is never due after the `cut_by` of its contracted stand or its acceptance. Sound wood, offers
+and other stands keep their deadlines.
+
+An extension that is agreed after a deadline was missed gives the wood its new day, but doesn't undo
+the delay. The stand's losses stay the buyer's up to and including the day of its first survey on or
+after the day of the agreement. **So survey the stand on the day of a late extension.**
+
+An extension is refused if its stand has neither contracted nor accepted wood, if it's dated before the
+signing or after the revision, or if its `cut_by` is before its date.
 
 ## What is proved, and what is tested
 These are proved of every revision that `timber.revise` returns. The numbers are those of the rules

@@ -55,6 +55,25 @@ test "acceptances and declines are read from the sale" with scenarios {
   })
 }
 
+// This is the record in README.md.
+const extension: Str =
+  `"extensions": [{"stand": "North", "date": "2026-07-01", "cut_by": "2026-09-15"}],`
+
+test "extensions are read from the sale" with scenarios {
+  with_tool(() => {
+    extended = example.replace(`"surveys"`, extension + `"surveys"`)
+    printed = run_command("", input: extended).stdout
+    expect printed.contains("2026-09-15  North  40.000  open\n") and not printed.contains("missed")
+    expect run_command(
+      "",
+      input: extended.replace(`"North", "date": "2026-07-01"`, `"Ridge", "date": "2026-07-01"`),
+    )
+      == refused(
+        "extension for Ridge on 2026-07-01 to 2026-09-15: the stand has neither contracted nor accepted wood"
+      )
+  })
+}
+
 test "a sale that is refused says where and why" with scenarios {
   with_tool(() => {
     expect run_command("", input: example.replace("2026-06-24", "2062-06-24"))

@@ -102,3 +102,17 @@ for stand in sale["register"]:
 sale["acceptances"] = [accept(f"r{n}", "s0", 10**6) for n in range(3)]
 run = run_on(sale)
 assert json.loads(run.stdout)["surpluses"][0]["volume"] == 3 * 10**6, run.stderr
+
+
+def extend(stand, on, days):
+    return {"stand": stand, "date": day(on), "cut_by": day(on + days)}
+
+
+# Salvage is due on the day it's found, but each day's extension keeps the buyer in time for the next.
+for stands, surveys in [(5000, 20), (1, 5000)]:
+    sale = sale_of(stands=stands, volume=10000, price=100, surveys=surveys, register=0)
+    sale["contract"]["salvage_days"] = 0
+    sale["extensions"] = [extend(f"s{n}", on, 1) for n in range(stands) for on in range(surveys)]
+    run = run_on(sale)
+    assert price_of(run)["change"] == stands * surveys * -40, run.stdout
+    assert [due["cut_by"] for due in json.loads(run.stdout)["salvage_deadlines"]] == [day(surveys)] * stands
