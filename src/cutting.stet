@@ -3,8 +3,7 @@ import json { Json }
 import time { Date }
 import ./history { LotHistory, are_distinct }
 import ./ledger {
-  Felled, Ledger, Parcel, felled_from, felled_on, total, total_felled, total_from, value,
-  value_felled,
+  Felled, Parcel, felled_from, felled_on, total, total_felled, total_from, value, value_felled,
 }
 import ./proofs/lists { lines_of_one, sum_by_lines }
 import ./rules
@@ -75,7 +74,7 @@ pub spec fn lists_standing(sale: Sale, cuts: [Cut], history: LotHistory) -> Bool
     })
     and every cut in cuts {
       any parcel in history.ledger.standing {
-        cut.cut_by == history.ledger.due_with(parcel, sale.extended_to(history.stand))
+        cut.cut_by == parcel.due_with(sale.extended_to(history.stand))
           and cut.price == parcel.price
           and sale.grades.get(parcel.rank) == cut.cut_as
           and (cut.kind == :sound) == (parcel.rank == history.ledger.rank)
@@ -200,8 +199,7 @@ fn left_to_cut(sale: Sale, history: LotHistory, extended_to: Date?) -> List<Cut>
     lists_standing(sale, result, history)
   }
 
-  alike =
-    history.ledger.standing.group_by(parcel => standing_key(history.ledger, parcel, extended_to))
+  alike = history.ledger.standing.group_by(parcel => standing_key(parcel, extended_to))
   cuts = alike.map(((cut_by, rank, price), parcels) => Cut {
     cut_by,
     stand: history.stand,
@@ -220,8 +218,8 @@ fn left_to_cut(sale: Sale, history: LotHistory, extended_to: Date?) -> List<Cut>
 // Wood of one lot shares a line if it has the same day, grade and price.
 type Alike = (Date, Rank, Price)
 
-fn standing_key(ledger: Ledger, parcel: Parcel, extended_to: Date?) -> Alike {
-  (ledger.due_with(parcel, extended_to), parcel.rank, parcel.price)
+fn standing_key(parcel: Parcel, extended_to: Date?) -> Alike {
+  (parcel.due_with(extended_to), parcel.rank, parcel.price)
 }
 
 fn felled_key(cut: Felled) -> Alike { (cut.date, cut.parcel.rank, cut.parcel.price) }

@@ -387,7 +387,7 @@ fn earliest_deadline(lots: [LotHistory], extended_to: Date?) -> Date {
   var earliest = last_date
   for lot in lots {
     for parcel in lot.ledger.standing {
-      due = lot.ledger.due_with(parcel, extended_to)
+      due = parcel.due_with(extended_to)
       if due < earliest { earliest = due }
     }
   }

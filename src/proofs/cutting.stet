@@ -25,16 +25,11 @@ proof fn groups_list_standing(
 ) {
   spec standing = history.ledger.standing
 
-  require every parcel in standing {
-    groups.has(standing_key(history.ledger, parcel, extended_to))
-  }
+  require every parcel in standing { groups.has(standing_key(parcel, extended_to)) }
 
   require every key, group in groups {
     group.size > 0
-      and identical(
-        group,
-        standing.filter(parcel => standing_key(history.ledger, parcel, extended_to) == key),
-      )
+      and identical(group, standing.filter(parcel => standing_key(parcel, extended_to) == key))
   }
 
   require cuts.size == groups.size
@@ -54,7 +49,7 @@ proof fn groups_list_standing(
   if not sale.is_unambiguous() { return }
   sum_by_lines(
     standing,
-    parcel => standing_key(history.ledger, parcel, extended_to),
+    parcel => standing_key(parcel, extended_to),
     groups,
     litres,
     cuts,
@@ -63,7 +58,7 @@ proof fn groups_list_standing(
   )
   sum_by_lines(
     standing,
-    parcel => standing_key(history.ledger, parcel, extended_to),
+    parcel => standing_key(parcel, extended_to),
     groups,
     litres,
     cuts,
@@ -74,7 +69,7 @@ proof fn groups_list_standing(
   prove every rank: Rank { listed_from(sale, cuts, rank) == total_from(standing, rank) } by {
     sum_by_lines(
       standing,
-      parcel => standing_key(history.ledger, parcel, extended_to),
+      parcel => standing_key(parcel, extended_to),
       groups,
       litres,
       cuts,

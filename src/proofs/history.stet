@@ -275,13 +275,9 @@ spec fn are_judged_on(terms: Terms?, losses: [Loss], before: [Loss]) -> Bool {
 }
 
 spec fn is_earliest_deadline(day: Date, lots: [LotHistory], extended_to: Date?) -> Bool {
-  lots.all(
-    lot => lot.ledger.standing.all(parcel => day <= lot.ledger.due_with(parcel, extended_to))
-  )
+  lots.all(lot => lot.ledger.standing.all(parcel => day <= parcel.due_with(extended_to)))
     and (day == last_date
-      or lots.any(
-        lot => lot.ledger.standing.any(parcel => day == lot.ledger.due_with(parcel, extended_to))
-      ))
+      or lots.any(lot => lot.ledger.standing.any(parcel => day == parcel.due_with(extended_to))))
 }
 
 // The buyer is late that morning if there is a missed deadline, and otherwise is late only for
