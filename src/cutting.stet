@@ -115,8 +115,8 @@ pub fn cutting_list(sale: Sale, lots: [LotHistory], offers: [Offer]) -> List<Cut
   claim rules.lists_each_offer_once(result, offers)
   claim rules.are_in_order(result.map(cut => cut.cut_by))
 
-  extended = latest_extensions(sale)
-  standing = lots.flat_map(history => left_to_cut(sale, history, extended.get(history.stand)))
+  standing = all_left_to_cut(sale, lots)
+  spec own = standing
   cuts = standing + offers.map(substitute_cut)
   spec unsorted = cuts
   sorted = cuts.sorted_by(cut => cut.cut_by)
@@ -125,25 +125,44 @@ pub fn cutting_list(sale: Sale, lots: [LotHistory], offers: [Offer]) -> List<Cut
     permutation_filter(sorted, unsorted, cut => cut.kind == :substitute)
   }
 
-  prove every at, history in lots {
+  prove every history in lots {
     lists_standing(sale, sorted.filter(cut => cut.is_of(history.stand, history.lot)), history)
+  } by {
+    standing_among_offers(sale, history, own, offers.map(substitute_cut), sorted)
+  }
+
+  sorted
+}
+
+fn all_left_to_cut(sale: Sale, lots: [LotHistory]) -> List<Cut> {
+  proved require sale.is_unambiguous() and are_distinct(lots)
+  claim every history in lots {
+    lists_standing(sale, result.filter(cut => cut.is_of(history.stand, history.lot)), history)
+  }
+
+  claim every cut in result {
+    any history in lots { cut.is_of(history.stand, history.lot) }
+  }
+
+  extended = latest_extensions(sale)
+  cuts = lots.flat_map(history => left_to_cut(sale, history, extended))
+  prove every history in lots {
+    left_to_cut(sale, history, extended).all(cut => cut.is_of(history.stand, history.lot))
+  }
+
+  prove every at, history in lots {
+    lists_standing(sale, cuts.filter(cut => cut.is_of(history.stand, history.lot)), history)
   } by {
     lines_of_one(
       lots,
       at,
-      other => left_to_cut(sale, other, extended.get(other.stand)),
+      other => left_to_cut(sale, other, extended),
       cut => cut.is_of(history.stand, history.lot),
     )
-    permutation_filter(sorted, unsorted, cut => cut.is_of(history.stand, history.lot))
-    standing_in_any_order(
-      sale,
-      history,
-      left_to_cut(sale, history, extended.get(history.stand)),
-      sorted.filter(cut => cut.is_of(history.stand, history.lot)),
-    )
+    prove lists_standing(sale, left_to_cut(sale, history, extended), history)
   }
 
-  sorted
+  cuts
 }
 
 // Lists the wood that has been cut in every lot, by date.
@@ -186,19 +205,26 @@ fn latest_extensions(sale: Sale) -> Map<Text, Date> {
   claim every stand: Text { result.get(stand) == sale.extended_to(stand) }
 
   var latest = Map<Text, Date>()
-  for one in sale.extensions {
+  for at, one in sale.extensions {
+    invariant every stand: Text {
+      latest.get(stand)
+        == sale.extensions[..at].filter(done => done.stand == stand).map(done => done.cut_by).max()
+    }
+
     latest[one.stand] = max(one.cut_by, latest.get(one.stand) else one.cut_by)
   }
 
   latest
 }
 
-fn left_to_cut(sale: Sale, history: LotHistory, extended_to: Date?) -> List<Cut> {
+fn left_to_cut(sale: Sale, history: LotHistory, extended: Map<Text, Date>) -> List<Cut> {
   claim every cut in result { cut.is_of(history.stand, history.lot) }
-  claim if sale.is_unambiguous() and extended_to == sale.extended_to(history.stand) {
+  claim if sale.is_unambiguous()
+      and extended.get(history.stand) == sale.extended_to(history.stand) {
     lists_standing(sale, result, history)
   }
 
+  extended_to: Date? = extended.get(history.stand)
   alike = history.ledger.standing.group_by(parcel => standing_key(parcel, extended_to))
   cuts = alike.map(((cut_by, rank, price), parcels) => Cut {
     cut_by,

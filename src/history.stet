@@ -170,6 +170,8 @@ pub spec fn are_distinct(lots: [LotHistory]) -> Bool {
 // In some lot of the stand, wood was overdue that morning, or on an earlier one with no survey
 // since. It may have been cut in between, or been given more time.
 pub spec fn was_late(sale: Sale, lots: [LotHistory], stand: Str, day: Date) -> Bool {
+  opaque
+
   any since: Date {
     since <= day
       and had_overdue(sale, lots, stand, since)
@@ -178,6 +180,8 @@ pub spec fn was_late(sale: Sale, lots: [LotHistory], stand: Str, day: Date) -> B
 }
 
 pub spec fn had_overdue(sale: Sale, lots: [LotHistory], stand: Str, day: Date) -> Bool {
+  opaque
+
   any history in lots {
     history.stand == stand and history.ledger.was_overdue(day, sale.is_extended(stand, day))
   }
@@ -240,19 +244,23 @@ pub fn replay(
   prove correction.are_record_days(days, sale, site.name)
   proof correction.groups_are_records(days, surveys_on, harvests_on, sale, site.name)
   findings = correction.findings(sale, site, days, surveys_on, harvests_on)
+  prove sale.extensions_of(site.name).all(one => days.has(one.date))
+  proof first_morning(sale, site.name, lots, days)
 
-  // A missed deadline outlasts its wood and any later extension, until a survey has seen what
-  // spread.
+  // A missed deadline outlasts its wood or an extension, until a survey has seen what spread.
   var missed: Date? = none, extended_to: Date? = none
   for done, day in days {
     invariant have_replayed(lots, sale, site, days[..done])
     invariant every history in lots { history.stays_within_latest(sale, days[..done]) }
     invariant done == days.size or is_still_missed(missed, sale, site.name, lots, days[done])
+    invariant done == days.size or is_extended_by_then(extended_to, sale, site.name, days[done])
 
     prove every earlier in days[..done] { earlier < day }
     visits = surveys_on.get(day) else []
     loads = harvests_on.get(day) else []
     prove loads == sale.harvests_in(site.name).filter(harvest => harvest.date == day)
+    agreed = extensions_on.get(day) else []
+    prove agreed == sale.extensions_of(site.name).filter(one => one.date == day)
     deadline = missed else earliest_deadline(lots, extended_to)
     proof late_this_morning(sale, site, lots, day, extended_to, missed, deadline)
     missed = if deadline < day and visits.is_empty() { deadline } else { none }
@@ -265,6 +273,10 @@ pub fn replay(
 
     prove is_one_day(sale, site.name, day, loads, terms)
 
+    prove lots.all(history => history.may_take(terms)) by {
+      takes_todays_terms(sale, site, lots, day, terms)
+    }
+
     spec morning = lots
     replay_day(edit lots, sale, day, findings, loads, terms)
     proof one_more_day(sale, site, morning, lots, days[..done], day, terms)
@@ -272,14 +284,14 @@ pub fn replay(
     proof day_stays_within_latest(sale, site, morning, lots, days[..done], day, terms)
 
     // An extension comes last in its day, so it can't undo a deadline that was missed that morning.
-    for one in extensions_on.get(day) else [] {
-      extended_to = max(one.cut_by, extended_to else one.cut_by)
-    }
-
+    spec allowed = extended_to
+    extended_to = furthest(extended_to, agreed)
     prove if done + 1 < days.size {
       is_still_missed(missed, sale, site.name, lots, days[done + 1])
+        and is_extended_by_then(extended_to, sale, site.name, days[done + 1])
     } by {
       correction.nothing_between(sale, site.name, days, done)
+      extended_next_morning(sale, site.name, days, done, allowed, extended_to)
       late_next_morning(sale, site.name, lots, day, days[done + 1], deadline, missed)
     }
   }
@@ -296,6 +308,16 @@ fn each_once_in_order(days: [Date]) -> List<Date> {
   claim every at, day in result { result[..at].all(earlier => earlier < day) }
 
   Set.of(days).keys().sorted()
+}
+
+// Returns the last day that salvage has been given, by these extensions or before them.
+fn furthest(before: Date?, extensions: [Extension]) -> Date? {
+  claim every day: Date {
+    lasts_to(result, day) == (lasts_to(before, day) or extensions.any(one => day <= one.cut_by))
+  }
+
+  latest = extensions.map(one => one.cut_by).max() else return before
+  max(latest, before else latest)
 }
 
 // `findings` has those of each lot. `terms` is none while the stand is still healthy.
@@ -346,9 +368,19 @@ fn replay_day(
     }
 
     lot.admit(proof_only(sale), day)
+    spec admitted = lot
+    proof still_takes(morning[next], admitted, day, terms)
     lot.apply_surveys(sale, findings[next], day, terms)
     spec surveyed = lot
+    proof still_takes(admitted, surveyed, day, terms)
     lot.apply_harvests(sale, harvests, day, terms)
+    proof same_delays_all_day(
+      morning[next].ledger,
+      admitted.ledger,
+      surveyed.ledger,
+      lot.ledger,
+      day,
+    )
     prove if terms is not none { lot.heeds_surveys(sale, morning[next], day, harvests) } by {
       surveys_then_loads(sale, morning[next], surveyed, lot, day, harvests)
     }
@@ -385,8 +417,16 @@ fn earliest_deadline(lots: [LotHistory], extended_to: Date?) -> Date {
   claim is_earliest_deadline(result, lots, extended_to)
 
   var earliest = last_date
-  for lot in lots {
-    for parcel in lot.ledger.standing {
+  for done, lot in lots {
+    invariant is_earliest_deadline(earliest, lots[..done], extended_to)
+
+    spec before = earliest
+    for at, parcel in lot.ledger.standing {
+      invariant earliest <= before
+        and lot.ledger.standing[..at].all(one => earliest <= one.due_with(extended_to))
+      invariant earliest == before
+        or lot.ledger.standing.any(one => earliest == one.due_with(extended_to))
+
       due = parcel.due_with(extended_to)
       if due < earliest { earliest = due }
     }

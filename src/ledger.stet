@@ -155,6 +155,8 @@ pub spec fn Parcel.is_overdue(self, day: Date, is_extended: Bool) -> Bool {
 
 // That morning, wood was standing past its deadline.
 pub spec fn Ledger.was_overdue(self, day: Date, is_extended: Bool) -> Bool {
+  opaque
+
   @standing.any(parcel => parcel.is_overdue(day, is_extended))
     or @felled.any(cut => cut.parcel.is_overdue(day, is_extended) and day <= cut.date)
 }

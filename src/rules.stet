@@ -178,7 +178,7 @@ pub spec fn Account.is_due_within_bounds(self, sale: Sale) -> Bool {
     any purchase in @purchases {
       cut.cut_by == purchase.cut_by
         or (cut.cut_by < purchase.cut_by
-          and cut.kind == :salvage
+          and cut.kind != :sound
           and @losses.any(
             loss => sale.contract.salvage_ends(loss.found) <= cut.cut_by.day_number()
           ))

@@ -4,8 +4,8 @@ import time { Date }
 import ./cutting { Cut, Deadline, Harvested, lists_felled, lists_standing }
 import ./debts { Debt, balance_of }
 import ./history {
-  Loss, LotHistory, are_distinct, are_histories_of, blame_delays, owes_its_losses, sellers_value,
-  spare_buyer, undelivered, was_late,
+  Loss, LotHistory, are_distinct, are_histories_of, blame_delays, is_due_on,
+  late_after_every_extension, owes_its_losses, sellers_value, spare_buyer, undelivered, was_late,
 }
 import ./pricing { cents_bought, cents_due, to_cents }
 import ./purchases {

@@ -16,6 +16,31 @@ proof fn standing_in_any_order(sale: Sale, history: LotHistory, lines: [Cut], so
   claim lists_standing(sale, sorted, history)
 }
 
+proof fn standing_among_offers(
+  sale: Sale,
+  history: LotHistory,
+  own: [Cut],
+  offered: [Cut],
+  sorted: [Cut],
+) {
+  spec lines = own.filter(cut => cut.is_of(history.stand, history.lot))
+
+  require lists_standing(sale, lines, history) and offered.all(cut => cut.kind == :substitute)
+  require is_permutation(sorted, own + offered)
+
+  claim lists_standing(sale, sorted.filter(cut => cut.is_of(history.stand, history.lot)), history)
+
+  prove offered.filter(cut => cut.is_of(history.stand, history.lot)).size == 0
+  prove (own + offered).filter(cut => cut.is_of(history.stand, history.lot)) == lines
+  permutation_filter(sorted, own + offered, cut => cut.is_of(history.stand, history.lot))
+  standing_in_any_order(
+    sale,
+    history,
+    lines,
+    sorted.filter(cut => cut.is_of(history.stand, history.lot)),
+  )
+}
+
 proof fn groups_list_standing(
   sale: Sale,
   history: LotHistory,

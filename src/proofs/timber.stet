@@ -173,6 +173,39 @@ proof fn account_keeps_rules(sale: Sale, history: LotHistory, lines: Account) {
   }
 
   prove lines.reprices_salvage(sale)
+  prove lines.has_fair_prices(sale)
+
+  account_has_right_deadlines(sale, history, lines)
+}
+
+proof fn account_has_right_deadlines(sale: Sale, history: LotHistory, lines: Account) {
+  require history.is_complete(sale) and is_permutation(lines.losses, history.losses)
+  require lines.stand == history.stand and lines.lot == history.lot
+  require history.ledger.purchases.all(bought => lines.purchases.has(bought))
+  require lists_standing(sale, lines.standing, history)
+  claim lines.has_right_deadlines(sale) and lines.is_due_within_bounds(sale)
+
+  prove every parcel in history.ledger.standing {
+    is_due_on(
+      parcel.due_with(sale.extended_to(history.stand)),
+      parcel.rank == history.ledger.rank,
+      sale.contract,
+      parcel.cut_by,
+      lines.losses,
+      sale.extended_to(history.stand),
+    ) and lines.purchases.any(bought => bought.cut_by == parcel.cut_by)
+  } by {
+    prove is_due_on(
+      parcel.due,
+      parcel.rank == history.ledger.rank,
+      sale.contract,
+      parcel.cut_by,
+      history.losses,
+      none,
+    )
+  }
+
+  prove lines.has_right_deadlines(sale)
 }
 
 spec fn PriceChange.adds_up(self, sale: Sale, lots: [LotHistory], offers: [Offer]) -> Bool {
@@ -404,10 +437,17 @@ proof fn late_decay_is_buyers(sale: Sale, lots: [LotHistory], revision: Revision
 
   prove every history in lots {
     every cut in revision.cutting_list {
-      if cut.is_of(history.stand, history.lot) {
-        history.ledger.standing.any(parcel => parcel.due == cut.cut_by)
+      every day: Date {
+        if cut.is_of(history.stand, history.lot) and cut.cut_by < day {
+          was_late(sale, lots, history.stand, day)
+        }
       }
     }
+  } by {
+    prove history.ledger.standing.any(
+      parcel => parcel.due_with(sale.extended_to(history.stand)) == cut.cut_by
+    )
+    late_after_every_extension(sale, lots, history, day)
   }
 
   prove every history in lots {
