@@ -821,6 +821,38 @@ pub proof fn one_more_stand(
 
   prove lots.all(history => history.stand != site.name)
     and more.all(history => history.stand == site.name)
+  prove every history in lots + more {
+    every day: Date {
+      was_late(sale, lots + more, history.stand, day)
+        == was_late(sale, if history.stand == site.name { more } else { lots }, history.stand, day)
+    }
+  } by {
+    late_by_own_lots(sale, lots, more, history.stand, day)
+  }
+
+  prove blame_delays(sale, lots + more)
+}
+
+// Other stands' lots make no difference to whether the buyer was late in this one.
+proof fn late_by_own_lots(
+  sale: Sale,
+  lots: [LotHistory],
+  more: [LotHistory],
+  stand: Str,
+  day: Date,
+) {
+  claim if more.all(history => history.stand != stand) {
+    was_late(sale, lots + more, stand, day) == was_late(sale, lots, stand, day)
+  }
+
+  claim if lots.all(history => history.stand != stand) {
+    was_late(sale, lots + more, stand, day) == was_late(sale, more, stand, day)
+  }
+
+  prove every since: Date {
+    had_overdue(sale, lots + more, stand, since)
+      == (had_overdue(sale, lots, stand, since) or had_overdue(sale, more, stand, since))
+  }
 }
 
 pub proof fn owes_its_losses(sale: Sale, history: LotHistory) {
