@@ -122,7 +122,6 @@ pub fn cutting_list(sale: Sale, lots: [LotHistory], offers: [Offer]) -> List<Cut
   sorted = cuts.sorted_by(cut => cut.cut_by)
   prove rules.lists_each_offer_once(sorted, offers) by {
     prove unsorted.filter(cut => cut.kind == :substitute) == offers.map(rules.as_listed)
-    permutation_filter(sorted, unsorted, cut => cut.kind == :substitute)
   }
 
   prove every history in lots {
@@ -146,9 +145,6 @@ fn all_left_to_cut(sale: Sale, lots: [LotHistory]) -> List<Cut> {
 
   extended = latest_extensions(sale)
   cuts = lots.flat_map(history => left_to_cut(sale, history, extended))
-  prove every history in lots {
-    left_to_cut(sale, history, extended).all(cut => cut.is_of(history.stand, history.lot))
-  }
 
   prove every at, history in lots {
     lists_standing(sale, cuts.filter(cut => cut.is_of(history.stand, history.lot)), history)
@@ -159,7 +155,6 @@ fn all_left_to_cut(sale: Sale, lots: [LotHistory]) -> List<Cut> {
       other => left_to_cut(sale, other, extended),
       cut => cut.is_of(history.stand, history.lot),
     )
-    prove lists_standing(sale, left_to_cut(sale, history, extended), history)
   }
 
   cuts

@@ -241,10 +241,8 @@ pub fn replay(
     prove if bought.accepted is some(day) { acceptance_days.has(day) }
   }
 
-  prove correction.are_record_days(days, sale, site.name)
   proof correction.groups_are_records(days, surveys_on, harvests_on, sale, site.name)
   findings = correction.findings(sale, site, days, surveys_on, harvests_on)
-  prove sale.extensions_of(site.name).all(one => days.has(one.date))
   proof first_morning(sale, site.name, lots, days)
 
   // A missed deadline outlasts its wood or an extension, until a survey has seen what spread.
@@ -252,6 +250,8 @@ pub fn replay(
   for done, day in days {
     invariant have_replayed(lots, sale, site, days[..done])
     invariant every history in lots { history.stays_within_latest(sale, days[..done]) }
+
+    // These say what `missed` and `extended_to` hold each morning.
     invariant done == days.size or is_still_missed(missed, sale, site.name, lots, days[done])
     invariant done == days.size or is_extended_by_then(extended_to, sale, site.name, days[done])
 
@@ -491,7 +491,9 @@ fn LotHistory.apply_surveys(edit self, sale: Sale, findings: Findings, day: Date
   // With the worst grade first, wood that has fallen two grades is one loss and not two.
   var worse: CubicMetres = 0
   for rank in reverse @ledger.rank + 1..corrected.size {
-    invariant @is_accounted_for(sale) and worse.units == litres(corrected, rank)
+    invariant @is_accounted_for(sale)
+      and @may_take(terms)
+      and worse.units == litres(corrected, rank)
     invariant every from: Rank {
       before = total_from(old @ledger.standing, from)
       total_from(@ledger.standing, from) == max(before, litres(corrected, max(from, rank)))
@@ -538,10 +540,12 @@ fn LotHistory.apply_harvests(edit self, sale: Sale, harvests: [Harvest], day: Da
 
   for at, (rank, harvest) in loads {
     invariant @fits(sale) and @is_evening_of(old self, day, in_order[..at], terms)
+    invariant @may_take(terms)
     invariant terms is none or @is_cleared_by(sale, old self, in_order[..at])
 
     spec before = self
     @apply_load(sale, harvest, rank, terms)
+    proof still_takes(before, self, day, terms)
     proof one_more_load(old self, before, self, day, in_order[..at], harvest, terms)
     prove if terms is not none { @is_cleared_by(sale, old self, in_order[..at] + [harvest]) } by {
       load_clears(sale, old self, before, self, in_order[..at], harvest, rank)

@@ -32,7 +32,6 @@ proof fn standing_among_offers(
 
   prove offered.filter(cut => cut.is_of(history.stand, history.lot)).size == 0
   prove (own + offered).filter(cut => cut.is_of(history.stand, history.lot)) == lines
-  permutation_filter(sorted, own + offered, cut => cut.is_of(history.stand, history.lot))
   standing_in_any_order(
     sale,
     history,

@@ -331,9 +331,6 @@ proof fn extended_next_morning(
 
   claim sale.extensions_of(stand).all(one => one.date <= days[at] or days[at + 1] <= one.date)
   claim is_extended_by_then(after, sale, stand, days[at + 1])
-
-  prove days[at] < days[at + 1]
-  prove sale.extensions_of(stand).all(one => one.date <= days[at] or days[at + 1] <= one.date)
 }
 
 pub proof fn overdue_is_late(sale: Sale, lots: [LotHistory], stand: Str, since: Date, day: Date) {
@@ -350,7 +347,6 @@ proof fn stays_overdue(sale: Sale, lots: [LotHistory], stand: Str, since: Date, 
   require sale.extensions_of(stand).all(one => one.date < since or day <= one.date)
   claim had_overdue(sale, lots, stand, day)
 
-  prove if sale.is_extended(stand, day) { sale.is_extended(stand, since) }
   prove every history in lots {
     if history.ledger.was_overdue(since, sale.is_extended(stand, since)) {
       history.ledger.was_overdue(day, sale.is_extended(stand, day))
@@ -367,14 +363,6 @@ proof fn first_morning(sale: Sale, stand: Str, lots: [LotHistory], days: [Date])
       and is_extended_by_then(none, sale, stand, days[0]))
 
   if days.size == 0 { return }
-  prove sale.extensions_of(stand).all(one => days[0] <= one.date)
-  prove every since: Date {
-    if since <= days[0] and had_overdue(sale, lots, stand, since) {
-      had_overdue(sale, lots, stand, days[0])
-    }
-  } by {
-    stays_overdue(sale, lots, stand, since, days[0])
-  }
 }
 
 // Unless one is still missed, the earliest deadline of the standing wood tells if the buyer is
@@ -421,7 +409,6 @@ proof fn takes_todays_terms(sale: Sale, site: Site, lots: [LotHistory], day: Dat
     if history.ledger.was_overdue(day, true) { was_late(sale, lots, site.name, day) }
   } by {
     prove history.ledger.was_overdue(day, sale.is_extended(site.name, day))
-    overdue_is_late(sale, lots, site.name, day, day)
   }
 }
 
@@ -467,28 +454,13 @@ proof fn late_next_morning(
   claim is_still_missed(missed, sale, stand, lots, next)
 
   prove every since: Date {
-    if since <= day
-        and had_overdue(sale, lots, stand, since)
-        and not sale.was_surveyed(stand, since, day)
-        and not is_surveyed {
-      was_late(sale, lots, stand, next)
-    }
-  } by {
-    overdue_is_late(sale, lots, stand, since, next)
-  }
-
-  prove every since: Date {
     if since <= next
         and had_overdue(sale, lots, stand, since)
         and not sale.was_surveyed(stand, since, next) {
       missed is not none or had_overdue(sale, lots, stand, next)
     }
   } by {
-    if since <= day {
-      overdue_is_late(sale, lots, stand, since, day)
-    } else {
-      stays_overdue(sale, lots, stand, since, next)
-    }
+    if since > day { stays_overdue(sale, lots, stand, since, next) }
   }
 }
 
@@ -801,7 +773,6 @@ pub proof fn late_after_every_extension(
   )
   claim was_late(sale, lots, history.stand, day)
 
-  prove if sale.is_extended(history.stand, day) { lasts_to(sale.extended_to(history.stand), day) }
   prove history.ledger.was_overdue(day, sale.is_extended(history.stand, day))
 
   overdue_is_late(sale, lots, history.stand, day, day)
@@ -821,37 +792,13 @@ pub proof fn one_more_stand(
 
   prove lots.all(history => history.stand != site.name)
     and more.all(history => history.stand == site.name)
+
+  // Other stands' lots make no difference to whether the buyer was late in one.
   prove every history in lots + more {
     every day: Date {
       was_late(sale, lots + more, history.stand, day)
         == was_late(sale, if history.stand == site.name { more } else { lots }, history.stand, day)
     }
-  } by {
-    late_by_own_lots(sale, lots, more, history.stand, day)
-  }
-
-  prove blame_delays(sale, lots + more)
-}
-
-// Other stands' lots make no difference to whether the buyer was late in this one.
-proof fn late_by_own_lots(
-  sale: Sale,
-  lots: [LotHistory],
-  more: [LotHistory],
-  stand: Str,
-  day: Date,
-) {
-  claim if more.all(history => history.stand != stand) {
-    was_late(sale, lots + more, stand, day) == was_late(sale, lots, stand, day)
-  }
-
-  claim if lots.all(history => history.stand != stand) {
-    was_late(sale, lots + more, stand, day) == was_late(sale, more, stand, day)
-  }
-
-  prove every since: Date {
-    had_overdue(sale, lots + more, stand, since)
-      == (had_overdue(sale, lots, stand, since) or had_overdue(sale, more, stand, since))
   }
 }
 

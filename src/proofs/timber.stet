@@ -458,10 +458,4 @@ proof fn late_decay_is_buyers(sale: Sale, lots: [LotHistory], revision: Revision
   } by {
     prove loss.is_fairly_assigned(sale, history.ledger.purchases)
   }
-
-  prove every loss in revision.losses {
-    if rules.is_past_a_deadline(sale, revision, loss) {
-      loss.ground == :missed_deadline or was_late(sale, lots, loss.stand, loss.found)
-    }
-  }
 }
