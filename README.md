@@ -123,7 +123,7 @@ signing or after the revision, or if its `cut_by` is before its date.
 ## What is proved, and what is tested
 These are proved of every revision that `timber.revise` returns. The numbers are those of the rules
 in NOTES.md, and [src/rules.stet](src/rules.stet) is the place to start reading the claims. In rules 1
-to 3 and 6, a lot may also be all the wood accepted from one stock. A revision doesn't show which
+to 3, 6 and 9, a lot may also be all the wood accepted from one stock. A revision doesn't show which
 acceptance a line belongs to, so its agreed price and deadline are then proved to be those of one of
 them. Which one is hit or cut first is only tested, and so is that none is cut before its date.
 
@@ -134,9 +134,9 @@ them. Which one is hit or cut first is only tested, and so is that none is cut b
 2. A loss is the buyer's if it's found after its stand's deadline, or after that of any wood there
    that is still on the cutting list. Unless a deadline was missed, the risk clause decides, for the
    date that the surveys give the loss, apart from rule 7. A revision doesn't show when its cut wood
-   was due, so the rest is proved one step earlier, of the lots' histories: wood that was cut late
-   counts too, up to and including the day of the stand's first survey from the cutting on, and the
-   buyer is blamed for delay at no other time.
+   was due, or any wood before its extension, so the rest is proved one step earlier, of the lots'
+   histories: wood that was overdue when it was cut or extended counts too, up to and including the
+   day of the stand's first survey from then on, and the buyer is blamed for delay at no other time.
 3. No more of a lot is left to cut at a lower grade, or worse, than its latest survey found, or the
    larger of that day's. The losses take just the wood that is now that bad down to that grade, and at
    least as much as each survey found once the later ones have corrected it, apart from those of an
@@ -165,20 +165,25 @@ them. Which one is hit or cut first is only tested, and so is that none is cut b
    The rest is proved of the lots' histories: an acceptance's wood costs more than it's now worth only
    if the buyer bore a loss in that stock for a delay, or one dated from that acceptance on.
 8. That accepting every offer keeps the price, and leaves nothing on offer, is only tested.
+9. Whatever the extensions say, no wood is due after the `cut_by` of its stand or acceptance. Wood that
+   is due before that is salvage, and has at least `salvage_days` from one of its lot's losses. That
+   one more extension makes nothing due sooner, and that a sale without any keeps its figures, are
+   only tested.
 
 It's also proved that losses and cuts are listed by date, and that the salvage deadlines add up each
 stand's salvage wood for each day. Sound wood is due on its `cut_by`, and damaged wood on the
-salvage deadline of one of its lot's losses. That it's the loss which first hit that wood is only
-tested.
+salvage deadline of one of its lot's losses, or on the latest `cut_by` of its stand's extensions if
+that is later, within rule 9. That it's the loss which first hit that wood is only tested.
 
 It's proved that no sale is revised if its clause passes the risk before the signing, if a species has
-a higher salvage price for a worse grade, or if an acceptance has one of the faults that NOTES.md
-lists. Beyond that, the proofs say nothing about a sale that is refused, or a call that panics. That a
-valid sale is accepted is only tested, and so are the other input checks, reading JSON, the printed
-report and the command. Overflow and indexes are checked at run time.
+a higher salvage price for a worse grade, or if an acceptance or an extension has one of the faults
+that NOTES.md lists. Beyond that, the proofs say nothing about a sale that is refused, or a call that
+panics. That a valid sale is accepted is only tested, and so are the other input checks, reading JSON,
+the printed report and the command. Overflow and indexes are checked at run time.
 
 The tests compare whole revisions with a model that follows each log by itself. Their generated sales
 have up to three stands, lots of two species and two grades, fractional volumes, surveys that correct
-each other, overdue wood that gets cleared, a register whose stock the lots compete for, declines, and
-acceptances that share a stock which is then attacked. The built program is run on 5,000 stands with
-110,000 surveys, 10,000 acceptances and 50,000 declines, which takes about a second.
+each other, overdue wood that gets cleared, a register whose stock the lots compete for, declines,
+acceptances that share a stock which is then attacked, and extensions that come in time or too late.
+The built program is run on 5,000 stands with 110,000 surveys, 10,000 acceptances and 50,000 declines,
+and on as many stands with 100,000 extensions. Each takes about a second.
