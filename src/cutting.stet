@@ -74,7 +74,7 @@ pub spec fn lists_standing(sale: Sale, cuts: [Cut], history: LotHistory) -> Bool
     })
     and every cut in cuts {
       any parcel in history.ledger.standing {
-        cut.cut_by == parcel.due_with(sale.extended_to(history.stand))
+        cut.cut_by == history.ledger.due_with(parcel, sale.extended_to(history.stand))
           and cut.price == parcel.price
           and sale.grades.get(parcel.rank) == cut.cut_as
           and (cut.kind == :sound) == (parcel.rank == history.ledger.rank)
@@ -220,7 +220,12 @@ fn left_to_cut(sale: Sale, history: LotHistory, extended: Map<Text, Date>) -> Li
   }
 
   extended_to: Date? = extended.get(history.stand)
-  alike = history.ledger.standing.group_by(parcel => standing_key(parcel, extended_to))
+  standing = history.ledger.standing.map(parcel => Parcel {
+    ..parcel,
+    due: history.ledger.due_with(parcel, extended_to),
+  })
+
+  alike = standing.group_by(standing_key)
   cuts = alike.map(((cut_by, rank, price), parcels) => Cut {
     cut_by,
     stand: history.stand,
@@ -232,17 +237,14 @@ fn left_to_cut(sale: Sale, history: LotHistory, extended: Map<Text, Date>) -> Li
     price,
   })
 
-  proof groups_list_standing(sale, history, extended_to, alike, cuts)
+  proof groups_list_standing(sale, history, extended_to, standing, alike, cuts)
   cuts
 }
 
 // Wood of one lot shares a line if it has the same day, grade and price.
 type Alike = (Date, Rank, Price)
 
-fn standing_key(parcel: Parcel, extended_to: Date?) -> Alike {
-  (parcel.due_with(extended_to), parcel.rank, parcel.price)
-}
-
+fn standing_key(parcel: Parcel) -> Alike { (parcel.due, parcel.rank, parcel.price) }
 fn felled_key(cut: Felled) -> Alike { (cut.date, cut.parcel.rank, cut.parcel.price) }
 
 fn substitute_cut(offer: Offer) -> Cut {

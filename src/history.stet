@@ -423,11 +423,11 @@ fn earliest_deadline(lots: [LotHistory], extended_to: Date?) -> Date {
     spec before = earliest
     for at, parcel in lot.ledger.standing {
       invariant earliest <= before
-        and lot.ledger.standing[..at].all(one => earliest <= one.due_with(extended_to))
+        and lot.ledger.standing[..at].all(one => earliest <= lot.ledger.due_with(one, extended_to))
       invariant earliest == before
-        or lot.ledger.standing.any(one => earliest == one.due_with(extended_to))
+        or lot.ledger.standing.any(one => earliest == lot.ledger.due_with(one, extended_to))
 
-      due = parcel.due_with(extended_to)
+      due = lot.ledger.due_with(parcel, extended_to)
       if due < earliest { earliest = due }
     }
   }

@@ -12,18 +12,7 @@ pub data Parcel {
   rank: Rank,
   worth: Price,  // The agreed price, less every loss.
   price: Price,  // The agreed price, less the seller's losses. This is what the buyer pays.
-  due: Date,     // Without any extension, which `due_with` adds.
-  cut_by: Date,  // That of its purchase.
-}
-
-// Returns the wood's deadline once its stand's salvage has been extended to a day. Sound wood is
-// already due on its `cut_by`, and so keeps that.
-pub fn Parcel.due_with(self, extended_to: Date?) -> Date {
-  // An extension never brings a deadline forward, or takes it past that of the purchase.
-  claim if @due <= @cut_by { @due <= result <= @cut_by }
-
-  until = extended_to else return @due
-  min(max(@due, until), @cut_by)
+  due: Date,     // Without any extension, which `Ledger.due_with` adds.
 }
 
 pub data Felled { parcel: Parcel, date: Date }
@@ -131,7 +120,6 @@ spec fn Parcel.has_fallen_from(self, was: Parcel, downgrade: Downgrade, drop: Dr
   was.rank < @rank
     and @purchase == was.purchase == drop.purchase
     and @rank == downgrade.rank
-    and @cut_by == was.cut_by
     and @worth == min(was.worth, downgrade.salvage_price)
     and (drop.ground.party == :buyer or @price - @worth == was.price - was.worth)
     and @due == if downgrade.due < was.due { downgrade.due } else { was.due }
@@ -143,22 +131,25 @@ pub spec fn is_fair(parcel: Parcel, sound: Rank, purchases: [Purchase]) -> Bool 
   bought = purchases.get(parcel.purchase) else return false
   parcel.worth <= parcel.price <= bought.price
     and parcel.rank >= sound
-    and parcel.cut_by == bought.cut_by
     and parcel.due.day_number() <= bought.cut_by.day_number()
     and if parcel.rank == sound { parcel.price == bought.price and parcel.due == bought.cut_by }
 }
 
 // While an extension runs, wood is only overdue after its purchase's `cut_by`.
-pub spec fn Parcel.is_overdue(self, day: Date, is_extended: Bool) -> Bool {
-  if is_extended { @cut_by < day } else { @due < day }
+pub spec fn Parcel.is_overdue(self, purchases: [Purchase], day: Date, is_extended: Bool) -> Bool {
+  if is_extended {
+    purchases.get(@purchase) is some(bought) and bought.cut_by < day
+  } else {
+    @due < day
+  }
 }
 
 // That morning, wood was standing past its deadline.
 pub spec fn Ledger.was_overdue(self, day: Date, is_extended: Bool) -> Bool {
   opaque
 
-  @standing.any(parcel => parcel.is_overdue(day, is_extended))
-    or @felled.any(cut => cut.parcel.is_overdue(day, is_extended) and day <= cut.date)
+  @standing.any(parcel => parcel.is_overdue(@purchases, day, is_extended))
+    or @felled.any(cut => cut.parcel.is_overdue(@purchases, day, is_extended) and day <= cut.date)
 }
 
 // What is recorded on one day doesn't change whether the buyer had been late up to then.
@@ -188,7 +179,7 @@ pub fn Ledger.new(rank: Rank, purchases: [Purchase]) -> Ledger {
 
     Purchase { volume, price, cut_by, .. } = bought
     if volume == 0 { continue }
-    parcel = Parcel { purchase, volume, rank, worth: price, price, due: cut_by, cut_by }
+    parcel = Parcel { purchase, volume, rank, worth: price, price, due: cut_by }
     if bought.accepted is none { standing.push(parcel) } else { waiting.push(parcel) }
   }
 
@@ -197,6 +188,18 @@ pub fn Ledger.new(rank: Rank, purchases: [Purchase]) -> Ledger {
 
 pub fn Ledger.accepted_on(self, parcel: Parcel) -> Date? {
   @purchases.get(parcel.purchase)?.accepted
+}
+
+// Returns the wood's deadline once its stand's salvage has been extended to a day. Sound wood is
+// already due on its purchase's `cut_by`, and so keeps that.
+pub fn Ledger.due_with(self, parcel: Parcel, extended_to: Date?) -> Date {
+  // An extension never brings a deadline forward, or takes it past that of the purchase.
+  claim if is_fair(parcel, @rank, @purchases) {
+    parcel.due <= result <= @purchases[parcel.purchase].cut_by
+  }
+
+  until = extended_to else return parcel.due
+  min(max(parcel.due, until), @purchases[parcel.purchase].cut_by)
 }
 
 pub spec fn Ledger.has_admitted(self, day: Date) -> Bool {
@@ -356,7 +359,7 @@ pub fn Ledger.observe(edit self, extent: CubicMetres, downgrade: Downgrade) -> L
     }
 
     invariant every was in @standing[..at] {
-      standing.any(kept => kept.due <= was.due and kept.cut_by == was.cut_by)
+      standing.any(kept => kept.due <= was.due and kept.purchase == was.purchase)
     }
 
     invariant every drop in drops { @explains(drop, downgrade) }

@@ -32,17 +32,8 @@ test "the seller pays for a later loss, but not for the buyer's earlier one" {
   var ledger = sound_lot()
   _ = ledger.observe(300, to(1, 70, 40, :buyer))
   _ = ledger.observe(300, to(2, 30, 40, :seller))
-  expect ledger.standing == [
-    Parcel {
-      purchase: 0,
-      volume: 300,
-      rank: 2,
-      worth: 30,
-      price: 60,
-      due: day(40),
-      cut_by: day(200),
-    },
-  ]
+  expect ledger.standing
+    == [Parcel { purchase: 0, volume: 300, rank: 2, worth: 30, price: 60, due: day(40) }]
 }
 
 test "a salvage price above the agreed one doesn't raise the price" {
@@ -56,15 +47,8 @@ test "a harvest takes the wood that is due first, and its price is then settled"
   _ = ledger.observe(100, to(1, 70, 40))
   _ = ledger.observe(150, to(1, 70, 60))
   ledger.fell(120, 1, day(30))
-  expect ledger.standing[0] == Parcel {
-    purchase: 0,
-    volume: 30,
-    rank: 1,
-    worth: 70,
-    price: 70,
-    due: day(60),
-    cut_by: day(200),
-  }
+  expect ledger.standing[0]
+    == Parcel { purchase: 0, volume: 30, rank: 1, worth: 70, price: 70, due: day(60) }
 
   _ = ledger.observe(180, to(2, 30, 70))
   expect ledger.felled.map(cut => cut.parcel.price) == [70, 70]

@@ -44,16 +44,18 @@ proof fn groups_list_standing(
   sale: Sale,
   history: LotHistory,
   extended_to: Date?,
+  standing: [Parcel],
   groups: Map<Alike, List<Parcel>>,
   cuts: [Cut],
 ) {
-  spec standing = history.ledger.standing
+  require standing == history.ledger.standing.map(parcel => Parcel {
+    ..parcel,
+    due: history.ledger.due_with(parcel, extended_to),
+  })
 
-  require every parcel in standing { groups.has(standing_key(parcel, extended_to)) }
-
+  require every parcel in standing { groups.has(standing_key(parcel)) }
   require every key, group in groups {
-    group.size > 0
-      and identical(group, standing.filter(parcel => standing_key(parcel, extended_to) == key))
+    group.size > 0 and identical(group, standing.filter(parcel => standing_key(parcel) == key))
   }
 
   require cuts.size == groups.size
@@ -71,18 +73,10 @@ proof fn groups_list_standing(
   }
 
   if not sale.is_unambiguous() { return }
+  sum_by_lines(standing, standing_key, groups, litres, cuts, _ => 1, cut => cut.volume.units)
   sum_by_lines(
     standing,
-    parcel => standing_key(parcel, extended_to),
-    groups,
-    litres,
-    cuts,
-    _ => 1,
-    cut => cut.volume.units,
-  )
-  sum_by_lines(
-    standing,
-    parcel => standing_key(parcel, extended_to),
+    standing_key,
     groups,
     litres,
     cuts,
@@ -93,7 +87,7 @@ proof fn groups_list_standing(
   prove every rank: Rank { listed_from(sale, cuts, rank) == total_from(standing, rank) } by {
     sum_by_lines(
       standing,
-      parcel => standing_key(parcel, extended_to),
+      standing_key,
       groups,
       litres,
       cuts,

@@ -275,9 +275,13 @@ spec fn are_judged_on(terms: Terms?, losses: [Loss], before: [Loss]) -> Bool {
 }
 
 spec fn is_earliest_deadline(day: Date, lots: [LotHistory], extended_to: Date?) -> Bool {
-  lots.all(lot => lot.ledger.standing.all(parcel => day <= parcel.due_with(extended_to)))
+  lots.all(
+    lot => lot.ledger.standing.all(parcel => day <= lot.ledger.due_with(parcel, extended_to))
+  )
     and (day == last_date
-      or lots.any(lot => lot.ledger.standing.any(parcel => day == parcel.due_with(extended_to))))
+      or lots.any(
+        lot => lot.ledger.standing.any(parcel => day == lot.ledger.due_with(parcel, extended_to))
+      ))
 }
 
 // The buyer is late that morning if there is a missed deadline, and otherwise is late only for
@@ -387,8 +391,8 @@ proof fn late_this_morning(
   prove sale.is_extended(site.name, day) == lasts_to(extended_to, day)
   prove every history in lots {
     every parcel in history.ledger.standing {
-      parcel.is_overdue(day, sale.is_extended(site.name, day))
-        == (parcel.due_with(extended_to) < day)
+      parcel.is_overdue(history.ledger.purchases, day, sale.is_extended(site.name, day))
+        == (history.ledger.due_with(parcel, extended_to) < day)
     }
   }
 
@@ -769,7 +773,7 @@ pub proof fn late_after_every_extension(
 ) {
   require lots.has(history)
   require history.ledger.standing.any(
-    parcel => parcel.due_with(sale.extended_to(history.stand)) < day
+    parcel => history.ledger.due_with(parcel, sale.extended_to(history.stand)) < day
   )
   claim was_late(sale, lots, history.stand, day)
 

@@ -187,19 +187,22 @@ proof fn account_has_right_deadlines(sale: Sale, history: LotHistory, lines: Acc
 
   prove every parcel in history.ledger.standing {
     is_due_on(
-      parcel.due_with(sale.extended_to(history.stand)),
+      history.ledger.due_with(parcel, sale.extended_to(history.stand)),
       parcel.rank == history.ledger.rank,
       sale.contract,
-      parcel.cut_by,
+      history.ledger.purchases[parcel.purchase].cut_by,
       lines.losses,
       sale.extended_to(history.stand),
-    ) and lines.purchases.any(bought => bought.cut_by == parcel.cut_by)
+    )
+      and lines.purchases.any(
+        bought => bought.cut_by == history.ledger.purchases[parcel.purchase].cut_by
+      )
   } by {
     prove is_due_on(
       parcel.due,
       parcel.rank == history.ledger.rank,
       sale.contract,
-      parcel.cut_by,
+      history.ledger.purchases[parcel.purchase].cut_by,
       history.losses,
       none,
     )
@@ -445,7 +448,7 @@ proof fn late_decay_is_buyers(sale: Sale, lots: [LotHistory], revision: Revision
     }
   } by {
     prove history.ledger.standing.any(
-      parcel => parcel.due_with(sale.extended_to(history.stand)) == cut.cut_by
+      parcel => history.ledger.due_with(parcel, sale.extended_to(history.stand)) == cut.cut_by
     )
     late_after_every_extension(sale, lots, history, day)
   }
