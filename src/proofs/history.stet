@@ -388,7 +388,6 @@ proof fn late_this_morning(
   claim lots.is_empty() or was_late(sale, lots, site.name, day) == (deadline < day)
 
   if missed is not none { return }
-  prove sale.is_extended(site.name, day) == lasts_to(extended_to, day)
   prove every history in lots {
     every parcel in history.ledger.standing {
       parcel.is_overdue(history.ledger.purchases, day, sale.is_extended(site.name, day))
@@ -397,7 +396,6 @@ proof fn late_this_morning(
   }
 
   prove had_overdue(sale, lots, site.name, day) == (deadline < day)
-  if deadline < day { overdue_is_late(sale, lots, site.name, day, day) }
 }
 
 proof fn takes_todays_terms(sale: Sale, site: Site, lots: [LotHistory], day: Date, terms: Terms?) {
@@ -464,6 +462,7 @@ proof fn late_next_morning(
       missed is not none or had_overdue(sale, lots, stand, next)
     }
   } by {
+    // Nothing is cut or extended between two days with records, so the second sees any new delay.
     if since > day { stays_overdue(sale, lots, stand, since, next) }
   }
 }
