@@ -122,64 +122,72 @@ signing or after the revision, or if its `cut_by` is before its date.
 
 ## What is proved, and what is tested
 These are proved of every revision that `timber.revise` returns. The numbers are those of the rules
-in NOTES.md, and [src/rules.stet](src/rules.stet) is the place to start reading the claims. In rules 1
-to 3, 6 and 9, a lot may also be all the wood accepted from one stock. A revision doesn't show which
-acceptance a line belongs to, so its agreed price and deadline are then proved to be those of one of
-them. Which one is hit or cut first is only tested, and so is that none is cut before its date.
+in NOTES.md, and [src/rules.stet](src/rules.stet) is the place to start reading the claims. Parts of
+rules 2 and 7 need facts that a revision doesn't show, so they're claimed of the lots' histories, in
+[src/history.stet](src/history.stet) and its proofs. In rules 1 to 3, 6 and 9, a lot may also be all
+the wood accepted from one stock.
 
-1. Wood that was cut before the first sign of beetles in its stand's surveys, leaving out those of an
-   attack that has ended, has its agreed grade and price. Later wood counts as damaged only if a
-   harvest record of that day gives it that grade. How much of a day's harvest gets each grade is
-   only tested.
-2. A loss is the buyer's if it's found after its stand's deadline, or after that of any wood there
-   that is still on the cutting list. Unless a deadline was missed, the risk clause decides, for the
-   date that the surveys give the loss, apart from rule 7. A revision doesn't show when its cut wood
-   was due, or any wood before its extension, so the rest is proved one step earlier, of the lots'
-   histories: wood that was overdue when it was cut or extended counts too, up to and including the
-   day of the stand's first survey from then on, and the buyer is blamed for delay at no other time.
-3. No more of a lot is left to cut at a lower grade, or worse, than its latest survey found, or the
-   larger of that day's. The losses take just the wood that is now that bad down to that grade, and at
-   least as much as each survey found once the later ones have corrected it, apart from those of an
-   attack that has ended. The exact volume between those bounds, and the day each loss is found, are
-   only tested. The proof is about volumes, and not trees: until a later survey corrects it, a load
-   that is graded better than it was surveyed counts as a second loss.
-4. A stand that is protected, sold, in this contract or found infested is never offered under that
-   name, and nor is a stand for a lot that declined it. Refusing a second spelling is only tested. An
-   offer has the lot's species and agreed price, and no worse a grade, and leaves at least
-   `salvage_days` to cut it. Its exact deadline is only tested.
-5. A lot's cut wood and its cutting list add up to its contracted volume, and an accepted stock's to
-   its acceptances. The wood cut on each day is what the harvest records say. The only other lines on
-   the cutting list are the offers, once each, and accepted and offered wood together stay within each
-   stock. A lot's offers and shortfall add up to what left its grade at the seller's risk, less
-   `replaced` and what was accepted for it, and any excess is its surplus. It's owed more than that
-   only if the seller bears a loss in a stock that was accepted for it, and how much more is only
-   tested. A lot only has a shortfall if all the comparable stock that may be offered for it has been
-   accepted or offered. Which stands are chosen, and which lot goes short, are only tested.
-6. A lot's lines cost what was agreed, less exactly the losses that the seller bears. The totals
-   follow from those, the acceptances and the offers, with each rounded once, though the reduction
-   for accepted wood is only tied to its listed losses to within a cent for each acceptance. No line
-   costs more than was agreed, and none is reduced below the lowest salvage price of the grades down
-   to its own. If the seller bears all of a lot's losses, its damaged wood costs at most the salvage
-   price of its grade. The exact value of each loss is only tested.
-7. Unless a deadline was missed, the buyer bears no loss dated before its stock's first acceptance.
-   The rest is proved of the lots' histories: an acceptance's wood costs more than it's now worth only
-   if the buyer bore a loss in that stock for a delay, or one dated from that acceptance on.
-8. That accepting every offer keeps the price, and leaves nothing on offer, is only tested.
-9. Whatever the extensions say, no wood is due after the `cut_by` of its stand or acceptance. Wood that
-   is due before that is salvage, and has at least `salvage_days` from one of its lot's losses. That
-   one more extension makes nothing due sooner, and that a sale without any keeps its figures, are
-   only tested.
+1. **Early cutting.** Wood that was cut before the surveys' first sign of beetles keeps its agreed
+   grade and price. An old attack that has ended doesn't count. Later wood counts as damaged only if a
+   harvest record of that day gives it that grade.
+2. **Who bears a loss.** The buyer does, if it's found while wood in that stand is overdue. That goes
+   on after the wood is cut or extended, up to and including the day of the stand's first survey from
+   then on. The buyer is blamed for delay at no other time. Any other loss follows the risk clause and
+   rule 7, for the date that the surveys give it.
+3. **No double counting.** For each lot, and the wood at any lower grade or worse:
+   - No more of it is left to cut than the lot's latest survey found, or the larger of that day's.
+   - The losses that brought wood down that far add up to just that wood, cut or standing.
+   - They cover at least what each survey found, once later ones have corrected it. An old attack that
+     has ended doesn't count.
+
+   This is about volumes, and not trees. Until a later survey corrects it, a load that is graded
+   better than it was surveyed counts as a second loss.
+4. **Substitutes.** A stand that is protected, sold, in this contract or found infested is never
+   offered under that name, and nor is a stand for a lot that declined it. An offer has the lot's
+   species and agreed price, no worse a grade, and at least `salvage_days` to cut it. Refusing a second
+   spelling of a name is only tested, and misses control characters ([REVIEWS.md](REVIEWS.md)).
+5. **No wood is lost or promised twice.**
+   - Every contracted or accepted cubic metre is either cut or on the cutting list, and each day's cut
+     volume is what the harvest records say. The list's only other lines are the offers, once each.
+   - Accepted and offered wood together stay within each stock.
+   - A lot is owed what left its grade at the seller's risk, less `replaced` and what was accepted for
+     it. That is all offered or listed as a shortfall, and what was accepted beyond it is a surplus.
+     The lot is owed more only if the seller bears a loss in a stock that was accepted for it.
+   - A lot goes short only once all the comparable stock that it may be offered is accepted or offered.
+6. **Prices.**
+   - A lot's wood costs what was agreed, less exactly the listed losses that the seller bears.
+   - No wood costs more than was agreed, or is reduced below its salvage price. If the seller bears all
+     of a lot's losses, its damaged wood costs at most that price.
+   - The totals follow from the lots, the acceptances and the offers, each rounded once. The reduction
+     for accepted wood is proved only to within a cent for each acceptance.
+7. **Accepted wood.** Unless a deadline was missed, the buyer bears no loss dated before its stock's
+   first acceptance. Accepted wood costs more than it's now worth only if the buyer bears a loss in
+   that stock, either for a delay or dated from that wood's acceptance on.
+8. **Accepting every offer** keeps the price and leaves nothing on offer. This is only tested.
+9. **Deadlines and extensions.** Sound wood is due on the `cut_by` of its stand or acceptance, and
+   salvage is never due after that. Within that limit, salvage is due `salvage_days` after one of its
+   lot's losses was found, or after the signing if that is later. If its stand's extensions run
+   longer, it's due on their latest `cut_by`. This doesn't cover offers, which may be due after the
+   stand that they replace.
 
 It's also proved that losses and cuts are listed by date, and that the salvage deadlines add up each
-stand's salvage wood for each day. Sound wood is due on its `cut_by`, and damaged wood on the
-salvage deadline of one of its lot's losses, or on the latest `cut_by` of its stand's extensions if
-that is later, within rule 9. That it's the loss which first hit that wood is only tested.
+stand's salvage for each day, and are overdue only after that day. No sale is revised if its clause
+passes the risk before the signing, if a species has a higher salvage price for a worse grade, or if an
+acceptance or an extension has one of the faults that NOTES.md lists.
 
-It's proved that no sale is revised if its clause passes the risk before the signing, if a species has
-a higher salvage price for a worse grade, or if an acceptance or an extension has one of the faults
-that NOTES.md lists. Beyond that, the proofs say nothing about a sale that is refused, or a call that
-panics. That a valid sale is accepted is only tested, and so are the other input checks, reading JSON,
-the printed report and the command. Overflow and indexes are checked at run time.
+These are only tested:
+- **The day on which each loss is found, and which loss starts the clock for which wood.** So the exact
+  salvage deadline isn't proved, and rule 2 takes both that deadline and that day as given.
+- **Each loss's exact volume and value,** within the bounds of rules 3 and 6, and how much of a day's
+  harvest gets each grade. So where both parties bear losses in a lot, the seller's share isn't proved.
+- **Which acceptance is hit or cut first** when several share a stock, and that none is cut before its
+  date. A line's agreed price and deadline are proved to be those of one of them.
+- **How much is owed again** when accepted wood loses its grade.
+- **Which stands are offered,** which lot goes short, and an offer's exact deadline.
+- **That one more extension makes nothing due sooner,** and that a sale without any keeps its figures.
+- **That a valid sale is accepted,** and the other input checks, reading JSON, the printed report and
+  the command. The proofs say nothing about a sale that is refused, or a call that panics. Overflow and
+  indexes are checked at run time.
 
 The tests compare whole revisions with a model that follows each log by itself. Their generated sales
 have up to three stands, lots of two species and two grades, fractional volumes, surveys that correct
