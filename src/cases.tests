@@ -1,6 +1,6 @@
 // The owner's own cases, with their dates and amounts.
 import time { Date }
-import ./helpers { harvest, on, spruce_sale, survey }
+import ./helpers { harvest, on, spruce_sale, spruce_stand, survey }
 import ./problem { Problem }
 import ./sale { Damage, Harvest, Lot, Sale, Survey }
 import ./timber { revise }
@@ -146,4 +146,67 @@ test "a clean survey doesn't end an attack that another finds on the same day" {
   expect losses(sale) == ["100 A>B 2026-01-20 before_risk_passed"]
   expect revise(sale).losses[0].found == on(20, 1)
   expect revise(sale).price.reduction == 3_000
+}
+
+// As `north`, but revised on 20 August, and with 200 of A available in Ridge.
+fn with_ridge(surveys: [Survey], harvests: [Harvest] = []) -> Sale {
+  Sale { ..north(surveys, harvests), as_of: on(20, 8), register: [spruce_stand("Ridge", "A", 200)] }
+}
+
+fn offers(sale: Sale) -> List<(Text, Volume)> {
+  revise(sale).substitutes.map(offer => (offer.stand, offer.volume))
+}
+
+test "a clean survey on the day of a late load leaves its decay with the buyer" {
+  surveys = [finds(on(10, 6), 120, "B"), clean(on(10, 8))]
+  var sale = with_ridge(surveys, [cuts(on(10, 8), 120, "C")])
+  expect losses(sale)
+    == ["120 A>B 2026-06-10 before_risk_passed", "120 B>C 2026-08-10 missed_deadline"]
+
+  revision = revise(sale)
+  expect revision.losses.map(loss => loss.found) == [on(10, 6), on(10, 8)]
+  expect revision.salvage_deadlines.is_empty()
+  expect (revision.price.reduction, revision.price.revised) == (3_600, 38_400)
+
+  sale.surveys[1].date = on(11, 8)
+  expect revise(sale) == revision
+}
+
+test "a clean survey on the day of the last load leaves an early attack with the seller" {
+  surveys = [finds(on(10, 6), 120, "B", since: on(15, 5)), clean(on(20, 6))]
+  var sale = with_ridge(surveys, [cuts(on(20, 6), 120, "B")])
+  sale.contract.risk_passes = :on(on(1, 6))
+  expect losses(sale) == ["120 A>B 2026-05-15 before_risk_passed"]
+  expect revise(sale).price.reduction == 3_600 and offers(sale) == [("Ridge", 120)]
+
+  sale.harvests[0].volume = 119.5
+  expect revise(sale).price.reduction == 3_585 and offers(sale) == [("Ridge", 119.5)]
+  expect revise(sale).salvage_deadlines.is_empty()
+}
+
+test "a survey corrects by the larger of its finding and its day's loads, and not by their sum" {
+  surveys = [finds(on(10, 6), 120, "B"), finds(on(20, 6), 100, "B")]
+  less = revise(with_ridge(surveys, [cuts(on(20, 6), 60, "B")]))
+  expect less.losses.map(loss => (loss.volume, loss.found)) == [(100, on(10, 6))]
+  expect less.salvage_deadlines.map(due => (due.volume, due.cut_by, due.is_overdue))
+    == [(40, on(10, 7), true)]
+  expect less.price.reduction == 3_000
+
+  more = revise(with_ridge(surveys, [cuts(on(20, 6), 110, "B")]))
+  expect more.losses.map(loss => (loss.volume, loss.found)) == [(110, on(10, 6))]
+  expect more.salvage_deadlines.is_empty() and more.price.reduction == 3_300
+}
+
+test "a survey that ends an old attack finds nothing, whatever is cut that day" {
+  surveys = [finds(on(20, 1), 120, "B"), clean(on(1, 2))]
+  revision = revise(with_ridge(surveys, [cuts(on(1, 2), 120, "B")]))
+  expect revision.losses.is_empty() and revision.salvage_deadlines.is_empty()
+  expect revision.harvested.map(cut => (cut.cut_as, cut.price)) == [("A", 100)]
+  expect revision.price.change == 0
+}
+
+test "a survey on the day of signing that ends no attack counts that day's loads" {
+  surveys = [finds(on(20, 1), 120, "B"), clean(on(1, 2)), finds(on(1, 2), 0, "B")]
+  revision = revise(with_ridge(surveys, [cuts(on(1, 2), 120, "B")]))
+  expect revision.losses.map(loss => (loss.volume, loss.found)) == [(120, on(20, 1))]
 }
