@@ -32,7 +32,7 @@ pub spec fn found_on(sale: Sale, stand: Str, lot: LotName, day: Date, rank: Rank
   greatest(visits_on(sale, stand, day).map(survey => sale.surveyed_from(survey, lot, rank)))
 }
 
-// Those count up to what each later day's surveys of the lot find, plus the loads in between.
+// Those count up to what each later day's surveys of the lot allow, plus the loads in between.
 pub spec fn corrected_on(sale: Sale, stand: Str, lot: LotName, day: Date, rank: Rank) -> Int {
   opaque
 
@@ -58,7 +58,48 @@ spec fn limit_on(sale: Sale, stand: Str, lot: LotName, day: Date, later: Date, r
   claim result >= 0
 
   between = sale.harvests_in(stand).filter(load => day <= load.date < later)
-  found_on(sale, stand, lot, later, rank) + sale.loaded_from(between, lot, rank)
+  allowed_by(sale, stand, lot, later, rank) + sale.loaded_from(between, lot, rank)
+}
+
+// In correcting, a day's surveys count as finding at least its loads, unless they end an attack.
+spec fn allowed_by(sale: Sale, stand: Str, lot: LotName, day: Date, rank: Rank) -> Int {
+  opaque
+
+  claim result >= found_on(sale, stand, lot, day, rank)
+
+  found = found_on(sale, stand, lot, day, rank)
+  if day <= sale.contract.signed and visits_on(sale, stand, day).all(survey => survey.is_clean()) {
+    found
+  } else {
+    max(found, sale.loaded_from(loads_on(sale, stand, day), lot, rank))
+  }
+}
+
+// From the signing on, no correction takes away damage that the loads bear out, if they're cut by
+// the day of the lot's next survey.
+pub proof fn loads_uphold_finding(
+  sale: Sale,
+  stand: Str,
+  lot: LotName,
+  day: Date,
+  until: Date,
+  rank: Rank,
+) {
+  spec loads = sale.harvests_in(stand).filter(load => day <= load.date <= until)
+
+  require sale.contract.signed <= day
+  require sale.surveys_of(stand).all(one => not (one.is_of(lot) and day < one.date < until))
+
+  claim corrected_on(sale, stand, lot, day, rank)
+    >= min(found_on(sale, stand, lot, day, rank), sale.loaded_from(loads, lot, rank))
+
+  prove every later in sale.surveys_of(stand) {
+    if day < later.date and until <= later.date {
+      sale.loaded_from(loads, lot, rank) <= limit_on(sale, stand, lot, day, later.date, rank)
+    }
+  } by {
+    loads_up_to(sale, sale.harvests_in(stand), lot, day, until, later.date, rank)
+  }
 }
 
 pub spec fn are_findings(findings: Findings, sale: Sale, stand: Str, lot: LotName) -> Bool {

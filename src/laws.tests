@@ -93,6 +93,20 @@ test "the losses are no more than what was cut as damaged, and what a last surve
   }
 }
 
+test "a clean survey on the day of a stand's last load counts as one on the next day does" (
+  drawn: Drawn,
+) {
+  sale = Sale { ..drawn.world().sale(), as_of: day(300) }
+  for stand, loads in sale.harvests.group_by(load => load.stand) {
+    last = loads.map(load => load.date).max() else panic("a group has a load")
+    if last == sale.contract.signed { continue }
+    next = last.plus_days(1) else panic("a world's days are few")
+    others = sale.surveys.filter(survey => survey.stand != stand or survey.date < last)
+    expect revised(Sale { ..sale, surveys: others + [Survey { stand, date: last }] })
+      == revised(Sale { ..sale, surveys: others + [Survey { stand, date: next }] })
+  }
+}
+
 test "wood cut before the infestation keeps its agreed price" (drawn: Drawn) {
   sale = drawn.world().sale()
   revision = revised(sale) else return

@@ -80,12 +80,17 @@ fn Log.makes_late(self, date: Date, surveys: [Survey]) -> Bool {
 
 fn has_damage(survey: Survey) -> Bool { survey.damage.sum(damage => damage.volume.units) > 0 }
 
+fn Model.is_ending(self, survey: Survey) -> Bool {
+  survey.date <= @sale.contract.signed
+    and @sale.surveys
+      .filter(one => one.stand == survey.stand and one.date == survey.date)
+      .all(is_clean)
+}
+
 fn Model.today(self, stand: Str, number: Int) -> Today {
   date = day(number)
   surveys = @sale.surveys.filter(survey => survey.stand == stand)
-  endings = surveys
-    .filter(survey => survey.date <= @sale.contract.signed)
-    .filter(survey => surveys.filter(one => one.date == survey.date).all(is_clean))
+  endings = surveys.filter(survey => @is_ending(survey))
   dating = surveys.filter(survey => endings.all(clean => clean.date <= survey.date))
   signs = dating.filter_map(survey => survey.infested_since)
     + dating.filter(has_damage).map(survey => survey.date)
@@ -176,11 +181,13 @@ fn Model.upheld(self, survey: Survey, lot: Lot, rank: Int) -> Int {
   surveys = @sale.surveys.filter(one => is_of(one, survey.stand, lot))
   var logs = @seen(survey, lot, rank)
   for later in surveys.filter(one => one.date > survey.date) {
-    cut = @sale.harvests
-      .filter(load => load.stand == survey.stand and survey.date <= load.date < later.date)
+    loads = @sale.harvests
+      .filter(load => load.stand == survey.stand and @rank(load.cut_as else lot.grade) >= rank)
       .filter(load => load.species == lot.species and load.grade == lot.grade)
-      .sum(load => if @rank(load.cut_as else lot.grade) >= rank { @count(load.volume) } else { 0 })
-    while surveys.all(one => one.date != later.date or @seen(one, lot, rank) + cut < logs) {
+    cut = @count(loads.filter(load => survey.date <= load.date < later.date).sum(one => one.volume))
+    that_day = @count(loads.filter(load => load.date == later.date).sum(one => one.volume))
+    while surveys.all(one => one.date != later.date or @seen(one, lot, rank) + cut < logs)
+        and (@is_ending(later) or that_day + cut < logs) {
       logs -= 1
     }
   }

@@ -71,6 +71,12 @@ spec fn is_surveyed_on(sale: Sale, stand: Str, lot: LotName, day: Date) -> Bool 
   any survey in sale.surveys_of(stand) { survey.date == day and survey.is_of(lot) }
 }
 
+// The least that a day's own surveys and the later ones allow that morning.
+spec fn limit_from(sale: Sale, stand: Str, lot: LotName, day: Date, rank: Rank) -> Int {
+  allowed = allowed_by(sale, stand, lot, day, rank)
+  min(allowed, least_limit(sale, stand, lot, day, rank) else allowed)
+}
+
 // This is what the later surveys allow before the day's loads are cut.
 spec fn limits_morning(limit: Volumes?, sale: Sale, stand: Str, lot: LotName, day: Date) -> Bool {
   every rank: Rank {
@@ -127,7 +133,7 @@ proof fn one_day_back(
   require are_next(day, next, sale, stand)
   require if is_surveyed_on(sale, stand, lot, next) {
     limit is some(most) and every rank: Rank {
-      litres(most, rank) == corrected_on(sale, stand, lot, next, rank)
+      litres(most, rank) == limit_from(sale, stand, lot, next, rank)
     }
   } else {
     limits_morning(limit, sale, stand, lot, next)
@@ -151,7 +157,7 @@ spec fn is_one_day_back(
   least = least_limit(sale, stand, lot, day, rank)
   cut = sale.loaded_from(loads_on(sale, stand, day), lot, rank)
   if is_surveyed_on(sale, stand, lot, next) {
-    least is some(n) and n == corrected_on(sale, stand, lot, next, rank) + cut
+    least is some(n) and n == limit_from(sale, stand, lot, next, rank) + cut
   } else if least_limit(sale, stand, lot, next, rank) is some(most) {
     least is some(n) and n == most + cut
   } else {
@@ -164,7 +170,7 @@ proof fn least_limit_back(sale: Sale, stand: Str, lot: LotName, day: Date, next:
   claim is_one_day_back(sale, stand, lot, day, next, rank)
 
   spec cut = sale.loaded_from(loads_on(sale, stand, day), lot, rank)
-  prove limit_on(sale, stand, lot, next, next, rank) == found_on(sale, stand, lot, next, rank)
+  prove limit_on(sale, stand, lot, next, next, rank) == allowed_by(sale, stand, lot, next, rank)
   prove every survey in sale.surveys_of(stand) {
     if survey.date > day {
       limit_on(sale, stand, lot, day, survey.date, rank)
@@ -211,6 +217,25 @@ proof fn loads_split(
   }
 }
 
+proof fn loads_up_to(
+  sale: Sale,
+  loads: [Harvest],
+  lot: LotName,
+  day: Date,
+  until: Date,
+  later: Date,
+  rank: Rank,
+) {
+  require until <= later
+  claim sale.loaded_from(loads.filter(load => day <= load.date <= until), lot, rank)
+    <= sale.loaded_from(loads.filter(load => day <= load.date < later), lot, rank)
+      + sale.loaded_from(loads.filter(load => load.date == later), lot, rank)
+
+  if loads.size > 0 {
+    loads_up_to(sale, loads[..loads.size - 1], lot, day, until, later, rank)
+  }
+}
+
 proof fn unsurveyed_is_nothing(sale: Sale, stand: Str, lot: LotName, day: Date) {
   claim if not is_surveyed_on(sale, stand, lot, day) {
     every rank: Rank { found_on(sale, stand, lot, day, rank) == 0 }
@@ -245,8 +270,25 @@ proof fn corrected_falls(sale: Sale, stand: Str, lot: LotName, day: Date, rank: 
     limit_on(sale, stand, lot, day, survey.date, worse)
       <= limit_on(sale, stand, lot, day, survey.date, rank)
   } by {
-    found_falls(sale, stand, lot, survey.date)
+    limit_falls(sale, stand, lot, day, survey.date, rank, worse)
   }
+}
+
+proof fn limit_falls(
+  sale: Sale,
+  stand: Str,
+  lot: LotName,
+  day: Date,
+  later: Date,
+  rank: Rank,
+  worse: Rank,
+) {
+  require worse >= rank
+  claim limit_on(sale, stand, lot, day, later, worse)
+    <= limit_on(sale, stand, lot, day, later, rank)
+
+  found_falls(sale, stand, lot, later)
+  prove allowed_by(sale, stand, lot, later, worse) <= allowed_by(sale, stand, lot, later, rank)
 }
 
 // Corrected volumes are still ones that a survey could have found, and no more than one did.
@@ -271,7 +313,7 @@ pub proof fn is_a_finding(
   }
 }
 
-// What the lot's last survey finds, plus the loads before it that these days don't include.
+// What the lot's last survey finds, plus the loads up to its day that these days don't include.
 pub spec fn room(
   sale: Sale,
   stand: Str,
@@ -289,7 +331,7 @@ pub spec fn room(
 }
 
 spec fn to_come(loads: [Harvest], days: [Date], last: Date) -> List<Harvest> {
-  loads.filter(load => not days.has(load.date) and load.date < last)
+  loads.filter(load => not days.has(load.date) and load.date <= last)
 }
 
 // The day's finding fits in the room before the latest survey, and only its loads use that up.
@@ -338,8 +380,10 @@ proof fn finding_has_room(
   claim corrected_on(sale, stand, lot, day, rank) <= room(sale, stand, lot, days, latest.date, rank)
 
   unsurveyed_is_nothing(sale, stand, lot, day)
-  prove limit_on(sale, stand, lot, day, latest.date, rank)
-      <= room(sale, stand, lot, days, latest.date, rank) by {
+  prove if day < latest.date {
+    limit_on(sale, stand, lot, day, latest.date, rank)
+      <= room(sale, stand, lot, days, latest.date, rank)
+  } by {
     fewer_loads(sale, sale.harvests_in(stand), lot, days, day, latest.date, rank)
   }
 }
@@ -353,8 +397,9 @@ proof fn fewer_loads(
   last: Date,
   rank: Rank,
 ) {
-  require days.all(earlier => earlier < day)
+  require days.all(earlier => earlier < day) and day < last
   claim sale.loaded_from(loads.filter(load => day <= load.date < last), lot, rank)
+      + sale.loaded_from(loads.filter(load => load.date == last), lot, rank)
     <= sale.loaded_from(to_come(loads, days, last), lot, rank)
 
   if loads.size > 0 {
