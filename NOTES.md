@@ -23,6 +23,8 @@ then. That survey is the first to see what decayed during the delay.
    unchanged, and nothing on offer.
 9. An extension never brings a deadline forward, or takes one past the `cut_by` of that wood's stand
    or acceptance. A sale without extensions keeps its figures.
+10. After the signing, a clean survey on the day of a stand's last load gives the same figures as on
+    the next day, if it's the only survey from then on.
 
 ## Other rules
 The owner settled these:
@@ -41,6 +43,9 @@ The owner settled these:
   - For each lot and each lower grade, a survey's volume at that grade or worse counts only up to what
     every later survey of the lot found at that grade or worse, plus the loads recorded as cut at that
     grade or worse in between. Those include the loads of the earlier day, and not those of the later.
+  - The later survey counts as having found at least the loads recorded as cut at that grade or worse
+    on its own day: the larger of the two figures, and not their sum. This holds only for correcting,
+    and a survey that ends an old attack still finds 0.
   - A survey is of a lot if it has a damage line for it, even of volume 0, or is clean. A clean survey
     has no damage lines and no `infested_since`, and finds 0 in every lot.
   - Losses, prices, deadlines and substitutes follow from the corrected volumes. Surveys as entered

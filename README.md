@@ -54,9 +54,14 @@ and what was cut as damaged in between. A clean survey, with no `damage` lines a
 `infested_since`, finds 0 in every lot. Any other corrects only the lots that it has a line for, even
 of volume 0.
 
-A clean survey on or before the day of signing also ends an old attack, so the stand's surveys of
-earlier days no longer date its infestation. A stand in which any survey found beetles is still never
-offered as a substitute.
+Surveys come before that day's loads. But in correcting, a survey counts as having found at least the
+loads that were cut as damaged on its own day, at each grade or worse. That is the larger of the two
+figures, and not their sum. So a clean survey may share its day with the last load, but **date a survey
+the next day if it finds damage still standing after the day's cutting.**
+
+A clean survey on or before the day of signing also ends an old attack. It finds 0 whatever is cut that
+day, and the stand's surveys of earlier days no longer date its infestation. A stand in which any
+survey found beetles is still never offered as a substitute.
 
 A load alone corrects nothing, since it may be other trees. If 100 m3 is surveyed as C and cut as B,
 both count as lost and the C stays on the cutting list, where it goes overdue. **So survey a stand
@@ -139,6 +144,8 @@ the wood accepted from one stock.
    - The losses that brought wood down that far add up to just that wood, cut or standing.
    - They cover at least what each survey found, once later ones have corrected it. An old attack that
      has ended doesn't count.
+   - No correction takes a survey of the day of signing or later below the loads that bear it out,
+     from its own day up to and including that of the lot's next survey.
 
    This is about volumes, and not trees. Until a later survey corrects it, a load that is graded
    better than it was surveyed counts as a second loss.
@@ -183,6 +190,7 @@ These are only tested:
 - **Which acceptance is hit or cut first** when several share a stock, and that none is cut before its
   date. A line's agreed price and deadline are proved to be those of one of them.
 - **How much is owed again** when accepted wood loses its grade.
+- **That a clean survey on the day of the last load** gives the same figures as on the next (rule 10).
 - **Which stands are offered,** which lot goes short, and an offer's exact deadline.
 - **That one more extension makes nothing due sooner,** and that a sale without any keeps its figures.
 - **That a valid sale is accepted,** and the other input checks, reading JSON, the printed report and

@@ -166,13 +166,13 @@ fn findings_of(
       }
     }
 
-    if edit limit is some(most) {
-      add_loads(edit most, sale, lot, harvests_on.get(day) else [])
-    }
+    visits = surveys_on.get(day) else []
+    loads = harvests_on.get(day) else []
+    if edit limit is some(most) { add_loads(edit most, sale, lot, loads) }
 
     prove limits_morning(limit, sale, stand, lot, day)
 
-    if largest_finding(sale, lot, surveys_on.get(day) else []) is some(found) {
+    if largest_finding(sale, lot, visits) is some(found) {
       corrected = if limit is some(most) { smaller(found, most) } else { copy found }
       prove every rank: Rank { litres(found, rank) == found_on(sale, stand, lot, day, rank) }
       prove every rank: Rank {
@@ -180,7 +180,15 @@ fn findings_of(
       }
 
       if found[0] > 0 { by_day[day] = Finding { reported: found[0], corrected } }
-      limit = corrected
+
+      // The survey may have come after the day's cutting, so it doesn't correct that wood away.
+      ends_attack = day <= sale.contract.signed and visits.all(survey => survey.is_clean())
+      allowed = if ends_attack { found } else { at_least_loads(found, sale, lot, loads) }
+      prove every rank: Rank {
+        litres(allowed, rank) == allowed_by(sale, stand, lot, day, rank)
+      }
+
+      limit = if limit is some(most) { smaller(allowed, most) } else { allowed }
     }
 
     prove is_finding(by_day.get(day), sale, stand, lot, day) by {
@@ -235,6 +243,17 @@ fn surveyed(sale: Sale, lot: LotName, survey: Survey) -> Volumes {
   }
 
   volumes
+}
+
+fn at_least_loads(found: Volumes, sale: Sale, lot: LotName, loads: [Harvest]) -> Volumes {
+  claim result.size == found.size
+  claim every rank: Rank {
+    litres(result, rank) == max(litres(found, rank), sale.loaded_from(loads, lot, rank))
+  }
+
+  var cut: Volumes = List.filled(found.size, 0)
+  add_loads(edit cut, sale, lot, loads)
+  larger(found, cut)
 }
 
 fn add_loads(edit volumes: Volumes, sale: Sale, lot: LotName, loads: [Harvest]) {

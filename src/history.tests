@@ -156,7 +156,7 @@ test "of one day's loads, a worse one doesn't use up the wood that a better one 
   expect losses(sale) == ["100 A>B before_risk_passed", "40 A>C before_risk_passed"]
 }
 
-test "a correction counts the loads of the earlier survey's day, and not those of the later" {
+test "a correction adds the loads of the earlier survey's day, and not those of the later" {
   surveys = [survey(50, [("B", 100)]), survey(60, [("B", 10)])]
   loads = [harvest(50, 20, "B"), harvest(55, 5), harvest(55, 30, "C"), harvest(60, 10, "B")]
   expect losses(spruce_sale(surveys, loads))
