@@ -1,10 +1,10 @@
 // The owner's own cases, with their dates and amounts.
 import time { Date }
-import ./helpers { harvest, on, spruce_sale, spruce_stand, survey }
+import ./helpers { acceptance, harvest, on, spruce_sale, spruce_stand, survey }
 import ./problem { Problem }
-import ./sale { Damage, Harvest, Lot, Sale, Survey }
+import ./sale { Acceptance, Damage, Harvest, Lot, Sale, Stand, Stock, Survey }
 import ./timber { revise }
-import ./units { Volume }
+import ./units { CubicMetres, Volume }
 
 // As `spruce_sale`, but signed on 1 February, due on 31 December and revised on 1 October.
 fn north(surveys: [Survey] = [], harvests: [Harvest] = []) -> Sale {
@@ -209,4 +209,60 @@ test "a survey on the day of signing that ends no attack counts that day's loads
   surveys = [finds(on(20, 1), 120, "B"), clean(on(1, 2)), finds(on(1, 2), 0, "B")]
   revision = revise(with_ridge(surveys, [cuts(on(1, 2), 120, "B")]))
   expect revision.losses.map(loss => (loss.volume, loss.found)) == [(120, on(20, 1))]
+}
+
+fn reports(stand: Text, date: Date, line: Damage) -> Survey {
+  Survey { stand, date, damage: [line] }
+}
+
+test "a damage line of a contracted species names its lot, whatever else is registered there" {
+  line = Damage { species: "spruce", grade: "B", now: "C", volume: 120 }
+  var sale = with_ridge([finds(on(10, 6), 120, "B"), reports("North", on(25, 6), line)])
+  sale.register.push(Stand {
+    name: "North",
+    status: :sold,
+    stock: [
+      Stock { species: "spruce", grade: "A", volume: 180 },
+      Stock { species: "spruce", grade: "B", volume: 120 },
+      Stock { species: "pine", grade: "A", volume: 50 },
+    ],
+  })
+
+  expect revise(sale) fails Problem {
+    subject: "survey of North on 2026-06-25, spruce B to C",
+    reason: :not_contracted,
+  }
+
+  sale.surveys[1].damage[0].grade = "A"
+  expect revise(sale).price.reduction == 8_400
+
+  sale.surveys[1].damage = [Damage { species: "pine", grade: "A", now: "B", volume: 10 }]
+  expect revise(sale).price.reduction == 3_600
+}
+
+// North has lost 120, and 60 of Ridge's A were accepted for it on 1 July.
+fn partly_replaced() -> Sale {
+  accepted = Acceptance { ..acceptance(0, 60), date: on(1, 7), stand: "Ridge", cut_by: on(31, 12) }
+  Sale { ..with_ridge([finds(on(10, 6), 120, "B")]), acceptances: [accepted] }
+}
+
+fn shortfalls(sale: Sale) -> List<CubicMetres> {
+  revise(sale).shortfalls.map(short => short.volume)
+}
+
+test "a damage line of an accepted species names a stock with an acceptance" {
+  var sale = partly_replaced()
+  sale.register[0].stock.push(Stock { species: "spruce", grade: "B", volume: 100 })
+  line = Damage { species: "spruce", grade: "B", now: "C", volume: 40 }
+  sale.surveys.push(reports("Ridge", on(20, 7), line))
+  expect revise(sale) fails Problem {
+    subject: "survey of Ridge on 2026-07-20, spruce B to C",
+    reason: :not_contracted,
+  }
+
+  sale.surveys[1].damage[0].grade = "A"
+  expect revise(sale).price.reduction == 6_400 and shortfalls(sale) == [100]
+
+  sale.surveys[1] = Survey { stand: "Ridge", date: on(20, 7), infested_since: on(20, 7) }
+  expect revise(sale).price.reduction == 3_600 and shortfalls(sale) == [60]
 }
