@@ -8,7 +8,7 @@ import ./history { Loss, fallen_to, is_due_on, sellers_value, spare_buyer, undel
 import ./infestation { dating_surveys, finds_beetles, was_infested }
 import ./pricing { to_cents }
 import ./purchases { Holding, Purchase, total_bought, value_bought }
-import ./sale { Acceptance, Lot, LotName, Sale, WoodName, lots_in, recorded_on }
+import ./sale { Acceptance, Damage, Lot, LotName, Sale, Survey, WoodName, lots_in, recorded_on }
 import ./substitutes { Offer, listed_for, offered_or_short }
 import ./timber { Revision }
 import ./units { Price, Rank }
@@ -242,6 +242,27 @@ spec fn is_bought(sale: Sale, name: Str, species: Str, grade: Str) -> Bool {
   sale.acceptances.any(one => one.stock() == (name, species, grade))
     or any stand in sale.contract.stands {
       stand.name == name and stand.lots.any(lot => lot.species == species and lot.grade == grade)
+    }
+}
+
+// No damage to a species that the buyer has in a stand is left out of the accounts.
+pub spec fn drops_no_damage(sale: Sale) -> Bool {
+  every survey in sale.surveys {
+    every line in survey.damage { is_placed(sale, survey, line) }
+  }
+}
+
+pub spec fn is_placed(sale: Sale, survey: Survey, line: Damage) -> Bool {
+  if had_bought(sale, survey.stand, line.species, survey.date) {
+    is_bought(sale, survey.stand, line.species, line.grade)
+  }
+}
+
+// The stand has a contracted lot of the species, or wood of it that was accepted before the day.
+spec fn had_bought(sale: Sale, name: Str, species: Str, day: Date) -> Bool {
+  sale.acceptances.any(one => one.stand == name and one.species == species and one.date < day)
+    or any stand in sale.contract.stands {
+      stand.name == name and stand.lots.any(lot => lot.species == species)
     }
 }
 

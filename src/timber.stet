@@ -64,6 +64,7 @@ pub fn revise(sale: Sale) -> Revision {
 
   claim if succeeds { rules.puts_late_decay_on_buyer(sale, result) }
   claim if succeeds { rules.names_only_bought_wood(sale, result) }
+  claim if succeeds { rules.drops_no_damage(sale) }
   claim if succeeds {
     every offer in result.substitutes {
       may_be_offered(sale, offer.stand) and not offer.was_declined(sale)

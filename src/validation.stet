@@ -37,6 +37,8 @@ pub fn validate(sale: Sale) {
     rules.has_valid_acceptances(sale) and rules.has_valid_extensions(sale)
   }
 
+  claim if succeeds { rules.drops_no_damage(sale) }
+
   var declared = Declared {}
   for grade in sale.grades {
     refuse_if(declared.grades.has(grade), "grade {grade}", :listed_twice)
