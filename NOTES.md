@@ -81,8 +81,11 @@ The owner settled these:
 - **An acceptance that was cut in time misses no deadline,** so its `cut_by` doesn't count against the
   other accepted wood in its stand.
 - **Two equal acceptances both count,** as two equal loads do.
-- **After the day of a stand's first acceptance, a damage line there is refused** if it names none of
-  the stand's stock, since a misspelling would drop a loss.
+- **A damage line of a species that the buyer has in its stand is refused,** even with volume 0, unless
+  it names a contracted lot there or a stock with an acceptance of any date. The buyer has a species
+  that is contracted there, or was accepted before the survey's day.
+- **A line of any other species has to name some of the stand's stock,** in a contracted stand or after
+  the day of its first acceptance, since a misspelling would drop a loss.
 - **An extension moves its stand's salvage to its `cut_by`,** if that would otherwise be due earlier.
   - It covers contracted and accepted wood, and damage that is found later. Of several, the latest
     `cut_by` counts.

@@ -49,6 +49,10 @@ In a survey or a harvest, `grade` names the lot, so it stays the contracted grad
 has decayed. The new losses of a survey's day date from its `infested_since`, so repeat that date only
 where the new damage comes from that attack. [NOTES.md](NOTES.md) has the finer rules.
 
+Where a stand has a contracted lot of a species, or wood of it that was accepted before the survey's
+day, a damage line of that species is refused unless it names a contracted lot there or a stock with an
+acceptance. **Enter beetles in the unsold grades by `infested_since` alone.**
+
 A later survey of a lot corrects an earlier one, which then counts only up to what the later one found
 and what was cut as damaged in between. A clean survey, with no `damage` lines and no
 `infested_since`, finds 0 in every lot. Any other corrects only the lots that it has a line for, even
@@ -179,8 +183,9 @@ the wood accepted from one stock.
 
 It's also proved that losses and cuts are listed by date, and that the salvage deadlines add up each
 stand's salvage for each day, and are overdue only after that day. No sale is revised if its clause
-passes the risk before the signing, if a species has a higher salvage price for a worse grade, or if an
-acceptance or an extension has one of the faults that NOTES.md lists.
+passes the risk before the signing, if a species has a higher salvage price for a worse grade, if a
+damage line of a species that the buyer has in its stand names neither a contracted lot nor an accepted
+stock, or if an acceptance or an extension has one of the faults that NOTES.md lists.
 
 These are only tested:
 - **The day on which each loss is found, and which loss starts the clock for which wood.** So the exact

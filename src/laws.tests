@@ -9,7 +9,7 @@ import ./sale { Acceptance, Contract, Damage, Extension, Harvest, Lot, Sale, Sol
 import ./substitutes { Offer }
 import ./timber { Revision, revise }
 import ./units { CubicMetres }
-import ./worlds { Count, Drawn, last_day, last_deadline }
+import ./worlds { Count, Drawn, last_day, last_deadline, may_be_reported }
 
 fn revised(sale: Sale) -> Revision? {
   revise(sale) catch _ { return none }
@@ -52,7 +52,10 @@ test "a later survey that finds the same damage changes nothing" (drawn: Drawn, 
   sale.surveys += sale.surveys.map(survey => Survey {
     ..survey,
     date: day(last_day + later),
-    damage: survey.damage.filter(found => is_last_word(sale.surveys, survey, found)),
+    damage: survey.damage.filter(found => {
+      taken = sale.acceptances.filter(one => one.stand == survey.stand)
+      is_last_word(sale.surveys, survey, found) and may_be_reported(taken, found)
+    }),
     // The last day may have losses of its own, which an estimate would date. And to repeat that of
     // an attack that has ended is to say that it hasn't.
     infested_since: if later == 0 or has_ended(sale, survey) {
@@ -239,6 +242,11 @@ test "offers that were copied into the contract cost as quoted, and aren't made 
   var sale = drawn.world().without_acceptances().sale()
   quoted = revised(sale) else return
   for offer in quoted.substitutes { accept(edit sale.contract.stands, offer) }
+
+  // An offered stand's lines all have volume 0, and may name a grade that isn't in the contract.
+  for edit survey in sale.surveys {
+    if quoted.substitutes.any(offer => offer.stand == survey.stand) { survey.damage.clear() }
+  }
 
   amended = revise(sale)
   expect amended.price.revised == quoted.price.revised

@@ -238,7 +238,7 @@ pub spec fn names_only_bought_wood(sale: Sale, revision: Revision) -> Bool {
     }
 }
 
-spec fn is_bought(sale: Sale, name: Str, species: Str, grade: Str) -> Bool {
+pub spec fn is_bought(sale: Sale, name: Str, species: Str, grade: Str) -> Bool {
   sale.acceptances.any(one => one.stock() == (name, species, grade))
     or any stand in sale.contract.stands {
       stand.name == name and stand.lots.any(lot => lot.species == species and lot.grade == grade)
@@ -259,7 +259,7 @@ pub spec fn is_placed(sale: Sale, survey: Survey, line: Damage) -> Bool {
 }
 
 // The stand has a contracted lot of the species, or wood of it that was accepted before the day.
-spec fn had_bought(sale: Sale, name: Str, species: Str, day: Date) -> Bool {
+pub spec fn had_bought(sale: Sale, name: Str, species: Str, day: Date) -> Bool {
   sale.acceptances.any(one => one.stand == name and one.species == species and one.date < day)
     or any stand in sale.contract.stands {
       stand.name == name and stand.lots.any(lot => lot.species == species)

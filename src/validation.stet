@@ -5,7 +5,9 @@ import unicode
 import ./infestation { finds_beetles }
 import ./problem { Problem, Reason }
 import ./rules
-import ./sale { Acceptance, Contract, Decline, Harvest, Sale, SoldStand, Stand, Survey, WoodName }
+import ./sale {
+  Acceptance, Contract, Damage, Decline, Harvest, Sale, SoldStand, Stand, Survey, WoodName,
+}
 import ./tally
 
 // The names of one kind. Names are compared exactly everywhere else, so a second spelling could
@@ -56,6 +58,7 @@ pub fn validate(sale: Sale) {
   check_extensions(sale)
   check_clause(sale.contract)
   check_price_order(sale)
+  check_damaged_grades(sale)
 }
 
 fn refuse_if(is_wrong: Bool, subject: Str, reason: Reason) {
@@ -211,6 +214,10 @@ fn check_terms(sale: Sale, one: Acceptance, replaced: read SoldStand?) {
   refuse_if(sale.rank_of(one.cut_as) > sale.rank_of(one.grade), subject, :worse_grade)
 }
 
+fn subject_of_line(survey: Survey, damage: Damage) -> Text {
+  "survey of {survey.stand} on {survey.date}, {damage.species} {damage.grade} to {damage.now}"
+}
+
 fn Declared.check_survey(self, sale: Sale, survey: Survey) {
   claim if succeeds { survey.looks_back() }
 
@@ -223,7 +230,7 @@ fn Declared.check_survey(self, sale: Sale, survey: Survey) {
     or (@accepted_stands.get(survey.stand) is some(first) and first < survey.date)
   var seen = Set<(Text, Text, Text)>()
   for damage in survey.damage {
-    subject = "{place}, {damage.species} {damage.grade} to {damage.now}"
+    subject = subject_of_line(survey, damage)
     @check_grade(damage.grade, place)
     @check_grade(damage.now, place)
     refuse_if(sale.rank_of(damage.now) <= sale.rank_of(damage.grade), subject, :not_a_downgrade)
@@ -234,6 +241,42 @@ fn Declared.check_survey(self, sale: Sale, survey: Survey) {
     is_known = @lots.has(wood) or @stock.has(wood)
     refuse_if(has_bought and not is_known, subject, :not_contracted)
   }
+}
+
+// A line for an unsold grade of the buyer's species is most likely their own wood, entered under
+// the grade that it has fallen to.
+fn check_damaged_grades(sale: Sale) {
+  claim succeeds == rules.drops_no_damage(sale)
+
+  named = sale.contract.stands.flat_map(lot_names)
+  lots = Set.of(named)
+  contracted = Set.of(named.map(lot => (lot.0, lot.1)))
+  stocks = Set.of(sale.acceptances.map(one => one.stock()))
+  accepted = sale.acceptances.group_by(one => (one.stand, one.species))
+  for at, survey in sale.surveys {
+    invariant every done in sale.surveys[..at] {
+      every line in done.damage { rules.is_placed(sale, done, line) }
+    }
+
+    for next, damage in survey.damage {
+      invariant every line in survey.damage[..next] { rules.is_placed(sale, survey, line) }
+
+      wood: WoodName = (survey.stand, damage.species, damage.grade)
+      is_bought = lots.has(wood) or stocks.has(wood)
+      prove is_bought == rules.is_bought(sale, survey.stand, damage.species, damage.grade)
+      if is_bought { continue }
+
+      kind: (Text, Text) = (survey.stand, damage.species)
+      had_bought =
+        contracted.has(kind) or (accepted.get(kind) else []).any(one => one.date < survey.date)
+      prove had_bought == rules.had_bought(sale, survey.stand, damage.species, survey.date)
+      refuse_if(had_bought, subject_of_line(survey, damage), :not_contracted)
+    }
+  }
+}
+
+fn lot_names(stand: SoldStand) -> List<WoodName> {
+  stand.lots.map(lot => (stand.name, lot.species, lot.grade))
 }
 
 fn Declared.check_harvest(self, sale: Sale, harvest: Harvest) {

@@ -1,5 +1,5 @@
 import ./helpers { acceptance, day, harvest, spruce_sale, spruce_stand, survey }
-import ./sale { Damage, SalvagePrice, Stock }
+import ./sale { Lot, SalvagePrice, Stock }
 
 // Returns why a valid sale is refused after `spoil` has changed it.
 fn refusal(spoil: fn(edit Sale)) -> Reason? {
@@ -88,11 +88,13 @@ test "a later survey is checked like the first" {
   expect refusal(sale => sale.surveys.push(stray)) == :unknown_stand
 }
 
-test "a survey of a contracted stand may also report its unsold stock" {
+test "a survey of a contracted stand may also report its unsold stock, but only of other species" {
+  species = each("pine", "spruce")
   expect refusal(sale => {
     sale.register = [spruce_stand("North", "B", 50)]
-    sale.surveys[0].damage.push(Damage { species: "spruce", grade: "B", now: "C", volume: 5 })
-  }) is none
+    sale.register[0].stock[0].species = species
+    sale.surveys[0].damage.push(Damage { species, grade: "B", now: "C", volume: each(0, 5) })
+  }) == if species == "pine" { none } else { :not_contracted }
 }
 
 test "salvage prices are compared within a species, in any order and across a gap" {
@@ -179,6 +181,26 @@ test "once wood is accepted from a stand, its damage lines name its stock" {
   stray = Damage { species: "spruce", grade: "B", now: "C", volume: 0 }
   expect refusal_once_accepted(sale => sale.surveys.push(east(70, [stray]))) is none
   expect refusal_once_accepted(sale => sale.surveys.push(east(71, [stray]))) == :not_contracted
+}
+
+test "from the day after a species is accepted, its damage lines name a stock with an acceptance" {
+  line = Damage { species: "spruce", grade: "B", now: "C", volume: 0 }
+  var sale = Sale { ..spruce_sale(), register: [spruce_stand("East", "A", 50)] }
+  sale.register[0].stock.push(Stock { species: "spruce", grade: "B", volume: 9 })
+  sale.register[0].stock.push(Stock { species: "pine", grade: "B", volume: 9 })
+  sale.acceptances = [acceptance(80, 30), acceptance(70, 20)]
+  validate(Sale {
+    ..sale,
+    surveys: [east(70, [line]), east(71, [Damage { ..line, species: "pine" }])],
+  })
+
+  sale.surveys = [east(71, [line])]
+  expect validate(sale) fails Problem { reason: :not_contracted, .. }
+
+  // That acceptance may be later than the survey.
+  sale.contract.stands[0].lots.push(Lot { species: "spruce", grade: "B", volume: 9, price: 100 })
+  sale.acceptances.push(Acceptance { ..acceptance(90, 9), grade: "B", cut_as: "B" })
+  validate(sale)
 }
 
 test "accepted wood can be harvested from the day of its stock's first acceptance" {

@@ -176,7 +176,7 @@ fn World.accept(self, edit sale: Sale, name: Str, reserve: Reserve) {
   last = taken.map(one => one.date).max() else return
   for visit in reserve.visits {
     var survey = @survey(name, visit)
-    lines = survey.damage
+    lines = survey.damage.filter(line => may_be_reported(taken, line))
     survey.damage = lines.filter(line => {
       found = lines.filter(other => (other.species, other.grade) == (line.species, line.grade))
       bought = of_stock(taken, line.species, line.grade)
@@ -191,6 +191,12 @@ fn World.accept(self, edit sale: Sale, name: Str, reserve: Reserve) {
       sale.harvests.push(load)
     }
   }
+}
+
+// Takes one stand's acceptances. A later line of one of their species has to name one's stock.
+pub fn may_be_reported(taken: [Acceptance], line: Damage) -> Bool {
+  taken.all(one => one.species != line.species)
+    or not of_stock(taken, line.species, line.grade).is_empty()
 }
 
 fn of_stock(taken: [Acceptance], kind: Str, grade: Str) -> List<Acceptance> {
