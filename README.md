@@ -39,7 +39,7 @@ cubic metre, with two decimals and up to ten million.
 | `grades` | Your own grade names, from the best to the worst. |
 | `contract` | The day it was `signed`, the `salvage_days` allowed for clearing damaged wood, and its `stands`, each with a `cut_by` date and `lots` by species and grade. `risk_passes` is `"at_signing"`, `"at_felling"` or `{"on": "2026-07-01"}`. |
 | `salvage_prices` | What downgraded wood fetches, by species and new grade. |
-| `register` | The owner's stands, in the order they should be offered. Each is `available`, `protected` or `sold`, and lists the `stock` that stands there now, plus any accepted wood that has been cut. |
+| `register` | The owner's stands, in the order they should be offered. Each is `available`, `protected` or `sold`, and lists the `stock` that stands there now, plus any accepted wood that has been cut. For a stand that wood was accepted from, see [below](#accepted-and-declined-substitutes). |
 | `surveys` | **All** the damaged wood that is **still standing** in a lot that morning, not just what's new. `infested_since` is the team's estimate of when the attack began. |
 | `harvests` | Wood that was cut. Give damaged wood its `cut_as` grade, or it counts as sound. |
 | `acceptances`, `declines` | The buyer's answers to earlier offers, as [below](#accepted-and-declined-substitutes). |
@@ -91,6 +91,11 @@ for North, and doesn't want it for Brook:
 An acceptance is an offer as `--json` prints it, plus a `date`. Its `volume` and `cut_by` may differ
 from the offer's. Keep its stand `available`, and keep the accepted wood in its `stock` even once it's
 cut. The rest of that stock may still be offered.
+
+**If the rest of the stand is then sold elsewhere or protected, cut its `stock` down to the accepted
+wood,** with a volume of 0 for every other species and grade. Nothing more is then offered from it.
+Leave it `available`: a status has no date, so an acceptance from a `sold` or `protected` stand is
+refused.
 
 From its date, accepted wood is treated like a contracted lot, but its risk never passes before that
 date. Surveys, harvests and the revision name it by its own stand and real grade, which here is Ridge,

@@ -266,3 +266,17 @@ test "a damage line of an accepted species names a stock with an acceptance" {
   sale.surveys[1] = Survey { stand: "Ridge", date: on(20, 7), infested_since: on(20, 7) }
   expect revise(sale).price.reduction == 3_600 and shortfalls(sale) == [60]
 }
+
+test "nothing more is offered from an accepted stand whose stock is cut down to the accepted wood" {
+  var sale = partly_replaced()
+  expect offers(sale) == [("Ridge", 60)]
+
+  sale.register[0].stock[0].volume = 60
+  expect offers(sale).is_empty() and shortfalls(sale) == [60]
+  expect revise(sale).price.revised == 32_400
+
+  sale.register[0].status = :sold
+  expect revise(sale) fails Problem { reason: :sold_stand, .. }
+  sale.register[0].status = :protected
+  expect revise(sale) fails Problem { reason: :protected_stand, .. }
+}

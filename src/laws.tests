@@ -278,6 +278,28 @@ test "once every offer is accepted, the price is as quoted and nothing is offere
   expect amended.shortfalls == quoted.shortfalls and amended.surpluses == quoted.surpluses
 }
 
+test "cutting a stand's stock down to the accepted wood takes it off offer, and keeps that wood" (
+  drawn: Drawn,
+) {
+  var sale = drawn.world().sale()
+  before = revised(sale) else return
+  stands = sale.acceptances.map(one => one.stand)
+  for edit stand in sale.register {
+    if not stands.has(stand.name) { continue }
+    for edit stock in stand.stock {
+      taken =
+        sale.acceptances.filter(one => one.stock() == (stand.name, stock.species, stock.grade))
+      stock.volume = taken.sum(one => one.volume)
+    }
+  }
+
+  after = revise(sale)
+  expect after.substitutes.all(offer => not stands.has(offer.stand))
+  expect after.losses == before.losses and after.price.reduction == before.price.reduction
+  expect after.cutting_list.filter(cut => cut.kind != :substitute)
+    == before.cutting_list.filter(cut => cut.kind != :substitute)
+}
+
 test "a buyer who is on time pays no more than salvage for an attack from before the acceptances" (
   drawn: Drawn,
 ) {
