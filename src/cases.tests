@@ -280,3 +280,21 @@ test "nothing more is offered from an accepted stand whose stock is cut down to 
   sale.register[0].status = :protected
   expect revise(sale) fails Problem { reason: :protected_stand, .. }
 }
+
+// North has lost 120, and it and Ridge have these names instead.
+fn renamed(sold: Text, available: Text) -> Sale {
+  var sale = with_ridge([Survey { ..finds(on(10, 6), 120, "B"), stand: sold }])
+  sale.contract.stands[0].name = sold
+  sale.register[0].name = available
+  sale
+}
+
+test "a control character doesn't make a sold stand another one" {
+  control = each('\u{7f}', '\u{0}', '\u{8}', '\u{1a}', '\u{1b}', '\u{9d}')
+  expect revise(renamed("North", "North{control}")) fails Problem { reason: :two_spellings, .. }
+}
+
+test "an accent or a tab tells two stands apart, and a name may have a control character" {
+  (sold, available) = each(("Ödön", "Odon"), ("1\t12", "11\t2"), ("North", "Ridge\u{7f}"))
+  expect offers(renamed(sold, available)) == [(available, 120)]
+}
