@@ -28,6 +28,43 @@ test "a name has one spelling" {
   expect refusal(sale => sale.register[0].name = "\u{200b}") == :blank_name
 }
 
+fn chars_with(property: Str) -> List<Char> {
+  bounds = unicode.property_ranges(property) else panic("a known property")
+  var chars = List<Char>()
+  for range in bounds.chunks(2) {
+    for code in range[0]..=range[1] {
+      chars.push(Char.of(u32(code)) else panic("a range holds characters"))
+    }
+  }
+
+  chars
+}
+
+// Returns why a sale is refused if its register has a protected stand, and then an available one.
+fn refusal_of_names(protected: Str, available: Str) -> Reason? {
+  refusal(sale => {
+    sale.register = [spruce_stand(protected, "A", 50, :protected), spruce_stand(available, "A", 50)]
+  })
+}
+
+test "no character that doesn't show makes a new name, wherever it is" {
+  spaces = chars_with("White_Space")
+  hidden = chars_with("Control").filter(c => not spaces.has(c))
+    + chars_with("Default_Ignorable_Code_Point")
+  for c in hidden {
+    for name in ["{c}Öl Bog", "O{c}\u{308}l Bog", "Öl {c} Bog", "Öl Bog{c}"] {
+      expect refusal_of_names("Öl Bog", name) == :two_spellings
+    }
+
+    expect refusal_of_names("Öl Bog", "{c}") == :blank_name
+  }
+
+  for c in spaces {
+    expect refusal_of_names("1 12", "1{c}{c}12") == :two_spellings
+    expect refusal_of_names("112", "1{c}12") is none
+  }
+}
+
 test "names that a reader can tell apart are different stands" {
   names = ["1 12", "11 2", "112", "11²", "Süd", "Sud"]
   expect refusal(sale => sale.register = names.map(name => spruce_stand(name, "A", 1))) is none
