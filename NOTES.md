@@ -13,7 +13,8 @@ then. That survey is the first to see what decayed during the delay.
    the survey.
 3. Repeated surveys never downgrade the same volume twice for one loss. No more of a lot is listed as
    salvage, at any grade or worse, than its latest survey found.
-4. A protected or already sold stand is never offered as a substitute, and nor is an infested one.
+4. A protected or already sold stand is never offered as a substitute, even respelled in case, spacing
+   or characters that don't show. Nor is an infested one.
 5. No wood is lost or invented: every contracted or accepted cubic metre is either cut or on the
    cutting list. No wood is promised twice: accepted and offered wood never exceed a stock.
 6. Only a loss that the seller bears lowers the price. No loss raises it, or takes it below what the
@@ -123,3 +124,5 @@ The finer ones:
   contracted stand is protected, if anything is declared twice, or if two declared names differ only
   in case, in the kind or length of their spaces, or in characters that don't show. Any other
   difference makes two names.
+- The characters that don't show are those that Unicode calls default ignorable, and every control
+  character that isn't a kind of space. A name of nothing else is blank, and is refused.

@@ -161,7 +161,7 @@ the wood accepted from one stock.
 4. **Substitutes.** A stand that is protected, sold, in this contract or found infested is never
    offered under that name, and nor is a stand for a lot that declined it. An offer has the lot's
    species and agreed price, no worse a grade, and at least `salvage_days` to cut it. Refusing a second
-   spelling of a name is only tested, and misses control characters ([REVIEWS.md](REVIEWS.md)).
+   spelling of a name is only tested.
 5. **No wood is lost or promised twice.**
    - Every contracted or accepted cubic metre is either cut or on the cutting list, and each day's cut
      volume is what the harvest records say. The list's only other lines are the offers, once each.

@@ -68,8 +68,12 @@ fn refuse_if(is_wrong: Bool, subject: Str, reason: Reason) {
 // Two names have one key if they differ only in case, in spacing or in characters that don't show.
 // A gap between words still counts, since compartment 1 12 isn't compartment 11 2.
 fn spelling_key(name: Str) -> Text {
-  visible = unicode.split_where(name, unicode.is_default_ignorable).join("")
+  visible = unicode.split_where(name, is_hidden).join("")
   unicode.name_key(unicode.words(visible).join(" "))
+}
+
+fn is_hidden(c: Char) -> Bool {
+  unicode.is_default_ignorable(c) or (unicode.category(c) == :control and not c.is_space())
 }
 
 fn Names.has(self, name: Str) -> Bool {
