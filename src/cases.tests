@@ -298,3 +298,15 @@ test "an accent or a tab tells two stands apart, and a name may have a control c
   (sold, available) = each(("Ödön", "Odon"), ("1\t12", "11\t2"), ("North", "Ridge\u{7f}"))
   expect offers(renamed(sold, available)) == [(available, 120)]
 }
+
+test "a Turkish name in capitals is the same name" {
+  (sold, available) = each(
+    ("Kızıl", "KIZIL"),
+    ("Işık", "IŞIK"),
+    ("İnce", "ince"),
+    ("I\u{307}nce", "ince"),
+    ("Kızıl", "Kizil"),
+  )
+
+  expect revise(renamed(sold, available)) fails Problem { reason: :two_spellings, .. }
+}
