@@ -65,6 +65,42 @@ test "no character that doesn't show makes a new name, wherever it is" {
   }
 }
 
+// The name in capitals and in small letters, by Unicode's default rules and by the Turkish ones.
+fn in_other_cases(typed: Str) -> List<Text> {
+  // Unless it's decomposed first, the accent of a Greek letter would move to its subscript iota.
+  name = unicode.nfd(typed)
+  [
+    unicode.upper(name),
+    unicode.lower(name),
+    unicode.upper(name.replace("i", "İ")),
+    unicode.lower(name.replace("I\u{307}", "i").replace("I", "ı")),
+  ]
+}
+
+test "no letter makes a new name in another case, with or without an accent" {
+  // The accents are none, one above the letter and one below it.
+  accent = each("", "\u{301}", "\u{323}")
+  for letter in chars_with("Cased") {
+    name = "x{letter}{accent}x"
+    for recased in in_other_cases(name) {
+      for other in [recased, unicode.nfd(recased), unicode.nfc(recased)] {
+        if other != name { expect refusal_of_names(name, other) == :two_spellings }
+      }
+    }
+  }
+}
+
+test "i, ı, I and İ are one letter, under any accent" {
+  forms: List<Text> = ["i", "ı", "I", "İ", "I\u{307}", "i\u{307}"]
+  (one, other, accent) = (each(forms), each(forms), each("", "\u{301}", "\u{323}"))
+  expect refusal_of_names("K{one}{accent}z", "k{other}{accent}z") == :two_spellings
+}
+
+test "an i's accents tell names apart, and so does the dot on any other letter" {
+  (one, other) = each(("Lipa", "Lípa"), ("Lipa", "Lịpa"), ("Liza", "Liża"), ("Lie", "Liė"))
+  expect refusal_of_names(one, other) is none
+}
+
 test "names that a reader can tell apart are different stands" {
   names = ["1 12", "11 2", "112", "11²", "Süd", "Sud"]
   expect refusal(sale => sale.register = names.map(name => spruce_stand(name, "A", 1))) is none
