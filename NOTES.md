@@ -122,7 +122,7 @@ The finer ones:
 - A sale is refused if a record needs more wood than is standing or is dated after the revision, if
   a harvest is of wood that is neither contracted nor accepted yet, or is before the signing, if a
   contracted stand is protected, if anything is declared twice, or if two declared names differ only
-  in case, in the kind or length of their spaces, or in characters that don't show. Any other
-  difference makes two names.
+  in case, in the kind or length of their spaces, or in characters that don't show. For this,
+  i, ı, I and İ are one letter, and a dot above it doesn't count. Any other difference makes two names.
 - The characters that don't show are those that Unicode calls default ignorable, and every control
   character that isn't a kind of space. A name of nothing else is blank, and is refused.

@@ -45,6 +45,11 @@ cubic metre, with two decimals and up to ten million.
 | `acceptances`, `declines` | The buyer's answers to earlier offers, as [below](#accepted-and-declined-substitutes). |
 | `extensions` | More time for a stand's salvage, as [below](#more-time-for-salvage). |
 
+A sale is refused if two of its stands, species or grades have names that differ only in case, in
+spacing or in characters that don't show, such as control characters. A sale doesn't say its language,
+so **i, ı, I and İ count as one letter** there. Two stands can't be called Kızıl and Kizil, even if they
+really are two, so give one of them a longer name.
+
 In a survey or a harvest, `grade` names the lot, so it stays the contracted grade however far the wood
 has decayed. The new losses of a survey's day date from its `infested_since`, so repeat that date only
 where the new damage comes from that attack. [NOTES.md](NOTES.md) has the finer rules.

@@ -10,6 +10,8 @@ import ./sale {
 }
 import ./tally
 
+const dot_above: Char = '\u{307}'
+
 // The names of one kind. Names are compared exactly everywhere else, so a second spelling could
 // pass a sold stand off as another one.
 type Names { kind: Text, spellings: Map<Text, Text> = Map() }
@@ -69,7 +71,21 @@ fn refuse_if(is_wrong: Bool, subject: Str, reason: Reason) {
 // A gap between words still counts, since compartment 1 12 isn't compartment 11 2.
 fn spelling_key(name: Str) -> Text {
   visible = unicode.split_where(name, is_hidden).join("")
-  unicode.name_key(unicode.words(visible).join(" "))
+  with_one_i(unicode.name_key(unicode.words(visible).join(" ")))
+}
+
+// Turkish pairs i with İ and ı with I, and a sale doesn't say its language, so all four count as
+// one letter. In a name that is folded to lower case, İ is an i with a dot among its marks.
+fn with_one_i(folded: Str) -> Text {
+  if folded.is_ascii() { return folded }
+
+  var key = "", is_on_i = false
+  for c in unicode.nfd(folded.replace("ı", "i")).chars {
+    is_on_i = c == 'i' or (is_on_i and unicode.category(c) == :nonspacing_mark)
+    if not (is_on_i and c == dot_above) { key.push_char(c) }
+  }
+
+  key
 }
 
 fn is_hidden(c: Char) -> Bool {
