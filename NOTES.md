@@ -1,11 +1,7 @@
 # Notes
 
 ## Open questions
-**Does an extension excuse a deadline that was already missed when it was agreed?** It doesn't, since
-rule 2 outranks the ticket's "overdue only after" the new day. The wood is listed as open, with its new
-day. But the losses found while it was overdue stay the buyer's, and so do those up to and including
-the day of the stand's first survey on or after the day of the agreement, as if the wood had been cut
-then. That survey is the first to see what decayed during the delay.
+None.
 
 ## Rules that must always hold
 1. Wood that was cut before the infestation keeps its agreed price.
@@ -94,6 +90,19 @@ The owner settled these:
   - Sound wood, offers and other stands keep their deadlines.
   - It's refused if its stand has neither contracted nor accepted wood, if it's dated before the
     signing or after the revision, or if its `cut_by` is before its date.
+  - It may be dated before its stand's first acceptance. A contracted stand whose lots have no volume
+    has no wood to extend.
+- **An extension doesn't excuse a deadline that was already missed.** It's in time if it's agreed by
+  the day that the wood is due. After a later one, the wood is listed as open, with its new day. But
+  the losses found while it was overdue stay the buyer's, and so do those up to and including the day
+  of the stand's first survey on or after the day of the agreement.
+- **Any overdue salvage misses a deadline,** however little of it the loads have left.
+- **A load never shows an infestation.** Until the surveys date one, it counts as sound however it was
+  graded, and doesn't keep its stand from being offered.
+- **A survey with no `damage` field has no damage lines,** and a revision doesn't say that a survey was
+  corrected.
+- **A record can't say that worse damage is in other trees.** It's taken as further decay of the wood
+  that was already damaged, which keeps its deadline.
 
 The finer ones:
 - The risk is the buyer's on the day that it passes. A deadline is missed on the day after it.
@@ -115,10 +124,6 @@ The finer ones:
 - A repeated decline or extension changes nothing.
 - Acceptances of one stock share a line of the revision where they'd differ only in volume. On each
   day, accepted wood is listed after the contract's, in the register's order.
-- An extension is in time if it's agreed by the day that the wood is due. One that is agreed on the
-  day after is late, as a cutting on that day would be.
-- An extension may be dated before its stand's first acceptance. A contracted stand whose lots have no
-  volume has no wood to extend.
 - A sale is refused if a record needs more wood than is standing or is dated after the revision, if
   a harvest is of wood that is neither contracted nor accepted yet, or is before the signing, if a
   contracted stand is protected, if anything is declared twice, or if two declared names differ only
