@@ -350,12 +350,6 @@ proof fn stays_overdue(sale: Sale, lots: [LotHistory], stand: Str, since: Date, 
   require every history in lots { history.ledger.felled.all(cut => cut.date < since) }
   require sale.extensions_of(stand).all(one => one.date < since or day <= one.date)
   claim had_overdue(sale, lots, stand, day)
-
-  prove every history in lots {
-    if history.ledger.was_overdue(since, sale.is_extended(stand, since)) {
-      history.ledger.was_overdue(day, sale.is_extended(stand, day))
-    }
-  }
 }
 
 proof fn first_morning(sale: Sale, stand: Str, lots: [LotHistory], days: [Date]) {
