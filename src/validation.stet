@@ -272,7 +272,7 @@ fn check_damaged_grades(sale: Sale) {
   lots = Set.of(named)
   contracted = Set.of(named.map(lot => (lot.0, lot.1)))
   stocks = Set.of(sale.acceptances.map(one => one.stock()))
-  accepted = sale.acceptances.group_by(one => (one.stand, one.species))
+  accepted = first_accepted(sale.acceptances)
   for at, survey in sale.surveys {
     invariant every done in sale.surveys[..at] {
       every line in done.damage { rules.is_placed(sale, done, line) }
@@ -288,11 +288,29 @@ fn check_damaged_grades(sale: Sale) {
 
       kind: (Text, Text) = (survey.stand, damage.species)
       had_bought =
-        contracted.has(kind) or (accepted.get(kind) else []).any(one => one.date < survey.date)
+        contracted.has(kind) or (accepted.get(kind) is some(first) and first < survey.date)
       prove had_bought == rules.had_bought(sale, survey.stand, damage.species, survey.date)
       refuse_if(had_bought, subject_of_line(survey, damage), :not_contracted)
     }
   }
+}
+
+// Returns the day on which each species was first accepted from each stand.
+fn first_accepted(acceptances: [Acceptance]) -> Map<(Text, Text), Date> {
+  claim every kind: (Text, Text) {
+    every day: Date {
+      (result.get(kind) is some(first) and first < day)
+        == acceptances.any(one => (one.stand, one.species) == kind and one.date < day)
+    }
+  }
+
+  var firsts = Map<(Text, Text), Date>()
+  for one in acceptances {
+    kind: (Text, Text) = (one.stand, one.species)
+    firsts[kind] = min(one.date, firsts.get(kind) else one.date)
+  }
+
+  firsts
 }
 
 fn lot_names(stand: SoldStand) -> List<WoodName> {
