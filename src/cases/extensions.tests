@@ -1,13 +1,9 @@
 // Extended salvage deadlines. The owner's cases have their own dates and amounts.
 import time { Date }
-import ./helpers { harvest, on, spruce_sale, spruce_stand, survey }
-import ./sale { Acceptance, Extension, Harvest, Sale, Survey }
-import ./timber { revise }
-import ./units { Volume }
-
-fn finds(date: Date, found: [(Str, Volume)], stand: Str = "North") -> Survey {
-  Survey { ..survey(0, found), stand, date }
-}
+import ../helpers { on }
+import ../sale { Extension, Sale }
+import ../timber { revise }
+import ./common { accepts, attacked, cuts, cutting_list, deadlines, finds, losses, refusal }
 
 fn extension(date: Date, cut_by: Date, stand: Str = "North") -> Extension {
   Extension { stand, date, cut_by }
@@ -16,80 +12,44 @@ fn extension(date: Date, cut_by: Date, stand: Str = "North") -> Extension {
 fn usual() -> Extension { extension(on(1, 7), on(31, 8)) }
 
 // North has 120 of B, which without an extension are due on 10 July.
-fn north(extensions: [Extension]) -> Sale {
-  var sale = Sale {
-    ..spruce_sale([finds(on(10, 6), [("B", 120)])]),
-    as_of: on(20, 8),
-    register: [spruce_stand("Ridge", "A", 200)],
-    extensions: copy extensions,
-  }
-
-  sale.contract.signed = on(1, 2)
-  sale.contract.stands[0].cut_by = on(31, 12)
-  sale
-}
+fn extended(extensions: [Extension]) -> Sale { Sale { ..attacked(), extensions: copy extensions } }
 
 // The offer from Ridge is accepted on 1 July, and is due on 30 September.
-fn with_ridge(extensions: [Extension]) -> Sale {
-  ridge = Acceptance {
-    ..helpers.acceptance(0, 120),
-    stand: "Ridge",
-    date: on(1, 7),
-    cut_by: on(30, 9),
-  }
-
-  Sale { ..north(extensions), acceptances: [ridge] }
-}
-
-fn refusal(sale: Sale) -> Text {
-  _ = revise(sale) catch problem { return "{problem.subject}: {problem.reason.name}" }
-  "passes"
+fn extended_and_replaced(extensions: [Extension]) -> Sale {
+  Sale { ..extended(extensions), acceptances: [accepts(120, cut_by: on(30, 9))] }
 }
 
 test "an extension that doesn't fit is refused by name" {
-  expect refusal(north([usual(), extension(on(1, 7), on(31, 8), "Ridge")]))
+  expect refusal(extended([usual(), extension(on(1, 7), on(31, 8), "Ridge")]))
     == "extension for Ridge on 2026-07-01 to 2026-08-31: nothing_bought"
-  expect refusal(north([extension(on(31, 1), on(31, 8))]))
+  expect refusal(extended([extension(on(31, 1), on(31, 8))]))
     == "extension for North on 2026-01-31 to 2026-08-31: before_signing"
-  expect refusal(Sale { ..north([usual()]), as_of: on(30, 6) })
+  expect refusal(Sale { ..extended([usual()]), as_of: on(30, 6) })
     == "extension for North on 2026-07-01 to 2026-08-31: in_the_future"
-  expect refusal(north([extension(on(1, 7), on(30, 6))]))
+  expect refusal(extended([extension(on(1, 7), on(30, 6))]))
     == "extension for North on 2026-07-01 to 2026-06-30: due_too_early"
 }
 
 test "an extension is dated from the signing to the revision, and may end on that day" {
   date = each(on(1, 2), on(20, 8))
-  expect refusal(north([extension(date, date)])) == "passes"
+  expect refusal(extended([extension(date, date)])) == "passes"
 }
 
 test "an extension needs wood that was bought in its stand, on whatever day" {
-  expect refusal(with_ridge([extension(on(30, 6), on(31, 8), "Ridge")])) == "passes"
-  expect refusal(north([Extension { ..usual(), stand: "north" }])).ends_with("nothing_bought")
+  expect refusal(extended_and_replaced([extension(on(30, 6), on(31, 8), "Ridge")])) == "passes"
+  expect refusal(extended([Extension { ..usual(), stand: "north" }])).ends_with("nothing_bought")
 
-  var sale = Sale { ..north([usual()]), surveys: [] }
+  var sale = Sale { ..extended([usual()]), surveys: [] }
   sale.contract.stands[0].lots[0].volume = 0
   expect refusal(sale).ends_with("nothing_bought")
 }
 
-fn cutting_list(sale: Sale) -> List<Text> {
-  revise(sale).cutting_list.map(cut => {
-    "{cut.cut_by} {cut.stand} {cut.kind.name} {cut.volume.to_int(:down)} {cut.cut_as}"
-  })
-}
-
-fn deadlines(sale: Sale) -> List<Text> {
-  revise(sale).salvage_deadlines.map(due => {
-    status = if due.is_overdue { "overdue" } else { "open" }
-    "{due.cut_by} {due.stand} {due.volume.to_int(:down)} {status}"
-  })
-}
-
 test "salvage is due on the new day, and overdue only after it" {
-  sale = north([usual()])
+  sale = extended([usual()])
   expect cutting_list(sale) == [
-    "2026-08-31 North salvage 120 B",
-    "2026-12-31 North sound 180 A",
-    "2026-12-31 Ridge substitute 120 A",
+    "2026-08-31 North salvage 120 A as B at 70.00",
+    "2026-12-31 North sound 180 A as A at 100.00",
+    "2026-12-31 Ridge substitute 120 A as A at 100.00",
   ]
   expect revise(sale).price.reduction == 3_600 and revise(sale).price.revised == 38_400
   expect deadlines(sale) == ["2026-08-31 North 120 open"]
@@ -98,24 +58,24 @@ test "salvage is due on the new day, and overdue only after it" {
 }
 
 test "an extension neither brings a deadline forward nor takes it past the stand's" {
-  expect deadlines(north([extension(on(1, 7), on(5, 7))])) == ["2026-07-10 North 120 overdue"]
-  expect cutting_list(north([extension(on(1, 7), on(31, 1, 2027))])) == [
-    "2026-12-31 North salvage 120 B",
-    "2026-12-31 North sound 180 A",
-    "2026-12-31 Ridge substitute 120 A",
+  expect deadlines(extended([extension(on(1, 7), on(5, 7))])) == ["2026-07-10 North 120 overdue"]
+  expect cutting_list(extended([extension(on(1, 7), on(31, 1, 2027))])) == [
+    "2026-12-31 North salvage 120 A as B at 70.00",
+    "2026-12-31 North sound 180 A as A at 100.00",
+    "2026-12-31 Ridge substitute 120 A as A at 100.00",
   ]
 }
 
 test "of several extensions, the latest cut_by counts" {
-  expect deadlines(north([usual(), extension(on(15, 8), on(15, 9))]))
+  expect deadlines(extended([usual(), extension(on(15, 8), on(15, 9))]))
     == ["2026-09-15 North 120 open"]
-  expect deadlines(north([usual(), extension(on(15, 8), on(25, 8))]))
+  expect deadlines(extended([usual(), extension(on(15, 8), on(25, 8))]))
     == ["2026-08-31 North 120 open"]
 }
 
 test "accepted salvage is extended by its own stand, up to its acceptance's deadline" {
-  var sale = with_ridge([usual()])
-  sale.surveys.push(finds(on(20, 7), [("B", 40)], "Ridge"))
+  var sale = extended_and_replaced([usual()])
+  sale.surveys.push(finds(on(20, 7), [(40, "B")], stand: "Ridge"))
   expect deadlines(sale) == ["2026-08-19 Ridge 40 overdue", "2026-08-31 North 120 open"]
   expect revise(sale).price.revised == 37_200
 
@@ -125,42 +85,41 @@ test "accepted salvage is extended by its own stand, up to its acceptance's dead
 }
 
 // The losses after the first, which is the seller's 120 of B.
-fn later_losses(sale: Sale) -> List<Text> {
-  revise(sale).losses[1..].map(loss => {
-    "{loss.volume.to_int(:down)} {loss.from}>{loss.to} at {loss.value_lost} {loss.ground.name}"
-  })
-}
+fn later_losses(sale: Sale) -> List<Text> { losses(sale)[1..] }
 
 // On this day, 40 of the 120 are found to be C.
 fn decayed(date: Date, extensions: [Extension]) -> Sale {
-  var sale = north(extensions)
-  sale.surveys.push(finds(date, [("B", 80), ("C", 40)]))
+  var sale = extended(extensions)
+  sale.surveys.push(finds(date, [(80, "B"), (40, "C")]))
   sale.as_of = max(sale.as_of, date)
   sale
 }
 
 test "the seller bears decay up to the new day" {
-  sale = decayed(each(on(5, 8), on(31, 8)), [usual()])
-  expect later_losses(sale) == ["40 B>C at 40.00 before_risk_passed"]
+  found = each(on(5, 8), on(31, 8))
+  sale = decayed(found, [usual()])
+  expect later_losses(sale) == ["40 B>C at 40.00 {found} before_risk_passed"]
   expect deadlines(sale) == ["2026-08-31 North 120 open"]
   expect revise(sale).price.reduction == 5_200
 
   without = Sale { ..sale, extensions: [] }
-  expect later_losses(without) == ["40 B>C at 40.00 missed_deadline"]
+  expect later_losses(without) == ["40 B>C at 40.00 {found} missed_deadline"]
   expect revise(without).price.reduction == 3_600
 }
 
 test "the buyer bears decay after the new day" {
   sale = decayed(on(1, 9), [usual()])
-  expect later_losses(sale) == ["40 B>C at 40.00 missed_deadline"]
+  expect later_losses(sale) == ["40 B>C at 40.00 2026-09-01 missed_deadline"]
   expect revise(sale).price.reduction == 3_600
 }
 
 test "damage that is found later is extended too, unless it has longer anyway" {
-  var sale = north([usual()])
-  sale.surveys.append([finds(on(15, 7), [("B", 150)]), finds(on(10, 8), [("B", 170)])])
-  expect cutting_list(sale)[..2]
-    == ["2026-08-31 North salvage 150 B", "2026-09-09 North salvage 20 B"]
+  var sale = extended([usual()])
+  sale.surveys.append([finds(on(15, 7), [(150, "B")]), finds(on(10, 8), [(170, "B")])])
+  expect cutting_list(sale)[..2] == [
+    "2026-08-31 North salvage 150 A as B at 70.00",
+    "2026-09-09 North salvage 20 A as B at 70.00",
+  ]
   expect deadlines(sale) == ["2026-08-31 North 150 open", "2026-09-09 North 20 open"]
   expect revise(sale).losses.all(loss => loss.borne_by == :seller)
   expect revise(sale).price.reduction == 5_100
@@ -169,40 +128,42 @@ test "damage that is found later is extended too, unless it has longer anyway" {
 test "an extension doesn't excuse decay after the stand's own deadline" {
   var sale = decayed(on(5, 8), [usual()])
   sale.contract.stands[0].cut_by = on(4, 8)
-  expect later_losses(sale) == ["40 B>C at 40.00 missed_deadline"]
+  expect later_losses(sale) == ["40 B>C at 40.00 2026-08-05 missed_deadline"]
 }
 
 test "an extension doesn't hand the seller decay that was found while the wood was overdue" {
   sale = decayed(on(5, 8), [extension(each(on(5, 8), on(10, 8)), on(31, 8))])
-  expect later_losses(sale) == ["40 B>C at 40.00 missed_deadline"]
+  expect later_losses(sale) == ["40 B>C at 40.00 2026-08-05 missed_deadline"]
   expect revise(sale).price.reduction == 3_600
   expect deadlines(sale) == ["2026-08-31 North 120 open"]
 }
 
 test "after a late extension, the buyer bears what the next survey finds, and no more" {
   var sale = decayed(on(5, 8), [extension(each(on(11, 7), on(5, 8)), on(31, 8))])
-  sale.surveys.push(finds(on(6, 8), [("B", 70), ("C", 50)]))
-  expect later_losses(sale)
-    == ["40 B>C at 40.00 missed_deadline", "10 B>C at 40.00 before_risk_passed"]
+  sale.surveys.push(finds(on(6, 8), [(70, "B"), (50, "C")]))
+  expect later_losses(sale) == [
+    "40 B>C at 40.00 2026-08-05 missed_deadline",
+    "10 B>C at 40.00 2026-08-06 before_risk_passed",
+  ]
 }
 
 test "an extension is in time on the day that the wood is due" {
   expect later_losses(decayed(on(5, 8), [extension(on(10, 7), on(31, 8))]))
-    == ["40 B>C at 40.00 before_risk_passed"]
+    == ["40 B>C at 40.00 2026-08-05 before_risk_passed"]
 
   first = extension(on(1, 7), on(20, 7))
   expect later_losses(decayed(on(5, 8), [extension(on(20, 7), on(31, 8)), first]))
-    == ["40 B>C at 40.00 before_risk_passed"]
+    == ["40 B>C at 40.00 2026-08-05 before_risk_passed"]
   expect later_losses(decayed(on(5, 8), [extension(on(21, 7), on(31, 8)), first]))
-    == ["40 B>C at 40.00 missed_deadline"]
+    == ["40 B>C at 40.00 2026-08-05 missed_deadline"]
 }
 
 test "wood is cut in time under an extension, but one that comes afterwards changes nothing" {
-  var sale = north([usual()])
-  sale.harvests = [Harvest { ..harvest(0, 120, "B"), date: on(20, 7) }]
-  sale.surveys.push(finds(on(5, 8), [("B", 50)]))
-  expect later_losses(sale) == ["50 A>B at 30.00 before_risk_passed"]
+  var sale = extended([usual()])
+  sale.harvests = [cuts(on(20, 7), 120, "B")]
+  sale.surveys.push(finds(on(5, 8), [(50, "B")]))
+  expect later_losses(sale) == ["50 A>B at 30.00 2026-08-05 before_risk_passed"]
 
   sale.extensions[0].date = on(25, 7)
-  expect later_losses(sale) == ["50 A>B at 30.00 missed_deadline"]
+  expect later_losses(sale) == ["50 A>B at 30.00 2026-08-05 missed_deadline"]
 }
