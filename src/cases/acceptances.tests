@@ -1,9 +1,12 @@
-// The owner's cases of accepted and declined substitutes, with their dates and amounts.
+// Accepted and declined substitutes.
 import ../helpers { on, spruce_stand }
+import ../problem { Problem }
 import ../sale { Acceptance, Decline, Lot, Sale, SoldStand, Survey }
 import ../substitutes { Shortfall }
 import ../timber { PriceChange, revise }
-import ./common { accepts, cuts, cutting_list, finds, losses, north, offers, refusal, shortfalls }
+import ./common {
+  accepts, attacked, cuts, cutting_list, finds, losses, north, offers, refusal, shortfalls,
+}
 
 // North has lost 120 of A and Brook 50 of B, and Ridge is offered for both.
 fn offered() -> Sale {
@@ -179,4 +182,18 @@ test "a decline can leave a lot short, unless acceptances share the stands anoth
   sale.acceptances = [accepted().acceptances[1]]
   expect offers(sale) == ["70 Ridge for North", "50 Hill for North"]
   expect revise(sale).shortfalls.is_empty()
+}
+
+test "nothing more is offered from an accepted stand whose stock is cut down to the accepted wood" {
+  var sale = Sale { ..attacked(), acceptances: [accepts(60)] }
+  expect offers(sale) == ["60 Ridge for North"]
+
+  sale.register[0].stock[0].volume = 60
+  expect offers(sale).is_empty() and shortfalls(sale) == ["60 for North"]
+  expect revise(sale).price.revised == 32_400
+
+  sale.register[0].status = :sold
+  expect revise(sale) fails Problem { reason: :sold_stand, .. }
+  sale.register[0].status = :protected
+  expect revise(sale) fails Problem { reason: :protected_stand, .. }
 }

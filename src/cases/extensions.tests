@@ -1,4 +1,4 @@
-// Extended salvage deadlines. The owner's cases have their own dates and amounts.
+// Extended salvage deadlines.
 import time { Date }
 import ../helpers { on }
 import ../sale { Extension, Sale }
