@@ -197,3 +197,17 @@ test "nothing more is offered from an accepted stand whose stock is cut down to 
   sale.register[0].status = :protected
   expect revise(sale) fails Problem { reason: :protected_stand, .. }
 }
+
+test "a lot's replaced wood isn't offered again, and is no surplus even beyond the loss" {
+  var sale = attacked()
+  sale.contract.stands[0].lots[0].replaced = 50
+  expect offers(sale) == ["70 Ridge for North"] and revise(sale).price.revised == 33_400
+
+  sale.acceptances = [accepts(100)]
+  expect offers(sale).is_empty() and revise(sale).surpluses.map(one => one.volume) == [30]
+  expect revise(sale).price.revised == 36_400
+
+  sale.contract.stands[0].lots[0].replaced = 150
+  expect revise(sale).surpluses.map(one => one.volume) == [100]
+  expect revise(sale).price.revised == 36_400
+}

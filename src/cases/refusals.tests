@@ -3,7 +3,7 @@ import ../helpers { on }
 import ../problem { Problem }
 import ../sale { Damage, Sale, Stand, Stock, Survey }
 import ../timber { revise }
-import ./common { accepts, attacked, finds, north, shortfalls }
+import ./common { accepts, attacked, cuts, finds, north, refusal, shortfalls }
 
 test "a clause that passes the risk before the signing is refused" {
   var sale = north()
@@ -68,4 +68,34 @@ test "a damage line of an accepted species names a stock with an acceptance" {
 
   sale.surveys[1] = Survey { stand: "Ridge", date: on(20, 7), infested_since: on(20, 7) }
   expect revise(sale).price.reduction == 3_600 and shortfalls(sale) == ["60 for North"]
+}
+
+test "of several faults, a line with an unsold grade is named last, and one of unknown wood early" {
+  pine = Damage { species: "pine", grade: "A", now: "B", volume: 10 }
+  surveys = [
+    finds(on(25, 6), [(120, "C")], grade: "B"),
+    Survey { stand: "North", date: on(1, 7), damage: [pine] },
+  ]
+
+  var sale = attacked(surveys, [cuts(on(31, 1), 10)])
+  sale.salvage_prices[1].price = 80
+  sale.register.push(Stand {
+    name: "North",
+    status: :sold,
+    stock: [
+      Stock { species: "spruce", grade: "A", volume: 180 },
+      Stock { species: "spruce", grade: "B", volume: 120 },
+    ],
+  })
+
+  expect refusal(sale) == "survey of North on 2026-07-01, pine A to B: not_contracted"
+
+  sale.surveys.truncate(2)
+  expect refusal(sale) == "harvest in North on 2026-01-31: before_signing"
+
+  sale.harvests.clear()
+  expect refusal(sale) == "salvage prices of spruce B and C: rising_price"
+
+  sale.salvage_prices[1].price = 30
+  expect refusal(sale) == "survey of North on 2026-06-25, spruce B to C: not_contracted"
 }
