@@ -7,12 +7,13 @@ import ./units { CubicMetres }
 // `balance` is negative if more was accepted than is owed.
 pub data Debt { stand: Text, cut_by: Date, lot: Lot, balance: CubicMetres }
 
-pub fn Debt.name(self) -> WoodName { (@stand, @lot.species, @lot.grade) }
+pub fn Debt.name(self) -> WoodName { @lot.name_in(@stand) }
 
 // The litres that a lot is still owed, if it has lost this many at the seller's risk. That counts
 // the losses in the wood that was accepted for it.
 pub spec fn balance_of(sale: Sale, stand: Str, lot: Lot, lost: Int) -> Int {
-  max(lost - lot.replaced.units, 0) - sale.accepted_for((stand, lot.species, lot.grade))
+  name = WoodName { stand, species: lot.species, grade: lot.grade }
+  max(lost - lot.replaced.units, 0) - sale.accepted_for(name)
 }
 
 // Returns one for each lot, in the contract's order.
@@ -26,7 +27,7 @@ pub fn debts(sale: Sale, lost: [Amount]) -> List<Debt> {
   owed = Tally(lost)
   accepted = tally.accepted_by_lot(sale)
   sale.contract.stands.flat_map(stand => stand.lots.map(lot => {
-    name: WoodName = (stand.name, lot.species, lot.grade)
+    name = lot.name_in(stand.name)
     Debt {
       stand: stand.name,
       cut_by: stand.cut_by,

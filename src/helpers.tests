@@ -1,7 +1,7 @@
 // Shared by the tests of several modules.
 import time { Date }
 import ./sale { Contract, Damage, Harvest, Lot, Sale, SalvagePrice, SoldStand, Stand, Status }
-import ./sale { Acceptance, Stock, Survey }
+import ./sale { Acceptance, Stock, Survey, WoodName }
 import ./purchases { Purchase }
 import ./units { Price, Volume }
 
@@ -67,5 +67,6 @@ pub fn spruce_stand(name: Str, grade: Str, volume: Volume, status: Status = :ava
 }
 
 pub fn bought(volume: Volume, price: Price, due: Int) -> Purchase {
-  Purchase { for_lot: ("North", "spruce", "A"), volume, price, cut_by: day(due) }
+  for_lot = WoodName { stand: "North", species: "spruce", grade: "A" }
+  Purchase { for_lot, volume, price, cut_by: day(due) }
 }

@@ -287,8 +287,7 @@ test "cutting a stand's stock down to the accepted wood takes it off offer, and 
   for edit stand in sale.register {
     if not stands.has(stand.name) { continue }
     for edit stock in stand.stock {
-      taken =
-        sale.acceptances.filter(one => one.stock() == (stand.name, stock.species, stock.grade))
+      taken = sale.acceptances.filter(one => one.stock() == stock.name_in(stand.name))
       stock.volume = taken.sum(one => one.volume)
     }
   }

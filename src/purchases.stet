@@ -49,11 +49,10 @@ pub spec fn value_bought(purchases: [Purchase]) -> Int {
 // A contracted lot is a single purchase.
 pub spec fn as_contracted(stand: SoldStand, lot: Lot) -> Holding {
   Lot { species, grade, volume, price, .. } = lot
+  for_lot = WoodName { stand: stand.name, species, grade }
   Holding {
     lot: LotName { species, grade },
-    purchases: [
-      Purchase { for_lot: (stand.name, species, grade), volume, price, cut_by: stand.cut_by },
-    ],
+    purchases: [Purchase { for_lot, volume, price, cut_by: stand.cut_by }],
   }
 }
 
@@ -62,7 +61,7 @@ pub fn contracted_site(stand: SoldStand) -> Site {
     and result.holdings == stand.lots.map(lot => as_contracted(stand, lot))
 
   holdings = stand.lots.map(lot => {
-    for_lot: WoodName = (stand.name, lot.species, lot.grade)
+    for_lot = lot.name_in(stand.name)
     purchase = Purchase { for_lot, volume: lot.volume, price: lot.price, cut_by: stand.cut_by }
     Holding { lot: lot.name(), purchases: [purchase] }
   })
@@ -73,16 +72,15 @@ pub fn contracted_site(stand: SoldStand) -> Site {
 // Accepted wood is named by its real grade, and has a purchase for each acceptance of that stock.
 pub spec fn as_accepted(sale: Sale, stock: WoodName) -> Holding {
   Holding {
-    lot: LotName { species: stock.1, grade: stock.2 },
-    purchases: sale.acceptances
-      .filter(one => (one.stand, one.species, one.cut_as) == stock)
-      .map(as_purchase),
+    lot: LotName { species: stock.species, grade: stock.grade },
+    purchases: sale.acceptances.filter(one => one.is_from(stock)).map(as_purchase),
   }
 }
 
 pub spec fn as_purchase(one: Acceptance) -> Purchase {
   Acceptance { date, replaces, species, grade, volume, price, cut_by, .. } = one
-  Purchase { for_lot: (replaces, species, grade), volume, price, cut_by, accepted: date }
+  for_lot = WoodName { stand: replaces, species, grade }
+  Purchase { for_lot, volume, price, cut_by, accepted: date }
 }
 
 fn purchase_of(one: Acceptance) -> Purchase {
@@ -165,13 +163,11 @@ fn in_order(sale: Sale) -> List<Acceptance> {
 
   var stocks = Map<WoodName, Int>(), lots = Map<WoodName, Int>()
   for stand in sale.register {
-    for stock in stand.stock {
-      stocks[(stand.name, stock.species, stock.grade)] = stocks.size
-    }
+    for stock in stand.stock { stocks[stock.name_in(stand.name)] = stocks.size }
   }
 
   for stand in sale.contract.stands {
-    for lot in stand.lots { lots[(stand.name, lot.species, lot.grade)] = lots.size }
+    for lot in stand.lots { lots[lot.name_in(stand.name)] = lots.size }
   }
 
   sale.acceptances.sorted_by(

@@ -195,7 +195,7 @@ pub spec fn replaces_what_is_owed(sale: Sale, revision: Revision, stand: Str, lo
   lost = undelivered(revision.losses.filter(loss => loss.is_of(stand, lot.name())))
   open = offered_or_short(revision.substitutes, revision.shortfalls, stand, lot)
   surplus = listed_for(revision.surpluses, stand, lot)
-  name: WoodName = (stand, lot.species, lot.grade)
+  name = WoodName { stand, species: lot.species, grade: lot.grade }
   min(open, surplus) == 0
     and open - surplus >= balance_of(sale, stand, lot, lost)
     and (open - surplus == balance_of(sale, stand, lot, lost)
@@ -205,7 +205,8 @@ pub spec fn replaces_what_is_owed(sale: Sale, revision: Revision, stand: Str, lo
 // The seller bears the loss, in a stock that was accepted for this lot.
 pub spec fn may_be_owed_again(sale: Sale, loss: Loss, lot: WoodName) -> Bool {
   loss.borne_by == :seller and loss.from == loss.grade and any one in sale.acceptances {
-    one.lot() == lot and one.stock() == (loss.stand, loss.species, loss.grade)
+    one.is_for(lot)
+      and one.is_from(WoodName { stand: loss.stand, species: loss.species, grade: loss.grade })
   }
 }
 
@@ -239,7 +240,7 @@ pub spec fn names_only_bought_wood(sale: Sale, revision: Revision) -> Bool {
 }
 
 pub spec fn is_bought(sale: Sale, name: Str, species: Str, grade: Str) -> Bool {
-  sale.acceptances.any(one => one.stock() == (name, species, grade))
+  sale.acceptances.any(one => one.is_from(WoodName { stand: name, species, grade }))
     or any stand in sale.contract.stands {
       stand.name == name and stand.lots.any(lot => lot.species == species and lot.grade == grade)
     }
@@ -307,8 +308,8 @@ pub spec fn has_valid_stand(sale: Sale, one: Acceptance) -> Bool {
       .all(survey => survey.date > one.date or not finds_beetles(survey))
     and any stand in sale.register {
       stand.name == one.stand and stand.status == :available and any stock in stand.stock {
-        (stock.species, stock.grade) == (one.species, one.cut_as)
-          and sale.accepted_from((stand.name, stock.species, stock.grade)) <= stock.volume.units
+        name = WoodName { stand: stand.name, species: stock.species, grade: stock.grade }
+        one.is_from(name) and sale.accepted_from(name) <= stock.volume.units
       }
     }
 }

@@ -18,8 +18,8 @@ pub data Sale {
   extensions: List<Extension> = [],
 }
 
-// A stand, a species and a grade, which name a lot or a stock throughout the sale.
-pub type WoodName = (Text, Text, Text)
+// Names a contracted lot, or a stock in the register, throughout the sale.
+pub data WoodName { stand: Text, species: Text, grade: Text }
 
 pub type Days = Int where it >= 0
 
@@ -50,6 +50,10 @@ pub data LotName { species: Text, grade: Text }
 
 internal fn Lot.name(self) -> LotName { LotName { species: @species, grade: @grade } }
 
+internal fn Lot.name_in(self, stand: Str) -> WoodName {
+  WoodName { stand, species: @species, grade: @grade }
+}
+
 pub data SalvagePrice { species: Text, grade: Text, price: Price }
 
 // `status` has no default, so that leaving it out can't put a protected stand on offer.
@@ -58,6 +62,10 @@ pub type Status = available | protected | sold
 
 // Wood that is standing on the day of the revision, and accepted wood even once it's cut.
 pub data Stock { species: Text, grade: Text, volume: Volume }
+
+internal fn Stock.name_in(self, stand: Str) -> WoodName {
+  WoodName { stand, species: @species, grade: @grade }
+}
 
 // `damage` is all the damaged wood that is standing that morning, and not just what's new.
 pub data Survey { stand: Text, date: Date, infested_since: Date? = none, damage: List<Damage> = [] }
@@ -87,6 +95,10 @@ internal fn Survey.is_of(self, lot: LotName) -> Bool {
 // Wood that was contracted or registered as `grade`, and is of the grade `now`.
 pub data Damage { species: Text, grade: Text, now: Text, volume: Volume }
 
+internal fn Damage.name_in(self, stand: Str) -> WoodName {
+  WoodName { stand, species: @species, grade: @grade }
+}
+
 // Wood that was contracted as `grade`. Without `cut_as`, it was still sound when it was cut.
 pub data Harvest {
   stand: Text,
@@ -95,6 +107,10 @@ pub data Harvest {
   grade: Text,
   cut_as: Text? = none,
   volume: Volume,
+}
+
+internal fn Harvest.name(self) -> WoodName {
+  WoodName { stand: @stand, species: @species, grade: @grade }
 }
 
 // The litres that one stand's harvest records take from a lot on one day.
@@ -124,33 +140,45 @@ pub data Acceptance {
   cut_by: Date,
 }
 
-internal fn Acceptance.lot(self) -> WoodName { (@replaces, @species, @grade) }
-internal fn Acceptance.stock(self) -> WoodName { (@stand, @species, @cut_as) }
+internal fn Acceptance.lot(self) -> WoodName {
+  WoodName { stand: @replaces, species: @species, grade: @grade }
+}
+
+internal fn Acceptance.stock(self) -> WoodName {
+  WoodName { stand: @stand, species: @species, grade: @cut_as }
+}
+
+internal spec fn Acceptance.is_from(self, stock: WoodName) -> Bool {
+  @stand == stock.stand and @species == stock.species and @cut_as == stock.grade
+}
+
+internal spec fn Acceptance.is_for(self, lot: WoodName) -> Bool {
+  @replaces == lot.stand and @species == lot.species and @grade == lot.grade
+}
 
 // The litres that were accepted from a stock.
 internal spec fn Sale.accepted_from(self, stock: WoodName) -> Int {
-  @acceptances.sum(one => if (one.stand, one.species, one.cut_as) == stock {
-    one.volume.units
-  } else {
-    0
-  })
+  @acceptances.sum(one => if one.is_from(stock) { one.volume.units } else { 0 })
 }
 
 // The litres that were accepted for a lot.
 internal spec fn Sale.accepted_for(self, lot: WoodName) -> Int {
-  @acceptances.sum(one => if (one.replaces, one.species, one.grade) == lot {
-    one.volume.units
-  } else {
-    0
-  })
+  @acceptances.sum(one => if one.is_for(lot) { one.volume.units } else { 0 })
 }
 
 // The buyer doesn't want `stand` for the lot that `replaces` was to deliver.
 pub data Decline { replaces: Text, species: Text, grade: Text, stand: Text }
 
-internal fn Decline.lot(self) -> WoodName { (@replaces, @species, @grade) }
+internal fn Decline.lot(self) -> WoodName {
+  WoodName { stand: @replaces, species: @species, grade: @grade }
+}
 
-pub spec fn Sale.has_declined(self, lot: WoodName, stand: Str) -> Bool {
+internal spec fn Sale.is_declined(self, lot: WoodName, stand: Str) -> Bool {
+  @has_declined((lot.stand, lot.species, lot.grade), stand)
+}
+
+// Other projects' claims can call this, and can't name a WoodName, so it takes the three parts.
+pub spec fn Sale.has_declined(self, lot: (Text, Text, Text), stand: Str) -> Bool {
   any decline in @declines {
     (decline.replaces, decline.species, decline.grade) == lot and decline.stand == stand
   }

@@ -4,7 +4,7 @@ import time { Date }
 import ./allocation { Need, Wood, given_to, taken_from }
 import ./debts { Debt }
 import ./infestation { finds_beetles }
-import ./sale { Lot, Sale, Stand, Stock, last_date }
+import ./sale { Lot, Sale, Stand, Stock, WoodName, last_date }
 import ./tally
 import ./units { CubicMetres, Price, Volume }
 
@@ -33,6 +33,8 @@ pub Shortfall is Json
 
 data Supply { stand: Text, stock: Stock }
 
+fn Supply.name(self) -> WoodName { @stock.name_in(@stand) }
+
 // The stand is in the register, and no record says that it's protected, sold or infested.
 pub spec fn may_be_offered(sale: Sale, name: Str) -> Bool {
   sale.register.any(stand => stand.name == name)
@@ -56,7 +58,7 @@ pub spec fn Offer.leaves_time(self, sale: Sale) -> Bool {
 }
 
 pub spec fn Offer.was_declined(self, sale: Sale) -> Bool {
-  sale.has_declined((@replaces, @species, @grade), @stand)
+  sale.is_declined(WoodName { stand: @replaces, species: @species, grade: @grade }, @stand)
 }
 
 pub spec fn Shortfall.is_of(self, stand: Str, lot: Lot) -> Bool {
@@ -89,11 +91,12 @@ pub spec fn Shortfall.is_unavoidable(self, sale: Sale, offers: [Offer]) -> Bool 
 spec fn Shortfall.could_use(self, sale: Sale, stand: Str, stock: Stock) -> Bool {
   stock.species == @species
     and sale.rank(stock.grade) <= sale.rank(@grade)
-    and not sale.has_declined((@stand, @species, @grade), stand)
+    and not sale.is_declined(WoodName { stand: @stand, species: @species, grade: @grade }, stand)
 }
 
 spec fn promised_from(sale: Sale, offers: [Offer], stand: Str, stock: Stock) -> Int {
-  sale.accepted_from((stand, stock.species, stock.grade)) + offered_from(offers, stand, stock)
+  name = WoodName { stand, species: stock.species, grade: stock.grade }
+  sale.accepted_from(name) + offered_from(offers, stand, stock)
 }
 
 spec fn offered_from(offers: [Offer], stand: Str, stock: Stock) -> Int {
@@ -146,7 +149,7 @@ pub fn propose(sale: Sale, debts: [Debt]) -> Proposal {
   var offers = List<Offer>(), missing: List<Volume> = needs.map(need => need.volume)
   shares = allocation.allocate(needs, on_offer)
   prove owed.all_distinct(debt => debt.name())
-  prove supplies.all_distinct(supply => (supply.stand, supply.stock.species, supply.stock.grade))
+  prove supplies.all_distinct(supply => supply.name())
   for done, share in shares {
     invariant every at, supply in supplies {
       offered_from(offers, supply.stand, supply.stock) == taken_from(shares[..done], at)
@@ -242,8 +245,7 @@ fn unaccepted(sale: Sale, supplies: [Supply]) -> List<Wood> {
     stand: supply.stand,
     species: supply.stock.species,
     rank: sale.rank_of(supply.stock.grade),
-    volume: supply.stock.volume
-      - accepted.of((supply.stand, supply.stock.species, supply.stock.grade)),
+    volume: supply.stock.volume - accepted.of(supply.name()),
   })
 }
 
@@ -255,7 +257,7 @@ fn offerable_stock(sale: Sale) -> List<Supply> {
   }
 
   claim have_all_offerable(result, sale, sale.register)
-  claim result.all_distinct(supply => (supply.stand, supply.stock.species, supply.stock.grade))
+  claim result.all_distinct(supply => supply.name())
 
   unavailable =
     Set.of(sale.register.filter(stand => stand.status != :available).map(stand => stand.name))

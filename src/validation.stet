@@ -139,7 +139,7 @@ fn Declared.add_sold_stand(edit self, sale: Sale, stand: SoldStand) {
     subject = "{place}, {lot.species} {lot.grade}"
     @species.add(lot.species)
     @check_grade(lot.grade, place)
-    refuse_if(not @lots.add((stand.name, lot.species, lot.grade)), subject, :listed_twice)
+    refuse_if(not @lots.add(lot.name_in(stand.name)), subject, :listed_twice)
     refuse_if(lot.replaced > lot.volume, subject, :replaced_too_much)
   }
 }
@@ -161,7 +161,7 @@ fn Declared.add_registered_stand(edit self, stand: Stand) {
   for stock in stand.stock {
     @species.add(stock.species)
     @check_grade(stock.grade, place)
-    is_new = @stock.add((stand.name, stock.species, stock.grade))
+    is_new = @stock.add(stock.name_in(stand.name))
     refuse_if(not is_new, "{place}, {stock.species} {stock.grade}", :listed_twice)
   }
 }
@@ -257,7 +257,7 @@ fn Declared.check_survey(self, sale: Sale, survey: Survey) {
     refuse_if(not seen.add((damage.species, damage.grade, damage.now)), subject, :listed_twice)
 
     // Where the buyer has wood, a misspelled species would drop a loss without a word.
-    wood: WoodName = (survey.stand, damage.species, damage.grade)
+    wood = damage.name_in(survey.stand)
     is_known = @lots.has(wood) or @stock.has(wood)
     refuse_if(has_bought and not is_known, subject, :not_contracted)
   }
@@ -270,7 +270,7 @@ fn check_damaged_grades(sale: Sale) {
 
   named = sale.contract.stands.flat_map(lot_names)
   lots = Set.of(named)
-  contracted = Set.of(named.map(lot => (lot.0, lot.1)))
+  contracted = Set.of(named.map(lot => (lot.stand, lot.species)))
   stocks = Set.of(sale.acceptances.map(one => one.stock()))
   accepted = first_accepted(sale.acceptances)
   for at, survey in sale.surveys {
@@ -281,7 +281,7 @@ fn check_damaged_grades(sale: Sale) {
     for next, damage in survey.damage {
       invariant every line in survey.damage[..next] { rules.is_placed(sale, survey, line) }
 
-      wood: WoodName = (survey.stand, damage.species, damage.grade)
+      wood = damage.name_in(survey.stand)
       is_bought = lots.has(wood) or stocks.has(wood)
       prove is_bought == rules.is_bought(sale, survey.stand, damage.species, damage.grade)
       if is_bought { continue }
@@ -313,14 +313,12 @@ fn first_accepted(acceptances: [Acceptance]) -> Map<(Text, Text), Date> {
   firsts
 }
 
-fn lot_names(stand: SoldStand) -> List<WoodName> {
-  stand.lots.map(lot => (stand.name, lot.species, lot.grade))
-}
+fn lot_names(stand: SoldStand) -> List<WoodName> { stand.lots.map(lot => lot.name_in(stand.name)) }
 
 fn Declared.check_harvest(self, sale: Sale, harvest: Harvest) {
   place = "harvest in {harvest.stand} on {harvest.date}"
   subject = "{place}, {harvest.species} {harvest.grade}"
-  wood: WoodName = (harvest.stand, harvest.species, harvest.grade)
+  wood = harvest.name()
   if not @lots.has(wood) {
     accepted = @accepted_stock.get(wood) else fail Problem { subject, reason: :not_contracted }
     refuse_if(harvest.date < accepted, subject, :before_acceptance)

@@ -2,7 +2,7 @@
 part of purchases
 
 pub spec fn stock_of(stand: Str, holding: Holding) -> WoodName {
-  (stand, holding.lot.species, holding.lot.grade)
+  WoodName { stand, species: holding.lot.species, grade: holding.lot.grade }
 }
 
 // The holding has all the acceptances of one stock, in some order.
@@ -122,16 +122,8 @@ proof fn holding_is_accepted(sale: Sale, ordered: [Acceptance], stand: Str, hold
 
   spec stock = stock_of(stand, holding)
   filters_by_stock(ordered, stand, holding.lot)
-  permutation_filter(
-    ordered,
-    sale.acceptances,
-    one => (one.stand, one.species, one.cut_as) == stock,
-  )
-  permutation_map(
-    shared,
-    sale.acceptances.filter(one => (one.stand, one.species, one.cut_as) == stock),
-    as_purchase,
-  )
+  permutation_filter(ordered, sale.acceptances, one => one.is_from(stock))
+  permutation_map(shared, sale.acceptances.filter(one => one.is_from(stock)), as_purchase)
 }
 
 proof fn filters_by_stock(all: [Acceptance], stand: Str, lot: LotName) {

@@ -14,7 +14,7 @@ spec fn is_need_of(need: Need, sale: Sale, debt: Debt) -> Bool {
     and need.rank == sale.rank(debt.lot.grade)
     and need.volume.units == max(debt.balance.units, 0)
     and every stand: Text {
-      need.declined.has(stand) == sale.has_declined(debt.name(), stand)
+      need.declined.has(stand) == sale.is_declined(debt.name(), stand)
     }
 }
 
@@ -23,7 +23,7 @@ spec fn is_rest_of(wood: Wood, sale: Sale, supply: Supply) -> Bool {
   wood.stand == supply.stand
     and wood.species == species
     and wood.rank == sale.rank(grade)
-    and wood.volume.units == volume.units - sale.accepted_from((supply.stand, species, grade))
+    and wood.volume.units == volume.units - sale.accepted_from(supply.name())
 }
 
 proof fn nothing_is_left(sale: Sale, supplies: [Supply], offers: [Offer], short: Shortfall) {
