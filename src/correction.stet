@@ -2,7 +2,7 @@
 import time { Date }
 import ./proofs/lists { greatest, smallest }
 import ./purchases { Site }
-import ./sale { Harvest, LotName, Sale, Survey }
+import ./sale { Harvest, Sale, Survey, WoodName }
 import ./units { CubicMetres, Rank }
 
 part proofs/correction
@@ -24,93 +24,87 @@ pub data Finding {
 pub type Findings = Map<Date, Finding>
 
 // The litres of the lot that the larger of a day's surveys finds at this grade or a worse one.
-pub spec fn found_on(sale: Sale, stand: Str, lot: LotName, day: Date, rank: Rank) -> Int {
+pub spec fn found_on(sale: Sale, lot: WoodName, day: Date, rank: Rank) -> Int {
   opaque
 
-  claim result >= 0 and is_largest(result, sale, visits_on(sale, stand, day), lot, rank)
+  claim result >= 0 and is_largest(result, sale, visits_on(sale, lot.stand, day), lot, rank)
 
-  greatest(visits_on(sale, stand, day).map(survey => sale.surveyed_from(survey, lot, rank)))
+  greatest(visits_on(sale, lot.stand, day).map(survey => sale.surveyed_from(survey, lot, rank)))
 }
 
 // Those count up to what each later day's surveys of the lot allow, plus the loads in between.
-pub spec fn corrected_on(sale: Sale, stand: Str, lot: LotName, day: Date, rank: Rank) -> Int {
+pub spec fn corrected_on(sale: Sale, lot: WoodName, day: Date, rank: Rank) -> Int {
   opaque
 
-  claim 0 <= result <= found_on(sale, stand, lot, day, rank)
+  claim 0 <= result <= found_on(sale, lot, day, rank)
 
-  found = found_on(sale, stand, lot, day, rank)
-  min(found, least_limit(sale, stand, lot, day, rank) else found)
+  found = found_on(sale, lot, day, rank)
+  min(found, least_limit(sale, lot, day, rank) else found)
 }
 
 // This is none if no later survey is of the lot.
-spec fn least_limit(sale: Sale, stand: Str, lot: LotName, day: Date, rank: Rank) -> Int? {
+spec fn least_limit(sale: Sale, lot: WoodName, day: Date, rank: Rank) -> Int? {
   opaque
 
-  claim is_least_limit(result, sale, stand, lot, day, rank)
+  claim is_least_limit(result, sale, lot, day, rank)
 
-  later = sale.surveys_of(stand).filter(survey => survey.is_of(lot) and survey.date > day)
-  smallest(later.map(survey => limit_on(sale, stand, lot, day, survey.date, rank)))
+  later = sale.surveys_of(lot.stand).filter(survey => survey.is_of(lot) and survey.date > day)
+  smallest(later.map(survey => limit_on(sale, lot, day, survey.date, rank)))
 }
 
-spec fn limit_on(sale: Sale, stand: Str, lot: LotName, day: Date, later: Date, rank: Rank) -> Int {
+spec fn limit_on(sale: Sale, lot: WoodName, day: Date, later: Date, rank: Rank) -> Int {
   opaque
 
   claim result >= 0
 
-  between = sale.harvests_in(stand).filter(load => day <= load.date < later)
-  allowed_by(sale, stand, lot, later, rank) + sale.loaded_from(between, lot, rank)
+  between = sale.harvests_in(lot.stand).filter(load => day <= load.date < later)
+  allowed_by(sale, lot, later, rank) + sale.loaded_from(between, lot, rank)
 }
 
 // In correcting, a day's surveys count as finding at least its loads, unless they end an attack.
-spec fn allowed_by(sale: Sale, stand: Str, lot: LotName, day: Date, rank: Rank) -> Int {
+spec fn allowed_by(sale: Sale, lot: WoodName, day: Date, rank: Rank) -> Int {
   opaque
 
-  claim result >= found_on(sale, stand, lot, day, rank)
+  claim result >= found_on(sale, lot, day, rank)
 
-  found = found_on(sale, stand, lot, day, rank)
-  if day <= sale.contract.signed and visits_on(sale, stand, day).all(survey => survey.is_clean()) {
+  found = found_on(sale, lot, day, rank)
+  if day <= sale.contract.signed
+      and visits_on(sale, lot.stand, day).all(survey => survey.is_clean()) {
     found
   } else {
-    max(found, sale.loaded_from(loads_on(sale, stand, day), lot, rank))
+    max(found, sale.loaded_from(loads_on(sale, lot.stand, day), lot, rank))
   }
 }
 
 // From the signing on, no correction takes away damage that the loads bear out, if they're cut by
 // the day of the lot's next survey.
-pub proof fn loads_uphold_finding(
-  sale: Sale,
-  stand: Str,
-  lot: LotName,
-  day: Date,
-  until: Date,
-  rank: Rank,
-) {
-  spec loads = sale.harvests_in(stand).filter(load => day <= load.date <= until)
+pub proof fn loads_uphold_finding(sale: Sale, lot: WoodName, day: Date, until: Date, rank: Rank) {
+  spec loads = sale.harvests_in(lot.stand).filter(load => day <= load.date <= until)
 
   require sale.contract.signed <= day
-  require sale.surveys_of(stand).all(one => not (one.is_of(lot) and day < one.date < until))
+  require sale.surveys_of(lot.stand).all(one => not (one.is_of(lot) and day < one.date < until))
 
-  claim corrected_on(sale, stand, lot, day, rank)
-    >= min(found_on(sale, stand, lot, day, rank), sale.loaded_from(loads, lot, rank))
+  claim corrected_on(sale, lot, day, rank)
+    >= min(found_on(sale, lot, day, rank), sale.loaded_from(loads, lot, rank))
 
-  prove every later in sale.surveys_of(stand) {
+  prove every later in sale.surveys_of(lot.stand) {
     if day < later.date and until <= later.date {
-      sale.loaded_from(loads, lot, rank) <= limit_on(sale, stand, lot, day, later.date, rank)
+      sale.loaded_from(loads, lot, rank) <= limit_on(sale, lot, day, later.date, rank)
     }
   } by {
-    loads_up_to(sale, sale.harvests_in(stand), lot, day, until, later.date, rank)
+    loads_up_to(sale, sale.harvests_in(lot.stand), lot, day, until, later.date, rank)
   }
 }
 
-pub spec fn are_findings(findings: Findings, sale: Sale, stand: Str, lot: LotName) -> Bool {
+pub spec fn are_findings(findings: Findings, sale: Sale, lot: WoodName) -> Bool {
   opaque
 
-  every day: Date { is_finding(findings.get(day), sale, stand, lot, day) }
+  every day: Date { is_finding(findings.get(day), sale, lot, day) }
 }
 
-spec fn is_finding(finding: Finding?, sale: Sale, stand: Str, lot: LotName, day: Date) -> Bool {
+spec fn is_finding(finding: Finding?, sale: Sale, lot: WoodName, day: Date) -> Bool {
   every rank: Rank {
-    corrected_on(sale, stand, lot, day, rank)
+    corrected_on(sale, lot, day, rank)
       == if finding is some(found) { litres(found.corrected, rank) } else { 0 }
   }
 }
@@ -126,15 +120,11 @@ pub fn findings(
 ) -> List<Findings> {
   proved require are_records(days, surveys_on, harvests_on, sale, site.name)
   claim result.size == site.holdings.size
-  claim every at, holding in site.holdings {
-    are_findings(result[at], sale, site.name, holding.lot)
-  }
+  claim every at, holding in site.holdings { are_findings(result[at], sale, holding.lot) }
 
   var by_lot = List<Findings>()
   for holding in site.holdings {
-    by_lot.push(
-      findings_of(sale, proof_only(site.name), holding.lot, days, surveys_on, harvests_on)
-    )
+    by_lot.push(findings_of(sale, holding.lot, days, surveys_on, harvests_on))
   }
 
   by_lot
@@ -142,14 +132,13 @@ pub fn findings(
 
 fn findings_of(
   sale: Sale,
-  stand: ProofOnly<Text>,
-  lot: LotName,
+  lot: WoodName,
   days: [Date],
   surveys_on: Map<Date, List<Survey>>,
   harvests_on: Map<Date, List<Harvest>>,
 ) -> Findings {
-  proved require are_records(days, surveys_on, harvests_on, sale, stand)
-  claim are_findings(result, sale, stand, lot)
+  proved require are_records(days, surveys_on, harvests_on, sale, lot.stand)
+  claim are_findings(result, sale, lot)
 
   var by_day: Findings = Map()
 
@@ -157,10 +146,10 @@ fn findings_of(
   var limit: Volumes? = none
   for at, day in reverse days {
     invariant if limit is some(most) { most.size == sale.grades.size }
-    invariant at == 0 or limits_evening(limit, sale, stand, lot, days[at - 1])
+    invariant at == 0 or limits_evening(limit, sale, lot, days[at - 1])
     invariant every date: Date {
       if days[at..].has(date) {
-        is_finding(by_day.get(date), sale, stand, lot, date)
+        is_finding(by_day.get(date), sale, lot, date)
       } else {
         not by_day.has(date)
       }
@@ -170,13 +159,13 @@ fn findings_of(
     loads = harvests_on.get(day) else []
     if edit limit is some(most) { add_loads(edit most, sale, lot, loads) }
 
-    prove limits_morning(limit, sale, stand, lot, day)
+    prove limits_morning(limit, sale, lot, day)
 
     if largest_finding(sale, lot, visits) is some(found) {
       corrected = if limit is some(most) { smaller(found, most) } else { copy found }
-      prove every rank: Rank { litres(found, rank) == found_on(sale, stand, lot, day, rank) }
+      prove every rank: Rank { litres(found, rank) == found_on(sale, lot, day, rank) }
       prove every rank: Rank {
-        litres(corrected, rank) == corrected_on(sale, stand, lot, day, rank)
+        litres(corrected, rank) == corrected_on(sale, lot, day, rank)
       }
 
       if found[0] > 0 { by_day[day] = Finding { reported: found[0], corrected } }
@@ -184,33 +173,31 @@ fn findings_of(
       // The survey may have come after the day's cutting, so it doesn't correct that wood away.
       ends_attack = day <= sale.contract.signed and visits.all(survey => survey.is_clean())
       allowed = if ends_attack { found } else { at_least_loads(found, sale, lot, loads) }
-      prove every rank: Rank {
-        litres(allowed, rank) == allowed_by(sale, stand, lot, day, rank)
-      }
+      prove every rank: Rank { litres(allowed, rank) == allowed_by(sale, lot, day, rank) }
 
       limit = if limit is some(most) { smaller(allowed, most) } else { allowed }
     }
 
-    prove is_finding(by_day.get(day), sale, stand, lot, day) by {
-      found_falls(sale, stand, lot, day)
-      unsurveyed_is_nothing(sale, stand, lot, day)
+    prove is_finding(by_day.get(day), sale, lot, day) by {
+      found_falls(sale, lot, day)
+      unsurveyed_is_nothing(sale, lot, day)
     }
 
-    prove if at > 0 { limits_evening(limit, sale, stand, lot, days[at - 1]) } by {
-      nothing_between(sale, stand, days, at - 1)
-      one_day_back(sale, stand, lot, days[at - 1], day, limit)
+    prove if at > 0 { limits_evening(limit, sale, lot, days[at - 1]) } by {
+      nothing_between(sale, lot.stand, days, at - 1)
+      one_day_back(sale, lot, days[at - 1], day, limit)
     }
   }
 
-  prove every date: Date { is_finding(by_day.get(date), sale, stand, lot, date) } by {
-    unsurveyed_is_nothing(sale, stand, lot, date)
+  prove every date: Date { is_finding(by_day.get(date), sale, lot, date) } by {
+    unsurveyed_is_nothing(sale, lot, date)
   }
 
   by_day
 }
 
 // Returns none if no survey is of the lot.
-fn largest_finding(sale: Sale, lot: LotName, surveys: [Survey]) -> Volumes? {
+fn largest_finding(sale: Sale, lot: WoodName, surveys: [Survey]) -> Volumes? {
   claim is_largest_finding(result, sale, surveys, lot)
 
   var largest: Volumes? = none
@@ -225,7 +212,7 @@ fn largest_finding(sale: Sale, lot: LotName, surveys: [Survey]) -> Volumes? {
   largest
 }
 
-fn surveyed(sale: Sale, lot: LotName, survey: Survey) -> Volumes {
+fn surveyed(sale: Sale, lot: WoodName, survey: Survey) -> Volumes {
   claim result.size == sale.grades.size
   claim every rank: Rank {
     litres(result, rank) == sale.surveyed_from(survey, lot, rank)
@@ -245,7 +232,7 @@ fn surveyed(sale: Sale, lot: LotName, survey: Survey) -> Volumes {
   volumes
 }
 
-fn at_least_loads(found: Volumes, sale: Sale, lot: LotName, loads: [Harvest]) -> Volumes {
+fn at_least_loads(found: Volumes, sale: Sale, lot: WoodName, loads: [Harvest]) -> Volumes {
   claim result.size == found.size
   claim every rank: Rank {
     litres(result, rank) == max(litres(found, rank), sale.loaded_from(loads, lot, rank))
@@ -256,7 +243,7 @@ fn at_least_loads(found: Volumes, sale: Sale, lot: LotName, loads: [Harvest]) ->
   larger(found, cut)
 }
 
-fn add_loads(edit volumes: Volumes, sale: Sale, lot: LotName, loads: [Harvest]) {
+fn add_loads(edit volumes: Volumes, sale: Sale, lot: WoodName, loads: [Harvest]) {
   claim volumes.size == old volumes.size
   claim every rank: Rank {
     litres(volumes, rank) == litres(old volumes, rank) + sale.loaded_from(loads, lot, rank)

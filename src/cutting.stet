@@ -7,7 +7,7 @@ import ./ledger {
 }
 import ./proofs/lists { lines_of_one, sum_by_lines }
 import ./rules
-import ./sale { LotName, Sale }
+import ./sale { Sale, WoodName }
 import ./substitutes { Offer }
 import ./units { CubicMetres, Price, Rank }
 
@@ -44,12 +44,12 @@ pub Cut is Json
 pub Harvested is Json
 pub Deadline is Json
 
-internal spec fn Cut.is_of(self, stand: Str, lot: LotName) -> Bool {
-  @kind != :substitute and @stand == stand and @species == lot.species and @grade == lot.grade
+internal spec fn Cut.is_of(self, lot: WoodName) -> Bool {
+  @kind != :substitute and @stand == lot.stand and @species == lot.species and @grade == lot.grade
 }
 
-internal spec fn Harvested.is_of(self, stand: Str, lot: LotName) -> Bool {
-  @stand == stand and @species == lot.species and @grade == lot.grade
+internal spec fn Harvested.is_of(self, lot: WoodName) -> Bool {
+  @stand == lot.stand and @species == lot.species and @grade == lot.grade
 }
 
 pub spec fn harvested_on(cuts: [Harvested], day: Date) -> Int {
@@ -74,7 +74,7 @@ pub spec fn lists_standing(sale: Sale, cuts: [Cut], history: LotHistory) -> Bool
     })
     and every cut in cuts {
       any parcel in history.ledger.standing {
-        cut.cut_by == history.ledger.due_with(parcel, sale.extended_to(history.stand))
+        cut.cut_by == history.ledger.due_with(parcel, sale.extended_to(history.lot.stand))
           and cut.price == parcel.price
           and sale.grades.get(parcel.rank) == cut.cut_as
           and (cut.kind == :sound) == (parcel.rank == history.ledger.rank)
@@ -105,11 +105,11 @@ pub spec fn lists_felled(sale: Sale, cuts: [Harvested], history: LotHistory) -> 
 pub fn cutting_list(sale: Sale, lots: [LotHistory], offers: [Offer]) -> List<Cut> {
   proved require sale.is_unambiguous() and are_distinct(lots)
   claim every history in lots {
-    lists_standing(sale, result.filter(cut => cut.is_of(history.stand, history.lot)), history)
+    lists_standing(sale, result.filter(cut => cut.is_of(history.lot)), history)
   }
 
   claim every cut in result {
-    cut.kind == :substitute or any history in lots { cut.is_of(history.stand, history.lot) }
+    cut.kind == :substitute or any history in lots { cut.is_of(history.lot) }
   }
 
   claim rules.lists_each_offer_once(result, offers)
@@ -125,7 +125,7 @@ pub fn cutting_list(sale: Sale, lots: [LotHistory], offers: [Offer]) -> List<Cut
   }
 
   prove every history in lots {
-    lists_standing(sale, sorted.filter(cut => cut.is_of(history.stand, history.lot)), history)
+    lists_standing(sale, sorted.filter(cut => cut.is_of(history.lot)), history)
   } by {
     standing_among_offers(sale, history, own, offers.map(substitute_cut), sorted)
   }
@@ -136,24 +136,24 @@ pub fn cutting_list(sale: Sale, lots: [LotHistory], offers: [Offer]) -> List<Cut
 fn all_left_to_cut(sale: Sale, lots: [LotHistory]) -> List<Cut> {
   proved require sale.is_unambiguous() and are_distinct(lots)
   claim every history in lots {
-    lists_standing(sale, result.filter(cut => cut.is_of(history.stand, history.lot)), history)
+    lists_standing(sale, result.filter(cut => cut.is_of(history.lot)), history)
   }
 
   claim every cut in result {
-    any history in lots { cut.is_of(history.stand, history.lot) }
+    any history in lots { cut.is_of(history.lot) }
   }
 
   extended = latest_extensions(sale)
   cuts = lots.flat_map(history => left_to_cut(sale, history, extended))
 
   prove every at, history in lots {
-    lists_standing(sale, cuts.filter(cut => cut.is_of(history.stand, history.lot)), history)
+    lists_standing(sale, cuts.filter(cut => cut.is_of(history.lot)), history)
   } by {
     lines_of_one(
       lots,
       at,
       other => left_to_cut(sale, other, extended),
-      cut => cut.is_of(history.stand, history.lot),
+      cut => cut.is_of(history.lot),
     )
   }
 
@@ -164,11 +164,11 @@ fn all_left_to_cut(sale: Sale, lots: [LotHistory]) -> List<Cut> {
 pub fn already_cut(sale: Sale, lots: [LotHistory]) -> List<Harvested> {
   proved require sale.is_unambiguous() and are_distinct(lots)
   claim every history in lots {
-    lists_felled(sale, result.filter(cut => cut.is_of(history.stand, history.lot)), history)
+    lists_felled(sale, result.filter(cut => cut.is_of(history.lot)), history)
   }
 
   claim every cut in result {
-    any history in lots { cut.is_of(history.stand, history.lot) }
+    any history in lots { cut.is_of(history.lot) }
   }
 
   claim rules.are_in_order(result.map(cut => cut.date))
@@ -176,19 +176,14 @@ pub fn already_cut(sale: Sale, lots: [LotHistory]) -> List<Harvested> {
   cuts = lots.flat_map(history => harvested(sale, history))
   sorted = cuts.sorted_by(cut => cut.date)
   prove every at, history in lots {
-    lists_felled(sale, sorted.filter(cut => cut.is_of(history.stand, history.lot)), history)
+    lists_felled(sale, sorted.filter(cut => cut.is_of(history.lot)), history)
   } by {
-    lines_of_one(
-      lots,
-      at,
-      other => harvested(sale, other),
-      cut => cut.is_of(history.stand, history.lot),
-    )
+    lines_of_one(lots, at, other => harvested(sale, other), cut => cut.is_of(history.lot))
     felled_in_any_order(
       sale,
       history,
       harvested(sale, history),
-      sorted.filter(cut => cut.is_of(history.stand, history.lot)),
+      sorted.filter(cut => cut.is_of(history.lot)),
     )
   }
 
@@ -213,13 +208,13 @@ fn latest_extensions(sale: Sale) -> Map<Text, Date> {
 }
 
 fn left_to_cut(sale: Sale, history: LotHistory, extended: Map<Text, Date>) -> List<Cut> {
-  claim every cut in result { cut.is_of(history.stand, history.lot) }
+  claim every cut in result { cut.is_of(history.lot) }
   claim if sale.is_unambiguous()
-      and extended.get(history.stand) == sale.extended_to(history.stand) {
+      and extended.get(history.lot.stand) == sale.extended_to(history.lot.stand) {
     lists_standing(sale, result, history)
   }
 
-  extended_to: Date? = extended.get(history.stand)
+  extended_to: Date? = extended.get(history.lot.stand)
   standing = history.ledger.standing.map(parcel => Parcel {
     ..parcel,
     due: history.ledger.due_with(parcel, extended_to),
@@ -228,7 +223,7 @@ fn left_to_cut(sale: Sale, history: LotHistory, extended: Map<Text, Date>) -> Li
   alike = standing.group_by(standing_key)
   cuts = alike.map(((cut_by, rank, price), parcels) => Cut {
     cut_by,
-    stand: history.stand,
+    stand: history.lot.stand,
     kind: if rank == history.ledger.rank { :sound } else { :salvage },
     species: history.lot.species,
     grade: history.lot.grade,
@@ -261,13 +256,13 @@ fn substitute_cut(offer: Offer) -> Cut {
 }
 
 fn harvested(sale: Sale, history: LotHistory) -> List<Harvested> {
-  claim every cut in result { cut.is_of(history.stand, history.lot) }
+  claim every cut in result { cut.is_of(history.lot) }
   claim if sale.is_unambiguous() { lists_felled(sale, result, history) }
 
   alike = history.ledger.felled.group_by(felled_key)
   lines = alike.map(((date, rank, price), cuts) => Harvested {
     date,
-    stand: history.stand,
+    stand: history.lot.stand,
     species: history.lot.species,
     grade: history.lot.grade,
     cut_as: sale.grades[rank],

@@ -14,7 +14,7 @@ import ./proofs/lists { lines_of_one }
 import ./purchases { Holding, Purchase, Site, holdings_in, value_bought }
 import ./risk { Ground, Party, Timing }
 import ./rules
-import ./sale { Contract, Extension, Harvest, LotName, Sale, Survey, last_date, recorded_on }
+import ./sale { Contract, Extension, Harvest, Sale, Survey, WoodName, last_date, recorded_on }
 import ./tally { Amount }
 import ./units { CubicMetres, Price, Rank }
 
@@ -37,8 +37,8 @@ pub data Loss {
 
 pub Loss is Json
 
-internal spec fn Loss.is_of(self, stand: Str, lot: LotName) -> Bool {
-  @stand == stand and @species == lot.species and @grade == lot.grade
+internal spec fn Loss.is_of(self, lot: WoodName) -> Bool {
+  @stand == lot.stand and @species == lot.species and @grade == lot.grade
 }
 
 // The loss is dated as its stand's surveys say, and unless a deadline was missed, it falls on the
@@ -122,8 +122,7 @@ pub spec fn fallen_to(sale: Sale, losses: [Loss], rank: Rank) -> Int {
 }
 
 pub type LotHistory {
-  pub readonly stand: Text,
-  pub readonly lot: LotName,
+  pub readonly lot: WoodName,
   pub readonly ledger: Ledger,
   pub readonly losses: List<Loss> = [],
   pub readonly owed: List<Amount>,  // For each purchase, what left its grade at the seller's risk.
@@ -132,26 +131,24 @@ pub type LotHistory {
     owed.wood == @ledger.purchases[at].for_lot and owed.volume >= 0
   }
   claim every loss in @losses {
-    loss.is_of(@stand, @lot) and loss.volume >= 0 and loss.borne_by == loss.ground.party
+    loss.is_of(@lot) and loss.volume >= 0 and loss.borne_by == loss.ground.party
   }
   // The price has fallen by just the losses that are reported as the seller's.
   claim value(@ledger.waiting) + value(@ledger.standing) + value_felled(@ledger.felled)
     == value_bought(@ledger.purchases) - sellers_value(@losses)
   claim every method {
-    @stand == old @stand
-      and @lot == old @lot
+    @lot == old @lot
       and @ledger.rank == old @ledger.rank
       and @ledger.purchases == old @ledger.purchases
   }
 
-fn LotHistory.new(sale: Sale, stand: Str, holding: Holding) -> LotHistory {
+fn LotHistory.new(sale: Sale, holding: Holding) -> LotHistory {
   proved require sale.grades.all_distinct(grade => grade)
-  claim result.stand == stand and result.holding() == holding and result.fits(sale)
+  claim result.holding() == holding and result.fits(sale)
   claim result.losses.is_empty() and result.ledger.felled.is_empty()
   claim result.ledger.waiting.all(parcel => result.ledger.accepted_on(parcel) is not none)
 
   LotHistory {
-    stand,
     lot: holding.lot,
     ledger: Ledger.new(sale.rank_of(holding.lot.grade), holding.purchases),
     owed: holding.purchases.map(purchase => Amount { wood: purchase.for_lot, volume: 0 }),
@@ -163,9 +160,7 @@ pub spec fn LotHistory.holding(self) -> Holding {
 }
 
 // No two of these are histories of the same lot.
-pub spec fn are_distinct(lots: [LotHistory]) -> Bool {
-  lots.all_distinct(history => (history.stand, history.lot.species, history.lot.grade))
-}
+pub spec fn are_distinct(lots: [LotHistory]) -> Bool { lots.all_distinct(history => history.lot) }
 
 // In some lot of the stand, wood was overdue that morning, or on an earlier one with no survey
 // since. It may have been cut in between, or been given more time.
@@ -183,7 +178,7 @@ pub spec fn had_overdue(sale: Sale, lots: [LotHistory], stand: Str, day: Date) -
   opaque
 
   any history in lots {
-    history.stand == stand and history.ledger.was_overdue(day, sale.is_extended(stand, day))
+    history.lot.stand == stand and history.ledger.was_overdue(day, sale.is_extended(stand, day))
   }
 }
 
@@ -194,7 +189,7 @@ pub spec fn blame_delays(sale: Sale, lots: [LotHistory]) -> Bool {
 
 spec fn LotHistory.blames_delays_in(self, sale: Sale, lots: [LotHistory]) -> Bool {
   every loss in @losses {
-    (loss.ground == :missed_deadline) == was_late(sale, lots, @stand, loss.found)
+    (loss.ground == :missed_deadline) == was_late(sale, lots, @lot.stand, loss.found)
   }
 }
 
@@ -219,7 +214,7 @@ pub fn replay(
 
   claim if succeeds { blame_delays(sale, result) }
 
-  var lots = site.holdings.map(holding => LotHistory.new(sale, site.name, holding))
+  var lots = site.holdings.map(holding => LotHistory.new(sale, holding))
   prove follow_stand(lots, sale, site)
   prove every history in lots { history.stays_within_latest(sale, []) } by {
     no_loss_is_within_latest(sale, history, [])
@@ -331,12 +326,12 @@ fn replay_day(
 ) {
   proved require every history in lots {
     history.fits(sale)
-      and is_one_day(sale, history.stand, day, harvests, terms)
+      and is_one_day(sale, history.lot.stand, day, harvests, terms)
       and history.may_take(terms)
   }
 
   proved require findings.size == lots.size
-    and every at, history in lots { are_findings(findings[at], sale, history.stand, history.lot) }
+    and every at, history in lots { are_findings(findings[at], sale, history.lot) }
 
   spec morning = old lots
   claim lots.size == morning.size
@@ -391,7 +386,7 @@ fn replay_day(
 pub fn all_losses(lots: [LotHistory]) -> List<Loss> {
   proved require are_distinct(lots)
   claim every history in lots {
-    is_permutation(result.filter(loss => loss.is_of(history.stand, history.lot)), history.losses)
+    is_permutation(result.filter(loss => loss.is_of(history.lot)), history.losses)
   }
 
   claim every loss in result {
@@ -404,9 +399,9 @@ pub fn all_losses(lots: [LotHistory]) -> List<Loss> {
   losses = lots.flat_map(history => history.losses)
   sorted = losses.sorted_by(loss => loss.found)
   prove every at, history in lots {
-    is_permutation(sorted.filter(loss => loss.is_of(history.stand, history.lot)), history.losses)
+    is_permutation(sorted.filter(loss => loss.is_of(history.lot)), history.losses)
   } by {
-    lines_of_one(lots, at, other => other.losses, loss => loss.is_of(history.stand, history.lot))
+    lines_of_one(lots, at, other => other.losses, loss => loss.is_of(history.lot))
   }
 
   sorted
@@ -465,8 +460,11 @@ fn LotHistory.admit(edit self, sale: ProofOnly<Sale>, day: Date) {
 }
 
 fn LotHistory.apply_surveys(edit self, sale: Sale, findings: Findings, day: Date, terms: Terms?) {
-  proved require @fits(sale) and @may_take(terms) and are_findings(findings, sale, @stand, @lot)
-  proved require if terms is some(today) { today.timing.found == day and today.fit(sale, @stand) }
+  proved require @fits(sale) and @may_take(terms) and are_findings(findings, sale, @lot)
+  proved require if terms is some(today) {
+    today.timing.found == day and today.fit(sale, @lot.stand)
+  }
+
   claim if succeeds { @fits(sale) and @undoes_nothing_of(old self) }
   claim if succeeds and terms is not none {
     every rank: Rank {
@@ -481,12 +479,12 @@ fn LotHistory.apply_surveys(edit self, sale: Sale, findings: Findings, day: Date
 
   finding = findings.get(day) else return
   if finding.reported > @ledger.standing_from(0) {
-    fail @problem("survey of {@stand} on {day}", :more_than_stands)
+    fail @problem("survey of {@lot.stand} on {day}", :more_than_stands)
   }
 
   today = terms else return
   corrected = finding.corrected
-  proof correction.is_a_finding(sale, @stand, @lot, day, corrected)
+  proof correction.is_a_finding(sale, @lot, day, corrected)
 
   // With the worst grade first, wood that has fallen two grades is one loss and not two.
   var worse: CubicMetres = 0
@@ -510,8 +508,10 @@ fn LotHistory.apply_surveys(edit self, sale: Sale, findings: Findings, day: Date
 fn LotHistory.apply_harvests(edit self, sale: Sale, harvests: [Harvest], day: Date, terms: Terms?) {
   proved require @fits(sale)
     and @may_take(terms)
-    and harvests.all(harvest => harvest.date == day and sale.harvests_in(@stand).has(harvest))
-  proved require if terms is some(today) { today.timing.found == day and today.fit(sale, @stand) }
+    and harvests.all(harvest => harvest.date == day and sale.harvests_in(@lot.stand).has(harvest))
+  proved require if terms is some(today) {
+    today.timing.found == day and today.fit(sale, @lot.stand)
+  }
 
   claim if succeeds {
     @fits(sale) and @is_evening_of(old self, day, harvests, terms)
@@ -557,7 +557,7 @@ fn LotHistory.apply_load(edit self, sale: Sale, harvest: Harvest, rank: Rank, te
   proved require @fits(sale) and harvest.species == @lot.species and harvest.grade == @lot.grade
   proved require @may_be_cut_as(sale, rank, harvest.date) and @may_take(terms)
   proved require if terms is some(today) {
-    today.timing.found == harvest.date and today.fit(sale, @stand)
+    today.timing.found == harvest.date and today.fit(sale, @lot.stand)
   }
 
   claim if succeeds {
@@ -568,7 +568,7 @@ fn LotHistory.apply_load(edit self, sale: Sale, harvest: Harvest, rank: Rank, te
 
   extent = Extent { rank, volume: @ledger.standing_from(rank + 1) + harvest.volume }
   if extent.volume > @ledger.standing_from(0) {
-    fail @problem("harvest in {@stand} on {harvest.date}", :overcut)
+    fail @problem("harvest in {@lot.stand} on {harvest.date}", :overcut)
   }
 
   // A harvest can show damage that no survey has seen yet.
@@ -594,7 +594,7 @@ fn LotHistory.rank_when_cut(self, sale: Sale, harvest: Harvest, is_infested: Boo
 }
 
 fn LotHistory.downgrade(edit self, sale: Sale, extent: Extent, terms: Terms) {
-  proved require @is_accounted_for(sale) and terms.fit(sale, @stand) and @may_take(terms)
+  proved require @is_accounted_for(sale) and terms.fit(sale, @lot.stand) and @may_take(terms)
   claim if succeeds { @is_accounted_for(sale) }
   claim if succeeds {
     every rank: Rank {
@@ -657,7 +657,7 @@ fn LotHistory.downgrade(edit self, sale: Sale, extent: Extent, terms: Terms) {
     }
 
     record(edit @losses, Loss {
-      stand: @stand,
+      stand: @lot.stand,
       species: @lot.species,
       grade: @lot.grade,
       from: sale.grades[drop.from],

@@ -2,7 +2,7 @@
 import time { Date }
 import ./pricing { cents_bought, to_cents }
 import ./proofs/lists { sum_by_parts }
-import ./sale { Acceptance, Lot, LotName, Sale, SoldStand, WoodName, lots_in }
+import ./sale { Acceptance, Lot, Sale, SoldStand, WoodName, lots_in }
 import ./units { Price, Volume }
 
 part proofs/purchases
@@ -20,10 +20,11 @@ pub fn Purchase.is_due_once_accepted(self) -> Bool { (@accepted else @cut_by) <=
 
 // The buyer's wood that a stand's records know by one name. Where they don't say which trees, it's
 // those of the first purchase.
-pub data Holding { lot: LotName, purchases: List<Purchase> }
+pub data Holding { lot: WoodName, purchases: List<Purchase> }
 
 // A stand that the buyer has wood in.
-pub data Site { name: Text, holdings: List<Holding> }
+pub type Site { pub readonly name: Text, pub readonly holdings: List<Holding> }
+  claim every holding in @holdings { holding.lot.stand == @name }
 
 // Each name stands for one site, or for one of its holdings.
 pub spec fn are_unambiguous(sites: [Site]) -> Bool {
@@ -31,10 +32,7 @@ pub spec fn are_unambiguous(sites: [Site]) -> Bool {
     and sites.all(site => site.holdings.all_distinct(holding => holding.lot))
 }
 
-// Every holding with the name of its stand.
-pub spec fn holdings_in(sites: [Site]) -> List<(Text, Holding)> {
-  sites.flat_map(site => site.holdings.map(holding => (site.name, holding)))
-}
+pub spec fn holdings_in(sites: [Site]) -> List<Holding> { sites.flat_map(site => site.holdings) }
 
 // Claims count volumes in litres, which are the units of a Volume.
 pub spec fn total_bought(purchases: [Purchase]) -> Int {
@@ -50,10 +48,7 @@ pub spec fn value_bought(purchases: [Purchase]) -> Int {
 pub spec fn as_contracted(stand: SoldStand, lot: Lot) -> Holding {
   Lot { species, grade, volume, price, .. } = lot
   for_lot = WoodName { stand: stand.name, species, grade }
-  Holding {
-    lot: LotName { species, grade },
-    purchases: [Purchase { for_lot, volume, price, cut_by: stand.cut_by }],
-  }
+  Holding { lot: for_lot, purchases: [Purchase { for_lot, volume, price, cut_by: stand.cut_by }] }
 }
 
 pub fn contracted_site(stand: SoldStand) -> Site {
@@ -63,7 +58,7 @@ pub fn contracted_site(stand: SoldStand) -> Site {
   holdings = stand.lots.map(lot => {
     for_lot = lot.name_in(stand.name)
     purchase = Purchase { for_lot, volume: lot.volume, price: lot.price, cut_by: stand.cut_by }
-    Holding { lot: lot.name(), purchases: [purchase] }
+    Holding { lot: for_lot, purchases: [purchase] }
   })
 
   Site { name: stand.name, holdings }
@@ -72,7 +67,7 @@ pub fn contracted_site(stand: SoldStand) -> Site {
 // Accepted wood is named by its real grade, and has a purchase for each acceptance of that stock.
 pub spec fn as_accepted(sale: Sale, stock: WoodName) -> Holding {
   Holding {
-    lot: LotName { species: stock.species, grade: stock.grade },
+    lot: stock,
     purchases: sale.acceptances.filter(one => one.is_from(stock)).map(as_purchase),
   }
 }
@@ -111,18 +106,16 @@ pub fn accepted_sites(sale: Sale) -> List<Site> {
   }
 
   prove every one in sale.acceptances {
-    any site in sites {
-      site.holdings.any(holding => one.stock() == stock_of(site.name, holding))
-    }
+    any site in sites { site.holdings.any(holding => one.is_from(holding.lot)) }
   } by {
     prove ordered.has(one) and by_stand[one.stand].has(one)
     prove any site in sites {
-      site.name == one.stand and site.holdings.any(holding => is_named(one, holding.lot))
+      site.name == one.stand and site.holdings.any(holding => one.is_from(holding.lot))
     }
   }
 
   prove every site in sites {
-    every holding in site.holdings { is_accepted(sale, site.name, holding) }
+    every holding in site.holdings { is_accepted(sale, holding) }
   } by {
     holding_is_accepted(sale, ordered, site.name, holding)
   }
@@ -132,25 +125,21 @@ pub fn accepted_sites(sale: Sale) -> List<Site> {
   sites
 }
 
-fn real_name(one: Acceptance) -> (Text, Text) { (one.species, one.cut_as) }
-
 // Takes the acceptances of one stand.
 fn holdings_of(acceptances: [Acceptance]) -> List<Holding> {
   claim are_holdings_of(result, acceptances)
 
-  by_stock = acceptances.group_by(real_name)
-  holdings = by_stock.map(((species, grade), shared) => Holding {
-    lot: LotName { species, grade },
-    purchases: shared.map(purchase_of),
-  })
+  by_stock = acceptances.group_by(one => one.stock())
+  holdings =
+    by_stock.map((stock, shared) => Holding { lot: stock, purchases: shared.map(purchase_of) })
 
   prove every at, holding in holdings {
-    holding.purchases == acceptances.filter(one => is_named(one, holding.lot)).map(as_purchase)
+    holding.purchases == acceptances.filter(one => one.is_from(holding.lot)).map(as_purchase)
   } by {
     spec entry = by_stock.entry_list()[at]
-    prove entry.key == (holding.lot.species, holding.lot.grade)
+    prove entry.key == holding.lot
     prove holding.purchases == entry.value.map(as_purchase)
-    prove entry.value == acceptances.filter(one => is_named(one, holding.lot))
+    prove entry.value == acceptances.filter(one => one.is_from(holding.lot))
   }
 
   proof holdings_add_up(acceptances, holdings)

@@ -8,30 +8,28 @@ import ./history { Loss, fallen_to, is_due_on, sellers_value, spare_buyer, undel
 import ./infestation { dating_surveys, finds_beetles, was_infested }
 import ./pricing { to_cents }
 import ./purchases { Holding, Purchase, total_bought, value_bought }
-import ./sale { Acceptance, Damage, Lot, LotName, Sale, Survey, WoodName, lots_in, recorded_on }
+import ./sale { Acceptance, Damage, Lot, Sale, Survey, WoodName, lots_in, recorded_on }
 import ./substitutes { Offer, listed_for, offered_or_short }
 import ./timber { Revision }
 import ./units { Price, Rank }
 
 // A lot's purchases, and the lines of a revision that name it. Claims count volumes in litres.
 pub spec data Account {
-  stand: Text,
-  lot: LotName,
+  lot: WoodName,
   purchases: List<Purchase>,
   losses: List<Loss>,
   harvested: List<Harvested>,
   standing: List<Cut>,
 }
 
-pub spec fn account(revision: Revision, stand: Str, holding: Holding) -> Account {
+pub spec fn account(revision: Revision, holding: Holding) -> Account {
   Holding { lot, purchases } = holding
   Account {
-    stand,
     lot,
     purchases,
-    losses: revision.losses.filter(loss => loss.is_of(stand, lot)),
-    harvested: revision.harvested.filter(cut => cut.is_of(stand, lot)),
-    standing: revision.cutting_list.filter(cut => cut.is_of(stand, lot)),
+    losses: revision.losses.filter(loss => loss.is_of(lot)),
+    harvested: revision.harvested.filter(cut => cut.is_of(lot)),
+    standing: revision.cutting_list.filter(cut => cut.is_of(lot)),
   }
 }
 
@@ -54,7 +52,7 @@ pub spec fn Account.keeps_rules(self, sale: Sale) -> Bool {
 // Rule 1. Wood that was cut before the stand was infested has its agreed grade and price.
 pub spec fn Account.keeps_price_before_infestation(self, sale: Sale) -> Bool {
   every cut in @harvested {
-    if not was_infested(sale, @stand, cut.date) {
+    if not was_infested(sale, @lot.stand, cut.date) {
       cut.cut_as == @lot.grade and @purchases.any(purchase => cut.price == purchase.price)
     }
   }
@@ -63,14 +61,14 @@ pub spec fn Account.keeps_price_before_infestation(self, sale: Sale) -> Bool {
 // Rules 1 and 5. The wood that is listed as cut on a day is what the lot's harvest records say.
 pub spec fn Account.has_recorded_harvests(self, sale: Sale) -> Bool {
   every day: Date {
-    harvested_on(@harvested, day) == recorded_on(sale.harvests_in(@stand), @lot, day)
+    harvested_on(@harvested, day) == recorded_on(sale.harvests_in(@lot.stand), @lot, day)
   }
 }
 
 // Cut wood counts as damaged only if a record of that day gives it that grade.
 pub spec fn Account.is_cut_as_recorded(self, sale: Sale) -> Bool {
   every cut in @harvested {
-    cut.cut_as == @lot.grade or sale.has_load(@stand, @lot, cut.date, sale.rank(cut.cut_as))
+    cut.cut_as == @lot.grade or sale.has_load(@lot, cut.date, sale.rank(cut.cut_as))
   }
 }
 
@@ -81,7 +79,7 @@ pub spec fn Account.downgrades_once(self, sale: Sale) -> Bool {
   every rank: Rank {
     standing = listed_from(sale, @standing, rank)
     if rank > sale.rank(@lot.grade) {
-      sale.has_surveyed(standing, @stand, @lot, rank)
+      sale.has_surveyed(standing, @lot, rank)
         and fallen_to(sale, @losses, rank) == standing + harvested_from(sale, @harvested, rank)
     }
   }
@@ -89,10 +87,10 @@ pub spec fn Account.downgrades_once(self, sale: Sale) -> Bool {
 
 // Rule 3. Nor is more left to cut than the lot's latest survey found, or the larger on that day.
 pub spec fn Account.stays_within_latest_survey(self, sale: Sale) -> Bool {
-  every survey in sale.surveys_of(@stand) {
+  every survey in sale.surveys_of(@lot.stand) {
     every rank: Rank {
       if sale.is_latest(survey, @lot) and rank > sale.rank(@lot.grade) {
-        listed_from(sale, @standing, rank) <= found_on(sale, @stand, @lot, survey.date, rank)
+        listed_from(sale, @standing, rank) <= found_on(sale, @lot, survey.date, rank)
       }
     }
   }
@@ -101,10 +99,10 @@ pub spec fn Account.stays_within_latest_survey(self, sale: Sale) -> Bool {
 // Nor is a survey ignored: the losses take at least as much wood down to a grade as each one found,
 // once the later ones have corrected it. This leaves out those of an attack that has ended.
 pub spec fn Account.counts_every_survey(self, sale: Sale) -> Bool {
-  every survey in dating_surveys(sale, @stand) {
+  every survey in dating_surveys(sale, @lot.stand) {
     every rank: Rank {
       if rank > sale.rank(@lot.grade) {
-        fallen_to(sale, @losses, rank) >= corrected_on(sale, @stand, @lot, survey.date, rank)
+        fallen_to(sale, @losses, rank) >= corrected_on(sale, @lot, survey.date, rank)
       }
     }
   }
@@ -165,7 +163,7 @@ pub spec fn Account.has_right_deadlines(self, sale: Sale) -> Bool {
         sale.contract,
         purchase.cut_by,
         @losses,
-        sale.extended_to(@stand),
+        sale.extended_to(@lot.stand),
       )
     }
   }
@@ -192,10 +190,10 @@ pub spec fn Account.is_due_within_bounds(self, sale: Sale) -> Bool {
 // and what was accepted beyond that is its surplus. A revision doesn't show which acceptance a loss
 // fell on, so it only bounds what is owed again.
 pub spec fn replaces_what_is_owed(sale: Sale, revision: Revision, stand: Str, lot: Lot) -> Bool {
-  lost = undelivered(revision.losses.filter(loss => loss.is_of(stand, lot.name())))
+  name = WoodName { stand, species: lot.species, grade: lot.grade }
+  lost = undelivered(revision.losses.filter(loss => loss.is_of(name)))
   open = offered_or_short(revision.substitutes, revision.shortfalls, stand, lot)
   surplus = listed_for(revision.surpluses, stand, lot)
-  name = WoodName { stand, species: lot.species, grade: lot.grade }
   min(open, surplus) == 0
     and open - surplus >= balance_of(sale, stand, lot, lost)
     and (open - surplus == balance_of(sale, stand, lot, lost)
@@ -352,7 +350,8 @@ pub spec fn is_accepted_from(sale: Sale, stand: Str) -> Bool {
 }
 
 pub spec fn reduced_price(losses: [Loss], stand: Str, lot: Lot) -> Int {
-  lost = sellers_value(losses.filter(loss => loss.is_of(stand, lot.name())))
+  name = WoodName { stand, species: lot.species, grade: lot.grade }
+  lost = sellers_value(losses.filter(loss => loss.is_of(name)))
   to_cents(lot.volume.units * lot.price.units - lost)
 }
 

@@ -45,11 +45,6 @@ pub data Lot {
   replaced: Volume = 0,  // Lost wood that an earlier amendment has found a substitute for.
 }
 
-// How the records of a stand name one of its lots.
-pub data LotName { species: Text, grade: Text }
-
-internal fn Lot.name(self) -> LotName { LotName { species: @species, grade: @grade } }
-
 internal fn Lot.name_in(self, stand: Str) -> WoodName {
   WoodName { stand, species: @species, grade: @grade }
 }
@@ -80,8 +75,9 @@ internal fn Survey.is_clean(self) -> Bool {
   @damage.is_empty() and @infested_since is none
 }
 
-// A clean survey finds 0 in every lot. Any other says nothing of a lot that it has no line for.
-internal fn Survey.is_of(self, lot: LotName) -> Bool {
+// Takes a lot in the survey's stand. A clean survey finds 0 in every lot, and any other says
+// nothing of a lot that it has no line for.
+internal fn Survey.is_of(self, lot: WoodName) -> Bool {
   claim result
     == if @damage.size == 0 {
       @infested_since is none
@@ -114,15 +110,15 @@ internal fn Harvest.name(self) -> WoodName {
 }
 
 // The litres that one stand's harvest records take from a lot on one day.
-pub spec fn recorded_on(harvests: [Harvest], lot: LotName, day: Date) -> Int {
+pub spec fn recorded_on(harvests: [Harvest], lot: WoodName, day: Date) -> Int {
   harvests.sum(harvest => harvest.litres_on(lot, day))
 }
 
-internal spec fn Harvest.litres_on(self, lot: LotName, day: Date) -> Int {
+internal spec fn Harvest.litres_on(self, lot: WoodName, day: Date) -> Int {
   if @is_of(lot, day) { @volume.units } else { 0 }
 }
 
-spec fn Harvest.is_of(self, lot: LotName, day: Date) -> Bool {
+spec fn Harvest.is_of(self, lot: WoodName, day: Date) -> Bool {
   @species == lot.species and @grade == lot.grade and @date == day
 }
 
@@ -241,8 +237,8 @@ pub spec fn Sale.rank(self, grade: Str) -> Int {
   @grades.find_where(name => name == grade) else @grades.size
 }
 
-// The litres of a lot that a survey finds at this grade or a worse one.
-internal spec fn Sale.surveyed_from(self, survey: Survey, lot: LotName, rank: Rank) -> Int {
+// The litres of a lot that a survey of its stand finds at this grade or a worse one.
+internal spec fn Sale.surveyed_from(self, survey: Survey, lot: WoodName, rank: Rank) -> Int {
   found =
     survey.damage.filter(damage => damage.species == lot.species and damage.grade == lot.grade)
   @damaged_from(found, rank)
@@ -252,12 +248,12 @@ pub spec fn Sale.damaged_from(self, found: [Damage], rank: Rank) -> Int {
   found.sum(damage => if @rank(damage.now) >= rank { damage.volume.units } else { 0 })
 }
 
-// The litres of a lot that these loads record as cut at this grade or a worse one.
-internal spec fn Sale.loaded_from(self, loads: [Harvest], lot: LotName, rank: Rank) -> Int {
+// The litres of a lot that these loads from its stand record as cut at this grade or a worse one.
+internal spec fn Sale.loaded_from(self, loads: [Harvest], lot: WoodName, rank: Rank) -> Int {
   loads.sum(load => if @is_cut_from(load, lot, rank) { load.volume.units } else { 0 })
 }
 
-internal spec fn Sale.is_cut_from(self, load: Harvest, lot: LotName, rank: Rank) -> Bool {
+internal spec fn Sale.is_cut_from(self, load: Harvest, lot: WoodName, rank: Rank) -> Bool {
   load.species == lot.species
     and load.grade == lot.grade
     and load.cut_as is some(grade)
@@ -265,26 +261,20 @@ internal spec fn Sale.is_cut_from(self, load: Harvest, lot: LotName, rank: Rank)
 }
 
 // The survey is of the lot, and no later one is.
-internal spec fn Sale.is_latest(self, survey: Survey, lot: LotName) -> Bool {
+internal spec fn Sale.is_latest(self, survey: Survey, lot: WoodName) -> Bool {
   survey.is_of(lot) and every other in @surveys_of(survey.stand) {
     if other.is_of(lot) { other.date <= survey.date }
   }
 }
 
 // A single survey finds at least this many litres of the lot at this grade or a worse one.
-internal spec fn Sale.has_surveyed(
-  self,
-  litres: Int,
-  stand: Str,
-  lot: LotName,
-  rank: Rank,
-) -> Bool {
-  litres <= 0 or @surveys_of(stand).any(survey => litres <= @surveyed_from(survey, lot, rank))
+internal spec fn Sale.has_surveyed(self, litres: Int, lot: WoodName, rank: Rank) -> Bool {
+  litres <= 0 or @surveys_of(lot.stand).any(survey => litres <= @surveyed_from(survey, lot, rank))
 }
 
 // A harvest record says that wood of the lot was cut at this grade on this day.
-internal spec fn Sale.has_load(self, stand: Str, lot: LotName, day: Date, rank: Int) -> Bool {
-  any load in @harvests_in(stand) {
+internal spec fn Sale.has_load(self, lot: WoodName, day: Date, rank: Int) -> Bool {
+  any load in @harvests_in(lot.stand) {
     load.is_of(lot, day) and load.cut_as is some(grade) and @rank(grade) == rank
   }
 }
@@ -316,7 +306,7 @@ internal spec fn Sale.pays_for_salvage(
   self,
   price: Price,
   agreed: Price,
-  lot: LotName,
+  lot: WoodName,
   rank: Int,
 ) -> Bool {
   price >= agreed or any listed in @salvage_prices {
@@ -327,7 +317,7 @@ internal spec fn Sale.pays_for_salvage(
 }
 
 // The wood has kept the lot's grade, or the price is at most the salvage price of its new one.
-internal spec fn Sale.is_marked_down(self, price: Price, lot: LotName, rank: Int) -> Bool {
+internal spec fn Sale.is_marked_down(self, price: Price, lot: WoodName, rank: Int) -> Bool {
   rank == @rank(lot.grade) or any listed in @salvage_prices {
     listed.species == lot.species and @rank(listed.grade) == rank and price <= listed.price
   }

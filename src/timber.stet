@@ -10,7 +10,7 @@ import ./history {
 import ./pricing { cents_bought, cents_due, to_cents }
 import ./purchases {
   Site, are_accepted, are_contracted, as_accepted, as_contracted, holdings_in, is_accepted,
-  is_contracted, stock_of,
+  is_contracted,
 }
 import ./rules { Account, account }
 import ./sale { Lot, Sale, WoodName, lots_in }
@@ -50,7 +50,7 @@ pub fn revise(sale: Sale) -> Revision {
   claim if succeeds {
     every stand in sale.contract.stands {
       every lot in stand.lots {
-        account(result, stand.name, as_contracted(stand, lot)).keeps_rules(sale)
+        account(result, as_contracted(stand, lot)).keeps_rules(sale)
           and rules.replaces_what_is_owed(sale, result, stand.name, lot)
       }
     }
@@ -58,7 +58,7 @@ pub fn revise(sale: Sale) -> Revision {
 
   claim if succeeds {
     every one in sale.acceptances {
-      account(result, one.stand, as_accepted(sale, one.stock())).keeps_rules(sale)
+      account(result, as_accepted(sale, one.stock())).keeps_rules(sale)
     }
   }
 

@@ -23,21 +23,16 @@ proof fn standing_among_offers(
   offered: [Cut],
   sorted: [Cut],
 ) {
-  spec lines = own.filter(cut => cut.is_of(history.stand, history.lot))
+  spec lines = own.filter(cut => cut.is_of(history.lot))
 
   require lists_standing(sale, lines, history) and offered.all(cut => cut.kind == :substitute)
   require is_permutation(sorted, own + offered)
 
-  claim lists_standing(sale, sorted.filter(cut => cut.is_of(history.stand, history.lot)), history)
+  claim lists_standing(sale, sorted.filter(cut => cut.is_of(history.lot)), history)
 
-  prove offered.filter(cut => cut.is_of(history.stand, history.lot)).size == 0
-  prove (own + offered).filter(cut => cut.is_of(history.stand, history.lot)) == lines
-  standing_in_any_order(
-    sale,
-    history,
-    lines,
-    sorted.filter(cut => cut.is_of(history.stand, history.lot)),
-  )
+  prove offered.filter(cut => cut.is_of(history.lot)).size == 0
+  prove (own + offered).filter(cut => cut.is_of(history.lot)) == lines
+  standing_in_any_order(sale, history, lines, sorted.filter(cut => cut.is_of(history.lot)))
 }
 
 proof fn groups_list_standing(
@@ -68,7 +63,7 @@ proof fn groups_list_standing(
       and cuts[at].volume.units == total(group.value)
   }
 
-  claim if sale.is_unambiguous() and extended_to == sale.extended_to(history.stand) {
+  claim if sale.is_unambiguous() and extended_to == sale.extended_to(history.lot.stand) {
     lists_standing(sale, cuts, history)
   }
 

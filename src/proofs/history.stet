@@ -45,7 +45,7 @@ spec fn LotHistory.has_one_loss_per_fall(self, sale: Sale) -> Bool {
 spec fn LotHistory.stays_within_surveys(self, sale: Sale) -> Bool {
   every rank: Rank {
     if rank > @ledger.rank {
-      sale.has_surveyed(total_from(@ledger.standing, rank), @stand, @lot, rank)
+      sale.has_surveyed(total_from(@ledger.standing, rank), @lot, rank)
     }
   }
 }
@@ -76,15 +76,13 @@ spec fn LotHistory.reached(self, rank: Rank) -> Int {
 // At least as much wood has reached each lower grade as that day's surveys count for.
 spec fn LotHistory.counts(self, sale: Sale, day: Date) -> Bool {
   every rank: Rank {
-    if rank > @ledger.rank {
-      corrected_on(sale, @stand, @lot, day, rank) <= @reached(rank)
-    }
+    if rank > @ledger.rank { corrected_on(sale, @lot, day, rank) <= @reached(rank) }
   }
 }
 
 // The litres at this grade or a worse one that the day's surveys leave standing.
 spec fn LotHistory.once_surveyed(self, sale: Sale, day: Date, rank: Rank) -> Int {
-  max(total_from(@ledger.standing, rank), corrected_on(sale, @stand, @lot, day, rank))
+  max(total_from(@ledger.standing, rank), corrected_on(sale, @lot, day, rank))
 }
 
 // A load of this rank takes damaged wood first, but leaves what is worse than itself.
@@ -133,10 +131,10 @@ spec fn LotHistory.heeds_surveys(
 spec fn LotHistory.stays_within_latest(self, sale: Sale, days: [Date]) -> Bool {
   opaque
 
-  every survey in sale.surveys_of(@stand) {
+  every survey in sale.surveys_of(@lot.stand) {
     every rank: Rank {
       if sale.is_latest(survey, @lot) and rank > @ledger.rank {
-        total_from(@ledger.standing, rank) <= room(sale, @stand, @lot, days, survey.date, rank)
+        total_from(@ledger.standing, rank) <= room(sale, @lot, days, survey.date, rank)
       }
     }
   }
@@ -147,8 +145,7 @@ spec fn LotHistory.undoes_nothing_of(self, before: LotHistory) -> Bool {
 }
 
 spec fn LotHistory.may_be_cut_as(self, sale: Sale, rank: Rank, day: Date) -> Bool {
-  rank == @ledger.rank
-    or (was_infested(sale, @stand, day) and sale.has_load(@stand, @lot, day, rank))
+  rank == @ledger.rank or (was_infested(sale, @lot.stand, day) and sale.has_load(@lot, day, rank))
 }
 
 // As `fits`, once all the stand's records have been replayed.
@@ -157,18 +154,18 @@ pub spec fn LotHistory.is_complete(self, sale: Sale) -> Bool {
 
   @fits(sale)
     and @ledger.waiting.size == 0
-    and dating_surveys(sale, @stand).all(survey => @counts(sale, survey.date))
+    and dating_surveys(sale, @lot.stand).all(survey => @counts(sale, survey.date))
     and @matches_latest(sale)
     and every day: Date {
-      felled_on(@ledger.felled, day) == recorded_on(sale.harvests_in(@stand), @lot, day)
+      felled_on(@ledger.felled, day) == recorded_on(sale.harvests_in(@lot.stand), @lot, day)
     }
 }
 
 spec fn LotHistory.matches_latest(self, sale: Sale) -> Bool {
-  every survey in sale.surveys_of(@stand) {
+  every survey in sale.surveys_of(@lot.stand) {
     every rank: Rank {
       if sale.is_latest(survey, @lot) and rank > @ledger.rank {
-        total_from(@ledger.standing, rank) <= found_on(sale, @stand, @lot, survey.date, rank)
+        total_from(@ledger.standing, rank) <= found_on(sale, @lot, survey.date, rank)
       }
     }
   }
@@ -176,33 +173,27 @@ spec fn LotHistory.matches_latest(self, sale: Sale) -> Bool {
 
 spec fn are_complete(lots: [LotHistory], sale: Sale, site: Site) -> Bool {
   lots.size == site.holdings.size and every at, history in lots {
-    history.stand == site.name
-      and history.holding() == site.holdings[at]
-      and history.is_complete(sale)
+    history.holding() == site.holdings[at] and history.is_complete(sale)
   }
 }
 
 // There is one complete history for each holding of these sites, in their order.
 pub spec fn are_histories_of(lots: [LotHistory], sale: Sale, sites: [Site]) -> Bool {
-  lots.map(history => (history.stand, history.holding())) == holdings_in(sites)
+  lots.map(history => history.holding()) == holdings_in(sites)
     and are_distinct(lots)
     and blame_delays(sale, lots)
     and lots.all(history => history.is_complete(sale))
-    and lots.all(
-      history => sites.any(
-        site => site.name == history.stand and site.holdings.has(history.holding())
-      )
-    )
+    and lots.all(history => sites.any(site => site.holdings.has(history.holding())))
     and every site in sites {
       every holding in site.holdings {
-        any history in lots { history.stand == site.name and history.holding() == holding }
+        any history in lots { history.holding() == holding }
       }
     }
 }
 
 spec fn follow_stand(lots: [LotHistory], sale: Sale, site: Site) -> Bool {
   lots.size == site.holdings.size and every at, history in lots {
-    history.stand == site.name and history.holding() == site.holdings[at] and history.fits(sale)
+    history.holding() == site.holdings[at] and history.fits(sale)
   }
 }
 
@@ -215,7 +206,7 @@ spec fn have_replayed(lots: [LotHistory], sale: Sale, site: Site, days: [Date]) 
 
 spec fn LotHistory.counts_surveys_on(self, days: [Date], sale: Sale) -> Bool {
   every day in days {
-    if was_infested(sale, @stand, day) { @counts(sale, day) }
+    if was_infested(sale, @lot.stand, day) { @counts(sale, day) }
   }
 }
 
@@ -250,8 +241,7 @@ spec fn LotHistory.is_evening_of(
   harvests: [Harvest],
   terms: Terms?,
 ) -> Bool {
-  @stand == morning.stand
-    and @holding() == morning.holding()
+  @holding() == morning.holding()
     and @undoes_nothing_of(morning)
     and @ledger.waiting.all(parcel => morning.ledger.waiting.has(parcel))
     and @ledger.has_same_delays(morning.ledger, day)
@@ -393,7 +383,7 @@ proof fn late_this_morning(
 }
 
 proof fn takes_todays_terms(sale: Sale, site: Site, lots: [LotHistory], day: Date, terms: Terms?) {
-  require lots.all(history => history.stand == site.name)
+  require lots.all(history => history.lot.stand == site.name)
   require if terms is some(today) and not lots.is_empty() {
     today.timing.found == day
       and (today.ground == :missed_deadline) == was_late(sale, lots, site.name, day)
@@ -441,7 +431,7 @@ proof fn late_next_morning(
   require day < next and sale.surveys_of(stand).all(one => one.date <= day or next <= one.date)
   require sale.extensions_of(stand).all(one => one.date <= day or next <= one.date)
   require every history in lots {
-    history.stand == stand and history.ledger.felled.all(cut => cut.date <= day)
+    history.lot.stand == stand and history.ledger.felled.all(cut => cut.date <= day)
   }
 
   require lots.is_empty() or was_late(sale, lots, stand, day) == (deadline < day)
@@ -516,7 +506,7 @@ proof fn day_keeps_blame(
 ) {
   require blame_delays(sale, morning) and lots.size == morning.size
   require every history in morning {
-    history.stand == stand and history.losses.all(loss => loss.found < day)
+    history.lot.stand == stand and history.losses.all(loss => loss.found < day)
   }
 
   require every at, history in lots { history.is_evening_of(morning[at], day, harvests, terms) }
@@ -546,7 +536,8 @@ proof fn late_as_before(
   day: Date,
 ) {
   require day <= today and lots.size == morning.size and every at, history in lots {
-    history.stand == morning[at].stand and history.ledger.has_same_delays(morning[at].ledger, today)
+    history.lot.stand == morning[at].lot.stand
+      and history.ledger.has_same_delays(morning[at].ledger, today)
   }
 
   claim was_late(sale, lots, stand, day) == was_late(sale, morning, stand, day)
@@ -656,7 +647,7 @@ proof fn surveys_then_loads(
   day: Date,
   loads: [Harvest],
 ) {
-  require evening.stand == morning.stand and evening.lot == morning.lot
+  require evening.lot == morning.lot
   require every rank: Rank {
     if rank > evening.ledger.rank {
       total_from(surveyed.ledger.standing, rank) == morning.once_surveyed(sale, day, rank)
@@ -710,10 +701,10 @@ proof fn lot_stays_within_latest(
   days: [Date],
   day: Date,
 ) {
-  spec stand = history.stand
+  spec stand = history.lot.stand
   spec loads = sale.harvests_in(stand).filter(harvest => harvest.date == day)
 
-  require morning.stand == stand and morning.lot == history.lot
+  require morning.lot == history.lot
   require morning.ledger.rank == history.ledger.rank
   require days.all(earlier => earlier < day) and morning.stays_within_latest(sale, days)
   require history.heeds_surveys(sale, morning, day, loads)
@@ -724,19 +715,19 @@ proof fn lot_stays_within_latest(
     every rank: Rank {
       if sale.is_latest(survey, history.lot) and rank > history.ledger.rank {
         total_from(history.ledger.standing, rank)
-          <= room(sale, stand, history.lot, days + [day], survey.date, rank)
+          <= room(sale, history.lot, days + [day], survey.date, rank)
       }
     }
   } by {
     if sale.is_latest(survey, history.lot) {
-      correction.room_after(sale, stand, history.lot, days, day, survey)
+      correction.room_after(sale, history.lot, days, day, survey)
     }
   }
 }
 
 proof fn all_days_complete(sale: Sale, stand: Str, history: LotHistory, days: [Date]) {
   require correction.are_record_days(days, sale, stand)
-    and history.stand == stand
+    and history.lot.stand == stand
     and history.fits(sale)
   require history.covers(days, sale.harvests_in(stand))
   require every bought in history.ledger.purchases {
@@ -746,13 +737,11 @@ proof fn all_days_complete(sale: Sale, stand: Str, history: LotHistory, days: [D
   require history.counts_surveys_on(days, sale) and history.stays_within_latest(sale, days)
   claim history.is_complete(sale)
 
-  prove history.matches_latest(sale) by {
-    correction.no_room_is_left(sale, stand, history.lot, days)
-  }
+  prove history.matches_latest(sale) by { correction.no_room_is_left(sale, history.lot, days) }
 
   prove every survey in dating_surveys(sale, stand) { history.counts(sale, survey.date) } by {
     if not was_infested(sale, stand, survey.date) {
-      correction.nothing_is_found(sale, stand, history.lot, survey.date)
+      correction.nothing_is_found(sale, history.lot, survey.date)
     }
   }
 }
@@ -766,13 +755,13 @@ pub proof fn late_after_every_extension(
 ) {
   require lots.has(history)
   require history.ledger.standing.any(
-    parcel => history.ledger.due_with(parcel, sale.extended_to(history.stand)) < day
+    parcel => history.ledger.due_with(parcel, sale.extended_to(history.lot.stand)) < day
   )
-  claim was_late(sale, lots, history.stand, day)
+  claim was_late(sale, lots, history.lot.stand, day)
 
-  prove history.ledger.was_overdue(day, sale.is_extended(history.stand, day))
+  prove history.ledger.was_overdue(day, sale.is_extended(history.lot.stand, day))
 
-  overdue_is_late(sale, lots, history.stand, day, day)
+  overdue_is_late(sale, lots, history.lot.stand, day, day)
 }
 
 pub proof fn one_more_stand(
@@ -787,14 +776,18 @@ pub proof fn one_more_stand(
   require are_complete(more, sale, site) and blame_delays(sale, more)
   claim are_histories_of(lots + more, sale, sites + [site])
 
-  prove lots.all(history => history.stand != site.name)
-    and more.all(history => history.stand == site.name)
+  prove lots.all(history => history.lot.stand != site.name)
+    and more.all(history => history.lot.stand == site.name)
 
   // Other stands' lots make no difference to whether the buyer was late in one.
   prove every history in lots + more {
     every day: Date {
-      was_late(sale, lots + more, history.stand, day)
-        == was_late(sale, if history.stand == site.name { more } else { lots }, history.stand, day)
+      was_late(sale, lots + more, history.lot.stand, day) == was_late(
+        sale,
+        if history.lot.stand == site.name { more } else { lots },
+        history.lot.stand,
+        day,
+      )
     }
   }
 }

@@ -15,15 +15,15 @@ proof fn acceptances_are_in_stock(sale: Sale) {
 // These are the histories of the contract's lots, in its order.
 spec fn are_sold(sold: [LotHistory], sale: Sale) -> Bool {
   sold.size == lots_in(sale.contract.stands).size
-    and sold.all(history => not rules.is_accepted_from(sale, history.stand))
+    and sold.all(history => not rules.is_accepted_from(sale, history.lot.stand))
     and every at, (stand, lot) in lots_in(sale.contract.stands) {
-      is_contracted((sold[at].stand, sold[at].holding()), stand, lot)
+      is_contracted(sold[at].holding(), stand, lot)
     }
 }
 
 // And these are those of the accepted wood.
 spec fn are_taken(taken: [LotHistory], sale: Sale) -> Bool {
-  taken.all(history => is_accepted(sale, history.stand, history.holding()))
+  taken.all(history => is_accepted(sale, history.holding()))
     and taken.sum(history => cents_bought(history.ledger.purchases))
       == purchases.cents_accepted(sale.acceptances)
     and taken.sum(history => history.ledger.purchases.size) == sale.acceptances.size
@@ -31,8 +31,7 @@ spec fn are_taken(taken: [LotHistory], sale: Sale) -> Bool {
 
 spec fn is_sold(sale: Sale, history: LotHistory) -> Bool {
   any stand in sale.contract.stands {
-    stand.name == history.stand
-      and stand.lots.any(lot => history.holding() == as_contracted(stand, lot))
+    stand.lots.any(lot => history.holding() == as_contracted(stand, lot))
   }
 }
 
@@ -40,18 +39,13 @@ spec fn is_sold(sale: Sale, history: LotHistory) -> Bool {
 spec fn are_the_sales(lots: [LotHistory], sale: Sale) -> Bool {
   are_distinct(lots)
     and lots.all(history => history.is_complete(sale))
-    and lots.all(
-      history => is_sold(sale, history) or is_accepted(sale, history.stand, history.holding())
+    and lots.all(history => is_sold(sale, history) or is_accepted(sale, history.holding()))
+    and sale.acceptances.all(
+      one => lots.any(history => one.is_from(history.lot) and is_accepted(sale, history.holding()))
     )
-    and sale.acceptances.all(one => lots.any(history => {
-      one.stock() == stock_of(history.stand, history.holding())
-        and is_accepted(sale, history.stand, history.holding())
-    }))
     and every stand in sale.contract.stands {
       every lot in stand.lots {
-        any history in lots {
-          history.stand == stand.name and history.holding() == as_contracted(stand, lot)
-        }
+        any history in lots { history.holding() == as_contracted(stand, lot) }
       }
     }
 }
@@ -72,51 +66,37 @@ proof fn histories_are_the_sales(
 
   purchases.follow_the_contract(contracted, sale.contract.stands)
   purchases.sums_by_site(accepted)
-  prove lots[..sold].map(history => (history.stand, history.holding())) == holdings_in(contracted)
-  prove lots[sold..].map(history => (history.stand, history.holding())) == holdings_in(accepted)
+  prove lots[..sold].map(history => history.holding()) == holdings_in(contracted)
+  prove lots[sold..].map(history => history.holding()) == holdings_in(accepted)
   sums_by_history(lots[sold..])
-  prove holdings_in(accepted).all(held => is_accepted(sale, held.0, held.1))
-  prove every at, history in lots[sold..] {
-    is_accepted(sale, history.stand, history.holding())
-  } by {
-    prove holdings_in(accepted)[at] == (history.stand, history.holding())
+  prove holdings_in(accepted).all(held => is_accepted(sale, held))
+  prove every at, history in lots[sold..] { is_accepted(sale, history.holding()) } by {
+    prove holdings_in(accepted)[at] == history.holding()
   }
 }
 
 proof fn sums_by_history(lots: [LotHistory]) {
-  spec held = lots.map(history => (history.stand, history.holding()))
-  claim held.sum(one => cents_bought(one.1.purchases))
+  spec held = lots.map(history => history.holding())
+  claim held.sum(one => cents_bought(one.purchases))
     == lots.sum(history => cents_bought(history.ledger.purchases))
-  claim held.sum(one => one.1.purchases.size) == lots.sum(history => history.ledger.purchases.size)
+  claim held.sum(one => one.purchases.size) == lots.sum(history => history.ledger.purchases.size)
 }
 
 spec fn lists_losses(revision: Revision, history: LotHistory) -> Bool {
-  is_permutation(
-    revision.losses.filter(loss => loss.is_of(history.stand, history.lot)),
-    history.losses,
-  )
+  is_permutation(revision.losses.filter(loss => loss.is_of(history.lot)), history.losses)
 }
 
 spec fn lists_histories(sale: Sale, revision: Revision, lots: [LotHistory]) -> Bool {
   every history in lots {
     lists_losses(revision, history)
-      and lists_felled(
-        sale,
-        revision.harvested.filter(cut => cut.is_of(history.stand, history.lot)),
-        history,
-      )
-      and lists_standing(
-        sale,
-        revision.cutting_list.filter(cut => cut.is_of(history.stand, history.lot)),
-        history,
-      )
+      and lists_felled(sale, revision.harvested.filter(cut => cut.is_of(history.lot)), history)
+      and lists_standing(sale, revision.cutting_list.filter(cut => cut.is_of(history.lot)), history)
   }
 }
 
 // The account says what the history does.
 spec fn shows(sale: Sale, lines: Account, history: LotHistory) -> Bool {
-  lines.stand == history.stand
-    and lines.lot == history.lot
+  lines.lot == history.lot
     and is_permutation(lines.purchases, history.ledger.purchases)
     and is_permutation(lines.losses, history.losses)
     and lists_felled(sale, lines.harvested, history)
@@ -128,38 +108,24 @@ proof fn accounts_keep_rules(sale: Sale, lots: [LotHistory], revision: Revision)
 
   claim every stand in sale.contract.stands {
     every lot in stand.lots {
-      account(revision, stand.name, as_contracted(stand, lot)).keeps_rules(sale)
+      account(revision, as_contracted(stand, lot)).keeps_rules(sale)
     }
   }
 
   claim every one in sale.acceptances {
-    account(revision, one.stand, as_accepted(sale, one.stock())).keeps_rules(sale)
+    account(revision, as_accepted(sale, one.stock())).keeps_rules(sale)
+  }
+
+  prove every history in lots { account(revision, history.holding()).keeps_rules(sale) } by {
+    account_keeps_rules(sale, history, account(revision, history.holding()))
   }
 
   prove every history in lots {
-    account(revision, history.stand, history.holding()).keeps_rules(sale)
-  } by {
-    account_keeps_rules(sale, history, account(revision, history.stand, history.holding()))
-  }
-
-  prove every history in lots {
-    if is_accepted(sale, history.stand, history.holding()) {
-      account(
-        revision,
-        history.stand,
-        as_accepted(sale, stock_of(history.stand, history.holding())),
-      ).keeps_rules(sale)
+    if is_accepted(sale, history.holding()) {
+      account(revision, as_accepted(sale, history.lot)).keeps_rules(sale)
     }
   } by {
-    account_keeps_rules(
-      sale,
-      history,
-      account(
-        revision,
-        history.stand,
-        as_accepted(sale, stock_of(history.stand, history.holding())),
-      ),
-    )
+    account_keeps_rules(sale, history, account(revision, as_accepted(sale, history.lot)))
   }
 }
 
@@ -180,19 +146,19 @@ proof fn account_keeps_rules(sale: Sale, history: LotHistory, lines: Account) {
 
 proof fn account_has_right_deadlines(sale: Sale, history: LotHistory, lines: Account) {
   require history.is_complete(sale) and is_permutation(lines.losses, history.losses)
-  require lines.stand == history.stand and lines.lot == history.lot
+  require lines.lot == history.lot
   require history.ledger.purchases.all(bought => lines.purchases.has(bought))
   require lists_standing(sale, lines.standing, history)
   claim lines.has_right_deadlines(sale) and lines.is_due_within_bounds(sale)
 
   prove every parcel in history.ledger.standing {
     is_due_on(
-      history.ledger.due_with(parcel, sale.extended_to(history.stand)),
+      history.ledger.due_with(parcel, sale.extended_to(history.lot.stand)),
       parcel.rank == history.ledger.rank,
       sale.contract,
       history.ledger.purchases[parcel.purchase].cut_by,
       lines.losses,
-      sale.extended_to(history.stand),
+      sale.extended_to(history.lot.stand),
     )
       and lines.purchases.any(
         bought => bought.cut_by == history.ledger.purchases[parcel.purchase].cut_by
@@ -259,8 +225,7 @@ proof fn totals_are_right(sale: Sale, sold: [LotHistory], taken: [LotHistory], r
 }
 
 proof fn sold_is_repriced(history: LotHistory, stand: Str, lot: Lot, revision: Revision) {
-  require is_contracted((history.stand, history.holding()), stand, lot)
-    and lists_losses(revision, history)
+  require is_contracted(history.holding(), stand, lot) and lists_losses(revision, history)
   claim 0 <= cents_due(history.ledger) <= to_cents(lot.volume.units * lot.price.units)
   claim cents_due(history.ledger) == rules.reduced_price(revision.losses, stand, lot)
 
@@ -270,7 +235,7 @@ proof fn sold_is_repriced(history: LotHistory, stand: Str, lot: Lot, revision: R
 proof fn accepted_losses(sale: Sale, lots: [LotHistory], is_taken: Bool) {
   spec losses = lots.flat_map(history => history.losses)
 
-  require lots.all(history => rules.is_accepted_from(sale, history.stand) == is_taken)
+  require lots.all(history => rules.is_accepted_from(sale, history.lot.stand) == is_taken)
 
   claim sellers_value(losses.filter(loss => rules.is_accepted_from(sale, loss.stand)))
     == if is_taken { sellers_value(losses) } else { 0 }
@@ -309,12 +274,7 @@ proof fn debts_are_right(sale: Sale, lots: [LotHistory], owed: [Debt], revision:
 
   prove every at, history in lots {
     if is_sold(sale, history) {
-      is_owed_by_losses(
-        sale,
-        revision,
-        history,
-        litres_of(lost, stock_of(history.stand, history.holding())),
-      )
+      is_owed_by_losses(sale, revision, history, litres_of(lost, history.lot))
     }
   } by {
     owed_to_one(sale, lots, at, revision)
@@ -337,17 +297,17 @@ spec fn is_owed_by_losses(
   history: LotHistory,
   litres: Int,
 ) -> Bool {
-  own = undelivered(revision.losses.filter(loss => loss.is_of(history.stand, history.lot)))
-  name = stock_of(history.stand, history.holding())
+  own = undelivered(revision.losses.filter(loss => loss.is_of(history.lot)))
   litres == own
-    or (litres > own and revision.losses.any(loss => rules.may_be_owed_again(sale, loss, name)))
+    or (litres > own
+      and revision.losses.any(loss => rules.may_be_owed_again(sale, loss, history.lot)))
 }
 
 proof fn owed_to_one(sale: Sale, lots: [LotHistory], at: Int, revision: Revision) {
   require 0 <= at < lots.size and is_sold(sale, lots[at])
   require are_the_sales(lots, sale) and lots.all(history => lists_losses(revision, history))
 
-  spec name = stock_of(lots[at].stand, lots[at].holding())
+  spec name = lots[at].lot
   claim is_owed_by_losses(
     sale,
     revision,
@@ -372,24 +332,21 @@ proof fn owed_to_one(sale: Sale, lots: [LotHistory], at: Int, revision: Revision
 
 proof fn lists_undelivered(revision: Revision, history: LotHistory) {
   require lists_losses(revision, history)
-  claim undelivered(revision.losses.filter(loss => loss.is_of(history.stand, history.lot)))
+  claim undelivered(revision.losses.filter(loss => loss.is_of(history.lot)))
     == undelivered(history.losses)
 }
 
 proof fn owed_by_another(sale: Sale, other: LotHistory, name: WoodName, revision: Revision) {
   require other.is_complete(sale) and lists_losses(revision, other)
-  require is_sold(sale, other) or is_accepted(sale, other.stand, other.holding())
-  require stock_of(other.stand, other.holding()) != name and litres_of(other.owed, name) != 0
+  require is_sold(sale, other) or is_accepted(sale, other.holding())
+  require other.lot != name and litres_of(other.owed, name) != 0
   claim revision.losses.any(loss => rules.may_be_owed_again(sale, loss, name))
 
   owes_its_losses(sale, other)
   prove other.ledger.purchases.any(purchase => purchase.for_lot == name)
-  prove is_accepted(sale, other.stand, other.holding())
-  prove as_accepted(sale, stock_of(other.stand, other.holding())).purchases
-    .any(purchase => purchase.for_lot == name)
-  prove sale.acceptances.any(
-    one => one.lot() == name and one.stock() == stock_of(other.stand, other.holding())
-  )
+  prove is_accepted(sale, other.holding())
+  prove as_accepted(sale, other.lot).purchases.any(purchase => purchase.for_lot == name)
+  prove sale.acceptances.any(one => one.is_for(name) and one.is_from(other.lot))
   prove undelivered(other.losses) > 0
   prove other.losses.any(loss => rules.may_be_owed_again(sale, loss, name))
 }
@@ -409,11 +366,11 @@ proof fn names_are_bought(sale: Sale, lots: [LotHistory], revision: Revision) {
   require are_the_sales(lots, sale)
   require every loss in revision.losses { lots.any(history => history.losses.has(loss)) }
   require every cut in revision.harvested {
-    any history in lots { cut.is_of(history.stand, history.lot) }
+    any history in lots { cut.is_of(history.lot) }
   }
 
   require every cut in revision.cutting_list {
-    cut.kind == :substitute or any history in lots { cut.is_of(history.stand, history.lot) }
+    cut.kind == :substitute or any history in lots { cut.is_of(history.lot) }
   }
 
   claim rules.names_only_bought_wood(sale, revision)
@@ -425,15 +382,11 @@ proof fn late_decay_is_buyers(sale: Sale, lots: [LotHistory], revision: Revision
 
   require every loss in revision.losses { lots.any(history => history.losses.has(loss)) }
   require every cut in revision.cutting_list {
-    cut.kind == :substitute or any history in lots { cut.is_of(history.stand, history.lot) }
+    cut.kind == :substitute or any history in lots { cut.is_of(history.lot) }
   }
 
   require every history in lots {
-    lists_standing(
-      sale,
-      revision.cutting_list.filter(cut => cut.is_of(history.stand, history.lot)),
-      history,
-    )
+    lists_standing(sale, revision.cutting_list.filter(cut => cut.is_of(history.lot)), history)
   }
 
   claim rules.puts_late_decay_on_buyer(sale, revision)
@@ -441,14 +394,14 @@ proof fn late_decay_is_buyers(sale: Sale, lots: [LotHistory], revision: Revision
   prove every history in lots {
     every cut in revision.cutting_list {
       every day: Date {
-        if cut.is_of(history.stand, history.lot) and cut.cut_by < day {
-          was_late(sale, lots, history.stand, day)
+        if cut.is_of(history.lot) and cut.cut_by < day {
+          was_late(sale, lots, history.lot.stand, day)
         }
       }
     }
   } by {
     prove history.ledger.standing.any(
-      parcel => history.ledger.due_with(parcel, sale.extended_to(history.stand)) == cut.cut_by
+      parcel => history.ledger.due_with(parcel, sale.extended_to(history.lot.stand)) == cut.cut_by
     )
     late_after_every_extension(sale, lots, history, day)
   }
