@@ -36,3 +36,7 @@ pub data Problem { subject: Text, reason: Reason }
 pub Problem is Shown {
   fn text(self) -> Text { "{@subject}: {@reason.explanation}" }
 }
+
+internal fn refuse_if(is_wrong: Bool, subject: Str, reason: Reason) {
+  if is_wrong { fail Problem { subject, reason } }
+}
