@@ -1,6 +1,6 @@
 import ./helpers { acceptance, day, harvest, spruce_sale, spruce_stand, survey }
 import ./problem { Reason }
-import ./sale { Lot, SalvagePrice, Stock }
+import ./sale { Damage, Lot, SalvagePrice, Stock }
 
 // Returns why a valid sale is refused after `spoil` has changed it.
 fn refusal(spoil: fn(edit Sale)) -> Reason? {
