@@ -3,7 +3,7 @@
 pub module
 
 import ./src/cutting
-import ./src/history
+import ./src/loss
 import ./src/problem
 import ./src/risk
 import ./src/sale as sales
@@ -30,7 +30,7 @@ pub type Extension = sales.Extension
 
 // What comes back.
 pub type Revision = revisions.Revision
-pub type Loss = history.Loss
+pub type Loss = loss.Loss
 pub type Party = risk.Party
 pub type Ground = risk.Ground
 pub type Harvested = cutting.Harvested

@@ -3,7 +3,7 @@
 import time { Date }
 import ./cutting { Cut, Deadline, Harvested }
 import ./helpers { day }
-import ./history { Loss }
+import ./loss { Loss }
 import ./problem { Problem }
 import ./risk { Ground }
 import ./sale { Acceptance, Decline, Lot, Sale, SoldStand, Survey }

@@ -4,8 +4,8 @@ import time { Date }
 import ./correction { corrected_on, found_on }
 import ./cutting { Cut, Deadline, Harvested, harvested_from, harvested_on, listed_from }
 import ./debts { balance_of }
-import ./history { Loss, fallen_to, is_due_on, sellers_value, spare_buyer, undelivered }
 import ./infestation { dating_surveys, finds_beetles, was_infested }
+import ./loss { Loss, fallen_to, is_due_on, sellers_value, spare_buyer, undelivered }
 import ./pricing { to_cents }
 import ./purchases { Holding, Purchase, total_bought, value_bought }
 import ./sale { Acceptance, Damage, Lot, Sale, Survey, WoodName, lots_in, recorded_on }

@@ -4,9 +4,10 @@ import time { Date }
 import ./cutting { Cut, Deadline, Harvested, lists_felled, lists_standing }
 import ./debts { Debt, balance_of }
 import ./history {
-  Loss, LotHistory, are_distinct, are_histories_of, blame_delays, is_due_on,
-  late_after_every_extension, owes_its_losses, sellers_value, spare_buyer, undelivered, was_late,
+  LotHistory, are_distinct, are_histories_of, blame_delays, late_after_every_extension,
+  owes_its_losses, was_late,
 }
+import ./loss { Loss, is_due_on, sellers_value, spare_buyer, undelivered }
 import ./pricing { cents_bought, cents_due, to_cents }
 import ./purchases {
   Site, are_accepted, are_contracted, as_accepted, as_contracted, holdings_in, is_accepted,
