@@ -4,6 +4,9 @@ import ./correction { Findings, are_findings, corrected_on, found_on, litres, ro
 import ./infestation {
   Infestation, dating_surveys, keeps_whole_days, was_infested, without_old_attacks,
 }
+import ./lateness {
+  Lateness, blame_delays, first_morning, late_this_morning, next_morning, was_late,
+}
 import ./ledger {
   Downgrade, Ledger, Parcel, dropped_past, felled_from, felled_on, total_from, value, value_dropped,
   value_felled,
@@ -63,37 +66,6 @@ pub spec fn LotHistory.holding(self) -> Holding {
 // No two of these are histories of the same lot.
 pub spec fn are_distinct(lots: [LotHistory]) -> Bool { lots.all_distinct(history => history.lot) }
 
-// In some lot of the stand, wood was overdue that morning, or on an earlier one with no survey
-// since. It may have been cut in between, or been given more time.
-pub spec fn was_late(sale: Sale, lots: [LotHistory], stand: Str, day: Date) -> Bool {
-  opaque
-
-  any since: Date {
-    since <= day
-      and had_overdue(sale, lots, stand, since)
-      and not sale.was_surveyed(stand, since, day)
-  }
-}
-
-pub spec fn had_overdue(sale: Sale, lots: [LotHistory], stand: Str, day: Date) -> Bool {
-  opaque
-
-  any history in lots {
-    history.lot.stand == stand and history.ledger.was_overdue(day, sale.is_extended(stand, day))
-  }
-}
-
-// A loss is put down to a missed deadline just if the buyer was late in its stand that day.
-pub spec fn blame_delays(sale: Sale, lots: [LotHistory]) -> Bool {
-  every history in lots { history.blames_delays_in(sale, lots) }
-}
-
-spec fn LotHistory.blames_delays_in(self, sale: Sale, lots: [LotHistory]) -> Bool {
-  every loss in @losses {
-    (loss.ground == :missed_deadline) == was_late(sale, lots, @lot.stand, loss.found)
-  }
-}
-
 // The terms for wood that is found damaged on one day.
 data Terms { timing: Timing, ground: Ground, salvage_by: Date } where timing.found <= salvage_by
 
@@ -141,55 +113,40 @@ pub fn replay(
   findings = correction.findings(sale, site, days, surveys_on, harvests_on)
   proof first_morning(sale, site.name, lots, days)
 
-  // A missed deadline outlasts its wood or an extension, until a survey has seen what spread.
-  var missed: Date? = none, extended_to: Date? = none
+  var lateness = Lateness()
   for done, day in days {
     invariant have_replayed(lots, sale, site, days[..done])
     invariant every history in lots { history.stays_within_latest(sale, days[..done]) }
+    invariant done == days.size or lateness.is_right(sale, site.name, lots, days[done])
 
-    // These say what `missed` and `extended_to` hold each morning.
-    invariant done == days.size or is_still_missed(missed, sale, site.name, lots, days[done])
-    invariant done == days.size or is_extended_by_then(extended_to, sale, site.name, days[done])
-
-    prove every earlier in days[..done] { earlier < day }
+    spec morning = lots
+    spec before = lateness
     visits = surveys_on.get(day) else []
     loads = harvests_on.get(day) else []
-    prove loads == sale.harvests_in(site.name).filter(harvest => harvest.date == day)
     agreed = extensions_on.get(day) else []
-    prove agreed == sale.extensions_of(site.name).filter(one => one.date == day)
-    deadline = missed else earliest_deadline(lots, extended_to)
-    proof late_this_morning(sale, site, lots, day, extended_to, missed, deadline)
-    missed = if deadline < day and visits.is_empty() { deadline } else { none }
-    proof keeps_whole_days(sale, site.name, day, visits)
+    deadline = lateness.deadline(lots)
     terms = if infestation is some(attack) and attack.began <= day {
       terms_on(sale, Timing { happened: attack.date_of_loss(day, visits), found: day, deadline })
     } else {
       none
     }
 
-    prove is_one_day(sale, site.name, day, loads, terms)
-
-    prove lots.all(history => history.may_take(terms)) by {
-      takes_todays_terms(sale, site, lots, day, terms)
+    prove every earlier in days[..done] { earlier < day }
+    prove loads == sale.harvests_in(site.name).filter(harvest => harvest.date == day)
+    prove agreed == sale.extensions_of(site.name).filter(one => one.date == day)
+    prove is_one_day(sale, site.name, day, loads, terms) by {
+      keeps_whole_days(sale, site.name, day, visits)
     }
 
-    spec morning = lots
+    proof late_this_morning(sale, site.name, lots, day, lateness, deadline)
+    proof takes_todays_terms(sale, site, lots, day, terms)
+
     replay_day(edit lots, sale, day, findings, loads, terms)
-    proof one_more_day(sale, site, morning, lots, days[..done], day, terms)
-    prove lots.is_empty() or was_late(sale, lots, site.name, day) == (deadline < day)
-    proof day_stays_within_latest(sale, site, morning, lots, days[..done], day, terms)
+    lateness.end_day(day, deadline, visits, agreed)
 
-    // An extension comes last in its day, so it can't undo a deadline that was missed that morning.
-    spec allowed = extended_to
-    extended_to = furthest(extended_to, agreed)
-    prove if done + 1 < days.size {
-      is_still_missed(missed, sale, site.name, lots, days[done + 1])
-        and is_extended_by_then(extended_to, sale, site.name, days[done + 1])
-    } by {
-      correction.nothing_between(sale, site.name, days, done)
-      extended_next_morning(sale, site.name, days, done, allowed, extended_to)
-      late_next_morning(sale, site.name, lots, day, days[done + 1], deadline, missed)
-    }
+    proof one_more_day(sale, site, morning, lots, days[..done], day, terms)
+    proof day_stays_within_latest(sale, site, morning, lots, days[..done], day, terms)
+    proof next_morning(sale, site.name, lots, days, done, deadline, before, lateness)
   }
 
   prove every history in lots { history.is_complete(sale) } by {
@@ -204,16 +161,6 @@ fn each_once_in_order(days: [Date]) -> List<Date> {
   claim every at, day in result { result[..at].all(earlier => earlier < day) }
 
   Set.of(days).keys().sorted()
-}
-
-// Returns the last day that salvage has been given, by these extensions or before them.
-fn furthest(before: Date?, extensions: [Extension]) -> Date? {
-  claim every day: Date {
-    lasts_to(result, day) == (lasts_to(before, day) or extensions.any(one => day <= one.cut_by))
-  }
-
-  latest = extensions.map(one => one.cut_by).max() else return before
-  max(latest, before else latest)
 }
 
 // `findings` has those of each lot. `terms` is none while the stand is still healthy.
@@ -306,29 +253,6 @@ pub fn all_losses(lots: [LotHistory]) -> List<Loss> {
   }
 
   sorted
-}
-
-// Only wood that is standing counts, since a purchase that was cut in time has met its deadline.
-fn earliest_deadline(lots: [LotHistory], extended_to: Date?) -> Date {
-  claim is_earliest_deadline(result, lots, extended_to)
-
-  var earliest = last_date
-  for done, lot in lots {
-    invariant is_earliest_deadline(earliest, lots[..done], extended_to)
-
-    spec before = earliest
-    for at, parcel in lot.ledger.standing {
-      invariant earliest <= before
-        and lot.ledger.standing[..at].all(one => earliest <= lot.ledger.due_with(one, extended_to))
-      invariant earliest == before
-        or lot.ledger.standing.any(one => earliest == lot.ledger.due_with(one, extended_to))
-
-      due = lot.ledger.due_with(parcel, extended_to)
-      if due < earliest { earliest = due }
-    }
-  }
-
-  earliest
 }
 
 fn terms_on(sale: Sale, timing: Timing) -> Terms {

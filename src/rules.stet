@@ -210,7 +210,7 @@ pub spec fn may_be_owed_again(sale: Sale, loss: Loss, lot: WoodName) -> Bool {
 
 // Rule 2. A loss is the buyer's if it's found after its stand's deadline, or after that of any wood
 // there that is still on the cutting list. A revision doesn't show when the wood that has been cut
-// was due, or any wood before its extension, so `history.blame_delays` covers those delays, up to
+// was due, or any wood before its extension, so `lateness.blame_delays` covers those delays, up to
 // the next survey.
 pub spec fn puts_late_decay_on_buyer(sale: Sale, revision: Revision) -> Bool {
   every loss in revision.losses {

@@ -3,10 +3,8 @@ import json { Json }
 import time { Date }
 import ./cutting { Cut, Deadline, Harvested, lists_felled, lists_standing }
 import ./debts { Debt, balance_of }
-import ./history {
-  LotHistory, are_distinct, are_histories_of, blame_delays, late_after_every_extension,
-  owes_its_losses, was_late,
-}
+import ./history { LotHistory, are_distinct, are_histories_of, owes_its_losses }
+import ./lateness { blame_delays, late_after_every_extension, was_late }
 import ./loss { Loss, is_due_on, sellers_value, spare_buyer, undelivered }
 import ./pricing { cents_bought, cents_due, to_cents }
 import ./purchases {

@@ -264,124 +264,6 @@ spec fn are_judged_on(terms: Terms?, losses: [Loss], before: [Loss]) -> Bool {
   }
 }
 
-spec fn is_earliest_deadline(day: Date, lots: [LotHistory], extended_to: Date?) -> Bool {
-  lots.all(
-    lot => lot.ledger.standing.all(parcel => day <= lot.ledger.due_with(parcel, extended_to))
-  )
-    and (day == last_date
-      or lots.any(
-        lot => lot.ledger.standing.any(parcel => day == lot.ledger.due_with(parcel, extended_to))
-      ))
-}
-
-// The buyer is late that morning if there is a missed deadline, and otherwise is late only for
-// wood that is overdue then.
-spec fn is_still_missed(
-  missed: Date?,
-  sale: Sale,
-  stand: Str,
-  lots: [LotHistory],
-  day: Date,
-) -> Bool {
-  if missed is some(deadline) {
-    deadline < day and (lots.is_empty() or was_late(sale, lots, stand, day))
-  } else {
-    had_overdue(sale, lots, stand, day) or not was_late(sale, lots, stand, day)
-  }
-}
-
-spec fn lasts_to(extended_to: Date?, day: Date) -> Bool {
-  extended_to is some(until) and day <= until
-}
-
-// This is the latest `cut_by` of the extensions that were agreed before that morning.
-spec fn is_extended_by_then(extended_to: Date?, sale: Sale, stand: Str, morning: Date) -> Bool {
-  opaque
-
-  every day: Date {
-    lasts_to(extended_to, day)
-      == sale.extensions_of(stand).any(one => one.date < morning and day <= one.cut_by)
-  }
-}
-
-proof fn extended_next_morning(
-  sale: Sale,
-  stand: Str,
-  days: [Date],
-  at: Int,
-  before: Date?,
-  after: Date?,
-) {
-  require correction.are_record_days(days, sale, stand) and 0 <= at < days.size - 1
-  require sale.extensions_of(stand).all(one => days.has(one.date))
-  require is_extended_by_then(before, sale, stand, days[at])
-  require every day: Date {
-    lasts_to(after, day)
-      == (lasts_to(before, day)
-        or sale.extensions_of(stand)
-          .filter(one => one.date == days[at])
-          .any(one => day <= one.cut_by))
-  }
-
-  claim sale.extensions_of(stand).all(one => one.date <= days[at] or days[at + 1] <= one.date)
-  claim is_extended_by_then(after, sale, stand, days[at + 1])
-}
-
-pub proof fn overdue_is_late(sale: Sale, lots: [LotHistory], stand: Str, since: Date, day: Date) {
-  require since <= day
-    and had_overdue(sale, lots, stand, since)
-    and not sale.was_surveyed(stand, since, day)
-  claim was_late(sale, lots, stand, day)
-}
-
-// Wood stays overdue until it's cut or extended.
-proof fn stays_overdue(sale: Sale, lots: [LotHistory], stand: Str, since: Date, day: Date) {
-  require since <= day and had_overdue(sale, lots, stand, since)
-  require every history in lots { history.ledger.felled.all(cut => cut.date < since) }
-  require sale.extensions_of(stand).all(one => one.date < since or day <= one.date)
-  claim had_overdue(sale, lots, stand, day)
-}
-
-proof fn first_morning(sale: Sale, stand: Str, lots: [LotHistory], days: [Date]) {
-  require correction.are_record_days(days, sale, stand)
-    and lots.all(history => history.ledger.felled.is_empty())
-  require sale.extensions_of(stand).all(one => days.has(one.date))
-  claim days.size == 0
-    or (is_still_missed(none, sale, stand, lots, days[0])
-      and is_extended_by_then(none, sale, stand, days[0]))
-
-  if days.size == 0 { return }
-}
-
-// Unless one is still missed, the earliest deadline of the standing wood tells if the buyer is
-// late, as nothing is cut yet today.
-proof fn late_this_morning(
-  sale: Sale,
-  site: Site,
-  lots: [LotHistory],
-  day: Date,
-  extended_to: Date?,
-  missed: Date?,
-  deadline: Date,
-) {
-  require follow_stand(lots, sale, site) and is_still_missed(missed, sale, site.name, lots, day)
-  require missed == deadline
-    or (missed is none and is_earliest_deadline(deadline, lots, extended_to))
-  require every history in lots { history.ledger.felled.all(cut => cut.date < day) }
-  require is_extended_by_then(extended_to, sale, site.name, day)
-  claim lots.is_empty() or was_late(sale, lots, site.name, day) == (deadline < day)
-
-  if missed is not none { return }
-  prove every history in lots {
-    every parcel in history.ledger.standing {
-      parcel.is_overdue(history.ledger.purchases, day, sale.is_extended(site.name, day))
-        == (history.ledger.due_with(parcel, extended_to) < day)
-    }
-  }
-
-  prove had_overdue(sale, lots, site.name, day) == (deadline < day)
-}
-
 proof fn takes_todays_terms(sale: Sale, site: Site, lots: [LotHistory], day: Date, terms: Terms?) {
   require lots.all(history => history.lot.stand == site.name)
   require if terms is some(today) and not lots.is_empty() {
@@ -414,41 +296,6 @@ proof fn same_delays_all_day(
   require admitted.has_same_delays(morning, day) and surveyed.has_same_delays(admitted, day)
   require evening.has_same_delays(surveyed, day)
   claim evening.has_same_delays(morning, day)
-}
-
-// Whatever has become of wood that was overdue today, only a survey ends the delay.
-proof fn late_next_morning(
-  sale: Sale,
-  stand: Str,
-  lots: [LotHistory],
-  day: Date,
-  next: Date,
-  deadline: Date,
-  missed: Date?,
-) {
-  spec is_surveyed = sale.surveys_of(stand).any(survey => survey.date == day)
-
-  require day < next and sale.surveys_of(stand).all(one => one.date <= day or next <= one.date)
-  require sale.extensions_of(stand).all(one => one.date <= day or next <= one.date)
-  require every history in lots {
-    history.lot.stand == stand and history.ledger.felled.all(cut => cut.date <= day)
-  }
-
-  require lots.is_empty() or was_late(sale, lots, stand, day) == (deadline < day)
-  require if deadline < day and not is_surveyed { missed == deadline } else { missed is none }
-
-  claim is_still_missed(missed, sale, stand, lots, next)
-
-  prove every since: Date {
-    if since <= next
-        and had_overdue(sale, lots, stand, since)
-        and not sale.was_surveyed(stand, since, next) {
-      missed is not none or had_overdue(sale, lots, stand, next)
-    }
-  } by {
-    // Nothing is cut or extended between two days with records, so the second sees any new delay.
-    if since > day { stays_overdue(sale, lots, stand, since, next) }
-  }
 }
 
 proof fn one_more_day(
@@ -523,34 +370,7 @@ proof fn day_keeps_blame(
       was_late(sale, lots, stand, date) == was_late(sale, morning, stand, date)
     }
   } by {
-    late_as_before(sale, stand, morning, lots, day, date)
-  }
-}
-
-proof fn late_as_before(
-  sale: Sale,
-  stand: Str,
-  morning: [LotHistory],
-  lots: [LotHistory],
-  today: Date,
-  day: Date,
-) {
-  require day <= today and lots.size == morning.size and every at, history in lots {
-    history.lot.stand == morning[at].lot.stand
-      and history.ledger.has_same_delays(morning[at].ledger, today)
-  }
-
-  claim was_late(sale, lots, stand, day) == was_late(sale, morning, stand, day)
-
-  prove every since: Date {
-    if since <= day {
-      had_overdue(sale, lots, stand, since) == had_overdue(sale, morning, stand, since)
-    }
-  } by {
-    prove every at, history in lots {
-      history.ledger.was_overdue(since, sale.is_extended(stand, since))
-        == morning[at].ledger.was_overdue(since, sale.is_extended(stand, since))
-    }
+    lateness.late_as_before(sale, stand, morning, lots, day, date)
   }
 }
 
@@ -744,24 +564,6 @@ proof fn all_days_complete(sale: Sale, stand: Str, history: LotHistory, days: [D
       correction.nothing_is_found(sale, history.lot, survey.date)
     }
   }
-}
-
-// Wood that is past even its last extension was overdue, whenever that was agreed.
-pub proof fn late_after_every_extension(
-  sale: Sale,
-  lots: [LotHistory],
-  history: LotHistory,
-  day: Date,
-) {
-  require lots.has(history)
-  require history.ledger.standing.any(
-    parcel => history.ledger.due_with(parcel, sale.extended_to(history.lot.stand)) < day
-  )
-  claim was_late(sale, lots, history.lot.stand, day)
-
-  prove history.ledger.was_overdue(day, sale.is_extended(history.lot.stand, day))
-
-  overdue_is_late(sale, lots, history.lot.stand, day, day)
 }
 
 pub proof fn one_more_stand(
