@@ -1,12 +1,7 @@
-// Replays the surveys and harvests of one stand, a day at a time.
+// Keeps the books of one lot: what its surveys and loads do to its wood, and the losses they show.
 import time { Date }
 import ./correction { Findings, are_findings, corrected_on, found_on, litres, room }
-import ./infestation {
-  Infestation, dating_surveys, keeps_whole_days, was_infested, without_old_attacks,
-}
-import ./lateness {
-  Lateness, blame_delays, first_morning, late_this_morning, next_morning, was_late,
-}
+import ./infestation { dating_surveys, was_infested }
 import ./ledger {
   Downgrade, Ledger, Parcel, dropped_past, felled_from, felled_on, total_from, value, value_dropped,
   value_felled,
@@ -16,12 +11,12 @@ import ./loss {
 }
 import ./problem { Problem }
 import ./proofs/lists { lines_of_one }
-import ./purchases { Holding, Purchase, Site, holdings_in, value_bought }
+import ./purchases { Holding, value_bought }
 import ./risk { Ground, Timing }
 import ./rules
-import ./sale { Extension, Harvest, Sale, Survey, WoodName, last_date, recorded_on }
+import ./sale { Harvest, Sale, WoodName, last_date, recorded_on }
 import ./tally { Amount }
-import ./units { CubicMetres, Price, Rank }
+import ./units { CubicMetres, Rank }
 
 part proofs/history
 
@@ -46,7 +41,7 @@ pub type LotHistory {
       and @ledger.purchases == old @ledger.purchases
   }
 
-fn LotHistory.new(sale: Sale, holding: Holding) -> LotHistory {
+pub fn LotHistory.new(sale: Sale, holding: Holding) -> LotHistory {
   proved require sale.grades.all_distinct(grade => grade)
   claim result.holding() == holding and result.fits(sale)
   claim result.losses.is_empty() and result.ledger.felled.is_empty()
@@ -67,203 +62,42 @@ pub spec fn LotHistory.holding(self) -> Holding {
 pub spec fn are_distinct(lots: [LotHistory]) -> Bool { lots.all_distinct(history => history.lot) }
 
 // The terms for wood that is found damaged on one day.
-data Terms { timing: Timing, ground: Ground, salvage_by: Date } where timing.found <= salvage_by
+pub data Terms { timing: Timing, ground: Ground, salvage_by: Date } where timing.found <= salvage_by
 
 // A survey's finding that `volume` is standing at this grade or a worse one.
 data Extent { rank: Rank, volume: CubicMetres }
 
-// Takes a valid sale, and the records of this stand alone. Returns a history for each of its lots.
-pub fn replay(
-  sale: Sale,
-  site: Site,
-  surveys: [Survey],
-  harvests: [Harvest],
-  extensions: [Extension],
-) -> List<LotHistory> {
-  proved require sale.is_unambiguous() and surveys.all(survey => survey.looks_back())
-  proved require surveys == sale.surveys_of(site.name) and harvests == sale.harvests_in(site.name)
-  proved require extensions == sale.extensions_of(site.name)
-  claim if succeeds { are_complete(result, sale, site) }
-
-  claim if succeeds { blame_delays(sale, result) }
-
-  var lots = site.holdings.map(holding => LotHistory.new(sale, holding))
-  prove follow_stand(lots, sale, site)
-  prove every history in lots { history.stays_within_latest(sale, []) } by {
-    no_loss_is_within_latest(sale, history, [])
-  }
-
-  infestation = Infestation.of(without_old_attacks(surveys, sale.contract.signed))
-  surveys_on = surveys.group_by(survey => survey.date)
-  harvests_on = harvests.group_by(harvest => harvest.date)
-  extensions_on = extensions.group_by(one => one.date)
-  accepted = site.holdings.flat_map(holding => holding.purchases.filter_map(one => one.accepted))
-  spec acceptance_days = accepted
-  days =
-    each_once_in_order(surveys_on.keys() + harvests_on.keys() + extensions_on.keys() + accepted)
-  prove every holding in site.holdings {
-    every bought in holding.purchases {
-      if bought.accepted is some(day) { days.has(day) }
-    }
-  } by {
-    prove if bought.accepted is some(day) { acceptance_days.has(day) }
-  }
-
-  proof correction.groups_are_records(days, surveys_on, harvests_on, sale, site.name)
-  findings = correction.findings(sale, site, days, surveys_on, harvests_on)
-  proof first_morning(sale, site.name, lots, days)
-
-  var lateness = Lateness()
-  for done, day in days {
-    invariant have_replayed(lots, sale, site, days[..done])
-    invariant every history in lots { history.stays_within_latest(sale, days[..done]) }
-    invariant done == days.size or lateness.is_right(sale, site.name, lots, days[done])
-
-    spec morning = lots
-    spec before = lateness
-    visits = surveys_on.get(day) else []
-    loads = harvests_on.get(day) else []
-    agreed = extensions_on.get(day) else []
-    deadline = lateness.deadline(lots)
-    terms = if infestation is some(attack) and attack.began <= day {
-      terms_on(sale, Timing { happened: attack.date_of_loss(day, visits), found: day, deadline })
-    } else {
-      none
-    }
-
-    prove every earlier in days[..done] { earlier < day }
-    prove loads == sale.harvests_in(site.name).filter(harvest => harvest.date == day)
-    prove agreed == sale.extensions_of(site.name).filter(one => one.date == day)
-    prove is_one_day(sale, site.name, day, loads, terms) by {
-      keeps_whole_days(sale, site.name, day, visits)
-    }
-
-    proof late_this_morning(sale, site.name, lots, day, lateness, deadline)
-    proof takes_todays_terms(sale, site, lots, day, terms)
-
-    replay_day(edit lots, sale, day, findings, loads, terms)
-    lateness.end_day(day, deadline, visits, agreed)
-
-    proof one_more_day(sale, site, morning, lots, days[..done], day, terms)
-    proof day_stays_within_latest(sale, site, morning, lots, days[..done], day, terms)
-    proof next_morning(sale, site.name, lots, days, done, deadline, before, lateness)
-  }
-
-  prove every history in lots { history.is_complete(sale) } by {
-    all_days_complete(sale, site.name, history, days)
-  }
-
-  lots
-}
-
-fn each_once_in_order(days: [Date]) -> List<Date> {
-  claim every day in days { result.has(day) }
-  claim every at, day in result { result[..at].all(earlier => earlier < day) }
-
-  Set.of(days).keys().sorted()
-}
-
-// `findings` has those of each lot. `terms` is none while the stand is still healthy.
-fn replay_day(
-  edit lots: List<LotHistory>,
+// Takes all the stand's harvests of the day. `terms` is none while the stand is still healthy.
+pub fn LotHistory.apply_day(
+  edit self,
   sale: Sale,
   day: Date,
-  findings: [Findings],
+  findings: Findings,
   harvests: [Harvest],
   terms: Terms?,
 ) {
-  proved require every history in lots {
-    history.fits(sale)
-      and is_one_day(sale, history.lot.stand, day, harvests, terms)
-      and history.may_take(terms)
-  }
-
-  proved require findings.size == lots.size
-    and every at, history in lots { are_findings(findings[at], sale, history.lot) }
-
-  spec morning = old lots
-  claim lots.size == morning.size
+  proved require @fits(sale) and @may_take(terms) and are_findings(findings, sale, @lot)
+  proved require is_one_day(sale, @lot.stand, day, harvests, terms)
   claim if succeeds {
-    every at, history in lots {
-      history.fits(sale)
-        and history.is_evening_of(morning[at], day, harvests, terms)
-        and history.ledger.has_admitted(day)
-        and (terms is none or history.heeds_surveys(sale, morning[at], day, harvests))
-    }
+    @fits(sale) and @is_evening_of(old self, day, harvests, terms) and @ledger.has_admitted(day)
   }
+
+  claim if succeeds and terms is not none { @heeds_surveys(sale, old self, day, harvests) }
+
+  @admit(proof_only(sale), day)
+  spec admitted = self
+  proof still_takes(old self, admitted, day, terms)
 
   // Surveys come first. Otherwise wood that was surveyed and then cut on the same day would be
   // downgraded by both records.
-  for next, edit lot in lots {
-    // The lots that are done have had both their finding and their loads.
-    invariant terms is none or every at, history in lots[..next] {
-      history.heeds_surveys(sale, morning[at], day, harvests)
-    }
+  @apply_surveys(sale, findings, day, terms)
+  spec surveyed = self
+  proof still_takes(admitted, surveyed, day, terms)
 
-    invariant every at, history in lots {
-      if at < next {
-        history.fits(sale)
-          and history.is_evening_of(morning[at], day, harvests, terms)
-          and history.ledger.has_admitted(day)
-      } else {
-        history == morning[at]
-      }
-    }
-
-    lot.admit(proof_only(sale), day)
-    spec admitted = lot
-    proof still_takes(morning[next], admitted, day, terms)
-    lot.apply_surveys(sale, findings[next], day, terms)
-    spec surveyed = lot
-    proof still_takes(admitted, surveyed, day, terms)
-    lot.apply_harvests(sale, harvests, day, terms)
-    proof same_delays_all_day(
-      morning[next].ledger,
-      admitted.ledger,
-      surveyed.ledger,
-      lot.ledger,
-      day,
-    )
-    prove if terms is not none { lot.heeds_surveys(sale, morning[next], day, harvests) } by {
-      surveys_then_loads(sale, morning[next], surveyed, lot, day, harvests)
-    }
-  }
-}
-
-// Lists the losses of every lot, in the order they were found.
-pub fn all_losses(lots: [LotHistory]) -> List<Loss> {
-  proved require are_distinct(lots)
-  claim every history in lots {
-    is_permutation(result.filter(loss => loss.is_of(history.lot)), history.losses)
-  }
-
-  claim every loss in result {
-    any history in lots { history.losses.has(loss) }
-  }
-
-  claim is_permutation(result, lots.flat_map(history => history.losses))
-  claim rules.are_in_order(result.map(loss => loss.found))
-
-  losses = lots.flat_map(history => history.losses)
-  sorted = losses.sorted_by(loss => loss.found)
-  prove every at, history in lots {
-    is_permutation(sorted.filter(loss => loss.is_of(history.lot)), history.losses)
-  } by {
-    lines_of_one(lots, at, other => other.losses, loss => loss.is_of(history.lot))
-  }
-
-  sorted
-}
-
-fn terms_on(sale: Sale, timing: Timing) -> Terms {
-  contract = sale.contract
-
-  // The buyer can't begin to cut before the contract is signed.
-  start = if timing.found < contract.signed { contract.signed } else { timing.found }
-  Terms {
-    timing,
-    ground: risk.assign(contract.risk_passes, contract.signed, timing),
-    salvage_by: contract.salvage_deadline(start),
+  @apply_harvests(sale, harvests, day, terms)
+  proof same_delays_all_day(old @ledger, admitted.ledger, surveyed.ledger, @ledger, day)
+  prove if terms is not none { @heeds_surveys(sale, old self, day, harvests) } by {
+    surveys_then_loads(sale, old self, surveyed, self, day, harvests)
   }
 }
 
@@ -495,4 +329,29 @@ fn LotHistory.downgrade(edit self, sale: Sale, extent: Extent, terms: Terms) {
       ground: drop.ground,
     })
   }
+}
+
+// Lists the losses of every lot, in the order they were found.
+pub fn all_losses(lots: [LotHistory]) -> List<Loss> {
+  proved require are_distinct(lots)
+  claim every history in lots {
+    is_permutation(result.filter(loss => loss.is_of(history.lot)), history.losses)
+  }
+
+  claim every loss in result {
+    any history in lots { history.losses.has(loss) }
+  }
+
+  claim is_permutation(result, lots.flat_map(history => history.losses))
+  claim rules.are_in_order(result.map(loss => loss.found))
+
+  losses = lots.flat_map(history => history.losses)
+  sorted = losses.sorted_by(loss => loss.found)
+  prove every at, history in lots {
+    is_permutation(sorted.filter(loss => loss.is_of(history.lot)), history.losses)
+  } by {
+    lines_of_one(lots, at, other => other.losses, loss => loss.is_of(history.lot))
+  }
+
+  sorted
 }

@@ -3,7 +3,7 @@ import json { Json }
 import time { Date }
 import ./cutting { Cut, Deadline, Harvested, lists_felled, lists_standing }
 import ./debts { Debt, balance_of }
-import ./history { LotHistory, are_distinct, are_histories_of, owes_its_losses }
+import ./history { LotHistory, are_distinct, owes_its_losses }
 import ./lateness { blame_delays, late_after_every_extension, was_late }
 import ./loss { Loss, is_due_on, sellers_value, spare_buyer, undelivered }
 import ./pricing { cents_bought, cents_due, to_cents }
@@ -11,6 +11,7 @@ import ./purchases {
   Site, are_accepted, are_contracted, as_accepted, as_contracted, holdings_in, is_accepted,
   is_contracted,
 }
+import ./replay { are_histories_of }
 import ./rules { Account, account }
 import ./sale { Lot, Sale, WoodName, lots_in }
 import ./substitutes { Offer, Shortfall, listed_for, may_be_offered, offered_or_short }
@@ -149,14 +150,14 @@ fn replay_all(sale: Sale, sites: [Site]) -> List<LotHistory> {
   for at, site in sites {
     invariant are_histories_of(lots, sale, sites[..at])
 
-    more = history.replay(
+    more = replay.replay(
       sale,
       site,
       surveys.get(site.name) else [],
       harvests.get(site.name) else [],
       extensions.get(site.name) else [],
     )
-    proof history.one_more_stand(sale, sites[..at], lots, site, more)
+    proof replay.one_more_stand(sale, sites[..at], lots, site, more)
     lots.append(more)
   }
 

@@ -1,8 +1,8 @@
-// What is known of a stand's lots after each day of a replay, and why the next day keeps it true.
+// What is known of a lot's history, and why each survey and each load keeps it true.
 part of history
 
 // The sale accounts for the state of the lot's wood. Every survey and harvest keeps this true.
-spec fn LotHistory.fits(self, sale: Sale) -> Bool {
+pub spec fn LotHistory.fits(self, sale: Sale) -> Bool {
   @is_accounted_for(sale)
     and @ledger.felled.all(cut => @may_be_cut_as(sale, cut.parcel.rank, cut.date))
     and @stays_within_surveys(sale)
@@ -62,7 +62,7 @@ spec fn Terms.fit(self, sale: Sale, stand: Str) -> Bool {
 }
 
 // Terms that blame no delay aren't given to a lot with wood that is overdue even if it's extended.
-spec fn LotHistory.may_take(self, terms: Terms?) -> Bool {
+pub spec fn LotHistory.may_take(self, terms: Terms?) -> Bool {
   if terms is some(today) {
     today.ground == :missed_deadline or not @ledger.was_overdue(today.timing.found, true)
   }
@@ -109,7 +109,7 @@ spec fn LotHistory.is_cleared_by(self, sale: Sale, before: LotHistory, loads: [H
 }
 
 // The day's surveys count in full, and leave no more than that once its loads are gone.
-spec fn LotHistory.heeds_surveys(
+pub spec fn LotHistory.heeds_surveys(
   self,
   sale: Sale,
   morning: LotHistory,
@@ -128,7 +128,7 @@ spec fn LotHistory.heeds_surveys(
 }
 
 // Once these days are done, the loads still to come leave no more than the latest survey finds.
-spec fn LotHistory.stays_within_latest(self, sale: Sale, days: [Date]) -> Bool {
+pub spec fn LotHistory.stays_within_latest(self, sale: Sale, days: [Date]) -> Bool {
   opaque
 
   every survey in sale.surveys_of(@lot.stand) {
@@ -140,7 +140,7 @@ spec fn LotHistory.stays_within_latest(self, sale: Sale, days: [Date]) -> Bool {
   }
 }
 
-spec fn LotHistory.undoes_nothing_of(self, before: LotHistory) -> Bool {
+pub spec fn LotHistory.undoes_nothing_of(self, before: LotHistory) -> Bool {
   every rank: Rank { @reached(rank) >= before.reached(rank) }
 }
 
@@ -171,47 +171,20 @@ spec fn LotHistory.matches_latest(self, sale: Sale) -> Bool {
   }
 }
 
-spec fn are_complete(lots: [LotHistory], sale: Sale, site: Site) -> Bool {
-  lots.size == site.holdings.size and every at, history in lots {
-    history.holding() == site.holdings[at] and history.is_complete(sale)
-  }
-}
-
-// There is one complete history for each holding of these sites, in their order.
-pub spec fn are_histories_of(lots: [LotHistory], sale: Sale, sites: [Site]) -> Bool {
-  lots.map(history => history.holding()) == holdings_in(sites)
-    and are_distinct(lots)
-    and blame_delays(sale, lots)
-    and lots.all(history => history.is_complete(sale))
-    and lots.all(history => sites.any(site => site.holdings.has(history.holding())))
-    and every site in sites {
-      every holding in site.holdings {
-        any history in lots { history.holding() == holding }
-      }
-    }
-}
-
-spec fn follow_stand(lots: [LotHistory], sale: Sale, site: Site) -> Bool {
-  lots.size == site.holdings.size and every at, history in lots {
-    history.holding() == site.holdings[at] and history.fits(sale)
-  }
-}
-
-// What holds of a stand's lots once these days have been replayed.
-spec fn have_replayed(lots: [LotHistory], sale: Sale, site: Site, days: [Date]) -> Bool {
-  follow_stand(lots, sale, site) and blame_delays(sale, lots) and every history in lots {
-    history.covers(days, sale.harvests_in(site.name)) and history.counts_surveys_on(days, sale)
-  }
-}
-
-spec fn LotHistory.counts_surveys_on(self, days: [Date], sale: Sale) -> Bool {
+pub spec fn LotHistory.counts_surveys_on(self, days: [Date], sale: Sale) -> Bool {
   every day in days {
     if was_infested(sale, @lot.stand, day) { @counts(sale, day) }
   }
 }
 
 // These are the stand's harvests for the day, and terms that suit its surveys.
-spec fn is_one_day(sale: Sale, stand: Str, day: Date, harvests: [Harvest], terms: Terms?) -> Bool {
+pub spec fn is_one_day(
+  sale: Sale,
+  stand: Str,
+  day: Date,
+  harvests: [Harvest],
+  terms: Terms?,
+) -> Bool {
   harvests == sale.harvests_in(stand).filter(harvest => harvest.date == day)
     and if terms is some(today) {
       today.timing.found == day and today.fit(sale, stand)
@@ -221,7 +194,7 @@ spec fn is_one_day(sale: Sale, stand: Str, day: Date, harvests: [Harvest], terms
 }
 
 // The history has all the harvests of these days, and nothing from any other day.
-spec fn LotHistory.covers(self, days: [Date], harvests: [Harvest]) -> Bool {
+pub spec fn LotHistory.covers(self, days: [Date], harvests: [Harvest]) -> Bool {
   @losses.all(loss => days.has(loss.found))
     and @ledger.waiting.all(
       parcel => @ledger.accepted_on(parcel) is some(day) and not days.has(day)
@@ -234,7 +207,7 @@ spec fn LotHistory.covers(self, days: [Date], harvests: [Harvest]) -> Bool {
 }
 
 // This is what one day's records make of the lot as it was that morning.
-spec fn LotHistory.is_evening_of(
+pub spec fn LotHistory.is_evening_of(
   self,
   morning: LotHistory,
   day: Date,
@@ -264,22 +237,6 @@ spec fn are_judged_on(terms: Terms?, losses: [Loss], before: [Loss]) -> Bool {
   }
 }
 
-proof fn takes_todays_terms(sale: Sale, site: Site, lots: [LotHistory], day: Date, terms: Terms?) {
-  require lots.all(history => history.lot.stand == site.name)
-  require if terms is some(today) and not lots.is_empty() {
-    today.timing.found == day
-      and (today.ground == :missed_deadline) == was_late(sale, lots, site.name, day)
-  }
-
-  claim lots.all(history => history.may_take(terms))
-
-  prove every history in lots {
-    if history.ledger.was_overdue(day, true) { was_late(sale, lots, site.name, day) }
-  } by {
-    prove history.ledger.was_overdue(day, sale.is_extended(site.name, day))
-  }
-}
-
 proof fn still_takes(before: LotHistory, after: LotHistory, day: Date, terms: Terms?) {
   require before.may_take(terms) and after.ledger.has_same_delays(before.ledger, day)
   require if terms is some(today) { today.timing.found == day }
@@ -298,83 +255,7 @@ proof fn same_delays_all_day(
   claim evening.has_same_delays(morning, day)
 }
 
-proof fn one_more_day(
-  sale: Sale,
-  site: Site,
-  morning: [LotHistory],
-  lots: [LotHistory],
-  days: [Date],
-  day: Date,
-  terms: Terms?,
-) {
-  spec loads = sale.harvests_in(site.name).filter(harvest => harvest.date == day)
-
-  require have_replayed(morning, sale, site, days) and days.all(earlier => earlier < day)
-  require follow_stand(lots, sale, site) and lots.size == morning.size
-  require every at, history in lots {
-    history.is_evening_of(morning[at], day, loads, terms)
-      and history.ledger.has_admitted(day)
-      and (terms is none or history.heeds_surveys(sale, morning[at], day, loads))
-  }
-
-  require terms is not none or not was_infested(sale, site.name, day)
-
-  require if terms is some(today) and not lots.is_empty() {
-    today.timing.found == day
-      and (today.ground == :missed_deadline) == was_late(sale, morning, site.name, day)
-  }
-
-  claim have_replayed(lots, sale, site, days + [day])
-  claim every history in lots {
-    history.losses.all(loss => loss.found <= day)
-      and history.ledger.felled.all(cut => cut.date <= day)
-  }
-
-  claim was_late(sale, lots, site.name, day) == was_late(sale, morning, site.name, day)
-
-  day_keeps_blame(sale, site.name, morning, lots, day, loads, terms)
-  prove every at, history in lots { history.covers(days + [day], sale.harvests_in(site.name)) } by {
-    day_is_covered(morning[at], history, days, day, sale.harvests_in(site.name), terms)
-  }
-
-  prove every at, history in lots { history.counts_surveys_on(days + [day], sale) } by {
-    prove history.undoes_nothing_of(morning[at]) and morning[at].counts_surveys_on(days, sale)
-  }
-}
-
-proof fn day_keeps_blame(
-  sale: Sale,
-  stand: Str,
-  morning: [LotHistory],
-  lots: [LotHistory],
-  day: Date,
-  harvests: [Harvest],
-  terms: Terms?,
-) {
-  require blame_delays(sale, morning) and lots.size == morning.size
-  require every history in morning {
-    history.lot.stand == stand and history.losses.all(loss => loss.found < day)
-  }
-
-  require every at, history in lots { history.is_evening_of(morning[at], day, harvests, terms) }
-  require if terms is some(today) and not lots.is_empty() {
-    today.timing.found == day
-      and (today.ground == :missed_deadline) == was_late(sale, morning, stand, day)
-  }
-
-  claim blame_delays(sale, lots)
-  claim was_late(sale, lots, stand, day) == was_late(sale, morning, stand, day)
-
-  prove every date: Date {
-    if date <= day {
-      was_late(sale, lots, stand, date) == was_late(sale, morning, stand, date)
-    }
-  } by {
-    lateness.late_as_before(sale, stand, morning, lots, day, date)
-  }
-}
-
-proof fn day_is_covered(
+pub proof fn day_is_covered(
   morning: LotHistory,
   history: LotHistory,
   days: [Date],
@@ -478,43 +359,12 @@ proof fn surveys_then_loads(
   claim evening.heeds_surveys(sale, morning, day, loads)
 }
 
-proof fn day_stays_within_latest(
-  sale: Sale,
-  site: Site,
-  morning: [LotHistory],
-  lots: [LotHistory],
-  days: [Date],
-  day: Date,
-  terms: Terms?,
-) {
-  spec loads = sale.harvests_in(site.name).filter(harvest => harvest.date == day)
-
-  require follow_stand(morning, sale, site) and follow_stand(lots, sale, site)
-  require days.all(earlier => earlier < day)
-  require every history in morning { history.stays_within_latest(sale, days) }
-  require every history in lots { history.losses.all(loss => loss.found <= day) }
-  require terms is not none or not was_infested(sale, site.name, day)
-  require terms is none
-    or every at, history in lots { history.heeds_surveys(sale, morning[at], day, loads) }
-
-  claim every history in lots { history.stays_within_latest(sale, days + [day]) }
-
-  prove every at, history in lots { history.stays_within_latest(sale, days + [day]) } by {
-    if terms is none {
-      prove history.losses.size == 0 by { infestation.lasts(sale, site.name, day) }
-      no_loss_is_within_latest(sale, history, days + [day])
-    } else {
-      lot_stays_within_latest(sale, morning[at], history, days, day)
-    }
-  }
-}
-
-proof fn no_loss_is_within_latest(sale: Sale, history: LotHistory, days: [Date]) {
+pub proof fn no_loss_is_within_latest(sale: Sale, history: LotHistory, days: [Date]) {
   require history.losses.size == 0 and history.has_one_loss_per_fall(sale)
   claim history.stays_within_latest(sale, days)
 }
 
-proof fn lot_stays_within_latest(
+pub proof fn lot_stays_within_latest(
   sale: Sale,
   morning: LotHistory,
   history: LotHistory,
@@ -545,7 +395,7 @@ proof fn lot_stays_within_latest(
   }
 }
 
-proof fn all_days_complete(sale: Sale, stand: Str, history: LotHistory, days: [Date]) {
+pub proof fn all_days_complete(sale: Sale, stand: Str, history: LotHistory, days: [Date]) {
   require correction.are_record_days(days, sale, stand)
     and history.lot.stand == stand
     and history.fits(sale)
@@ -562,34 +412,6 @@ proof fn all_days_complete(sale: Sale, stand: Str, history: LotHistory, days: [D
   prove every survey in dating_surveys(sale, stand) { history.counts(sale, survey.date) } by {
     if not was_infested(sale, stand, survey.date) {
       correction.nothing_is_found(sale, history.lot, survey.date)
-    }
-  }
-}
-
-pub proof fn one_more_stand(
-  sale: Sale,
-  sites: [Site],
-  lots: [LotHistory],
-  site: Site,
-  more: [LotHistory],
-) {
-  require are_histories_of(lots, sale, sites) and sites.all(earlier => earlier.name != site.name)
-  require site.holdings.all_distinct(holding => holding.lot)
-  require are_complete(more, sale, site) and blame_delays(sale, more)
-  claim are_histories_of(lots + more, sale, sites + [site])
-
-  prove lots.all(history => history.lot.stand != site.name)
-    and more.all(history => history.lot.stand == site.name)
-
-  // Other stands' lots make no difference to whether the buyer was late in one.
-  prove every history in lots + more {
-    every day: Date {
-      was_late(sale, lots + more, history.lot.stand, day) == was_late(
-        sale,
-        if history.lot.stand == site.name { more } else { lots },
-        history.lot.stand,
-        day,
-      )
     }
   }
 }

@@ -1,5 +1,8 @@
 import ./helpers { day, harvest, spruce_sale, survey }
+import ./problem { Problem }
+import ./purchases
 import ./sale { Damage, Lot }
+import ./units { Price }
 import ./validation
 
 fn lots_of(sale: Sale) -> List<LotHistory> {
