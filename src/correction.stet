@@ -1,5 +1,6 @@
 // Corrects a lot's surveys by the later ones, since wood doesn't heal.
 import time { Date }
+import ./infestation { are_endings }
 import ./proofs/lists { greatest, smallest }
 import ./purchases { Site }
 import ./sale { Harvest, Sale, Survey, WoodName }
@@ -109,22 +110,24 @@ spec fn is_finding(finding: Finding?, sale: Sale, lot: WoodName, day: Date) -> B
   }
 }
 
-// Takes the days that a stand has records for, in order, and those records. Returns the findings of
-// each of its lots.
+// Takes the days that a stand has records for, in order, those records, and the days that end an
+// old attack. Returns the findings of each of its lots.
 pub fn findings(
   sale: Sale,
   site: Site,
   days: [Date],
   surveys_on: Map<Date, List<Survey>>,
   harvests_on: Map<Date, List<Harvest>>,
+  endings: Set<Date>,
 ) -> List<Findings> {
   proved require are_records(days, surveys_on, harvests_on, sale, site.name)
+  proved require are_endings(endings, sale.surveys_of(site.name), sale.contract.signed)
   claim result.size == site.holdings.size
   claim every at, holding in site.holdings { are_findings(result[at], sale, holding.lot) }
 
   var by_lot = List<Findings>()
   for holding in site.holdings {
-    by_lot.push(findings_of(sale, holding.lot, days, surveys_on, harvests_on))
+    by_lot.push(findings_of(sale, holding.lot, days, surveys_on, harvests_on, endings))
   }
 
   by_lot
@@ -136,8 +139,10 @@ fn findings_of(
   days: [Date],
   surveys_on: Map<Date, List<Survey>>,
   harvests_on: Map<Date, List<Harvest>>,
+  endings: Set<Date>,
 ) -> Findings {
   proved require are_records(days, surveys_on, harvests_on, sale, lot.stand)
+  proved require are_endings(endings, sale.surveys_of(lot.stand), sale.contract.signed)
   claim are_findings(result, sale, lot)
 
   var by_day: Findings = Map()
@@ -171,8 +176,7 @@ fn findings_of(
       if found[0] > 0 { by_day[day] = Finding { reported: found[0], corrected } }
 
       // The survey may have come after the day's cutting, so it doesn't correct that wood away.
-      ends_attack = day <= sale.contract.signed and visits.all(survey => survey.is_clean())
-      allowed = if ends_attack { found } else { at_least_loads(found, sale, lot, loads) }
+      allowed = if endings.has(day) { found } else { at_least_loads(found, sale, lot, loads) }
       prove every rank: Rank { litres(allowed, rank) == allowed_by(sale, lot, day, rank) }
 
       limit = if limit is some(most) { smaller(allowed, most) } else { allowed }

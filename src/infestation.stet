@@ -31,22 +31,39 @@ pub spec fn dating_surveys(sale: Sale, stand: Str) -> List<Survey> {
   surveys.filter(survey => not is_of_old_attack(survey, surveys, sale.contract.signed))
 }
 
-// Takes the surveys of one stand.
-pub fn without_old_attacks(surveys: [Survey], signed: Date) -> List<Survey> {
-  claim result == surveys.filter(survey => not is_of_old_attack(survey, surveys, signed))
+// These are the days, no later than the signing, that have surveys and only clean ones.
+pub spec fn are_endings(days: Set<Date>, surveys: [Survey], signed: Date) -> Bool {
+  every day: Date {
+    days.has(day)
+      == (day <= signed
+        and surveys.any(survey => survey.date == day)
+        and surveys.all(survey => survey.date != day or survey.is_clean()))
+  }
+}
+
+// Takes the surveys of one stand, and returns the days on which they end an old attack.
+pub fn attack_endings(surveys: [Survey], signed: Date) -> Set<Date> {
+  claim are_endings(result, surveys, signed)
 
   early = surveys.filter(survey => survey.date <= signed)
   unclean_days = Set.of(early.filter(survey => not survey.is_clean()).map(survey => survey.date))
-  ended = early.map(survey => survey.date).filter(day => not unclean_days.has(day)).max()
   prove every later in early {
     unclean_days.has(later.date)
       == surveys.any(other => other.date == later.date and not other.is_clean())
   }
 
-  prove if ended is some(day) {
-    early.any(later => later.date == day) and not unclean_days.has(day)
-  }
+  Set.of(early.map(survey => survey.date).filter(day => not unclean_days.has(day)))
+}
 
+pub fn without_old_attacks(
+  surveys: [Survey],
+  endings: Set<Date>,
+  signed: ProofOnly<Date>,
+) -> List<Survey> {
+  proved require are_endings(endings, surveys, signed)
+  claim result == surveys.filter(survey => not is_of_old_attack(survey, surveys, signed))
+
+  ended = endings.keys().max()
   prove every survey in surveys {
     is_of_old_attack(survey, surveys, signed) == (ended is some(day) and survey.date < day)
   }

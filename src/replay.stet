@@ -5,7 +5,9 @@ import ./history {
   LotHistory, Terms, all_days_complete, are_distinct, day_is_covered, is_one_day,
   lot_stays_within_latest, no_loss_is_within_latest,
 }
-import ./infestation { Infestation, keeps_whole_days, was_infested, without_old_attacks }
+import ./infestation {
+  Infestation, attack_endings, keeps_whole_days, was_infested, without_old_attacks,
+}
 import ./lateness {
   Lateness, blame_delays, first_morning, late_as_before, late_this_morning, next_morning, was_late,
 }
@@ -36,7 +38,9 @@ pub fn replay(
     no_loss_is_within_latest(sale, history, [])
   }
 
-  infestation = Infestation.of(without_old_attacks(surveys, sale.contract.signed))
+  signed = sale.contract.signed
+  endings = attack_endings(surveys, signed)
+  infestation = Infestation.of(without_old_attacks(surveys, endings, proof_only(signed)))
   surveys_on = surveys.group_by(survey => survey.date)
   harvests_on = harvests.group_by(harvest => harvest.date)
   extensions_on = extensions.group_by(one => one.date)
@@ -53,7 +57,7 @@ pub fn replay(
   }
 
   proof correction.groups_are_records(days, surveys_on, harvests_on, sale, site.name)
-  findings = correction.findings(sale, site, days, surveys_on, harvests_on)
+  findings = correction.findings(sale, site, days, surveys_on, harvests_on, endings)
   proof first_morning(sale, site.name, lots, days)
 
   var lateness = Lateness()
