@@ -1,7 +1,7 @@
 // Looks up whether the buyer has some wood, and since when.
 import time { Date }
-import ./rules
 import ./sale { Acceptance, Sale, SoldStand, WoodName }
+import ./validity { had_bought, is_bought }
 
 // The wood that a question is about: any in a stand, any of one species there, or one lot or stock.
 pub type Scope = stand(Text) | species(stand: Text, species: Text) | wood(WoodName)
@@ -20,9 +20,9 @@ pub fn Bought.new(sale: Sale) -> Bought {
 // It answers as the sale's own records do.
 pub spec fn Bought.is_of(self, sale: Sale) -> Bool {
   every wood: WoodName {
-    WoodName { stand, species, grade } = wood
-    @has(:wood(wood)) == rules.is_bought(sale, stand, species, grade) and every day: Date {
-      @had(:species(stand, species), day) == rules.had_bought(sale, stand, species, day)
+    WoodName { stand, species, .. } = wood
+    @has(:wood(wood)) == is_bought(sale, wood) and every day: Date {
+      @had(:species(stand, species), day) == had_bought(sale, stand, species, day)
     }
   }
 }

@@ -44,6 +44,14 @@ pub Cut is Json
 pub Harvested is Json
 pub Deadline is Json
 
+internal spec fn Cut.name(self) -> WoodName {
+  WoodName { stand: @stand, species: @species, grade: @grade }
+}
+
+internal spec fn Harvested.name(self) -> WoodName {
+  WoodName { stand: @stand, species: @species, grade: @grade }
+}
+
 internal spec fn Cut.is_of(self, lot: WoodName) -> Bool {
   @kind != :substitute and @stand == lot.stand and @species == lot.species and @grade == lot.grade
 }

@@ -51,6 +51,10 @@ pub fn record(edit losses: List<Loss>, take loss: Loss) {
   }
 }
 
+internal spec fn Loss.name(self) -> WoodName {
+  WoodName { stand: @stand, species: @species, grade: @grade }
+}
+
 internal spec fn Loss.is_of(self, lot: WoodName) -> Bool {
   @stand == lot.stand and @species == lot.species and @grade == lot.grade
 }

@@ -4,14 +4,15 @@ import time { Date }
 import ./correction { corrected_on, found_on }
 import ./cutting { Cut, Deadline, Harvested, harvested_from, harvested_on, listed_from }
 import ./debts { balance_of }
-import ./infestation { dating_surveys, finds_beetles, was_infested }
+import ./infestation { dating_surveys, was_infested }
 import ./loss { Loss, fallen_to, is_due_on, sellers_value, spare_buyer, undelivered }
 import ./pricing { to_cents }
 import ./purchases { Holding, Purchase, total_bought, value_bought }
-import ./sale { Acceptance, Damage, Lot, Sale, Survey, WoodName, lots_in, recorded_on }
+import ./sale { Lot, Sale, WoodName, lots_in, recorded_on }
 import ./substitutes { Offer, listed_for, offered_or_short }
 import ./timber { Revision }
 import ./units { Price, Rank }
+import ./validity { is_accepted_from, is_bought }
 
 // A lot's purchases, and the lines of a revision that name it. Claims count volumes in litres.
 pub spec data Account {
@@ -202,10 +203,9 @@ pub spec fn replaces_what_is_owed(sale: Sale, revision: Revision, stand: Str, lo
 
 // The seller bears the loss, in a stock that was accepted for this lot.
 pub spec fn may_be_owed_again(sale: Sale, loss: Loss, lot: WoodName) -> Bool {
-  loss.borne_by == :seller and loss.from == loss.grade and any one in sale.acceptances {
-    one.is_for(lot)
-      and one.is_from(WoodName { stand: loss.stand, species: loss.species, grade: loss.grade })
-  }
+  loss.borne_by == :seller
+    and loss.from == loss.grade
+    and any one in sale.acceptances { one.is_for(lot) and one.is_from(loss.name()) }
 }
 
 // Rule 2. A loss is the buyer's if it's found after its stand's deadline, or after that of any wood
@@ -230,38 +230,10 @@ pub spec fn is_past_a_deadline(sale: Sale, revision: Revision, loss: Loss) -> Bo
 // Rule 5. Apart from the substitutes, each loss and each cut is in the account of some contracted
 // lot or accepted stock.
 pub spec fn names_only_bought_wood(sale: Sale, revision: Revision) -> Bool {
-  revision.losses.all(loss => is_bought(sale, loss.stand, loss.species, loss.grade))
-    and revision.harvested.all(cut => is_bought(sale, cut.stand, cut.species, cut.grade))
+  revision.losses.all(loss => is_bought(sale, loss.name()))
+    and revision.harvested.all(cut => is_bought(sale, cut.name()))
     and every cut in revision.cutting_list {
-      cut.kind == :substitute or is_bought(sale, cut.stand, cut.species, cut.grade)
-    }
-}
-
-pub spec fn is_bought(sale: Sale, name: Str, species: Str, grade: Str) -> Bool {
-  sale.acceptances.any(one => one.is_from(WoodName { stand: name, species, grade }))
-    or any stand in sale.contract.stands {
-      stand.name == name and stand.lots.any(lot => lot.species == species and lot.grade == grade)
-    }
-}
-
-// No damage to a species that the buyer has in a stand is left out of the accounts.
-pub spec fn drops_no_damage(sale: Sale) -> Bool {
-  every survey in sale.surveys {
-    every line in survey.damage { is_placed(sale, survey, line) }
-  }
-}
-
-pub spec fn is_placed(sale: Sale, survey: Survey, line: Damage) -> Bool {
-  if had_bought(sale, survey.stand, line.species, survey.date) {
-    is_bought(sale, survey.stand, line.species, line.grade)
-  }
-}
-
-// The stand has a contracted lot of the species, or wood of it that was accepted before the day.
-pub spec fn had_bought(sale: Sale, name: Str, species: Str, day: Date) -> Bool {
-  sale.acceptances.any(one => one.stand == name and one.species == species and one.date < day)
-    or any stand in sale.contract.stands {
-      stand.name == name and stand.lots.any(lot => lot.species == species)
+      cut.kind == :substitute or is_bought(sale, cut.name())
     }
 }
 
@@ -279,47 +251,6 @@ pub spec fn as_listed(offer: Offer) -> Cut {
 pub spec fn is_comparable(sale: Sale, offer: Offer) -> Bool {
   sale.rank(offer.cut_as) <= sale.rank(offer.grade) and any stand in sale.contract.stands {
     any lot in stand.lots { offer.is_for(stand.name, lot) and offer.price == lot.price }
-  }
-}
-
-// What a sale's acceptances have to be like, or else it's refused.
-pub spec fn has_valid_acceptances(sale: Sale) -> Bool {
-  every one in sale.acceptances { has_valid_terms(sale, one) and has_valid_stand(sale, one) }
-}
-
-pub spec fn has_valid_terms(sale: Sale, one: Acceptance) -> Bool {
-  sale.contract.signed <= one.date <= sale.as_of
-    and one.date <= one.cut_by
-    and one.volume > 0
-    and sale.rank(one.cut_as) <= sale.rank(one.grade)
-    and any stand in sale.contract.stands {
-      stand.name == one.replaces
-        and stand.lots.any(
-          lot => (lot.species, lot.grade, lot.price) == (one.species, one.grade, one.price)
-        )
-    }
-}
-
-pub spec fn has_valid_stand(sale: Sale, one: Acceptance) -> Bool {
-  sale.contract.stands.all(stand => stand.name != one.stand)
-    and sale.surveys_of(one.stand)
-      .all(survey => survey.date > one.date or not finds_beetles(survey))
-    and any stand in sale.register {
-      stand.name == one.stand and stand.status == :available and any stock in stand.stock {
-        name = WoodName { stand: stand.name, species: stock.species, grade: stock.grade }
-        one.is_from(name) and sale.accepted_from(name) <= stock.volume.units
-      }
-    }
-}
-
-// The same, for its extensions.
-pub spec fn has_valid_extensions(sale: Sale) -> Bool {
-  every one in sale.extensions {
-    sale.contract.signed <= one.date <= sale.as_of
-      and one.date <= one.cut_by
-      and (is_accepted_from(sale, one.stand) or any stand in sale.contract.stands {
-        stand.name == one.stand and stand.lots.any(lot => lot.volume > 0)
-      })
   }
 }
 
@@ -343,10 +274,6 @@ pub spec fn has_right_totals(sale: Sale, revision: Revision) -> Bool {
     and price.substitutes.units == added
     and price.revised.units == agreed + accepted - price.reduction.units + added
     and price.change.units == price.revised.units - agreed
-}
-
-pub spec fn is_accepted_from(sale: Sale, stand: Str) -> Bool {
-  sale.acceptances.any(one => one.stand == stand)
 }
 
 pub spec fn reduced_price(losses: [Loss], stand: Str, lot: Lot) -> Int {

@@ -18,6 +18,7 @@ import ./substitutes { Offer, Shortfall, listed_for, may_be_offered, offered_or_
 import ./tally { litres_of }
 import ./units { Money }
 import ./validation
+import ./validity
 
 part proofs/timber
 
@@ -45,7 +46,7 @@ pub data PriceChange {
 pub Revision is Json
 
 // Fails with a Problem if the sale's records contradict each other.
-// src/rules.stet says what each of its claims means.
+// src/rules.stet and src/validity.stet say what its claims mean.
 pub fn revise(sale: Sale) -> Revision {
   claim if succeeds {
     every stand in sale.contract.stands {
@@ -64,7 +65,7 @@ pub fn revise(sale: Sale) -> Revision {
 
   claim if succeeds { rules.puts_late_decay_on_buyer(sale, result) }
   claim if succeeds { rules.names_only_bought_wood(sale, result) }
-  claim if succeeds { rules.drops_no_damage(sale) }
+  claim if succeeds { validity.drops_no_damage(sale) }
   claim if succeeds {
     every offer in result.substitutes {
       may_be_offered(sale, offer.stand) and not offer.was_declined(sale)
@@ -99,7 +100,7 @@ pub fn revise(sale: Sale) -> Revision {
   }
 
   claim if succeeds {
-    rules.has_valid_acceptances(sale) and rules.has_valid_extensions(sale)
+    validity.has_valid_acceptances(sale) and validity.has_valid_extensions(sale)
   }
 
   validation.validate(sale)

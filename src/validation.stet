@@ -3,10 +3,10 @@
 import ./bought { Bought, Scope }
 import ./infestation { finds_beetles }
 import ./problem { Problem, refuse_if }
-import ./rules
 import ./sale { Acceptance, Contract, Decline, Harvest, Sale, SoldStand, Stand, Survey, WoodName }
 import ./spelling { Names }
 import ./tally
+import ./validity
 
 // What the parts that have been checked so far declare.
 type Declared {
@@ -26,10 +26,10 @@ pub fn validate(sale: Sale) {
   }
 
   claim if succeeds {
-    rules.has_valid_acceptances(sale) and rules.has_valid_extensions(sale)
+    validity.has_valid_acceptances(sale) and validity.has_valid_extensions(sale)
   }
 
-  claim if succeeds { rules.drops_no_damage(sale) }
+  claim if succeeds { validity.drops_no_damage(sale) }
 
   var declared = Declared {}
   for grade in sale.grades {
@@ -121,7 +121,7 @@ fn subject_of(acceptance: Acceptance) -> Text {
 
 fn check_acceptances(sale: Sale) {
   proved require sale.is_unambiguous()
-  claim if succeeds { rules.has_valid_acceptances(sale) }
+  claim if succeeds { validity.has_valid_acceptances(sale) }
 
   if sale.acceptances.is_empty() { return }
   contracted = sale.contract.stands.group_by(stand => stand.name)
@@ -130,7 +130,7 @@ fn check_acceptances(sale: Sale) {
   accepted = tally.accepted_by_stock(sale)
   for at, one in sale.acceptances {
     invariant every done in sale.acceptances[..at] {
-      rules.has_valid_terms(sale, done) and rules.has_valid_stand(sale, done)
+      validity.has_valid_terms(sale, done) and validity.has_valid_stand(sale, done)
     }
 
     subject = subject_of(one)
@@ -151,7 +151,7 @@ fn check_acceptances(sale: Sale) {
     prove sale.accepted_from(one.stock()) >= one.volume.units
     prove sale.surveys_of(one.stand)
       .all(survey => survey.date > one.date or not finds_beetles(survey))
-    prove rules.has_valid_stand(sale, one)
+    prove validity.has_valid_stand(sale, one)
   }
 }
 
@@ -161,7 +161,7 @@ fn check_terms(sale: Sale, one: Acceptance, replaced: read SoldStand?) {
     sale.contract.stands.has(stand) and stand.name == one.replaces
   }
 
-  claim if succeeds { rules.has_valid_terms(sale, one) }
+  claim if succeeds { validity.has_valid_terms(sale, one) }
 
   subject = subject_of(one)
   lot = replaced?.lots.first_where(lot => lot.species == one.species and lot.grade == one.grade)
@@ -180,7 +180,7 @@ fn check_terms(sale: Sale, one: Acceptance, replaced: read SoldStand?) {
 fn Declared.check_surveys(self, sale: Sale, bought: Bought) -> Problem? {
   proved require bought.is_of(sale)
   claim if succeeds { sale.surveys.all(survey => survey.looks_back()) }
-  claim if succeeds { (result is none) == rules.drops_no_damage(sale) }
+  claim if succeeds { (result is none) == validity.drops_no_damage(sale) }
 
   var misgraded: Problem? = none
   for survey in sale.surveys {
@@ -196,7 +196,7 @@ fn Declared.check_survey(self, sale: Sale, bought: Bought, survey: Survey) -> Pr
   proved require bought.is_of(sale)
   claim if succeeds { survey.looks_back() }
   claim if succeeds {
-    (result is none) == survey.damage.all(line => rules.is_placed(sale, survey, line))
+    (result is none) == survey.damage.all(line => validity.is_placed(sale, survey, line))
   }
 
   place = "survey of {survey.stand} on {survey.date}"
@@ -250,7 +250,7 @@ fn Declared.check_decline(self, bought: Bought, decline: Decline) {
 }
 
 fn check_extensions(sale: Sale) {
-  claim succeeds == rules.has_valid_extensions(sale)
+  claim succeeds == validity.has_valid_extensions(sale)
 
   if sale.extensions.is_empty() { return }
   stocked = sale.contract.stands.filter(stand => stand.lots.any(lot => lot.volume > 0))

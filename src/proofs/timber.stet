@@ -2,20 +2,20 @@
 part of timber
 
 proof fn sites_are_apart(sale: Sale, contracted: [Site], accepted: [Site]) {
-  require sale.is_unambiguous() and rules.has_valid_acceptances(sale)
+  require sale.is_unambiguous() and validity.has_valid_acceptances(sale)
   require are_contracted(contracted, sale.contract.stands) and are_accepted(accepted, sale)
   claim purchases.are_unambiguous(contracted + accepted)
 }
 
 proof fn acceptances_are_in_stock(sale: Sale) {
-  require sale.is_unambiguous() and rules.has_valid_acceptances(sale)
+  require sale.is_unambiguous() and validity.has_valid_acceptances(sale)
   claim substitutes.are_in_stock(sale, [])
 }
 
 // These are the histories of the contract's lots, in its order.
 spec fn are_sold(sold: [LotHistory], sale: Sale) -> Bool {
   sold.size == lots_in(sale.contract.stands).size
-    and sold.all(history => not rules.is_accepted_from(sale, history.lot.stand))
+    and sold.all(history => not validity.is_accepted_from(sale, history.lot.stand))
     and every at, (stand, lot) in lots_in(sale.contract.stands) {
       is_contracted(sold[at].holding(), stand, lot)
     }
@@ -59,7 +59,8 @@ proof fn histories_are_the_sales(
   spec sold = lots_in(sale.contract.stands).size
 
   require are_contracted(contracted, sale.contract.stands) and are_accepted(accepted, sale)
-  require are_histories_of(lots, sale, contracted + accepted) and rules.has_valid_acceptances(sale)
+  require are_histories_of(lots, sale, contracted + accepted)
+    and validity.has_valid_acceptances(sale)
 
   claim are_the_sales(lots, sale)
   claim sold <= lots.size and are_sold(lots[..sold], sale) and are_taken(lots[sold..], sale)
@@ -218,9 +219,9 @@ proof fn totals_are_right(sale: Sale, sold: [LotHistory], taken: [LotHistory], r
   permutation_filter(
     revision.losses,
     lots.flat_map(history => history.losses),
-    loss => rules.is_accepted_from(sale, loss.stand),
+    loss => validity.is_accepted_from(sale, loss.stand),
   )
-  prove sellers_value(revision.losses.filter(loss => rules.is_accepted_from(sale, loss.stand)))
+  prove sellers_value(revision.losses.filter(loss => validity.is_accepted_from(sale, loss.stand)))
     == sellers_value(taken.flat_map(history => history.losses))
 }
 
@@ -235,12 +236,12 @@ proof fn sold_is_repriced(history: LotHistory, stand: Str, lot: Lot, revision: R
 proof fn accepted_losses(sale: Sale, lots: [LotHistory], is_taken: Bool) {
   spec losses = lots.flat_map(history => history.losses)
 
-  require lots.all(history => rules.is_accepted_from(sale, history.lot.stand) == is_taken)
+  require lots.all(history => validity.is_accepted_from(sale, history.lot.stand) == is_taken)
 
-  claim sellers_value(losses.filter(loss => rules.is_accepted_from(sale, loss.stand)))
+  claim sellers_value(losses.filter(loss => validity.is_accepted_from(sale, loss.stand)))
     == if is_taken { sellers_value(losses) } else { 0 }
 
-  prove losses.all(loss => rules.is_accepted_from(sale, loss.stand) == is_taken)
+  prove losses.all(loss => validity.is_accepted_from(sale, loss.stand) == is_taken)
 }
 
 proof fn reductions_follow_losses(lots: [LotHistory]) {
@@ -378,7 +379,7 @@ proof fn names_are_bought(sale: Sale, lots: [LotHistory], revision: Revision) {
 
 proof fn late_decay_is_buyers(sale: Sale, lots: [LotHistory], revision: Revision) {
   require sale.is_unambiguous() and blame_delays(sale, lots)
-  require are_the_sales(lots, sale) and rules.has_valid_acceptances(sale)
+  require are_the_sales(lots, sale) and validity.has_valid_acceptances(sale)
 
   require every loss in revision.losses { lots.any(history => history.losses.has(loss)) }
   require every cut in revision.cutting_list {
