@@ -103,25 +103,26 @@ pub spec fn Account.assigns_losses_by_clause(self, sale: Sale) -> Bool {
   }
 }
 
-// Rule 3. Surveys don't add up: no more wood is left to cut at a grade or worse than a single
-// survey found. And the losses take just the wood that is now that bad down to it, so none falls
+// Rule 3. The losses take just the wood that is now at a grade or worse down to it, so none falls
 // twice.
 pub spec fn Account.downgrades_once(self, sale: Sale) -> Bool {
   every rank: Rank {
-    standing = listed_from(sale, @standing, rank)
     if rank > sale.rank(@lot.grade) {
-      sale.has_surveyed(standing, @lot, rank)
-        and fallen_to(sale, @losses, rank) == standing + harvested_from(sale, @harvested, rank)
+      fallen_to(sale, @losses, rank)
+        == listed_from(sale, @standing, rank) + harvested_from(sale, @harvested, rank)
     }
   }
 }
 
-// Rule 3. Nor is more left to cut than the lot's latest survey found, or the larger on that day.
+// Rule 3. Surveys don't add up: no more is left to cut at a grade or worse than the lot's latest
+// survey found, or the larger on that day. A lot with no survey has no salvage.
 pub spec fn Account.stays_within_latest_survey(self, sale: Sale) -> Bool {
-  every survey in sale.surveys_of(@lot.stand) {
-    every rank: Rank {
-      if sale.is_latest(survey, @lot) and rank > sale.rank(@lot.grade) {
-        listed_from(sale, @standing, rank) <= found_on(sale, @lot, survey.date, rank)
+  surveys = sale.surveys_of(@lot.stand)
+  every rank: Rank {
+    salvage = listed_from(sale, @standing, rank)
+    if rank > sale.rank(@lot.grade) {
+      (salvage <= 0 or surveys.any(survey => survey.is_of(@lot))) and every survey in surveys {
+        if sale.is_latest(survey, @lot) { salvage <= found_on(sale, @lot, survey.date, rank) }
       }
     }
   }
