@@ -15,7 +15,9 @@ part proofs/cutting
 
 pub type Kind = salvage | sound | substitute
 
-// A line of the cutting list. The wood was contracted as `grade`, and is to be cut as `cut_as`.
+// A line of the cutting list, for wood that is to be cut as `cut_as`. `grade` is that of its
+// contracted lot, or of the stock that it was accepted from. For a substitute, which is still on
+// offer, it's that of the lot that it would replace.
 pub data Cut {
   cut_by: Date,
   stand: Text,

@@ -241,14 +241,14 @@ fn LotHistory.apply_load(edit self, sale: Sale, harvest: Harvest, rank: Rank, te
 }
 
 fn LotHistory.rank_when_cut(self, sale: Sale, harvest: Harvest, is_infested: Bool) -> Rank {
-  // Wood that was cut before the infestation counts as contracted, however it was graded.
+  // Wood that was cut before the infestation counts as sound, however it was graded.
   claim if not is_infested { result == @ledger.rank }
 
-  contracted = @ledger.rank
+  sound = @ledger.rank
   if is_infested and harvest.cut_as is some(grade) {
-    max(sale.rank_of(grade), contracted)
+    max(sale.rank_of(grade), sound)
   } else {
-    contracted
+    sound
   }
 }
 

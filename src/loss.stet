@@ -7,7 +7,8 @@ import ./risk { Ground, Party }
 import ./sale { Contract, Sale, WoodName }
 import ./units { CubicMetres, Price, Rank }
 
-// Wood that was contracted as `grade`, and fell from the grade `from` to the grade `to`.
+// Wood that fell from the grade `from` to the grade `to`. `grade` is that of its contracted lot, or
+// of the stock that it was accepted from.
 pub data Loss {
   stand: Text,
   species: Text,

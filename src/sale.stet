@@ -36,7 +36,7 @@ pub data Lot {
   grade: Text,
   volume: Volume,
   price: Price,
-  replaced: Volume = 0,  // Lost wood that an earlier amendment has found a substitute for.
+  replaced: Volume = 0,  // Lost wood whose substitute was agreed without an Acceptance.
 }
 
 pub data SalvagePrice { species: Text, grade: Text, price: Price }
@@ -54,7 +54,8 @@ pub data Survey { stand: Text, date: Date, infested_since: Date? = none, damage:
 // Wood that was contracted or registered as `grade`, and is of the grade `now`.
 pub data Damage { species: Text, grade: Text, now: Text, volume: Volume }
 
-// Wood that was contracted as `grade`. Without `cut_as`, it was still sound when it was cut.
+// Wood that was cut. `grade` is that of its contracted lot, or of the stock that it was accepted
+// from. Without `cut_as`, it was still sound.
 pub data Harvest {
   stand: Text,
   date: Date,
