@@ -4,11 +4,13 @@ import ./substitutes { Shortfall }
 import ./timber { PriceChange, Revision }
 import ./units { CubicMetres, Money }
 
+type Rows = List<List<Text>>
+
 // These columns hold numbers, and are aligned right.
 const numeric: List<Text> = ["m3", "price/m3", "lost/m3"]
 
 pub fn render(revision: Revision) -> Text {
-  losses = revision.losses.map(loss => row([
+  losses: Rows = revision.losses.map(loss => [
     "{loss.found}",
     loss.stand,
     "{loss.species} {loss.grade}",
@@ -16,26 +18,26 @@ pub fn render(revision: Revision) -> Text {
     volume(loss.volume),
     money(loss.value_lost),
     "{loss.borne_by}, {loss.ground.explanation}",
-  ]))
+  ])
 
-  harvested = revision.harvested.map(cut => row([
+  harvested: Rows = revision.harvested.map(cut => [
     "{cut.date}",
     cut.stand,
     "{cut.species} {cut.grade}",
     cut.cut_as,
     volume(cut.volume),
     money(cut.price),
-  ]))
+  ])
 
-  offers = revision.substitutes.map(offer => row([
+  offers: Rows = revision.substitutes.map(offer => [
     offer.replaces,
     "{offer.species} {offer.grade}",
     offer.stand,
     offer.cut_as,
     volume(offer.volume),
-  ]))
+  ])
 
-  cuts = revision.cutting_list.map(cut => row([
+  cuts: Rows = revision.cutting_list.map(cut => [
     "{cut.cut_by}",
     cut.stand,
     cut.kind.name,
@@ -43,14 +45,14 @@ pub fn render(revision: Revision) -> Text {
     cut.cut_as,
     volume(cut.volume),
     money(cut.price),
-  ]))
+  ])
 
-  deadlines = revision.salvage_deadlines.map(due => row([
+  deadlines: Rows = revision.salvage_deadlines.map(due => [
     "{due.cut_by}",
     due.stand,
     volume(due.volume),
     if due.is_overdue { "overdue" } else { "open" },
-  ]))
+  ])
 
   surpluses = if revision.surpluses.is_empty() {
     ""
@@ -69,11 +71,10 @@ pub fn render(revision: Revision) -> Text {
     + price_section(revision.price)
 }
 
-fn row(take cells: List<Text>) -> List<Text> { cells }
 fn volume(amount: CubicMetres) -> Text { amount.text().with_commas() }
 fn money(amount: Money) -> Text { amount.text().with_commas() }
 
-fn section(title: Str, headings: List<Text>, rows: List<List<Text>>) -> Text {
+fn section(title: Str, headings: List<Text>, rows: Rows) -> Text {
   if rows.is_empty() { return "\n{title}: none\n" }
 
   alignments = headings.map(heading => if numeric.has(heading) { Align.right } else { Align.left })
@@ -81,13 +82,13 @@ fn section(title: Str, headings: List<Text>, rows: List<List<Text>>) -> Text {
 }
 
 fn lots_section(title: Str, lots: [Shortfall]) -> Text {
-  rows = lots.map(lot => row([lot.stand, "{lot.species} {lot.grade}", volume(lot.volume)]))
+  rows: Rows = lots.map(lot => [lot.stand, "{lot.species} {lot.grade}", volume(lot.volume)])
   section(title, ["stand", "lot", "m3"], rows)
 }
 
 fn price_section(price: PriceChange) -> Text {
   sign = if price.change > 0 { "+" } else { "" }
-  var rows: List<List<Text>> = [
+  var rows: Rows = [
     ["agreed", money(price.agreed)],
     ["seller's losses", money(-price.reduction)],
     ["substitutes", money(price.substitutes)],

@@ -259,8 +259,6 @@ fn offerable_stock(sale: Sale) -> List<Supply> {
   claim have_all_offerable(result, sale, sale.register)
   claim result.all_distinct(supply => supply.name())
 
-  unavailable =
-    Set.of(sale.register.filter(stand => stand.status != :available).map(stand => stand.name))
   contracted = Set.of(sale.contract.stands.map(stand => stand.name))
   infested = Set.of(sale.surveys.filter(finds_beetles).map(survey => survey.stand))
 
@@ -269,7 +267,7 @@ fn offerable_stock(sale: Sale) -> List<Supply> {
     invariant have_all_offerable(supplies, sale, sale.register[..at])
     invariant supplies.all(supply => sale.register[..at].any(done => done.name == supply.stand))
 
-    if unavailable.has(stand.name) or contracted.has(stand.name) or infested.has(stand.name) {
+    if stand.status != :available or contracted.has(stand.name) or infested.has(stand.name) {
       continue
     }
 
