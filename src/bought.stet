@@ -1,30 +1,42 @@
 // Looks up whether the buyer has some wood, and since when.
 import time { Date }
-import ./sale { Acceptance, Sale, SoldStand, WoodName }
+import ./sale { Acceptance, Lot, Sale, SoldStand, WoodName }
 import ./validity { had_bought, is_bought }
+
+part proofs/bought
 
 // The wood that a question is about: any in a stand, any of one species there, or one lot or stock.
 pub type Scope = stand(Text) | species(stand: Text, species: Text) | wood(WoodName)
 
-pub type Bought { contracted: Set<Scope>, first_accepted: Map<Scope, Date> }
+pub type Bought { contracted: Set<Scope> = Set(), first_accepted: Map<Scope, Date> = Map() }
 
-pub fn Bought.new(sale: Sale) -> Bought {
-  claim result.is_of(sale)
+pub fn Bought.new() -> Bought { Bought {} }
 
-  Bought {
-    contracted: Set.of(sale.contract.stands.flat_map(contracted_scopes)),
-    first_accepted: first_days(sale.acceptances),
+// Adds a contracted stand, which counts even with no lots. Returns false if it's there already.
+pub fn Bought.add_stand(edit self, name: Str) -> Bool { @contracted.add(:stand(name)) }
+
+// The same, for one of its lots.
+pub fn Bought.add_lot(edit self, take lot: WoodName) -> Bool {
+  @contracted.add(:species(lot.stand, lot.species))
+  @contracted.add(:wood(lot))
+}
+
+pub fn Bought.add_acceptances(edit self, acceptances: [Acceptance]) {
+  proved require @has_accepted([])
+  claim @has_accepted(acceptances)
+
+  for at, one in acceptances {
+    invariant @has_accepted(acceptances[..at])
+
+    @note_acceptance(:stand(one.stand), one.date)
+    @note_acceptance(:species(one.stand, one.species), one.date)
+    @note_acceptance(:wood(one.stock()), one.date)
   }
 }
 
-// It answers as the sale's own records do.
-pub spec fn Bought.is_of(self, sale: Sale) -> Bool {
-  every wood: WoodName {
-    WoodName { stand, species, .. } = wood
-    @has(:wood(wood)) == is_bought(sale, wood) and every day: Date {
-      @had(:species(stand, species), day) == had_bought(sale, stand, species, day)
-    }
-  }
+fn Bought.note_acceptance(edit self, scope: Scope, day: Date) {
+  edit first = @first_accepted.get_or_insert(scope, day)
+  first = min(first, day)
 }
 
 pub fn Bought.is_contracted(self, scope: Scope) -> Bool { @contracted.has(scope) }
@@ -42,25 +54,12 @@ pub fn Bought.had(self, scope: Scope, day: Date) -> Bool {
   @contracted.has(scope) or (@first_accepted.get(scope) is some(first) and first < day)
 }
 
-// A stand is contracted even if it has no lots.
-fn contracted_scopes(stand: SoldStand) -> List<Scope> {
-  species = stand.lots.map(lot => Scope.species(stand.name, lot.species))
-  lots = stand.lots.map(lot => Scope.wood(lot.name_in(stand.name)))
-  [Scope.stand(stand.name)] + species + lots
-}
-
-fn first_days(acceptances: [Acceptance]) -> Map<Scope, Date> {
-  var firsts = Map<Scope, Date>()
-  for one in acceptances {
-    keep_earliest(edit firsts, :stand(one.stand), one.date)
-    keep_earliest(edit firsts, :species(one.stand, one.species), one.date)
-    keep_earliest(edit firsts, :wood(one.stock()), one.date)
+// It answers as the sale's own records do.
+pub spec fn Bought.is_of(self, sale: Sale) -> Bool {
+  every wood: WoodName {
+    WoodName { stand, species, .. } = wood
+    @has(:wood(wood)) == is_bought(sale, wood) and every day: Date {
+      @had(:species(stand, species), day) == had_bought(sale, stand, species, day)
+    }
   }
-
-  firsts
-}
-
-fn keep_earliest(edit firsts: Map<Scope, Date>, scope: Scope, day: Date) {
-  edit first = firsts.get_or_insert(scope, day)
-  first = min(first, day)
 }

@@ -13,7 +13,7 @@ type Declared {
   grades: Names = Names("grade"),
   species: Names = Names("species"),
   stands: Names = Names("stand"),
-  contracted: Set<Text> = Set(),
+  bought: Bought = Bought(),
   registered: Set<Text> = Set(),
   stock: Set<WoodName> = Set(),
 }
@@ -38,15 +38,22 @@ pub fn validate(sale: Sale) {
   }
 
   declared.add_prices(sale)
-  for stand in sale.contract.stands { declared.add_contracted_stand(sale, stand) }
+  for at, stand in sale.contract.stands {
+    invariant declared.bought.has_contracted(sale.contract.stands[..at])
+    invariant declared.bought.has_accepted([])
+
+    declared.add_contracted_stand(sale, stand)
+  }
+
   for stand in sale.register { declared.add_registered_stand(stand) }
   for one in sale.acceptances { declared.check_grade(one.cut_as, subject_of(one)) }
   check_acceptances(sale)
+  declared.bought.add_acceptances(sale.acceptances)
+  proof bought.answers_as_sale(declared.bought, sale)
 
-  bought = Bought(sale)
-  misgraded = declared.check_surveys(sale, bought)
-  for harvest in sale.harvests { declared.check_harvest(sale, bought, harvest) }
-  for decline in sale.declines { declared.check_decline(bought, decline) }
+  misgraded = declared.check_surveys(sale)
+  for harvest in sale.harvests { declared.check_harvest(sale, harvest) }
+  for decline in sale.declines { declared.check_decline(decline) }
   check_extensions(sale)
   check_clause(sale.contract)
   check_price_order(sale)
@@ -70,24 +77,23 @@ fn Declared.add_prices(edit self, sale: Sale) {
 
 fn Declared.add_contracted_stand(edit self, sale: Sale, stand: SoldStand) {
   claim if succeeds {
-    stand.has_distinct_lots() and not (old @contracted).has(stand.name)
+    stand.has_distinct_lots() and not (old @bought).is_contracted(:stand(stand.name))
   }
 
-  claim if succeeds {
-    @contracted.has(stand.name) and @contracted.has_all(old @contracted)
-  }
+  claim if succeeds { @bought.has_added(old @bought, stand.name, stand.lots) }
 
   place = "contracted stand {stand.name}"
   @stands.add(stand.name)
-  refuse_if(not @contracted.add(stand.name), place, :listed_twice)
+  refuse_if(not @bought.add_stand(stand.name), place, :listed_twice)
   refuse_if(stand.cut_by < sale.contract.signed, "deadline of {place}", :before_signing)
 
-  var seen = Set<WoodName>()
-  for lot in stand.lots {
+  for at, lot in stand.lots {
+    invariant @bought.has_added(old @bought, stand.name, stand.lots[..at])
+
     subject = "{place}, {lot.species} {lot.grade}"
     @species.add(lot.species)
     @check_grade(lot.grade, place)
-    refuse_if(not seen.add(lot.name_in(stand.name)), subject, :listed_twice)
+    refuse_if(not @bought.add_lot(lot.name_in(stand.name)), subject, :listed_twice)
     refuse_if(lot.replaced > lot.volume, subject, :replaced_too_much)
   }
 }
@@ -104,7 +110,8 @@ fn Declared.add_registered_stand(edit self, stand: Stand) {
   place = "registered stand {stand.name}"
   @stands.add(stand.name)
   refuse_if(not @registered.add(stand.name), place, :listed_twice)
-  refuse_if(stand.status == :protected and @contracted.has(stand.name), place, :protected_stand)
+  is_barred = stand.status == :protected and @bought.is_contracted(:stand(stand.name))
+  refuse_if(is_barred, place, :protected_stand)
 
   for stock in stand.stock {
     @species.add(stock.species)
@@ -177,14 +184,14 @@ fn check_terms(sale: Sale, one: Acceptance, replaced: read SoldStand?) {
 
 // Of a sale's faults, a damage line with an unsold grade is named last. So this returns the first
 // such line's problem, and fails with any other.
-fn Declared.check_surveys(self, sale: Sale, bought: Bought) -> Problem? {
-  proved require bought.is_of(sale)
+fn Declared.check_surveys(self, sale: Sale) -> Problem? {
+  proved require @bought.is_of(sale)
   claim if succeeds { sale.surveys.all(survey => survey.looks_back()) }
   claim if succeeds { (result is none) == validity.drops_no_damage(sale) }
 
   var misgraded: Problem? = none
   for survey in sale.surveys {
-    found = @check_survey(sale, bought, survey)
+    found = @check_survey(sale, survey)
     if misgraded is none { misgraded = found }
   }
 
@@ -192,8 +199,8 @@ fn Declared.check_surveys(self, sale: Sale, bought: Bought) -> Problem? {
 }
 
 // The same, for one survey.
-fn Declared.check_survey(self, sale: Sale, bought: Bought, survey: Survey) -> Problem? {
-  proved require bought.is_of(sale)
+fn Declared.check_survey(self, sale: Sale, survey: Survey) -> Problem? {
+  proved require @bought.is_of(sale)
   claim if succeeds { survey.looks_back() }
   claim if succeeds {
     (result is none) == survey.damage.all(line => validity.is_placed(sale, survey, line))
@@ -212,15 +219,15 @@ fn Declared.check_survey(self, sale: Sale, bought: Bought, survey: Survey) -> Pr
     @check_grade(damage.now, place)
     refuse_if(sale.rank_of(damage.now) <= sale.rank_of(damage.grade), subject, :not_a_downgrade)
     refuse_if(not seen.add((wood, damage.now)), subject, :listed_twice)
-    if bought.has(:wood(wood)) { continue }
+    if @bought.has(:wood(wood)) { continue }
 
     // Where the buyer has wood, a misspelled species would drop a loss without a word.
-    is_unknown = not @stock.has(wood) and bought.had(:stand(wood.stand), survey.date)
+    is_unknown = not @stock.has(wood) and @bought.had(:stand(wood.stand), survey.date)
     refuse_if(is_unknown, subject, :not_contracted)
 
     // A line for an unsold grade of the buyer's species is most likely their own wood, entered
     // under the grade that it has fallen to.
-    if misgraded is none and bought.had(:species(wood.stand, wood.species), survey.date) {
+    if misgraded is none and @bought.had(:species(wood.stand, wood.species), survey.date) {
       misgraded = Problem { subject, reason: :not_contracted }
     }
   }
@@ -228,12 +235,12 @@ fn Declared.check_survey(self, sale: Sale, bought: Bought, survey: Survey) -> Pr
   misgraded
 }
 
-fn Declared.check_harvest(self, sale: Sale, bought: Bought, harvest: Harvest) {
+fn Declared.check_harvest(self, sale: Sale, harvest: Harvest) {
   place = "harvest in {harvest.stand} on {harvest.date}"
   subject = "{place}, {harvest.species} {harvest.grade}"
   wood = Scope.wood(harvest.name())
-  if not bought.is_contracted(wood) {
-    accepted = bought.accepted_on(wood) else fail Problem { subject, reason: :not_contracted }
+  if not @bought.is_contracted(wood) {
+    accepted = @bought.accepted_on(wood) else fail Problem { subject, reason: :not_contracted }
     refuse_if(harvest.date < accepted, subject, :before_acceptance)
   }
 
@@ -242,10 +249,10 @@ fn Declared.check_harvest(self, sale: Sale, bought: Bought, harvest: Harvest) {
   if harvest.cut_as is some(grade) { @check_grade(grade, place) }
 }
 
-fn Declared.check_decline(self, bought: Bought, decline: Decline) {
+fn Declared.check_decline(self, decline: Decline) {
   Decline { replaces, species, grade, stand } = decline
   subject = "decline of {stand} for {replaces}, {species} {grade}"
-  refuse_if(not bought.is_contracted(:wood(decline.lot())), subject, :not_contracted)
+  refuse_if(not @bought.is_contracted(:wood(decline.lot())), subject, :not_contracted)
   refuse_if(not @registered.has(stand), subject, :not_registered)
 }
 
