@@ -44,17 +44,10 @@ pub fn replay(
   surveys_on = surveys.group_by(survey => survey.date)
   harvests_on = harvests.group_by(harvest => harvest.date)
   extensions_on = extensions.group_by(one => one.date)
-  accepted = site.holdings.flat_map(holding => holding.purchases.filter_map(one => one.accepted))
-  spec acceptance_days = accepted
+  accepted = acceptance_days(site)
   days =
     each_once_in_order(surveys_on.keys() + harvests_on.keys() + extensions_on.keys() + accepted)
-  prove every holding in site.holdings {
-    every bought in holding.purchases {
-      if bought.accepted is some(day) { days.has(day) }
-    }
-  } by {
-    prove if bought.accepted is some(day) { acceptance_days.has(day) }
-  }
+  prove admits_all(site, days)
 
   proof correction.groups_are_records(days, surveys_on, harvests_on, sale, site.name)
   findings = correction.findings(sale, site, days, surveys_on, harvests_on, endings)
@@ -101,6 +94,12 @@ pub fn replay(
   }
 
   lots
+}
+
+fn acceptance_days(site: Site) -> List<Date> {
+  claim admits_all(site, result)
+
+  site.holdings.flat_map(holding => holding.purchases.filter_map(one => one.accepted))
 }
 
 fn each_once_in_order(days: [Date]) -> List<Date> {

@@ -115,6 +115,7 @@ pub fn revise(sale: Sale) -> Revision {
   owed = debts.debts(sale, lots.flat_map(history => history.owed))
   proof acceptances_are_in_stock(sale)
   proposal = substitutes.propose(sale, owed)
+  proof offers_are_comparable(sale, owed, proposal.offers)
   cutting_list = cutting.cutting_list(sale, lots, proposal.offers)
   revision = Revision {
     as_of: sale.as_of,

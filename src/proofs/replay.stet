@@ -21,6 +21,15 @@ pub spec fn are_histories_of(lots: [LotHistory], sale: Sale, sites: [Site]) -> B
     }
 }
 
+// The days include that of each of the site's acceptances.
+spec fn admits_all(site: Site, days: [Date]) -> Bool {
+  every holding in site.holdings {
+    every bought in holding.purchases {
+      if bought.accepted is some(day) { days.has(day) }
+    }
+  }
+}
+
 spec fn follow_stand(lots: [LotHistory], sale: Sale, site: Site) -> Bool {
   lots.size == site.holdings.size and every at, history in lots {
     history.holding() == site.holdings[at] and history.fits(sale)

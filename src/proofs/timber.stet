@@ -69,6 +69,13 @@ proof fn histories_are_the_sales(
   purchases.sums_by_site(accepted)
   prove lots[..sold].map(history => history.holding()) == holdings_in(contracted)
   prove lots[sold..].map(history => history.holding()) == holdings_in(accepted)
+  prove every at, (stand, lot) in lots_in(sale.contract.stands) {
+    is_contracted(lots[at].holding(), stand, lot) and not validity.is_accepted_from(sale, stand)
+  } by {
+    prove holdings_in(contracted)[at] == lots[at].holding()
+    prove sale.contract.stands.any(one => one.name == stand)
+  }
+
   sums_by_history(lots[sold..])
   prove holdings_in(accepted).all(held => is_accepted(sale, held))
   prove every at, history in lots[sold..] { is_accepted(sale, history.holding()) } by {
@@ -255,6 +262,17 @@ proof fn reductions_follow_losses(lots: [LotHistory]) {
   if lots.size == 0 { return }
   reductions_follow_losses(lots[..lots.size - 1])
   pricing.due_is_fair(lots[lots.size - 1].ledger)
+}
+
+proof fn offers_are_comparable(sale: Sale, owed: [Debt], offers: [Offer]) {
+  require owed.map(debt => (debt.stand, debt.lot)) == lots_in(sale.contract.stands)
+  require every offer in offers {
+    sale.rank(offer.cut_as) <= sale.rank(offer.grade) and any debt in owed {
+      offer.is_for(debt.stand, debt.lot) and offer.price == debt.lot.price
+    }
+  }
+
+  claim offers.all(offer => rules.is_comparable(sale, offer))
 }
 
 proof fn debts_are_right(sale: Sale, lots: [LotHistory], owed: [Debt], revision: Revision) {
