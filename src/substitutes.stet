@@ -264,7 +264,6 @@ fn offerable_stock(sale: Sale) -> List<Supply> {
 
   var supplies = List<Supply>()
   for at, stand in sale.register {
-    invariant have_all_offerable(supplies, sale, sale.register[..at])
     invariant supplies.all(supply => sale.register[..at].any(done => done.name == supply.stand))
 
     if stand.status != :available or contracted.has(stand.name) or infested.has(stand.name) {

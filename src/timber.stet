@@ -108,8 +108,6 @@ pub fn revise(sale: Sale) -> Revision {
   sites = sale.contract.stands.map(purchases.contracted_site) + purchases.accepted_sites(sale)
   spec contracted = sites[..sale.contract.stands.size]
   spec accepted = sites[sale.contract.stands.size..]
-  prove sites == contracted + accepted
-  proof sites_are_apart(sale, contracted, accepted)
   lots = replay_all(sale, sites)
   proof histories_are_the_sales(sale, contracted, accepted, lots)
   owed = debts.debts(sale, lots.flat_map(history => history.owed))
@@ -129,11 +127,9 @@ pub fn revise(sale: Sale) -> Revision {
     price: price_change(sale, lots, proposal.offers),
   }
 
-  prove lists_histories(sale, revision, lots)
   proof accounts_keep_rules(sale, lots, revision)
   proof debts_are_right(sale, lots, owed, revision)
   spec sold = lots_in(sale.contract.stands).size
-  prove lots == lots[..sold] + lots[sold..]
   proof totals_are_right(sale, lots[..sold], lots[sold..], revision)
   proof names_are_bought(sale, lots, revision)
   proof late_decay_is_buyers(sale, lots, revision)

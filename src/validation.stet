@@ -40,7 +40,6 @@ pub fn validate(sale: Sale) {
   declared.add_prices(sale)
   for at, stand in sale.contract.stands {
     invariant declared.bought.has_contracted(sale.contract.stands[..at])
-    invariant declared.bought.has_accepted([])
 
     declared.add_contracted_stand(sale, stand)
   }

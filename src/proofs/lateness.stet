@@ -128,7 +128,6 @@ pub proof fn next_morning(
   claim at + 1 == days.size or after.is_right(sale, stand, lots, days[at + 1])
 
   if at + 1 == days.size { return }
-  correction.nothing_between(sale, stand, days, at)
   extended_next_morning(sale, stand, days, at, before.extended_to, after.extended_to)
   late_next_morning(sale, stand, lots, day, days[at + 1], deadline, after.missed)
 }

@@ -1,12 +1,6 @@
 // Carries what is known of each lot's history over to its account in the revision.
 part of timber
 
-proof fn sites_are_apart(sale: Sale, contracted: [Site], accepted: [Site]) {
-  require sale.is_unambiguous() and validity.has_valid_acceptances(sale)
-  require are_contracted(contracted, sale.contract.stands) and are_accepted(accepted, sale)
-  claim purchases.are_unambiguous(contracted + accepted)
-}
-
 proof fn acceptances_are_in_stock(sale: Sale) {
   require sale.is_unambiguous() and validity.has_valid_acceptances(sale)
   claim substitutes.are_in_stock(sale, [])
@@ -363,8 +357,6 @@ proof fn owed_by_another(sale: Sale, other: LotHistory, name: WoodName, revision
 
   owes_its_losses(sale, other)
   prove other.ledger.purchases.any(purchase => purchase.for_lot == name)
-  prove is_accepted(sale, other.holding())
-  prove as_accepted(sale, other.lot).purchases.any(purchase => purchase.for_lot == name)
   prove sale.acceptances.any(one => one.is_for(name) and one.is_from(other.lot))
   prove undelivered(other.losses) > 0
   prove other.losses.any(loss => rules.may_be_owed_again(sale, loss, name))
