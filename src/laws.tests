@@ -323,6 +323,8 @@ test "a buyer who is on time pays no more than salvage for an attack from before
   after = revise(sale)
   expect after.losses.all(loss => loss.borne_by == :seller or not stands.has(loss.stand))
   for cut in after.cutting_list.filter(cut => stands.has(cut.stand)) {
+    // A stand whose accepted wood is all cut isn't attacked, so the rest of it may be on offer.
+    if cut.kind == :substitute and left.all(hit => hit.stand != cut.stand) { continue }
     expect cut.price <= (sale.salvage_price(cut.species, "D") else 0)
   }
 }

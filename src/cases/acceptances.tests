@@ -90,6 +90,13 @@ test "acceptances share a load, and a stock's unaccepted rest is still offered" 
   expect revise(sale).price.revised == 60_100
 }
 
+test "a stand whose accepted wood is all cut is still offered, at the agreed price" {
+  load = cuts(on(10, 7), 60, stand: "Ridge")
+  sale = Sale { ..attacked([], [load]), acceptances: [accepts(60)] }
+  expect cutting_list(sale).filter(line => line.contains("Ridge"))
+    == ["2026-12-31 Ridge substitute 60 A as A at 100.00"]
+}
+
 test "the worst damage falls on the acceptance that is due first, and is owed again" {
   var sale = accepted()
   sale.acceptances[1].cut_by = on(30, 11)
